@@ -1,0 +1,61 @@
+// The first screen lists the releases that this person may see.
+import icons { Icon }
+import widgets/dialog
+import ../../src/account
+import ../../src/releases { Summary }
+import ./layout { Field, Shell }
+
+view Home() at "/" in Shell {
+  live me = await Server.account.me()
+  live summaries = await Server.releases.list()
+  var is_starting = false
+
+  <title>"Releases"</title>
+  <header>
+    <h1>"Releases"</h1>
+    if @me.is_manager {
+      <button class="primary" on.click={@is_starting = true}>
+        <Icon name={icons.plus}/>"New release"
+      </button>
+    }
+  </header>
+  if @summaries.is_empty() {
+    <p class="empty">
+      if @me.is_manager {
+        "Start a release, and list the checks that must pass before it ships."
+      } else {
+        "A release will appear here once its manager puts you on its team."
+      }
+    </p>
+  }
+  <ul class="release-cards">
+    for summary in @summaries { <ReleaseCard summary={summary}/> }
+  </ul>
+  if @is_starting { <NewReleaseDialog on.close={@is_starting = false}/> }
+}
+
+view ReleaseCard(summary: Summary) {
+  <li class="card stack">
+    <h2>{summary.details.name}</h2>
+    <p class="muted">"Managed by {summary.manager}"</p>
+  </li>
+}
+
+view NewReleaseDialog(on.close) {
+  <dialog.Dialog aria-label="Start a release" on.close={on.close()}>
+    <form
+      on.submit={
+        _ = await Server.releases.start(form)
+        on.close()
+      }
+    >
+      <h2>"Start a release"</h2>
+      <Field label="Name" name="name" placeholder="Storefront 4.2" required autofocus/>
+      <Field label="Target date (optional)" name="target" type="date"/>
+      <footer>
+        <button type="button" on.click={on.close()}>"Cancel"</button>
+        <button class="primary">"Start release"</button>
+      </footer>
+    </form>
+  </dialog.Dialog>
+}

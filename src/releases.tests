@@ -1,0 +1,30 @@
+import test_tabs { css, open_tab }
+import server/scenarios { anonymous }
+import ./account { join_by_form, joined, signed_in }
+import ./main { play }
+import ./people { invited }
+
+test "a manager starts a release, which only she and an admin can see" with scenarios, test_tabs {
+  play(() => {
+    tab = invited("Mia", :manager).0.open_tab("/")
+    tab.click("New release")
+    tab.type("Name", "Shop 4.2")
+    tab.click("Start release")
+    expect tab.is_visible("Shop 4.2") and tab.is_visible("Managed by Mia")
+
+    expect signed_in("admin").send(Server.releases.list()).size == 1
+    expect invited("Max", :manager).0.send(Server.releases.list()).is_empty()
+    expect anonymous().send(Server.releases.list()) fails e and e.kind is :signed_out
+  })
+}
+
+test "someone who has just joined can't start a release" with scenarios, test_tabs {
+  play(() => {
+    tab = open_tab("/")
+    join_by_form(tab, "sam")
+    expect tab.is_visible("A release will appear here once its manager puts you on its team.")
+    expect not tab.is_visible("New release")
+    expect signed_in("sam").send(Server.releases.start(Details { name: "Mine" })) fails e
+      and e.message == "Only a manager can start a release."
+  })
+}
