@@ -1,0 +1,61 @@
+import ./rows { Outcome }
+
+// Each text lists the areas that one candidate changed, beginning with RC1.
+fn builds(changes: [Str]) -> List<Candidate> {
+  List.filled_by(changes.size, i => Candidate {
+    number: i + 1,
+    name: "RC{i + 1}",
+    changed: changes[i].words().list().map(area => Text(area)),
+    entered_at: Moment.epoch(),
+  })
+}
+
+fn recorded(outcome: Outcome, candidate: Int) -> TestResult {
+  TestResult { candidate, outcome, tester_id: "tom", recorded_at: Moment.epoch() }
+}
+
+fn pass_on(candidate: Int) -> TestResult { recorded(:pass, candidate) }
+fn failure_on(candidate: Int) -> TestResult { recorded(:failure, candidate) }
+
+// The check in these tests covers the cart and payments.
+fn checkout(changes: [Str], results: [TestResult]) -> Standing {
+  of(["cart", "payments"], builds(changes), results)
+}
+
+test "a check with no results is untested, whatever has changed" {
+  expect checkout([], []) is :untested
+  expect checkout(["", "cart"], []) is :untested
+}
+
+test "a pass carries past candidates that changed other areas, or nothing" {
+  expect checkout(["", "search", ""], [pass_on(1)]) == :passed(pass_on(1))
+}
+
+test "a pass isn't reopened by its own candidate's changes, or earlier ones" {
+  expect checkout(["", "cart", "payments"], [pass_on(3)]) == :passed(pass_on(3))
+}
+
+test "a change to any one area reopens a pass, and a quiet candidate doesn't bring it back" {
+  changes: [Str] = ["", each("cart", "search payments"), "search"]
+  expect checkout(changes, [pass_on(1)]) == :reopened(pass_on(1), 2)
+}
+
+test "the first candidate to change an area is the one that reopened the check" {
+  expect checkout(["", "search", "cart", "payments"], [pass_on(1)]) == :reopened(pass_on(1), 3)
+}
+
+test "a failure stays until a pass clears it, or a candidate may have fixed it" {
+  expect checkout(["", "search"], [pass_on(1), failure_on(1)]) == :failed(failure_on(1))
+  expect checkout(["", "search"], [failure_on(1), pass_on(1)]) == :passed(pass_on(1))
+  expect checkout(["", "cart"], [failure_on(1)]) == :reopened(failure_on(1), 2)
+}
+
+test "a late pass on an old candidate doesn't clear a newer failure" {
+  expect checkout(["", ""], [failure_on(2), pass_on(1)]) == :failed(failure_on(2))
+  expect checkout(["", ""], [failure_on(2), failure_on(1), pass_on(1)]) == :failed(failure_on(2))
+}
+
+test "a late failure on an old candidate counts only if its areas haven't changed since" {
+  expect checkout(["", "search"], [pass_on(2), failure_on(1)]) == :failed(failure_on(1))
+  expect checkout(["", "cart"], [pass_on(2), failure_on(1)]) == :passed(pass_on(2))
+}

@@ -1,0 +1,95 @@
+// What the brief says about passes, written out for the prover. None of this runs, and it shares no
+// helper with the code that it judges.
+part of standing
+
+spec fn touches(candidate: Candidate, areas: [Text]) -> Bool {
+  any area in areas { candidate.changed.has(area) }
+}
+
+// No later candidate changed any area that the check covers.
+spec fn still_applies(recorded: TestResult, areas: [Text], candidates: [Candidate]) -> Bool {
+  every candidate in candidates {
+    candidate.number <= recorded.candidate or not touches(candidate, areas)
+  }
+}
+
+// Only a pass that's recorded afterward, on the same candidate or a newer one, clears a failure.
+spec fn is_uncleared_failure(results: [TestResult], at: Int) -> Bool {
+  0 <= at < results.size
+    and results[at].outcome is :failure
+    and every later in at + 1..results.size {
+      results[later].outcome is :failure or results[later].candidate < results[at].candidate
+    }
+}
+
+spec fn has_open_failure(areas: [Text], candidates: [Candidate], results: [TestResult]) -> Bool {
+  any at in 0..results.size {
+    is_uncleared_failure(results, at) and still_applies(results[at], areas, candidates)
+  }
+}
+
+pub spec fn has_standing_pass(
+  areas: [Text],
+  candidates: [Candidate],
+  results: [TestResult],
+) -> Bool {
+  (any pass in results {
+    pass.outcome is :pass and still_applies(pass, areas, candidates)
+  }) and not has_open_failure(areas, candidates, results)
+}
+
+spec fn is_first_change_after(
+  tested: Int,
+  number: Int,
+  areas: [Text],
+  candidates: [Candidate],
+) -> Bool {
+  number > tested
+    and (any candidate in candidates { candidate.number == number and touches(candidate, areas) })
+    and every between in candidates {
+      not (tested < between.number < number and touches(between, areas))
+    }
+}
+
+// ## Harm that must never happen
+
+// Nobody ships a change that hasn't been tested.
+pub proof fn untested_change_never_passes(
+  areas: [Text],
+  candidates: [Candidate],
+  results: [TestResult],
+) {
+  claim every candidate in candidates {
+    if touches(candidate, areas) and results.all(it => it.candidate < candidate.number) {
+      of(areas, candidates, results) is not :passed(_)
+    }
+  }
+}
+
+// A failure on the newest candidate can't be hidden by passes on older ones, whenever they arrive.
+pub proof fn old_pass_never_hides_failure(
+  areas: [Text],
+  candidates: [Candidate],
+  results: [TestResult],
+) {
+  claim every failure in results {
+    if failure.outcome is :failure
+        and candidates.all(it => it.number <= failure.candidate)
+        and results.all(it => it.outcome is :failure or it.candidate < failure.candidate) {
+      of(areas, candidates, results) is :failed(_)
+    }
+  }
+}
+
+// Nobody has to repeat a check because of a candidate that changed none of its areas.
+pub proof fn unrelated_change_keeps_pass(
+  areas: [Text],
+  before: [Candidate],
+  added: Candidate,
+  after: [Candidate],
+  results: [TestResult],
+) {
+  claim if after == before + [added] and not touches(added, areas) {
+    (of(areas, after, results) is :passed(_)) == (of(areas, before, results) is :passed(_))
+  }
+}
