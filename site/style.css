@@ -18,7 +18,15 @@ fieldset[name=code] { display: contents }
 
 /* Parts that several screens use */
 .short-form { max-width: 30rem }
+.inline-form { flex-wrap: nowrap; align-items: start }
+.inline-form > :first-child { flex: 1; min-width: 0 }
 .person { display: inline-flex; gap: .5rem; align-items: center; color: inherit; text-decoration: none }
 
 /* The list of releases */
 .release-cards { display: grid; grid-template-columns: repeat(auto-fill, minmax(min(21rem, 100%), 1fr)); gap: 1rem; padding: 0; list-style: none }
+
+/* The frame round a release's screens */
+.release-nav { display: flex; gap: 1.5rem; overflow-x: auto; box-shadow: inset 0 -1px var(--border) }
+.release-nav a { padding: .6rem 0; border-bottom: 2px solid transparent; color: var(--muted-foreground); font-weight: 500; text-decoration: none; white-space: nowrap }
+.release-nav a:hover, .release-nav a[aria-current] { color: var(--foreground) }
+.release-nav a[aria-current] { border-color: var(--primary) }

@@ -1,24 +1,65 @@
 // Who may see and do what. Queries and mutations don't test the caller themselves.
 part of state
 
+// ## Seeing
+
 // Someone who may read one release. Only this module can make one, so a query can't skip the test.
 pub check Viewer {
   pub readonly user_id: Text,
   pub readonly release_id: Text,
   pub readonly release: Release,
-}
-
-fn is_on_team(release: Release, user_id: Str) -> Bool {
-  release.manager_id == user_id or release.tester_ids.has(user_id)
+  rank: Int,
 }
 
 fn State.find_viewer(self, user_id: Str, rank: Int, release_id: Str) -> Viewer? {
+  claim (result is not none)
+    == (@releases.row(release_id) is some(saved)
+      and (saved.manager_id == user_id
+        or saved.tester_ids.has(user_id)
+        or rank >= Role.admin.rank()))
+
   release = try @releases.get(release_id)
-  if not is_on_team(release, user_id) and rank < Role.admin.rank() { return none }
-  Viewer { user_id, release_id, release }
+  if not release.has_on_team(user_id) and rank < Role.admin.rank() { return none }
+  Viewer { user_id, release_id, release, rank }
 }
 
 // Returns a Viewer for each release that the user may see, newest first.
 pub fn State.visible_releases(self, user: User) -> List<Viewer> {
   @releases.all().reversed().keys().filter_map(id => @find_viewer(user.id, user.role, id))
+}
+
+// A stranger gets the same answer whether or not the release exists.
+const no_such_release = "That release doesn't exist, or you aren't on its team."
+
+pub fn State.viewer(self, user: User, release_id: Str) -> Viewer {
+  @find_viewer(user.id, user.role, release_id) else fail calls.not_found(no_such_release)
+}
+
+// Each mutation of a release begins with this.
+pub fn State.permit(self, tx: Tx, release_id: Str, action: Action) -> Viewer {
+  viewer = @find_viewer(tx.user_id, tx.role, release_id) else fail calls.not_found(no_such_release)
+  if viewer.refusal(action) is some(reason) { fail calls.forbidden(reason) }
+  viewer
+}
+
+// ## Doing
+
+pub type Action = record | manage | hand_over
+
+pub fn permit_starting(tx: Tx) {
+  if tx.role < Role.manager.rank() { fail calls.forbidden("Only a manager can start a release.") }
+}
+
+// The page is sent these answers, so it offers only what the server would allow.
+pub fn Viewer.may(self, action: Action) -> Bool { @refusal(action) is none }
+
+fn Viewer.refusal(self, action: Action) -> Text? {
+  is_manager = @release.manager_id == @user_id and @rank >= Role.manager.rank()
+  match action {
+    :record if not @release.has_on_team(@user_id) => "Only this release's team can record results."
+    :manage if not is_manager => "Only this release's manager can do that."
+    :hand_over if not is_manager and @rank < Role.admin.rank() =>
+      "Only this release's manager or an admin can hand it over."
+    else => none
+  }
 }

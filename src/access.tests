@@ -4,19 +4,88 @@ import server/two_worlds
 import ./account { joined, signed_in }
 import ./main { play }
 import ./people { invited }
+import ./releases { Details }
+import ./team
 
-// This fails if a user can see or change what's another's, or use what's only for managers. It
-// finds each export by itself.
-test "each route keeps users apart" with scenarios {
+// These fail if someone can see or change what's another's, or use what's for a higher role. They
+// find each export by itself. Accounts have a test of their own, since trying those routes would
+// demote the manager whom the releases' routes need.
+test "each route keeps teams apart" with scenarios {
   set_time_limit(5m)
-  access_test.run(play, set_up_users, [
+  access_test.run(play, set_up_team, [
     :shared("/_calls/account/join"),
     :shared("/_calls/reset/*"),
+    :untested("/_calls/people/*"),
+    // A manager may rightly give her release to the other team. team.tests covers this.
+    :untested("/_calls/team/hand_over"),
   ])
 }
 
-// The test above lets a `:shared` route send anything. This one plays a scene twice, changing only
-// a secret, and fails if any route then sends an outsider something different.
+// This is called for each of two teams, on one server.
+fn set_up_team(name: Str) -> Customer {
+  ((manager, _), (tester, tester_id)) = (invited(name, :manager), invited("tester-{name}"))
+  (leaver, leaver_id) = invited("left-{name}")
+
+  id = manager.send(Server.releases.start(Details { name: "{name} 1.0" }))
+  manager.send(Server.team.add(id, [tester_id, leaver_id]))
+  Customer {
+    people: [copy manager, copy tester],
+    refused: [(tester, only_for_managers)],
+    leavers: [(leaver, manager.new_call(Server.people.set_disabled(leaver_id, true)))],
+  }
+}
+
+// What a lower role may use follows `except`, so that a route that's added later is refused too.
+const only_for_managers = """
+  /_calls/* except /_calls/account/* /_calls/reset/* /_calls/session /_calls/sign_out
+  /_calls/releases/list /_calls/releases/one /_calls/team/list /_calls/areas/list
+  """
+
+test "only managers and admins can use other people's accounts" with scenarios {
+  set_time_limit(5m)
+  access_test.run(play, set_up_accounts, [
+    :shared("/_calls/account/join"),
+    :shared("/_calls/reset/*"),
+    :untested(release_routes),
+  ])
+}
+
+const release_routes = """
+  /_calls/* except /_calls/account/* /_calls/reset/* /_calls/people/* /_calls/session
+  /_calls/sign_out
+  """
+
+fn set_up_accounts(name: Str) -> Customer {
+  (user, signed_out, admin) = (joined(name), joined("old-{name}"), signed_in("admin"))
+  expect signed_out.post("/_calls/sign_out", "").status() == 204
+  (manager, _) = invited("manager-{name}", :manager)
+  (leaver, leaver_id) = invited("left-{name}", :manager)
+  Customer {
+    people: [user],
+    staff: [copy admin, copy manager],
+    staff_only: ["/_calls/people/*"],
+    refused: [(signed_out, "/_calls/account/me"), (manager, only_for_admins)],
+    leavers: [(leaver, admin.new_call(Server.people.set_disabled(leaver_id, true)))],
+  }
+}
+
+const only_for_admins = """
+  /_calls/people/* except /_calls/people/list /_calls/people/invite /_calls/people/withdraw
+  /_calls/people/set_disabled
+  """
+
+// These play a scene twice, changing only a secret, and fail if any route then sends an outsider
+// something different.
+test "nobody outside its team can tell that a release exists" with scenarios {
+  set_time_limit(5m)
+  two_worlds.run(play, worlds => {
+    (mia, max, sam) = (invited("Mia", :manager).0, invited("Max", :manager).0, joined("sam"))
+    _ = worlds.secretly(owner: mia, outsiders: [max, sam, anonymous()], () => {
+      mia.post_call(Server.releases.start(Details { name: "Skunkworks" }))
+    })
+  })
+}
+
 test "only a manager can tell what someone's email address is" with scenarios {
   set_time_limit(5m)
   two_worlds.run(play, worlds => {
@@ -28,26 +97,4 @@ test "only a manager can tell what someone's email address is" with scenarios {
       () => admin.post_call(Server.people.invite("Ann", "amy@example.com", :tester)),
     )
   })
-}
-
-// List what a lower role may use after `except`, so that a route that's added later is refused too.
-const only_for_admins = """
-  /_calls/people/* except /_calls/people/list /_calls/people/invite /_calls/people/withdraw
-  /_calls/people/set_disabled
-  """
-
-// This is called for each of two users, on one server. If the test can't make an export work, it
-// prints a line to add here, and a release waits for that.
-fn set_up_users(name: Str) -> Customer {
-  (user, signed_out, admin) = (joined(name), joined("old-{name}"), signed_in("admin"))
-  expect signed_out.post("/_calls/sign_out", "").status() == 204
-  ((clerk, _), (leaver, leaver_id)) =
-    (invited("clerk-{name}", :manager), invited("left-{name}", :manager))
-  Customer {
-    people: [user],
-    staff: [copy admin, copy clerk],  // They may see every user's data.
-    staff_only: ["/_calls/people/*", "/_calls/releases/start"],
-    refused: [(signed_out, "/_calls/account/me"), (clerk, only_for_admins)],
-    leavers: [(leaver, admin.new_call(Server.people.set_disabled(leaver_id, true)))],
-  }
 }

@@ -1,24 +1,60 @@
-// Starting a release, and listing them.
+// Starting a release, and describing one.
+import calls { Edit }
 import time
 import server/backend { Tx, User }
 import ./account
 import ./rows { Release, ReleaseName }
-import ./state { State }
+import ./state { State, Viewer }
 
 pub data Details { name: ReleaseName, target: time.Date? = none }
 
-pub data Summary { key id: Text, details: Details, manager: Text }
+fn Details.new(release: Release) -> Details {
+  Details { name: release.name, target: release.target }
+}
+
+pub data Summary {
+  key id: Text,
+  details: Details,
+  manager: Text,
+  may_record: Bool,
+  may_manage: Bool,
+  may_hand_over: Bool,
+}
+
+fn summarize(db: State, viewer: Viewer) -> Summary {
+  Summary {
+    id: viewer.release_id,
+    details: Details(viewer.release),
+    manager: account.name_of(db, viewer.release.manager_id),
+    may_record: viewer.may(:record),
+    may_manage: viewer.may(:manage),
+    may_hand_over: viewer.may(:hand_over),
+  }
+}
 
 export query list(user: User, db: State) -> List<Summary> {
-  db.visible_releases(user).map(viewer => Summary {
-    id: viewer.release_id,
-    details: Details { name: viewer.release.name, target: viewer.release.target },
-    manager: account.name_of(db, viewer.release.manager_id),
-  })
+  db.visible_releases(user).map(viewer => summarize(db, viewer))
+}
+
+export query one(user: User, db: State, release_id: Text) -> Summary {
+  summarize(db, db.viewer(user, release_id))
 }
 
 // Whoever starts a release is its manager. Returns its id.
 export mutation start(edit db: State, edit tx: Tx, details: Details) -> Text {
+  state.permit_starting(tx)
   release = Release { name: details.name, target: details.target, manager_id: tx.user_id }
-  db.add_release(edit tx, release)
+  db.add_release(edit tx, release).release_id
+}
+
+export mutation update(
+  edit db: State,
+  edit tx: Tx,
+  release_id: Text,
+  change: Edit<Details>,
+) -> Details {
+  viewer = db.permit(tx, release_id, :manage)
+  details = change.over(Details(viewer.release))
+  db.put_release(viewer, Release { ..viewer.release, name: details.name, target: details.target })
+  details
 }

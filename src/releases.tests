@@ -3,6 +3,7 @@ import server/scenarios { anonymous }
 import ./account { join_by_form, joined, signed_in }
 import ./main { play }
 import ./people { invited }
+import ./shop { empty_shop }
 
 test "a manager starts a release, which only she and an admin can see" with scenarios, test_tabs {
   play(() => {
@@ -26,5 +27,19 @@ test "someone who has just joined can't start a release" with scenarios, test_ta
     expect not tab.is_visible("New release")
     expect signed_in("sam").send(Server.releases.start(Details { name: "Mine" })) fails e
       and e.message == "Only a manager can start a release."
+  })
+}
+
+test "a release is shown as late from the day after its target date" with scenarios, test_tabs {
+  play(() => {
+    shop = empty_shop()
+    tab = shop.open(shop.mia, "/setup")
+    tab.type("Name", "Shop 5")
+    tab.type("Target date", "2027-03-01")
+    tab.click("Save")
+    expect tab.is_visible("Shop 5") and tab.is_visible("Due Mar 1, 2027")
+    tab.type("Target date", "2027-02-28")
+    tab.click("Save")
+    expect tab.is_visible("Was due Feb 28, 2027")
   })
 }

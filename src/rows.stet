@@ -4,6 +4,8 @@ import time
 pub type UserName = Text
   where not it.is_blank() and it.char_count() <= 100, "Enter a name of up to 100 characters."
 
+pub type Note = Text where it.char_count() <= 2_000, "Keep this to 2,000 characters."
+
 pub type ReleaseName = Text
   where not it.is_blank() and it.char_count() <= 60, "Name the release in up to 60 characters."
 
@@ -14,10 +16,35 @@ pub data Release {
   tester_ids: List<Text> = [],
 }
 
+pub fn Release.has_on_team(self, user_id: Str) -> Bool {
+  @manager_id == user_id or @tester_ids.has(user_id)
+}
+
+pub type AreaName = Text
+  where not it.is_blank() and it.char_count() <= 30, "Name the area in up to 30 characters."
+
+// A part of the product, such as Payments.
+pub data Area { key id: Text, name: AreaName }
+
+pub type CheckTitle = Text
+  where not it.is_blank() and it.char_count() <= 120, "Say what to check, in up to 120 characters."
+
+// No candidate could ever reopen a check that covered nothing.
+pub type CoveredAreas = List<Text> where not it.is_empty(), "Tick at least one area."
+
+// A release's checks are numbered in the order that they were added. One that's dropped no longer
+// has to pass, but keeps its results.
+pub data Check {
+  number: Int,
+  title: CheckTitle,
+  steps: Note = "",
+  areas: CoveredAreas,
+  tester_id: Text? = none,
+  is_dropped: Bool = false,
+}
+
 pub type CandidateName = Text
   where not it.is_blank() and it.char_count() <= 24, "Name the candidate in up to 24 characters."
-
-pub type Note = Text where it.char_count() <= 2_000, "Keep this to 2,000 characters."
 
 // A release's candidates are numbered in the order that they were entered.
 pub type CandidateNumber = Int where it >= 1

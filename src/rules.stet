@@ -9,7 +9,7 @@ pub State is saved_state.Stored {
 
   fn rules(before: State, after: State, edit tx: Tx) {
     // A new table won't compile until it's listed here.
-    State { names, releases } = after
+    State { names, releases, areas, checks } = after
 
     only_own_name = names.all_changes(before.names, (user_id, _, _) => user_id == tx.user_id)
     tx.guard_rule(
@@ -23,5 +23,55 @@ pub State is saved_state.Stored {
 
     kept_starting = tx.keeps_rule("only a manager starts a release, as her own", started_by_manager)
     proved require kept_starting
+
+    // All that an admin can do to someone else's release is change who works on it.
+    changed_by_manager = releases.all_changes(before.releases, (id, was, now) => {
+      previous = was else return true
+      current = now else return false
+      before.is_managed_by(tx, id)
+        or (tx.role >= Role.admin.rank()
+          and current == Release {
+            ..previous,
+            manager_id: current.manager_id,
+            tester_ids: current.tester_ids,
+          })
+    })
+
+    kept_changing = tx.keeps_rule("only its manager changes a release", changed_by_manager)
+    proved require kept_changing
+
+    planned_by_manager = areas.all_changes(
+      before.areas,
+      (key, _, _) => before.is_managed_by(tx, key.0),
+    ) and checks.all_changes(before.checks, (key, _, _) => before.is_managed_by(tx, key.0))
+    kept_planning = tx.keeps_rule("only its manager plans a release", planned_by_manager)
+    proved require kept_planning
+
+    checks_stay = checks.all_changes(before.checks, (_, _, now) => now is not none)
+    kept_checks = tx.keeps_rule("a check can be dropped, but never erased", checks_stay)
+    proved require kept_checks
   }
+
+  fn invariants(before: State, after: State, edit guards: saved_state.Checks) {
+    tags_exist = after.checks.all_changes(before.checks, (key, _, now) => {
+      check = now else return true
+      after.has_areas(key.0, check.areas)
+    })
+
+    guards.guard_rule("every tag is one of the release's areas", tags_exist)
+
+    used_areas_stay = after.areas.all_changes(before.areas, (key, _, now) => {
+      now is not none or not after.is_area_used(key.0, key.1)
+    })
+
+    guards.guard_rule("an area that's in use isn't removed", used_areas_stay)
+  }
+}
+
+fn State.is_managed_by(self, tx: Tx, release_id: Str) -> Bool {
+  @releases.get(release_id)?.manager_id == tx.user_id and tx.role >= Role.manager.rank()
+}
+
+fn State.has_areas(self, release_id: Str, area_ids: [Text]) -> Bool {
+  area_ids.all(area_id => @areas.has((release_id, area_id)))
 }

@@ -1,7 +1,8 @@
-// The server's tables. Other modules can't reach a release's rows except through access.stet, and
-// every change has to pass rules.stet.
+// The server's tables. Other modules can't reach a release's rows without a Viewer from
+// access.stet, and every change has to pass rules.stet.
 part access
 part rules
+part tables
 
 import calls
 import server/backend { User }
@@ -9,12 +10,16 @@ import server/members
 import server/saved_state { Tx }
 import server/store
 import ./roles { Role }
-import ./rows { Release, UserName }
+import ./rows { Area, Check, Release, UserName }
 
 pub type State {
   // By user id. Testers are shown these, and not email addresses.
   pub names: store.Table<Text, UserName> = store.Table(),
   releases: store.Table<Text, Release> = store.Table(),
+
+  // Each of these keys begins with a release's id.
+  areas: store.Table<(Text, Text), Area> = store.Table(),
+  checks: store.Table<(Text, Int), Check> = store.Table(),
 }
 
 pub State is store.Tables
@@ -28,11 +33,4 @@ pub const store_options: saved_state.Options = saved_state.Options {
     names: :confirmed_emails,
     top_role: Role.admin.rank(),  // This lets one admin remove another who has left.
   },
-}
-
-pub fn State.add_release(edit self, edit tx: Tx, take release: Release) -> Text {
-  if tx.role < Role.manager.rank() { fail calls.forbidden("Only a manager can start a release.") }
-  id = tx.new_id()
-  @releases.insert(id, release)
-  id
 }

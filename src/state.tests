@@ -5,7 +5,13 @@
 fn sample_state() -> State {
   var sample = State {}
   sample.releases.insert("r", Release { name: "4.2", manager_id: "mia", tester_ids: ["tom"] })
+  for id in ["cart", "search", "mail"] { sample.areas.insert(("r", id), Area { id, name: id }) }
+  sample.checks.insert(("r", 1), covering(1, "cart"))
   sample
+}
+
+fn covering(number: Int, area_id: Str) -> Check {
+  Check { number, title: "Works", areas: [area_id] }
 }
 
 // Max is a manager of other releases, and Sam is a tester of other releases.
@@ -33,4 +39,34 @@ test "only a manager starts a release, as her own" {
   expect is_allowed("max", db => db.releases.put("new", Release { name: "5", manager_id: "max" }))
   toms = Release { name: "5", manager_id: "tom" }
   expect not is_allowed(each("max", "tom"), db => db.releases.put("new", toms))
+}
+
+fn edit_release(edit db: State, change: fn(edit Release)) { _ = db.releases.update("r", change) }
+
+test "only its manager changes a release, though an admin can hand it over" {
+  expect is_allowed("mia", db => edit_release(edit db, it => { it.name = "5" }))
+  expect not is_allowed(each("tom", "max", "ada"), db => edit_release(edit db, it => {
+    it.name = "5"
+  }))
+
+  expect is_allowed("ada", db => edit_release(edit db, it => { it.manager_id = "max" }))
+  expect not is_allowed("max", db => edit_release(edit db, it => { it.manager_id = "max" }))
+  expect not is_allowed("sam", db => edit_release(edit db, it => it.tester_ids.push("sam")))
+  expect not is_allowed("mia", db => db.releases.remove("r"))
+}
+
+test "only its manager plans a release" {
+  user_id = each("mia", "tom", "max", "ada")
+  expect is_allowed(user_id, db => db.areas.remove(("r", "mail"))) == (user_id == "mia")
+  expect is_allowed(user_id, db => db.checks.put(("r", 2), covering(2, "cart")))
+    == (user_id == "mia")
+}
+
+test "a check is never erased" {
+  expect not is_allowed("mia", db => db.checks.remove(("r", 1)))
+}
+
+test "a check only covers areas that exist" {
+  expect not is_allowed("mia", db => db.checks.put(("r", 2), covering(2, "nowhere")))
+  expect not is_allowed("mia", db => db.areas.remove(("r", "cart")))
 }

@@ -1,5 +1,6 @@
 // The first screen lists the releases that this person may see.
 import icons { Icon }
+import router
 import widgets/dialog
 import ../../src/account
 import ../../src/releases { Summary }
@@ -36,7 +37,7 @@ view Home() at "/" in Shell {
 
 view ReleaseCard(summary: Summary) {
   <li class="card stack">
-    <h2>{summary.details.name}</h2>
+    <h2><a href="/releases/{summary.id}/setup">{summary.details.name}</a></h2>
     <p class="muted">"Managed by {summary.manager}"</p>
   </li>
 }
@@ -45,8 +46,8 @@ view NewReleaseDialog(on.close) {
   <dialog.Dialog aria-label="Start a release" on.close={on.close()}>
     <form
       on.submit={
-        _ = await Server.releases.start(form)
-        on.close()
+        id = await Server.releases.start(form)
+        router.push("/releases/{id}/setup")
       }
     >
       <h2>"Start a release"</h2>

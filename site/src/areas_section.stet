@@ -1,0 +1,74 @@
+// A release's product areas, and the forms that change them.
+import editing { Draft }
+import ../../src/areas { Tag }
+import ../../src/releases { Summary }
+
+pub view AreasSection(release: Summary, tags: List<Tag>) {
+  <section class="stack">
+    <h2>"Product areas"</h2>
+    <p class="muted">"Checks cover these, and candidates change them."</p>
+    if tags.is_empty() {
+      <p class="empty">"There are no areas yet."</p>
+    } else {
+      <ul class="list" aria-label="Product areas">
+        for tag in tags { <AreaRow release={release} tag={tag}/> }
+      </ul>
+    }
+    if release.may_manage {
+      <form
+        class="row inline-form"
+        on.submit={
+          _ = await Server.areas.add(release.id, form)
+          form.reset()
+        }
+      >
+        <div>
+          <input name="name" aria-label="New area" placeholder="Such as Payments" required/>
+        </div>
+        <button>"Add area"</button>
+      </form>
+    }
+  </section>
+}
+
+view AreaRow(release: Summary, tag: Tag) {
+  var is_renaming = false
+
+  <li>
+    if @is_renaming {
+      <AreaEditor release_id={release.id} tag={tag} on.close={@is_renaming = false}/>
+    } else {
+      <div>{tag.name}</div>
+      if release.may_manage {
+        <button class="ghost small" aria-label="Rename {tag.name}" on.click={@is_renaming = true}>
+          "Rename"
+        </button>
+        <button
+          class="ghost small"
+          aria-label="Remove {tag.name}"
+          on.click={await Server.areas.remove(release.id, tag.id)}
+        >
+          "Remove"
+        </button>
+      }
+    }
+  </li>
+}
+
+view AreaEditor(release_id: Text, tag: Tag, on.close) {
+  var draft = Draft.of(tag.name)
+
+  <form
+    class="row inline-form"
+    edits={edit @draft}
+    key={tag.id}
+    on.submit={
+      await Server.areas.rename(release_id, tag.id, form)
+      on.close()
+    }
+  >
+    <div><input aria-label="Area's name" value={edit @draft} required autofocus/></div>
+    <button class="primary">"Rename"</button>
+    <button type="button" on.click={on.close()}>"Cancel"</button>
+  </form>
+}

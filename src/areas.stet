@@ -1,0 +1,72 @@
+// The parts of the product, which checks cover and candidates change.
+import calls { Edit }
+import unicode
+import server/backend { Tx, User }
+import ./rows { Area }
+import ./state { State, Viewer }
+
+pub type AreaName = rows.AreaName
+
+// Any more wouldn't fit in the form where the manager ticks them.
+const max_areas = 60
+
+pub data Tag { key id: Text, name: AreaName }
+
+export query list(user: User, db: State, release_id: Text) -> List<Tag> {
+  db.areas_of(db.viewer(user, release_id)).map(area => Tag { id: area.id, name: area.name })
+}
+
+export mutation add(edit db: State, edit tx: Tx, release_id: Text, name: AreaName) -> Text {
+  viewer = db.permit(tx, release_id, :manage)
+  others = db.areas_of(viewer)
+  if others.size >= max_areas {
+    fail calls.invalid("A release can have at most {max_areas} areas.")
+  }
+
+  check_name_is_free(others, name)
+  id = tx.new_id()
+  db.put_area(viewer, Area { id, name })
+  id
+}
+
+export mutation rename(
+  edit db: State,
+  edit tx: Tx,
+  release_id: Text,
+  area_id: Text,
+  change: Edit<AreaName>,
+) -> AreaName {
+  viewer = db.permit(tx, release_id, :manage)
+  all = db.areas_of(viewer)
+  area =
+    all.first_where(it => it.id == area_id) else fail calls.not_found("That area has been removed.")
+  name = change.over(area.name)
+  check_name_is_free(all.filter(it => it.id != area_id), name)
+  db.put_area(viewer, Area { id: area_id, name })
+  name
+}
+
+export mutation remove(edit db: State, edit tx: Tx, release_id: Text, area_id: Text) {
+  db.remove_area(db.permit(tx, release_id, :manage), area_id)
+}
+
+// With two areas of one name, a candidate could tick one while a check covers the other.
+fn check_name_is_free(others: [Area], name: Str) {
+  if others.first_where(it => unicode.name_key(it.name) == unicode.name_key(name)) is some(twin) {
+    fail calls.invalid("There's already an area called {twin.name}.")
+  }
+}
+
+// Returns the ids that a form has sent, once each and in the release's order.
+pub fn ticked(db: State, viewer: Viewer, ids: [Text]) -> List<Text> {
+  known = db.areas_of(viewer).map(area => area.id)
+  if not ids.all(id => known.has(id)) {
+    fail calls.invalid("One of those areas has been removed. Open the form again, and tick afresh.")
+  }
+
+  known.filter(id => ids.has(id))
+}
+
+pub fn names(all: [Area], ids: [Text]) -> List<Text> {
+  all.filter(area => ids.has(area.id)).map(area => Text(area.name))
+}

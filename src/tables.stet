@@ -1,0 +1,53 @@
+// Reading and writing a release's rows. Each function reaches only the release that its Viewer is
+// for.
+part of state
+
+// ## Reading
+
+pub fn State.areas_of(self, viewer: Viewer) -> List<Area> {
+  @areas.all().under(viewer.release_id).values()
+}
+
+// This includes those that have been dropped.
+pub fn State.checks_of(self, viewer: Viewer) -> List<Check> {
+  @checks.all().under(viewer.release_id).values()
+}
+
+pub fn State.check_of(self, viewer: Viewer, number: Int) -> Check {
+  @checks.get((viewer.release_id, number))
+    else fail calls.not_found("This release has no such check.")
+}
+
+fn State.is_area_used(self, release_id: Str, area_id: Str) -> Bool {
+  @checks.all().under(release_id).values().any(check => check.areas.has(area_id))
+}
+
+// ## Writing
+
+pub fn State.add_release(edit self, edit tx: Tx, take release: Release) -> Viewer {
+  release_id = tx.new_id()
+  @releases.insert(release_id, release)
+  @permit(tx, release_id, :manage)
+}
+
+pub fn State.put_release(edit self, viewer: Viewer, take release: Release) {
+  @releases.put(viewer.release_id, release)
+}
+
+pub fn State.put_area(edit self, viewer: Viewer, area: Area) {
+  @areas.put((viewer.release_id, area.id), area)
+}
+
+pub fn State.remove_area(edit self, viewer: Viewer, area_id: Str) {
+  if @is_area_used(viewer.release_id, area_id) {
+    fail calls.invalid(
+      "That area can't be removed, since a check or a candidate is tagged with it."
+    )
+  }
+
+  @areas.remove((viewer.release_id, area_id))
+}
+
+pub fn State.put_check(edit self, viewer: Viewer, check: Check) {
+  @checks.put((viewer.release_id, check.number), check)
+}
