@@ -20,6 +20,13 @@ fieldset[name=code] { display: contents }
 .short-form { max-width: 30rem }
 .inline-form { flex-wrap: nowrap; align-items: start }
 .inline-form > :first-child { flex: 1; min-width: 0 }
+.typed { white-space: pre-wrap; overflow-wrap: anywhere }
+dialog.roomy { width: 38rem }
+.area-badges { display: inline-flex; flex-wrap: wrap; gap: .25rem }
+.area-choices { display: flex; flex-flow: row wrap; gap: .5rem }
+.area-choices label { padding: .4rem .75rem; border: 1px solid var(--border); border-radius: var(--radius); cursor: pointer }
+.area-choices label:has(:checked) { border-color: var(--primary); background: color-mix(in srgb, var(--primary) 10%, transparent) }
+.area-choices .field-error { order: 1; flex-basis: 100% }
 .person { display: inline-flex; gap: .5rem; align-items: center; color: inherit; text-decoration: none }
 
 /* The list of releases */
@@ -30,3 +37,15 @@ fieldset[name=code] { display: contents }
 .release-nav a { padding: .6rem 0; border-bottom: 2px solid transparent; color: var(--muted-foreground); font-weight: 500; text-decoration: none; white-space: nowrap }
 .release-nav a:hover, .release-nav a[aria-current] { color: var(--foreground) }
 .release-nav a[aria-current] { border-color: var(--primary) }
+
+/* The checklist */
+.filters > :is(input, select) { width: auto; flex: 0 1 14rem }
+.check-group > h2 { display: flex; gap: .5rem; align-items: center; margin-bottom: .6rem; font-size: 1rem }
+.checks { margin: 0; padding: 0; border: 1px solid var(--border); border-radius: var(--radius); background: var(--card); list-style: none }
+.checks > li { display: flex; flex-wrap: wrap; gap: .5rem .75rem; align-items: center; padding: .75rem 1rem }
+.checks > li + li { border-top: 1px solid var(--border) }
+.check-text { display: grid; flex: 1 1 15rem; gap: .2rem; min-width: 0 }
+.check-heading { display: flex; flex-wrap: wrap; gap: .25rem .6rem; align-items: center }
+.check-heading > a { color: inherit; font-weight: 600; text-decoration: none; overflow-wrap: anywhere }
+.check-heading > a:hover { text-decoration: underline }
+.check-title { font-size: 1.3rem }

@@ -1,7 +1,10 @@
+import calls { Edit }
 import server/access_test { Customer }
 import server/scenarios { anonymous }
 import server/two_worlds
 import ./account { joined, signed_in }
+import ./areas
+import ./checks { CheckDetails }
 import ./main { play }
 import ./people { invited }
 import ./releases { Details }
@@ -28,6 +31,9 @@ fn set_up_team(name: Str) -> Customer {
 
   id = manager.send(Server.releases.start(Details { name: "{name} 1.0" }))
   manager.send(Server.team.add(id, [tester_id, leaver_id]))
+  area_id = manager.send(Server.areas.add(id, "{name} area"))
+  _ = manager.send(Server.areas.rename(id, area_id, Edit.of("{name} area", "{name} cart")))
+  _ = manager.send(Server.checks.add(id, CheckDetails { title: "{name} pays", areas: [area_id] }))
   Customer {
     people: [copy manager, copy tester],
     refused: [(tester, only_for_managers)],
@@ -39,6 +45,7 @@ fn set_up_team(name: Str) -> Customer {
 const only_for_managers = """
   /_calls/* except /_calls/account/* /_calls/reset/* /_calls/session /_calls/sign_out
   /_calls/releases/list /_calls/releases/one /_calls/team/list /_calls/areas/list
+  /_calls/checklist/*
   """
 
 test "only managers and admins can use other people's accounts" with scenarios {

@@ -5,6 +5,8 @@ import ./account
 import ./account_mail
 import ./releases
 import ./areas
+import ./checklist
+import ./checks
 import ./people
 import ./reset
 import ./state { database }
@@ -21,6 +23,8 @@ pub fn config() -> http.Config {
 pub fn add(edit router: backend.Router) {
   account.add_routes(edit router)
   areas.add_routes(edit router)
+  checklist.add_routes(edit router)
+  checks.add_routes(edit router)
   releases.add_routes(edit router)
   people.add_routes(edit router)
   reset.add_routes(edit router)

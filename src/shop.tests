@@ -1,6 +1,9 @@
 // The release that most scenes begin with. Mia manages Shop 4.2, and Tom tests it.
-import test_tabs { BrowserTab }
+import test_tabs { BrowserTab, css }
 import server/scenarios { TestClient }
+import ./areas
+import ./checklist { Entry }
+import ./checks { CheckDetails }
 import ./people { invited }
 import ./releases { Details }
 import ./team
@@ -14,7 +17,41 @@ pub fn empty_shop() -> Shop {
   Shop { id, mia, tom, tom_id }
 }
 
+// The numbers of the checks in `planned_shop`.
+pub const checkout = 1
+pub const refunds = 2
+pub const filters = 3
+
+pub fn planned_shop() -> Shop {
+  shop = empty_shop()
+  for name in ["Cart", "Payments", "Search"] { _ = shop.mia.send(Server.areas.add(shop.id, name)) }
+  shop.add_check("Checkout", "Cart Payments", tester_id: shop.tom_id)
+  shop.add_check("Refunds", "Payments")
+  shop.add_check("Filters", "Search")
+  shop
+}
+
+// `names` are separated by spaces.
+pub fn Shop.area_ids(self, names: Str) -> List<Text> {
+  @mia.send(Server.areas.list(@id)).filter(tag => names.contains(tag.name)).map(tag => tag.id)
+}
+
+pub fn Shop.add_check(self, title: Str, covered: Str, tester_id: Text? = none) {
+  _ = @mia.send(Server.checks.add(@id, CheckDetails {
+    title,
+    areas: @area_ids(covered),
+    tester_id,
+  }))
+}
+
+pub fn Shop.entry(self, number: Int) -> Entry { @mia.send(Server.checklist.one(@id, number)) }
+
 // Opens one of the release's screens, such as "/setup".
 pub fn Shop.open(self, person: TestClient, screen: Str = "") -> BrowserTab {
   person.open_tab("/releases/{@id}{screen}")
+}
+
+// Returns the titles on a checklist, or in one of its groups.
+pub fn titles(tab: BrowserTab, group: Str = "") -> List<Text> {
+  tab.texts(css(if group.is_empty() { ".checks a" } else { ".checks[aria-label='{group}'] a" }))
 }

@@ -2,6 +2,8 @@
 import calls { CallError }
 import ./layout { Entrance }
 import ./account_screen
+import ./check_screen
+import ./checklist_screen
 import ./home_screen
 import ./people_screen
 import ./reset_screens

@@ -37,7 +37,7 @@ view Home() at "/" in Shell {
 
 view ReleaseCard(summary: Summary) {
   <li class="card stack">
-    <h2><a href="/releases/{summary.id}/setup">{summary.details.name}</a></h2>
+    <h2><a href="/releases/{summary.id}">{summary.details.name}</a></h2>
     <p class="muted">"Managed by {summary.manager}"</p>
   </li>
 }

@@ -16,6 +16,9 @@ pub view ReleaseLayout(id: Text, children: view()) at "/releases/{id}" in Shell 
     </hgroup>
   </header>
   <nav class="release-nav" aria-label="This release">
+    <a href="/releases/{id}" aria-current={if @section == "checks" { "page" }}>
+      "Checklist"
+    </a>
     <a href="/releases/{id}/setup" aria-current={if @section == "setup" { "page" }}>
       "Setup"
     </a>

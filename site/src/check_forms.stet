@@ -1,0 +1,90 @@
+// The dialogs in which the manager adds a check or edits one.
+import editing { Draft }
+import widgets/dialog
+import widgets/toasts
+import ../../src/areas { Tag }
+import ../../src/checklist { Entry }
+import ../../src/checks { CheckDetails }
+import ../../src/team { Teammate }
+
+// This stays open, since checks are usually listed several at a time.
+pub view NewCheckDialog(release_id: Text, tags: List<Tag>, teammates: List<Teammate>, on.close) {
+  var draft = Draft<CheckDetails>.blank()
+
+  <dialog.Dialog aria-label="New check" class="roomy" on.close={on.close()}>
+    <form
+      edits={edit @draft}
+      key={release_id}
+      on.submit={
+        number = await Server.checks.add(release_id, form)
+        form.reset()
+        toasts.show("Added check #{number}.", kind: :success)
+        Window.focus("check-title")
+      }
+    >
+      <h2>"New check"</h2>
+      <CheckFields check={edit @draft} tags={tags} teammates={teammates}/>
+      <footer>
+        <button type="button" on.click={on.close()}>"Close"</button>
+        <button class="primary">"Add to checklist"</button>
+      </footer>
+    </form>
+  </dialog.Dialog>
+}
+
+pub view EditCheckDialog(
+  release_id: Text,
+  entry: Entry,
+  tags: List<Tag>,
+  teammates: List<Teammate>,
+  on.close,
+) {
+  var draft = Draft.of(entry.details)
+
+  <dialog.Dialog aria-label="Edit check" class="roomy" on.close={on.close()}>
+    <form
+      edits={edit @draft}
+      key={entry.number}
+      on.submit={
+        await Server.checks.update(release_id, entry.number, form)
+        on.close()
+      }
+    >
+      <h2>"Edit check #{entry.number}"</h2>
+      <CheckFields check={edit @draft} tags={tags} teammates={teammates}/>
+      <p class="muted">
+        "Its results are kept, and are judged by the areas ticked here. To test something different, add a new check instead."
+      </p>
+      <footer>
+        <button type="button" on.click={on.close()}>"Cancel"</button>
+        <button class="primary">"Save"</button>
+      </footer>
+    </form>
+  </dialog.Dialog>
+}
+
+view CheckFields(edit check: Draft<CheckDetails>, tags: List<Tag>, teammates: List<Teammate>) {
+  <div>
+    <label>
+      "What must work" <input id="check-title" value={edit @check.title} required autofocus/>
+    </label>
+  </div>
+  <fieldset class="area-choices">
+    <legend>"Areas that it covers"</legend>
+    for tag in tags {
+      <label><input type="checkbox" value={tag.id} checked={edit @check.areas}/>{tag.name}</label>
+    }
+  </fieldset>
+  <div>
+    <label>"How to test it (optional)" <textarea value={edit @check.steps}></textarea></label>
+  </div>
+  <div>
+    <label>
+      "Tester"
+      <select value={edit @check.tester_id}>
+        <option value="">"Anyone"</option>
+        for teammate in teammates { <option value={teammate.id}>{teammate.name}</option> }
+      </select>
+    </label>
+  </div>
+}

@@ -1,0 +1,104 @@
+// A release's main screen lists its checks.
+import icons { Icon }
+import text_search
+import ../../src/areas
+import ../../src/checklist { Entry }
+import ../../src/releases { Summary }
+import ../../src/team
+import ./check_forms { NewCheckDialog }
+import ./parts { AreaBadges }
+import ./release_layout { ReleaseLayout }
+
+view ChecklistScreen(
+  id: Text,
+  edit search: Text = "",
+  edit area: Text = "",
+  edit mine: Bool = false,
+) at "/releases/{id}" in ReleaseLayout {
+  live release = await Server.releases.one(id)
+  live entries = await Server.checklist.list(id)
+  live tags = await Server.areas.list(id)
+  live teammates = await Server.team.list(id)
+  live shown = @entries.filter(entry => {
+    text_search.contains("#{entry.number} {entry.details.title}", @search)
+      and (@area.is_empty() or entry.details.areas.has(@area))
+      and (not @mine or entry.is_mine)
+  })
+
+  var is_adding = false
+
+  if @entries.is_empty() {
+    <NoChecks release={@release} has_areas={not @tags.is_empty()} on.add={@is_adding = true}/>
+  } else {
+    <div class="row filters">
+      <input
+        type="search"
+        aria-label="Search checks"
+        placeholder="Search checks"
+        value={edit @search}
+      />
+      <select aria-label="Area" value={edit @area}>
+        <option value="">"All areas"</option>
+        for tag in @tags { <option value={tag.id}>{tag.name}</option> }
+      </select>
+      <label><input type="checkbox" role="switch" checked={edit @mine}/>"Assigned to me"</label>
+      if @release.may_manage {
+        <button class="end" on.click={@is_adding = true}>
+          <Icon name={icons.plus}/>"Add check"
+        </button>
+      }
+    </div>
+    if @shown.is_empty() { <p class="empty">"No checks match."</p> }
+    <CheckGroup release={@release} label="Checks" entries={@shown.filter(it => not it.is_dropped)}/>
+    <CheckGroup release={@release} label="Dropped" entries={@shown.filter(it => it.is_dropped)}/>
+  }
+  if @is_adding {
+    <NewCheckDialog
+      release_id={id}
+      tags={@tags}
+      teammates={@teammates}
+      on.close={@is_adding = false}
+    />
+  }
+}
+
+view NoChecks(release: Summary, has_areas: Bool, on.add) {
+  <div class="empty">
+    <Icon name={icons.list_checks}/>
+    if not release.may_manage {
+      <p>"{release.manager} hasn't listed any checks yet."</p>
+    } else if has_areas {
+      <p>
+        "List the checks that must pass before this ships, and tag each with the areas that it covers."
+      </p>
+      <button class="primary" on.click={on.add()}>"Add check"</button>
+    } else {
+      <p>
+        "Begin by naming the product's areas, such as Search or Payments. Each check covers some of them."
+      </p>
+      <a class="button primary" href="/releases/{release.id}/setup">"Name the areas"</a>
+    }
+  </div>
+}
+
+view CheckGroup(release: Summary, label: Str, entries: List<Entry>) {
+  if entries.is_empty() { return }
+  <div class="check-group">
+    <h2>{label} <span class="badge">"{entries.size}"</span></h2>
+    <ul class="checks" aria-label={label}>
+      for entry in entries { <CheckRow release={release} entry={entry}/> }
+    </ul>
+  </div>
+}
+
+view CheckRow(release: Summary, entry: Entry) {
+  <li>
+    <div class="check-text">
+      <div class="check-heading">
+        <a href="/releases/{release.id}/checks/{entry.number}">{entry.details.title}</a>
+        <AreaBadges names={entry.area_names}/>
+      </div>
+    </div>
+    if entry.tester is some(name) { <small class="muted tester">"For {name}"</small> }
+  </li>
+}

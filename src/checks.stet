@@ -1,0 +1,73 @@
+// The manager's changes to the list of checks.
+import calls { Edit, Seen }
+import server/backend { Tx }
+import ./areas
+import ./rows { Check, CheckTitle, CoveredAreas, Note, Release }
+import ./state { State, Viewer }
+
+// The checklist is worked out and sent whole, after every change to it.
+const max_checks = 1_000
+
+pub data CheckDetails {
+  title: CheckTitle,
+  steps: Note = "",
+  areas: CoveredAreas,
+  tester_id: Text? = none,
+}
+
+// A check whose tester has left the team is anyone's.
+pub fn CheckDetails.new(check: Check, release: Release) -> CheckDetails {
+  tester_id: Text? = if check.tester_id is some(id) and release.has_on_team(id) { id } else { none }
+  CheckDetails { title: check.title, steps: check.steps, areas: check.areas, tester_id }
+}
+
+// Returns the new check's number.
+export mutation add(edit db: State, edit tx: Tx, release_id: Text, details: CheckDetails) -> Int {
+  viewer = db.permit(tx, release_id, :manage)
+  number = db.checks_of(viewer).size + 1
+  if number > max_checks {
+    fail calls.invalid("A release can have at most {max_checks.with_commas()} checks.")
+  }
+
+  db.put_check(viewer, validated(db, viewer, number, details))
+  number
+}
+
+export mutation update(
+  edit db: State,
+  edit tx: Tx,
+  release_id: Text,
+  number: Int,
+  change: Edit<CheckDetails>,
+) -> CheckDetails {
+  viewer = db.permit(tx, release_id, :manage)
+  saved = db.check_of(viewer, number)
+  var edited = validated(db, viewer, number, change.over(CheckDetails(saved, viewer.release)))
+  edited.is_dropped = saved.is_dropped
+  db.put_check(viewer, edited)
+  CheckDetails(edited, viewer.release)
+}
+
+export mutation set_dropped(
+  edit db: State,
+  edit tx: Tx,
+  release_id: Text,
+  number: Int,
+  seen: Seen<CheckDetails>,
+  is_dropped: Bool,
+) {
+  viewer = db.permit(tx, release_id, :manage)
+  saved = db.check_of(viewer, number)
+  seen.check_unchanged(CheckDetails(saved, viewer.release))
+  if saved.is_dropped == is_dropped { return }
+  db.put_check(viewer, Check { ..saved, is_dropped })
+}
+
+fn validated(db: State, viewer: Viewer, number: Int, details: CheckDetails) -> Check {
+  CheckDetails { title, steps, tester_id, .. } = details
+  if tester_id is some(id) and not viewer.release.has_on_team(id) {
+    fail calls.invalid("That tester isn't on this release's team.")
+  }
+
+  Check { number, title, steps, areas: areas.ticked(db, viewer, details.areas), tester_id }
+}

@@ -1,0 +1,93 @@
+import test_tabs { css, role }
+import server/scenarios
+import ./main { play }
+import ./shop { checkout, empty_shop, planned_shop, titles }
+import ./team
+
+test "the manager lists checks, each with at least one area" with scenarios, test_tabs {
+  play(() => {
+    shop = empty_shop()
+    expect shop.open(shop.tom).is_visible("Mia hasn't listed any checks yet.")
+    expect shop.open(shop.mia).is_visible("Name the areas")
+    for name in ["Cart", "Search", "Mail"] { _ = shop.mia.send(Server.areas.add(shop.id, name)) }
+
+    tab = shop.open(shop.mia)
+    tab.click("Add check")
+    tab.type("What must work", "Receipts")
+    tab.click("Add to checklist")
+    expect tab.is_visible("Tick at least one area.")
+    tab.click(role(:checkbox, "Mail"))
+    tab.click(role(:checkbox, "Cart"))
+    tab.type("Tester", "Tom")
+    tab.click("Add to checklist")
+    expect tab.value("What must work") == ""
+    tab.click("Close")
+    expect titles(tab) == ["Receipts"] and tab.is_visible("For Tom")
+    expect tab.texts(css(".checks .badge")) == ["Cart", "Mail"]
+  })
+}
+
+test "the list can be narrowed by words, by area and by tester" with scenarios, test_tabs {
+  play(() => {
+    shop = planned_shop()
+    tab = shop.open(shop.tom)
+    tab.type("Search checks", "REF")
+    expect titles(tab) == ["Refunds"]
+    tab.type("Search checks", "")
+    tab.type("Area", "Payments")
+    expect titles(tab) == ["Checkout", "Refunds"]
+    tab.click("Assigned to me")
+    expect titles(tab) == ["Checkout"]
+    tab.type("Area", "Search")
+    expect tab.is_visible("No checks match.")
+  })
+}
+
+test "the manager edits a check, drops it and restores it" with scenarios, test_tabs {
+  play(() => {
+    shop = planned_shop()
+    tab = shop.open(shop.mia)
+    tab.click("Checkout")
+    tab.click("Edit")
+    tab.type("How to test it (optional)", "Buy a hat.")
+    tab.click(role(:checkbox, "Cart"))
+    tab.click("Save")
+    expect tab.is_visible("Buy a hat.") and tab.texts(css(".area-badges .badge")) == ["Payments"]
+
+    tab.click("Drop")
+    tab.click("Drop check")
+    expect titles(shop.open(shop.tom), "Dropped") == ["Checkout"]
+    tab.click("Restore")
+    expect not shop.entry(checkout).is_dropped
+  })
+}
+
+test "a check isn't edited or dropped from a screen that's out of date" with scenarios {
+  play(() => {
+    shop = planned_shop()
+    seen = shop.entry(checkout).details
+    retitled = Edit.of(seen, CheckDetails { ..seen, title: "Guest checkout" })
+    _ = shop.mia.send(Server.checks.update(shop.id, checkout, retitled))
+    stale = Edit.of(seen, CheckDetails { ..seen, steps: "Buy a hat." })
+    expect shop.mia.send(Server.checks.update(shop.id, checkout, stale)) fails e
+      and e.code == "changed_elsewhere"
+    expect shop.mia.send(Server.checks.set_dropped(shop.id, checkout, Seen.of(seen), true)) fails e
+      and e.code == "changed_elsewhere"
+  })
+}
+
+test "a check's areas and tester have to be the release's own" with scenarios {
+  play(() => {
+    shop = planned_shop()
+    lost = CheckDetails { title: "Lost", areas: ["nowhere"] }
+    expect shop.mia.send(Server.checks.add(shop.id, lost)) fails e and e.kind is :invalid
+    expect shop.mia.send(Server.areas.remove(shop.id, shop.area_ids("Cart")[0])) fails e
+      and e.message.starts_with("That area can't be removed")
+
+    toms = shop.entry(checkout).details
+    shop.mia.send(Server.team.remove(shop.id, shop.tom_id))
+    expect shop.entry(checkout).tester is none
+    expect shop.mia.send(Server.checks.add(shop.id, toms)) fails e
+      and e.message == "That tester isn't on this release's team."
+  })
+}
