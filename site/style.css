@@ -49,3 +49,14 @@ dialog.roomy { width: 38rem }
 .check-heading > a { color: inherit; font-weight: 600; text-decoration: none; overflow-wrap: anywhere }
 .check-heading > a:hover { text-decoration: underline }
 .check-title { font-size: 1.3rem }
+
+/* Candidates */
+.timeline { max-width: 50rem; padding: 0; list-style: none }
+.timeline > li { --gap: .6rem; position: relative; margin: 0 0 0 .5rem; padding: 0 0 2rem 1.5rem; border-inline-start: 2px solid var(--border) }
+.timeline > li:last-child { border-color: transparent }
+.timeline > li::before { content: ""; position: absolute; inset-inline-start: -8px; width: 14px; height: 14px; border: 2px solid var(--input); border-radius: 50%; background: var(--background) }
+.timeline > .newest::before { border-color: var(--primary); background: var(--primary) }
+.timeline > li > .row { min-height: 2rem; margin-top: calc(7px - 1rem) }
+.facts { display: grid; grid-template-columns: 5.5rem 1fr; gap: .5rem; margin: 0 }
+.facts dt { color: var(--muted-foreground) }
+.facts :is(dd, ul) { margin: 0; padding: 0; list-style: none }

@@ -1,9 +1,10 @@
-import calls { Edit }
+import calls { Edit, Seen }
 import server/access_test { Customer }
-import server/scenarios { anonymous }
+import server/scenarios { TestClient, anonymous }
 import server/two_worlds
 import ./account { joined, signed_in }
 import ./areas
+import ./candidates
 import ./checks { CheckDetails }
 import ./main { play }
 import ./people { invited }
@@ -31,9 +32,7 @@ fn set_up_team(name: Str) -> Customer {
 
   id = manager.send(Server.releases.start(Details { name: "{name} 1.0" }))
   manager.send(Server.team.add(id, [tester_id, leaver_id]))
-  area_id = manager.send(Server.areas.add(id, "{name} area"))
-  _ = manager.send(Server.areas.rename(id, area_id, Edit.of("{name} area", "{name} cart")))
-  _ = manager.send(Server.checks.add(id, CheckDetails { title: "{name} pays", areas: [area_id] }))
+  fill_in_release(manager, id, name)
   Customer {
     people: [copy manager, copy tester],
     refused: [(tester, only_for_managers)],
@@ -41,11 +40,25 @@ fn set_up_team(name: Str) -> Customer {
   }
 }
 
+// The test copies these calls, whose arguments it couldn't guess.
+fn fill_in_release(manager: TestClient, id: Str, name: Str) {
+  area_id = manager.send(Server.areas.add(id, "{name} area"))
+  _ = manager.send(Server.areas.rename(id, area_id, Edit.of("{name} area", "{name} cart")))
+
+  details = CheckDetails { title: "{name} pays", areas: [area_id] }
+  check = manager.send(Server.checks.add(id, details))
+  _ = manager.send(Server.checks.update(id, check, Edit.of(details, details)))
+  manager.send(Server.checks.set_dropped(id, check, Seen.of(details), false))
+
+  candidate = manager.send(Server.candidates.enter(id, 0, [], "{name} build"))
+  manager.send(Server.candidates.add_missed_area(id, candidate, area_id))
+}
+
 // What a lower role may use follows `except`, so that a route that's added later is refused too.
 const only_for_managers = """
   /_calls/* except /_calls/account/* /_calls/reset/* /_calls/session /_calls/sign_out
   /_calls/releases/list /_calls/releases/one /_calls/team/list /_calls/areas/list
-  /_calls/checklist/*
+  /_calls/checklist/* /_calls/candidates/list
   """
 
 test "only managers and admins can use other people's accounts" with scenarios {

@@ -37,11 +37,9 @@ export mutation rename(
   change: Edit<AreaName>,
 ) -> AreaName {
   viewer = db.permit(tx, release_id, :manage)
-  all = db.areas_of(viewer)
-  area =
-    all.first_where(it => it.id == area_id) else fail calls.not_found("That area has been removed.")
+  area = db.area_of(viewer, area_id)
   name = change.over(area.name)
-  check_name_is_free(all.filter(it => it.id != area_id), name)
+  check_name_is_free(db.areas_of(viewer).filter(it => it.id != area_id), name)
   db.put_area(viewer, Area { id: area_id, name })
   name
 }

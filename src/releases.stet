@@ -12,10 +12,13 @@ fn Details.new(release: Release) -> Details {
   Details { name: release.name, target: release.target }
 }
 
+pub data CandidateLabel { key number: Int, name: Text }
+
 pub data Summary {
   key id: Text,
   details: Details,
   manager: Text,
+  candidates: List<CandidateLabel>,  // The oldest comes first.
   may_record: Bool,
   may_manage: Bool,
   may_hand_over: Bool,
@@ -26,6 +29,8 @@ fn summarize(db: State, viewer: Viewer) -> Summary {
     id: viewer.release_id,
     details: Details(viewer.release),
     manager: account.name_of(db, viewer.release.manager_id),
+    candidates: db.candidates_of(viewer)
+      .map(it => CandidateLabel { number: it.number, name: it.name }),
     may_record: viewer.may(:record),
     may_manage: viewer.may(:manage),
     may_hand_over: viewer.may(:hand_over),

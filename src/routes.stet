@@ -5,6 +5,7 @@ import ./account
 import ./account_mail
 import ./releases
 import ./areas
+import ./candidates
 import ./checklist
 import ./checks
 import ./people
@@ -23,6 +24,7 @@ pub fn config() -> http.Config {
 pub fn add(edit router: backend.Router) {
   account.add_routes(edit router)
   areas.add_routes(edit router)
+  candidates.add_routes(edit router)
   checklist.add_routes(edit router)
   checks.add_routes(edit router)
   releases.add_routes(edit router)

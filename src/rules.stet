@@ -9,7 +9,7 @@ pub State is saved_state.Stored {
 
   fn rules(before: State, after: State, edit tx: Tx) {
     // A new table won't compile until it's listed here.
-    State { names, releases, areas, checks } = after
+    State { names, releases, areas, checks, candidates } = after
 
     only_own_name = names.all_changes(before.names, (user_id, _, _) => user_id == tx.user_id)
     tx.guard_rule(
@@ -43,22 +43,41 @@ pub State is saved_state.Stored {
     planned_by_manager = areas.all_changes(
       before.areas,
       (key, _, _) => before.is_managed_by(tx, key.0),
-    ) and checks.all_changes(before.checks, (key, _, _) => before.is_managed_by(tx, key.0))
+    )
+      and checks.all_changes(before.checks, (key, _, _) => before.is_managed_by(tx, key.0))
+      and candidates.all_changes(before.candidates, (key, _, _) => before.is_managed_by(tx, key.0))
     kept_planning = tx.keeps_rule("only its manager plans a release", planned_by_manager)
     proved require kept_planning
 
     checks_stay = checks.all_changes(before.checks, (_, _, now) => now is not none)
     kept_checks = tx.keeps_rule("a check can be dropped, but never erased", checks_stay)
     proved require kept_checks
+
+    candidates_stay = candidates.all_changes(before.candidates, (_, was, now) => {
+      previous = was else return true
+      current = now else return false
+      current == Candidate { ..previous, changed: current.changed }
+        and previous.changed.all(area_id => current.changed.has(area_id))
+    })
+
+    kept_candidates = tx.keeps_rule("a candidate only ever gains ticks", candidates_stay)
+    proved require kept_candidates
   }
 
   fn invariants(before: State, after: State, edit guards: saved_state.Checks) {
-    tags_exist = after.checks.all_changes(before.checks, (key, _, now) => {
+    covered_exist = after.checks.all_changes(before.checks, (key, _, now) => {
       check = now else return true
       after.has_areas(key.0, check.areas)
     })
 
-    guards.guard_rule("every tag is one of the release's areas", tags_exist)
+    guards.guard_rule("a check covers only the release's areas", covered_exist)
+
+    changed_exist = after.candidates.all_changes(before.candidates, (key, _, now) => {
+      candidate = now else return true
+      after.has_areas(key.0, candidate.changed)
+    })
+
+    guards.guard_rule("a candidate changes only the release's areas", changed_exist)
 
     used_areas_stay = after.areas.all_changes(before.areas, (key, _, now) => {
       now is not none or not after.is_area_used(key.0, key.1)

@@ -2,6 +2,7 @@
 import test_tabs { BrowserTab, css }
 import server/scenarios { TestClient }
 import ./areas
+import ./candidates
 import ./checklist { Entry }
 import ./checks { CheckDetails }
 import ./people { invited }
@@ -42,6 +43,12 @@ pub fn Shop.add_check(self, title: Str, covered: Str, tester_id: Text? = none) {
     areas: @area_ids(covered),
     tester_id,
   }))
+}
+
+// Enters RC1, then RC2, and so on.
+pub fn Shop.enter_candidate(self, changed: Str) {
+  count = @mia.send(Server.candidates.list(@id)).size
+  _ = @mia.send(Server.candidates.enter(@id, count, @area_ids(changed), "RC{count + 1}"))
 }
 
 pub fn Shop.entry(self, number: Int) -> Entry { @mia.send(Server.checklist.one(@id, number)) }

@@ -10,7 +10,7 @@ import server/members
 import server/saved_state { Tx }
 import server/store
 import ./roles { Role }
-import ./rows { Area, Check, Release, UserName }
+import ./rows { Area, Candidate, Check, Release, UserName }
 
 pub type State {
   // By user id. Testers are shown these, and not email addresses.
@@ -20,6 +20,7 @@ pub type State {
   // Each of these keys begins with a release's id.
   areas: store.Table<(Text, Text), Area> = store.Table(),
   checks: store.Table<(Text, Int), Check> = store.Table(),
+  candidates: store.Table<(Text, Int), Candidate> = store.Table(),
 }
 
 pub State is store.Tables

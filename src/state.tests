@@ -7,7 +7,13 @@ fn sample_state() -> State {
   sample.releases.insert("r", Release { name: "4.2", manager_id: "mia", tester_ids: ["tom"] })
   for id in ["cart", "search", "mail"] { sample.areas.insert(("r", id), Area { id, name: id }) }
   sample.checks.insert(("r", 1), covering(1, "cart"))
+  sample.candidates.insert(("r", 1), changing(1, []))
+  sample.candidates.insert(("r", 2), changing(2, ["search"]))
   sample
+}
+
+fn changing(number: Int, changed: [Text]) -> Candidate {
+  Candidate { number, name: "RC{number}", changed, entered_at: Moment.epoch() }
 }
 
 fn covering(number: Int, area_id: Str) -> Check {
@@ -57,9 +63,10 @@ test "only its manager changes a release, though an admin can hand it over" {
 
 test "only its manager plans a release" {
   user_id = each("mia", "tom", "max", "ada")
-  expect is_allowed(user_id, db => db.areas.remove(("r", "mail"))) == (user_id == "mia")
-  expect is_allowed(user_id, db => db.checks.put(("r", 2), covering(2, "cart")))
-    == (user_id == "mia")
+  is_hers = user_id == "mia"
+  expect is_allowed(user_id, db => db.areas.remove(("r", "mail"))) == is_hers
+  expect is_allowed(user_id, db => db.checks.put(("r", 2), covering(2, "cart"))) == is_hers
+  expect is_allowed(user_id, db => db.candidates.put(("r", 3), changing(3, []))) == is_hers
 }
 
 test "a check is never erased" {
@@ -69,4 +76,17 @@ test "a check is never erased" {
 test "a check only covers areas that exist" {
   expect not is_allowed("mia", db => db.checks.put(("r", 2), covering(2, "nowhere")))
   expect not is_allowed("mia", db => db.areas.remove(("r", "cart")))
+}
+
+test "a candidate only changes areas that exist" {
+  expect not is_allowed("mia", db => db.candidates.put(("r", 3), changing(3, ["nowhere"])))
+  expect not is_allowed("mia", db => db.areas.remove(("r", "search")))
+}
+
+test "a candidate only ever gains ticks" {
+  expect is_allowed("mia", db => db.candidates.put(("r", 2), changing(2, ["search", "cart"])))
+  expect not is_allowed("mia", db => db.candidates.put(("r", 2), changing(2, ["cart"])))
+  expect not is_allowed("mia", db => db.candidates.remove(("r", 2)))
+  renamed = Candidate { ..changing(2, ["search"]), name: "Final" }
+  expect not is_allowed("mia", db => db.candidates.put(("r", 2), renamed))
 }

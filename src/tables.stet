@@ -8,6 +8,10 @@ pub fn State.areas_of(self, viewer: Viewer) -> List<Area> {
   @areas.all().under(viewer.release_id).values()
 }
 
+pub fn State.area_of(self, viewer: Viewer, area_id: Str) -> Area {
+  @areas.get((viewer.release_id, area_id)) else fail calls.not_found("That area has been removed.")
+}
+
 // This includes those that have been dropped.
 pub fn State.checks_of(self, viewer: Viewer) -> List<Check> {
   @checks.all().under(viewer.release_id).values()
@@ -18,8 +22,19 @@ pub fn State.check_of(self, viewer: Viewer, number: Int) -> Check {
     else fail calls.not_found("This release has no such check.")
 }
 
+// The oldest comes first.
+pub fn State.candidates_of(self, viewer: Viewer) -> List<Candidate> {
+  @candidates.all().under(viewer.release_id).values()
+}
+
+pub fn State.candidate_of(self, viewer: Viewer, number: Int) -> Candidate {
+  @candidates.get((viewer.release_id, number))
+    else fail calls.not_found("This release has no such candidate.")
+}
+
 fn State.is_area_used(self, release_id: Str, area_id: Str) -> Bool {
   @checks.all().under(release_id).values().any(check => check.areas.has(area_id))
+    or @candidates.all().under(release_id).values().any(candidate => candidate.changed.has(area_id))
 }
 
 // ## Writing
@@ -50,4 +65,14 @@ pub fn State.remove_area(edit self, viewer: Viewer, area_id: Str) {
 
 pub fn State.put_check(edit self, viewer: Viewer, check: Check) {
   @checks.put((viewer.release_id, check.number), check)
+}
+
+pub fn State.add_candidate(edit self, viewer: Viewer, candidate: Candidate) {
+  @candidates.insert((viewer.release_id, candidate.number), candidate)
+}
+
+pub fn State.tick_area(edit self, viewer: Viewer, number: Int, area_id: Str) {
+  var candidate = @candidate_of(viewer, number)
+  candidate.changed.push(area_id)
+  @candidates.put((viewer.release_id, number), candidate)
 }

@@ -1,12 +1,17 @@
 // The heading and the links that all of a release's screens share.
+import icons { Icon }
 import locale
 import router
+import ../../src/areas
 import ../../src/releases { Summary }
+import ./candidate_form { NewCandidateDialog }
 import ./layout { Shell }
 
 pub view ReleaseLayout(id: Text, children: view()) at "/releases/{id}" in Shell {
   live release = await Server.releases.one(id)
+  live tags = await Server.areas.list(id)
   live section = router.segments().get(2) else "checks"
+  var is_entering = false
 
   <title>{@release.details.name}</title>
   <header>
@@ -14,16 +19,27 @@ pub view ReleaseLayout(id: Text, children: view()) at "/releases/{id}" in Shell 
       <h1>{@release.details.name}</h1>
       <p><Byline release={@release}/></p>
     </hgroup>
+    if @release.may_manage {
+      <button on.click={@is_entering = true}>
+        <Icon name={icons.package_plus}/>"New candidate"
+      </button>
+    }
   </header>
   <nav class="release-nav" aria-label="This release">
     <a href="/releases/{id}" aria-current={if @section == "checks" { "page" }}>
       "Checklist"
+    </a>
+    <a href="/releases/{id}/candidates" aria-current={if @section == "candidates" { "page" }}>
+      "Candidates"
     </a>
     <a href="/releases/{id}/setup" aria-current={if @section == "setup" { "page" }}>
       "Setup"
     </a>
   </nav>
   children()
+  if @is_entering {
+    <NewCandidateDialog key={id} release={@release} tags={@tags} on.close={@is_entering = false}/>
+  }
 }
 
 pub view Byline(release: Summary) {

@@ -1,0 +1,60 @@
+// The dialog in which the manager enters a candidate, and ticks the areas that it changed.
+import widgets/dialog
+import ../../src/areas { Tag }
+import ../../src/candidates
+import ../../src/releases { CandidateLabel, Summary }
+import ./layout { Field }
+
+pub view NewCandidateDialog(release: Summary, tags: List<Tag>, on.close) {
+  // The ticks compare the new build with this one, so it mustn't follow a change in another tab.
+  var previous: CandidateLabel? = release.candidates.last()
+  var changed = List<Text>()
+  live previous_number = @previous?.number else 0
+
+  fn set_ticked(area_id: Str, is_ticked: Bool) {
+    @changed.retain(id => id != area_id)
+    if is_ticked { @changed.push(area_id) }
+  }
+
+  <dialog.Dialog aria-label="Enter a candidate" class="roomy" on.close={on.close()}>
+    <form
+      on.submit={
+        _ = await Server.candidates.enter(release.id, @previous_number, @changed, form)
+        on.close()
+      }
+    >
+      <h2>"Enter a candidate"</h2>
+      <Field label="Name" name="name" value="RC{@previous_number + 1}" required/>
+      if @previous is some(previous) {
+        <fieldset class="area-choices">
+          <legend>"Areas that changed since {previous.name}"</legend>
+          for tag in tags {
+            <label>
+              <input
+                type="checkbox"
+                checked={@changed.has(tag.id)}
+                on.change={set_ticked(tag.id, checked)}
+              />
+              {tag.name}
+            </label>
+          }
+        </fieldset>
+      } else {
+        <p class="alert">"This is the first candidate, so every check has to be run on it."</p>
+      }
+      <div>
+        <label>
+          "Notes for testers (optional)"
+          <textarea name="note" placeholder="Where to get the build, and what's in it"></textarea>
+        </label>
+      </div>
+      <p class="muted">
+        "You can tick more areas later, but can't untick one or rename the candidate."
+      </p>
+      <footer>
+        <button type="button" on.click={on.close()}>"Cancel"</button>
+        <button class="primary">"Enter candidate"</button>
+      </footer>
+    </form>
+  </dialog.Dialog>
+}

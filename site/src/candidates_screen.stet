@@ -1,0 +1,74 @@
+// A release's candidates, with what each one changed.
+import widgets/dialog
+import widgets/menus
+import widgets/relative_time { RelativeTime }
+import ../../src/areas { Tag }
+import ../../src/candidates { Build }
+import ../../src/releases { Summary }
+import ./parts { AreaBadges }
+import ./release_layout { ReleaseLayout }
+
+view CandidatesScreen(id: Text) at "/releases/{id}/candidates" in ReleaseLayout {
+  live release = await Server.releases.one(id)
+  live builds = await Server.candidates.list(id)
+  live tags = await Server.areas.list(id)
+
+  <title>"Candidates for {@release.details.name}"</title>
+  if @builds.is_empty() {
+    <p class="empty">"A candidate is a build that might ship. None has been entered yet."</p>
+  }
+  <ol class="timeline">
+    for build in @builds {
+      <CandidateCard release={@release} build={build} tags={@tags}/>
+    }
+  </ol>
+}
+
+view CandidateCard(release: Summary, build: Build, tags: List<Tag>) {
+  live is_newest = build.number == release.candidates.size
+  live unticked = tags.filter(tag => not build.changed.has(tag.id))
+
+  <li class="stack" class.newest={@is_newest}>
+    <div class="row">
+      <h2>{build.name}</h2>
+      if @is_newest { <span class="badge primary">"Newest"</span> }
+      <RelativeTime class="muted" at={build.entered_at} is_past={true}/>
+      if release.may_manage and build.number > 1 and not @unticked.is_empty() {
+        <MissedAreaMenu release_id={release.id} build={build} unticked={@unticked}/>
+      }
+    </div>
+    if not build.note.is_blank() { <p class="typed">{build.note}</p> }
+    if build.number == 1 {
+      <p class="muted">"This is the first candidate, so there was nothing to reopen."</p>
+    } else {
+      <dl class="facts">
+        <dt>"Changed"</dt>
+        <dd>
+          if build.changed.is_empty() {
+            "No areas"
+          } else {
+            <AreaBadges names={build.changed_names}/>
+          }
+        </dd>
+      </dl>
+    }
+  </li>
+}
+
+view MissedAreaMenu(release_id: Text, build: Build, unticked: List<Tag>) {
+  action tick(tag: Tag) {
+    skip if running
+
+    detail = "Earlier passes that cover {tag.name} will no longer stand. This can't be undone."
+    if await dialog.confirm("Did {build.name} change {tag.name}?", detail, accept: "Tick it") {
+      await Server.candidates.add_missed_area(release_id, build.number, tag.id)
+    }
+  }
+
+  <menus.Menu class="ghost small end" aria-label="Add a missed area to {build.name}">
+    view label() { "Add a missed area" }
+    for tag in unticked {
+      <menus.MenuItem on.click={tick(tag)}>{tag.name}</menus.MenuItem>
+    }
+  </menus.Menu>
+}
