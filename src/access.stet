@@ -9,6 +9,7 @@ pub check Viewer {
   pub readonly release_id: Text,
   pub readonly release: Release,
   rank: Int,
+  reader: Reader,
 }
 
 fn State.find_viewer(self, user_id: Str, rank: Int, release_id: Str) -> Viewer? {
@@ -17,10 +18,11 @@ fn State.find_viewer(self, user_id: Str, rank: Int, release_id: Str) -> Viewer? 
       and (saved.manager_id == user_id
         or saved.tester_ids.has(user_id)
         or rank >= Role.admin.rank()))
+  claim if result is some(viewer) { viewer.reader.owner == release_id }
 
   release = try @releases.get(release_id)
   if not release.has_on_team(user_id) and rank < Role.admin.rank() { return none }
-  Viewer { user_id, release_id, release, rank }
+  Viewer { user_id, release_id, release, rank, reader: private_rows.read_as(release_id) }
 }
 
 // Returns a Viewer for each release that the user may see, newest first.

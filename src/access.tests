@@ -9,6 +9,7 @@ import ./checks { CheckDetails }
 import ./main { play }
 import ./people { invited }
 import ./releases { Details }
+import ./results
 import ./team
 
 // These fail if someone can see or change what's another's, or use what's for a higher role. They
@@ -52,13 +53,14 @@ fn fill_in_release(manager: TestClient, id: Str, name: Str) {
 
   candidate = manager.send(Server.candidates.enter(id, 0, [], "{name} build"))
   manager.send(Server.candidates.add_missed_area(id, candidate, area_id))
+  _ = manager.send(Server.results.record(id, check, candidate, :pass, "{name} note"))
 }
 
 // What a lower role may use follows `except`, so that a route that's added later is refused too.
 const only_for_managers = """
   /_calls/* except /_calls/account/* /_calls/reset/* /_calls/session /_calls/sign_out
   /_calls/releases/list /_calls/releases/one /_calls/team/list /_calls/areas/list
-  /_calls/checklist/* /_calls/candidates/list
+  /_calls/checklist/* /_calls/candidates/list /_calls/results/*
   """
 
 test "only managers and admins can use other people's accounts" with scenarios {

@@ -68,3 +68,10 @@ pub fn ticked(db: State, viewer: Viewer, ids: [Text]) -> List<Text> {
 pub fn names(all: [Area], ids: [Text]) -> List<Text> {
   all.filter(area => ids.has(area.id)).map(area => Text(area.name))
 }
+
+// Lists them as a sentence would, as in "Cart, Search and Mail".
+pub fn in_words(all: [Area], ids: [Text]) -> Text {
+  var listed = names(all, ids)
+  last = listed.pop() else return "no areas"
+  if listed.is_empty() { last } else { "{listed.join(", ")} and {last}" }
+}

@@ -60,6 +60,11 @@ pub data Candidate {
 
 pub type Outcome = pass | failure
 
+pub table Outcome.verb(self) -> Str {
+  :pass    => "passed"
+  :failure => "failed"
+}
+
 pub data TestResult {
   candidate: CandidateNumber,
   outcome: Outcome,

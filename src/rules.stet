@@ -9,7 +9,7 @@ pub State is saved_state.Stored {
 
   fn rules(before: State, after: State, edit tx: Tx) {
     // A new table won't compile until it's listed here.
-    State { names, releases, areas, checks, candidates } = after
+    State { names, releases, areas, checks, candidates, results } = after
 
     only_own_name = names.all_changes(before.names, (user_id, _, _) => user_id == tx.user_id)
     tx.guard_rule(
@@ -62,6 +62,28 @@ pub State is saved_state.Stored {
 
     kept_candidates = tx.keeps_rule("a candidate only ever gains ticks", candidates_stay)
     proved require kept_candidates
+
+    results_stay = results.all_old_rows(before.results, _ => false)
+    kept_results = tx.keeps_rule("a result is never changed or removed", results_stay)
+    proved require kept_results
+
+    // A pass for a candidate that's still to come would stand through that candidate's changes.
+    results_are_genuine = results.all_changes(before.results, (key, _, now) => {
+      (release_id, number, _) = key
+      stored = now else return true
+      recorded = stored.read(private_rows.read_as(release_id)) else return false
+      recorded.tester_id == tx.user_id
+        and before.releases.get(release_id) is some(release)
+        and release.has_on_team(tx.user_id)
+        and before.checks.has((release_id, number))
+        and before.candidates.has((release_id, recorded.candidate))
+    })
+
+    kept_recording = tx.keeps_rule(
+      "the team records results in their own names, for what exists",
+      results_are_genuine,
+    )
+    proved require kept_recording
   }
 
   fn invariants(before: State, after: State, edit guards: saved_state.Checks) {

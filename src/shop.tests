@@ -7,6 +7,7 @@ import ./checklist { Entry }
 import ./checks { CheckDetails }
 import ./people { invited }
 import ./releases { Details }
+import ./results
 import ./team
 
 pub data Shop { id: Text, mia: TestClient, tom: TestClient, tom_id: Text }
@@ -49,6 +50,17 @@ pub fn Shop.add_check(self, title: Str, covered: Str, tester_id: Text? = none) {
 pub fn Shop.enter_candidate(self, changed: Str) {
   count = @mia.send(Server.candidates.list(@id)).size
   _ = @mia.send(Server.candidates.enter(@id, count, @area_ids(changed), "RC{count + 1}"))
+}
+
+// Has Tom pass each of these checks.
+pub fn Shop.pass(self, numbers: [Int], candidate: Int) {
+  for number in numbers {
+    _ = @tom.send(Server.results.record(@id, number, candidate, :pass))
+  }
+}
+
+pub fn Shop.reasons(self) -> List<Text> {
+  @mia.send(Server.checklist.list(@id)).map(entry => entry.verdict.reason)
 }
 
 pub fn Shop.entry(self, number: Int) -> Entry { @mia.send(Server.checklist.one(@id, number)) }

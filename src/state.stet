@@ -7,10 +7,11 @@ part tables
 import calls
 import server/backend { User }
 import server/members
+import server/private_rows { Private, Reader }
 import server/saved_state { Tx }
 import server/store
 import ./roles { Role }
-import ./rows { Area, Candidate, Check, Release, UserName }
+import ./rows { Area, Candidate, Check, Release, TestResult, UserName }
 
 pub type State {
   // By user id. Testers are shown these, and not email addresses.
@@ -21,6 +22,10 @@ pub type State {
   areas: store.Table<(Text, Text), Area> = store.Table(),
   checks: store.Table<(Text, Int), Check> = store.Table(),
   candidates: store.Table<(Text, Int), Candidate> = store.Table(),
+
+  // By release, check and id. Testers' notes describe faults that haven't been fixed, so each row
+  // is private to its release, even within this module.
+  results: store.Table<(Text, Int, Text), Private<TestResult>> = store.Table(),
 }
 
 pub State is store.Tables

@@ -9,7 +9,12 @@ fn sample_state() -> State {
   sample.checks.insert(("r", 1), covering(1, "cart"))
   sample.candidates.insert(("r", 1), changing(1, []))
   sample.candidates.insert(("r", 2), changing(2, ["search"]))
+  sample.results.insert(("r", 1, "a"), pass_by("tom", 1))
   sample
+}
+
+fn pass_by(tester_id: Str, candidate: Int) -> Private<TestResult> {
+  Private("r", TestResult { candidate, outcome: :pass, tester_id, recorded_at: Moment.epoch() })
 }
 
 fn changing(number: Int, changed: [Text]) -> Candidate {
@@ -89,4 +94,17 @@ test "a candidate only ever gains ticks" {
   expect not is_allowed("mia", db => db.candidates.remove(("r", 2)))
   renamed = Candidate { ..changing(2, ["search"]), name: "Final" }
   expect not is_allowed("mia", db => db.candidates.put(("r", 2), renamed))
+}
+
+test "a result is never changed or removed" {
+  expect not is_allowed("tom", db => db.results.put(("r", 1, "a"), pass_by("tom", 2)))
+  expect not is_allowed(each("tom", "mia"), db => db.results.remove(("r", 1, "a")))
+}
+
+test "the team records results in their own names, for what exists" {
+  expect is_allowed("tom", db => db.results.put(("r", 1, "b"), pass_by("tom", each(1, 2))))
+  expect not is_allowed("mia", db => db.results.put(("r", 1, "b"), pass_by("tom", 2)))
+  expect not is_allowed("sam", db => db.results.put(("r", 1, "b"), pass_by("sam", 2)))
+  expect not is_allowed("tom", db => db.results.put(("r", 1, "b"), pass_by("tom", 3)))
+  expect not is_allowed("tom", db => db.results.put(("r", 2, "b"), pass_by("tom", 2)))
 }

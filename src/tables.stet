@@ -32,6 +32,16 @@ pub fn State.candidate_of(self, viewer: Viewer, number: Int) -> Candidate {
     else fail calls.not_found("This release has no such candidate.")
 }
 
+// Returns a check's results, in the order that they were recorded.
+pub fn State.results_of(self, viewer: Viewer, number: Int) -> List<TestResult> {
+  @read_results(viewer.reader, number)
+}
+
+fn State.read_results(self, reader: Reader, number: Int) -> List<TestResult> {
+  stored = @results.all().under((reader.owner, number)).values()
+  stored.map(row => row.read(reader) else panic("a result is owned by the release in its key"))
+}
+
 fn State.is_area_used(self, release_id: Str, area_id: Str) -> Bool {
   @checks.all().under(release_id).values().any(check => check.areas.has(area_id))
     or @candidates.all().under(release_id).values().any(candidate => candidate.changed.has(area_id))
@@ -75,4 +85,14 @@ pub fn State.tick_area(edit self, viewer: Viewer, number: Int, area_id: Str) {
   var candidate = @candidate_of(viewer, number)
   candidate.changed.push(area_id)
   @candidates.put((viewer.release_id, number), candidate)
+}
+
+pub fn State.add_result(
+  edit self,
+  edit tx: Tx,
+  viewer: Viewer,
+  number: Int,
+  take recorded: TestResult,
+) {
+  @results.insert((viewer.release_id, number, tx.new_id()), Private(viewer.release_id, recorded))
 }

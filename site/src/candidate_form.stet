@@ -19,6 +19,7 @@ pub view NewCandidateDialog(release: Summary, tags: List<Tag>, on.close) {
   <dialog.Dialog aria-label="Enter a candidate" class="roomy" on.close={on.close()}>
     <form
       on.submit={
+        // allow(unchecked-edit): The name is only a suggestion, and replaces nothing.
         _ = await Server.candidates.enter(release.id, @previous_number, @changed, form)
         on.close()
       }

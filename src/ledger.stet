@@ -1,0 +1,54 @@
+// Says how a check stands, and why, in the words that the team reads.
+import ./account
+import ./areas
+import ./rows { Area, Candidate, Check, TestResult }
+import ./standing { Standing }
+import ./state { State, Viewer }
+
+// The checklist shows its groups in this order.
+pub type Status = failed | reopened | untested | passed
+
+// `note` is what the tester wrote with the result that decides it.
+pub data Verdict { status: Status, reason: Text, note: Text = "" }
+
+// What all of a release's checks are judged against, so that it's only read once.
+pub data Ledger { areas: List<Area>, candidates: List<Candidate> }
+
+pub fn Ledger.new(db: State, viewer: Viewer) -> Ledger {
+  Ledger { areas: db.areas_of(viewer), candidates: db.candidates_of(viewer) }
+}
+
+pub fn Ledger.candidate(self, number: Int) -> read Candidate { @candidates[number - 1] }
+
+pub fn Ledger.verdict(self, db: State, viewer: Viewer, check: Check) -> Verdict {
+  match standing.of(check.areas, @candidates, db.results_of(viewer, check.number)) {
+    :untested => Verdict { status: :untested, reason: "Nobody has tested this yet." }
+    :passed(pass) => Verdict { status: :passed, reason: @why_it_stands(db, pass), note: pass.note }
+    :failed(failure) => Verdict {
+      status: :failed,
+      reason: @why_it_stands(db, failure),
+      note: failure.note,
+    }
+    :reopened(outdated, number) => Verdict {
+      status: :reopened,
+      reason: "Reopened by {@candidate(number).name}, which changed {@overlap(check, number)}. {@retell(db, outdated)}.",
+      note: outdated.note,
+    }
+  }
+}
+
+fn Ledger.why_it_stands(self, db: State, recorded: TestResult) -> Text {
+  if recorded.candidate == @candidates.size { return "{@retell(db, recorded)}." }
+  "{@retell(db, recorded)}, and its areas haven't changed since."
+}
+
+fn Ledger.retell(self, db: State, recorded: TestResult) -> Text {
+  tester = account.name_of(db, recorded.tester_id)
+  "{tester} {recorded.outcome.verb()} it on {@candidate(recorded.candidate).name}"
+}
+
+// Names the areas that the check covers and the candidate changed.
+pub fn Ledger.overlap(self, check: Check, number: Int) -> Text {
+  shared = check.areas.filter(id => @candidate(number).changed.has(id))
+  areas.in_words(@areas, shared)
+}

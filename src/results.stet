@@ -1,0 +1,64 @@
+// Testers' passes and failures.
+import calls
+import server/backend { Tx, User }
+import ./account
+import ./ledger { Ledger, Verdict }
+import ./rows { Note, Outcome, TestResult }
+import ./standing
+import ./state { State }
+
+// `candidate` is the one that the tester saw, which needn't be the newest any more. Returns how the
+// check stands afterward.
+export mutation record(
+  edit db: State,
+  edit tx: Tx,
+  release_id: Text,
+  number: Int,
+  candidate: Int,
+  outcome: Outcome,
+  note: Note = "",
+) -> Verdict {
+  viewer = db.permit(tx, release_id, :record)
+  check = db.check_of(viewer, number)
+  _ = db.candidate_of(viewer, candidate)
+  if outcome is :failure and note.is_blank() {
+    fail calls.invalid("Say what went wrong, so that someone can fix it.", field: "note")
+  }
+
+  recorded = TestResult { candidate, outcome, note, tester_id: tx.user_id, recorded_at: tx.now }
+  db.add_result(edit tx, viewer, number, recorded)
+  Ledger(db, viewer).verdict(db, viewer, check)
+}
+
+pub data PastResult {
+  key position: Int,
+  candidate: Text,
+  outcome: Outcome,
+  note: Text,
+  tester: Text,
+  recorded_at: Moment,
+  outdated_because: Text?,
+}
+
+// Returns a check's results, beginning with the last to be recorded.
+export query list(user: User, db: State, release_id: Text, number: Int) -> List<PastResult> {
+  viewer = db.viewer(user, release_id)
+  (check, ledger) = (db.check_of(viewer, number), Ledger(db, viewer))
+  var past = List<PastResult>()
+  for position, recorded in reverse db.results_of(viewer, number) {
+    change = standing.changes_after(recorded.candidate, check.areas, ledger.candidates).min()
+    past.push(PastResult {
+      position,
+      candidate: ledger.candidate(recorded.candidate).name,
+      outcome: recorded.outcome,
+      note: recorded.note,
+      tester: account.name_of(db, recorded.tester_id),
+      recorded_at: recorded.recorded_at,
+      outdated_because: change.map(
+        it => "{ledger.candidate(it).name} changed {ledger.overlap(check, it)}"
+      ),
+    })
+  }
+
+  past
+}

@@ -1,0 +1,91 @@
+import tasks
+import server/scenarios { anonymous, kill, start }
+import ./account { joined, signed_in }
+import ./candidates
+import ./main { play }
+import ./shop { checkout, filters, planned_shop, refunds }
+
+with scenarios
+
+test "a new candidate reopens only the checks that cover what it changed" {
+  play(() => {
+    shop = planned_shop()
+    shop.enter_candidate("")
+    shop.pass([checkout, refunds, filters], 1)
+    shop.enter_candidate("Cart Search")
+    shop.enter_candidate("Cart")
+    expect shop.reasons() == [
+      "Reopened by RC2, which changed Cart. Tom passed it on RC1.",
+      "Tom passed it on RC1, and its areas haven't changed since.",
+      "Reopened by RC2, which changed Search. Tom passed it on RC1.",
+    ]
+
+    shop.pass([filters], 3)
+    shop.mia.send(Server.candidates.add_missed_area(shop.id, 2, shop.area_ids("Payments")[0]))
+    expect shop.reasons() == [
+      "Reopened by RC2, which changed Cart and Payments. Tom passed it on RC1.",
+      "Reopened by RC2, which changed Payments. Tom passed it on RC1.",
+      "Tom passed it on RC3.",
+    ]
+  })
+}
+
+test "results that race a new candidate stay with the one that their testers saw" {
+  play(() => {
+    shop = planned_shop()
+    shop.enter_candidate("")
+    simulate(only: [], () => {
+      _ = tasks.map_index(4, i => if i == 0 {
+        shop.enter_candidate("Payments")
+      } else {
+        shop.pass([i], 1)
+      })
+    })
+
+    expect shop.reasons() == [
+      "Reopened by RC2, which changed Payments. Tom passed it on RC1.",
+      "Reopened by RC2, which changed Payments. Tom passed it on RC1.",
+      "Tom passed it on RC1, and its areas haven't changed since.",
+    ]
+  })
+}
+
+test "a result needs a check and a candidate that exist, and a failure needs a note" {
+  play(() => {
+    shop = planned_shop()
+    shop.enter_candidate("")
+    for candidate in [-1, 0, 2] {
+      expect shop.pass([checkout], candidate) fails e
+        and e.message == "This release has no such candidate."
+    }
+
+    expect shop.pass([4], 1) fails e and e.message == "This release has no such check."
+    expect shop.tom.send(Server.results.record(shop.id, checkout, 1, :failure, " ")) fails e
+      and e.message.starts_with("Say what went wrong")
+  })
+}
+
+test "nobody outside the team can record a result, even an admin" {
+  play(() => {
+    shop = planned_shop()
+    shop.enter_candidate("")
+    passing = Server.results.record(shop.id, checkout, 1, :pass)
+    expect anonymous().send(passing) fails e and e.kind is :signed_out
+    expect joined("sam").send(passing) fails e and e.kind is :not_found
+    expect signed_in("admin").send(passing) fails e and e.kind is :forbidden
+  })
+}
+
+test "a result is saved once, even if the server crashes or its disk fails" {
+  play(() => {
+    shop = planned_shop()
+    shop.enter_candidate("")
+    same_call = shop.tom.with_header("idempotency-key", "first-result")
+    passing = Server.results.record(shop.id, checkout, 1, :pass)
+    _ = simulate(() => same_call.post_call(passing))
+    _ = same_call.send(passing)
+    kill()
+    start([])
+    expect shop.mia.send(Server.results.list(shop.id, checkout)).size == 1
+  })
+}
