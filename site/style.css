@@ -29,14 +29,41 @@ dialog.roomy { width: 38rem }
 .area-choices .field-error { order: 1; flex-basis: 100% }
 .person { display: inline-flex; gap: .5rem; align-items: center; color: inherit; text-decoration: none }
 
+/* How a check stands */
+.is-passed { --tone: var(--success-mark); --tone-ink: var(--success); --tone-soft: var(--success-soft) }
+.is-reopened { --tone: var(--warning-mark); --tone-ink: var(--warning); --tone-soft: var(--warning-soft) }
+.is-failed { --tone: var(--destructive); --tone-ink: var(--destructive); --tone-soft: var(--destructive-soft) }
+.is-untested { --tone: var(--input); --tone-ink: var(--muted-foreground); --tone-soft: var(--secondary) }
+.mark { display: inline-grid; flex: none; place-items: center; width: 1.6rem; height: 1.6rem; border-radius: 50%; background: var(--tone); color: var(--background) }
+.mark svg { width: .95rem; height: .95rem; stroke-width: 3 }
+.progress-bar { display: flex; gap: 2px; height: .6rem; overflow: hidden; border-radius: 1rem; background: var(--secondary) }
+.progress-bar > span { background: var(--tone); transition: flex-grow .3s }
+.mark, .progress-bar, .tally { print-color-adjust: exact }
+.tally { display: flex; flex-wrap: wrap; gap: .25rem 1.25rem; margin: 0; padding: 0; list-style: none; color: var(--muted-foreground) }
+.tally li { margin: 0 }
+.tally li::before { content: ""; display: inline-block; width: .55rem; height: .55rem; margin-inline-end: .4rem; border-radius: 50%; background: var(--tone) }
+.tally strong { color: var(--foreground) }
+.verdict { display: flex; gap: .75rem; align-items: center; padding: .75rem 1rem; border-radius: var(--radius); background: var(--tone-soft) }
+.verdict strong { color: var(--tone-ink) }
+.reason { color: var(--muted-foreground); font-size: .92em }
+.note { padding-inline-start: .6rem; border-inline-start: 2px solid var(--border); font-size: .92em }
+
 /* The list of releases */
 .release-cards { display: grid; grid-template-columns: repeat(auto-fill, minmax(min(21rem, 100%), 1fr)); gap: 1rem; padding: 0; list-style: none }
+.release-cards > li { position: relative; margin: 0; align-content: start }
+.release-cards > li:hover { border-color: var(--primary) }
+.release-cards a { color: inherit; text-decoration: none }
+.release-cards a::after { content: ""; position: absolute; inset: 0 }
 
 /* The frame round a release's screens */
 .release-nav { display: flex; gap: 1.5rem; overflow-x: auto; box-shadow: inset 0 -1px var(--border) }
 .release-nav a { padding: .6rem 0; border-bottom: 2px solid transparent; color: var(--muted-foreground); font-weight: 500; text-decoration: none; white-space: nowrap }
 .release-nav a:hover, .release-nav a[aria-current] { color: var(--foreground) }
 .release-nav a[aria-current] { border-color: var(--primary) }
+.under-test { display: flex; gap: .5rem; align-items: center; color: var(--muted-foreground); white-space: nowrap }
+.under-test select { width: auto; color: var(--foreground); font-weight: 600 }
+.behind { display: flex; flex-wrap: wrap; gap: .5rem; align-items: center }
+.behind p { flex: 1 1 14rem }
 
 /* The checklist */
 .filters > :is(input, select) { width: auto; flex: 0 1 14rem }
@@ -48,6 +75,9 @@ dialog.roomy { width: 38rem }
 .check-heading { display: flex; flex-wrap: wrap; gap: .25rem .6rem; align-items: center }
 .check-heading > a { color: inherit; font-weight: 600; text-decoration: none; overflow-wrap: anywhere }
 .check-heading > a:hover { text-decoration: underline }
+.checks > .dropped { filter: grayscale(1) }
+.result-buttons { --gap: .4rem }
+.results > li { align-items: start }
 .check-title { font-size: 1.3rem }
 
 /* Candidates */

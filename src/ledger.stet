@@ -52,3 +52,35 @@ pub fn Ledger.overlap(self, check: Check, number: Int) -> Text {
   shared = check.areas.filter(id => @candidate(number).changed.has(id))
   areas.in_words(@areas, shared)
 }
+
+// How many checks have each status, leaving out dropped ones. `mine` counts those that are waiting
+// for the viewer to run them.
+pub data Progress {
+  total: Int = 0,
+  passed: Int = 0,
+  untested: Int = 0,
+  reopened: Int = 0,
+  failed: Int = 0,
+  mine: Int = 0,
+}
+
+pub fn Ledger.progress(self, db: State, viewer: Viewer) -> Progress {
+  var progress = Progress {}
+  for check in db.checks_of(viewer) {
+    if check.is_dropped { continue }
+    current = standing.of(check.areas, @candidates, db.results_of(viewer, check.number))
+    progress.total += 1
+    match current {
+      :passed(_) => progress.passed += 1
+      :untested => progress.untested += 1
+      :reopened(_, _) => progress.reopened += 1
+      :failed(_) => progress.failed += 1
+    }
+
+    if check.tester_id == viewer.user_id and current is :untested | :reopened(_, _) {
+      progress.mine += 1
+    }
+  }
+
+  progress
+}

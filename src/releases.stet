@@ -3,6 +3,7 @@ import calls { Edit }
 import time
 import server/backend { Tx, User }
 import ./account
+import ./ledger { Ledger, Progress }
 import ./rows { Release, ReleaseName }
 import ./state { State, Viewer }
 
@@ -19,18 +20,20 @@ pub data Summary {
   details: Details,
   manager: Text,
   candidates: List<CandidateLabel>,  // The oldest comes first.
+  progress: Progress,
   may_record: Bool,
   may_manage: Bool,
   may_hand_over: Bool,
 }
 
 fn summarize(db: State, viewer: Viewer) -> Summary {
+  ledger = Ledger(db, viewer)
   Summary {
     id: viewer.release_id,
     details: Details(viewer.release),
     manager: account.name_of(db, viewer.release.manager_id),
-    candidates: db.candidates_of(viewer)
-      .map(it => CandidateLabel { number: it.number, name: it.name }),
+    candidates: ledger.candidates.map(it => CandidateLabel { number: it.number, name: it.name }),
+    progress: ledger.progress(db, viewer),
     may_record: viewer.may(:record),
     may_manage: viewer.may(:manage),
     may_hand_over: viewer.may(:hand_over),

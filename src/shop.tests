@@ -59,6 +59,10 @@ pub fn Shop.pass(self, numbers: [Int], candidate: Int) {
   }
 }
 
+pub fn Shop.fail_check(self, number: Int, candidate: Int, note: Str = "It broke.") {
+  _ = @tom.send(Server.results.record(@id, number, candidate, :failure, note))
+}
+
 pub fn Shop.reasons(self) -> List<Text> {
   @mia.send(Server.checklist.list(@id)).map(entry => entry.verdict.reason)
 }

@@ -4,6 +4,7 @@ import ../../src/areas { Tag }
 import ../../src/candidates
 import ../../src/releases { CandidateLabel, Summary }
 import ./layout { Field }
+import ./under_test
 
 pub view NewCandidateDialog(release: Summary, tags: List<Tag>, on.close) {
   // The ticks compare the new build with this one, so it mustn't follow a change in another tab.
@@ -20,7 +21,8 @@ pub view NewCandidateDialog(release: Summary, tags: List<Tag>, on.close) {
     <form
       on.submit={
         // allow(unchecked-edit): The name is only a suggestion, and replaces nothing.
-        _ = await Server.candidates.enter(release.id, @previous_number, @changed, form)
+        number = await Server.candidates.enter(release.id, @previous_number, @changed, form)
+        under_test.choose(release.id, number)
         on.close()
       }
     >

@@ -1,19 +1,23 @@
-// One check, with how to test it.
+// One check, with how to test it and all of its results.
 import calls
 import icons { Icon }
 import widgets/dialog
+import widgets/relative_time { RelativeTime }
 import ../../src/areas
 import ../../src/checklist { Entry }
 import ../../src/checks
 import ../../src/releases
+import ../../src/results { PastResult }
 import ../../src/team
 import ./check_forms { EditCheckDialog }
-import ./parts { AreaBadges }
+import ./parts { AreaBadges, StatusIcon }
+import ./recording { ResultForm }
 import ./release_layout { ReleaseLayout }
 
 view CheckScreen(id: Text, number: Int) at "/releases/{id}/checks/{number}" in ReleaseLayout {
   live release = await Server.releases.one(id)
   live entry = await Server.checklist.one(id, number)
+  live past = await Server.results.list(id, number)
   live tags = await Server.areas.list(id)
   live teammates = await Server.team.list(id)
   var is_editing = false
@@ -34,6 +38,13 @@ view CheckScreen(id: Text, number: Int) at "/releases/{id}/checks/{number}" in R
   </header>
   if @entry.is_dropped {
     <p class="alert">"This check has been dropped, so the release can ship without it."</p>
+  } else {
+    <div class="verdict is-{@entry.verdict.status.name}">
+      <StatusIcon status={@entry.verdict.status}/>
+      <div>
+        <strong>{parts.label_of(@entry.verdict.status)}</strong><p>{@entry.verdict.reason}</p>
+      </div>
+    </div>
   }
   <div class="columns">
     <section class="stack">
@@ -43,6 +54,16 @@ view CheckScreen(id: Text, number: Int) at "/releases/{id}/checks/{number}" in R
       } else {
         <p class="typed">{@entry.details.steps}</p>
       }
+      if @release.may_record and not @entry.is_dropped {
+        <ResultForm release={@release} entry={@entry}/>
+      }
+    </section>
+    <section class="stack">
+      <h3>"Results"</h3>
+      if @past.is_empty() { <p class="muted">"None has been recorded."</p> }
+      <ul class="list results">
+        for recorded in @past { <ResultRow recorded={recorded}/> }
+      </ul>
     </section>
   </div>
   if @is_editing {
@@ -54,6 +75,26 @@ view CheckScreen(id: Text, number: Int) at "/releases/{id}/checks/{number}" in R
       on.close={@is_editing = false}
     />
   }
+}
+
+view ResultRow(recorded: PastResult) {
+  is_pass = recorded.outcome is :pass
+
+  <li>
+    <StatusIcon status={if is_pass { :passed } else { :failed }}/>
+    <div class="check-text">
+      <p>
+        <strong>"{if is_pass { "Passed" } else { "Failed" }} on {recorded.candidate}"</strong>
+        <span class="muted">
+          " · {recorded.tester} · " <RelativeTime at={recorded.recorded_at} is_past={true}/>
+        </span>
+      </p>
+      if not recorded.note.is_blank() { <p class="typed note">{recorded.note}</p> }
+      if recorded.outdated_because is some(change) {
+        <p class="reason outdated">"No longer counts, since {change}."</p>
+      }
+    </div>
+  </li>
 }
 
 view DropButton(release_id: Text, entry: Entry) {

@@ -1,12 +1,15 @@
-// A release's main screen lists its checks.
+// A release's main screen lists its checks, beginning with those that need attention.
 import icons { Icon }
 import text_search
 import ../../src/areas
 import ../../src/checklist { Entry }
+import ../../src/ledger { Status }
 import ../../src/releases { Summary }
 import ../../src/team
 import ./check_forms { NewCheckDialog }
-import ./parts { AreaBadges }
+import ./parts { AreaBadges, StatusIcon }
+import ./readiness { Readiness }
+import ./recording { FailureDialog, QuickButtons }
 import ./release_layout { ReleaseLayout }
 
 view ChecklistScreen(
@@ -27,9 +30,13 @@ view ChecklistScreen(
 
   var is_adding = false
 
+  // A row can't keep this, since someone else's result may move the row to another group.
+  var failing_number: Int? = none
+
   if @entries.is_empty() {
     <NoChecks release={@release} has_areas={not @tags.is_empty()} on.add={@is_adding = true}/>
   } else {
+    <Readiness release={@release}/>
     <div class="row filters">
       <input
         type="search"
@@ -49,8 +56,23 @@ view ChecklistScreen(
       }
     </div>
     if @shown.is_empty() { <p class="empty">"No checks match."</p> }
-    <CheckGroup release={@release} label="Checks" entries={@shown.filter(it => not it.is_dropped)}/>
+    for status in Status.all {
+      <CheckGroup
+        release={@release}
+        label={parts.label_of(status)}
+        entries={@shown.filter(it => it.verdict.status == status and not it.is_dropped)}
+        on.fail={@failing_number = value}
+      />
+    }
     <CheckGroup release={@release} label="Dropped" entries={@shown.filter(it => it.is_dropped)}/>
+  }
+  if @entries.first_where(it => it.number == @failing_number) is some(entry) {
+    <FailureDialog
+      release={@release}
+      entry={entry}
+      key={entry.number}
+      on.close={@failing_number = none}
+    />
   }
   if @is_adding {
     <NewCheckDialog
@@ -81,24 +103,32 @@ view NoChecks(release: Summary, has_areas: Bool, on.add) {
   </div>
 }
 
-view CheckGroup(release: Summary, label: Str, entries: List<Entry>) {
+view CheckGroup(release: Summary, label: Str, entries: List<Entry>, on.fail: Int) {
   if entries.is_empty() { return }
   <div class="check-group">
     <h2>{label} <span class="badge">"{entries.size}"</span></h2>
     <ul class="checks" aria-label={label}>
-      for entry in entries { <CheckRow release={release} entry={entry}/> }
+      for entry in entries {
+        <CheckRow release={release} entry={entry} on.fail={on.fail(entry.number)}/>
+      }
     </ul>
   </div>
 }
 
-view CheckRow(release: Summary, entry: Entry) {
-  <li>
+view CheckRow(release: Summary, entry: Entry, on.fail) {
+  <li class.dropped={entry.is_dropped}>
+    <StatusIcon status={entry.verdict.status}/>
     <div class="check-text">
       <div class="check-heading">
         <a href="/releases/{release.id}/checks/{entry.number}">{entry.details.title}</a>
         <AreaBadges names={entry.area_names}/>
       </div>
+      <p class="reason">{entry.verdict.reason}</p>
+      if not entry.verdict.note.is_blank() { <p class="typed note">{entry.verdict.note}</p> }
     </div>
     if entry.tester is some(name) { <small class="muted tester">"For {name}"</small> }
+    if release.may_record and not entry.is_dropped {
+      <QuickButtons release={release} entry={entry} on.fail={on.fail()}/>
+    }
   </li>
 }

@@ -5,6 +5,9 @@ import widgets/dialog
 import ../../src/account
 import ../../src/releases { Summary }
 import ./layout { Field, Shell }
+import ./parts { ProgressBar, Tally }
+import ./readiness
+import ./release_layout { Byline }
 
 view Home() at "/" in Shell {
   live me = await Server.account.me()
@@ -37,8 +40,18 @@ view Home() at "/" in Shell {
 
 view ReleaseCard(summary: Summary) {
   <li class="card stack">
-    <h2><a href="/releases/{summary.id}">{summary.details.name}</a></h2>
-    <p class="muted">"Managed by {summary.manager}"</p>
+    <div>
+      <div class="row">
+        <h2><a href="/releases/{summary.id}">{summary.details.name}</a></h2>
+        if summary.progress.mine > 0 {
+          <span class="badge primary end">"{summary.progress.mine} for you"</span>
+        }
+      </div>
+      <small class="muted"><Byline release={summary}/></small>
+    </div>
+    <p>{readiness.headline(summary)}</p>
+    <ProgressBar progress={summary.progress}/>
+    <Tally progress={summary.progress}/>
   </li>
 }
 

@@ -1,4 +1,56 @@
 // Small views that several screens use.
+import icons { Icon }
+import ../../src/ledger { Progress, Status }
+
+pub table label_of(status: Status) -> Str {
+  :failed   => "Failing"
+  :reopened => "Needs repeating"
+  :untested => "Not tested"
+  :passed   => "Pass stands"
+}
+
+pub fn count_of(progress: Progress, status: Status) -> Int {
+  match status {
+    :failed => progress.failed
+    :reopened => progress.reopened
+    :untested => progress.untested
+    :passed => progress.passed
+  }
+}
+
+// Each status has a shape as well as a color.
+pub view StatusIcon(status: Status) {
+  shape = match status {
+    :failed => icons.x
+    :reopened => icons.rotate_ccw
+    :untested => icons.minus
+    :passed => icons.check
+  }
+
+  <span class="mark is-{status.name}"><Icon name={shape}/></span>
+}
+
+pub view ProgressBar(progress: Progress) {
+  <div
+    class="progress-bar"
+    role="img"
+    aria-label="{progress.passed} of {progress.total} passes stand"
+  >
+    for status in Status.all.reversed() if count_of(progress, status) > 0 {
+      <span class="is-{status.name}" style.flex-grow={count_of(progress, status)}></span>
+    }
+  </div>
+}
+
+pub view Tally(progress: Progress) {
+  <ul class="tally">
+    for status in Status.all.reversed() if count_of(progress, status) > 0 {
+      <li class="is-{status.name}">
+        "{label_of(status)}: " <strong>"{count_of(progress, status)}"</strong>
+      </li>
+    }
+  </ul>
+}
 
 pub view AreaBadges(names: List<Text>) {
   <span class="area-badges">

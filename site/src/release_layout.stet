@@ -6,6 +6,7 @@ import ../../src/areas
 import ../../src/releases { Summary }
 import ./candidate_form { NewCandidateDialog }
 import ./layout { Shell }
+import ./under_test
 
 pub view ReleaseLayout(id: Text, children: view()) at "/releases/{id}" in Shell {
   live release = await Server.releases.one(id)
@@ -19,6 +20,7 @@ pub view ReleaseLayout(id: Text, children: view()) at "/releases/{id}" in Shell 
       <h1>{@release.details.name}</h1>
       <p><Byline release={@release}/></p>
     </hgroup>
+    if @release.may_record { <under_test.Picker release={@release}/> }
     if @release.may_manage {
       <button on.click={@is_entering = true}>
         <Icon name={icons.package_plus}/>"New candidate"
@@ -36,6 +38,7 @@ pub view ReleaseLayout(id: Text, children: view()) at "/releases/{id}" in Shell 
       "Setup"
     </a>
   </nav>
+  if @release.may_record { <under_test.BehindNotice release={@release}/> }
   children()
   if @is_entering {
     <NewCandidateDialog key={id} release={@release} tags={@tags} on.close={@is_entering = false}/>
