@@ -9,7 +9,7 @@ pub State is saved_state.Stored {
 
   fn rules(before: State, after: State, edit tx: Tx) {
     // A new table won't compile until it's listed here.
-    State { names, releases, areas, checks, candidates, results } = after
+    State { names, releases: _, areas: _, checks, candidates: _, results } = after
 
     only_own_name = names.all_changes(before.names, (user_id, _, _) => user_id == tx.user_id)
     tx.guard_rule(
@@ -17,89 +17,36 @@ pub State is saved_state.Stored {
       only_own_name or tx.role >= Role.manager.rank(),
     )
 
-    started_by_manager = releases.all_changes(before.releases, (_, was, now) => {
-      was is not none or (now?.manager_id == tx.user_id and tx.role >= Role.manager.rank())
-    })
-
-    kept_starting = tx.keeps_rule("only a manager starts a release, as her own", started_by_manager)
-    proved require kept_starting
-
-    // All that an admin can do to someone else's release is change who works on it.
-    changed_by_manager = releases.all_changes(before.releases, (id, was, now) => {
-      previous = was else return true
-      current = now else return false
-      before.is_managed_by(tx, id)
-        or (tx.role >= Role.admin.rank()
-          and current == Release {
-            ..previous,
-            manager_id: current.manager_id,
-            tester_ids: current.tester_ids,
-          })
-    })
-
-    kept_changing = tx.keeps_rule("only its manager changes a release", changed_by_manager)
-    proved require kept_changing
-
-    planned_by_manager = areas.all_changes(
-      before.areas,
-      (key, _, _) => before.is_managed_by(tx, key.0),
+    kept_releases = tx.keeps_rule(
+      "only its manager starts or changes a release",
+      manager_owns_release(before, after, tx),
     )
-      and checks.all_changes(before.checks, (key, _, _) => before.is_managed_by(tx, key.0))
-      and candidates.all_changes(before.candidates, (key, _, _) => before.is_managed_by(tx, key.0))
-    kept_planning = tx.keeps_rule("only its manager plans a release", planned_by_manager)
-    proved require kept_planning
+    proved require kept_releases
+
+    is_managers_plan = all_plan_changes(before, after, id => before.is_managed_by(tx, id))
+    kept_plans = tx.keeps_rule("only its manager plans a release", is_managers_plan)
+    proved require kept_plans
 
     checks_stay = checks.all_changes(before.checks, (_, _, now) => now is not none)
-    kept_checks = tx.keeps_rule("a check can be dropped, but never erased", checks_stay)
+    kept_checks = tx.keeps_rule("a check is never erased", checks_stay)
     proved require kept_checks
 
-    candidates_stay = candidates.all_changes(before.candidates, (_, was, now) => {
-      previous = was else return true
-      current = now else return false
-      current == Candidate { ..previous, changed: current.changed }
-        and previous.changed.all(area_id => current.changed.has(area_id))
-    })
-
-    kept_candidates = tx.keeps_rule("a candidate only ever gains ticks", candidates_stay)
-    proved require kept_candidates
+    kept_ticks = tx.keeps_rule("a candidate only ever gains ticks", candidates_stay(before, after))
+    proved require kept_ticks
 
     results_stay = results.all_old_rows(before.results, _ => false)
     kept_results = tx.keeps_rule("a result is never changed or removed", results_stay)
     proved require kept_results
 
-    // A pass for a candidate that's still to come would stand through that candidate's changes.
-    results_are_genuine = results.all_changes(before.results, (key, _, now) => {
-      (release_id, number, _) = key
-      stored = now else return true
-      recorded = stored.read(private_rows.read_as(release_id)) else return false
-      recorded.tester_id == tx.user_id
-        and before.releases.get(release_id) is some(release)
-        and release.has_on_team(tx.user_id)
-        and before.checks.has((release_id, number))
-        and before.candidates.has((release_id, recorded.candidate))
-    })
-
     kept_recording = tx.keeps_rule(
       "the team records results in their own names, for what exists",
-      results_are_genuine,
+      results_are_genuine(before, after, tx),
     )
     proved require kept_recording
   }
 
   fn invariants(before: State, after: State, edit guards: saved_state.Checks) {
-    covered_exist = after.checks.all_changes(before.checks, (key, _, now) => {
-      check = now else return true
-      after.has_areas(key.0, check.areas)
-    })
-
-    guards.guard_rule("a check covers only the release's areas", covered_exist)
-
-    changed_exist = after.candidates.all_changes(before.candidates, (key, _, now) => {
-      candidate = now else return true
-      after.has_areas(key.0, candidate.changed)
-    })
-
-    guards.guard_rule("a candidate changes only the release's areas", changed_exist)
+    guards.guard_rule("every tag is one of the release's areas", tags_exist(before, after))
 
     used_areas_stay = after.areas.all_changes(before.areas, (key, _, now) => {
       now is not none or not after.is_area_used(key.0, key.1)
@@ -111,6 +58,62 @@ pub State is saved_state.Stored {
 
 fn State.is_managed_by(self, tx: Tx, release_id: Str) -> Bool {
   @releases.get(release_id)?.manager_id == tx.user_id and tx.role >= Role.manager.rank()
+}
+
+// All that an admin can do to someone else's release is change who works on it.
+fn manager_owns_release(before: State, after: State, tx: Tx) -> Bool {
+  after.releases.all_changes(before.releases, (id, was, now) => {
+    current = now else return false
+    previous = was else return after.is_managed_by(tx, id)
+    handed_over = Release {
+      ..previous,
+      manager_id: current.manager_id,
+      tester_ids: current.tester_ids,
+    }
+
+    before.is_managed_by(tx, id) or (tx.role >= Role.admin.rank() and current == handed_over)
+  })
+}
+
+// Tests the id of each release whose areas, checks or candidates have changed.
+fn all_plan_changes(before: State, after: State, rule: fn(Str) -> Bool) -> Bool {
+  after.areas.all_changes(before.areas, (key, _, _) => rule(key.0))
+    and after.checks.all_changes(before.checks, (key, _, _) => rule(key.0))
+    and after.candidates.all_changes(before.candidates, (key, _, _) => rule(key.0))
+}
+
+fn candidates_stay(before: State, after: State) -> Bool {
+  after.candidates.all_changes(before.candidates, (_, was, now) => {
+    previous = was else return true
+    current = now else return false
+    current == Candidate { ..previous, changed: current.changed }
+      and previous.changed.all(area_id => current.changed.has(area_id))
+  })
+}
+
+// A pass for a candidate that's still to come would stand through that candidate's changes.
+fn results_are_genuine(before: State, after: State, tx: Tx) -> Bool {
+  after.results.all_changes(before.results, (key, _, now) => {
+    (release_id, number, _) = key
+    stored = now else return true
+    recorded = stored.read(private_rows.read_as(release_id)) else return false
+    recorded.tester_id == tx.user_id
+      and before.releases.get(release_id) is some(release)
+      and release.has_on_team(tx.user_id)
+      and before.checks.has((release_id, number))
+      and before.candidates.has((release_id, recorded.candidate))
+  })
+}
+
+fn tags_exist(before: State, after: State) -> Bool {
+  after.checks.all_changes(
+    before.checks,
+    (key, _, now) => after.has_areas(key.0, now?.areas else []),
+  )
+    and after.candidates.all_changes(
+      before.candidates,
+      (key, _, now) => after.has_areas(key.0, now?.changed else []),
+    )
 }
 
 fn State.has_areas(self, release_id: Str, area_ids: [Text]) -> Bool {
