@@ -66,6 +66,8 @@ dialog.roomy { width: 38rem }
 .behind p { flex: 1 1 14rem }
 
 /* The checklist */
+.readiness h2 { font-size: 1.2rem }
+.readiness.all-clear { border-color: var(--success-mark); background: var(--success-soft) }
 .filters > :is(input, select) { width: auto; flex: 0 1 14rem }
 .check-group > h2 { display: flex; gap: .5rem; align-items: center; margin-bottom: .6rem; font-size: 1rem }
 .checks { margin: 0; padding: 0; border: 1px solid var(--border); border-radius: var(--radius); background: var(--card); list-style: none }

@@ -56,6 +56,10 @@ pub fn permit_starting(tx: Tx) {
 pub fn Viewer.may(self, action: Action) -> Bool { @refusal(action) is none }
 
 fn Viewer.refusal(self, action: Action) -> Text? {
+  if @release.stage is :shipped(_, _) {
+    return "{@release.name} has shipped, so nothing more can be saved to it."
+  }
+
   is_manager = @release.manager_id == @user_id and @rank >= Role.manager.rank()
   match action {
     :record if not @release.has_on_team(@user_id) => "Only this release's team can record results."

@@ -4,7 +4,7 @@ import time
 import server/backend { Tx, User }
 import ./account
 import ./ledger { Ledger, Progress }
-import ./rows { Release, ReleaseName }
+import ./rows { Release, ReleaseName, Stage }
 import ./state { State, Viewer }
 
 pub data Details { name: ReleaseName, target: time.Date? = none }
@@ -19,6 +19,7 @@ pub data Summary {
   key id: Text,
   details: Details,
   manager: Text,
+  stage: Stage,
   candidates: List<CandidateLabel>,  // The oldest comes first.
   progress: Progress,
   may_record: Bool,
@@ -32,6 +33,7 @@ fn summarize(db: State, viewer: Viewer) -> Summary {
     id: viewer.release_id,
     details: Details(viewer.release),
     manager: account.name_of(db, viewer.release.manager_id),
+    stage: viewer.release.stage,
     candidates: ledger.candidates.map(it => CandidateLabel { number: it.number, name: it.name }),
     progress: ledger.progress(db, viewer),
     may_record: viewer.may(:record),

@@ -9,11 +9,14 @@ pub type Note = Text where it.char_count() <= 2_000, "Keep this to 2,000 charact
 pub type ReleaseName = Text
   where not it.is_blank() and it.char_count() <= 60, "Name the release in up to 60 characters."
 
+pub type Stage = open | shipped(candidate: Int, at: Moment)
+
 pub data Release {
   name: ReleaseName,
   target: time.Date? = none,
   manager_id: Text,
   tester_ids: List<Text> = [],
+  stage: Stage = :open,
 }
 
 pub fn Release.has_on_team(self, user_id: Str) -> Bool {

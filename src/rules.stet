@@ -43,6 +43,16 @@ pub State is saved_state.Stored {
       results_are_genuine(before, after, tx),
     )
     proved require kept_recording
+
+    kept_shipping = tx.keeps_rule(
+      "the manager ships the newest candidate, once every pass stands",
+      ships_when_ready(before, after, tx),
+    )
+    proved require kept_shipping
+
+    kept_closed =
+      tx.keeps_rule("a release that has shipped never changes", shipped_stay_closed(before, after))
+    proved require kept_closed
   }
 
   fn invariants(before: State, after: State, edit guards: saved_state.Checks) {
@@ -103,6 +113,25 @@ fn results_are_genuine(before: State, after: State, tx: Tx) -> Bool {
       and before.checks.has((release_id, number))
       and before.candidates.has((release_id, recorded.candidate))
   })
+}
+
+fn ships_when_ready(before: State, after: State, tx: Tx) -> Bool {
+  after.releases.all_changes(before.releases, (id, _, now) => {
+    some(:shipped(candidate, _)) = now?.stage else return true
+    before.is_managed_by(tx, id)
+      and candidate == after.candidates.count_under(id)
+      and after.all_passes_stand(private_rows.read_as(id))
+  })
+}
+
+fn shipped_stay_closed(before: State, after: State) -> Bool {
+  after.releases.all_changes(before.releases, (id, _, _) => not before.has_shipped(id))
+    and all_plan_changes(before, after, id => not before.has_shipped(id))
+    and after.results.all_changes(before.results, (key, _, _) => not before.has_shipped(key.0))
+}
+
+fn State.has_shipped(self, release_id: Str) -> Bool {
+  @releases.get(release_id)?.stage is some(:shipped(_, _))
 }
 
 fn tags_exist(before: State, after: State) -> Bool {

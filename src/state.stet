@@ -12,6 +12,7 @@ import server/saved_state { Tx }
 import server/store
 import ./roles { Role }
 import ./rows { Area, Candidate, Check, Release, TestResult, UserName }
+import ./standing
 
 pub type State {
   // By user id. Testers are shown these, and not email addresses.

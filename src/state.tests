@@ -33,7 +33,10 @@ table role_of(user_id: Str) -> Role {
 }
 
 fn is_allowed(user_id: Str, make_edit: fn(edit State)) -> Bool {
-  before = sample_state()
+  is_allowed_from(sample_state(), user_id, make_edit)
+}
+
+fn is_allowed_from(before: State, user_id: Str, make_edit: fn(edit State)) -> Bool {
   var after = copy before
   var tx = saved_state.fake_tx(user_id, Moment.epoch(), role_of(user_id).rank())
   make_edit(edit after)
@@ -107,4 +110,37 @@ test "the team records results in their own names, for what exists" {
   expect not is_allowed("sam", db => db.results.put(("r", 1, "b"), pass_by("sam", 2)))
   expect not is_allowed("tom", db => db.results.put(("r", 1, "b"), pass_by("tom", 3)))
   expect not is_allowed("tom", db => db.results.put(("r", 2, "b"), pass_by("tom", 2)))
+}
+
+fn ship(edit db: State, candidate: Int) {
+  edit_release(edit db, it => { it.stage = :shipped(candidate, Moment.epoch()) })
+}
+
+test "only the manager ships, and only the newest candidate" {
+  expect is_allowed("mia", db => ship(edit db, 2))
+  expect not is_allowed(each("tom", "max", "ada"), db => ship(edit db, 2))
+  expect not is_allowed("mia", db => ship(edit db, 1))
+}
+
+test "nothing ships with a check that's untested or reopened, or with none" {
+  expect not is_allowed("mia", db => {
+    match each("untested", "reopened", "none") {
+      "untested" => db.checks.put(("r", 2), covering(2, "cart"))
+      "reopened" => db.candidates.put(("r", 2), changing(2, ["search", "cart"]))
+      else => db.checks.put(("r", 1), Check { ..covering(1, "cart"), is_dropped: true })
+    }
+
+    ship(edit db, 2)
+  })
+}
+
+test "a release that has shipped never changes" {
+  var shipped = sample_state()
+  ship(edit shipped, 2)
+  expect not is_allowed_from(shipped, "mia", db => edit_release(edit db, it => {
+    it.stage = :open
+  }))
+
+  expect not is_allowed_from(shipped, "mia", db => db.checks.put(("r", 2), covering(2, "cart")))
+  expect not is_allowed_from(shipped, "tom", db => db.results.put(("r", 1, "b"), pass_by("tom", 2)))
 }

@@ -27,6 +27,10 @@ pub fn State.candidates_of(self, viewer: Viewer) -> List<Candidate> {
   @candidates.all().under(viewer.release_id).values()
 }
 
+pub fn State.candidate_count(self, viewer: Viewer) -> Int {
+  @candidates.count_under(viewer.release_id)
+}
+
 pub fn State.candidate_of(self, viewer: Viewer, number: Int) -> Candidate {
   @candidates.get((viewer.release_id, number))
     else fail calls.not_found("This release has no such candidate.")
@@ -40,6 +44,26 @@ pub fn State.results_of(self, viewer: Viewer, number: Int) -> List<TestResult> {
 fn State.read_results(self, reader: Reader, number: Int) -> List<TestResult> {
   stored = @results.all().under((reader.owner, number)).values()
   stored.map(row => row.read(reader) else panic("a result is owned by the release in its key"))
+}
+
+pub fn State.is_ready(self, viewer: Viewer) -> Bool { @all_passes_stand(viewer.reader) }
+
+fn State.all_passes_stand(self, reader: Reader) -> Bool {
+  // The rule for shipping and the mutation both call this, so only this claim would notice a
+  // mistake in it.
+  spec listed = @checks.all().under(reader.owner).values()
+  spec entered = @candidates.all().under(reader.owner).values()
+  claim result
+    == ((any check in listed { not check.is_dropped }) and every check in listed {
+      check.is_dropped
+        or standing.has_standing_pass(check.areas, entered, @read_results(reader, check.number))
+    })
+
+  required = @checks.all().under(reader.owner).values().filter(check => not check.is_dropped)
+  candidates = @candidates.all().under(reader.owner).values()
+  not required.is_empty() and required.all(check => {
+    standing.of(check.areas, candidates, @read_results(reader, check.number)) is :passed(_)
+  })
 }
 
 fn State.is_area_used(self, release_id: Str, area_id: Str) -> Bool {

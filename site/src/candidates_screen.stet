@@ -31,7 +31,11 @@ view CandidateCard(release: Summary, build: Build, tags: List<Tag>) {
   <li class="stack" class.newest={@is_newest}>
     <div class="row">
       <h2>{build.name}</h2>
-      if @is_newest { <span class="badge primary">"Newest"</span> }
+      if @is_newest and release.stage is :shipped(_, _) {
+        <span class="badge success">"Shipped"</span>
+      } else if @is_newest {
+        <span class="badge primary">"Newest"</span>
+      }
       <RelativeTime class="muted" at={build.entered_at} is_past={true}/>
       if release.may_manage and build.number > 1 and not @unticked.is_empty() {
         <MissedAreaMenu release_id={release.id} build={build} unticked={@unticked}/>

@@ -12,6 +12,7 @@ import ./release_layout { Byline }
 view Home() at "/" in Shell {
   live me = await Server.account.me()
   live summaries = await Server.releases.list()
+  live finished = @summaries.filter(it => it.stage is not :open)
   var is_starting = false
 
   <title>"Releases"</title>
@@ -32,9 +33,15 @@ view Home() at "/" in Shell {
       }
     </p>
   }
-  <ul class="release-cards">
-    for summary in @summaries { <ReleaseCard summary={summary}/> }
+  <ul class="release-cards" aria-label="In progress">
+    for summary in @summaries if summary.stage is :open { <ReleaseCard summary={summary}/> }
   </ul>
+  if not @finished.is_empty() {
+    <h2 class="muted">"Finished"</h2>
+    <ul class="release-cards" aria-label="Finished">
+      for summary in @finished { <ReleaseCard summary={summary}/> }
+    </ul>
+  }
   if @is_starting { <NewReleaseDialog on.close={@is_starting = false}/> }
 }
 

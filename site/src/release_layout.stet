@@ -49,7 +49,7 @@ pub view Byline(release: Summary) {
   var today = locale.local_date(Clock.now())
 
   "Managed by {release.manager}"
-  if release.details.target is some(target) {
+  if release.stage is :open and release.details.target is some(target) {
     " · "
     if @today is some(today) and target < today {
       <span class="danger">"Was due {locale.date(target)}"</span>

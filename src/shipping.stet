@@ -1,0 +1,25 @@
+// Shipping a release.
+import calls
+import server/backend { Tx }
+import ./ledger { Ledger }
+import ./rows { Release }
+import ./state { State, Viewer }
+
+// `candidate` is the one that the manager was looking at.
+export mutation ship(edit db: State, edit tx: Tx, release_id: Text, candidate: Int) {
+  viewer = db.permit(tx, release_id, :manage)
+  build = db.candidate_of(viewer, candidate)
+  if candidate != db.candidate_count(viewer) {
+    fail calls.invalid("{build.name} can't ship, since a newer candidate has been entered.")
+  }
+
+  if not db.is_ready(viewer) { fail calls.invalid(why_not_ready(db, viewer)) }
+  db.put_release(viewer, Release { ..viewer.release, stage: :shipped(candidate, tx.now) })
+}
+
+fn why_not_ready(db: State, viewer: Viewer) -> Text {
+  progress = Ledger(db, viewer).progress(db, viewer)
+  if progress.total == 0 { return "This can't ship without any checks." }
+  left = progress.total - progress.passed
+  "This can't ship yet, since {left.with_noun("check has", "checks have")} no standing pass."
+}
