@@ -91,4 +91,21 @@ dialog.roomy { width: 38rem }
 .timeline > li > .row { min-height: 2rem; margin-top: calc(7px - 1rem) }
 .facts { display: grid; grid-template-columns: 5.5rem 1fr; gap: .5rem; margin: 0 }
 .facts dt { color: var(--muted-foreground) }
-.facts :is(dd, ul) { margin: 0; padding: 0; list-style: none }
+.facts dd { margin: 0 }
+.facts .links { display: grid; gap: .25rem; justify-items: start }
+.preview { padding: .75rem 1rem; border-radius: var(--radius); background: var(--tone-soft, var(--secondary)) }
+.preview p { font-weight: 600 }
+.preview ul { max-height: 8rem; margin: .4rem 0 0; overflow-y: auto }
+
+/* The history grid */
+.history a { color: inherit; font-weight: 500; text-decoration: none }
+.history a:hover { text-decoration: underline }
+.history td.step-cell { min-width: 6rem; padding-inline: 0 }
+.step { position: relative; display: flex; gap: .25rem; align-items: center; height: 1.6rem }
+.step > .mark:nth-child(2) { margin-inline-start: .6rem }
+.step::after { content: ""; flex: 1; border-top: 3px solid var(--tone) }
+.step:is(.is-reopened, .is-untested)::after { border-top-style: dotted }
+.step.is-untested::after { opacity: .4 }
+.legend { display: flex; flex-wrap: wrap; gap: .5rem 1rem; padding: 0; color: var(--muted-foreground); list-style: none }
+.legend li { display: flex; gap: .4rem; align-items: center; margin: 0 }
+.legend .step { width: 1.75rem }

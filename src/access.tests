@@ -60,7 +60,7 @@ fn fill_in_release(manager: TestClient, id: Str, name: Str) {
 const only_for_managers = """
   /_calls/* except /_calls/account/* /_calls/reset/* /_calls/session /_calls/sign_out
   /_calls/releases/list /_calls/releases/one /_calls/team/list /_calls/areas/list
-  /_calls/checklist/* /_calls/candidates/list /_calls/results/*
+  /_calls/checklist/* /_calls/candidates/list /_calls/results/* /_calls/history/*
   """
 
 test "only managers and admins can use other people's accounts" with scenarios {

@@ -8,6 +8,7 @@ import ./areas
 import ./candidates
 import ./checklist
 import ./checks
+import ./history
 import ./people
 import ./reset
 import ./results
@@ -29,6 +30,7 @@ pub fn add(edit router: backend.Router) {
   candidates.add_routes(edit router)
   checklist.add_routes(edit router)
   checks.add_routes(edit router)
+  history.add_routes(edit router)
   releases.add_routes(edit router)
   people.add_routes(edit router)
   reset.add_routes(edit router)

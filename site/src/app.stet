@@ -5,6 +5,7 @@ import ./account_screen
 import ./candidates_screen
 import ./check_screen
 import ./checklist_screen
+import ./history_screen
 import ./home_screen
 import ./people_screen
 import ./reset_screens

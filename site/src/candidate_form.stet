@@ -2,6 +2,7 @@
 import widgets/dialog
 import ../../src/areas { Tag }
 import ../../src/candidates
+import ../../src/checklist { Entry }
 import ../../src/releases { CandidateLabel, Summary }
 import ./layout { Field }
 import ./under_test
@@ -42,6 +43,7 @@ pub view NewCandidateDialog(release: Summary, tags: List<Tag>, on.close) {
             </label>
           }
         </fieldset>
+        <Preview release_id={release.id} changed={@changed}/>
       } else {
         <p class="alert">"This is the first candidate, so every check has to be run on it."</p>
       }
@@ -60,4 +62,34 @@ pub view NewCandidateDialog(release: Summary, tags: List<Tag>, on.close) {
       </footer>
     </form>
   </dialog.Dialog>
+}
+
+// Says what entering the candidate would do. A check that's already waiting isn't reopened again.
+view Preview(release_id: Text, changed: List<Text>) {
+  live entries = Server.checklist.list(release_id)
+
+  settled = (@entries else return).filter(
+    it => not it.is_dropped and it.verdict.status is :passed | :failed
+  )
+  reopened = settled.filter(it => covers_any(it, changed))
+  carried = settled.count(it => it.verdict.status is :passed and not covers_any(it, changed))
+
+  <div class="preview" class.is-reopened={not reopened.is_empty()}>
+    <p role="status">
+      "This reopens {counted(reopened.size, "check", "checks")}, and {counted(carried, "pass carries", "passes carry")} forward."
+    </p>
+    if not reopened.is_empty() {
+      <ul>
+        for entry in reopened { <li>{entry.details.title}</li> }
+      </ul>
+    }
+  </div>
+}
+
+fn covers_any(entry: Entry, area_ids: [Text]) -> Bool {
+  entry.details.areas.any(id => area_ids.has(id))
+}
+
+fn counted(count: Int, one: Str, several: Str) -> Text {
+  if count == 0 { "no {several}" } else { count.with_noun(one, several) }
 }

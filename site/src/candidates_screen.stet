@@ -1,9 +1,10 @@
-// A release's candidates, with what each one changed.
+// A release's candidates, with what each one changed and reopened.
 import widgets/dialog
 import widgets/menus
 import widgets/relative_time { RelativeTime }
 import ../../src/areas { Tag }
 import ../../src/candidates { Build }
+import ../../src/history { Trail }
 import ../../src/releases { Summary }
 import ./parts { AreaBadges }
 import ./release_layout { ReleaseLayout }
@@ -11,6 +12,7 @@ import ./release_layout { ReleaseLayout }
 view CandidatesScreen(id: Text) at "/releases/{id}/candidates" in ReleaseLayout {
   live release = await Server.releases.one(id)
   live builds = await Server.candidates.list(id)
+  live trails = await Server.history.trails(id)
   live tags = await Server.areas.list(id)
 
   <title>"Candidates for {@release.details.name}"</title>
@@ -19,12 +21,13 @@ view CandidatesScreen(id: Text) at "/releases/{id}/candidates" in ReleaseLayout 
   }
   <ol class="timeline">
     for build in @builds {
-      <CandidateCard release={@release} build={build} tags={@tags}/>
+      reopened = @trails.filter(trail => trail.steps.get(build.number - 1)?.was_reopened == true)
+      <CandidateCard release={@release} build={build} tags={@tags} reopened={reopened}/>
     }
   </ol>
 }
 
-view CandidateCard(release: Summary, build: Build, tags: List<Tag>) {
+view CandidateCard(release: Summary, build: Build, tags: List<Tag>, reopened: List<Trail>) {
   live is_newest = build.number == release.candidates.size
   live unticked = tags.filter(tag => not build.changed.has(tag.id))
 
@@ -52,6 +55,13 @@ view CandidateCard(release: Summary, build: Build, tags: List<Tag>) {
             "No areas"
           } else {
             <AreaBadges names={build.changed_names}/>
+          }
+        </dd>
+        <dt>"Reopened"</dt>
+        <dd class="links">
+          if reopened.is_empty() { "No checks" }
+          for trail in reopened {
+            <a href="/releases/{release.id}/checks/{trail.number}">{trail.title}</a>
           }
         </dd>
       </dl>

@@ -31,6 +31,9 @@ pub view ReleaseLayout(id: Text, children: view()) at "/releases/{id}" in Shell 
     <a href="/releases/{id}" aria-current={if @section == "checks" { "page" }}>
       "Checklist"
     </a>
+    <a href="/releases/{id}/history" aria-current={if @section == "history" { "page" }}>
+      "History"
+    </a>
     <a href="/releases/{id}/candidates" aria-current={if @section == "candidates" { "page" }}>
       "Candidates"
     </a>

@@ -1,0 +1,86 @@
+// A grid of checks by candidates, in which a line shows how far each result has carried.
+import extra/data_table { Column }
+import widgets/tooltips
+import ../../src/candidates { Build }
+import ../../src/history { Step, Trail }
+import ../../src/ledger { Status }
+import ./parts { StatusIcon }
+import ./release_layout { ReleaseLayout }
+
+view HistoryScreen(id: Text) at "/releases/{id}/history" in ReleaseLayout {
+  live trails = await Server.history.trails(id)
+  live builds = await Server.candidates.list(id)
+  live table = data_table.table(@trails, trail => "{trail.number}", columns(@builds))
+
+  if @builds.is_empty() {
+    <p class="empty">
+      "Once there's a candidate, this shows how each check has fared from one build to the next."
+    </p>
+    return
+  }
+
+  <div class="row">
+    <data_table.Search table={@table}/>
+    <Legend/>
+  </div>
+  <data_table.Table
+    table={@table}
+    label="Checks by candidate"
+    empty="No checks are listed."
+    cards={false}
+    class="pin-first history"
+  >
+    view cell(trail, field) {
+      if field == "title" {
+        <a href="/releases/{id}/checks/{trail.number}">{trail.title}</a>
+      } else if field.to_int() is some(number) and trail.steps.get(number - 1) is some(step) {
+        <StepCell step={step}/>
+      }
+    }
+  </data_table.Table>
+  <data_table.Footer table={@table}/>
+  <tooltips.Tooltips/>
+}
+
+// A candidate's column goes by its number.
+fn columns(builds: [Build]) -> List<Column> {
+  [data_table.column("title", "Check", cell_class: "wrap")] + builds.reversed().map(
+    build => data_table.column(
+      "{build.number}",
+      build.name,
+      cell_class: "step-cell",
+      has_data: false,
+    )
+  )
+}
+
+view StepCell(step: Step) {
+  words = describe(step.status, step.was_reopened, step.was_tested)
+
+  <span class="step is-{step.status.name}" data-tip={words}>
+    <span class="sr-only">{words}</span>
+    if step.was_reopened { <StatusIcon status={:reopened}/> }
+    if step.was_tested { <StatusIcon status={step.status}/> }
+  </span>
+}
+
+table describe(status: Status, was_reopened: Bool, was_tested: Bool) -> Literal {
+  :untested | _     | _     => "Not tested"
+  :reopened | true  | _     => "Reopened"
+  :reopened | false | _     => "Still to repeat"
+  :passed   | _     | false => "Pass carried forward"
+  :passed   | true  | true  => "Reopened, then passed"
+  :passed   | false | true  => "Passed"
+  :failed   | _     | false => "Still failing"
+  :failed   | true  | true  => "Reopened, then failed"
+  :failed   | false | true  => "Failed"
+}
+
+view Legend() {
+  <ul class="legend end">
+    <li><StatusIcon status={:passed}/>"Passed"</li>
+    <li><StatusIcon status={:failed}/>"Failed"</li>
+    <li><StatusIcon status={:reopened}/>"Reopened"</li>
+    <li><span class="step is-passed"></span>"Carried forward"</li>
+  </ul>
+}

@@ -1,0 +1,63 @@
+import test_tabs { css, in_row, role }
+import server/scenarios
+import ./main { play }
+import ./shop { Shop, checkout, filters, planned_shop, refunds }
+
+with scenarios
+
+// Checkout covers the cart and payments, Refunds covers payments, and the others cover search.
+fn busy_shop() -> Shop {
+  shop = planned_shop()
+  shop.add_check("Sorting", "Search")
+  shop.enter_candidate("")
+  shop.pass([checkout, refunds], 1)
+  shop.fail_check(filters, 1)
+  shop.enter_candidate("Cart")
+  shop.enter_candidate("Payments Search")
+  shop.pass([filters], 3)
+  shop.fail_check(refunds, 3)
+  shop
+}
+
+test "the grid shows how each check stood at each candidate" with test_tabs {
+  play(() => {
+    shop = busy_shop()
+    tab = shop.open(shop.tom, "/history")
+    steps = css(".step .sr-only")
+    expect tab.texts(css("thead th")) == ["Check", "RC1", "RC2", "RC3"]
+    expect tab.texts(in_row("Checkout", steps)) == ["Passed", "Reopened", "Still to repeat"]
+    expect tab.texts(in_row("Refunds", steps))
+      == ["Passed", "Pass carried forward", "Reopened, then failed"]
+    expect tab.texts(in_row("Filters", steps))
+      == ["Failed", "Still failing", "Reopened, then passed"]
+    expect tab.texts(in_row("Sorting", steps)) == ["Not tested", "Not tested", "Not tested"]
+    expect ["passed", "failed", "reopened"].map(it => tab.count(css("td .mark.is-{it}")))
+      == [3, 2, 3]
+  })
+}
+
+test "each candidate lists the checks that it reopened" with test_tabs {
+  play(() => {
+    shop = busy_shop()
+    tab = shop.open(shop.tom, "/candidates")
+    expect tab.texts(in_row("RC2", css(".facts a"))) == ["Checkout"]
+    expect tab.texts(in_row("RC3", css(".facts a"))) == ["Refunds", "Filters"]
+  })
+}
+
+test "the manager sees what a candidate would reopen before she enters it" with test_tabs {
+  play(() => {
+    shop = busy_shop()
+    tab = shop.open(shop.mia, "/candidates")
+    tab.click("New candidate")
+    expect tab.is_visible("This reopens no checks, and 1 pass carries forward.")
+    tab.click(role(:checkbox, "Payments"))
+    expect tab.is_visible("This reopens 1 check, and 1 pass carries forward.")
+    tab.click(role(:checkbox, "Search"))
+    expect tab.is_visible("This reopens 2 checks, and no passes carry forward.")
+    expect tab.texts(css(".preview li")) == ["Refunds", "Filters"]
+
+    tab.click("Enter candidate")
+    expect tab.texts(in_row("RC4", css(".facts a"))) == ["Refunds", "Filters"]
+  })
+}
