@@ -109,3 +109,7 @@ dialog.roomy { width: 38rem }
 .legend { display: flex; flex-wrap: wrap; gap: .5rem 1rem; padding: 0; color: var(--muted-foreground); list-style: none }
 .legend li { display: flex; gap: .4rem; align-items: center; margin: 0 }
 .legend .step { width: 1.75rem }
+
+/* Activity */
+.activity { max-width: 50rem }
+.activity p { flex: 1 1 10rem }

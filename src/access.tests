@@ -61,6 +61,7 @@ const only_for_managers = """
   /_calls/* except /_calls/account/* /_calls/reset/* /_calls/session /_calls/sign_out
   /_calls/releases/list /_calls/releases/one /_calls/team/list /_calls/areas/list
   /_calls/checklist/* /_calls/candidates/list /_calls/results/* /_calls/history/*
+  /_calls/activity/*
   """
 
 test "only managers and admins can use other people's accounts" with scenarios {

@@ -26,6 +26,7 @@ export mutation add(edit db: State, edit tx: Tx, release_id: Text, name: AreaNam
   check_name_is_free(others, name)
   id = tx.new_id()
   db.put_area(viewer, Area { id, name })
+  db.log(edit tx, viewer, "added the area {name}")
   id
 }
 
@@ -41,11 +42,18 @@ export mutation rename(
   name = change.over(area.name)
   check_name_is_free(db.areas_of(viewer).filter(it => it.id != area_id), name)
   db.put_area(viewer, Area { id: area_id, name })
+  if name != area.name {
+    db.log(edit tx, viewer, "renamed the area {area.name} to {name}")
+  }
+
   name
 }
 
 export mutation remove(edit db: State, edit tx: Tx, release_id: Text, area_id: Text) {
-  db.remove_area(db.permit(tx, release_id, :manage), area_id)
+  viewer = db.permit(tx, release_id, :manage)
+  area = db.area_of(viewer, area_id)
+  db.remove_area(viewer, area_id)
+  db.log(edit tx, viewer, "removed the area {area.name}")
 }
 
 // With two areas of one name, a candidate could tick one while a check covers the other.

@@ -62,6 +62,13 @@ export mutation enter(
   number = earlier.size + 1
   ticked = areas.ticked(db, viewer, changed)
   db.add_candidate(viewer, Candidate { number, name, changed: ticked, note, entered_at: tx.now })
+  changes = if number == 1 {
+    ""
+  } else {
+    ", which changed {areas.in_words(db.areas_of(viewer), ticked)}"
+  }
+
+  db.log(edit tx, viewer, "entered {name}{changes}")
   number
 }
 
@@ -78,4 +85,5 @@ export mutation add_missed_area(
   (candidate, area) = (db.candidate_of(viewer, number), db.area_of(viewer, area_id))
   if candidate.changed.has(area.id) { return }
   db.tick_area(viewer, number, area.id)
+  db.log(edit tx, viewer, "added {area.name} to what {candidate.name} changed")
 }

@@ -1,6 +1,7 @@
 // The manager's changes to the list of checks.
 import calls { Edit, Seen }
 import server/backend { Tx }
+import ./account
 import ./areas
 import ./rows { Check, CheckTitle, CoveredAreas, Note, Release }
 import ./state { State, Viewer }
@@ -30,6 +31,7 @@ export mutation add(edit db: State, edit tx: Tx, release_id: Text, details: Chec
   }
 
   db.put_check(viewer, validated(db, viewer, number, details))
+  db.log(edit tx, viewer, "added “{details.title}”")
   number
 }
 
@@ -45,6 +47,7 @@ export mutation update(
   var edited = validated(db, viewer, number, change.over(CheckDetails(saved, viewer.release)))
   edited.is_dropped = saved.is_dropped
   db.put_check(viewer, edited)
+  for deed in differences(db, viewer, saved, edited) { db.log(edit tx, viewer, deed) }
   CheckDetails(edited, viewer.release)
 }
 
@@ -61,6 +64,8 @@ export mutation set_dropped(
   seen.check_unchanged(CheckDetails(saved, viewer.release))
   if saved.is_dropped == is_dropped { return }
   db.put_check(viewer, Check { ..saved, is_dropped })
+  verb = if is_dropped { "dropped" } else { "restored" }
+  db.log(edit tx, viewer, "{verb} “{saved.title}”")
 }
 
 fn validated(db: State, viewer: Viewer, number: Int, details: CheckDetails) -> Check {
@@ -70,4 +75,22 @@ fn validated(db: State, viewer: Viewer, number: Int, details: CheckDetails) -> C
   }
 
   Check { number, title, steps, areas: areas.ticked(db, viewer, details.areas), tester_id }
+}
+
+fn differences(db: State, viewer: Viewer, was: Check, now: Check) -> List<Text> {
+  var deeds = List<Text>()
+  if now.title != was.title { deeds.push("reworded “{was.title}” as “{now.title}”") }
+  if now.steps != was.steps { deeds.push("changed how to test “{now.title}”") }
+  if now.areas != was.areas {
+    all = db.areas_of(viewer)
+    (old_areas, new_areas) = (areas.in_words(all, was.areas), areas.in_words(all, now.areas))
+    deeds.push("changed what “{now.title}” covers from {old_areas} to {new_areas}")
+  }
+
+  if now.tester_id != was.tester_id {
+    tester = now.tester_id.map(id => account.name_of(db, id)) else "anyone"
+    deeds.push("assigned “{now.title}” to {tester}")
+  }
+
+  deeds
 }

@@ -54,7 +54,9 @@ export query one(user: User, db: State, release_id: Text) -> Summary {
 export mutation start(edit db: State, edit tx: Tx, details: Details) -> Text {
   state.permit_starting(tx)
   release = Release { name: details.name, target: details.target, manager_id: tx.user_id }
-  db.add_release(edit tx, release).release_id
+  viewer = db.add_release(edit tx, release)
+  db.log(edit tx, viewer, "started the release")
+  viewer.release_id
 }
 
 export mutation update(
@@ -66,5 +68,10 @@ export mutation update(
   viewer = db.permit(tx, release_id, :manage)
   details = change.over(Details(viewer.release))
   db.put_release(viewer, Release { ..viewer.release, name: details.name, target: details.target })
+  if details.name != viewer.release.name {
+    db.log(edit tx, viewer, "renamed {viewer.release.name} to {details.name}")
+  }
+
+  if details.target != viewer.release.target { db.log(edit tx, viewer, "changed the target date") }
   details
 }

@@ -20,13 +20,14 @@ export mutation record(
 ) -> Verdict {
   viewer = db.permit(tx, release_id, :record)
   check = db.check_of(viewer, number)
-  _ = db.candidate_of(viewer, candidate)
+  tested = db.candidate_of(viewer, candidate)
   if outcome is :failure and note.is_blank() {
     fail calls.invalid("Say what went wrong, so that someone can fix it.", field: "note")
   }
 
   recorded = TestResult { candidate, outcome, note, tester_id: tx.user_id, recorded_at: tx.now }
   db.add_result(edit tx, viewer, number, recorded)
+  db.log(edit tx, viewer, "{outcome.verb()} “{check.title}” on {tested.name}")
   Ledger(db, viewer).verdict(db, viewer, check)
 }
 

@@ -4,6 +4,7 @@ import server/http
 import ./account
 import ./account_mail
 import ./releases
+import ./activity
 import ./areas
 import ./candidates
 import ./checklist
@@ -26,13 +27,14 @@ pub fn config() -> http.Config {
 // A file's add_routes serves its queries and mutations.
 pub fn add(edit router: backend.Router) {
   account.add_routes(edit router)
+  activity.add_routes(edit router)
   areas.add_routes(edit router)
   candidates.add_routes(edit router)
   checklist.add_routes(edit router)
   checks.add_routes(edit router)
   history.add_routes(edit router)
-  releases.add_routes(edit router)
   people.add_routes(edit router)
+  releases.add_routes(edit router)
   reset.add_routes(edit router)
   results.add_routes(edit router)
   shipping.add_routes(edit router)

@@ -75,3 +75,6 @@ pub data TestResult {
   tester_id: Text,
   recorded_at: Moment,
 }
+
+// `deed` finishes a sentence that begins with the person's name, as in "shipped RC3".
+pub data Event { user_id: Text, deed: Text, at: Moment }

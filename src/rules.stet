@@ -9,7 +9,7 @@ pub State is saved_state.Stored {
 
   fn rules(before: State, after: State, edit tx: Tx) {
     // A new table won't compile until it's listed here.
-    State { names, releases: _, areas: _, checks, candidates: _, results } = after
+    State { names, releases: _, areas: _, checks, candidates: _, results, events } = after
 
     only_own_name = names.all_changes(before.names, (user_id, _, _) => user_id == tx.user_id)
     tx.guard_rule(
@@ -37,6 +37,10 @@ pub State is saved_state.Stored {
     results_stay = results.all_old_rows(before.results, _ => false)
     kept_results = tx.keeps_rule("a result is never changed or removed", results_stay)
     proved require kept_results
+
+    events_stay = events.all_old_rows(before.events, _ => false)
+    kept_events = tx.keeps_rule("a release's activity is never rewritten", events_stay)
+    proved require kept_events
 
     kept_recording = tx.keeps_rule(
       "the team records results in their own names, for what exists",

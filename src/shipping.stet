@@ -15,6 +15,7 @@ export mutation ship(edit db: State, edit tx: Tx, release_id: Text, candidate: I
 
   if not db.is_ready(viewer) { fail calls.invalid(why_not_ready(db, viewer)) }
   db.put_release(viewer, Release { ..viewer.release, stage: :shipped(candidate, tx.now) })
+  db.log(edit tx, viewer, "shipped {build.name}")
 }
 
 fn why_not_ready(db: State, viewer: Viewer) -> Text {

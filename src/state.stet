@@ -11,7 +11,7 @@ import server/private_rows { Private, Reader }
 import server/saved_state { Tx }
 import server/store
 import ./roles { Role }
-import ./rows { Area, Candidate, Check, Release, TestResult, UserName }
+import ./rows { Area, Candidate, Check, Event, Release, TestResult, UserName }
 import ./standing
 
 pub type State {
@@ -24,9 +24,10 @@ pub type State {
   checks: store.Table<(Text, Int), Check> = store.Table(),
   candidates: store.Table<(Text, Int), Candidate> = store.Table(),
 
-  // By release, check and id. Testers' notes describe faults that haven't been fixed, so each row
-  // is private to its release, even within this module.
+  // These tell of faults that haven't been fixed, so each row is private to its release, even
+  // within this module. A result's key has its check's number.
   results: store.Table<(Text, Int, Text), Private<TestResult>> = store.Table(),
+  events: store.Table<(Text, Text), Private<Event>> = store.Table(),
 }
 
 pub State is store.Tables

@@ -42,8 +42,17 @@ pub fn State.results_of(self, viewer: Viewer, number: Int) -> List<TestResult> {
 }
 
 fn State.read_results(self, reader: Reader, number: Int) -> List<TestResult> {
-  stored = @results.all().under((reader.owner, number)).values()
-  stored.map(row => row.read(reader) else panic("a result is owned by the release in its key"))
+  @results.all().under((reader.owner, number)).values().map(row => opened(row, reader))
+}
+
+// Returns a page of events and their ids, newest first.
+pub fn State.events_of(self, viewer: Viewer, cursor: Str, limit: Int) -> store.Page<(Text, Event)> {
+  newest_first = @events.all().under(viewer.release_id).reversed()
+  newest_first.page(cursor, limit, (key, row) => some((key.1, opened(row, viewer.reader))))
+}
+
+fn opened<T: Copy + Owned>(row: Private<T>, reader: Reader) -> T {
+  row.read(reader) else panic("a row is owned by the release in its key")
 }
 
 pub fn State.is_ready(self, viewer: Viewer) -> Bool { @all_passes_stand(viewer.reader) }
@@ -119,4 +128,10 @@ pub fn State.add_result(
   take recorded: TestResult,
 ) {
   @results.insert((viewer.release_id, number, tx.new_id()), Private(viewer.release_id, recorded))
+}
+
+// Adds a line to the release's activity.
+pub fn State.log(edit self, edit tx: Tx, viewer: Viewer, deed: Str) {
+  event = Event { user_id: tx.user_id, deed, at: tx.now }
+  @events.insert((viewer.release_id, tx.new_id()), Private(viewer.release_id, event))
 }

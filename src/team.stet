@@ -27,6 +27,7 @@ export mutation add(edit db: State, edit tx: Tx, release_id: Text, user_ids: Lis
     if release.has_on_team(id) { continue }
     _ = rank_of_active(tx, id)
     release.tester_ids.push(id)
+    db.log(edit tx, viewer, "put {account.name_of(db, id)} on the team")
   }
 
   db.put_release(viewer, release)
@@ -40,6 +41,7 @@ export mutation remove(edit db: State, edit tx: Tx, release_id: Text, user_id: T
   var release = copy viewer.release
   release.tester_ids.retain(id => id != user_id)
   db.put_release(viewer, release)
+  db.log(edit tx, viewer, "took {account.name_of(db, user_id)} off the team")
 }
 
 // The old manager stays on as a tester.
@@ -56,6 +58,7 @@ export mutation hand_over(edit db: State, edit tx: Tx, release_id: Text, user_id
   release.tester_ids.push(viewer.release.manager_id)
   release.manager_id = user_id
   db.put_release(viewer, release)
+  db.log(edit tx, viewer, "made {account.name_of(db, user_id)} the manager")
 }
 
 fn rank_of_active(tx: Tx, user_id: Str) -> Int {

@@ -2,6 +2,7 @@
 import calls { CallError }
 import ./layout { Entrance }
 import ./account_screen
+import ./activity_screen
 import ./candidates_screen
 import ./check_screen
 import ./checklist_screen

@@ -8,6 +8,14 @@ import ./candidate_form { NewCandidateDialog }
 import ./layout { Shell }
 import ./under_test
 
+// The screens beside the checklist. Each one's name ends its address.
+table Screen | label: Str {
+  history    | "History"
+  candidates | "Candidates"
+  activity   | "Activity"
+  setup      | "Setup"
+}
+
 pub view ReleaseLayout(id: Text, children: view()) at "/releases/{id}" in Shell {
   live release = await Server.releases.one(id)
   live tags = await Server.areas.list(id)
@@ -31,15 +39,11 @@ pub view ReleaseLayout(id: Text, children: view()) at "/releases/{id}" in Shell 
     <a href="/releases/{id}" aria-current={if @section == "checks" { "page" }}>
       "Checklist"
     </a>
-    <a href="/releases/{id}/history" aria-current={if @section == "history" { "page" }}>
-      "History"
-    </a>
-    <a href="/releases/{id}/candidates" aria-current={if @section == "candidates" { "page" }}>
-      "Candidates"
-    </a>
-    <a href="/releases/{id}/setup" aria-current={if @section == "setup" { "page" }}>
-      "Setup"
-    </a>
+    for screen in Screen.all {
+      <a href="/releases/{id}/{screen.name}" aria-current={if @section == screen.name { "page" }}>
+        {screen.label}
+      </a>
+    }
   </nav>
   if @release.may_record { <under_test.BehindNotice release={@release}/> }
   children()

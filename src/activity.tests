@@ -1,0 +1,50 @@
+import calls { Edit, Seen }
+import test_tabs { css }
+import server/scenarios
+import ./candidates
+import ./checks { CheckDetails }
+import ./main { play }
+import ./shipping
+import ./shop { checkout, filters, planned_shop, refunds }
+
+with scenarios
+
+test "the team can see that a check was narrowed or dropped before shipping" with test_tabs {
+  play(() => {
+    shop = planned_shop()
+    shop.enter_candidate("")
+    shop.pass([checkout, refunds], 1)
+    shop.enter_candidate("Cart")
+    shop.mia.send(Server.candidates.add_missed_area(shop.id, 2, shop.area_ids("Search")[0]))
+    shop.fail_check(filters, 2)
+    wide = shop.entry(checkout).details
+    narrow = CheckDetails { ..wide, areas: shop.area_ids("Payments"), tester_id: none }
+    _ = shop.mia.send(Server.checks.update(shop.id, checkout, Edit.of(wide, narrow)))
+    shop.mia.send(
+      Server.checks.set_dropped(shop.id, filters, Seen.of(shop.entry(filters).details), true)
+    )
+    shop.mia.send(Server.shipping.ship(shop.id, 2))
+
+    expect shop.open(shop.tom, "/activity").texts(css(".activity p"))[..8] == [
+      "Mia shipped RC2.",
+      "Mia dropped “Filters”.",
+      "Mia assigned “Checkout” to anyone.",
+      "Mia changed what “Checkout” covers from Cart and Payments to Payments.",
+      "Tom failed “Filters” on RC2.",
+      "Mia added Search to what RC2 changed.",
+      "Mia entered RC2, which changed Cart.",
+      "Tom passed “Refunds” on RC1.",
+    ]
+  })
+}
+
+test "the second page starts where the first one ends" with test_tabs {
+  play(() => {
+    shop = planned_shop()
+    for number in 1..=44 { shop.add_check("Check {number}", "Cart") }
+    tab = shop.open(shop.tom, "/activity")
+    expect tab.texts(css(".activity p")).last() == "Mia added the area Cart."
+    tab.click("Older")
+    expect tab.texts(css(".activity p")) == ["Mia put Tom on the team.", "Mia started the release."]
+  })
+}
