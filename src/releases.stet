@@ -4,7 +4,7 @@ import time
 import server/backend { Tx, User }
 import ./account
 import ./ledger { Ledger, Progress }
-import ./rows { Release, ReleaseName, Stage }
+import ./rows { Check, Release, ReleaseName, Stage }
 import ./state { State, Viewer }
 
 pub data Details { name: ReleaseName, target: time.Date? = none }
@@ -50,13 +50,41 @@ export query one(user: User, db: State, release_id: Text) -> Summary {
   summarize(db, db.viewer(user, release_id))
 }
 
-// Whoever starts a release is its manager. Returns its id.
-export mutation start(edit db: State, edit tx: Tx, details: Details) -> Text {
+// Whoever starts a release is its manager. `copy_of` is an earlier release's id. Returns the new
+// one's.
+export mutation start(
+  user: User,
+  edit db: State,
+  edit tx: Tx,
+  details: Details,
+  copy_of: Text? = none,
+) -> Text {
   state.permit_starting(tx)
-  release = Release { name: details.name, target: details.target, manager_id: tx.user_id }
+  earlier = copy_of.map(id => db.viewer(user, id))
+  tester_ids = earlier.map(it => still_here(tx, it.release)) else []
+  release = Release {
+    name: details.name,
+    target: details.target,
+    manager_id: tx.user_id,
+    tester_ids,
+  }
+
   viewer = db.add_release(edit tx, release)
+  if earlier is some(source) { copy_checklist(edit db, source, viewer) }
   db.log(edit tx, viewer, "started the release")
   viewer.release_id
+}
+
+// Returns those on a release's team who can still sign in, apart from the caller.
+fn still_here(tx: Tx, release: Release) -> List<Text> {
+  release.team().filter(id => id != tx.user_id and tx.members.get(id)?.disabled == false)
+}
+
+fn copy_checklist(edit db: State, source: Viewer, target: Viewer) {
+  for area in db.areas_of(source) { db.put_area(target, area) }
+  for index, check in db.checks_of(source).filter(check => not check.is_dropped) {
+    db.put_check(target, Check { ..check, number: index + 1 })
+  }
 }
 
 export mutation update(

@@ -1,9 +1,11 @@
+import calls { Seen }
 import test_tabs { css, open_tab }
 import server/scenarios { anonymous }
 import ./account { join_by_form, joined, signed_in }
+import ./checks
 import ./main { play }
 import ./people { invited }
-import ./shop { empty_shop }
+import ./shop { checkout, empty_shop, filters, planned_shop, refunds, titles }
 
 test "a manager starts a release, which only she and an admin can see" with scenarios, test_tabs {
   play(() => {
@@ -41,5 +43,34 @@ test "a release is shown as late from the day after its target date" with scenar
     tab.type("Target date", "2027-02-28")
     tab.click("Save")
     expect tab.is_visible("Was due Feb 28, 2027")
+  })
+}
+
+test "a copy has the checks and the team, but no passes and nothing that was dropped"
+    with scenarios, test_tabs {
+  play(() => {
+    shop = planned_shop()
+    shop.enter_candidate("")
+    shop.pass([checkout, filters], 1)
+    shop.mia.send(
+      Server.checks.set_dropped(shop.id, refunds, Seen.of(shop.entry(refunds).details), true)
+    )
+    tab = shop.mia.open_tab("/")
+    tab.click("New release")
+    tab.type("Name", "Shop 4.3")
+    tab.type(css("[name=copy_of]"), "Copy Shop 4.2")
+    tab.click("Start release")
+
+    toms = shop.tom.open_tab(tab.address())
+    expect titles(toms) == ["Checkout", "Filters"] and toms.is_visible("For Tom")
+    expect toms.texts(css(".checks .badge")) == ["Cart", "Payments", "Search"]
+    expect toms.texts(css(".tally li")) == ["Not tested: 2"]
+  })
+}
+
+test "a manager can't copy a release that she can't see" with scenarios {
+  play(() => {
+    copying = Server.releases.start(Details { name: "Mine" }, empty_shop().id)
+    expect invited("Max", :manager).0.send(copying) fails e and e.kind is :not_found
   })
 }

@@ -19,6 +19,9 @@ pub data Release {
   stage: Stage = :open,
 }
 
+// The manager comes first.
+pub fn Release.team(self) -> List<Text> { [@manager_id] + @tester_ids }
+
 pub fn Release.has_on_team(self, user_id: Str) -> Bool {
   @manager_id == user_id or @tester_ids.has(user_id)
 }

@@ -23,7 +23,7 @@ pub State is saved_state.Stored {
     )
     proved require kept_releases
 
-    is_managers_plan = all_plan_changes(before, after, id => before.is_managed_by(tx, id))
+    is_managers_plan = all_plan_changes(before, after, id => after.is_managed_by(tx, id))
     kept_plans = tx.keeps_rule("only its manager plans a release", is_managers_plan)
     proved require kept_plans
 

@@ -10,12 +10,8 @@ pub data Teammate { key id: Text, name: Text, is_manager: Bool }
 // The manager comes first.
 export query list(user: User, db: State, release_id: Text) -> List<Teammate> {
   release = db.viewer(user, release_id).release
-  ids: List<Text> = [release.manager_id] + release.tester_ids
-  ids.map(id => Teammate {
-    id,
-    name: account.name_of(db, id),
-    is_manager: id == release.manager_id,
-  })
+  release.team()
+    .map(id => Teammate { id, name: account.name_of(db, id), is_manager: id == release.manager_id })
 }
 
 export mutation add(edit db: State, edit tx: Tx, release_id: Text, user_ids: List<Text>) {

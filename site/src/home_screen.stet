@@ -42,7 +42,9 @@ view Home() at "/" in Shell {
       for summary in @finished { <ReleaseCard summary={summary}/> }
     </ul>
   }
-  if @is_starting { <NewReleaseDialog on.close={@is_starting = false}/> }
+  if @is_starting {
+    <NewReleaseDialog earlier={@summaries} on.close={@is_starting = false}/>
+  }
 }
 
 view ReleaseCard(summary: Summary) {
@@ -62,17 +64,29 @@ view ReleaseCard(summary: Summary) {
   </li>
 }
 
-view NewReleaseDialog(on.close) {
+view NewReleaseDialog(earlier: List<Summary>, on.close) {
   <dialog.Dialog aria-label="Start a release" on.close={on.close()}>
     <form
       on.submit={
         id = await Server.releases.start(form)
-        router.push("/releases/{id}/setup")
+        router.push("/releases/{id}")
       }
     >
       <h2>"Start a release"</h2>
       <Field label="Name" name="name" placeholder="Storefront 4.2" required autofocus/>
       <Field label="Target date (optional)" name="target" type="date"/>
+      if not earlier.is_empty() {
+        <label>
+          "Checklist"
+          <select name="copy_of">
+            <option value="">"Start with an empty one"</option>
+            for release in earlier {
+              <option value={release.id}>"Copy {release.details.name}"</option>
+            }
+          </select>
+          <small>"A copy has the same areas, checks and team, but no candidates or results."</small>
+        </label>
+      }
       <footer>
         <button type="button" on.click={on.close()}>"Cancel"</button>
         <button class="primary">"Start release"</button>
