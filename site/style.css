@@ -62,8 +62,8 @@ dialog.roomy { width: 38rem }
 .release-nav a[aria-current] { border-color: var(--primary) }
 .under-test { display: flex; gap: .5rem; align-items: center; color: var(--muted-foreground); white-space: nowrap }
 .under-test select { width: auto; color: var(--foreground); font-weight: 600 }
-.behind { display: flex; flex-wrap: wrap; gap: .5rem; align-items: center }
-.behind p { flex: 1 1 14rem }
+.alert.notice { display: flex; flex-wrap: wrap; gap: .5rem; align-items: center }
+.alert.notice p { flex: 1 1 14rem }
 
 /* The checklist */
 .readiness h2 { font-size: 1.2rem }

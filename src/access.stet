@@ -46,7 +46,7 @@ pub fn State.permit(self, tx: Tx, release_id: Str, action: Action) -> Viewer {
 
 // ## Doing
 
-pub type Action = record | manage | hand_over
+pub type Action = record | manage | shelve | hand_over
 
 pub fn permit_starting(tx: Tx) {
   if tx.role < Role.manager.rank() { fail calls.forbidden("Only a manager can start a release.") }
@@ -62,8 +62,10 @@ fn Viewer.refusal(self, action: Action) -> Text? {
 
   is_manager = @release.manager_id == @user_id and @rank >= Role.manager.rank()
   match action {
+    :record | :manage if @release.stage is :shelved =>
+      "{@release.name} has been shelved, so nothing can be saved to it."
     :record if not @release.has_on_team(@user_id) => "Only this release's team can record results."
-    :manage if not is_manager => "Only this release's manager can do that."
+    :manage | :shelve if not is_manager => "Only this release's manager can do that."
     :hand_over if not is_manager and @rank < Role.admin.rank() =>
       "Only this release's manager or an admin can hand it over."
     else => none

@@ -24,6 +24,7 @@ pub data Summary {
   progress: Progress,
   may_record: Bool,
   may_manage: Bool,
+  may_shelve: Bool,
   may_hand_over: Bool,
 }
 
@@ -38,6 +39,7 @@ fn summarize(db: State, viewer: Viewer) -> Summary {
     progress: ledger.progress(db, viewer),
     may_record: viewer.may(:record),
     may_manage: viewer.may(:manage),
+    may_shelve: viewer.may(:shelve),
     may_hand_over: viewer.may(:hand_over),
   }
 }

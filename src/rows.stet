@@ -9,7 +9,7 @@ pub type Note = Text where it.char_count() <= 2_000, "Keep this to 2,000 charact
 pub type ReleaseName = Text
   where not it.is_blank() and it.char_count() <= 60, "Name the release in up to 60 characters."
 
-pub type Stage = open | shipped(candidate: Int, at: Moment)
+pub type Stage = open | shelved | shipped(candidate: Int, at: Moment)
 
 pub data Release {
   name: ReleaseName,

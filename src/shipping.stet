@@ -1,8 +1,8 @@
-// Shipping a release.
+// Shipping a release, or putting it aside.
 import calls
 import server/backend { Tx }
 import ./ledger { Ledger }
-import ./rows { Release }
+import ./rows { Release, Stage }
 import ./state { State, Viewer }
 
 // `candidate` is the one that the manager was looking at.
@@ -23,4 +23,12 @@ fn why_not_ready(db: State, viewer: Viewer) -> Text {
   if progress.total == 0 { return "This can't ship without any checks." }
   left = progress.total - progress.passed
   "This can't ship yet, since {left.with_noun("check has", "checks have")} no standing pass."
+}
+
+export mutation set_shelved(edit db: State, edit tx: Tx, release_id: Text, is_shelved: Bool) {
+  viewer = db.permit(tx, release_id, :shelve)
+  stage: Stage = if is_shelved { :shelved } else { :open }
+  if viewer.release.stage == stage { return }
+  db.put_release(viewer, Release { ..viewer.release, stage })
+  db.log(edit tx, viewer, if is_shelved { "shelved the release" } else { "resumed the release" })
 }

@@ -129,3 +129,22 @@ test "a shipped release stays closed, even after a restart" {
     expect shop.mia.send(Server.shipping.ship(shop.id, 1)) fails e and e.message == refusal
   })
 }
+
+test "a shelved release takes no results and can't ship until it's resumed" with test_tabs {
+  play(() => {
+    shop = ready_shop()
+    tab = shop.open(shop.mia, "/setup")
+    tab.click("Shelve this release")
+    refusal = "Shop 4.2 has been shelved, so nothing can be saved to it."
+    expect shop.fail_check(refunds, 1) fails e and e.message == refusal
+    expect shop.mia.send(Server.shipping.ship(shop.id, 1)) fails e and e.message == refusal
+    expect shop.tom.send(Server.shipping.set_shelved(shop.id, false)) fails e
+      and e.kind is :forbidden
+    expect shop.tom.open_tab("/").has_text(css("[aria-label=Finished]"), "Shelved without shipping")
+
+    tab.click("Resume")
+    shop.mia.send(Server.shipping.ship(shop.id, 1))
+    expect shop.mia.send(Server.shipping.set_shelved(shop.id, false)) fails e
+      and e.kind is :forbidden
+  })
+}

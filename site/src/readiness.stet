@@ -7,7 +7,10 @@ import ../../src/shipping
 import ./parts { ProgressBar, Tally }
 
 pub view Readiness(release: Summary) {
-  <div class="card stack readiness" class.all-clear={is_all_clear(release)}>
+  <div
+    class="card stack readiness"
+    class.all-clear={is_all_clear(release) and release.stage is not :shelved}
+  >
     <div class="row">
       <h2>{headline(release)}</h2>
       if release.may_manage {
@@ -50,6 +53,7 @@ fn is_all_clear(release: Summary) -> Bool {
 
 pub fn headline(release: Summary) -> Text {
   progress = release.progress
+  if release.stage is :shelved { return "Shelved without shipping" }
   if progress.total == 0 { return "No checks are listed" }
   newest = release.candidates.last() else return "Waiting for the first candidate"
   if release.stage is :shipped(_, at) { return "{newest.name} shipped on {locale.moment_date(at)}" }

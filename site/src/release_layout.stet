@@ -4,6 +4,7 @@ import locale
 import router
 import ../../src/areas
 import ../../src/releases { Summary }
+import ../../src/shipping
 import ./candidate_form { NewCandidateDialog }
 import ./layout { Shell }
 import ./under_test
@@ -46,10 +47,25 @@ pub view ReleaseLayout(id: Text, children: view()) at "/releases/{id}" in Shell 
     }
   </nav>
   if @release.may_record { <under_test.BehindNotice release={@release}/> }
+  if @release.stage is :shelved { <ShelvedNotice release={@release}/> }
   children()
   if @is_entering {
     <NewCandidateDialog key={id} release={@release} tags={@tags} on.close={@is_entering = false}/>
   }
+}
+
+view ShelvedNotice(release: Summary) {
+  <div class="alert notice">
+    <Icon name={icons.archive}/>
+    <p>
+      "This release is shelved. It takes no changes or results until {release.manager} resumes it."
+    </p>
+    if release.may_shelve {
+      <button class="small" on.click={await Server.shipping.set_shelved(release.id, false)}>
+        "Resume"
+      </button>
+    }
+  </div>
 }
 
 pub view Byline(release: Summary) {

@@ -3,6 +3,7 @@ import editing { Draft }
 import widgets/toasts
 import ../../src/areas
 import ../../src/releases { Summary }
+import ../../src/shipping
 import ../../src/team
 import ./areas_section { AreasSection }
 import ./layout { Field }
@@ -39,5 +40,11 @@ view DetailsSection(release: Summary) {
       <Field label="Target date" type="date" value={edit @draft.target}/>
       <footer><button>"Save"</button></footer>
     </form>
+    <p class="muted">
+      "Not going ahead? "
+      <button class="link" on.click={await Server.shipping.set_shelved(release.id, true)}>
+        "Shelve this release"
+      </button>
+    </p>
   </section>
 }

@@ -46,7 +46,7 @@ pub view BehindNotice(release: Summary) {
   (some(tested), some(newest)) = (candidate(release), release.candidates.last()) else return
 
   if tested.number == newest.number { return }
-  <div class="alert warning behind" role="status">
+  <div class="alert warning notice" role="status">
     <Icon name={icons.history}/>
     <p>"{newest.name} is the newest candidate. Your results still go to {tested.name}."</p>
     <button class="small" on.click={choose(release.id, newest.number)}>
