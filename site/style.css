@@ -8,6 +8,8 @@
 .entrance > hgroup { text-align: center; text-wrap: balance }
 .entrance-brand { display: flex; gap: .5rem; align-items: center; justify-content: center; color: var(--primary-text); font-size: 1.3rem; font-weight: 650 }
 .entrance h1 { font-size: 1.25rem }
+.refusal { max-width: 32rem; margin: 10vh auto }
+.refusal h1 { font-size: 1.25rem }
 .sign-in { width: 100%; max-width: 24rem; margin-inline: auto }
 .signed-out { visibility: hidden }
 .sign-in-again { width: 26rem; border: 0; background: none; box-shadow: none }
@@ -17,11 +19,17 @@
 fieldset[name=code] { display: contents }
 
 /* Parts that several screens use */
+.columns > section { padding: 1.25rem; border: 1px solid var(--border); border-radius: calc(var(--radius) + 4px); background: var(--card) }
+.columns > section > *, .columns > section form { margin-block: 0; max-width: none }
+.columns, .timeline, .check-group, .filters { margin-top: 1.5rem }
+.columns { gap: 1.25rem; align-items: start }
+.list > li { align-items: center; gap: .6rem }
 .short-form { max-width: 30rem }
-.inline-form { flex-wrap: nowrap; align-items: start }
+.inline-form { flex-grow: 1; flex-wrap: nowrap; align-items: start }
 .inline-form > :first-child { flex: 1; min-width: 0 }
 .typed { white-space: pre-wrap; overflow-wrap: anywhere }
-dialog.roomy { width: 38rem }
+/* This hangs from the top, so that its boxes stay under the pointer as a preview grows. */
+dialog.roomy { width: 38rem; max-height: 92dvh; margin-top: 4dvh }
 .area-badges { display: inline-flex; flex-wrap: wrap; gap: .25rem }
 .area-choices { display: flex; flex-flow: row wrap; gap: .5rem }
 .area-choices label { padding: .4rem .75rem; border: 1px solid var(--border); border-radius: var(--radius); cursor: pointer }
@@ -36,8 +44,9 @@ dialog.roomy { width: 38rem }
 .is-untested { --tone: var(--input); --tone-ink: var(--muted-foreground); --tone-soft: var(--secondary) }
 .mark { display: inline-grid; flex: none; place-items: center; width: 1.6rem; height: 1.6rem; border-radius: 50%; background: var(--tone); color: var(--background) }
 .mark svg { width: .95rem; height: .95rem; stroke-width: 3 }
-.progress-bar { display: flex; gap: 2px; height: .6rem; overflow: hidden; border-radius: 1rem; background: var(--secondary) }
-.progress-bar > span { background: var(--tone); transition: flex-grow .3s }
+.progress-bar { display: block; width: 100%; height: .6rem; border-radius: 1rem; background: var(--accent) }
+.progress-bar rect { fill: var(--tone) }
+.progress-bar .is-untested { fill: var(--accent) }
 .mark, .progress-bar, .tally { print-color-adjust: exact }
 .tally { display: flex; flex-wrap: wrap; gap: .25rem 1.25rem; margin: 0; padding: 0; list-style: none; color: var(--muted-foreground) }
 .tally li { margin: 0 }
@@ -63,12 +72,13 @@ dialog.roomy { width: 38rem }
 .under-test { display: flex; gap: .5rem; align-items: center; color: var(--muted-foreground); white-space: nowrap }
 .under-test select { width: auto; color: var(--foreground); font-weight: 600 }
 .alert.notice { display: flex; flex-wrap: wrap; gap: .5rem; align-items: center }
-.alert.notice p { flex: 1 1 14rem }
+.alert.notice p { flex: 1 1 14rem; max-width: none }
 
 /* The checklist */
 .readiness h2 { font-size: 1.2rem }
 .readiness.all-clear { border-color: var(--success-mark); background: var(--success-soft) }
-.filters > :is(input, select) { width: auto; flex: 0 1 14rem }
+.whats-new { padding-top: .9rem; border-top: 1px solid var(--border) }
+.filters > :is(input, select) { width: auto; flex: 1 1 9rem; min-width: 0; max-width: 14rem }
 .check-group > h2 { display: flex; gap: .5rem; align-items: center; margin-bottom: .6rem; font-size: 1rem }
 .checks { margin: 0; padding: 0; border: 1px solid var(--border); border-radius: var(--radius); background: var(--card); list-style: none }
 .checks > li { display: flex; flex-wrap: wrap; gap: .5rem .75rem; align-items: center; padding: .75rem 1rem }
@@ -80,6 +90,12 @@ dialog.roomy { width: 38rem }
 .checks > .dropped { filter: grayscale(1) }
 .result-buttons { --gap: .4rem }
 .results > li { align-items: start }
+.results > li:has(.outdated) .mark { background: var(--input) }
+@media (width < 40rem) {
+  .checks > li { align-items: start }
+  .tester { align-self: center; margin-inline-start: 2.35rem }
+  .result-buttons { margin-inline-start: auto }
+}
 .check-title { font-size: 1.3rem }
 
 /* Candidates */
@@ -89,7 +105,7 @@ dialog.roomy { width: 38rem }
 .timeline > li::before { content: ""; position: absolute; inset-inline-start: -8px; width: 14px; height: 14px; border: 2px solid var(--input); border-radius: 50%; background: var(--background) }
 .timeline > .newest::before { border-color: var(--primary); background: var(--primary) }
 .timeline > li > .row { min-height: 2rem; margin-top: calc(7px - 1rem) }
-.facts { display: grid; grid-template-columns: 5.5rem 1fr; gap: .5rem; margin: 0 }
+.facts { display: grid; grid-template-columns: 5.5rem 1fr; gap: .5rem; align-items: baseline; margin: 0 }
 .facts dt { color: var(--muted-foreground) }
 .facts dd { margin: 0 }
 .facts .links { display: grid; gap: .25rem; justify-items: start }
@@ -106,6 +122,10 @@ dialog.roomy { width: 38rem }
 .step::after { content: ""; flex: 1; border-top: 3px solid var(--tone) }
 .step:is(.is-reopened, .is-untested)::after { border-top-style: dotted }
 .step.is-untested::after { opacity: .4 }
+@media (width < 40rem) {
+  .history td.step-cell { min-width: 4rem }
+  .history .mark { width: 1.25rem; height: 1.25rem }
+}
 .legend { display: flex; flex-wrap: wrap; gap: .5rem 1rem; padding: 0; color: var(--muted-foreground); list-style: none }
 .legend li { display: flex; gap: .4rem; align-items: center; margin: 0 }
 .legend .step { width: 1.75rem }

@@ -1,11 +1,19 @@
 // What testers see and do on the page.
-import test_tabs { css }
+import test_tabs { BrowserTab, css }
 import server/scenarios { becomes_true, wait }
 import ./main { play }
 import ./results
 import ./shop { checkout, filters, planned_shop, refunds, titles }
 
 with scenarios
+
+// Returns where each part of the progress bar starts, and how wide it is.
+fn bar_segments(tab: BrowserTab) -> List<Text> {
+  ["passed", "untested", "reopened", "failed"].map(status => {
+    part = css(".progress-bar .is-{status}")
+    "{tab.attribute(part, "x") else ""}+{tab.attribute(part, "width") else ""}"
+  })
+}
 
 test "each check is in the right group, and the totals agree" with test_tabs {
   play(() => {
@@ -17,6 +25,7 @@ test "each check is in the right group, and the totals agree" with test_tabs {
     shop.enter_candidate("Payments")
 
     tab = shop.open(shop.tom)
+    expect tab.is_visible("New in RC2") and tab.texts(css(".whats-new .badge")) == ["Payments"]
     expect titles(tab, "Failing") == ["Paging"] and tab.is_visible("Page 2 is blank.")
     expect titles(tab, "Needs repeating") == ["Checkout", "Refunds"]
     expect titles(tab, "Not tested") == ["Synonyms"]
@@ -30,7 +39,7 @@ test "each check is in the right group, and the totals agree" with test_tabs {
       expect tab.is_visible("4 of 7 checks to go before RC2 can ship")
       expect tab.texts(css(".tally li"))
         == ["Pass stands: 3", "Not tested: 1", "Needs repeating: 2", "Failing: 1"]
-      expect (tab.attribute(css(".progress-bar .is-passed"), "style") else "").contains("3")
+      expect bar_segments(tab) == ["0+3", "3+1", "4+2", "6+1"]
     }
 
     expect tab.is_visible("1 for you")

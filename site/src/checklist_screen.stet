@@ -2,6 +2,7 @@
 import icons { Icon }
 import text_search
 import ../../src/areas
+import ../../src/candidates
 import ../../src/checklist { Entry }
 import ../../src/ledger { Status }
 import ../../src/releases { Summary }
@@ -20,6 +21,7 @@ view ChecklistScreen(
 ) at "/releases/{id}" in ReleaseLayout {
   live release = await Server.releases.one(id)
   live entries = await Server.checklist.list(id)
+  live builds = await Server.candidates.list(id)
   live tags = await Server.areas.list(id)
   live teammates = await Server.team.list(id)
   live shown = @entries.filter(entry => {
@@ -36,7 +38,7 @@ view ChecklistScreen(
   if @entries.is_empty() {
     <NoChecks release={@release} has_areas={not @tags.is_empty()} on.add={@is_adding = true}/>
   } else {
-    <Readiness release={@release}/>
+    <Readiness release={@release} newest={@builds.first()}/>
     <div class="row filters">
       <input
         type="search"

@@ -20,7 +20,9 @@ pub view Layout(children: view()) {
 }
 
 // Goes around the screens that a visitor can see.
-pub view Entrance(children: view()) in Layout {
+pub view VisitorLayout(children: view()) in Layout { <Entrance>children()</Entrance> }
+
+pub view Entrance(children: view()) {
   <main class="flow entrance">
     <hgroup>
       <p class="entrance-brand"><Icon name={icons.list_checks}/>"Release Candidate Checklist"</p>

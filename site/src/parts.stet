@@ -30,16 +30,20 @@ pub view StatusIcon(status: Status) {
   <span class="mark is-{status.name}"><Icon name={shape}/></span>
 }
 
+// Each check is one unit wide, and the passes come first.
 pub view ProgressBar(progress: Progress) {
-  <div
+  <svg
     class="progress-bar"
+    viewBox="0 0 {max(progress.total, 1)} 1"
+    preserveAspectRatio="none"
     role="img"
     aria-label="{progress.passed} of {progress.total} passes stand"
   >
-    for status in Status.all.reversed() if count_of(progress, status) > 0 {
-      <span class="is-{status.name}" style.flex-grow={count_of(progress, status)}></span>
+    for status in Status.all.reversed() {
+      start = Status.all.filter(it => Int(it) > Int(status)).sum(it => count_of(progress, it))
+      <rect class="is-{status.name}" x={start} width={count_of(progress, status)} height="1"/>
     }
-  </div>
+  </svg>
 }
 
 pub view Tally(progress: Progress) {

@@ -2,11 +2,12 @@
 import icons { Icon }
 import locale
 import widgets/dialog
+import ../../src/candidates { Build }
 import ../../src/releases { Summary }
 import ../../src/shipping
-import ./parts { ProgressBar, Tally }
+import ./parts { AreaBadges, ProgressBar, Tally }
 
-pub view Readiness(release: Summary) {
+pub view Readiness(release: Summary, newest: Build?) {
   <div
     class="card stack readiness"
     class.all-clear={is_all_clear(release) and release.stage is not :shelved}
@@ -21,6 +22,16 @@ pub view Readiness(release: Summary) {
     </div>
     <ProgressBar progress={release.progress}/>
     <Tally progress={release.progress}/>
+    if newest is some(build) { <WhatsNew build={build}/> }
+  </div>
+}
+
+view WhatsNew(build: Build) {
+  if build.changed.is_empty() and build.note.is_blank() { return }
+  <div class="row whats-new">
+    <strong>"New in {build.name}"</strong>
+    <AreaBadges names={build.changed_names}/>
+    <span class="typed muted">{build.note}</span>
   </div>
 }
 

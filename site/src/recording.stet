@@ -13,13 +13,15 @@ pub view QuickButtons(release: Summary, entry: Entry, on.fail) {
   candidate = under_test.candidate(release) else return
 
   <div class="row result-buttons">
-    <button
-      class="small"
-      aria-label="Pass on {candidate.name}: {entry.details.title}"
-      on.click={await record(release, entry, :pass, "")}
-    >
-      <Icon name={icons.check} class="success"/>"Pass on {candidate.name}"
-    </button>
+    if entry.verdict.status is not :passed {
+      <button
+        class="small"
+        aria-label="Pass on {candidate.name}: {entry.details.title}"
+        on.click={await record(release, entry, :pass, "")}
+      >
+        <Icon name={icons.check} class="success"/>"Pass on {candidate.name}"
+      </button>
+    }
     <button class="small" aria-label="Fail: {entry.details.title}" on.click={on.fail()}>
       <Icon name={icons.x} class="danger"/>"Fail"
     </button>
@@ -50,7 +52,6 @@ pub view ResultForm(release: Summary, entry: Entry) {
   candidate = under_test.candidate(release) else return
 
   <form
-    class="card"
     on.submit={
       await record(release, entry, form)
       form.reset()

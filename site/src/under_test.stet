@@ -14,7 +14,7 @@ pub fn candidate(release: Summary) -> CandidateLabel? {
 // This is stored too, since a phone may reload the tab while its owner is away in the product.
 pub fn choose(release_id: Str, number: Int) {
   @numbers[release_id] = number
-  _ = Storage.set(:tab, storage_key(release_id), "{number}")
+  _ = Storage.set(:session, storage_key(release_id), "{number}")
 }
 
 fn storage_key(release_id: Str) -> Text { "under-test {release_id}" }
@@ -26,7 +26,7 @@ pub view Picker(release: Summary) {
     restart on release.id, @count
 
     if @count == 0 or @numbers.has(release.id) { return }
-    stored = Storage.get(:tab, storage_key(release.id))?.to_int()
+    stored = Storage.get(:session, storage_key(release.id))?.to_int()
     choose(release.id, (stored else @count).clamp(1, @count))
   }
 
