@@ -51,7 +51,9 @@ fn fill_in_release(manager: TestClient, id: Str, name: Str) {
   _ = manager.send(Server.checks.update(id, check, Edit.of(details, details)))
   manager.send(Server.checks.set_dropped(id, check, Seen.of(details), false))
 
-  candidate = manager.send(Server.candidates.enter(id, 0, [], "{name} build"))
+  changed = ["mail", "search"].map(area => manager.send(Server.areas.add(id, "{name} {area}")))
+  first = manager.send(Server.candidates.enter(id, 0, [], "{name} alpha"))
+  candidate = manager.send(Server.candidates.enter(id, first, changed, "{name} beta"))
   manager.send(Server.candidates.add_missed_area(id, candidate, area_id))
   _ = manager.send(Server.results.record(id, check, candidate, :pass, "{name} note"))
 }

@@ -83,6 +83,10 @@ export mutation add_missed_area(
 ) {
   viewer = db.permit(tx, release_id, :manage)
   (candidate, area) = (db.candidate_of(viewer, number), db.area_of(viewer, area_id))
+  if number == 1 {
+    fail calls.invalid("The first candidate has nothing earlier to differ from.")
+  }
+
   if candidate.changed.has(area.id) { return }
   db.tick_area(viewer, number, area.id)
   db.log(edit tx, viewer, "added {area.name} to what {candidate.name} changed")

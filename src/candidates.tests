@@ -23,6 +23,9 @@ test "the manager enters candidates, and ticks an area that she missed" with sce
     tab.click("Payments")
     tab.click("Tick it")
     expect tab.texts(css(".area-badges .badge")) == ["Payments", "Search"]
+
+    ticking_first = Server.candidates.add_missed_area(shop.id, 1, shop.area_ids("Cart")[0])
+    expect not tab.is_visible("Add a missed area to RC1") and shop.mia.send(ticking_first) fails _
   })
 }
 

@@ -1,5 +1,5 @@
 import test_tabs { css, role }
-import server/scenarios
+import server/scenarios { wait }
 import ./main { play }
 import ./shop { checkout, empty_shop, planned_shop, titles }
 import ./team
@@ -57,6 +57,9 @@ test "the manager edits a check, drops it and restores it" with scenarios, test_
     tab.click("Drop")
     tab.click("Drop check")
     expect titles(shop.open(shop.tom), "Dropped") == ["Checkout"]
+    shop.enter_candidate("")
+    expect shop.pass([checkout], 1) fails e and e.message.starts_with("That check has been dropped")
+    wait(5s)
     tab.click("Restore")
     expect not shop.entry(checkout).is_dropped
   })

@@ -21,6 +21,10 @@ export mutation record(
   viewer = db.permit(tx, release_id, :record)
   check = db.check_of(viewer, number)
   tested = db.candidate_of(viewer, candidate)
+  if check.is_dropped {
+    fail calls.invalid("That check has been dropped, so it needs no result.")
+  }
+
   if outcome is :failure and note.is_blank() {
     fail calls.invalid("Say what went wrong, so that someone can fix it.", field: "note")
   }

@@ -67,6 +67,10 @@ pub State is saved_state.Stored {
     })
 
     guards.guard_rule("an area that's in use isn't removed", used_areas_stay)
+    guards.guard_rule(
+      "checks and candidates are numbered from 1, with no gaps",
+      numbered_in_order(before, after),
+    )
   }
 }
 
@@ -136,6 +140,16 @@ fn shipped_stay_closed(before: State, after: State) -> Bool {
 
 fn State.has_shipped(self, release_id: Str) -> Bool {
   @releases.get(release_id)?.stage is some(:shipped(_, _))
+}
+
+// This is why the number of candidates is also the newest one's number.
+fn numbered_in_order(before: State, after: State) -> Bool {
+  after.checks.all_changes(before.checks, (key, _, now) => {
+    now?.number == key.1 and 1 <= key.1 <= after.checks.count_under(key.0)
+  })
+    and after.candidates.all_changes(before.candidates, (key, _, now) => {
+      now?.number == key.1 and key.1 <= after.candidates.count_under(key.0)
+    })
 }
 
 fn tags_exist(before: State, after: State) -> Bool {

@@ -144,3 +144,15 @@ test "a release that has shipped never changes" {
   expect not is_allowed_from(shipped, "mia", db => db.checks.put(("r", 2), covering(2, "cart")))
   expect not is_allowed_from(shipped, "tom", db => db.results.put(("r", 1, "b"), pass_by("tom", 2)))
 }
+
+test "checks and candidates are numbered in order" {
+  expect not is_allowed("mia", db => db.checks.put(("r", each(2, 3)), covering(3, "cart")))
+  expect not is_allowed("mia", db => db.candidates.put(("r", each(3, 4)), changing(4, [])))
+}
+
+test "a release's activity is never rewritten" {
+  var logged = sample_state()
+  event = Event { user_id: "mia", deed: "dropped “Works”", at: Moment.epoch() }
+  logged.events.insert(("r", "a"), Private("r", event))
+  expect not is_allowed_from(logged, "mia", db => db.events.remove(("r", "a")))
+}
