@@ -21,20 +21,38 @@ pub fn Ledger.new(db: State, viewer: Viewer) -> Ledger {
 pub fn Ledger.candidate(self, number: Int) -> read Candidate { @candidates[number - 1] }
 
 pub fn Ledger.verdict(self, db: State, viewer: Viewer, check: Check) -> Verdict {
-  match standing.of(check.areas, @candidates, db.results_of(viewer, check.number)) {
+  results = db.results_of(viewer, check.number)
+  match standing.of(check.areas, @candidates, results) {
     :untested => Verdict { status: :untested, reason: "Nobody has tested this yet." }
-    :passed(pass) => Verdict { status: :passed, reason: @why_it_stands(db, pass), note: pass.note }
+    :passed(pass) => {
+      reason = @why_it_stands(db, pass) + @disagreement(db, check, results)
+      Verdict { status: :passed, reason, note: pass.note }
+    }
     :failed(failure) => Verdict {
       status: :failed,
       reason: @why_it_stands(db, failure),
       note: failure.note,
     }
-    :reopened(outdated, number) => Verdict {
-      status: :reopened,
-      reason: "Reopened by {@candidate(number).name}, which changed {@overlap(check, number)}. {@retell(db, outdated)}.",
-      note: outdated.note,
+    :reopened(outdated, number) => {
+      cause = "Reopened by {@candidate(number).name}, which changed {@overlap(check, number)}"
+      Verdict {
+        status: :reopened,
+        reason: "{cause}. {@retell(db, outdated)}.",
+        note: outdated.note,
+      }
     }
   }
+}
+
+// A pass clears a failure even if its tester never saw that one. So if nothing was fixed in
+// between, the manager should hear of it before she ships.
+fn Ledger.disagreement(self, db: State, check: Check, results: [TestResult]) -> Text {
+  cleared = results.last_where(it => {
+    it.outcome is :failure
+      and standing.changes_after(it.candidate, check.areas, @candidates).is_empty()
+  })
+
+  cleared.map(failure => " Before that, {@retell(db, failure)}, with no fix in between.") else ""
 }
 
 fn Ledger.why_it_stands(self, db: State, recorded: TestResult) -> Text {

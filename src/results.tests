@@ -89,3 +89,20 @@ test "a result is saved once, even if the server crashes or its disk fails" {
     expect shop.mia.send(Server.results.list(shop.id, checkout)).size == 1
   })
 }
+
+test "a pass that clears a failure says so, unless a candidate may have fixed it" {
+  play(() => {
+    shop = planned_shop()
+    shop.enter_candidate("")
+    for number in [checkout, refunds] {
+      _ = shop.mia.send(Server.results.record(shop.id, number, 1, :failure, "It broke."))
+    }
+
+    shop.enter_candidate("Cart")
+    shop.pass([checkout, refunds], 2)
+    expect shop.reasons()[..2] == [
+      "Tom passed it on RC2.",
+      "Tom passed it on RC2. Before that, Mia failed it on RC1, with no fix in between.",
+    ]
+  })
+}
