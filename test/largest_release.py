@@ -1,0 +1,98 @@
+#!/usr/bin/env python3
+"""Fills a release to every limit on the built server, reads each screen's data, and ships it."""
+import http.client
+import json
+import os
+import subprocess
+import tempfile
+import time
+import uuid
+
+AREAS, CHECKS, CANDIDATES = 60, 1000, 200
+LOGIN = {"email": "admin@example.com", "password": "a-long-password"}
+
+
+class Client:
+    def __init__(self):
+        self.connection = http.client.HTTPConnection("127.0.0.1", int(os.environ["PORT"]), timeout=60)
+        self.cookie = ""
+
+    def wait_for_server(self):
+        for _ in range(300):
+            try:
+                return self.connection.connect()
+            except ConnectionRefusedError:
+                time.sleep(0.1)
+        raise TimeoutError("the server didn't start")
+
+    def post(self, export, **arguments):
+        headers = {
+            "content-type": "application/json",
+            "cookie": self.cookie,
+            "idempotency-key": str(uuid.uuid4()),
+        }
+        self.connection.request("POST", f"/_calls/{export}", json.dumps(arguments), headers)
+        reply = self.connection.getresponse()
+        if cookies := reply.headers.get_all("set-cookie"):
+            self.cookie = "; ".join(cookie.split(";")[0] for cookie in cookies)
+        return reply.status, json.loads(reply.read())
+
+    def call(self, export, **arguments):
+        status, body = self.post(export, **arguments)
+        assert status == 200, (export, status, body)
+        return body
+
+    def expect_full(self, export, **arguments):
+        _, body = self.post(export, **arguments)
+        assert body["message"].startswith("A release can have at most"), (export, body)
+
+
+def fill(client, release):
+    areas = [client.call("areas/add", **release, name=f"Area {i}") for i in range(AREAS)]
+    client.expect_full("areas/add", **release, name="One more")
+
+    for i in range(CHECKS):
+        details = {"title": f"Check {i}", "areas": areas[i % 20 :: 20]}
+        client.call("checks/add", **release, details=details)
+    client.expect_full("checks/add", **release, details=details)
+
+    for i in range(CANDIDATES):
+        changed = areas[i % 20 :: 20]
+        client.call("candidates/enter", **release, previous=i, changed=changed, name=f"RC{i + 1}")
+    client.expect_full("candidates/enter", **release, previous=CANDIDATES, changed=[], name="More")
+
+
+def pass_checks(client, release, numbers, candidate):
+    for number in numbers:
+        client.call("results/record", **release, number=number, candidate=candidate, outcome="pass")
+
+
+def run(client):
+    client.wait_for_server()
+    client.call("account/sign_in", **LOGIN)
+    release = {"release_id": client.call("releases/start", details={"name": "Large"})}
+    fill(client, release)
+
+    # The last candidate changes the areas of every twentieth check.
+    pass_checks(client, release, range(1, CHECKS + 1), CANDIDATES - 1)
+    entries = client.call("checklist/list", **release)
+    reopened = [entry["number"] for entry in entries if entry["verdict"]["status"] == "reopened"]
+    assert reopened == list(range(20, CHECKS + 1, 20)), reopened
+
+    for query in ["releases/one", "checklist/list", "history/trails", "activity/list"]:
+        started = time.monotonic()
+        client.call(query, **release)
+        print(f"{query}: {time.monotonic() - started:.3f} s")
+
+    pass_checks(client, release, reopened, CANDIDATES)
+    client.call("shipping/ship", **release, candidate=CANDIDATES)
+
+
+with tempfile.TemporaryDirectory() as data:
+    settings = {"DATA": data, "ADMIN_EMAIL": LOGIN["email"], "ADMIN_PASSWORD": LOGIN["password"]}
+    server = subprocess.Popen([os.environ["PROGRAM"]], env=os.environ | settings)
+    try:
+        run(Client())
+    finally:
+        server.terminate()
+        server.wait()
