@@ -4,6 +4,7 @@
 The brief doesn't settle these. Each says what the app does today.
 
 - **Should a late failure on an older candidate block a pass on a newer one?** It does if none of the check's areas changed between the two, since the fault should then be in both builds. Passing the check again clears it.
+- **May one tester's pass clear another's failure?** It does, if it's recorded afterward, on the same candidate or a newer one. If no candidate changed the check's areas in between, the checklist still mentions the failure.
 - **Should editing a check throw away its results?** It doesn't. A check is judged by the areas that it covers now, so adding an area can reopen it, and removing one can bring a pass back. The team sees each edit under Activity.
 - **Is "the manager" a role or a person?** A person: each release has one manager, and no other manager or admin can ship it. An admin can hand it to another manager or take it over, for when its manager has left.
 - **What happens to a result that arrives after shipping?** It's refused, and the tester is told that the release has shipped.
@@ -28,7 +29,23 @@ Passes:
 - Every check covers at least one area, and an area that's in use is never removed.
 
 Shipping:
-- Only the release's manager can ship, and only once every check has a standing pass.
+- Only the release's manager can ship, and only once every check has a standing pass. A check that she has dropped doesn't count.
 - What ships is the newest candidate, and it's the one that the manager was looking at.
 - A release with no checks can't ship.
 - Nothing about a release changes once it has shipped.
+
+## Other rules
+- A browser tab keeps sending results to the candidate that it first showed, even after a reload, until its tester switches or enters a candidate there. A tester may also choose an older one.
+- A failure needs a note, and a pass doesn't.
+- A failing check goes on failing until it's passed, or a candidate changes one of its areas. It then needs repeating.
+- If several candidates changed a check's areas since it was last tested, the first is the one that reopened it.
+- The manager can tick an area that she missed on any candidate but the first. The History and Candidates screens then read as if it had always been ticked, and they follow edits to a check's areas too.
+- The manager can drop a check and restore it. A dropped check stays on the list, keeps its results and takes no new ones.
+- A check can be assigned to someone, but anyone on the team can record its result.
+- The results of someone who has left the team still count, and their checks become anyone's.
+- A manager who hands a release over stays on as a tester. One who loses the role can only test, until an admin hands the release over.
+- A shelved release can be resumed or handed over, and takes no other changes.
+- A new release can copy an earlier one's areas, team and checks, apart from dropped ones. It never copies results.
+- No two areas or candidates of a release have the same name, whatever their capitals.
+- A release has at most 60 areas, 200 candidates and 1,000 checks, counting dropped ones.
+- A target date that has passed is shown in red, and stops nothing.

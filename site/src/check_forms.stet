@@ -16,9 +16,9 @@ pub view NewCheckDialog(release_id: Text, tags: List<Tag>, teammates: List<Teamm
       edits={edit @draft}
       key={release_id}
       on.submit={
-        number = await Server.checks.add(release_id, form)
+        _ = await Server.checks.add(release_id, form)
         form.reset()
-        toasts.show("Added check #{number}.", kind: :success)
+        toasts.show("The check has been added.", kind: :success)
         Window.focus("check-title")
       }
     >

@@ -25,7 +25,7 @@ view ChecklistScreen(
   live tags = await Server.areas.list(id)
   live teammates = await Server.team.list(id)
   live shown = @entries.filter(entry => {
-    text_search.contains("#{entry.number} {entry.details.title}", @search)
+    text_search.contains(entry.details.title, @search)
       and (@area.is_empty() or entry.details.areas.has(@area))
       and (not @mine or entry.is_mine)
   })
