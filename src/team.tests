@@ -75,3 +75,14 @@ test "neither a tester nor another manager can hand a release over" with scenari
     expect shop.tom.send(taking) fails e and e.kind is :forbidden
   })
 }
+
+test "a teammate whose invitation is withdrawn still has a name" with scenarios {
+  play(() => {
+    shop = empty_shop()
+    shop.mia.send(Server.people.invite("Una", "una@example.com", :tester))
+    una_id = shop.mia.send(Server.people.list()).last()?.id else panic("she has just been invited")
+    shop.mia.send(Server.team.add(shop.id, [una_id]))
+    shop.mia.send(Server.people.withdraw(una_id))
+    expect shop.mia.send(Server.team.list(shop.id)).map(it => it.name) == ["Mia", "Tom", "Una"]
+  })
+}
