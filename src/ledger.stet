@@ -52,7 +52,7 @@ fn Ledger.disagreement(self, db: State, check: Check, results: [TestResult]) -> 
       and standing.changes_after(it.candidate, check.areas, @candidates).is_empty()
   })
 
-  cleared.map(failure => " Before that, {@retell(db, failure)}, with no fix in between.") else ""
+  cleared.map(failure => " {@retell(db, failure)}, and that was cleared without a fix.") else ""
 }
 
 fn Ledger.why_it_stands(self, db: State, recorded: TestResult) -> Text {

@@ -102,7 +102,7 @@ test "a pass that clears a failure says so, unless a candidate may have fixed it
     shop.pass([checkout, refunds], 2)
     expect shop.reasons()[..2] == [
       "Tom passed it on RC2.",
-      "Tom passed it on RC2. Before that, Mia failed it on RC1, with no fix in between.",
+      "Tom passed it on RC2. Mia failed it on RC1, and that was cleared without a fix.",
     ]
   })
 }

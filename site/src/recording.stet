@@ -76,7 +76,8 @@ pub view ResultForm(release: Summary, entry: Entry) {
 fn record(release: Summary, entry: Entry, outcome: Outcome, note: Note) {
   candidate = under_test.candidate(release) else panic("the buttons are only drawn for a candidate")
   verdict = await Server.results.record(release.id, entry.number, candidate.number, outcome, note)
-  saved = "You {if outcome is :pass { "passed" } else { "failed" }} “{entry.details.title}” on {candidate.name}"
+  verb = if outcome is :pass { "passed" } else { "failed" }
+  saved = "You {verb} “{entry.details.title}” on {candidate.name}"
   if (outcome, verdict.status) is (:pass, :passed) | (:failure, :failed) {
     toasts.show("{saved}.")
   } else {
