@@ -119,3 +119,13 @@ test "a check's screen takes results for any candidate, and lists them all" with
     expect tab.is_visible("The total is wrong.") and tab.is_visible("Tom passed it on RC2.")
   })
 }
+
+test "a tester's count has their untested checks, but not those that await a fix" with test_tabs {
+  play(() => {
+    shop = planned_shop()
+    for title in ["Sorting", "Typos"] { shop.add_check(title, "Search", tester_id: shop.tom_id) }
+    shop.enter_candidate("")
+    shop.fail_check(checkout, 1)
+    expect shop.tom.open_tab("/").is_visible("2 for you")
+  })
+}

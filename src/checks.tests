@@ -56,7 +56,9 @@ test "the manager edits a check, drops it and restores it" with scenarios, test_
 
     tab.click("Drop")
     tab.click("Drop check")
-    expect titles(shop.open(shop.tom), "Dropped") == ["Checkout"]
+    toms = shop.open(shop.tom)
+    expect titles(toms, "Dropped") == ["Checkout"]
+    expect titles(toms, "Not tested") == ["Refunds", "Filters"]
     shop.enter_candidate("")
     expect shop.pass([checkout], 1) fails e and e.message.starts_with("That check has been dropped")
     wait(5s)

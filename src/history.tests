@@ -1,5 +1,7 @@
+import calls { Seen }
 import test_tabs { css, in_row, role }
 import server/scenarios
+import ./checks
 import ./main { play }
 import ./shop { Shop, checkout, filters, planned_shop, refunds }
 
@@ -59,5 +61,17 @@ test "the manager sees what a candidate would reopen before she enters it" with 
 
     tab.click("Enter candidate")
     expect tab.texts(in_row("RC4", css(".facts a"))) == ["Refunds", "Filters"]
+  })
+}
+
+test "a dropped check is left out of the grid and the preview" with test_tabs {
+  play(() => {
+    shop = busy_shop()
+    seen = Seen.of(shop.entry(filters).details)
+    shop.mia.send(Server.checks.set_dropped(shop.id, filters, seen, true))
+    tab = shop.open(shop.mia, "/history")
+    expect tab.texts(css("td a")) == ["Checkout", "Refunds", "Sorting"]
+    tab.click("New candidate")
+    expect tab.is_visible("This reopens no checks, and no passes carry forward.")
   })
 }
