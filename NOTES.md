@@ -39,6 +39,7 @@ Shipping:
 - A failure needs a note, and a pass doesn't.
 - A failing check goes on failing until it's passed, or a candidate changes one of its areas. It then needs repeating.
 - If several candidates changed a check's areas since it was last tested, the first is the one that reopened it.
+- A failing check shows its open failure that was recorded last. Any other shows the last result on the newest candidate that has one.
 - The manager can tick an area that she missed on any candidate but the first. The History and Candidates screens then read as if it had always been ticked, and they follow edits to a check's areas too.
 - The manager can drop a check and restore it. A dropped check stays on the list, keeps its results and takes no new ones.
 - A check can be assigned to someone, but anyone on the team can record its result.

@@ -17,12 +17,14 @@ pub fn of(areas: [Text], candidates: [Candidate], results: [TestResult]) -> Stan
   claim (result is :failed(_)) == has_open_failure(areas, candidates, results)
   claim (result is :untested) == results.is_empty()
   claim if result is :passed(pass) {
-    results.has(pass) and pass.outcome is :pass and still_applies(pass, areas, candidates)
+    is_newest_result(pass, results)
+      and pass.outcome is :pass
+      and still_applies(pass, areas, candidates)
   }
 
+  claim if result is :failed(failure) { is_last_open_failure(failure, areas, candidates, results) }
   claim if result is :reopened(outdated, number) {
-    results.has(outdated)
-      and (every other in results { other.candidate <= outdated.candidate })
+    is_newest_result(outdated, results)
       and is_first_change_after(outdated.candidate, number, areas, candidates)
   }
 
@@ -50,6 +52,8 @@ pub fn changes_after(number: Int, areas: [Text], candidates: [Candidate]) -> Lis
 
 // Returns the last result for the newest candidate that has any.
 fn newest_result(results: [TestResult]) -> TestResult? {
+  claim if result is some(newest) { is_newest_result(newest, results) } else { results.is_empty() }
+
   number = try results.map(it => it.candidate).max()
   results.last_where(it => it.candidate == number)
 }
@@ -58,6 +62,17 @@ fn newest_result(results: [TestResult]) -> TestResult? {
 fn open_failure(results: [TestResult], first: Int) -> TestResult? {
   claim (result is not none) == any at in 0..results.size {
     is_uncleared_failure(results, at) and results[at].candidate >= first
+  }
+
+  claim if result is some(failure) {
+    any at in 0..results.size {
+      results[at] == failure
+        and failure.candidate >= first
+        and is_uncleared_failure(results, at)
+        and every later in at + 1..results.size {
+          not is_uncleared_failure(results, later) or results[later].candidate < first
+        }
+    }
   }
 
   var cleared_through = first - 1

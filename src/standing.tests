@@ -59,3 +59,17 @@ test "a late failure on an old candidate counts only if its areas haven't change
   expect checkout(["", "search"], [pass_on(2), failure_on(1)]) == :failed(failure_on(1))
   expect checkout(["", "cart"], [pass_on(2), failure_on(1)]) == :passed(pass_on(2))
 }
+
+fn by_una(toms: TestResult) -> TestResult { TestResult { ..toms, tester_id: "una" } }
+
+test "of several open failures, the last to be recorded is shown" {
+  unas = by_una(failure_on(each(1, 2)))
+  expect checkout(["", ""], [failure_on(2), unas]) == :failed(unas)
+}
+
+test "of several results on the newest tested candidate, the last is shown" {
+  unas = by_una(pass_on(2))
+  results = [failure_on(2), pass_on(2), unas, pass_on(1)]
+  expect checkout(["", ""], results) == :passed(unas)
+  expect checkout(["", "", "cart"], results) == :reopened(unas, 3)
+}

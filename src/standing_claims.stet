@@ -28,6 +28,31 @@ spec fn has_open_failure(areas: [Text], candidates: [Candidate], results: [TestR
   }
 }
 
+// If several failures are open, the team is shown the one that was recorded last.
+spec fn is_last_open_failure(
+  failure: TestResult,
+  areas: [Text],
+  candidates: [Candidate],
+  results: [TestResult],
+) -> Bool {
+  still_applies(failure, areas, candidates) and any at in 0..results.size {
+    results[at] == failure
+      and is_uncleared_failure(results, at)
+      and every later in at + 1..results.size {
+        not (is_uncleared_failure(results, later)
+          and still_applies(results[later], areas, candidates))
+      }
+  }
+}
+
+// No result is for a newer candidate, and none for the same one was recorded afterward.
+spec fn is_newest_result(newest: TestResult, results: [TestResult]) -> Bool {
+  (every other in results { other.candidate <= newest.candidate }) and any at in 0..results.size {
+    results[at] == newest
+      and every later in at + 1..results.size { results[later].candidate < newest.candidate }
+  }
+}
+
 pub spec fn has_standing_pass(
   areas: [Text],
   candidates: [Candidate],
