@@ -33,6 +33,7 @@ Shipping:
 - What ships is the newest candidate, and it's the one that the manager was looking at.
 - A release with no checks can't ship.
 - Nothing about a release changes once it has shipped.
+- A shelved release can be resumed or handed over, and takes no other changes.
 
 ## Other rules
 - A browser tab keeps sending results to the candidate that it first showed, even after a reload, until its tester switches or enters a candidate there. A tester may also choose an older one.
@@ -45,7 +46,6 @@ Shipping:
 - A check can be assigned to someone, but anyone on the team can record its result.
 - The results of someone who has left the team still count, and their checks become anyone's.
 - A manager who hands a release over stays on as a tester. One who loses the role can only test, until an admin hands the release over.
-- A shelved release can be resumed or handed over, and takes no other changes.
 - A new release can copy an earlier one's areas, team and checks, apart from dropped ones. It never copies results.
 - No two areas or candidates of a release have the same name, whatever their capitals.
 - A release has at most 60 areas, 200 candidates and 1,000 checks, counting dropped ones.

@@ -57,6 +57,12 @@ pub State is saved_state.Stored {
     kept_closed =
       tx.keeps_rule("a release that has shipped never changes", shipped_stay_closed(before, after))
     proved require kept_closed
+
+    kept_shelved = tx.keeps_rule(
+      "a shelved release is only resumed or handed over",
+      shelved_stay_closed(before, after),
+    )
+    proved require kept_shelved
   }
 
   fn invariants(before: State, after: State, edit guards: saved_state.Checks) {
@@ -78,19 +84,23 @@ fn State.is_managed_by(self, tx: Tx, release_id: Str) -> Bool {
   @releases.get(release_id)?.manager_id == tx.user_id and tx.role >= Role.manager.rank()
 }
 
-// All that an admin can do to someone else's release is change who works on it.
+// All that an admin can do to someone else's release is hand it over.
 fn manager_owns_release(before: State, after: State, tx: Tx) -> Bool {
   after.releases.all_changes(before.releases, (id, was, now) => {
     current = now else return false
     previous = was else return after.is_managed_by(tx, id)
-    handed_over = Release {
-      ..previous,
-      manager_id: current.manager_id,
-      tester_ids: current.tester_ids,
-    }
-
-    before.is_managed_by(tx, id) or (tx.role >= Role.admin.rank() and current == handed_over)
+    before.is_managed_by(tx, id)
+      or (tx.role >= Role.admin.rank() and is_hand_over(previous, current))
   })
+}
+
+// Nobody leaves the team, and nobody joins it but the new manager.
+fn is_hand_over(was: Release, now: Release) -> Bool {
+  now == Release { ..was, manager_id: now.manager_id, tester_ids: now.tester_ids }
+    and now.manager_id != was.manager_id
+    and now.has_on_team(was.manager_id)
+    and was.tester_ids.all(id => now.has_on_team(id))
+    and now.tester_ids.all(id => was.has_on_team(id))
 }
 
 // Tests the id of each release whose areas, checks or candidates have changed.
@@ -140,6 +150,22 @@ fn shipped_stay_closed(before: State, after: State) -> Bool {
 
 fn State.has_shipped(self, release_id: Str) -> Bool {
   @releases.get(release_id)?.stage is some(:shipped(_, _))
+}
+
+fn shelved_stay_closed(before: State, after: State) -> Bool {
+  after.releases.all_changes(before.releases, (_, was, now) => {
+    previous = was else return true
+    current = now else return false
+    previous.stage is not :shelved
+      or current == Release { ..previous, stage: :open }
+      or is_hand_over(previous, current)
+  })
+    and all_plan_changes(before, after, id => not before.is_shelved(id))
+    and after.results.all_changes(before.results, (key, _, _) => not before.is_shelved(key.0))
+}
+
+fn State.is_shelved(self, release_id: Str) -> Bool {
+  @releases.get(release_id)?.stage is some(:shelved)
 }
 
 // This is why the number of candidates is also the newest one's number.

@@ -57,16 +57,28 @@ test "only a manager starts a release, as her own" {
 
 fn edit_release(edit db: State, change: fn(edit Release)) { _ = db.releases.update("r", change) }
 
+fn hand_to_max(edit db: State, tester_ids: [Text]) {
+  edit_release(edit db, it => { (it.manager_id, it.tester_ids) = ("max", tester_ids) })
+}
+
 test "only its manager changes a release, though an admin can hand it over" {
   expect is_allowed("mia", db => edit_release(edit db, it => { it.name = "5" }))
   expect not is_allowed(each("tom", "max", "ada"), db => edit_release(edit db, it => {
     it.name = "5"
   }))
 
-  expect is_allowed("ada", db => edit_release(edit db, it => { it.manager_id = "max" }))
-  expect not is_allowed("max", db => edit_release(edit db, it => { it.manager_id = "max" }))
-  expect not is_allowed("sam", db => edit_release(edit db, it => it.tester_ids.push("sam")))
+  expect is_allowed("ada", db => hand_to_max(edit db, ["tom", "mia"]))
+  expect not is_allowed("max", db => hand_to_max(edit db, ["tom", "mia"]))
+  expect not is_allowed(
+    each("sam", "ada"),
+    db => edit_release(edit db, it => it.tester_ids.push("sam")),
+  )
   expect not is_allowed("mia", db => db.releases.remove("r"))
+}
+
+test "an admin who hands a release over can't add or remove a tester" {
+  expect not is_allowed("ada", db => hand_to_max(edit db, [each("tom", "mia")]))
+  expect not is_allowed("ada", db => hand_to_max(edit db, ["tom", "mia", "sam"]))
 }
 
 test "only its manager plans a release" {
@@ -143,6 +155,32 @@ test "a release that has shipped never changes" {
 
   expect not is_allowed_from(shipped, "mia", db => db.checks.put(("r", 2), covering(2, "cart")))
   expect not is_allowed_from(shipped, "tom", db => db.results.put(("r", 1, "b"), pass_by("tom", 2)))
+}
+
+test "a shelved release is only resumed or handed over" {
+  var shelved = sample_state()
+  edit_release(edit shelved, it => { it.stage = :shelved })
+  expect is_allowed_from(shelved, "mia", db => edit_release(edit db, it => { it.stage = :open }))
+  expect is_allowed_from(shelved, each("mia", "ada"), db => hand_to_max(edit db, ["tom", "mia"]))
+
+  for work in Work.all {
+    expect is_allowed("mia", db => do_work(edit db, work))
+    expect not is_allowed_from(shelved, "mia", db => do_work(edit db, work))
+  }
+}
+
+type Work = rename | add_tester | remove_area | add_check | add_candidate | record | ship
+
+fn do_work(edit db: State, work: Work) {
+  match work {
+    :rename => edit_release(edit db, it => { it.name = "5" })
+    :add_tester => edit_release(edit db, it => it.tester_ids.push("sam"))
+    :remove_area => db.areas.remove(("r", "mail"))
+    :add_check => db.checks.put(("r", 2), covering(2, "cart"))
+    :add_candidate => db.candidates.put(("r", 3), changing(3, []))
+    :record => db.results.put(("r", 1, "b"), pass_by("mia", 2))
+    :ship => ship(edit db, 2)
+  }
 }
 
 test "checks and candidates are numbered in order" {
