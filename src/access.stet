@@ -10,15 +10,11 @@ pub check Viewer {
   pub readonly release: Release,
   rank: Int,
   reader: Reader,
-}
+} where reader.owner == release_id
 
 fn State.find_viewer(self, user_id: Str, rank: Int, release_id: Str) -> Viewer? {
-  claim (result is not none)
-    == (@releases.row(release_id) is some(saved)
-      and (saved.manager_id == user_id
-        or saved.tester_ids.has(user_id)
-        or rank >= Role.admin.rank()))
-  claim if result is some(viewer) { viewer.reader.owner == release_id }
+  claim (result is not none) == @may_see(user_id, rank, release_id)
+  claim if result is some(viewer) { viewer.is_for(self, user_id, rank, release_id) }
 
   release = try @releases.get(release_id)
   if not release.has_on_team(user_id) and rank < Role.admin.rank() { return none }
@@ -34,11 +30,17 @@ pub fn State.visible_releases(self, user: User) -> List<Viewer> {
 const no_such_release = "That release doesn't exist, or you aren't on its team."
 
 pub fn State.viewer(self, user: User, release_id: Str) -> Viewer {
+  claim succeeds == @may_see(user.id, user.role, release_id)
+  claim if succeeds { result.is_for(self, user.id, user.role, release_id) }
+
   @find_viewer(user.id, user.role, release_id) else fail calls.not_found(no_such_release)
 }
 
 // Each mutation of a release begins with this.
 pub fn State.permit(self, tx: Tx, release_id: Str, action: Action) -> Viewer {
+  claim succeeds == @may_do(tx.user_id, tx.role, release_id, action)
+  claim if succeeds { result.is_for(self, tx.user_id, tx.role, release_id) }
+
   viewer = @find_viewer(tx.user_id, tx.role, release_id) else fail calls.not_found(no_such_release)
   if viewer.refusal(action) is some(reason) { fail calls.forbidden(reason) }
   viewer
@@ -53,9 +55,19 @@ pub fn permit_starting(tx: Tx) {
 }
 
 // The page is sent these answers, so it offers only what the server would allow.
-pub fn Viewer.may(self, action: Action) -> Bool { @refusal(action) is none }
+pub fn Viewer.may(self, action: Action) -> Bool {
+  claim result == allows(@release, @user_id, @rank, action)
+
+  @refusal(action) is none
+}
 
 fn Viewer.refusal(self, action: Action) -> Text? {
+  claim (result is none) == allows(@release, @user_id, @rank, action)
+
+  // Nothing is done to a release that has shipped, and a tester can only ever record results.
+  claim if @release.stage is :shipped(_, _) { result is not none }
+  claim if @rank == Role.tester.rank() and action is not :record { result is not none }
+
   if @release.stage is :shipped(_, _) {
     return "{@release.name} has shipped, so nothing more can be saved to it."
   }

@@ -1,6 +1,7 @@
 // The server's tables. Other modules can't reach a release's rows without a Viewer from
 // access.stet, and every change has to pass rules.stet.
 part access
+part access_claims
 part rules
 part tables
 
