@@ -4,6 +4,7 @@ part access
 part access_claims
 part rules
 part tables
+part tables_claims
 
 import calls
 import server/backend { User }

@@ -14,7 +14,9 @@ pub fn State.area_of(self, viewer: Viewer, area_id: Str) -> Area {
 
 // This includes those that have been dropped.
 pub fn State.checks_of(self, viewer: Viewer) -> List<Check> {
-  @checks.all().under(viewer.release_id).values()
+  claim result == @saved_checks(viewer.release_id)
+
+  rows_under(@checks, viewer.release_id)
 }
 
 pub fn State.check_of(self, viewer: Viewer, number: Int) -> Check {
@@ -24,7 +26,9 @@ pub fn State.check_of(self, viewer: Viewer, number: Int) -> Check {
 
 // The oldest comes first.
 pub fn State.candidates_of(self, viewer: Viewer) -> List<Candidate> {
-  @candidates.all().under(viewer.release_id).values()
+  claim result == @saved_candidates(viewer.release_id)
+
+  rows_under(@candidates, viewer.release_id)
 }
 
 pub fn State.candidate_count(self, viewer: Viewer) -> Int {
@@ -36,13 +40,30 @@ pub fn State.candidate_of(self, viewer: Viewer, number: Int) -> Candidate {
     else fail calls.not_found("This release has no such candidate.")
 }
 
+fn rows_under<V: store.Row + Copy + Owned + Equal>(
+  table: store.Table<(Text, Int), V>,
+  release_id: Str,
+) -> List<V> {
+  claim result == table.entries().filter(row => row.0.0 == release_id).map(row => row.1)
+
+  rows = table.all().under(release_id).to_list()
+  proof is_filtered(rows, table.entries(), key => key.0 == release_id)
+  rows.map(row => row.1)
+}
+
 // Returns a check's results, in the order that they were recorded.
 pub fn State.results_of(self, viewer: Viewer, number: Int) -> List<TestResult> {
   @read_results(viewer.reader, number)
 }
 
 fn State.read_results(self, reader: Reader, number: Int) -> List<TestResult> {
-  @results.all().under((reader.owner, number)).values().map(row => opened(row, reader))
+  claim result == @saved_results(reader.owner, number)
+
+  rows = @results.all().under((reader.owner, number)).to_list()
+  proof is_filtered(rows, @results.entries(), key => key.0 == reader.owner and key.1 == number)
+  results = rows.map(row => opened(row.1, reader))
+  proof all_readable(rows, reader, results)
+  results
 }
 
 // Returns a page of events and their ids, newest first.
@@ -60,16 +81,10 @@ pub fn State.is_ready(self, viewer: Viewer) -> Bool { @all_passes_stand(viewer.r
 fn State.all_passes_stand(self, reader: Reader) -> Bool {
   // The rule for shipping and the mutation both call this, so only this claim would notice a
   // mistake in it.
-  spec listed = @checks.all().under(reader.owner).values()
-  spec entered = @candidates.all().under(reader.owner).values()
-  claim result
-    == ((any check in listed { not check.is_dropped }) and every check in listed {
-      check.is_dropped
-        or standing.has_standing_pass(check.areas, entered, @read_results(reader, check.number))
-    })
+  claim result == @is_fully_passed(reader.owner)
 
-  required = @checks.all().under(reader.owner).values().filter(check => not check.is_dropped)
-  candidates = @candidates.all().under(reader.owner).values()
+  required = rows_under(@checks, reader.owner).filter(check => not check.is_dropped)
+  candidates = rows_under(@candidates, reader.owner)
   not required.is_empty() and required.all(check => {
     standing.of(check.areas, candidates, @read_results(reader, check.number)) is :passed(_)
   })
