@@ -1,5 +1,5 @@
 import tasks
-import server/scenarios { anonymous, kill, start }
+import server/scenarios { anonymous, kill, move_clock, power_loss, start }
 import ./account { joined, signed_in }
 import ./candidates
 import ./main { play }
@@ -104,5 +104,55 @@ test "a pass that clears a failure says so, unless a candidate may have fixed it
       "Tom passed it on RC2.",
       "Tom passed it on RC2. Mia failed it on RC1, and that was cleared without a fix.",
     ]
+  })
+}
+
+type Upset = restart | clock_back | clock_back_while_off
+
+fn cause(upset: Upset) {
+  match upset {
+    :restart => {
+      kill()
+      start([])
+    }
+    :clock_back => move_clock(-1h)
+    :clock_back_while_off => {
+      power_loss()
+      move_clock(-1h)
+      start([])
+    }
+  }
+}
+
+test "results keep their order through restarts and a clock that's set back" {
+  play(() => {
+    shop = planned_shop()
+    upset = each(Upset.restart, :clock_back, :clock_back_while_off)
+    shop.enter_candidate("")
+    for round in 1..=4 {
+      shop.fail_check(checkout, 1, "Fault {round}")
+      expect shop.entry(checkout).verdict.status is :failed
+      cause(upset)
+      shop.pass([checkout], 1)
+      expect shop.entry(checkout).verdict.status is :passed
+      cause(upset)
+    }
+
+    past = shop.mia.send(Server.results.list(shop.id, checkout))
+    expect past.map(it => it.note) == ["", "Fault 4", "", "Fault 3", "", "Fault 2", "", "Fault 1"]
+  })
+}
+
+test "results that are recorded in one instant keep their order" {
+  play(() => {
+    shop = planned_shop()
+    shop.enter_candidate("")
+    move_clock(-30s)  // The store's time stands still through a small step back.
+    notes = List.filled_by(8, i => "Fault {i}")
+    for note in notes { shop.fail_check(checkout, 1, note) }
+
+    past = shop.mia.send(Server.results.list(shop.id, checkout))
+    expect past.all(it => it.recorded_at == past[0].recorded_at)
+    expect past.map(it => it.note) == notes.reversed()
   })
 }

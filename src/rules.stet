@@ -38,6 +38,12 @@ pub State is saved_state.Stored {
     kept_results = tx.keeps_rule("a result is never changed or removed", results_stay)
     proved require kept_results
 
+    kept_order = tx.keeps_rule(
+      "a result goes after its check's earlier ones",
+      results_come_last(before, after),
+    )
+    proved require kept_order
+
     events_stay = events.all_old_rows(before.events, _ => false)
     kept_events = tx.keeps_rule("a release's activity is never rewritten", events_stay)
     proved require kept_events
@@ -116,6 +122,13 @@ fn candidates_stay(before: State, after: State) -> Bool {
     current = now else return false
     current == Candidate { ..previous, changed: current.changed }
       and previous.changed.all(area_id => current.changed.has(area_id))
+  })
+}
+
+// A failure that was filed before an earlier pass would seem to have been cleared by it.
+fn results_come_last(before: State, after: State) -> Bool {
+  after.results.all_changes(before.results, (key, _, _) => {
+    before.results.all().under((key.0, key.1)).keys().all(earlier => earlier.2 < key.2)
   })
 }
 

@@ -116,6 +116,16 @@ test "a result is never changed or removed" {
   expect not is_allowed(each("tom", "mia"), db => db.results.remove(("r", 1, "a")))
 }
 
+test "a result goes after its check's earlier ones" {
+  expect is_allowed("tom", db => db.results.put(("r", 1, "b"), pass_by("tom", 2)))
+  expect not is_allowed("tom", db => db.results.put(("r", 1, "A"), pass_by("tom", 2)))
+}
+
+test "an id that would sort too early isn't used for a result" {
+  expect sample_state().id_after_results("r", 1, "b") == "b"
+  expect sample_state().id_after_results("r", 1, each("A", "a")) == "a+"
+}
+
 test "the team records results in their own names, for what exists" {
   expect is_allowed("tom", db => db.results.put(("r", 1, "b"), pass_by("tom", each(1, 2))))
   expect not is_allowed("mia", db => db.results.put(("r", 1, "b"), pass_by("tom", 2)))

@@ -142,7 +142,26 @@ pub fn State.add_result(
   number: Int,
   take recorded: TestResult,
 ) {
-  @results.insert((viewer.release_id, number, tx.new_id()), Private(viewer.release_id, recorded))
+  claim @has_added_result(old self, viewer.release_id, number, old recorded)
+  claim identical(self, State { ..old self, results: @results })
+
+  spec before = self
+  key = (viewer.release_id, number, @id_after_results(viewer.release_id, number, tx.new_id()))
+  row = Private(viewer.release_id, recorded)
+  spec added = row
+  @results.insert(key, row)
+  proof last_key_comes_last(before, self, key, added)
+}
+
+// The order of a check's results decides whether a failure is cleared. The store says that a new id
+// sorts last, but has no proof of it, so this makes sure.
+fn State.id_after_results(self, release_id: Str, number: Int, new_id: Str) -> Text {
+  claim every id: Text {
+    if @results.row((release_id, number, id)) is not none { id < result }
+  }
+
+  (_, _, last_id) = @results.all().under((release_id, number)).keys().last() else return new_id
+  if last_id < new_id { new_id } else { "{last_id}+" }
 }
 
 // Adds a line to the release's activity.

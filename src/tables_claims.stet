@@ -26,6 +26,21 @@ pub spec fn State.is_fully_passed(self, release_id: Str) -> Bool {
   }
 }
 
+// That check has `added` after its earlier results, and every other check's are as they were.
+pub spec fn State.has_added_result(
+  self,
+  before: State,
+  release_id: Str,
+  number: Int,
+  added: TestResult,
+) -> Bool {
+  @saved_results(release_id, number) == before.saved_results(release_id, number) + [added]
+    and every other: (Text, Int) {
+      (other.0 == release_id and other.1 == number)
+        or @saved_results(other.0, other.1) == before.saved_results(other.0, other.1)
+    }
+}
+
 type ResultRow = ((Text, Int, Text), Private<TestResult>)
 
 spec fn State.result_rows(self, release_id: Str, number: Int) -> [ResultRow] {
@@ -67,4 +82,48 @@ proof fn all_readable(rows: [ResultRow], reader: Reader, results: [TestResult]) 
   if rows.size > 0 {
     all_readable(rows[..rows.size - 1], reader, results[..rows.size - 1])
   }
+}
+
+proof fn last_key_comes_last(
+  before: State,
+  after: State,
+  key: (Text, Int, Text),
+  row: Private<TestResult>,
+) {
+  require after.results.differs_only_at(before.results, key), after.results.row(key) == row
+  require every id: Text {
+    if before.results.row((key.0, key.1, id)) is not none { id < key.2 }
+  }
+
+  claim identical(after.result_rows(key.0, key.1), before.result_rows(key.0, key.1) + [(key, row)])
+  claim every other: (Text, Int) {
+    if other != (key.0, key.1) {
+      identical(after.result_rows(other.0, other.1), before.result_rows(other.0, other.1))
+    }
+  } by {
+    other_rows_stay(before, after, key, other)
+  }
+
+  earlier = before.result_rows(key.0, key.1)
+  prove earlier.strictly_sorted((a, b) => a.0 < b.0)
+  prove every it in earlier { it.0 < key }
+  prove every it in earlier { after.results.entries().has(it) }
+  prove after.results.entries().has((key, row))
+  prove every it in after.results.entries() { it == (key, row) or before.results.entries().has(it) }
+  is_filtered(
+    earlier + [(key, row)],
+    after.results.entries(),
+    it => it.0 == key.0 and it.1 == key.1,
+  )
+}
+
+proof fn other_rows_stay(before: State, after: State, key: (Text, Int, Text), other: (Text, Int)) {
+  require after.results.differs_only_at(before.results, key), other != (key.0, key.1)
+  claim identical(after.result_rows(other.0, other.1), before.result_rows(other.0, other.1))
+
+  earlier = before.result_rows(other.0, other.1)
+  prove earlier.strictly_sorted((a, b) => a.0 < b.0)
+  prove every it in before.results.entries() { it.0 == key or after.results.entries().has(it) }
+  prove every it in after.results.entries() { it.0 == key or before.results.entries().has(it) }
+  is_filtered(earlier, after.results.entries(), it => it.0 == other.0 and it.1 == other.1)
 }
