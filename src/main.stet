@@ -13,11 +13,15 @@ import server/http
 import server/private_rows
 import server/saved_state
 import ./people
+import ./results
 import ./routes
 import ./state { database }
 
 // Nothing else can look inside a private row.
 claim never uses private_rows.read_as except [state.State.find_viewer, state.State.rules]
+
+// So the claims on `record` cover every result, and no mutation can copy a pass forward.
+claim never uses state.State.add_result except [results.record]
 
 fn main() {
   system.private_file_modes()  // so that this machine's other users can't read what it saves

@@ -18,6 +18,25 @@ export mutation record(
   outcome: Outcome,
   note: Note = "",
 ) -> Verdict {
+  claim succeeds
+    == ((old db).may_do(old tx.user_id, old tx.role, release_id, :record)
+      and (old db).saved_check(release_id, number)?.is_dropped == false
+      and (old db).saved_candidate(release_id, candidate) is not none
+      and (outcome is :pass or not note.is_blank()))
+
+  // What's saved is what was sent, however many candidates have been entered since.
+  claim if succeeds {
+    sent = TestResult {
+      candidate,
+      outcome,
+      note,
+      tester_id: old tx.user_id,
+      recorded_at: old tx.now,
+    }
+
+    db.has_added_result(old db, release_id, number, sent)
+  }
+
   viewer = db.permit(tx, release_id, :record)
   check = db.check_of(viewer, number)
   tested = db.candidate_of(viewer, candidate)

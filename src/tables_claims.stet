@@ -2,6 +2,14 @@
 // share nothing with the walks that they judge.
 part of state
 
+pub spec fn State.saved_check(self, release_id: Str, number: Int) -> Check? {
+  @checks.row((release_id, number))
+}
+
+pub spec fn State.saved_candidate(self, release_id: Str, number: Int) -> Candidate? {
+  @candidates.row((release_id, number))
+}
+
 pub spec fn State.saved_checks(self, release_id: Str) -> [Check] {
   @checks.entries().filter(row => row.0.0 == release_id).map(row => row.1)
 }
