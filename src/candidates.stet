@@ -60,6 +60,13 @@ export mutation enter(
   }
 
   number = earlier.size + 1
+  prove if db.is_numbered() and number > 1 {
+    db.saved_candidate(release_id, number - 1) is not none
+  } by {
+    state.candidates_count_up(db, release_id)
+    prove db.saved_candidates(release_id)[number - 2].number == number - 1
+  }
+
   ticked = areas.ticked(db, viewer, changed)
   db.add_candidate(viewer, Candidate { number, name, changed: ticked, note, entered_at: tx.now })
   changes = if number == 1 {

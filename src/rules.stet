@@ -79,10 +79,12 @@ pub State is saved_state.Stored {
     })
 
     guards.guard_rule("an area that's in use isn't removed", used_areas_stay)
+    guards.guard_rule("checks are numbered from 1, with no gaps", checks_in_order(before, after))
     guards.guard_rule(
-      "checks and candidates are numbered from 1, with no gaps",
-      numbered_in_order(before, after),
+      "candidates are numbered from 1, with no gaps",
+      candidates_in_order(before, after),
     )
+    proved require if before.is_numbered() and guards.have_passed() { after.is_numbered() }
   }
 }
 
@@ -181,14 +183,16 @@ fn State.is_shelved(self, release_id: Str) -> Bool {
   @releases.get(release_id)?.stage is some(:shelved)
 }
 
-// This is why the number of candidates is also the newest one's number.
-fn numbered_in_order(before: State, after: State) -> Bool {
+fn checks_in_order(before: State, after: State) -> Bool {
   after.checks.all_changes(before.checks, (key, _, now) => {
     now?.number == key.1 and 1 <= key.1 <= after.checks.count_under(key.0)
   })
-    and after.candidates.all_changes(before.candidates, (key, _, now) => {
-      now?.number == key.1 and key.1 <= after.candidates.count_under(key.0)
-    })
+}
+
+fn candidates_in_order(before: State, after: State) -> Bool {
+  after.candidates.all_changes(before.candidates, (key, _, now) => {
+    now?.number == key.1 and (key.1 == 1 or after.candidates.has((key.0, key.1 - 1)))
+  })
 }
 
 fn tags_exist(before: State, after: State) -> Bool {

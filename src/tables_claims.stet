@@ -34,6 +34,17 @@ pub spec fn State.is_fully_passed(self, release_id: Str) -> Bool {
   }
 }
 
+// This is true of every state that's saved, as the end of `State.invariants` shows.
+pub spec fn State.is_numbered(self) -> Bool {
+  every key: (Text, Int) {
+    if @candidates.row(key) is some(candidate) {
+      candidate.number == key.1 and (key.1 == 1 or @candidates.row((key.0, key.1 - 1)) is not none)
+    }
+  }
+}
+
+pub proof fn new_state_is_numbered() { claim State {}.is_numbered() }
+
 // That check has `added` after its earlier results, and every other check's are as they were.
 pub spec fn State.has_added_result(
   self,
@@ -134,4 +145,34 @@ proof fn other_rows_stay(before: State, after: State, key: (Text, Int, Text), ot
   prove every it in before.results.entries() { it.0 == key or after.results.entries().has(it) }
   prove every it in after.results.entries() { it.0 == key or before.results.entries().has(it) }
   is_filtered(earlier, after.results.entries(), it => it.0 == other.0 and it.1 == other.1)
+}
+
+pub proof fn candidates_count_up(db: State, release_id: Text) {
+  require db.is_numbered()
+
+  saved = db.saved_candidates(release_id)
+  claim every i in 0..saved.size {
+    saved[i].number == i + 1 and db.saved_candidate(release_id, i + 1) == saved[i]
+  }
+
+  rows = db.candidates.entries().filter(row => row.0.0 == release_id)
+  prove db.candidates.entries().strictly_sorted((a, b) => a.0 < b.0)
+  prove rows.strictly_sorted((a, b) => a.0 < b.0)
+  prove every row in rows { row.0.0 == release_id and db.candidates.row(row.0) == row.1 }
+  prove every row in rows { row.1.number == row.0.1 }
+  prove every row in rows {
+    row.0.1 == 1
+      or (db.candidates.row((release_id, row.0.1 - 1)) is some(previous)
+        and rows.has(((release_id, row.0.1 - 1), previous)))
+  }
+
+  count_up(rows.map(row => row.0.1))
+}
+
+proof fn count_up(numbers: [Int]) {
+  require numbers.strictly_sorted((a, b) => a < b)
+  require every number in numbers { number == 1 or (number > 1 and numbers.has(number - 1)) }
+  claim every i in 0..numbers.size { numbers[i] == i + 1 }
+
+  if numbers.size > 0 { count_up(numbers[..numbers.size - 1]) }
 }
