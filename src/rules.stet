@@ -152,7 +152,7 @@ fn ships_when_ready(before: State, after: State, tx: Tx) -> Bool {
   after.releases.all_changes(before.releases, (id, _, now) => {
     some(:shipped(candidate, _)) = now?.stage else return true
     before.is_managed_by(tx, id)
-      and candidate == after.candidates.count_under(id)
+      and after.is_newest_in(id, candidate)
       and after.all_passes_stand(private_rows.read_as(id))
   })
 }

@@ -7,9 +7,17 @@ import ./state { State, Viewer }
 
 // `candidate` is the one that the manager was looking at.
 export mutation ship(edit db: State, edit tx: Tx, release_id: Text, candidate: Int) {
+  claim succeeds
+    == ((old db).may_do(old tx.user_id, old tx.role, release_id, :manage)
+      and (old db).has_as_newest(release_id, candidate)
+      and (old db).is_fully_passed(release_id))
+  claim if succeeds {
+    db.saved_release(release_id)?.stage == :shipped(candidate, old tx.now)
+  }
+
   viewer = db.permit(tx, release_id, :manage)
   build = db.candidate_of(viewer, candidate)
-  if candidate != db.candidate_count(viewer) {
+  if not db.is_newest(viewer, candidate) {
     fail calls.invalid("{build.name} can't ship, since a newer candidate has been entered.")
   }
 

@@ -31,8 +31,15 @@ pub fn State.candidates_of(self, viewer: Viewer) -> List<Candidate> {
   rows_under(@candidates, viewer.release_id)
 }
 
-pub fn State.candidate_count(self, viewer: Viewer) -> Int {
-  @candidates.count_under(viewer.release_id)
+pub fn State.is_newest(self, viewer: Viewer, number: Int) -> Bool {
+  @is_newest_in(viewer.release_id, number)
+}
+
+fn State.is_newest_in(self, release_id: Str, number: Int) -> Bool {
+  claim result == @has_as_newest(release_id, number)
+
+  @candidates.has((release_id, number))
+    and not rows_under(@candidates, release_id).any(it => it.number > number)
 }
 
 pub fn State.candidate_of(self, viewer: Viewer, number: Int) -> Candidate {

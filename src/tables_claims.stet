@@ -2,6 +2,8 @@
 // share nothing with the walks that they judge.
 part of state
 
+pub spec fn State.saved_release(self, release_id: Str) -> Release? { @releases.row(release_id) }
+
 pub spec fn State.saved_check(self, release_id: Str, number: Int) -> Check? {
   @checks.row((release_id, number))
 }
@@ -20,6 +22,11 @@ pub spec fn State.saved_candidates(self, release_id: Str) -> [Candidate] {
 
 pub spec fn State.saved_results(self, release_id: Str, number: Int) -> [TestResult] {
   readable(@result_rows(release_id, number), private_rows.read_as(release_id))
+}
+
+pub spec fn State.has_as_newest(self, release_id: Str, number: Int) -> Bool {
+  @saved_candidate(release_id, number) is not none
+    and every other in @saved_candidates(release_id) { other.number <= number }
 }
 
 pub spec fn State.is_fully_passed(self, release_id: Str) -> Bool {
