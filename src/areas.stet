@@ -65,12 +65,18 @@ fn check_name_is_free(others: [Area], name: Str) {
 
 // Returns the ids that a form has sent, once each and in the release's order.
 pub fn ticked(db: State, viewer: Viewer, ids: [Text]) -> List<Text> {
+  claim if succeeds { are_same(result, ids) }
+
   known = db.areas_of(viewer).map(area => area.id)
   if not ids.all(id => known.has(id)) {
     fail calls.invalid("One of those areas has been removed. Open the form again, and tick afresh.")
   }
 
   known.filter(id => ids.has(id))
+}
+
+pub spec fn are_same(ids: [Text], others: [Text]) -> Bool {
+  (every id in ids { others.has(id) }) and every id in others { ids.has(id) }
 }
 
 pub fn names(all: [Area], ids: [Text]) -> List<Text> {

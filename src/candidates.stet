@@ -43,6 +43,15 @@ export mutation enter(
   name: CandidateName,
   note: Note = "",
 ) -> Int {
+  // A tick that got lost here would let a pass carry over a change.
+  claim if succeeds {
+    result == previous + 1
+      and (old db).saved_candidates(release_id).size == previous
+      and db.saved_candidate(release_id, result) is some(saved)
+      and saved.name == name
+      and areas.are_same(saved.changed, changed)
+  }
+
   viewer = db.permit(tx, release_id, :manage)
   earlier = db.candidates_of(viewer)
   if earlier.size != previous {
@@ -88,13 +97,17 @@ export mutation add_missed_area(
   number: Int,
   area_id: Text,
 ) {
+  claim if succeeds {
+    db.saved_candidate(release_id, number) is some(saved) and saved.changed.has(area_id)
+  }
+
   viewer = db.permit(tx, release_id, :manage)
   (candidate, area) = (db.candidate_of(viewer, number), db.area_of(viewer, area_id))
   if number == 1 {
     fail calls.invalid("The first candidate has nothing earlier to differ from.")
   }
 
-  if candidate.changed.has(area.id) { return }
-  db.tick_area(viewer, number, area.id)
+  if candidate.changed.has(area_id) { return }
+  db.tick_area(viewer, number, area_id)
   db.log(edit tx, viewer, "added {area.name} to what {candidate.name} changed")
 }

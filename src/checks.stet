@@ -24,6 +24,12 @@ pub fn CheckDetails.new(check: Check, release: Release) -> CheckDetails {
 
 // Returns the new check's number.
 export mutation add(edit db: State, edit tx: Tx, release_id: Text, details: CheckDetails) -> Int {
+  claim if succeeds {
+    db.saved_check(release_id, result) is some(saved)
+      and not saved.is_dropped
+      and areas.are_same(saved.areas, details.areas)
+  }
+
   viewer = db.permit(tx, release_id, :manage)
   number = db.checks_of(viewer).size + 1
   if number > max_checks {
@@ -69,6 +75,10 @@ export mutation set_dropped(
 }
 
 fn validated(db: State, viewer: Viewer, number: Int, details: CheckDetails) -> Check {
+  claim if succeeds {
+    result.number == number and areas.are_same(result.areas, details.areas)
+  }
+
   CheckDetails { title, steps, tester_id, .. } = details
   if tester_id is some(id) and not viewer.release.has_on_team(id) {
     fail calls.invalid("That tester isn't on this release's team.")
