@@ -17,18 +17,40 @@ pub data Entry {
   verdict: Verdict,
 }
 
+spec fn Entry.is_true_of(self, db: State, release_id: Str, check: Check) -> Bool {
+  @number == check.number
+    and @details.title == check.title
+    and @details.areas == check.areas
+    and @is_dropped == check.is_dropped
+    and @verdict.is_true_of(db, release_id, check)
+}
+
 export query list(user: User, db: State, release_id: Text) -> List<Entry> {
+  claim succeeds == db.may_see(user.id, user.role, release_id)
+  claim if succeeds {
+    saved = db.saved_checks(release_id)
+    result.size == saved.size
+      and every i in 0..saved.size { result[i].is_true_of(db, release_id, saved[i]) }
+  }
+
   viewer = db.viewer(user, release_id)
   ledger = Ledger(db, viewer)
   db.checks_of(viewer).map(check => entry(db, viewer, ledger, check))
 }
 
 export query one(user: User, db: State, release_id: Text, number: Int) -> Entry {
+  claim if succeeds {
+    db.saved_check(release_id, number) is some(check) and result.is_true_of(db, release_id, check)
+  }
+
   viewer = db.viewer(user, release_id)
   entry(db, viewer, Ledger(db, viewer), db.check_of(viewer, number))
 }
 
 fn entry(db: State, viewer: Viewer, ledger: Ledger, check: Check) -> Entry {
+  proved require ledger.candidates == db.saved_candidates(viewer.release_id)
+  claim result.is_true_of(db, viewer.release_id, check)
+
   details = CheckDetails(check, viewer.release)
   Entry {
     number: check.number,

@@ -1,7 +1,7 @@
 // How each check stood at each candidate.
 import fields
 import server/backend { User }
-import ./ledger { Status }
+import ../share/statuses { Status }
 import ./rows { Candidate, TestResult }
 import ./standing
 import ./state { State }

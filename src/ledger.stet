@@ -1,12 +1,12 @@
 // Says how a check stands, and why, in the words that the team reads.
+part ledger_claims
+
+import ../share/statuses { Status }
 import ./account
 import ./areas
 import ./rows { Area, Candidate, Check, TestResult }
 import ./standing { Standing }
 import ./state { State, Viewer }
-
-// The checklist shows its groups in this order.
-pub type Status = failed | reopened | untested | passed
 
 // `note` is what the tester wrote with the result that decides it.
 pub data Verdict { status: Status, reason: Text, note: Text = "" }
@@ -21,6 +21,10 @@ pub fn Ledger.new(db: State, viewer: Viewer) -> Ledger {
 pub fn Ledger.candidate(self, number: Int) -> read Candidate { @candidates[number - 1] }
 
 pub fn Ledger.verdict(self, db: State, viewer: Viewer, check: Check) -> Verdict {
+  proved require @candidates == db.saved_candidates(viewer.release_id)
+  claim result.is_true_of(db, viewer.release_id, check)
+
+  proof if db.is_numbered() { state.candidates_count_up(db, viewer.release_id) }
   results = db.results_of(viewer, check.number)
   match standing.of(check.areas, @candidates, results) {
     :untested => Verdict { status: :untested, reason: "Nobody has tested this yet." }

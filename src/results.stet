@@ -37,6 +37,10 @@ export mutation record(
     db.has_added_result(old db, release_id, number, sent)
   }
 
+  claim if succeeds {
+    db.saved_check(release_id, number) is some(saved) and result.is_true_of(db, release_id, saved)
+  }
+
   viewer = db.permit(tx, release_id, :record)
   check = db.check_of(viewer, number)
   tested = db.candidate_of(viewer, candidate)

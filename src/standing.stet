@@ -3,6 +3,7 @@
 // that they were recorded.
 part standing_claims
 
+import ../share/statuses { Status }
 import ./rows { Candidate, TestResult }
 
 // Each case holds the result that decides it.
@@ -13,20 +14,8 @@ pub type Standing =
   | reopened(outdated: TestResult, candidate: Int)
 
 pub fn of(areas: [Text], candidates: [Candidate], results: [TestResult]) -> Standing {
-  claim (result is :passed(_)) == has_standing_pass(areas, candidates, results)
-  claim (result is :failed(_)) == has_open_failure(areas, candidates, results)
-  claim (result is :untested) == results.is_empty()
-  claim if result is :passed(pass) {
-    is_newest_result(pass, results)
-      and pass.outcome is :pass
-      and still_applies(pass, areas, candidates)
-  }
-
-  claim if result is :failed(failure) { is_last_open_failure(failure, areas, candidates, results) }
-  claim if result is :reopened(outdated, number) {
-    is_newest_result(outdated, results)
-      and is_first_change_after(outdated.candidate, number, areas, candidates)
-  }
+  claim result.status() == status_of(areas, candidates, results)
+  claim result.holds_deciding_result(areas, candidates, results)
 
   newest = newest_result(results) else return :untested
   if changes_after(newest.candidate, areas, candidates).min() is some(number) {

@@ -76,6 +76,38 @@ spec fn is_first_change_after(
     }
 }
 
+pub spec fn status_of(areas: [Text], candidates: [Candidate], results: [TestResult]) -> Status {
+  if has_standing_pass(areas, candidates, results) { return :passed }
+  if has_open_failure(areas, candidates, results) { return :failed }
+  if results.is_empty() { :untested } else { :reopened }
+}
+
+pub spec fn Standing.status(self) -> Status {
+  match self {
+    :untested => :untested
+    :passed(_) => :passed
+    :failed(_) => :failed
+    :reopened(_, _) => :reopened
+  }
+}
+
+pub spec fn Standing.holds_deciding_result(
+  self,
+  areas: [Text],
+  candidates: [Candidate],
+  results: [TestResult],
+) -> Bool {
+  match self {
+    :untested => results.is_empty()
+    :passed(pass) => is_newest_result(pass, results)
+      and pass.outcome is :pass
+      and still_applies(pass, areas, candidates)
+    :failed(failure) => is_last_open_failure(failure, areas, candidates, results)
+    :reopened(outdated, number) => is_newest_result(outdated, results)
+      and is_first_change_after(outdated.candidate, number, areas, candidates)
+  }
+}
+
 // ## Harm that must never happen
 
 // Nobody ships a change that hasn't been tested.

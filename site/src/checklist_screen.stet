@@ -1,10 +1,10 @@
 // A release's main screen lists its checks, beginning with those that need attention.
 import icons { Icon }
 import text_search
+import ../../share/statuses { Status }
 import ../../src/areas
 import ../../src/candidates
 import ../../src/checklist { Entry }
-import ../../src/ledger { Status }
 import ../../src/releases { Summary }
 import ../../src/team
 import ./check_forms { NewCheckDialog }

@@ -1,9 +1,9 @@
 // A grid of checks by candidates, in which a line shows how far each result has carried.
 import extra/data_table { Column }
 import widgets/tooltips
+import ../../share/statuses { Status }
 import ../../src/candidates { Build }
 import ../../src/history { Step, Trail }
-import ../../src/ledger { Status }
 import ./parts { StatusIcon }
 import ./release_layout { ReleaseLayout }
 

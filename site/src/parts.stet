@@ -1,6 +1,7 @@
 // Small views that several screens use.
 import icons { Icon }
-import ../../src/ledger { Progress, Status }
+import ../../share/statuses { Status }
+import ../../src/ledger { Progress }
 
 pub table label_of(status: Status) -> Str {
   :failed   => "Failing"

@@ -1,0 +1,43 @@
+// What the team has to be told about a check, given what's saved. This is for the prover.
+part of ledger
+
+pub spec fn saved_status(db: State, release_id: Str, check: Check) -> Status {
+  standing.status_of(
+    check.areas,
+    db.saved_candidates(release_id),
+    db.saved_results(release_id, check.number),
+  )
+}
+
+pub spec fn Verdict.is_true_of(self, db: State, release_id: Str, check: Check) -> Bool {
+  opaque
+
+  (candidates, results) =
+    (db.saved_candidates(release_id), db.saved_results(release_id, check.number))
+  @status == saved_status(db, release_id, check) and any current: Standing {
+    current.status() == @status
+      and current.holds_deciding_result(check.areas, candidates, results)
+      and if db.is_numbered() { @explains(current, db, release_id) }
+  }
+}
+
+spec fn Verdict.explains(self, current: Standing, db: State, release_id: Str) -> Bool {
+  match current {
+    :untested => @note.is_empty()
+    :passed(recorded) | :failed(recorded) =>
+      @note == recorded.note and @reason.starts_with(account_of(recorded, db, release_id))
+    :reopened(outdated, number) => @note == outdated.note
+      and @reason.starts_with("Reopened by {candidate_name(db, release_id, number)}, ")
+      and @reason.ends_with("{account_of(outdated, db, release_id)}.")
+  }
+}
+
+spec fn account_of(recorded: TestResult, db: State, release_id: Str) -> Text {
+  tester = db.names.row(recorded.tester_id) else ""
+  verb = if recorded.outcome is :pass { "passed" } else { "failed" }
+  "{tester} {verb} it on {candidate_name(db, release_id, recorded.candidate)}"
+}
+
+spec fn candidate_name(db: State, release_id: Str, number: Int) -> Text {
+  db.saved_candidate(release_id, number)?.name else ""
+}
