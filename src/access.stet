@@ -23,6 +23,11 @@ fn State.find_viewer(self, user_id: Str, rank: Int, release_id: Str) -> Viewer? 
 
 // Returns a Viewer for each release that the user may see, newest first.
 pub fn State.visible_releases(self, user: User) -> List<Viewer> {
+  claim every viewer in result {
+    @may_see(user.id, user.role, viewer.release_id)
+      and viewer.is_for(self, user.id, user.role, viewer.release_id)
+  }
+
   @releases.all().reversed().keys().filter_map(id => @find_viewer(user.id, user.role, id))
 }
 

@@ -87,8 +87,18 @@ pub data Progress {
 }
 
 pub fn Ledger.progress(self, db: State, viewer: Viewer) -> Progress {
+  proved require @candidates == db.saved_candidates(viewer.release_id)
+  claim result.counts(db.saved_checks(viewer.release_id), db, viewer.release_id, viewer.user_id)
+
+  // The page offers Ship by these two figures, so they must never disagree with the server.
+  claim (result.total > 0 and result.passed == result.total)
+    == db.is_fully_passed(viewer.release_id)
+
+  checks = db.checks_of(viewer)
   var progress = Progress {}
-  for check in db.checks_of(viewer) {
+  for done, check in checks {
+    invariant progress.counts(checks[..done], db, viewer.release_id, viewer.user_id)
+
     if check.is_dropped { continue }
     current = standing.of(check.areas, @candidates, db.results_of(viewer, check.number))
     progress.total += 1

@@ -41,3 +41,21 @@ spec fn account_of(recorded: TestResult, db: State, release_id: Str) -> Text {
 spec fn candidate_name(db: State, release_id: Str, number: Int) -> Text {
   db.saved_candidate(release_id, number)?.name else ""
 }
+
+pub spec fn Progress.counts(
+  self,
+  checks: [Check],
+  db: State,
+  release_id: Str,
+  user_id: Str,
+) -> Bool {
+  required = checks.filter(check => not check.is_dropped)
+  @total == required.size
+    and @passed == required.count(it => saved_status(db, release_id, it) is :passed)
+    and @untested == required.count(it => saved_status(db, release_id, it) is :untested)
+    and @reopened == required.count(it => saved_status(db, release_id, it) is :reopened)
+    and @failed == required.count(it => saved_status(db, release_id, it) is :failed)
+    and @mine == required.count(
+      it => it.tester_id == user_id and saved_status(db, release_id, it) is :untested | :reopened
+    )
+}

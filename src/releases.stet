@@ -28,6 +28,12 @@ pub data Summary {
   may_hand_over: Bool,
 }
 
+spec fn Summary.is_true_for(self, user: User, db: State) -> Bool {
+  @progress.counts(db.saved_checks(@id), db, @id, user.id)
+    and @candidates
+      == db.saved_candidates(@id).map(it => CandidateLabel { number: it.number, name: it.name })
+}
+
 fn summarize(db: State, viewer: Viewer) -> Summary {
   ledger = Ledger(db, viewer)
   Summary {
@@ -45,10 +51,17 @@ fn summarize(db: State, viewer: Viewer) -> Summary {
 }
 
 export query list(user: User, db: State) -> List<Summary> {
+  claim succeeds and every summary in result {
+    db.may_see(user.id, user.role, summary.id) and summary.is_true_for(user, db)
+  }
+
   db.visible_releases(user).map(viewer => summarize(db, viewer))
 }
 
 export query one(user: User, db: State, release_id: Text) -> Summary {
+  claim succeeds == db.may_see(user.id, user.role, release_id)
+  claim if succeeds { result.id == release_id and result.is_true_for(user, db) }
+
   summarize(db, db.viewer(user, release_id))
 }
 
