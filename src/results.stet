@@ -68,14 +68,47 @@ pub data PastResult {
   outdated_because: Text?,
 }
 
+spec fn PastResult.is_true_of(
+  self,
+  recorded: TestResult,
+  db: State,
+  release_id: Str,
+  number: Int,
+) -> Bool {
+  opaque
+
+  check = db.saved_check(release_id, number) else return false
+  @outcome == recorded.outcome
+    and @note == recorded.note
+    and @tester == (db.names.row(recorded.tester_id) else "")
+    and (@outdated_because is none)
+      == standing.still_applies(recorded, check.areas, db.saved_candidates(release_id))
+    and if db.is_numbered() {
+      db.saved_candidate(release_id, recorded.candidate)?.name == @candidate
+    }
+}
+
 // Returns a check's results, beginning with the last to be recorded.
 export query list(user: User, db: State, release_id: Text, number: Int) -> List<PastResult> {
+  spec saved = db.saved_results(release_id, number)
+  claim if succeeds {
+    result.size == saved.size and every i in 0..saved.size {
+      result[i].is_true_of(saved[saved.size - 1 - i], db, release_id, number)
+    }
+  }
+
   viewer = db.viewer(user, release_id)
   (check, ledger) = (db.check_of(viewer, number), Ledger(db, viewer))
   var past = List<PastResult>()
   for position, recorded in reverse db.results_of(viewer, number) {
+    invariant past.size == saved.size - position
+    invariant every i in 0..past.size {
+      past[i].is_true_of(saved[saved.size - 1 - i], db, release_id, number)
+    }
+
+    proof if db.is_numbered() { state.candidates_count_up(db, release_id) }
     change = standing.changes_after(recorded.candidate, check.areas, ledger.candidates).min()
-    past.push(PastResult {
+    shown = PastResult {
       position,
       candidate: ledger.candidate(recorded.candidate).name,
       outcome: recorded.outcome,
@@ -85,7 +118,10 @@ export query list(user: User, db: State, release_id: Text, number: Int) -> List<
       outdated_because: change.map(
         it => "{ledger.candidate(it).name} changed {ledger.overlap(check, it)}"
       ),
-    })
+    }
+
+    prove shown.is_true_of(recorded, db, release_id, number)
+    past.push(shown)
   }
 
   past

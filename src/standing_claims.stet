@@ -7,7 +7,7 @@ spec fn touches(candidate: Candidate, areas: [Text]) -> Bool {
 }
 
 // No later candidate changed any area that the check covers.
-spec fn still_applies(recorded: TestResult, areas: [Text], candidates: [Candidate]) -> Bool {
+pub spec fn still_applies(recorded: TestResult, areas: [Text], candidates: [Candidate]) -> Bool {
   every candidate in candidates {
     candidate.number <= recorded.candidate or not touches(candidate, areas)
   }
@@ -29,7 +29,7 @@ spec fn has_open_failure(areas: [Text], candidates: [Candidate], results: [TestR
 }
 
 // If several failures are open, the team is shown the one that was recorded last.
-spec fn is_last_open_failure(
+pub spec fn is_last_open_failure(
   failure: TestResult,
   areas: [Text],
   candidates: [Candidate],
@@ -63,7 +63,7 @@ pub spec fn has_standing_pass(
   }) and not has_open_failure(areas, candidates, results)
 }
 
-spec fn is_first_change_after(
+pub spec fn is_first_change_after(
   tested: Int,
   number: Int,
   areas: [Text],
