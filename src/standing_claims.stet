@@ -138,8 +138,8 @@ pub proof fn old_pass_never_hides_failure(
   }
 }
 
-// Nobody has to repeat a check because of a candidate that changed none of its areas.
-pub proof fn unrelated_change_keeps_pass(
+// A candidate that changed none of a check's areas neither costs it a pass nor hides its failure.
+pub proof fn unrelated_change_keeps_standing(
   areas: [Text],
   before: [Candidate],
   added: Candidate,
@@ -147,6 +147,23 @@ pub proof fn unrelated_change_keeps_pass(
   results: [TestResult],
 ) {
   claim if after == before + [added] and not touches(added, areas) {
-    (of(areas, after, results) is :passed(_)) == (of(areas, before, results) is :passed(_))
+    of(areas, after, results) == of(areas, before, results)
   }
+}
+
+// The manager is never shown a preview that entering the candidate then contradicts.
+pub proof fn forecast_comes_true(
+  areas: [Text],
+  before: [Candidate],
+  added: Candidate,
+  after: [Candidate],
+  results: [TestResult],
+) {
+  require after == before + [added], before.all(it => it.number < added.number)
+  require results.all(it => it.candidate < added.number)
+
+  forecast = status_of(areas, before, results).forecast(areas, added.changed)
+  claim (forecast is :reopens)
+    == (of(areas, after, results) is :reopened(_, by) and by == added.number)
+  claim (forecast is :carries_pass) == (of(areas, after, results) is :passed(_))
 }

@@ -1,5 +1,6 @@
 // The dialog in which the manager enters a candidate, and ticks the areas that it changed.
 import widgets/dialog
+import ../../share/statuses { Forecast }
 import ../../src/areas { Tag }
 import ../../src/candidates
 import ../../src/checklist { Entry }
@@ -64,15 +65,13 @@ pub view NewCandidateDialog(release: Summary, tags: List<Tag>, on.close) {
   </dialog.Dialog>
 }
 
-// Says what entering the candidate would do. A check that's already waiting isn't reopened again.
+// Says what entering the candidate would do.
 view Preview(release_id: Text, changed: List<Text>) {
   live entries = Server.checklist.list(release_id)
 
-  settled = (@entries else return).filter(
-    it => not it.is_dropped and it.verdict.status is :passed | :failed
-  )
-  reopened = settled.filter(it => covers_any(it, changed))
-  carried = settled.count(it => it.verdict.status is :passed and not covers_any(it, changed))
+  required = (@entries else return).filter(it => not it.is_dropped)
+  reopened = required.filter(it => forecast(it, changed) is :reopens)
+  carried = required.count(it => forecast(it, changed) is :carries_pass)
 
   <div class="preview" class.is-reopened={not reopened.is_empty()}>
     <p role="status">
@@ -86,8 +85,8 @@ view Preview(release_id: Text, changed: List<Text>) {
   </div>
 }
 
-fn covers_any(entry: Entry, area_ids: [Text]) -> Bool {
-  entry.details.areas.any(id => area_ids.has(id))
+fn forecast(entry: Entry, changed: [Text]) -> Forecast {
+  entry.verdict.status.forecast(entry.details.areas, changed)
 }
 
 fn counted(count: Int, one: Str, several: Str) -> Text {
