@@ -21,8 +21,8 @@ test "each route keeps teams apart" with scenarios {
     :shared("/_calls/account/join"),
     :shared("/_calls/reset/*"),
     :untested("/_calls/people/*"),
-    // A manager may rightly give her release to the other team. team.tests covers this.
-    :untested("/_calls/team/hand_over"),
+    // A manager may rightly give her release to the other team's.
+    :shared_input("/_calls/team/hand_over", "user_id"),
   ])
 }
 
