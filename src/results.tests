@@ -1,8 +1,7 @@
-import tasks
 import server/scenarios { anonymous, kill, move_clock, power_loss, start }
 import ./account { joined, signed_in }
 import ./candidates
-import ./main { play }
+import ./main { play, race }
 import ./shop { checkout, filters, planned_shop, refunds }
 
 with scenarios
@@ -34,9 +33,11 @@ test "results that race a new candidate stay with the one that their testers saw
   play(() => {
     shop = planned_shop()
     shop.enter_candidate("")
+    entering = Server.candidates.enter(shop.id, 1, shop.area_ids("Payments"), "RC2")
+    (first, gap) = (each(0..4), each(0ms, 1ms, 20ms))
     simulate(only: [], () => {
-      _ = tasks.map_index(4, i => if i == 0 {
-        shop.enter_candidate("Payments")
+      _ = race(4, first, gap, i => if i == 0 {
+        _ = shop.mia.send(entering)
       } else {
         shop.pass([i], 1)
       })

@@ -1,10 +1,9 @@
 import calls { Seen }
-import tasks
 import test_tabs { css }
 import server/scenarios { becomes_true, kill, start, wait }
 import ./account { signed_in }
 import ./checks
-import ./main { play }
+import ./main { play, race }
 import ./people { invited }
 import ./releases
 import ./results
@@ -103,8 +102,9 @@ test "nothing ships if the release changes while the manager is confirming" with
 test "when a failure races the manager's Ship, exactly one of them is saved" {
   play(() => {
     shop = ready_shop()
+    (first, gap) = (each(0, 1), each(0ms, 1ms, 5ms, 20ms, 50ms))
     simulate(only: [], () => {
-      replies = tasks.map_index(2, i => if i == 0 {
+      replies = race(2, first, gap, i => if i == 0 {
         shop.mia.post_call(Server.shipping.ship(shop.id, 1))
       } else {
         shop.tom.post_call(Server.results.record(shop.id, refunds, 1, :failure, "It broke."))
