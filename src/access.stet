@@ -37,6 +37,7 @@ const no_such_release = "That release doesn't exist, or you aren't on its team."
 pub fn State.viewer(self, user: User, release_id: Str) -> Viewer {
   claim succeeds == @may_see(user.id, user.role, release_id)
   claim if succeeds { result.is_for(self, user.id, user.role, release_id) }
+  claim if fails refusal { refusal == calls.not_found(no_such_release) }
 
   @find_viewer(user.id, user.role, release_id) else fail calls.not_found(no_such_release)
 }
@@ -45,6 +46,9 @@ pub fn State.viewer(self, user: User, release_id: Str) -> Viewer {
 pub fn State.permit(self, tx: Tx, release_id: Str, action: Action) -> Viewer {
   claim succeeds == @may_do(tx.user_id, tx.role, release_id, action)
   claim if succeeds { result.is_for(self, tx.user_id, tx.role, release_id) }
+  claim if not @may_see(tx.user_id, tx.role, release_id) {
+    fails refusal and refusal == calls.not_found(no_such_release)
+  }
 
   viewer = @find_viewer(tx.user_id, tx.role, release_id) else fail calls.not_found(no_such_release)
   if viewer.refusal(action) is some(reason) { fail calls.forbidden(reason) }

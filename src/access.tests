@@ -10,6 +10,7 @@ import ./main { play }
 import ./people { invited }
 import ./releases { Details }
 import ./results
+import ./shop { checkout, planned_shop }
 import ./team
 
 // These fail if someone can see or change what's another's, or use what's for a higher role. They
@@ -108,6 +109,22 @@ test "nobody outside its team can tell that a release exists" with scenarios {
     _ = worlds.secretly(owner: mia, outsiders: [max, sam, anonymous()], () => {
       mia.post_call(Server.releases.start(Details { name: "Skunkworks" }))
     })
+  })
+}
+
+test "someone who has left the team can't tell whether a check has since failed" with scenarios {
+  set_time_limit(5m)
+  two_worlds.run(play, worlds => {
+    shop = planned_shop()
+    shop.enter_candidate("")
+    shop.pass([checkout], 1)
+    shop.mia.send(Server.team.remove(shop.id, shop.tom_id))
+    _ = worlds.secretly_either(
+      owner: shop.mia,
+      outsiders: [shop.tom],
+      () => shop.mia.post_call(Server.results.record(shop.id, checkout, 1, :pass)),
+      () => shop.mia.post_call(Server.results.record(shop.id, checkout, 1, :failure, "Leaks")),
+    )
   })
 }
 
