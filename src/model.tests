@@ -1,0 +1,163 @@
+// Plays generated steps on the real server and on a plain model, and compares them after each. This
+// covers what the proofs leave out: a panic, a rule that refuses a fair change, and a restart.
+import calls { Edit, Seen }
+import server/scenarios { kill, move_clock, start }
+import ../share/statuses { Status }
+import ./candidates
+import ./checklist
+import ./checks { CheckDetails }
+import ./history
+import ./main { play }
+import ./releases
+import ./results
+import ./rows { Outcome }
+import ./shipping
+import ./shop { Shop, planned_shop }
+
+table Part | title: Str {
+  cart     | "Cart"
+  payments | "Payments"
+  search   | "Search"
+}
+
+type Which = checkout | refunds | filters
+
+// How many candidates before the newest.
+type Age = newest | previous | older
+
+type Step =
+  | record(Which, Age, Outcome)
+  | enter(Part?)
+  | tick(Age, Part)
+  | cover(Which, Part)
+  | drop_or_restore(Which)
+  | shelve_and_resume
+  | restart_earlier
+
+type Steps = List<Step> where it.size <= 16
+
+// Each begins with a pass on RC1. Unlike the server, this forgets a failure once it's cleared.
+data ModelCheck {
+  covered: List<Part>,
+  passed_on: List<Int> = [1],
+  failed_on: List<Int> = [],
+  is_dropped: Bool = false,
+}
+
+data Model { checks: List<ModelCheck>, changes: List<List<Part>> }
+
+fn Model.candidate(self, age: Age) -> Int { max(1, @changes.size - Int(age)) }
+
+fn Model.next_change(self, check: ModelCheck, tested: Int) -> Int? {
+  for number in tested + 1..=@changes.size {
+    if @changes[number - 1].any(part => check.covered.has(part)) { return number }
+  }
+
+  none
+}
+
+fn Model.status(self, check: ModelCheck) -> Status {
+  if check.failed_on.any(it => @next_change(check, it) is none) { return :failed }
+  if check.passed_on.any(it => @next_change(check, it) is none) { :passed } else { :reopened }
+}
+
+fn take_step(shop: Shop, edit model: Model, step: Step) {
+  match step {
+    :record(which, age, outcome) => {
+      tested = model.candidate(age)
+      recording = Server.results.record(shop.id, Int(which) + 1, tested, outcome, "Seen.")
+      edit check = model.checks[Int(which)]
+      if check.is_dropped {
+        expect shop.tom.send(recording) fails e and e.kind is :invalid
+        return
+      }
+
+      _ = shop.tom.send(recording)
+      if outcome is :failure { return check.failed_on.push(tested) }
+      check.passed_on.push(tested)
+      check.failed_on.retain(it => it > tested)
+    }
+    :enter(changed) => {
+      shop.enter_candidate(changed?.title else "")
+      model.changes.push(Part.all.filter(part => part == changed))
+    }
+    :tick(age, part) => {
+      (number, area_id) = (model.candidate(age), shop.area_ids(part.title)[0])
+      if number == 1 { return }
+      shop.mia.send(Server.candidates.add_missed_area(shop.id, number, area_id))
+      model.changes[number - 1].push(part)
+    }
+    :cover(which, part) => {
+      was = shop.entry(Int(which) + 1).details
+      change = Edit.of(was, CheckDetails { ..was, areas: shop.area_ids(part.title) })
+      _ = shop.mia.send(Server.checks.update(shop.id, Int(which) + 1, change))
+      model.checks[Int(which)].covered = [part]
+    }
+    :drop_or_restore(which) => {
+      edit check = model.checks[Int(which)]
+      check.is_dropped = not check.is_dropped
+      seen = Seen.of(shop.entry(Int(which) + 1).details)
+      shop.mia.send(Server.checks.set_dropped(shop.id, Int(which) + 1, seen, check.is_dropped))
+    }
+    :shelve_and_resume => for is_shelved in [true, false] {
+      shop.mia.send(Server.shipping.set_shelved(shop.id, is_shelved))
+    }
+    :restart_earlier => {
+      kill()
+      move_clock(-1h)
+      start([])
+    }
+  }
+}
+
+fn compare(shop: Shop, model: Model) {
+  entries = shop.tom.send(Server.checklist.list(shop.id))
+  expect entries.map(it => it.verdict.status) == model.checks.map(it => model.status(it))
+  for i, check in model.checks {
+    last_tested = (check.passed_on + check.failed_on).max() else continue
+    if model.next_change(check, last_tested) is some(number) {
+      expect entries[i].verdict.reason.starts_with("Reopened by RC{number},")
+    }
+  }
+
+  required = model.required_statuses()
+  trails = shop.tom.send(Server.history.trails(shop.id))
+  expect trails.map(it => it.steps[model.changes.size - 1].status) == required
+  progress = shop.tom.send(Server.releases.one(shop.id)).progress
+  expect (progress.passed, progress.total) == (required.count(it => it is :passed), required.size)
+}
+
+fn Model.required_statuses(self) -> List<Status> {
+  @checks.filter(it => not it.is_dropped).map(it => @status(it))
+}
+
+test "the server agrees with a plain model" (steps: Steps) with scenarios {
+  set_time_limit(5m)
+  play(() => {
+    shop = planned_shop()
+    shop.enter_candidate("")
+    shop.pass([1, 2, 3], 1)
+    for _ in 0..2 { shop.enter_candidate("") }
+    var model = Model {
+      checks: [
+        ModelCheck { covered: [:cart, :payments] },
+        ModelCheck { covered: [:payments] },
+        ModelCheck { covered: [:search] },
+      ],
+      changes: [[], [], []],
+    }
+
+    for step in steps {
+      take_step(shop, edit model, step)
+      compare(shop, model)
+    }
+
+    required = model.required_statuses()
+    shipping_newest = Server.shipping.ship(shop.id, model.changes.size)
+    if not required.is_empty() and required.all(it => it is :passed) {
+      expect shop.mia.send(shipping_newest) succeeds
+    } else {
+      expect shop.mia.send(shipping_newest) fails e and e.kind is :invalid
+    }
+  })
+}
