@@ -1,5 +1,6 @@
 import calls { Edit, Seen }
 import server/access_test { Customer }
+import server/request_search
 import server/scenarios { TestClient, anonymous }
 import server/two_worlds
 import ./account { joined, signed_in }
@@ -10,6 +11,7 @@ import ./main { play }
 import ./people { invited }
 import ./releases { Details }
 import ./results
+import ./shipping
 import ./shop { checkout, planned_shop }
 import ./team
 
@@ -25,6 +27,29 @@ test "each route keeps teams apart" with scenarios {
     // A manager may rightly give her release to the other team's.
     :shared_input("/_calls/team/hand_over", "user_id"),
   ])
+}
+
+// The proofs say nothing of a call that panics, and some rules are only checked on saving.
+test "no request breaks a rule or panics" (seed: SearchSeed) with scenarios {
+  set_time_limit(10m)
+  request_search.run(play, seed, set_up_search)
+}
+
+// Each seed takes over ten seconds.
+type SearchSeed = u8 where it < 16
+
+// This passes through the steps that a search seldom reaches by chance.
+fn set_up_search(name: Str) -> Customer {
+  (manager, manager_id) = invited(name, :manager)
+  (deputy, deputy_id) = invited("deputy-{name}", :manager)
+  id = manager.send(Server.releases.start(Details { name: "{name} 1.0" }))
+  fill_in_release(manager, id, name)
+  manager.send(Server.areas.remove(id, manager.send(Server.areas.add(id, "{name} spare"))))
+  manager.send(Server.shipping.set_shelved(id, true))
+  manager.send(Server.team.hand_over(id, deputy_id))
+  deputy.send(Server.shipping.set_shelved(id, false))
+  deputy.send(Server.team.hand_over(id, manager_id))
+  Customer { people: [manager, deputy], staff: [signed_in("admin")] }
 }
 
 // This is called for each of two teams, on one server.
