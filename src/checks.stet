@@ -48,6 +48,12 @@ export mutation update(
   number: Int,
   change: Edit<CheckDetails>,
 ) -> CheckDetails {
+  claim if succeeds {
+    db.saved_check(release_id, number) is some(now)
+      and now.areas == result.areas
+      and now.is_dropped == (old db).saved_check(release_id, number)?.is_dropped
+  }
+
   viewer = db.permit(tx, release_id, :manage)
   saved = db.check_of(viewer, number)
   var edited = validated(db, viewer, number, change.over(CheckDetails(saved, viewer.release)))

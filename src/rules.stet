@@ -12,10 +12,11 @@ pub State is saved_state.Stored {
     State { names, releases: _, areas: _, checks, candidates: _, results, events } = after
 
     only_own_name = names.all_changes(before.names, (user_id, _, _) => user_id == tx.user_id)
-    tx.guard_rule(
+    kept_names = tx.keeps_rule(
       "only a manager can set someone else's name",
       only_own_name or tx.role >= Role.manager.rank(),
     )
+    proved require kept_names
 
     kept_releases = tx.keeps_rule(
       "only its manager starts or changes a release",
@@ -78,7 +79,8 @@ pub State is saved_state.Stored {
       now is not none or not after.is_area_used(key.0, key.1)
     })
 
-    guards.guard_rule("an area that's in use isn't removed", used_areas_stay)
+    kept_areas = guards.keeps_rule("an area that's in use isn't removed", used_areas_stay)
+    proved require kept_areas
     guards.guard_rule("checks are numbered from 1, with no gaps", checks_in_order(before, after))
     guards.guard_rule(
       "candidates are numbered from 1, with no gaps",
@@ -143,7 +145,7 @@ fn results_are_genuine(before: State, after: State, tx: Tx) -> Bool {
     recorded.tester_id == tx.user_id
       and before.releases.get(release_id) is some(release)
       and release.has_on_team(tx.user_id)
-      and before.checks.has((release_id, number))
+      and before.checks.get((release_id, number))?.is_dropped == false
       and before.candidates.has((release_id, recorded.candidate))
   })
 }

@@ -134,6 +134,12 @@ test "the team records results in their own names, for what exists" {
   expect not is_allowed("tom", db => db.results.put(("r", 2, "b"), pass_by("tom", 2)))
 }
 
+test "a dropped check takes no results" {
+  var dropped = sample_state()
+  dropped.checks.put(("r", 1), Check { ..covering(1, "cart"), is_dropped: true })
+  expect not is_allowed_from(dropped, "tom", db => db.results.put(("r", 1, "b"), pass_by("tom", 2)))
+}
+
 fn ship(edit db: State, candidate: Int) {
   edit_release(edit db, it => { it.stage = :shipped(candidate, Moment.epoch()) })
 }
