@@ -81,6 +81,7 @@ pub State is saved_state.Stored {
 
     kept_areas = guards.keeps_rule("an area that's in use isn't removed", used_areas_stay)
     proved require kept_areas
+
     guards.guard_rule("checks are numbered from 1, with no gaps", checks_in_order(before, after))
     guards.guard_rule(
       "candidates are numbered from 1, with no gaps",
@@ -131,9 +132,20 @@ fn candidates_stay(before: State, after: State) -> Bool {
 
 // A failure that was filed before an earlier pass would seem to have been cleared by it.
 fn results_come_last(before: State, after: State) -> Bool {
-  after.results.all_changes(before.results, (key, _, _) => {
-    before.results.all().under((key.0, key.1)).keys().all(earlier => earlier.2 < key.2)
-  })
+  after.results.all_changes(before.results, (key, _, _) => before.sorts_after_results(key))
+}
+
+fn State.sorts_after_results(self, key: (Text, Int, Text)) -> Bool {
+  claim result == every id: Text {
+    if @results.row((key.0, key.1, id)) is not none { id < key.2 }
+  }
+
+  earlier = @results.all().under((key.0, key.1)).keys()
+  prove every it in earlier {
+    it == (key.0, key.1, it.2) and @results.row((key.0, key.1, it.2)) is not none
+  }
+
+  earlier.all(it => it.2 < key.2)
 }
 
 // A pass for a candidate that's still to come would stand through that candidate's changes.
