@@ -24,6 +24,7 @@ Passes:
 - A new candidate reopens only the checks that cover an area that it changed.
 - A result stays with the candidate that the tester saw, even if a newer one was entered before it arrived.
 - A pass on an older candidate never clears a failure on a newer one.
+- A check's results count in the order that they were saved, whatever the clock says.
 - A result is never changed or removed. A mistake is corrected by recording another.
 - A candidate is never renamed or removed, and an area that's ticked on it is never unticked.
 - Every check covers at least one area, and an area that's in use is never removed.

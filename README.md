@@ -11,29 +11,53 @@ NOTES.md has the rules, and the questions that the brief left open.
 ## What's proved
 `stet prove` shows these for any list of candidates and results:
 - A check counts as passed exactly when it has a pass that no later candidate's changes touch, and no uncleared failure that's just as current.
-- A change that nobody has tested never counts as passed, and a candidate that changes none of a check's areas never costs it its pass.
+- A change that nobody has tested never counts as passed, and a candidate that changes none of a check's areas leaves it just as it stood.
 - Passes on older candidates never hide a failure on the newest.
 - The candidate that's picked as having reopened a check is the first to change its areas after its newest result.
+- The result that's picked for a failing check is its last open failure, and for any other it's the last on the newest tested candidate.
+- The preview's forecast for a check, that it's reopened or that its pass carries forward, is what the new candidate then does to it, if nothing else has changed meanwhile.
+
+It shows these of the server's queries and mutations:
+- A result is taken exactly when it comes from the team of an open release, for a candidate that exists and a check that hasn't been dropped, with a note if it's a failure.
+- It's saved with the check, candidate, outcome and note that were sent, in the sender's name. It goes after that check's earlier results, whatever the clock says, and no other check's results change. Reading a check's results finds them all, in that order.
+- A release ships exactly when it's open, its manager names its newest candidate, and it has checks that all have a standing pass, leaving out dropped ones.
+- A new check or candidate is saved with just the areas that were ticked, and a missed area that's ticked is saved too.
+- The checklist has every check, each with its true status, and the note, tester and candidate of the result that's picked. A reopened check's reason names the candidate that reopened it.
+- A release's totals count those statuses, and show every check as passed exactly when shipping would agree.
+- The history has each check's status at each candidate, and whether that candidate reopened it. A check's list of results has them all, and marks just those that no longer count.
+- The permission checks let just those whom NOTES.md names see a release, record on it, manage it, shelve it or hand it over. They give a stranger the same refusal whether or not it exists, and it's never in a stranger's list of releases.
 
 And it shows that no mutation can break these, which are also checked on every save:
-- Only a release's manager ships it, and only if it has checks and all of them, apart from dropped ones, have a standing pass. Finding a check's saved results is only tested.
-- Once it has shipped, its details, team, areas, checks, candidates and results never change.
-- Only its manager changes a release or its areas, checks and candidates, except that an admin can change who works on it.
-- A result is recorded by someone on the team, in their own name, for a check and a candidate that exist. It's never changed or removed, and nor is a line of the activity.
-- No check or candidate is erased, and a candidate never loses a tick.
+- Only a release's manager ships it, only as its newest candidate, and only if it has checks and all of them, apart from dropped ones, have a standing pass.
+- Once it has shipped, its details, team, areas, checks, candidates and results never change. The same goes while it's shelved, except that it can be resumed or handed over.
+- Only its manager changes a release or its areas, checks and candidates. An admin can only hand it over, which takes nobody off its team, and adds only the new manager.
+- A result is recorded by someone on the team, in their own name, for a candidate that exists and a check that hasn't been dropped. It goes after that check's earlier ones. It's never changed or removed, and nor is a line of the activity.
+- No check or candidate is erased, a candidate is never renamed and never loses a tick, and an area that's in use isn't removed.
+- Only a manager or an admin sets someone else's name.
 
-These take the word of Stet's store for how it keeps rows.
+### Where the proofs stop
+- They begin with a call's arguments and its caller, and end with its result. Signing in, the network, the disk and the page are outside them, apart from the preview's forecast.
+- They say nothing of a call that panics, or whose save fails, as on a full disk.
+- They take the word of Stet's store for how it keeps and walks rows.
+- The last list is about this build's changes, and not about rows that another build saved.
+
+## What's checked at run time
+These are checked on every save, and on the stored rows when a build with new rules starts. A change that broke one would be refused.
+- Every tag names one of its release's areas.
+- Checks and candidates are numbered from 1, with no gaps. The proofs about the history and about candidates' names rest on this, and it's proved that the check is enough for them.
 
 ## What's only tested
-- That a result is saved against the candidate that the tester's screen named, through live updates, reloads, slow or lost requests and crashes.
-- That each allowed action succeeds, and that each screen shows the right checks, reasons and totals. Nothing about the page is proved.
-- That outsiders can't see a release. Its tables can only be read with a `Viewer`, and who gets one is proved, but the replies are tested.
-- That tags name real areas, and that candidates are numbered in order, so that the one that ships is the newest. Those two are also checked on every save.
+- That the page sends the candidate that the tester's screen named, through live updates, reloads and slow or lost requests, and that a result is saved once through a crash.
+- That each screen draws what it was sent, and that the preview adds up its forecasts.
+- The rest of the wording: which areas a reason names, that a failure was cleared without a fix, why a listed result no longer counts, and the activity.
+- That allowed actions other than recording and shipping succeed, that an edit or a copy saves what was asked for, and that someone's list has all their releases.
+- That no reply tells an outsider about a release or its failures. Its tables can only be read after a permission check, but what each query and mutation then sends is tested.
+- That no request panics, and that calls which arrive together take effect one at a time.
 
-`stet test --scripts` runs all the tests, and also fills the built server to its limits.
+src/model.tests compares the whole server with a plain model, on generated steps. `stet test --scripts` runs all the tests, and also fills the built server to its limits.
 
 ## Reading the code
-Start with src/rows.stet for the data, src/standing.stet for when a pass stands, src/rules.stet for what every change has to obey, and src/access.stet for who may do what. Most other files in src/ export what the screens in site/src/ call.
+Start with src/rows.stet for the data, src/standing.stet for when a pass stands, src/rules.stet for what every change has to obey, and src/access.stet for who may do what. The files that end in _claims.stet spell out what the claims mean, and never run. Most other files in src/ export what the screens in site/src/ call.
 
 The page uses Stet's look, data table, dialogs, menus, toasts, tooltips and MultiSelect. It leaves out these parts:
 - Tabs, since a release's screens are links with their own addresses.
