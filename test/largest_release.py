@@ -47,19 +47,26 @@ class Client:
         assert body["message"].startswith("A release can have at most"), (export, body)
 
 
-def fill(client, release):
+def every_twentieth(areas, i):
+    return areas[i % 20 :: 20]
+
+
+def start_full_release(client, covered, changed):
+    """`covered` picks the areas of each check, and `changed` those of each candidate."""
+    release = {"release_id": client.call("releases/start", details={"name": "Large"})}
     areas = [client.call("areas/add", **release, name=f"Area {i}") for i in range(AREAS)]
     client.expect_full("areas/add", **release, name="One more")
 
     for i in range(CHECKS):
-        details = {"title": f"Check {i}", "areas": areas[i % 20 :: 20]}
+        details = {"title": f"Check {i}", "areas": covered(areas, i)}
         client.call("checks/add", **release, details=details)
     client.expect_full("checks/add", **release, details=details)
 
     for i in range(CANDIDATES):
-        changed = areas[i % 20 :: 20]
-        client.call("candidates/enter", **release, previous=i, changed=changed, name=f"RC{i + 1}")
+        ticked = changed(areas, i)
+        client.call("candidates/enter", **release, previous=i, changed=ticked, name=f"RC{i + 1}")
     client.expect_full("candidates/enter", **release, previous=CANDIDATES, changed=[], name="More")
+    return release
 
 
 def pass_checks(client, release, numbers, candidate):
@@ -67,11 +74,8 @@ def pass_checks(client, release, numbers, candidate):
         client.call("results/record", **release, number=number, candidate=candidate, outcome="pass")
 
 
-def run(client):
-    client.wait_for_server()
-    client.call("account/sign_in", **LOGIN)
-    release = {"release_id": client.call("releases/start", details={"name": "Large"})}
-    fill(client, release)
+def ship_after_reopening(client):
+    release = start_full_release(client, every_twentieth, every_twentieth)
 
     # The last candidate changes the areas of every twentieth check.
     pass_checks(client, release, range(1, CHECKS + 1), CANDIDATES - 1)
@@ -86,6 +90,22 @@ def run(client):
 
     pass_checks(client, release, reopened, CANDIDATES)
     client.call("shipping/ship", **release, candidate=CANDIDATES)
+
+
+def carry_broad_checks(client):
+    """It takes the most comparisons to find that half of the areas miss the other half."""
+    half = AREAS // 2
+    release = start_full_release(client, lambda areas, _: areas[:half], lambda areas, _: areas[half:])
+    pass_checks(client, release, range(1, CHECKS + 1), 1)
+    trails = client.call("history/trails", **release)
+    assert {step["status"] for trail in trails for step in trail["steps"]} == {"passed"}
+
+
+def run(client):
+    client.wait_for_server()
+    client.call("account/sign_in", **LOGIN)
+    ship_after_reopening(client)
+    carry_broad_checks(client)
 
 
 with tempfile.TemporaryDirectory() as data:
