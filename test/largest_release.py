@@ -1,14 +1,22 @@
 #!/usr/bin/env python3
-"""Fills a release to every limit on the built server, reads each screen's data, and ships it."""
+"""Fills releases to every limit on the built server, and sees that each screen's data comes in time."""
 import http.client
 import json
 import os
+import random
 import subprocess
 import tempfile
 import time
 import uuid
 
 AREAS, CHECKS, CANDIDATES = 60, 1000, 200
+RETESTS = 1000
+QUERIES = """
+    activity/list areas/list candidates/list checklist/list history/trails releases/one team/list
+""".split()
+
+# The page gives up on refreshing a screen after this many seconds.
+PATIENCE = 8
 LOGIN = {"email": "admin@example.com", "password": "a-long-password"}
 
 
@@ -16,6 +24,7 @@ class Client:
     def __init__(self):
         self.connection = http.client.HTTPConnection("127.0.0.1", int(os.environ["PORT"]), timeout=60)
         self.cookie = ""
+        self.slowest = {}
 
     def wait_for_server(self):
         for _ in range(300):
@@ -31,8 +40,12 @@ class Client:
             "cookie": self.cookie,
             "idempotency-key": str(uuid.uuid4()),
         }
+        started = time.monotonic()
         self.connection.request("POST", f"/_calls/{export}", json.dumps(arguments), headers)
         reply = self.connection.getresponse()
+        took = time.monotonic() - started
+        assert took < PATIENCE, f"{export} took {took:.1f} s"
+        self.slowest[export] = max(took, self.slowest.get(export, 0))
         if cookies := reply.headers.get_all("set-cookie"):
             self.cookie = "; ".join(cookie.split(";")[0] for cookie in cookies)
         return reply.status, json.loads(reply.read())
@@ -74,6 +87,14 @@ def pass_checks(client, release, numbers, candidate):
         client.call("results/record", **release, number=number, candidate=candidate, outcome="pass")
 
 
+def read_screens(client, release):
+    client.call("releases/list")
+    for query in QUERIES:
+        client.call(query, **release)
+    for query in ["checklist/one", "results/list"]:
+        client.call(query, **release, number=1)
+
+
 def ship_after_reopening(client):
     release = start_full_release(client, every_twentieth, every_twentieth)
 
@@ -83,11 +104,7 @@ def ship_after_reopening(client):
     reopened = [entry["number"] for entry in entries if entry["verdict"]["status"] == "reopened"]
     assert reopened == list(range(20, CHECKS + 1, 20)), reopened
 
-    for query in ["releases/one", "checklist/list", "history/trails", "activity/list"]:
-        started = time.monotonic()
-        client.call(query, **release)
-        print(f"{query}: {time.monotonic() - started:.3f} s")
-
+    read_screens(client, release)
     pass_checks(client, release, reopened, CANDIDATES)
     client.call("shipping/ship", **release, candidate=CANDIDATES)
 
@@ -99,13 +116,35 @@ def carry_broad_checks(client):
     pass_checks(client, release, range(1, CHECKS + 1), 1)
     trails = client.call("history/trails", **release)
     assert {step["status"] for trail in trails for step in trail["steps"]} == {"passed"}
+    read_screens(client, release)
+    client.call("shipping/ship", **release, candidate=CANDIDATES)
+
+
+def retest_often(client, covered_count, changed_count):
+    """Draws that many areas for each check and candidate, and gives the first checks many results."""
+    draw = random.Random(covered_count * AREAS + changed_count)
+    release = start_full_release(
+        client,
+        lambda areas, _: draw.sample(areas, covered_count),
+        lambda areas, _: draw.sample(areas, changed_count),
+    )
+    pass_checks(client, release, range(1, CHECKS + 1), 1)
+    for _ in range(RETESTS):
+        tested = {"number": draw.randint(1, 5), "candidate": draw.randint(1, CANDIDATES)}
+        client.call("results/record", **release, **tested, outcome="failure", note="n" * 2000)
+    pass_checks(client, release, range(1, 6), CANDIDATES)
+    read_screens(client, release)
 
 
 def run(client):
     client.wait_for_server()
     client.call("account/sign_in", **LOGIN)
     ship_after_reopening(client)
+    for covered_count, changed_count in [(1, AREAS), (AREAS, 1), (8, 8), (AREAS, AREAS)]:
+        retest_often(client, covered_count, changed_count)
     carry_broad_checks(client)
+    for export, took in client.slowest.items():
+        print(f"{export}: at most {took:.3f} s")
 
 
 with tempfile.TemporaryDirectory() as data:
