@@ -3,7 +3,7 @@ import fields
 import server/backend { User }
 import ../share/statuses { Status }
 import ./rows { Candidate, Check, TestResult }
-import ./standing
+import ./standing { Standing }
 import ./state { State }
 
 // `was_tested` says that the status comes from a result on this candidate, and wasn't carried to
@@ -36,22 +36,43 @@ export query trails(user: User, db: State, release_id: Text) -> List<Trail> {
 }
 
 fn trail(check: Check, candidates: [Candidate], results: [TestResult]) -> Trail {
-  claim if every i in 0..candidates.size { candidates[i].number == i + 1 } {
-    result.is_true_of(check, candidates, results)
+  spec is_numbered = every i in 0..candidates.size { candidates[i].number == i + 1 }
+  claim if is_numbered { result.is_true_of(check, candidates, results) }
+
+  // This works back from the newest candidate, forgetting each one in turn, so that no step has to
+  // compare areas or copy results.
+  var changes = standing.changes_to(check.areas, candidates)
+  var so_far = results.filter(it => it.candidate <= candidates.size)
+  var steps = List<Step>()
+  for index, _ in reverse candidates {
+    invariant so_far == results.filter(it => it.candidate <= index)
+    invariant if is_numbered {
+      standing.are_changes(changes, check.areas, candidates[..index])
+    }
+
+    invariant steps.size == candidates.size - index
+    invariant if is_numbered {
+      every i in 0..steps.size {
+        steps[i].is_true_of(check.areas, candidates[..candidates.size - i], results)
+      }
+    }
+
+    number = index + 1
+    after_testing = standing.given(changes, so_far)
+    so_far.retain(it => it.candidate < number)
+    proof filters_narrow(results, number)
+    step = step_at(number, standing.given(changes, so_far), after_testing)
+    prove if is_numbered { step.is_true_of(check.areas, candidates[..number], results) }
+    steps.push(step)
+    changes.retain(it => it < number)
   }
 
-  steps = candidates.map(it => last_step(check.areas, candidates[..it.number], results))
-  Trail { number: check.number, title: check.title, steps }
+  Trail { number: check.number, title: check.title, steps: steps.reversed() }
 }
 
-// Judges the check as if the last of `candidates` were the newest.
-fn last_step(areas: [Text], candidates: [Candidate], results: [TestResult]) -> Step {
-  claim result.is_true_of(areas, candidates, results)
-
-  number = candidates.size
-  on_arrival = standing.of(areas, candidates, results.filter(it => it.candidate < number))
+fn step_at(number: Int, on_arrival: Standing, after_testing: Standing) -> Step {
   was_reopened = on_arrival is :reopened(_, by) and by == number
-  match standing.of(areas, candidates, results.filter(it => it.candidate <= number)) {
+  match after_testing {
     :untested => Step { status: :untested, was_reopened, was_tested: false }
     :reopened(_, _) => Step { status: :reopened, was_reopened, was_tested: false }
     :passed(pass) => Step { status: :passed, was_reopened, was_tested: pass.candidate == number }
@@ -101,4 +122,11 @@ spec fn Step.is_true_of(
   @status == standing.status_of(areas, candidates, so_far)
     and @was_reopened == outdates_a_result
     and @was_tested == has_deciding_result
+}
+
+proof fn filters_narrow(results: [TestResult], number: Int) {
+  claim results.filter(it => it.candidate <= number).filter(it => it.candidate < number)
+    == results.filter(it => it.candidate <= number - 1)
+
+  if results.size > 0 { filters_narrow(results[..results.size - 1], number) }
 }

@@ -26,10 +26,11 @@ pub fn Ledger.verdict(self, db: State, viewer: Viewer, check: Check) -> Verdict 
 
   proof if db.is_numbered() { state.candidates_count_up(db, viewer.release_id) }
   results = db.results_of(viewer, check.number)
-  match standing.of(check.areas, @candidates, results) {
+  changes = standing.changes_to(check.areas, @candidates)
+  match standing.given(changes, results) {
     :untested => Verdict { status: :untested, reason: "Nobody has tested this yet." }
     :passed(pass) => {
-      reason = @why_it_stands(db, pass) + @disagreement(db, check, results)
+      reason = @why_it_stands(db, pass) + @disagreement(db, changes, results)
       Verdict { status: :passed, reason, note: pass.note }
     }
     :failed(failure) => Verdict {
@@ -50,10 +51,9 @@ pub fn Ledger.verdict(self, db: State, viewer: Viewer, check: Check) -> Verdict 
 
 // A pass clears a failure even if its tester never saw that one. So if nothing was fixed in
 // between, the manager should hear of it before she ships.
-fn Ledger.disagreement(self, db: State, check: Check, results: [TestResult]) -> Text {
+fn Ledger.disagreement(self, db: State, changes: [Int], results: [TestResult]) -> Text {
   cleared = results.last_where(it => {
-    it.outcome is :failure
-      and standing.changes_after(it.candidate, check.areas, @candidates).is_empty()
+    it.outcome is :failure and standing.first_change_after(it.candidate, changes) is none
   })
 
   cleared.map(failure => " {@retell(db, failure)}, and that was cleared without a fix.") else ""

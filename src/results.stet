@@ -99,6 +99,7 @@ export query list(user: User, db: State, release_id: Text, number: Int) -> List<
 
   viewer = db.viewer(user, release_id)
   (check, ledger) = (db.check_of(viewer, number), Ledger(db, viewer))
+  changes = standing.changes_to(check.areas, ledger.candidates)
   var past = List<PastResult>()
   for position, recorded in reverse db.results_of(viewer, number) {
     invariant past.size == saved.size - position
@@ -107,7 +108,7 @@ export query list(user: User, db: State, release_id: Text, number: Int) -> List<
     }
 
     proof if db.is_numbered() { state.candidates_count_up(db, release_id) }
-    change = standing.changes_after(recorded.candidate, check.areas, ledger.candidates).min()
+    change = standing.first_change_after(recorded.candidate, changes)
     shown = PastResult {
       position,
       candidate: ledger.candidate(recorded.candidate).name,

@@ -17,26 +17,40 @@ pub fn of(areas: [Text], candidates: [Candidate], results: [TestResult]) -> Stan
   claim result.status() == status_of(areas, candidates, results)
   claim result.holds_deciding_result(areas, candidates, results)
 
+  given(changes_to(areas, candidates), results)
+}
+
+// Returns the numbers of the candidates that changed any of `areas`. This is the costly part of
+// judging a check, so call it once for each check, and not for each of its results or candidates.
+pub fn changes_to(areas: [Text], candidates: [Candidate]) -> List<Int> {
+  claim are_changes(result, areas, candidates)
+
+  covered = Set.of(areas)
+  candidates.filter(it => it.changed.any(area => covered.has(area))).map(it => it.number)
+}
+
+// This is `of`, for a caller that already has the check's `changes_to`.
+pub fn given(changes: [Int], results: [TestResult]) -> Standing {
+  claim every areas: List<Text>, candidates: List<Candidate> {
+    if are_changes(changes, areas, candidates) {
+      result.status() == status_of(areas, candidates, results)
+        and result.holds_deciding_result(areas, candidates, results)
+    }
+  }
+
   newest = newest_result(results) else return :untested
-  if changes_after(newest.candidate, areas, candidates).min() is some(number) {
+  if first_change_after(newest.candidate, changes) is some(number) {
     return :reopened(newest, number)
   }
 
   // Every result since the areas last changed is about the same code.
-  unchanged_since = changes_after(0, areas, candidates).max() else 0
-  prove every it in results {
-    still_applies(it, areas, candidates) == (it.candidate >= unchanged_since)
-  }
-
+  unchanged_since = changes.max() else 0
   if open_failure(results, unchanged_since) is some(failure) { return :failed(failure) }
   :passed(newest)
 }
 
-// Returns the numbers of the candidates after `number` that changed any of `areas`.
-pub fn changes_after(number: Int, areas: [Text], candidates: [Candidate]) -> List<Int> {
-  candidates
-    .filter(later => later.number > number and later.changed.any(area => areas.has(area)))
-    .map(later => later.number)
+pub fn first_change_after(tested: Int, changes: [Int]) -> Int? {
+  changes.filter(number => number > tested).min()
 }
 
 // Returns the last result for the newest candidate that has any.

@@ -6,6 +6,13 @@ spec fn touches(candidate: Candidate, areas: [Text]) -> Bool {
   any area in areas { candidate.changed.has(area) }
 }
 
+pub spec fn are_changes(changes: [Int], areas: [Text], candidates: [Candidate]) -> Bool {
+  (every it in candidates { changes.has(it.number) or not touches(it, areas) })
+    and every number in changes {
+      any it in candidates { it.number == number and touches(it, areas) }
+    }
+}
+
 // No later candidate changed any area that the check covers.
 pub spec fn still_applies(recorded: TestResult, areas: [Text], candidates: [Candidate]) -> Bool {
   every candidate in candidates {
