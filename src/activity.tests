@@ -1,4 +1,4 @@
-import calls { Edit, Seen }
+import calls { Edit }
 import test_tabs { css }
 import server/scenarios
 import ./candidates
@@ -20,9 +20,7 @@ test "the team can see that a check was narrowed or dropped before shipping" wit
     wide = shop.entry(checkout).details
     narrow = CheckDetails { ..wide, areas: shop.area_ids("Payments"), tester_id: none }
     _ = shop.mia.send(Server.checks.update(shop.id, checkout, Edit.of(wide, narrow)))
-    shop.mia.send(
-      Server.checks.set_dropped(shop.id, filters, Seen.of(shop.entry(filters).details), true)
-    )
+    shop.set_dropped(filters, true)
     shop.mia.send(Server.shipping.ship(shop.id, 2))
 
     expect shop.open(shop.tom, "/activity").texts(css(".activity p"))[..8] == [

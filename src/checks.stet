@@ -30,13 +30,19 @@ export mutation add(edit db: State, edit tx: Tx, release_id: Text, details: Chec
       and areas.are_same(saved.areas, details.areas)
   }
 
+  // If it took another check's number, it would erase that check and inherit its pass.
+  claim if succeeds {
+    (old db).saved_check(release_id, result) is none
+      and db.keeps_other_checks(old db, release_id, result)
+  }
+
   viewer = db.permit(tx, release_id, :manage)
-  number = db.checks_of(viewer).size + 1
+  number = db.count_checks(viewer) + 1
   if number > max_checks {
     fail calls.invalid("A release can have at most {max_checks.with_commas()} checks.")
   }
 
-  db.put_check(viewer, validated(db, viewer, number, details))
+  db.add_check(viewer, validated(db, viewer, number, details))
   db.log(edit tx, viewer, "added “{details.title}”")
   number
 }
@@ -52,13 +58,14 @@ export mutation update(
     db.saved_check(release_id, number) is some(now)
       and now.areas == result.areas
       and now.is_dropped == (old db).saved_check(release_id, number)?.is_dropped
+      and db.keeps_other_checks(old db, release_id, number)
   }
 
   viewer = db.permit(tx, release_id, :manage)
   saved = db.check_of(viewer, number)
   var edited = validated(db, viewer, number, change.over(CheckDetails(saved, viewer.release)))
   edited.is_dropped = saved.is_dropped
-  db.put_check(viewer, edited)
+  db.put_check(viewer, number, edited)
   for deed in differences(db, viewer, saved, edited) { db.log(edit tx, viewer, deed) }
   CheckDetails(edited, viewer.release)
 }
@@ -71,11 +78,17 @@ export mutation set_dropped(
   seen: Seen<CheckDetails>,
   is_dropped: Bool,
 ) {
+  claim if succeeds {
+    (old db).saved_check(release_id, number) is some(was)
+      and db.saved_check(release_id, number) == Check { ..was, is_dropped }
+      and db.keeps_other_checks(old db, release_id, number)
+  }
+
   viewer = db.permit(tx, release_id, :manage)
   saved = db.check_of(viewer, number)
   seen.check_unchanged(CheckDetails(saved, viewer.release))
   if saved.is_dropped == is_dropped { return }
-  db.put_check(viewer, Check { ..saved, is_dropped })
+  db.put_check(viewer, number, Check { ..saved, is_dropped })
   verb = if is_dropped { "dropped" } else { "restored" }
   db.log(edit tx, viewer, "{verb} “{saved.title}”")
 }

@@ -96,3 +96,15 @@ test "a check's areas and tester have to be the release's own" with scenarios {
       and e.message == "That tester isn't on this release's team."
   })
 }
+
+test "a check that's added after another was dropped replaces none, and starts untested"
+    with scenarios {
+  play(() => {
+    shop = planned_shop()
+    shop.enter_candidate("")
+    shop.pass([1, 2, 3], 1)
+    shop.set_dropped(checkout, true)
+    shop.add_check("Sorting", "Search")
+    expect shop.reasons()[2..] == ["Tom passed it on RC1.", "Nobody has tested this yet."]
+  })
+}

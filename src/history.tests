@@ -1,7 +1,5 @@
-import calls { Seen }
 import test_tabs { css, in_row, role }
 import server/scenarios
-import ./checks
 import ./main { play }
 import ./shop { Shop, checkout, filters, planned_shop, refunds }
 
@@ -67,8 +65,7 @@ test "the manager sees what a candidate would reopen before she enters it" with 
 test "a dropped check is left out of the grid and the preview" with test_tabs {
   play(() => {
     shop = busy_shop()
-    seen = Seen.of(shop.entry(filters).details)
-    shop.mia.send(Server.checks.set_dropped(shop.id, filters, seen, true))
+    shop.set_dropped(filters, true)
     tab = shop.open(shop.mia, "/history")
     expect tab.texts(css("td a")) == ["Checkout", "Refunds", "Sorting"]
     tab.click("New candidate")

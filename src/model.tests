@@ -1,6 +1,6 @@
 // Plays generated steps on the real server and on a plain model, and compares them after each. This
 // covers what the proofs leave out: a panic, a rule that refuses a fair change, and a restart.
-import calls { Edit, Seen }
+import calls { Edit }
 import server/scenarios { kill, move_clock, start }
 import ../share/statuses { Status }
 import ./candidates
@@ -96,8 +96,7 @@ fn take_step(shop: Shop, edit model: Model, step: Step) {
     :drop_or_restore(which) => {
       edit check = model.checks[Int(which)]
       check.is_dropped = not check.is_dropped
-      seen = Seen.of(shop.entry(Int(which) + 1).details)
-      shop.mia.send(Server.checks.set_dropped(shop.id, Int(which) + 1, seen, check.is_dropped))
+      shop.set_dropped(Int(which) + 1, check.is_dropped)
     }
     :shelve_and_resume => for is_shelved in [true, false] {
       shop.mia.send(Server.shipping.set_shelved(shop.id, is_shelved))

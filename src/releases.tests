@@ -1,8 +1,6 @@
-import calls { Seen }
 import test_tabs { css, open_tab }
 import server/scenarios { anonymous }
 import ./account { join_by_form, joined, signed_in }
-import ./checks
 import ./main { play }
 import ./people { invited }
 import ./shop { checkout, empty_shop, filters, planned_shop, refunds, titles }
@@ -52,9 +50,7 @@ test "a copy has the checks and the team, but no passes and nothing that was dro
     shop = planned_shop()
     shop.enter_candidate("")
     shop.pass([checkout, filters], 1)
-    shop.mia.send(
-      Server.checks.set_dropped(shop.id, refunds, Seen.of(shop.entry(refunds).details), true)
-    )
+    shop.set_dropped(refunds, true)
     tab = shop.mia.open_tab("/")
     tab.click("New release")
     tab.type("Name", "Shop 4.3")

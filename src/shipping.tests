@@ -1,8 +1,6 @@
-import calls { Seen }
 import test_tabs { css }
 import server/scenarios { becomes_true, kill, start, wait }
 import ./account { signed_in }
-import ./checks
 import ./main { play, race }
 import ./people { invited }
 import ./releases
@@ -70,9 +68,7 @@ test "a failing check holds a release up until it's dropped" {
     shop = ready_shop()
     shop.fail_check(refunds, 1)
     expect shop.mia.send(Server.shipping.ship(shop.id, 1)) fails e and e.kind is :invalid
-    shop.mia.send(
-      Server.checks.set_dropped(shop.id, refunds, Seen.of(shop.entry(refunds).details), true)
-    )
+    shop.set_dropped(refunds, true)
     expect shop.mia.send(Server.releases.one(shop.id)).progress.total == 2
     shop.mia.send(Server.shipping.ship(shop.id, 1))
   })

@@ -1,4 +1,5 @@
 // The release that most scenes begin with. Mia manages Shop 4.2, and Tom tests it.
+import calls { Seen }
 import test_tabs { BrowserTab, css }
 import server/scenarios { TestClient }
 import ./areas
@@ -44,6 +45,10 @@ pub fn Shop.add_check(self, title: Str, covered: Str, tester_id: Text? = none) {
     areas: @area_ids(covered),
     tester_id,
   }))
+}
+
+pub fn Shop.set_dropped(self, number: Int, is_dropped: Bool) {
+  @mia.send(Server.checks.set_dropped(@id, number, Seen.of(@entry(number).details), is_dropped))
 }
 
 // Enters RC1, then RC2, and so on.

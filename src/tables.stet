@@ -19,6 +19,8 @@ pub fn State.checks_of(self, viewer: Viewer) -> List<Check> {
   rows_under(@checks, viewer.release_id)
 }
 
+pub fn State.count_checks(self, viewer: Viewer) -> Int { @checks.count_under(viewer.release_id) }
+
 pub fn State.check_of(self, viewer: Viewer, number: Int) -> Check {
   @checks.get((viewer.release_id, number))
     else fail calls.not_found("This release has no such check.")
@@ -128,8 +130,12 @@ pub fn State.remove_area(edit self, viewer: Viewer, area_id: Str) {
   @areas.remove((viewer.release_id, area_id))
 }
 
-pub fn State.put_check(edit self, viewer: Viewer, check: Check) {
-  @checks.put((viewer.release_id, check.number), check)
+pub fn State.add_check(edit self, viewer: Viewer, check: Check) {
+  @checks.insert((viewer.release_id, check.number), check)
+}
+
+pub fn State.put_check(edit self, viewer: Viewer, number: Int, check: Check) {
+  @checks.put((viewer.release_id, number), check)
 }
 
 pub fn State.add_candidate(edit self, viewer: Viewer, candidate: Candidate) {

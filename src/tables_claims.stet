@@ -24,6 +24,10 @@ pub spec fn State.saved_results(self, release_id: Str, number: Int) -> [TestResu
   readable(@result_rows(release_id, number), private_rows.read_as(release_id))
 }
 
+pub spec fn State.keeps_other_checks(self, before: State, release_id: Str, number: Int) -> Bool {
+  @checks.differs_only_at(before.checks, (release_id, number))
+}
+
 pub spec fn State.has_as_newest(self, release_id: Str, number: Int) -> Bool {
   @saved_candidate(release_id, number) is not none
     and every other in @saved_candidates(release_id) { other.number <= number }
