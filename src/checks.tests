@@ -108,3 +108,20 @@ test "a check that's added after another was dropped replaces none, and starts u
     expect shop.reasons()[2..] == ["Tom passed it on RC1.", "Nobody has tested this yet."]
   })
 }
+
+test "a check isn't dropped if it fails while the manager is confirming" with scenarios, test_tabs {
+  play(() => {
+    shop = planned_shop()
+    shop.enter_candidate("")
+    tab = shop.open(shop.mia, "/checks/{checkout}")
+    tab.click("Drop")
+    shop.fail_check(checkout, 1)
+    wait(3s)
+    tab.click("Drop check")
+    expect not shop.entry(checkout).is_dropped
+
+    tab.click("Drop")
+    tab.click("Drop check")
+    expect shop.entry(checkout).is_dropped
+  })
+}
