@@ -1,7 +1,7 @@
 import test_tabs { css, role }
 import server/scenarios { wait }
 import ./main { play }
-import ./shop { checkout, empty_shop, planned_shop, titles }
+import ./shop { Shop, checkout, empty_shop, planned_shop, refunds, titles }
 import ./team
 
 test "the manager lists checks, each with at least one area" with scenarios, test_tabs {
@@ -123,5 +123,37 @@ test "a check isn't dropped if it fails while the manager is confirming" with sc
     tab.click("Drop")
     tab.click("Drop check")
     expect shop.entry(checkout).is_dropped
+  })
+}
+
+type News = passed | failed | failed_otherwise | area_changed | other_area_changed | other_failed
+
+fn bring(shop: Shop, news: News) {
+  match news {
+    :passed => shop.pass([checkout], 1)
+    :failed => shop.fail_check(checkout, 1)
+    :failed_otherwise => shop.fail_check(checkout, 1, "It charges twice.")
+    :area_changed => shop.enter_candidate("Cart")
+    :other_area_changed => shop.enter_candidate("Search")
+    :other_failed => shop.fail_check(refunds, 1)
+  }
+}
+
+test "a check is dropped just if it still reads as the manager saw it" with scenarios, test_tabs {
+  set_time_limit(2m)
+  play(() => {
+    shop = planned_shop()
+    shop.enter_candidate("")
+    bring(shop, each(News.passed, :failed, :other_failed))
+    (seen, tab) = (shop.entry(checkout), shop.open(shop.mia, "/checks/{checkout}"))
+    tab.click("Drop")
+    tab.set_network(each(:ok, :offline))
+    bring(shop, News.all[each(0..News.all.size)])
+    is_as_seen = shop.entry(checkout) == seen
+    wait(3s)
+    tab.click("Drop check")
+    tab.set_network(:ok)
+    wait(10s)
+    expect shop.entry(checkout).is_dropped == is_as_seen
   })
 }
