@@ -6,6 +6,7 @@ import server/two_worlds
 import ./account { joined, signed_in }
 import ./areas
 import ./candidates
+import ./checklist
 import ./checks { CheckDetails }
 import ./main { play }
 import ./people { invited }
@@ -75,7 +76,8 @@ fn fill_in_release(manager: TestClient, id: Str, name: Str) {
   details = CheckDetails { title: "{name} pays", areas: [area_id] }
   check = manager.send(Server.checks.add(id, details))
   _ = manager.send(Server.checks.update(id, check, Edit.of(details, details)))
-  manager.send(Server.checks.set_dropped(id, check, Seen.of(details), false))
+  seen = Seen.of(manager.send(Server.checklist.one(id, check)))
+  manager.send(Server.checks.set_dropped(id, check, seen, false))
 
   changed = ["mail", "search"].map(area => manager.send(Server.areas.add(id, "{name} {area}")))
   first = manager.send(Server.candidates.enter(id, 0, [], "{name} alpha"))

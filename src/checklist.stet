@@ -47,7 +47,7 @@ export query one(user: User, db: State, release_id: Text, number: Int) -> Entry 
   entry(db, viewer, Ledger(db, viewer), db.check_of(viewer, number))
 }
 
-fn entry(db: State, viewer: Viewer, ledger: Ledger, check: Check) -> Entry {
+pub fn entry(db: State, viewer: Viewer, ledger: Ledger, check: Check) -> Entry {
   proved require ledger.candidates == db.saved_candidates(viewer.release_id)
   claim result.is_true_of(db, viewer.release_id, check)
 

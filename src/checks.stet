@@ -3,6 +3,8 @@ import calls { Edit, Seen }
 import server/backend { Tx }
 import ./account
 import ./areas
+import ./checklist { Entry }
+import ./ledger { Ledger }
 import ./rows { Check, CheckTitle, CoveredAreas, Note, Release }
 import ./state { State, Viewer }
 
@@ -70,12 +72,13 @@ export mutation update(
   CheckDetails(edited, viewer.release)
 }
 
+// The manager's decision depends on how the check stands, so `seen` has that too.
 export mutation set_dropped(
   edit db: State,
   edit tx: Tx,
   release_id: Text,
   number: Int,
-  seen: Seen<CheckDetails>,
+  seen: Seen<Entry>,
   is_dropped: Bool,
 ) {
   claim if succeeds {
@@ -86,7 +89,7 @@ export mutation set_dropped(
 
   viewer = db.permit(tx, release_id, :manage)
   saved = db.check_of(viewer, number)
-  seen.check_unchanged(CheckDetails(saved, viewer.release))
+  seen.check_unchanged(checklist.entry(db, viewer, Ledger(db, viewer), saved))
   if saved.is_dropped == is_dropped { return }
   db.put_check(viewer, number, Check { ..saved, is_dropped })
   verb = if is_dropped { "dropped" } else { "restored" }

@@ -70,13 +70,14 @@ test "the manager edits a check, drops it and restores it" with scenarios, test_
 test "a check isn't edited or dropped from a screen that's out of date" with scenarios {
   play(() => {
     shop = planned_shop()
-    seen = shop.entry(checkout).details
+    entry = shop.entry(checkout)
+    seen = entry.details
     retitled = Edit.of(seen, CheckDetails { ..seen, title: "Guest checkout" })
     _ = shop.mia.send(Server.checks.update(shop.id, checkout, retitled))
     stale = Edit.of(seen, CheckDetails { ..seen, steps: "Buy a hat." })
     expect shop.mia.send(Server.checks.update(shop.id, checkout, stale)) fails e
       and e.code == "changed_elsewhere"
-    expect shop.mia.send(Server.checks.set_dropped(shop.id, checkout, Seen.of(seen), true)) fails e
+    expect shop.mia.send(Server.checks.set_dropped(shop.id, checkout, Seen.of(entry), true)) fails e
       and e.code == "changed_elsewhere"
   })
 }

@@ -48,7 +48,7 @@ pub fn Shop.add_check(self, title: Str, covered: Str, tester_id: Text? = none) {
 }
 
 pub fn Shop.set_dropped(self, number: Int, is_dropped: Bool) {
-  @mia.send(Server.checks.set_dropped(@id, number, Seen.of(@entry(number).details), is_dropped))
+  @mia.send(Server.checks.set_dropped(@id, number, Seen.of(@entry(number)), is_dropped))
 }
 
 // Enters RC1, then RC2, and so on.

@@ -98,7 +98,7 @@ view ResultRow(recorded: PastResult) {
 }
 
 view DropButton(release_id: Text, entry: Entry) {
-  live decision = calls.deciding_on(entry.details)
+  live decision = calls.deciding_on(entry)
 
   if entry.is_dropped {
     <button
