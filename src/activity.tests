@@ -5,7 +5,8 @@ import ./candidates
 import ./checks { CheckDetails }
 import ./main { play }
 import ./shipping
-import ./shop { checkout, filters, planned_shop, refunds }
+import ./shop { Shop, checkout, filters, planned_shop, refunds }
+import ./team
 
 with scenarios
 
@@ -45,4 +46,19 @@ test "the second page starts where the first one ends" with test_tabs {
     tab.click("Older")
     expect tab.texts(css(".activity p")) == ["Mia put Tom on the team.", "Mia started the release."]
   })
+}
+
+test "rewording a check whose tester has left isn't logged as reassigning it" {
+  play(() => {
+    shop = planned_shop()
+    shop.mia.send(Server.team.remove(shop.id, shop.tom_id))
+    was = shop.entry(checkout).details
+    change = Edit.of(was, CheckDetails { ..was, title: "Paying" })
+    _ = shop.mia.send(Server.checks.update(shop.id, checkout, change))
+    expect deeds(shop)[..2] == ["reworded “Checkout” as “Paying”", "took Tom off the team"]
+  })
+}
+
+fn deeds(shop: Shop) -> List<Text> {
+  shop.mia.send(Server.activity.list(shop.id, none)).lines.map(line => line.deed)
 }
