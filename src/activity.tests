@@ -59,6 +59,38 @@ test "rewording a check whose tester has left isn't logged as reassigning it" {
   })
 }
 
+test "an edit logs a line for each part of the form that was changed, and no other" {
+  set_time_limit(2m)
+  play(() => {
+    shop = planned_shop()
+    if each(false, true) { shop.mia.send(Server.team.remove(shop.id, shop.tom_id)) }
+    (was, earlier) = (shop.entry(checkout).details, deeds(shop).size)
+    var now = copy was, expected = List<Text>()
+    if each(false, true) {
+      now.title = "Paying"
+      expected.push("reworded “Checkout” as “Paying”")
+    }
+
+    if each(false, true) {
+      now.steps = "Buy a hat."
+      expected.push("changed how to test “{now.title}”")
+    }
+
+    if each(false, true) {
+      now.areas = shop.area_ids("Search")
+      expected.push("changed what “{now.title}” covers from Cart and Payments to Search")
+    }
+
+    if each(false, true) {
+      now.tester_id = shop.mia.send(Server.team.list(shop.id))[0].id
+      expected.push("assigned “{now.title}” to Mia")
+    }
+
+    expect shop.mia.send(Server.checks.update(shop.id, checkout, Edit.of(was, now))) == now
+    expect deeds(shop).reversed()[earlier..] == expected
+  })
+}
+
 fn deeds(shop: Shop) -> List<Text> {
   shop.mia.send(Server.activity.list(shop.id, none)).lines.map(line => line.deed)
 }
