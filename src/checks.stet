@@ -65,11 +65,13 @@ export mutation update(
 
   viewer = db.permit(tx, release_id, :manage)
   saved = db.check_of(viewer, number)
-  var edited = validated(db, viewer, number, change.over(CheckDetails(saved, viewer.release)))
+  shown = CheckDetails(saved, viewer.release)
+  var edited = validated(db, viewer, number, change.over(shown))
   edited.is_dropped = saved.is_dropped
   db.put_check(viewer, number, edited)
-  for deed in differences(db, viewer, saved, edited) { db.log(edit tx, viewer, deed) }
-  CheckDetails(edited, viewer.release)
+  details = CheckDetails(edited, viewer.release)
+  for deed in differences(db, viewer, shown, details) { db.log(edit tx, viewer, deed) }
+  details
 }
 
 // The manager's decision depends on how the check stands, so `seen` has that too.
@@ -109,7 +111,7 @@ fn validated(db: State, viewer: Viewer, number: Int, details: CheckDetails) -> C
   Check { number, title, steps, areas: areas.ticked(db, viewer, details.areas), tester_id }
 }
 
-fn differences(db: State, viewer: Viewer, was: Check, now: Check) -> List<Text> {
+fn differences(db: State, viewer: Viewer, was: CheckDetails, now: CheckDetails) -> List<Text> {
   var deeds = List<Text>()
   if now.title != was.title { deeds.push("reworded “{was.title}” as “{now.title}”") }
   if now.steps != was.steps { deeds.push("changed how to test “{now.title}”") }
