@@ -24,3 +24,12 @@ test "the manager adds, renames and removes areas, but can't have two of one nam
     expect tab.texts(css("[aria-label='Product areas'] li > div")) == ["Basket", "Mail"]
   })
 }
+
+test "an extra space doesn't make a second area of one name" with scenarios {
+  play(() => {
+    shop = empty_shop()
+    _ = shop.mia.send(Server.areas.add(shop.id, "Gift cards"))
+    expect shop.mia.send(Server.areas.add(shop.id, "Gift  cards")) fails e
+      and e.message == "There's already an area called Gift cards."
+  })
+}
