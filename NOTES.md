@@ -48,6 +48,6 @@ Shipping:
 - The results of someone who has left the team still count, and their checks become anyone's.
 - A manager who hands a release over stays on as a tester. One who loses the role can only test, until an admin hands the release over.
 - A new release can copy an earlier one's areas, team and checks, apart from dropped ones. It never copies results.
-- No two areas or candidates of a release have the same name, whatever their capitals.
+- No two areas or candidates of a release have the same name, whatever their capitals, extra spaces or invisible characters.
 - A release has at most 60 areas, 200 candidates and 1,000 checks, counting dropped ones.
 - A target date that has passed is shown in red, and stops nothing.

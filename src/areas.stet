@@ -1,8 +1,8 @@
 // The parts of the product, which checks cover and candidates change.
 import calls { Edit }
-import unicode
 import server/backend { Tx, User }
 import ./rows { Area }
+import ./spelling
 import ./state { State, Viewer }
 
 pub type AreaName = rows.AreaName
@@ -58,7 +58,7 @@ export mutation remove(edit db: State, edit tx: Tx, release_id: Text, area_id: T
 
 // With two areas of one name, a candidate could tick one while a check covers the other.
 fn check_name_is_free(others: [Area], name: Str) {
-  if others.first_where(it => unicode.name_key(it.name) == unicode.name_key(name)) is some(twin) {
+  if others.first_where(it => spelling.reads_the_same(it.name, name)) is some(twin) {
     fail calls.invalid("There's already an area called {twin.name}.")
   }
 }

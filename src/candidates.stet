@@ -1,9 +1,9 @@
 // The builds that might ship.
 import calls
-import unicode
 import server/backend { Tx, User }
 import ./areas
 import ./rows { Candidate, CandidateName, CandidateNumber, Note }
+import ./spelling
 import ./state { State }
 
 // The history grid has a column for each.
@@ -64,7 +64,7 @@ export mutation enter(
     fail calls.invalid("A release can have at most {max_candidates} candidates.")
   }
 
-  if earlier.any(it => unicode.name_key(it.name) == unicode.name_key(name)) {
+  if earlier.any(it => spelling.reads_the_same(it.name, name)) {
     fail calls.invalid("Another candidate has that name.", field: "name")
   }
 
