@@ -1,0 +1,27 @@
+// Pointing at a place on the screen takes a layout, so these run in Chromium.
+import test_tabs { BrowserTab, css }
+import server/scenarios
+import ./main { play }
+import ./shop { planned_shop }
+
+with scenarios, test_tabs
+
+fn click_beside_dialog(tab: BrowserTab) {
+  tab.point_at(css("dialog"), -20.0, 20.0)
+  tab.pointer_down()
+  tab.pointer_up()
+}
+
+test "a click beside the dialog doesn't throw away a failure's note" {
+  play(() => {
+    shop = planned_shop()
+    shop.enter_candidate("")
+    tab = shop.open(shop.tom)
+    tab.click("Fail: Refunds")
+    tab.type("What went wrong?", "It refunds twice.")
+    click_beside_dialog(tab)
+    expect tab.count(css("dialog")) == 1
+    tab.click("Fail on RC1")
+    expect tab.is_visible("It refunds twice.") and tab.is_visible("Tom failed it on RC1.")
+  })
+}
