@@ -19,7 +19,7 @@ pub view NewCandidateDialog(release: Summary, tags: List<Tag>, on.close) {
     if is_ticked { @changed.push(area_id) }
   }
 
-  <dialog.Dialog aria-label="Enter a candidate" class="roomy" on.close={on.close()}>
+  <dialog.AlertDialog aria-label="Enter a candidate" class="roomy" on.close={on.close()}>
     <form
       on.submit={
         // allow(unchecked-edit): The name is only a suggestion, and replaces nothing.
@@ -62,7 +62,7 @@ pub view NewCandidateDialog(release: Summary, tags: List<Tag>, on.close) {
         <button class="primary">"Enter candidate"</button>
       </footer>
     </form>
-  </dialog.Dialog>
+  </dialog.AlertDialog>
 }
 
 // Says what entering the candidate would do.

@@ -11,7 +11,7 @@ import ../../src/team { Teammate }
 pub view NewCheckDialog(release_id: Text, tags: List<Tag>, teammates: List<Teammate>, on.close) {
   var draft = Draft<CheckDetails>.blank()
 
-  <dialog.Dialog aria-label="New check" class="roomy" on.close={on.close()}>
+  <dialog.AlertDialog aria-label="New check" class="roomy" on.close={on.close()}>
     <form
       edits={edit @draft}
       key={release_id}
@@ -29,7 +29,7 @@ pub view NewCheckDialog(release_id: Text, tags: List<Tag>, teammates: List<Teamm
         <button class="primary">"Add to checklist"</button>
       </footer>
     </form>
-  </dialog.Dialog>
+  </dialog.AlertDialog>
 }
 
 pub view EditCheckDialog(
@@ -41,7 +41,7 @@ pub view EditCheckDialog(
 ) {
   var draft = Draft.of(entry.details)
 
-  <dialog.Dialog aria-label="Edit check" class="roomy" on.close={on.close()}>
+  <dialog.AlertDialog aria-label="Edit check" class="roomy" on.close={on.close()}>
     <form
       edits={edit @draft}
       key={entry.number}
@@ -60,7 +60,7 @@ pub view EditCheckDialog(
         <button class="primary">"Save"</button>
       </footer>
     </form>
-  </dialog.Dialog>
+  </dialog.AlertDialog>
 }
 
 view CheckFields(edit check: Draft<CheckDetails>, tags: List<Tag>, teammates: List<Teammate>) {

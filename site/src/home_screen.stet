@@ -65,7 +65,7 @@ view ReleaseCard(summary: Summary) {
 }
 
 view NewReleaseDialog(earlier: List<Summary>, on.close) {
-  <dialog.Dialog aria-label="Start a release" on.close={on.close()}>
+  <dialog.AlertDialog aria-label="Start a release" on.close={on.close()}>
     <form
       on.submit={
         id = await Server.releases.start(form)
@@ -92,5 +92,5 @@ view NewReleaseDialog(earlier: List<Summary>, on.close) {
         <button class="primary">"Start release"</button>
       </footer>
     </form>
-  </dialog.Dialog>
+  </dialog.AlertDialog>
 }

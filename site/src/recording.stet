@@ -31,7 +31,7 @@ pub view QuickButtons(release: Summary, entry: Entry, on.fail) {
 pub view FailureDialog(release: Summary, entry: Entry, on.close) {
   candidate = under_test.candidate(release) else return
 
-  <dialog.Dialog aria-label="Record a failure" on.close={on.close()}>
+  <dialog.AlertDialog aria-label="Record a failure" on.close={on.close()}>
     <form
       on.submit={
         await record(release, entry, :failure, form)
@@ -45,7 +45,7 @@ pub view FailureDialog(release: Summary, entry: Entry, on.close) {
         <button class="danger">"Fail on {candidate.name}"</button>
       </footer>
     </form>
-  </dialog.Dialog>
+  </dialog.AlertDialog>
 }
 
 pub view ResultForm(release: Summary, entry: Entry) {
