@@ -1,6 +1,6 @@
 import calls { Edit }
 import test_tabs { css }
-import server/scenarios
+import server/scenarios { wait }
 import ./candidates
 import ./checks { CheckDetails }
 import ./main { play }
@@ -45,6 +45,17 @@ test "the second page starts where the first one ends" with test_tabs {
     expect tab.texts(css(".activity p")).last() == "Mia added the area Cart."
     tab.click("Older")
     expect tab.texts(css(".activity p")) == ["Mia put Tom on the team.", "Mia started the release."]
+  })
+}
+
+test "the activity says exactly when each thing was done, with no need to hover" with test_tabs {
+  play(() => {
+    shop = planned_shop()
+    wait(90m)
+    shop.enter_candidate("")
+    wait(72h)
+    times = shop.open(shop.tom, "/activity").texts(css(".activity time"))
+    expect times[0].starts_with("Mar 1, 2027, 10:30") and times[1].starts_with("Mar 1, 2027, 9:00")
   })
 }
 

@@ -72,3 +72,10 @@ test "a dropped check is left out of the grid and the preview" with test_tabs {
     expect tab.is_visible("This reopens no checks, and no passes carry forward.")
   })
 }
+
+test "the legend explains the line of a check that's still failing" with test_tabs {
+  play(() => {
+    shop = busy_shop()
+    expect shop.open(shop.tom, "/history").texts(css(".legend li")).has("Still failing")
+  })
+}
