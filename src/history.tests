@@ -79,3 +79,15 @@ test "the legend explains the line of a check that's still failing" with test_ta
     expect shop.open(shop.tom, "/history").texts(css(".legend li")).has("Still failing")
   })
 }
+
+test "the legend has a sample of every kind of line and mark that the grid draws" with test_tabs {
+  play(() => {
+    shop = busy_shop()
+    tab = shop.open(shop.tom, "/history")
+    for status in Status.all {
+      for shape in [".step.is-{status.name}", ".mark.is-{status.name}"] {
+        expect tab.count(css(".legend {shape}")) == min(tab.count(css("td {shape}")), 1)
+      }
+    }
+  })
+}
