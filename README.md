@@ -63,6 +63,7 @@ The page uses Stet's look, data table, dialogs, menus, toasts, tooltips and Mult
 - Tabs, since a release's screens are links with their own addresses.
 - The data table for the main checklist, whose rows are a sentence and buttons and not columns.
 - MultiSelect for areas, since the manager has to see those that she hasn't ticked.
+- RelativeTime in the activity, since only a mouse can get the exact time from it.
 - Sortable lists, since checks are grouped by how they stand.
 
 ## Putting it online

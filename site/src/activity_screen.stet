@@ -1,6 +1,6 @@
 // Everything that has been done to a release.
 import avatar { Avatar }
-import widgets/relative_time { RelativeTime }
+import locale
 import ../../src/activity
 import ./release_layout { ReleaseLayout }
 
@@ -12,7 +12,7 @@ view ActivityScreen(id: Text, before: Text? = none) at "/releases/{id}/activity"
       <li>
         <Avatar name={line.person}/>
         <p class="typed"><strong>{line.person}</strong>" {line.deed}."</p>
-        <RelativeTime class="muted" at={line.at} is_past={true}/>
+        <time class="muted" datetime="{line.at}">{locale.date_time(line.at)}</time>
       </li>
     }
   </ul>

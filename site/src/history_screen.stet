@@ -81,6 +81,8 @@ view Legend() {
     <li><StatusIcon status={:passed}/>"Passed"</li>
     <li><StatusIcon status={:failed}/>"Failed"</li>
     <li><StatusIcon status={:reopened}/>"Reopened"</li>
-    <li><span class="step is-passed"></span>"Carried forward"</li>
+    for status in Status.all.reversed() {
+      <li><span class="step is-{status.name}"></span>{describe(status, false, false)}</li>
+    }
   </ul>
 }
