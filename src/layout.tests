@@ -1,4 +1,4 @@
-// Pointing at a place on the screen takes a layout, so these run in Chromium.
+// These depend on where things are on the screen, so they run in Chromium.
 import test_tabs { BrowserTab, css }
 import server/scenarios
 import ./main { play }
@@ -23,5 +23,16 @@ test "a click beside the dialog doesn't throw away a failure's note" {
     expect tab.count(css("dialog")) == 1
     tab.click("Fail on RC1")
     expect tab.is_visible("It refunds twice.") and tab.is_visible("Tom failed it on RC1.")
+  })
+}
+
+test "a long address in a check's title doesn't push the history off a phone" {
+  play(() => {
+    shop = planned_shop()
+    shop.add_check("Open https://shop.example.com/checkout/payment/confirmation/receipt", "Cart")
+    shop.enter_candidate("")
+    tab = shop.open(shop.tom, "/history")
+    tab.resize(390, 800)
+    expect tab.bounding_box(css("th", text: "RC1")).x < 300.0
   })
 }
