@@ -1,8 +1,13 @@
 // These depend on where things are on the screen, so they run in Chromium.
+import calls { Edit }
 import test_tabs { BrowserTab, css }
 import server/scenarios
+import ./account
+import ./areas
+import ./candidates
 import ./main { play }
-import ./shop { planned_shop }
+import ./releases { Details }
+import ./shop { empty_shop, planned_shop }
 
 with scenarios, test_tabs
 
@@ -34,5 +39,36 @@ test "a long address in a check's title doesn't push the history off a phone" {
     tab = shop.open(shop.tom, "/history")
     tab.resize(390, 800)
     expect tab.bounding_box(css("th", text: "RC1")).x < 300.0
+  })
+}
+
+test "every screen of a release fits a phone, even if each text is one word of its full length" {
+  set_time_limit(2m)
+  play(() => {
+    (shop, area, note) = (empty_shop(), "a".repeat(30), "n".repeat(2_000))
+    renaming = Edit.of(Details { name: "Shop 4.2" }, Details { name: "s".repeat(60) })
+    _ = shop.mia.send(Server.releases.update(shop.id, renaming))
+    for (person, name) in [(shop.mia, "Mia"), (shop.tom, "Tom")] {
+      _ = person.send(Server.account.rename(Edit.of(name, "p".repeat(100))))
+    }
+
+    _ = shop.mia.send(Server.areas.add(shop.id, area))
+    shop.add_check("c".repeat(120), area, tester_id: shop.tom_id)
+    shop.enter_candidate("")
+    shop.fail_check(1, 1, note)
+    _ = shop.mia.send(
+      Server.candidates.enter(shop.id, 1, shop.area_ids(area), "b".repeat(24), note)
+    )
+
+    tab = shop.open(shop.mia, "/history")
+    tab.resize(390, 800)
+    expect tab.bounding_box(css("th", text: "RC1")).x < 300.0
+    screens = ["", "/checks/1", "/history", "/candidates", "/activity", "/setup"]
+    too_wide = (screens.map(it => "/releases/{shop.id}{it}") + ["/"]).filter(address => {
+      tab.visit(address)
+      tab.overflows_horizontally(css("html"))
+    })
+
+    expect too_wide.is_empty()
   })
 }
