@@ -27,7 +27,9 @@ fieldset[name=code] { display: contents }
 .short-form { max-width: 30rem }
 .inline-form { flex-grow: 1; flex-wrap: nowrap; align-items: start }
 .inline-form > :first-child { flex: 1; min-width: 0 }
-.typed { white-space: pre-wrap; overflow-wrap: anywhere }
+/* Anything that people type may be one long word, such as an address. */
+h1, h2, p, .list, .facts, .tester, .history a, .check-heading, .release-cards, .typed { overflow-wrap: anywhere }
+.typed { white-space: pre-wrap }
 /* This hangs from the top, so that its boxes stay under the pointer as a preview grows. */
 dialog.roomy { width: 38rem; max-height: 92dvh; margin-top: 4dvh }
 .area-badges { display: inline-flex; flex-wrap: wrap; gap: .25rem }
@@ -85,7 +87,7 @@ dialog.roomy { width: 38rem; max-height: 92dvh; margin-top: 4dvh }
 .checks > li + li { border-top: 1px solid var(--border) }
 .check-text { display: grid; flex: 1 1 15rem; gap: .2rem; min-width: 0 }
 .check-heading { display: flex; flex-wrap: wrap; gap: .25rem .6rem; align-items: center }
-.check-heading > a { color: inherit; font-weight: 600; text-decoration: none; overflow-wrap: anywhere }
+.check-heading > a { color: inherit; font-weight: 600; text-decoration: none }
 .check-heading > a:hover { text-decoration: underline }
 .checks > .dropped { filter: grayscale(1) }
 .result-buttons { --gap: .4rem }

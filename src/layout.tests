@@ -38,7 +38,8 @@ test "a long address in a check's title doesn't push the history off a phone" {
     shop.enter_candidate("")
     tab = shop.open(shop.tom, "/history")
     tab.resize(390, 800)
-    expect tab.bounding_box(css("th", text: "RC1")).x < 300.0
+    column = tab.bounding_box(css("th", text: "RC1"))
+    expect column.x + column.width <= 390.0
   })
 }
 
