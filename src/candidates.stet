@@ -98,7 +98,9 @@ export mutation add_missed_area(
   area_id: Text,
 ) {
   claim if succeeds {
-    db.saved_candidate(release_id, number) is some(saved) and saved.changed.has(area_id)
+    (old db).saved_candidate(release_id, number) is some(was)
+      and db.saved_candidate(release_id, number) is some(saved)
+      and areas.are_same(saved.changed, was.changed + [area_id])
   }
 
   viewer = db.permit(tx, release_id, :manage)

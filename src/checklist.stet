@@ -39,6 +39,9 @@ export query list(user: User, db: State, release_id: Text) -> List<Entry> {
 }
 
 export query one(user: User, db: State, release_id: Text, number: Int) -> Entry {
+  claim succeeds
+    == (db.may_see(user.id, user.role, release_id)
+      and db.saved_check(release_id, number) is not none)
   claim if succeeds {
     db.saved_check(release_id, number) is some(check) and result.is_true_of(db, release_id, check)
   }

@@ -16,6 +16,7 @@ pub data Trail { key number: Int, title: Text, steps: List<Step> }
 pub Trail is fields.Fields
 
 export query trails(user: User, db: State, release_id: Text) -> List<Trail> {
+  claim succeeds == db.may_see(user.id, user.role, release_id)
   claim if succeeds and db.is_numbered() {
     required = db.saved_checks(release_id).filter(check => not check.is_dropped)
     result.size == required.size and every i in 0..required.size {

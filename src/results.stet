@@ -91,6 +91,9 @@ spec fn PastResult.is_true_of(
 // Returns a check's results, beginning with the last to be recorded.
 export query list(user: User, db: State, release_id: Text, number: Int) -> List<PastResult> {
   spec saved = db.saved_results(release_id, number)
+  claim succeeds
+    == (db.may_see(user.id, user.role, release_id)
+      and db.saved_check(release_id, number) is not none)
   claim if succeeds {
     result.size == saved.size and every i in 0..saved.size {
       result[i].is_true_of(saved[saved.size - 1 - i], db, release_id, number)
