@@ -9,7 +9,9 @@ import ./state { database, State }
 
 pub type UserName = rows.UserName
 
-pub fn name_of(db: State, user_id: Str) -> Text { db.names.get(user_id) else "" }
+pub fn name_of(db: State, user_id: Str) -> Text {
+  db.names.get(user_id) else panic("every account has a name")
+}
 
 pub data Me { name: Text, is_manager: Bool, is_admin: Bool }
 
