@@ -46,6 +46,13 @@ fn set_up_search(name: Str) -> Customer {
   id = manager.send(Server.releases.start(Details { name: "{name} 1.0" }))
   fill_in_release(manager, id, name)
   manager.send(Server.areas.remove(id, manager.send(Server.areas.add(id, "{name} spare"))))
+  for is_dropped in [true, false] {
+    seen = Seen.of(manager.send(Server.checklist.one(id, 1)))
+    manager.send(Server.checks.set_dropped(id, 1, seen, is_dropped))
+  }
+
+  manager.send(Server.team.add(id, [deputy_id]))
+  manager.send(Server.team.remove(id, deputy_id))
   manager.send(Server.shipping.set_shelved(id, true))
   manager.send(Server.team.hand_over(id, deputy_id))
   deputy.send(Server.shipping.set_shelved(id, false))
