@@ -11,7 +11,7 @@ NOTES.md has the rules, and the questions that the brief left open.
 ## What's proved
 `stet prove` shows these for any list of candidates and results:
 - A check counts as passed exactly when it has a pass that no later candidate's changes touch, and no uncleared failure that's just as current.
-- A change that nobody has tested never counts as passed, and a candidate that changes none of a check's areas leaves it just as it stood.
+- A check never counts as passed if a candidate has changed one of its areas since it was last tested, and a candidate that changes none of them leaves it just as it stood.
 - Passes on older candidates never hide a failure on the newest.
 - The candidate that's picked as having reopened a check is the first to change its areas after its newest result.
 - The result that's picked for a failing check is its last open failure, and for any other it's the last on the newest tested candidate.
@@ -19,25 +19,28 @@ NOTES.md has the rules, and the questions that the brief left open.
 
 It shows these of the server's queries and mutations:
 - A result is taken exactly when it comes from the team of an open release, for a candidate that exists and a check that hasn't been dropped, with a note if it's a failure.
-- It's saved with the check, candidate, outcome and note that were sent, in the sender's name. It goes after that check's earlier results, whatever the clock says, and no other check's results change. Reading a check's results finds them all, in that order.
+- It's saved with the check, candidate, outcome and note that were sent, under the sender's account. It goes after that check's earlier results, whatever the clock says, and no other check's results change. Reading a check's results finds them all, in that order.
 - A release ships exactly when it's open, its manager names its newest candidate, and it has checks that all have a standing pass, leaving out dropped ones.
-- A new check or candidate is saved with just the areas that were ticked, and a missed area that's ticked is saved too.
+- A new check or candidate is saved with just the areas that were ticked, and ticking a missed area adds just that one to the candidate.
+- A new check never takes another's number. Adding, editing, dropping or restoring a check changes no other, and the last two change nothing else in it.
 - The checklist has every check, each with its true status, and the note, tester and candidate of the result that's picked. A reopened check's reason names the candidate that reopened it.
 - A release's totals count those statuses, and show every check as passed exactly when shipping would agree.
-- The history has each check's status at each candidate, and whether that candidate reopened it. A check's list of results has them all, and marks just those that no longer count.
+- The history has each check's status at each candidate, and whether that candidate reopened it. A check's list of results has them all, and marks just those that a later candidate's changes have outdated.
+- The checklist, the totals, the history and each check's results are sent to just those who may see the release.
 - The permission checks let just those whom NOTES.md names see a release, record on it, manage it, shelve it or hand it over. They give a stranger the same refusal whether or not it exists, and it's never in a stranger's list of releases.
 
 And it shows that no mutation can break these, which are also checked on every save:
 - Only a release's manager ships it, only as its newest candidate, and only if it has checks and all of them, apart from dropped ones, have a standing pass.
 - Once it has shipped, its details, team, areas, checks, candidates and results never change. The same goes while it's shelved, except that it can be resumed or handed over.
 - Only its manager changes a release or its areas, checks and candidates. An admin can only hand it over, which takes nobody off its team, and adds only the new manager.
-- A result is recorded by someone on the team, in their own name, for a candidate that exists and a check that hasn't been dropped. It goes after that check's earlier ones. It's never changed or removed, and nor is a line of the activity.
+- A result is recorded by someone on the team, under their own account, for a candidate that exists and a check that hasn't been dropped. It goes after that check's earlier ones. It's never changed or removed, and nor is a line of the activity.
 - No check or candidate is erased, a candidate is never renamed and never loses a tick, and an area that's in use isn't removed.
 - Only a manager or an admin sets someone else's name.
 
 ### Where the proofs stop
 - They begin with a call's arguments and its caller, and end with its result. Signing in, the network, the disk and the page are outside them, apart from the preview's forecast.
-- They say nothing of a call that panics, or whose save fails, as on a full disk.
+- They go by the areas that a check covers now, and those that are ticked on each candidate. They permit everything in NOTES.md's open questions, such as an edit that brings a pass back.
+- They say nothing of how long a call takes, or of one that panics or whose save fails, as on a full disk.
 - They take the word of Stet's store for how it keeps and walks rows.
 - The last list is about this build's changes, and not about rows that another build saved.
 
@@ -51,10 +54,11 @@ These are checked on every save, and on the stored rows when a build with new ru
 - That each screen draws what it was sent, and that the preview adds up its forecasts.
 - The rest of the wording: which areas a reason names, that a failure was cleared without a fix, why a listed result no longer counts, and the activity.
 - That allowed actions other than recording and shipping succeed, that an edit or a copy saves what was asked for, and that someone's list has all their releases.
+- That a name which reads as another's is refused, and so is an edit or a drop from a screen that's out of date.
 - That no reply tells an outsider about a release or its failures. Its tables can only be read after a permission check, but what each query and mutation then sends is tested.
 - That no request panics, and that calls which arrive together take effect one at a time.
 
-src/model.tests compares the whole server with a plain model, on generated steps. `stet test --scripts` runs all the tests, and also fills the built server to its limits.
+src/model.tests compares the whole server with a plain model, on generated steps. `stet test --scripts` runs all the tests, and also fills the built server to its limits and times each call. src/layout.tests needs Chromium.
 
 ## Reading the code
 Start with src/rows.stet for the data, src/standing.stet for when a pass stands, src/rules.stet for what every change has to obey, and src/access.stet for who may do what. The files that end in _claims.stet spell out what the claims mean, and never run. Most other files in src/ export what the screens in site/src/ call.
