@@ -1,18 +1,11 @@
 # Notes
 
 ## Open questions
-The brief doesn't settle these. Each says what the app does today. **The first four can let a fault ship or mislead the manager, so the owner should answer them before a team relies on the app.**
+The owner has ruled that these are faults. Each says what the app does until it's mended.
 
 - **Should editing a check's areas be able to make it pass?** It can, since a check is judged by the areas that it covers now. Removing an area brings back a pass that nobody has repeated, and adding one can reopen the check, or outdate a late failure on an older candidate. Only Activity shows the edit. The alternative is that such a check needs a new pass.
 - **May a pass clear a failure that its tester never saw?** It does, if it's saved afterward, on the same candidate or a newer one. That includes a pass that was pressed first and delayed by the network. If no candidate changed the check's areas in between, its row still mentions the failure, but the release can ship. The alternative is that a pass only clears the failures that its tester was shown.
-- **Did earlier candidates change an area that's named later?** They're taken not to have, though the manager was never asked, so an old pass on a check that now covers it stands until she ticks it as missed. The alternative is to ask her, or to count it as changed.
 - **May two people have one name?** They may, and anyone can change theirs. So a tester can take the manager's name, and his results and activity then read as hers, even in a release that has shipped. The alternative is to keep names distinct within a team, or to let only managers change them.
-- **Should a change to an area that no check covers hold up shipping?** It doesn't, and nothing warns of it.
-- **Should a late failure on an older candidate block a pass on a newer one?** It does if none of the check's areas changed between the two, since the fault should then be in both builds. Passing the check again clears it.
-- **Is "the manager" a role or a person?** A person: each release has one manager, and no other manager or admin can ship it. An admin can hand it to another manager, or take it over and then ship it, whether or not its manager has left.
-- **What happens to a result that arrives after shipping?** It's refused, and the tester is told that the release has shipped. The manager isn't told, even of a failure.
-- **Whose testers may a manager disable or enable?** Anyone's, so she can let back in one whom an admin has disabled. Disabling is also the only way to stop someone on a shipped release's team from reading it.
-- **Should there be a limit on results or releases?** There's none, so a teammate or a manager with a script could fill the server. A check runs out of room at about 16,000 results with the longest notes.
 
 ## Rules that must always hold
 
@@ -21,7 +14,8 @@ Who may see and do what:
 - Anyone can join, as a tester. They can't tell that a release exists until its manager puts them on its team.
 - A tester sees the releases whose team they're on, and records passes and failures there, only under their own account.
 - A manager can also start releases, invite and disable testers, and see people's email addresses.
-- Only a release's own manager changes its areas, checks, candidates and team. She can record results too.
+- Each release has one manager. Only she changes its areas, checks, candidates and team. She can record results too.
+- Only an admin enables an account.
 - An admin can do what a manager can, gives out roles, and can read or hand over any release.
 
 Passes:
@@ -45,6 +39,8 @@ Shipping:
 - A browser tab keeps sending results to the candidate that it first showed, even after a reload, until its tester switches or enters a candidate there. A tester may also choose an older one.
 - A failure needs a note, and a pass doesn't.
 - A failing check goes on failing until it's passed, or a candidate changes one of its areas. It then needs repeating.
+- A late failure on an older candidate blocks a pass on a newer one, if none of the check's areas changed between the two.
+- An area that's named later is taken as unchanged by earlier candidates.
 - If several candidates changed a check's areas since it was last tested, the first is the one that reopened it.
 - A failing check shows its open failure that was recorded last. Any other shows the last result on the newest candidate that has one.
 - The manager can tick an area that she missed on any candidate but the first. The History and Candidates screens then read as if it had always been ticked, and they follow edits to a check's areas too.
@@ -52,8 +48,12 @@ Shipping:
 - A check can be assigned to someone, but anyone on the team can record its result.
 - The results of someone who has left the team still count, and their checks become anyone's. If they're put back, so are those checks, unless they've been edited meanwhile.
 - A manager who hands a release over stays on as a tester. One who loses the role can only test, until an admin hands the release over.
+- An admin can hand a release to any manager, or take it over and then ship it, whether or not its manager has left.
+- A manager can disable any tester. That's the only way to stop someone on a shipped release's team from reading it.
+- Beside Ship, and in its confirmation, the manager is told of each area that a candidate after the first changed and that no check covers, leaving out dropped checks. That doesn't stop her shipping.
+- A result that arrives after shipping is refused, and its tester is told that the release has shipped. The manager isn't told, even of a failure.
 - A new release can copy an earlier one's areas, team and checks, apart from dropped ones. It never copies results.
 - No two areas or candidates of a release have the same name, whatever their capitals, extra spaces or invisible characters.
-- A release has at most 60 areas, 200 candidates and 1,000 checks, counting dropped ones.
+- A release has at most 60 areas, 200 candidates and 1,000 checks, counting dropped ones. There's no limit on results or releases.
 - A click beside a form's dialog leaves it open. Cancel and Escape close it, and discard what was typed.
 - A target date that has passed is shown in red, and stops nothing.
