@@ -1,7 +1,8 @@
 // The release that most scenes begin with. Mia manages Shop 4.2, and Tom tests it.
-import calls { Seen }
+import calls { Edit, Seen }
 import test_tabs { BrowserTab, css }
 import server/scenarios { TestClient }
+import ../share/statuses { Status }
 import ./areas
 import ./candidates
 import ./checklist { Entry }
@@ -34,6 +35,16 @@ pub fn planned_shop() -> Shop {
   shop
 }
 
+// Its one check is Checkout, which Tom has passed on RC1.
+pub fn passed_shop() -> Shop {
+  shop = empty_shop()
+  for name in ["Cart", "Payments", "Search"] { _ = shop.mia.send(Server.areas.add(shop.id, name)) }
+  shop.add_check("Checkout", "Cart Payments")
+  shop.enter_candidate("")
+  shop.pass([checkout], 1)
+  shop
+}
+
 // `names` are separated by spaces.
 pub fn Shop.area_ids(self, names: Str) -> List<Text> {
   @mia.send(Server.areas.list(@id)).filter(tag => names.contains(tag.name)).map(tag => tag.id)
@@ -45,6 +56,13 @@ pub fn Shop.add_check(self, title: Str, covered: Str, tester_id: Text? = none) {
     areas: @area_ids(covered),
     tester_id,
   }))
+}
+
+pub fn Shop.edit_check<E>(self, number: Int, change: fn(edit CheckDetails) fails E) {
+  was = @entry(number).details
+  var now = copy was
+  change(edit now)
+  _ = @mia.send(Server.checks.update(@id, number, Edit.of(was, now)))
 }
 
 pub fn Shop.set_dropped(self, number: Int, is_dropped: Bool) {
@@ -73,6 +91,8 @@ pub fn Shop.reasons(self) -> List<Text> {
 }
 
 pub fn Shop.entry(self, number: Int) -> Entry { @mia.send(Server.checklist.one(@id, number)) }
+
+pub fn Shop.status(self, number: Int) -> Status { @entry(number).verdict.status }
 
 // Opens one of the release's screens, such as "/setup".
 pub fn Shop.open(self, person: TestClient, screen: Str = "") -> BrowserTab {
