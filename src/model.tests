@@ -1,11 +1,9 @@
 // Plays generated steps on the real server and on a plain model, and compares them after each. This
 // covers what the proofs leave out: a panic, a rule that refuses a fair change, and a restart.
-import calls { Edit }
 import server/scenarios { kill, move_clock, start }
 import ../share/statuses { Status }
 import ./candidates
 import ./checklist
-import ./checks { CheckDetails }
 import ./history
 import ./main { play }
 import ./releases
@@ -30,17 +28,21 @@ type Step =
   | enter(Part?)
   | tick(Age, Part)
   | cover(Which, Part)
+  | rewrite(Which)
   | drop_or_restore(Which)
   | shelve_and_resume
   | restart_earlier
 
 type Steps = List<Step> where it.size <= 16
 
-// Each begins with a pass on RC1. Unlike the server, this forgets a failure once it's cleared.
+// Each begins with a pass on RC1. Unlike the server, this forgets a failure once it's cleared,
+// and every result at an edit.
 data ModelCheck {
   covered: List<Part>,
   passed_on: List<Int> = [1],
   failed_on: List<Int> = [],
+  last_tested: Int = 1,
+  edited_on: Int = 0,
   is_dropped: Bool = false,
 }
 
@@ -61,6 +63,12 @@ fn Model.status(self, check: ModelCheck) -> Status {
   if check.passed_on.any(it => @next_change(check, it) is none) { :passed } else { :reopened }
 }
 
+fn Model.reopen(edit self, which: Which) {
+  newest = @changes.size
+  edit check = @checks[Int(which)]
+  (check.passed_on, check.failed_on, check.edited_on) = ([], [], newest)
+}
+
 fn take_step(shop: Shop, edit model: Model, step: Step) {
   match step {
     :record(which, age, outcome) => {
@@ -73,7 +81,9 @@ fn take_step(shop: Shop, edit model: Model, step: Step) {
       }
 
       _ = shop.tom.send(recording)
+      check.last_tested = max(check.last_tested, tested)
       if outcome is :failure { return check.failed_on.push(tested) }
+      if tested < check.edited_on { return }
       check.passed_on.push(tested)
       check.failed_on.retain(it => it > tested)
     }
@@ -88,10 +98,13 @@ fn take_step(shop: Shop, edit model: Model, step: Step) {
       model.changes[number - 1].push(part)
     }
     :cover(which, part) => {
-      was = shop.entry(Int(which) + 1).details
-      change = Edit.of(was, CheckDetails { ..was, areas: shop.area_ids(part.title) })
-      _ = shop.mia.send(Server.checks.update(shop.id, Int(which) + 1, change))
+      shop.edit_check(Int(which) + 1, it => { it.areas = shop.area_ids(part.title) })
+      if model.checks[Int(which)].covered != [part] { model.reopen(which) }
       model.checks[Int(which)].covered = [part]
+    }
+    :rewrite(which) => {
+      shop.edit_check(Int(which) + 1, it => { it.steps = "{it.steps} Again." })
+      model.reopen(which)
     }
     :drop_or_restore(which) => {
       edit check = model.checks[Int(which)]
@@ -113,9 +126,10 @@ fn compare(shop: Shop, model: Model) {
   entries = shop.tom.send(Server.checklist.list(shop.id))
   expect entries.map(it => it.verdict.status) == model.checks.map(it => model.status(it))
   for i, check in model.checks {
-    last_tested = (check.passed_on + check.failed_on).max() else continue
-    if model.next_change(check, last_tested) is some(number) {
+    if model.next_change(check, check.last_tested) is some(number) {
       expect entries[i].verdict.reason.starts_with("Reopened by RC{number},")
+    } else if model.status(check) is :reopened {
+      expect entries[i].verdict.reason.starts_with("Reopened by Mia's edit.")
     }
   }
 

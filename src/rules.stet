@@ -32,6 +32,8 @@ pub State is saved_state.Stored {
     kept_checks = tx.keeps_rule("a check is never erased", checks_stay)
     proved require kept_checks
 
+    tx.guard_rule("no edit to a check makes it pass", edits_earn_no_pass(before, after))
+
     kept_ticks = tx.keeps_rule("a candidate only ever gains ticks", candidates_stay(before, after))
     proved require kept_ticks
 
@@ -119,6 +121,18 @@ fn all_plan_changes(before: State, after: State, rule: fn(Str) -> Bool) -> Bool 
   after.areas.all_changes(before.areas, (key, _, _) => rule(key.0))
     and after.checks.all_changes(before.checks, (key, _, _) => rule(key.0))
     and after.candidates.all_changes(before.candidates, (key, _, _) => rule(key.0))
+}
+
+fn edits_earn_no_pass(before: State, after: State) -> Bool {
+  after.checks.all_changes(before.checks, (key, was, now) => {
+    (some(previous), some(current)) = (was, now) else return true
+    before.has_passed(key.0, previous) or not after.has_passed(key.0, current)
+  })
+}
+
+fn State.has_passed(self, release_id: Str, check: Check) -> Bool {
+  results = @read_results(private_rows.read_as(release_id), check.number)
+  standing.of(check.areas, rows_under(@candidates, release_id), results) is :passed(_)
 }
 
 fn candidates_stay(before: State, after: State) -> Bool {

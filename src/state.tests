@@ -93,6 +93,12 @@ test "a check is never erased" {
   expect not is_allowed("mia", db => db.checks.remove(("r", 1)))
 }
 
+test "no edit to a check makes it pass" {
+  var reopened = sample_state()
+  reopened.checks.put(("r", 1), covering(1, "search"))
+  expect not is_allowed_from(reopened, "mia", db => db.checks.put(("r", 1), covering(1, "cart")))
+}
+
 test "a check only covers areas that exist" {
   expect not is_allowed("mia", db => db.checks.put(("r", 2), covering(2, "nowhere")))
   expect not is_allowed("mia", db => db.areas.remove(("r", "cart")))
