@@ -3,7 +3,6 @@
 ## Open questions
 The owner has ruled that these are faults. Each says what the app does until it's mended.
 
-- **Should editing a check's areas be able to make it pass?** It can, since a check is judged by the areas that it covers now. Removing an area brings back a pass that nobody has repeated, and adding one can reopen the check, or outdate a late failure on an older candidate. Only Activity shows the edit. The alternative is that such a check needs a new pass.
 - **May a pass clear a failure that its tester never saw?** It does, if it's saved afterward, on the same candidate or a newer one. That includes a pass that was pressed first and delayed by the network. If no candidate changed the check's areas in between, its row still mentions the failure, but the release can ship. The alternative is that a pass only clears the failures that its tester was shown.
 - **May two people have one name?** They may, and anyone can change theirs. So a tester can take the manager's name, and his results and activity then read as hers, even in a release that has shipped. The alternative is to keep names distinct within a team, or to let only managers change them.
 
@@ -21,6 +20,7 @@ Who may see and do what:
 Passes:
 - A pass carries forward only if no later candidate changed any area that its check covers.
 - A new candidate reopens only the checks that cover an area that it changed.
+- No edit to a check ever turns it from not passed to passed.
 - A result stays with the candidate that the tester saw, even if a newer one was entered before it arrived.
 - A pass on an older candidate never clears a failure on a newer one.
 - A check's results count in the order that they were saved, whatever the clock says.
@@ -38,11 +38,15 @@ Shipping:
 ## Other rules
 - A browser tab keeps sending results to the candidate that it first showed, even after a reload, until its tester switches or enters a candidate there. A tester may also choose an older one.
 - A failure needs a note, and a pass doesn't.
-- A failing check goes on failing until it's passed, or a candidate changes one of its areas. It then needs repeating.
+- A failing check goes on failing until it's passed. If a candidate changes one of its areas, or an edit reopens it, it needs repeating instead.
+- Changing a check's areas reopens it. So does changing its title or steps, unless the manager ticks "Wording only", which starts unticked and is noted in Activity. Changing its tester reopens nothing, and a check with no results stays untested.
+- Such an edit outdates all of the check's results for good, and they stay listed. It then needs a pass from a screen that showed the edited check, on the candidate that was newest at the edit or a later one. That goes for an untested check too. Any other pass is kept but doesn't count, and its tester is told why. A failure that's saved after the edit counts as usual, whatever its screen showed.
+- The row of a check that edits reopened says who made the last one. But if a candidate since its newest result changed one of its present areas, the row names that candidate, and the preview and the Candidates screen count it as reopening the check.
+- History shows an edit from the candidate that was then the newest.
 - A late failure on an older candidate blocks a pass on a newer one, if none of the check's areas changed between the two.
 - An area that's named later is taken as unchanged by earlier candidates.
 - If several candidates changed a check's areas since it was last tested, the first is the one that reopened it.
-- A failing check shows its open failure that was recorded last. Any other shows the last result on the newest candidate that has one.
+- A failing check shows its open failure that was recorded last. Any other shows the last result on the newest candidate that has one, and a passed check leaves out those that an edit outdated.
 - The manager can tick an area that she missed on any candidate but the first. The History and Candidates screens then read as if it had always been ticked, and they follow edits to a check's areas too.
 - The manager can drop a check and restore it. A dropped check stays on the list, keeps its results and takes no new ones. If the check or its standing has changed since she looked, she has to press again.
 - A check can be assigned to someone, but anyone on the team can record its result.
@@ -52,7 +56,7 @@ Shipping:
 - A manager can disable any tester. That's the only way to stop someone on a shipped release's team from reading it.
 - Beside Ship, and in its confirmation, the manager is told of each area that a candidate after the first changed and that no check covers, leaving out dropped checks. That doesn't stop her shipping.
 - A result that arrives after shipping is refused, and its tester is told that the release has shipped. The manager isn't told, even of a failure.
-- A new release can copy an earlier one's areas, team and checks, apart from dropped ones. It never copies results.
+- A new release can copy an earlier one's areas, team and checks, apart from dropped ones. It never copies results, and earlier edits ask nothing of it.
 - No two areas or candidates of a release have the same name, whatever their capitals, extra spaces or invisible characters.
 - A release has at most 60 areas, 200 candidates and 1,000 checks, counting dropped ones. There's no limit on results or releases.
 - A click beside a form's dialog leaves it open. Cancel and Escape close it, and discard what was typed.

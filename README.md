@@ -9,23 +9,25 @@ That needs Node 22.15 or later, and prints the mail that it would send. Open htt
 NOTES.md has the rules, and the questions that the brief left open.
 
 ## What's proved
-`stet prove` shows these for any list of candidates and results:
-- A check counts as passed exactly when it has a pass that no later candidate's changes touch, and no uncleared failure that's just as current.
+`stet prove` shows these for any list of candidates, edits and results:
+- A check counts as passed exactly when it has a pass that no later candidate's changes touch and no edit has outdated, and no uncleared failure that's just as current.
 - A check never counts as passed if a candidate has changed one of its areas since it was last tested, and a candidate that changes none of them leaves it just as it stood.
+- Once an edit has reopened a check, it only counts as passed with a pass of the edited check, on the candidate that was then the newest or a later one. If all its results are from before the edit, it needs repeating, and with none it's untested.
 - Passes on older candidates never hide a failure on the newest.
 - The candidate that's picked as having reopened a check is the first to change its areas after its newest result.
-- The result that's picked for a failing check is its last open failure, and for any other it's the last on the newest tested candidate.
+- The result that's picked for a failing check is its last open failure, and for any other it's the last on the newest tested candidate. A passed check's is never one that an edit outdated.
 - The preview's forecast for a check, that it's reopened or that its pass carries forward, is what the new candidate then does to it, if nothing else has changed meanwhile.
 
 It shows these of the server's queries and mutations:
-- A result is taken exactly when it comes from the team of an open release, for a candidate that exists and a check that hasn't been dropped, with a note if it's a failure.
+- A result is taken exactly when it comes from the team of an open release, for a candidate that exists and a check that hasn't been dropped, with a note if it's a failure, and doesn't say that its screen showed more than is saved.
 - It's saved with the check, candidate, outcome and note that were sent, under the sender's account. It goes after that check's earlier results, whatever the clock says, and no other check's results change. Reading a check's results finds them all, in that order.
 - A release ships exactly when it's open, its manager names its newest candidate, and it has checks that all have a standing pass, leaving out dropped ones.
 - A new check or candidate is saved with just the areas that were ticked, and ticking a missed area adds just that one to the candidate.
+- An edit is saved as reopening its check exactly when it changes the areas, or changes the title or steps without "Wording only". It's saved with its editor's name and the newest candidate.
 - A new check never takes another's number. Adding, editing, dropping or restoring a check changes no other, and the last two change nothing else in it.
-- The checklist has every check, each with its true status, and the note, tester and candidate of the result that's picked. A reopened check's reason names the candidate that reopened it.
+- The checklist has every check, each with its true status, and the note, tester and candidate of the result that's picked. A reopened check's reason names the candidate that reopened it, or else whose edit did.
 - A release's totals count those statuses, and show every check as passed exactly when shipping would agree.
-- The history has each check's status at each candidate, and whether that candidate reopened it. A check's list of results has them all, and marks just those that a later candidate's changes have outdated.
+- The history has each check's status at each candidate, and whether that candidate or an edit reopened it. A check's list of results has them all, and marks just those that an edit or a later candidate's changes have outdated.
 - The checklist, the totals, the history and each check's results are sent to just those who may see the release.
 - The permission checks let just those whom NOTES.md names see a release, record on it, manage it, shelve it or hand it over. They give a stranger the same refusal whether or not it exists, and it's never in a stranger's list of releases.
 
@@ -34,12 +36,13 @@ And it shows that no mutation can break these, which are also checked on every s
 - Once it has shipped, its details, team, areas, checks, candidates and results never change. The same goes while it's shelved, except that it can be resumed or handed over.
 - Only its manager changes a release or its areas, checks and candidates. An admin can only hand it over, which takes nobody off its team, and adds only the new manager.
 - A result is recorded by someone on the team, under their own account, for a candidate that exists and a check that hasn't been dropped. It goes after that check's earlier ones. It's never changed or removed, and nor is a line of the activity.
+- No edit to a check turns it from not passed to passed. Its edits are never forgotten, and its areas never change without one.
 - No check or candidate is erased, a candidate is never renamed and never loses a tick, and an area that's in use isn't removed.
 - Only a manager or an admin sets someone else's name.
 
 ### Where the proofs stop
 - They begin with a call's arguments and its caller, and end with its result. Signing in, the network, the disk and the page are outside them, apart from the preview's forecast.
-- They go by the areas that a check covers now, and those that are ticked on each candidate. They permit everything in NOTES.md's open questions, such as an edit that brings a pass back.
+- They go by the areas that a check covers now, and those that are ticked on each candidate. They take the manager's word for "Wording only", and a call's word for what its screen showed.
 - They say nothing of how long a call takes, or of one that panics or whose save fails, as on a full disk.
 - They take the word of Stet's store for how it keeps and walks rows.
 - The last list is about this build's changes, and not about rows that another build saved.
@@ -50,7 +53,7 @@ These are checked on every save, and on the stored rows when a build with new ru
 - Checks and candidates are numbered from 1, with no gaps. The proofs about the history and about candidates' names rest on this, and it's proved that the check is enough for them.
 
 ## What's only tested
-- That the page sends the candidate that the tester's screen named, through live updates, reloads and slow or lost requests, and that a result is saved once through a crash.
+- That the page sends the candidate that the tester's screen named, and what it showed of the check, through live updates, reloads and slow or lost requests, and that a result is saved once through a crash.
 - That each screen draws what it was sent, and that the preview adds up its forecasts.
 - The rest of the wording: which areas a reason names, that a failure was cleared without a fix, why a listed result no longer counts, and the activity.
 - That allowed actions other than recording and shipping succeed, that an edit or a copy saves what was asked for, and that someone's list has all their releases.

@@ -21,12 +21,14 @@ test "the team can see that a check was narrowed or dropped before shipping" wit
     wide = shop.entry(checkout).details
     narrow = CheckDetails { ..wide, areas: shop.area_ids("Payments"), tester_id: none }
     _ = shop.mia.send(Server.checks.update(shop.id, checkout, Edit.of(wide, narrow)))
+    shop.pass([checkout], 2)
     shop.set_dropped(filters, true)
     shop.mia.send(Server.shipping.ship(shop.id, 2))
 
-    expect shop.open(shop.tom, "/activity").texts(css(".activity p"))[..8] == [
+    expect shop.open(shop.tom, "/activity").texts(css(".activity p"))[..9] == [
       "Mia shipped RC2.",
       "Mia dropped “Filters”.",
+      "Tom passed “Checkout” on RC2.",
       "Mia assigned “Checkout” to anyone.",
       "Mia changed what “Checkout” covers from Cart and Payments to Payments.",
       "Tom failed “Filters” on RC2.",

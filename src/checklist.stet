@@ -4,12 +4,13 @@ import ./account
 import ./areas
 import ./checks { CheckDetails }
 import ./ledger { Ledger, Verdict }
-import ./rows { Check }
+import ./rows { Check, Revision }
 import ./state { State, Viewer }
 
 pub data Entry {
   key number: Int,
   details: CheckDetails,
+  revision: Revision,
   area_names: List<Text>,
   tester: Text?,
   is_mine: Bool,
@@ -21,6 +22,8 @@ spec fn Entry.is_true_of(self, db: State, release_id: Str, check: Check) -> Bool
   @number == check.number
     and @details.title == check.title
     and @details.areas == check.areas
+    and @details.steps == check.steps
+    and @revision == check.edits.size
     and @is_dropped == check.is_dropped
     and @verdict.is_true_of(db, release_id, check)
 }
@@ -58,6 +61,7 @@ pub fn entry(db: State, viewer: Viewer, ledger: Ledger, check: Check) -> Entry {
   Entry {
     number: check.number,
     details,
+    revision: check.edits.size,
     area_names: areas.names(ledger.areas, check.areas),
     tester: details.tester_id.map(id => account.name_of(db, id)),
     is_mine: details.tester_id == viewer.user_id,

@@ -5,7 +5,7 @@ import ./account
 import ./areas
 import ./checklist { Entry }
 import ./ledger { Ledger }
-import ./rows { Check, CheckTitle, CoveredAreas, Note, Release }
+import ./rows { Check, CheckEdit, CheckTitle, CoveredAreas, Note, Release }
 import ./state { State, Viewer }
 
 // The checklist is worked out and sent whole, after every change to it.
@@ -49,12 +49,14 @@ export mutation add(edit db: State, edit tx: Tx, release_id: Text, details: Chec
   number
 }
 
+// `is_wording_only` is the manager's word that a new title or new steps ask for the same test.
 export mutation update(
   edit db: State,
   edit tx: Tx,
   release_id: Text,
   number: Int,
   change: Edit<CheckDetails>,
+  is_wording_only: Bool = false,
 ) -> CheckDetails {
   claim if succeeds {
     db.saved_check(release_id, number) is some(now)
@@ -63,14 +65,39 @@ export mutation update(
       and db.keeps_other_checks(old db, release_id, number)
   }
 
+  // An edit is marked for a new pass just if it changes what's tested.
+  claim if succeeds {
+    (old db).saved_check(release_id, number) is some(was)
+      and db.saved_check(release_id, number) is some(now)
+      and if now.areas == was.areas
+          and (is_wording_only or (now.title == was.title and now.steps == was.steps)) {
+            now.edits == was.edits
+          } else {
+            now.edits.size == was.edits.size + 1
+              and now.edits.last()?.candidate == db.saved_candidates(release_id).size
+              and now.edits.last()?.editor_name == db.names.row(old tx.user_id)
+          }
+  }
+
   viewer = db.permit(tx, release_id, :manage)
   saved = db.check_of(viewer, number)
+  proof if db.revisions_exist() { state.no_result_is_ahead(db, release_id, number) }
   shown = CheckDetails(saved, viewer.release)
   var edited = validated(db, viewer, number, change.over(shown))
   edited.is_dropped = saved.is_dropped
+  edited.edits = saved.edits
+  is_rewritten = edited.title != saved.title or edited.steps != saved.steps
+  if edited.areas != saved.areas or (is_rewritten and not is_wording_only) {
+    editor_name = account.name_of(db, tx.user_id)
+    edited.edits.push(CheckEdit { editor_name, candidate: db.candidates_of(viewer).size })
+  }
+
   db.put_check(viewer, number, edited)
   details = CheckDetails(edited, viewer.release)
-  for deed in differences(db, viewer, shown, details) { db.log(edit tx, viewer, deed) }
+  for deed in differences(db, viewer, shown, details, is_wording_only) {
+    db.log(edit tx, viewer, deed)
+  }
+
   details
 }
 
@@ -111,10 +138,20 @@ fn validated(db: State, viewer: Viewer, number: Int, details: CheckDetails) -> C
   Check { number, title, steps, areas: areas.ticked(db, viewer, details.areas), tester_id }
 }
 
-fn differences(db: State, viewer: Viewer, was: CheckDetails, now: CheckDetails) -> List<Text> {
+fn differences(
+  db: State,
+  viewer: Viewer,
+  was: CheckDetails,
+  now: CheckDetails,
+  is_wording_only: Bool,
+) -> List<Text> {
+  remark = if is_wording_only { " (wording only)" } else { "" }
   var deeds = List<Text>()
-  if now.title != was.title { deeds.push("reworded “{was.title}” as “{now.title}”") }
-  if now.steps != was.steps { deeds.push("changed how to test “{now.title}”") }
+  if now.title != was.title {
+    deeds.push("reworded “{was.title}” as “{now.title}”{remark}")
+  }
+
+  if now.steps != was.steps { deeds.push("changed how to test “{now.title}”{remark}") }
   if now.areas != was.areas {
     all = db.areas_of(viewer)
     (old_areas, new_areas) = (areas.in_words(all, was.areas), areas.in_words(all, now.areas))

@@ -7,8 +7,8 @@ import ./standing { Standing }
 import ./state { State }
 
 // `was_tested` says that the status comes from a result on this candidate, and wasn't carried to
-// it.
-pub data Step { status: Status, was_reopened: Bool, was_tested: Bool }
+// it. `was_edited` says that an edit outdated a result while this candidate was the newest.
+pub data Step { status: Status, was_reopened: Bool, was_edited: Bool, was_tested: Bool }
 
 // A trail has a step for each candidate, beginning with the oldest.
 pub data Trail { key number: Int, title: Text, steps: List<Step> }
@@ -44,9 +44,11 @@ fn trail(check: Check, candidates: [Candidate], results: [TestResult]) -> Trail 
   // compare areas or copy results.
   var changes = standing.changes_to(check.areas, candidates)
   var so_far = results.filter(it => it.candidate <= candidates.size)
+  var edits = check.edits.filter(it => it.candidate <= candidates.size)
   var steps = List<Step>()
   for index, _ in reverse candidates {
     invariant so_far == results.filter(it => it.candidate <= index)
+    invariant edits == check.edits.filter(it => it.candidate <= index)
     invariant if is_numbered {
       standing.are_changes(changes, check.areas, candidates[..index])
     }
@@ -54,35 +56,37 @@ fn trail(check: Check, candidates: [Candidate], results: [TestResult]) -> Trail 
     invariant steps.size == candidates.size - index
     invariant if is_numbered {
       every i in 0..steps.size {
-        steps[i].is_true_of(check.areas, candidates[..candidates.size - i], results)
+        steps[i].is_true_of(check, candidates[..candidates.size - i], results)
       }
     }
 
     number = index + 1
-    after_testing = standing.given(changes, so_far)
+    after_testing = standing.given(changes, edits, so_far)
+    was_edited =
+      edits.last()?.candidate == number and not so_far.all(it => standing.survives_edits(it, edits))
     so_far.retain(it => it.candidate < number)
-    proof filters_narrow(results, number)
-    step = step_at(number, standing.given(changes, so_far), after_testing)
-    prove if is_numbered { step.is_true_of(check.areas, candidates[..number], results) }
+    proof filters_narrow(results, it => it.candidate, number)
+    step = step_at(number, was_edited, standing.given(changes, edits, so_far), after_testing)
+    prove if is_numbered { step.is_true_of(check, candidates[..number], results) }
     steps.push(step)
     changes.retain(it => it < number)
+    edits.retain(it => it.candidate < number)
+    proof filters_narrow(check.edits, it => it.candidate, number)
   }
 
   Trail { number: check.number, title: check.title, steps: steps.reversed() }
 }
 
-fn step_at(number: Int, on_arrival: Standing, after_testing: Standing) -> Step {
+fn step_at(number: Int, was_edited: Bool, on_arrival: Standing, after_testing: Standing) -> Step {
   was_reopened = on_arrival is :reopened(_, by) and by == number
-  match after_testing {
-    :untested => Step { status: :untested, was_reopened, was_tested: false }
-    :reopened(_, _) => Step { status: :reopened, was_reopened, was_tested: false }
-    :passed(pass) => Step { status: :passed, was_reopened, was_tested: pass.candidate == number }
-    :failed(failure) => Step {
-      status: :failed,
-      was_reopened,
-      was_tested: failure.candidate == number,
-    }
+  (status, was_tested) = match after_testing {
+    :untested => (Status.untested, false)
+    :reopened(_, _) | :edited(_, _) => (Status.reopened, false)
+    :passed(pass) => (Status.passed, pass.candidate == number)
+    :failed(failure) => (Status.failed, failure.candidate == number)
   }
+
+  Step { status, was_reopened, was_edited, was_tested }
 }
 
 // ## What the grid has to show
@@ -96,20 +100,19 @@ spec fn Trail.is_true_of(
   @number == check.number
     and @title == check.title
     and @steps.size == candidates.size
-    and every i in 0..candidates.size {
-      @steps[i].is_true_of(check.areas, candidates[..i + 1], results)
-    }
+    and every i in 0..candidates.size { @steps[i].is_true_of(check, candidates[..i + 1], results) }
 }
 
 spec fn Step.is_true_of(
   self,
-  areas: [Text],
+  check: Check,
   candidates: [Candidate],
   results: [TestResult],
 ) -> Bool {
   opaque
 
   number = candidates.size
+  (areas, edits) = (check.areas, check.edits.filter(it => it.candidate <= number))
   so_far = results.filter(it => it.candidate <= number)
   outdates_a_result = any it in results {
     standing.is_first_change_after(it.candidate, number, areas, candidates)
@@ -117,17 +120,22 @@ spec fn Step.is_true_of(
 
   has_deciding_result = any it in so_far {
     it.candidate == number
-      and (@status is :passed or standing.is_last_open_failure(it, areas, candidates, so_far))
+      and standing.follows_edits(it, edits)
+      and (@status is :passed
+        or standing.is_last_open_failure(it, areas, edits, candidates, so_far))
   }
 
-  @status == standing.status_of(areas, candidates, so_far)
+  @status == standing.status_of(areas, edits, candidates, so_far)
     and @was_reopened == outdates_a_result
+    and @was_edited
+      == (edits.last()?.candidate == number
+        and any it in so_far { not standing.follows_edits(it, edits) })
     and @was_tested == has_deciding_result
 }
 
-proof fn filters_narrow(results: [TestResult], number: Int) {
-  claim results.filter(it => it.candidate <= number).filter(it => it.candidate < number)
-    == results.filter(it => it.candidate <= number - 1)
+proof fn filters_narrow<T: Exact>(items: [T], candidate: fn(T) -> Int, number: Int) {
+  claim items.filter(it => candidate(it) <= number).filter(it => candidate(it) < number)
+    == items.filter(it => candidate(it) <= number - 1)
 
-  if results.size > 0 { filters_narrow(results[..results.size - 1], number) }
+  if items.size > 0 { filters_narrow(items[..items.size - 1], candidate, number) }
 }

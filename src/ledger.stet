@@ -9,7 +9,12 @@ import ./standing { Standing }
 import ./state { State, Viewer }
 
 // `note` is what the tester wrote with the result that decides it.
-pub data Verdict { status: Status, reason: Text, note: Text = "" }
+pub data Verdict {
+  status: Status,
+  reason: Text,
+  note: Text = "",
+  is_reopened_by_edit: Bool = false,
+}
 
 // What all of a release's checks are judged against, so that it's only read once.
 pub data Ledger { areas: List<Area>, candidates: List<Candidate> }
@@ -27,10 +32,10 @@ pub fn Ledger.verdict(self, db: State, viewer: Viewer, check: Check) -> Verdict 
   proof if db.is_numbered() { state.candidates_count_up(db, viewer.release_id) }
   results = db.results_of(viewer, check.number)
   changes = standing.changes_to(check.areas, @candidates)
-  match standing.given(changes, results) {
+  match standing.given(changes, check.edits, results) {
     :untested => Verdict { status: :untested, reason: "Nobody has tested this yet." }
     :passed(pass) => {
-      reason = @why_it_stands(db, pass) + @disagreement(db, changes, results)
+      reason = @why_it_stands(db, pass) + @disagreement(db, check, changes, results)
       Verdict { status: :passed, reason, note: pass.note }
     }
     :failed(failure) => Verdict {
@@ -46,14 +51,28 @@ pub fn Ledger.verdict(self, db: State, viewer: Viewer, check: Check) -> Verdict 
         note: outdated.note,
       }
     }
+    :edited(outdated, last_edit) => Verdict {
+      status: :reopened,
+      reason: "Reopened by {last_edit.editor_name}'s edit. {@retell(db, outdated)}.",
+      note: outdated.note,
+      is_reopened_by_edit: true,
+    }
   }
 }
 
 // A pass clears a failure even if its tester never saw that one. So if nothing was fixed in
 // between, the manager should hear of it before she ships.
-fn Ledger.disagreement(self, db: State, changes: [Int], results: [TestResult]) -> Text {
+fn Ledger.disagreement(
+  self,
+  db: State,
+  check: Check,
+  changes: [Int],
+  results: [TestResult],
+) -> Text {
   cleared = results.last_where(it => {
-    it.outcome is :failure and standing.first_change_after(it.candidate, changes) is none
+    it.outcome is :failure
+      and standing.survives_edits(it, check.edits)
+      and standing.first_change_after(it.candidate, changes) is none
   })
 
   cleared.map(failure => " {@retell(db, failure)}, and that was cleared without a fix.") else ""
@@ -100,16 +119,18 @@ pub fn Ledger.progress(self, db: State, viewer: Viewer) -> Progress {
     invariant progress.counts(checks[..done], db, viewer.release_id, viewer.user_id)
 
     if check.is_dropped { continue }
-    current = standing.of(check.areas, @candidates, db.results_of(viewer, check.number))
+    current =
+      standing.of(check.areas, check.edits, @candidates, db.results_of(viewer, check.number))
     progress.total += 1
     match current {
       :passed(_) => progress.passed += 1
       :untested => progress.untested += 1
-      :reopened(_, _) => progress.reopened += 1
+      :reopened(_, _) | :edited(_, _) => progress.reopened += 1
       :failed(_) => progress.failed += 1
     }
 
-    if check.tester_id == viewer.user_id and current is :untested | :reopened(_, _) {
+    if check.tester_id == viewer.user_id
+        and current is :untested | :reopened(_, _) | :edited(_, _) {
       progress.mine += 1
     }
   }

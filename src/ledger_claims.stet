@@ -4,6 +4,7 @@ part of ledger
 pub spec fn saved_status(db: State, release_id: Str, check: Check) -> Status {
   standing.status_of(
     check.areas,
+    check.edits,
     db.saved_candidates(release_id),
     db.saved_results(release_id, check.number),
   )
@@ -16,7 +17,8 @@ pub spec fn Verdict.is_true_of(self, db: State, release_id: Str, check: Check) -
     (db.saved_candidates(release_id), db.saved_results(release_id, check.number))
   @status == saved_status(db, release_id, check) and any current: Standing {
     current.status() == @status
-      and current.holds_deciding_result(check.areas, candidates, results)
+      and current.holds_deciding_result(check.areas, check.edits, candidates, results)
+      and @is_reopened_by_edit == (current is :edited(_, _))
       and if db.is_numbered() { @explains(current, db, release_id) }
   }
 }
@@ -28,6 +30,9 @@ spec fn Verdict.explains(self, current: Standing, db: State, release_id: Str) ->
       @note == recorded.note and @reason.starts_with(account_of(recorded, db, release_id))
     :reopened(outdated, number) => @note == outdated.note
       and @reason.starts_with("Reopened by {candidate_name(db, release_id, number)}, ")
+      and @reason.ends_with("{account_of(outdated, db, release_id)}.")
+    :edited(outdated, last_edit) => @note == outdated.note
+      and @reason.starts_with("Reopened by {last_edit.editor_name}'s edit. ")
       and @reason.ends_with("{account_of(outdated, db, release_id)}.")
   }
 }

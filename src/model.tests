@@ -7,7 +7,7 @@ import ./checklist
 import ./history
 import ./main { play }
 import ./releases
-import ./results
+import ./results { Shown }
 import ./rows { Outcome }
 import ./shipping
 import ./shop { Shop, planned_shop }
@@ -23,12 +23,16 @@ type Which = checkout | refunds | filters
 // How many candidates before the newest.
 type Age = newest | previous | older
 
+// Whether Tom's screen has caught up since he last recorded a result for the check.
+type Screen = fresh | stale
+
 type Step =
-  | record(Which, Age, Outcome)
+  | record(Which, Age, Outcome, Screen)
   | enter(Part?)
   | tick(Age, Part)
-  | cover(Which, Part)
-  | rewrite(Which)
+  | cover(Which, Part, is_wording_only: Bool)
+  | rewrite(Which, is_wording_only: Bool)
+  | reassign(Which)
   | drop_or_restore(Which)
   | shelve_and_resume
   | restart_earlier
@@ -43,6 +47,8 @@ data ModelCheck {
   failed_on: List<Int> = [],
   last_tested: Int = 1,
   edited_on: Int = 0,
+  on_screen: Shown = Shown {},
+  has_unseen_edit: Bool = false,
   is_dropped: Bool = false,
 }
 
@@ -67,14 +73,21 @@ fn Model.reopen(edit self, which: Which) {
   newest = @changes.size
   edit check = @checks[Int(which)]
   (check.passed_on, check.failed_on, check.edited_on) = ([], [], newest)
+  check.has_unseen_edit = true
 }
 
 fn take_step(shop: Shop, edit model: Model, step: Step) {
   match step {
-    :record(which, age, outcome) => {
+    :record(which, age, outcome, screen) => {
       tested = model.candidate(age)
-      recording = Server.results.record(shop.id, Int(which) + 1, tested, outcome, "Seen.")
       edit check = model.checks[Int(which)]
+      if screen is :fresh {
+        check.on_screen = shop.shown(Int(which) + 1)
+        check.has_unseen_edit = false
+      }
+
+      recording =
+        Server.results.record(shop.id, Int(which) + 1, tested, outcome, "Seen.", check.on_screen)
       if check.is_dropped {
         expect shop.tom.send(recording) fails e and e.kind is :invalid
         return
@@ -83,7 +96,7 @@ fn take_step(shop: Shop, edit model: Model, step: Step) {
       _ = shop.tom.send(recording)
       check.last_tested = max(check.last_tested, tested)
       if outcome is :failure { return check.failed_on.push(tested) }
-      if tested < check.edited_on { return }
+      if tested < check.edited_on or check.has_unseen_edit { return }
       check.passed_on.push(tested)
       check.failed_on.retain(it => it > tested)
     }
@@ -97,15 +110,22 @@ fn take_step(shop: Shop, edit model: Model, step: Step) {
       shop.mia.send(Server.candidates.add_missed_area(shop.id, number, area_id))
       model.changes[number - 1].push(part)
     }
-    :cover(which, part) => {
-      shop.edit_check(Int(which) + 1, it => { it.areas = shop.area_ids(part.title) })
+    :cover(which, part, is_wording_only) => {
+      shop.edit_check(Int(which) + 1, is_wording_only: is_wording_only, it => {
+        it.areas = shop.area_ids(part.title)
+      })
+
       if model.checks[Int(which)].covered != [part] { model.reopen(which) }
       model.checks[Int(which)].covered = [part]
     }
-    :rewrite(which) => {
-      shop.edit_check(Int(which) + 1, it => { it.steps = "{it.steps} Again." })
-      model.reopen(which)
+    :rewrite(which, is_wording_only) => {
+      shop.edit_check(Int(which) + 1, is_wording_only: is_wording_only, it => {
+        it.steps = "{it.steps} Again."
+      })
+
+      if not is_wording_only { model.reopen(which) }
     }
+    :reassign(which) => shop.edit_check(Int(which) + 1, it => { it.tester_id = shop.tom_id })
     :drop_or_restore(which) => {
       edit check = model.checks[Int(which)]
       check.is_dropped = not check.is_dropped

@@ -3,12 +3,17 @@ import calls
 import server/backend { Tx, User }
 import ./account
 import ./ledger { Ledger, Verdict }
-import ./rows { Note, Outcome, TestResult }
+import ./rows { Check, Note, Outcome, Revision, TestResult }
 import ./standing
 import ./state { State }
 
-// `candidate` is the one that the tester saw, which needn't be the newest any more. Returns how the
-// check stands afterward.
+// What a tester's screen had of a check. A call that leaves it out is taken to have seen nothing.
+pub data Shown { revision: Revision = 0 }
+
+// `verdict` is how the check stands afterward. `caveat` finishes "You passed it, but".
+pub data Receipt { verdict: Verdict, caveat: Text? }
+
+// `candidate` is the one that the tester saw, which needn't be the newest any more.
 export mutation record(
   edit db: State,
   edit tx: Tx,
@@ -17,28 +22,33 @@ export mutation record(
   candidate: Int,
   outcome: Outcome,
   note: Note = "",
-) -> Verdict {
+  shown: Shown = Shown {},
+) -> Receipt {
   claim succeeds
     == ((old db).may_do(old tx.user_id, old tx.role, release_id, :record)
-      and (old db).saved_check(release_id, number)?.is_dropped == false
+      and (old db).saved_check(release_id, number) is some(saved)
+      and not saved.is_dropped
+      and shown.revision <= saved.edits.size
       and (old db).saved_candidate(release_id, candidate) is not none
       and (outcome is :pass or not note.is_blank()))
 
   // What's saved is what was sent, however many candidates have been entered since.
-  claim if succeeds {
+  claim if succeeds and db.saved_check(release_id, number) is some(saved) {
     sent = TestResult {
       candidate,
       outcome,
       note,
       tester_id: old tx.user_id,
       recorded_at: old tx.now,
+      revision: if outcome is :pass { shown.revision } else { saved.edits.size },
     }
 
     db.has_added_result(old db, release_id, number, sent)
   }
 
   claim if succeeds {
-    db.saved_check(release_id, number) is some(saved) and result.is_true_of(db, release_id, saved)
+    db.saved_check(release_id, number) is some(saved)
+      and result.verdict.is_true_of(db, release_id, saved)
   }
 
   viewer = db.permit(tx, release_id, :record)
@@ -48,14 +58,41 @@ export mutation record(
     fail calls.invalid("That check has been dropped, so it needs no result.")
   }
 
+  if shown.revision > check.edits.size {
+    fail calls.invalid("Your screen doesn't match what's saved. Reload it, and try again.")
+  }
+
   if outcome is :failure and note.is_blank() {
     fail calls.invalid("Say what went wrong, so that someone can fix it.", field: "note")
   }
 
-  recorded = TestResult { candidate, outcome, note, tester_id: tx.user_id, recorded_at: tx.now }
+  recorded = TestResult {
+    candidate,
+    outcome,
+    note,
+    tester_id: tx.user_id,
+    recorded_at: tx.now,
+    revision: if outcome is :pass { shown.revision } else { check.edits.size },
+  }
+
   db.add_result(edit tx, viewer, number, recorded)
   db.log(edit tx, viewer, "{outcome.verb()} “{check.title}” on {tested.name}")
-  Ledger(db, viewer).verdict(db, viewer, check)
+  ledger = Ledger(db, viewer)
+  caveat = outdating_edit(ledger, check, recorded).map(why => "that doesn't count, since {why}")
+  Receipt { verdict: ledger.verdict(db, viewer, check), caveat }
+}
+
+// Says which edit keeps a result from counting, if one does.
+fn outdating_edit(ledger: Ledger, check: Check, recorded: TestResult) -> Text? {
+  claim (result is none) == standing.follows_edits(recorded, check.edits)
+
+  if standing.survives_edits(recorded, check.edits) { return none }
+  if check.edits.get(recorded.revision) is some(missed) {
+    return "{missed.editor_name} has edited the check"
+  }
+
+  last = check.edits[check.edits.size - 1]
+  "{last.editor_name}'s edit calls for a pass on {ledger.candidate(last.candidate).name} or later"
 }
 
 pub data PastResult {
@@ -82,7 +119,8 @@ spec fn PastResult.is_true_of(
     and @note == recorded.note
     and @tester == (db.names.row(recorded.tester_id) else "")
     and (@outdated_because is none)
-      == standing.still_applies(recorded, check.areas, db.saved_candidates(release_id))
+      == (standing.follows_edits(recorded, check.edits)
+        and standing.still_applies(recorded, check.areas, db.saved_candidates(release_id)))
     and if db.is_numbered() {
       db.saved_candidate(release_id, recorded.candidate)?.name == @candidate
     }
@@ -119,9 +157,8 @@ export query list(user: User, db: State, release_id: Text, number: Int) -> List<
       note: recorded.note,
       tester: account.name_of(db, recorded.tester_id),
       recorded_at: recorded.recorded_at,
-      outdated_because: change.map(
-        it => "{ledger.candidate(it).name} changed {ledger.overlap(check, it)}"
-      ),
+      outdated_because: outdating_edit(ledger, check, recorded)
+        else change.map(it => "{ledger.candidate(it).name} changed {ledger.overlap(check, it)}"),
     }
 
     prove shown.is_true_of(recorded, db, release_id, number)

@@ -38,6 +38,12 @@ pub type CheckTitle = Text
 // No candidate could ever reopen a check that covered nothing.
 pub type CoveredAreas = List<Text> where not it.is_empty(), "Tick at least one area."
 
+// An edit that called for a new pass. `candidate` was then the newest, or is 0 if there was none.
+pub data CheckEdit { editor_name: Text, candidate: Int }
+
+// How many of those edits a check had had.
+pub type Revision = Int where it >= 0
+
 // A release's checks are numbered in the order that they were added. One that's dropped no longer
 // has to pass, but keeps its results.
 pub data Check {
@@ -47,6 +53,7 @@ pub data Check {
   areas: CoveredAreas,
   tester_id: Text? = none,
   is_dropped: Bool = false,
+  edits: List<CheckEdit> = [],
 }
 
 pub type CandidateName = Text
@@ -77,6 +84,10 @@ pub data TestResult {
   note: Note = "",
   tester_id: Text,
   recorded_at: Moment,
+
+  // A pass is of the revision that its tester's screen showed. A failure is of the one that the
+  // check had when it was saved, since the fault may be there whatever the screen said.
+  revision: Revision = 0,
 }
 
 // `deed` finishes a sentence that begins with the person's name, as in "shipped RC3".

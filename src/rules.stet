@@ -32,7 +32,18 @@ pub State is saved_state.Stored {
     kept_checks = tx.keeps_rule("a check is never erased", checks_stay)
     proved require kept_checks
 
-    tx.guard_rule("no edit to a check makes it pass", edits_earn_no_pass(before, after))
+    kept_edits = tx.keeps_rule(
+      "a check's edits are never forgotten, and new areas take one",
+      edits_stay(before, after),
+    )
+    proved require kept_edits
+
+    earned_no_pass = edits_earn_no_pass(before, after)
+    tx.guard_rule("no edit to a check makes it pass", earned_no_pass)
+    if not tx.skips_proof {
+      proved require if before.revisions_exist() { earned_no_pass }
+      proved require if before.revisions_exist() { after.revisions_exist() }
+    }
 
     kept_ticks = tx.keeps_rule("a candidate only ever gains ticks", candidates_stay(before, after))
     proved require kept_ticks
@@ -123,16 +134,34 @@ fn all_plan_changes(before: State, after: State, rule: fn(Str) -> Bool) -> Bool 
     and after.candidates.all_changes(before.candidates, (key, _, _) => rule(key.0))
 }
 
-fn edits_earn_no_pass(before: State, after: State) -> Bool {
-  after.checks.all_changes(before.checks, (key, was, now) => {
-    (some(previous), some(current)) = (was, now) else return true
-    before.has_passed(key.0, previous) or not after.has_passed(key.0, current)
+fn edits_stay(before: State, after: State) -> Bool {
+  after.checks.all_changes(before.checks, (_, was, now) => {
+    current = now else return false
+    previous = was else return current.edits.is_empty()
+    count = previous.edits.size
+    current.edits.size >= count
+      and current.edits[..count] == previous.edits
+      and (current.areas == previous.areas or current.edits.size > count)
   })
 }
 
-fn State.has_passed(self, release_id: Str, check: Check) -> Bool {
-  results = @read_results(private_rows.read_as(release_id), check.number)
-  standing.of(check.areas, rows_under(@candidates, release_id), results) is :passed(_)
+fn edits_earn_no_pass(before: State, after: State) -> Bool {
+  after.checks.all_changes(before.checks, (key, was, now) => {
+    (some(previous), some(current)) = (was, now) else return true
+    before.has_passed(key.0, key.1, previous) or not after.has_passed(key.0, key.1, current)
+  })
+}
+
+fn State.has_passed(self, release_id: Str, number: Int, check: Check) -> Bool {
+  claim result == standing.has_standing_pass(
+    check.areas,
+    check.edits,
+    @saved_candidates(release_id),
+    @saved_results(release_id, number),
+  )
+
+  results = @read_results(private_rows.read_as(release_id), number)
+  standing.of(check.areas, check.edits, rows_under(@candidates, release_id), results) is :passed(_)
 }
 
 fn candidates_stay(before: State, after: State) -> Bool {
@@ -162,7 +191,7 @@ fn State.sorts_after_results(self, key: (Text, Int, Text)) -> Bool {
   earlier.all(it => it.2 < key.2)
 }
 
-// A pass for a candidate that's still to come would stand through that candidate's changes.
+// A pass for a candidate or a revision that's still to come would stand through its changes.
 fn results_are_genuine(before: State, after: State, tx: Tx) -> Bool {
   after.results.all_changes(before.results, (key, _, now) => {
     (release_id, number, _) = key
@@ -171,7 +200,9 @@ fn results_are_genuine(before: State, after: State, tx: Tx) -> Bool {
     recorded.tester_id == tx.user_id
       and before.releases.get(release_id) is some(release)
       and release.has_on_team(tx.user_id)
-      and before.checks.get((release_id, number))?.is_dropped == false
+      and before.checks.get((release_id, number)) is some(check)
+      and not check.is_dropped
+      and recorded.revision <= check.edits.size
       and before.candidates.has((release_id, recorded.candidate))
   })
 }

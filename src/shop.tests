@@ -9,7 +9,7 @@ import ./checklist { Entry }
 import ./checks { CheckDetails }
 import ./people { invited }
 import ./releases { Details }
-import ./results
+import ./results { Shown }
 import ./team
 
 pub data Shop { id: Text, mia: TestClient, tom: TestClient, tom_id: Text }
@@ -58,11 +58,16 @@ pub fn Shop.add_check(self, title: Str, covered: Str, tester_id: Text? = none) {
   }))
 }
 
-pub fn Shop.edit_check<E>(self, number: Int, change: fn(edit CheckDetails) fails E) {
+pub fn Shop.edit_check<E>(
+  self,
+  number: Int,
+  is_wording_only: Bool = false,
+  change: fn(edit CheckDetails) fails E,
+) {
   was = @entry(number).details
   var now = copy was
   change(edit now)
-  _ = @mia.send(Server.checks.update(@id, number, Edit.of(was, now)))
+  _ = @mia.send(Server.checks.update(@id, number, Edit.of(was, now), is_wording_only))
 }
 
 pub fn Shop.set_dropped(self, number: Int, is_dropped: Bool) {
@@ -75,10 +80,13 @@ pub fn Shop.enter_candidate(self, changed: Str) {
   _ = @mia.send(Server.candidates.enter(@id, count, @area_ids(changed), "RC{count + 1}"))
 }
 
+// Returns what a screen that's up to date has of a check.
+pub fn Shop.shown(self, number: Int) -> Shown { Shown { revision: @entry(number).revision } }
+
 // Has Tom pass each of these checks.
 pub fn Shop.pass(self, numbers: [Int], candidate: Int) {
   for number in numbers {
-    _ = @tom.send(Server.results.record(@id, number, candidate, :pass))
+    _ = @tom.send(Server.results.record(@id, number, candidate, :pass, "", @shown(number)))
   }
 }
 

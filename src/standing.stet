@@ -1,10 +1,10 @@
 // The heart of the app: whether a check has a pass that still stands. These are plain functions of
-// the areas that the check covers, the release's candidates, and the check's results in the order
-// that they were recorded.
+// the check's areas and edits, the release's candidates, and the check's results in the order that
+// they were recorded.
 part standing_claims
 
 import ../share/statuses { Status }
-import ./rows { Candidate, TestResult }
+import ./rows { Candidate, CheckEdit, TestResult }
 
 // Each case holds the result that decides it.
 pub type Standing =
@@ -12,12 +12,18 @@ pub type Standing =
   | passed(TestResult)
   | failed(TestResult)
   | reopened(outdated: TestResult, candidate: Int)
+  | edited(outdated: TestResult, last_edit: CheckEdit)
 
-pub fn of(areas: [Text], candidates: [Candidate], results: [TestResult]) -> Standing {
-  claim result.status() == status_of(areas, candidates, results)
-  claim result.holds_deciding_result(areas, candidates, results)
+pub fn of(
+  areas: [Text],
+  edits: [CheckEdit],
+  candidates: [Candidate],
+  results: [TestResult],
+) -> Standing {
+  claim result.status() == status_of(areas, edits, candidates, results)
+  claim result.holds_deciding_result(areas, edits, candidates, results)
 
-  given(changes_to(areas, candidates), results)
+  given(changes_to(areas, candidates), edits, results)
 }
 
 // Returns the numbers of the candidates that changed any of `areas`. This is the costly part of
@@ -30,50 +36,81 @@ pub fn changes_to(areas: [Text], candidates: [Candidate]) -> List<Int> {
 }
 
 // This is `of`, for a caller that already has the check's `changes_to`.
-pub fn given(changes: [Int], results: [TestResult]) -> Standing {
+pub fn given(changes: [Int], edits: [CheckEdit], results: [TestResult]) -> Standing {
   claim every areas: List<Text>, candidates: List<Candidate> {
     if are_changes(changes, areas, candidates) {
-      result.status() == status_of(areas, candidates, results)
-        and result.holds_deciding_result(areas, candidates, results)
+      result.status() == status_of(areas, edits, candidates, results)
+        and result.holds_deciding_result(areas, edits, candidates, results)
     }
   }
 
-  newest = newest_result(results) else return :untested
+  // A candidate is named ahead of an edit, so this looks at the results that edits outdated too.
+  newest = newest_result([], results) else return :untested
   if first_change_after(newest.candidate, changes) is some(number) {
     return :reopened(newest, number)
   }
 
   // Every result since the areas last changed is about the same code.
   unchanged_since = changes.max() else 0
-  if open_failure(results, unchanged_since) is some(failure) { return :failed(failure) }
-  :passed(newest)
+  if open_failure(edits, results, unchanged_since) is some(failure) { return :failed(failure) }
+  if newest_result(edits, results) is some(pass) and pass.candidate >= unchanged_since {
+    return :passed(pass)
+  }
+
+  :edited(newest, edits.last() else panic("only an edit can have outdated the newest result"))
+}
+
+pub fn survives_edits(recorded: TestResult, edits: [CheckEdit]) -> Bool {
+  claim result == follows_edits(recorded, edits)
+
+  last = edits.last() else return true
+  recorded.revision >= edits.size
+    and (recorded.outcome is :failure or recorded.candidate >= last.candidate)
 }
 
 pub fn first_change_after(tested: Int, changes: [Int]) -> Int? {
   changes.filter(number => number > tested).min()
 }
 
-// Returns the last result for the newest candidate that has any.
-fn newest_result(results: [TestResult]) -> TestResult? {
-  claim if result is some(newest) { is_newest_result(newest, results) } else { results.is_empty() }
+// Returns the last result for the newest candidate that has any, of those that survive `edits`.
+fn newest_result(edits: [CheckEdit], results: [TestResult]) -> read TestResult? {
+  from results
 
-  number = try results.map(it => it.candidate).max()
-  results.last_where(it => it.candidate == number)
+  claim if result is some(newest) {
+    is_newest_result(newest, edits, results)
+  } else {
+    every it in results { not follows_edits(it, edits) }
+  }
+
+  var number = 0
+  for done, recorded in results {
+    invariant every at in 0..done {
+      results[at].candidate <= number or not follows_edits(results[at], edits)
+    }
+
+    invariant number == 0 or any at in 0..done {
+      results[at].candidate == number and follows_edits(results[at], edits)
+    }
+
+    if survives_edits(recorded, edits) { number = max(number, recorded.candidate) }
+  }
+
+  results.last_where(it => it.candidate == number and survives_edits(it, edits))
 }
 
 // Returns the last failure, on candidate `first` or a newer one, that no pass has cleared.
-fn open_failure(results: [TestResult], first: Int) -> TestResult? {
+fn open_failure(edits: [CheckEdit], results: [TestResult], first: Int) -> TestResult? {
   claim (result is not none) == any at in 0..results.size {
-    is_uncleared_failure(results, at) and results[at].candidate >= first
+    is_uncleared_failure(edits, results, at) and results[at].candidate >= first
   }
 
   claim if result is some(failure) {
     any at in 0..results.size {
       results[at] == failure
         and failure.candidate >= first
-        and is_uncleared_failure(results, at)
+        and is_uncleared_failure(edits, results, at)
         and every later in at + 1..results.size {
-          not is_uncleared_failure(results, later) or results[later].candidate < first
+          not is_uncleared_failure(edits, results, later) or results[later].candidate < first
         }
     }
   }
@@ -81,16 +118,21 @@ fn open_failure(results: [TestResult], first: Int) -> TestResult? {
   var cleared_through = first - 1
   for index, recorded in reverse results {
     invariant cleared_through >= first - 1
-    invariant every at in index..results.size { results[at].candidate <= cleared_through }
     invariant every at in index..results.size {
-      not is_uncleared_failure(results, at) or results[at].candidate < first
+      results[at].candidate <= cleared_through or not follows_edits(results[at], edits)
+    }
+
+    invariant every at in index..results.size {
+      not is_uncleared_failure(edits, results, at) or results[at].candidate < first
     }
 
     invariant cleared_through == first - 1 or any at in index..results.size {
-      results[at].outcome is :pass and results[at].candidate == cleared_through
+      results[at].outcome is :pass
+        and results[at].candidate == cleared_through
+        and follows_edits(results[at], edits)
     }
 
-    if recorded.candidate <= cleared_through { continue }
+    if recorded.candidate <= cleared_through or not survives_edits(recorded, edits) { continue }
     if recorded.outcome is :failure { return recorded }
     cleared_through = recorded.candidate
   }

@@ -19,7 +19,7 @@ fn failure_on(candidate: Int) -> TestResult { recorded(:failure, candidate) }
 
 // The check in these tests covers the cart and payments.
 fn checkout(changes: [Str], results: [TestResult]) -> Standing {
-  of(["cart", "payments"], builds(changes), results)
+  of(["cart", "payments"], [], builds(changes), results)
 }
 
 test "a check with no results is untested, whatever has changed" {

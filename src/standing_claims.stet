@@ -20,18 +20,34 @@ pub spec fn still_applies(recorded: TestResult, areas: [Text], candidates: [Cand
   }
 }
 
+// It came after the check's last edit. A pass also has to be on the candidate that was then the
+// newest, or a later one.
+pub spec fn follows_edits(recorded: TestResult, edits: [CheckEdit]) -> Bool {
+  edits.is_empty()
+    or (recorded.revision >= edits.size
+      and if recorded.outcome is :pass { recorded.candidate >= edits[edits.size - 1].candidate })
+}
+
 // Only a pass that's recorded afterward, on the same candidate or a newer one, clears a failure.
-spec fn is_uncleared_failure(results: [TestResult], at: Int) -> Bool {
+spec fn is_uncleared_failure(edits: [CheckEdit], results: [TestResult], at: Int) -> Bool {
   0 <= at < results.size
     and results[at].outcome is :failure
+    and follows_edits(results[at], edits)
     and every later in at + 1..results.size {
-      results[later].outcome is :failure or results[later].candidate < results[at].candidate
+      results[later].outcome is :failure
+        or results[later].candidate < results[at].candidate
+        or not follows_edits(results[later], edits)
     }
 }
 
-spec fn has_open_failure(areas: [Text], candidates: [Candidate], results: [TestResult]) -> Bool {
+spec fn has_open_failure(
+  areas: [Text],
+  edits: [CheckEdit],
+  candidates: [Candidate],
+  results: [TestResult],
+) -> Bool {
   any at in 0..results.size {
-    is_uncleared_failure(results, at) and still_applies(results[at], areas, candidates)
+    is_uncleared_failure(edits, results, at) and still_applies(results[at], areas, candidates)
   }
 }
 
@@ -39,35 +55,43 @@ spec fn has_open_failure(areas: [Text], candidates: [Candidate], results: [TestR
 pub spec fn is_last_open_failure(
   failure: TestResult,
   areas: [Text],
+  edits: [CheckEdit],
   candidates: [Candidate],
   results: [TestResult],
 ) -> Bool {
   still_applies(failure, areas, candidates) and any at in 0..results.size {
     results[at] == failure
-      and is_uncleared_failure(results, at)
+      and is_uncleared_failure(edits, results, at)
       and every later in at + 1..results.size {
-        not (is_uncleared_failure(results, later)
+        not (is_uncleared_failure(edits, results, later)
           and still_applies(results[later], areas, candidates))
       }
   }
 }
 
-// No result is for a newer candidate, and none for the same one was recorded afterward.
-spec fn is_newest_result(newest: TestResult, results: [TestResult]) -> Bool {
-  (every other in results { other.candidate <= newest.candidate }) and any at in 0..results.size {
-    results[at] == newest
-      and every later in at + 1..results.size { results[later].candidate < newest.candidate }
-  }
+// Of the results that follow the edits, none is for a newer candidate, and none for the same one
+// was recorded afterward.
+spec fn is_newest_result(newest: TestResult, edits: [CheckEdit], results: [TestResult]) -> Bool {
+  follows_edits(newest, edits)
+    and (every other in results {
+      other.candidate <= newest.candidate or not follows_edits(other, edits)
+    })
+    and any at in 0..results.size {
+      results[at] == newest and every later in at + 1..results.size {
+        results[later].candidate < newest.candidate or not follows_edits(results[later], edits)
+      }
+    }
 }
 
 pub spec fn has_standing_pass(
   areas: [Text],
+  edits: [CheckEdit],
   candidates: [Candidate],
   results: [TestResult],
 ) -> Bool {
   (any pass in results {
-    pass.outcome is :pass and still_applies(pass, areas, candidates)
-  }) and not has_open_failure(areas, candidates, results)
+    pass.outcome is :pass and follows_edits(pass, edits) and still_applies(pass, areas, candidates)
+  }) and not has_open_failure(areas, edits, candidates, results)
 }
 
 pub spec fn is_first_change_after(
@@ -83,9 +107,14 @@ pub spec fn is_first_change_after(
     }
 }
 
-pub spec fn status_of(areas: [Text], candidates: [Candidate], results: [TestResult]) -> Status {
-  if has_standing_pass(areas, candidates, results) { return :passed }
-  if has_open_failure(areas, candidates, results) { return :failed }
+pub spec fn status_of(
+  areas: [Text],
+  edits: [CheckEdit],
+  candidates: [Candidate],
+  results: [TestResult],
+) -> Status {
+  if has_standing_pass(areas, edits, candidates, results) { return :passed }
+  if has_open_failure(areas, edits, candidates, results) { return :failed }
   if results.is_empty() { :untested } else { :reopened }
 }
 
@@ -94,24 +123,28 @@ pub spec fn Standing.status(self) -> Status {
     :untested => :untested
     :passed(_) => :passed
     :failed(_) => :failed
-    :reopened(_, _) => :reopened
+    :reopened(_, _) | :edited(_, _) => :reopened
   }
 }
 
 pub spec fn Standing.holds_deciding_result(
   self,
   areas: [Text],
+  edits: [CheckEdit],
   candidates: [Candidate],
   results: [TestResult],
 ) -> Bool {
   match self {
     :untested => results.is_empty()
-    :passed(pass) => is_newest_result(pass, results)
+    :passed(pass) => is_newest_result(pass, edits, results)
       and pass.outcome is :pass
       and still_applies(pass, areas, candidates)
-    :failed(failure) => is_last_open_failure(failure, areas, candidates, results)
-    :reopened(outdated, number) => is_newest_result(outdated, results)
+    :failed(failure) => is_last_open_failure(failure, areas, edits, candidates, results)
+    :reopened(outdated, number) => is_newest_result(outdated, [], results)
       and is_first_change_after(outdated.candidate, number, areas, candidates)
+    :edited(outdated, last_edit) => is_newest_result(outdated, [], results)
+      and still_applies(outdated, areas, candidates)
+      and edits.last() == last_edit
   }
 }
 
@@ -120,47 +153,80 @@ pub spec fn Standing.holds_deciding_result(
 // Nobody ships a change that hasn't been tested.
 pub proof fn untested_change_never_passes(
   areas: [Text],
+  edits: [CheckEdit],
   candidates: [Candidate],
   results: [TestResult],
 ) {
   claim every candidate in candidates {
     if touches(candidate, areas) and results.all(it => it.candidate < candidate.number) {
-      of(areas, candidates, results) is not :passed(_)
+      of(areas, edits, candidates, results) is not :passed(_)
     }
   }
 }
 
 // A failure on the newest candidate can't be hidden by passes on older ones, whenever they arrive.
+// Only a later edit takes its place.
 pub proof fn old_pass_never_hides_failure(
   areas: [Text],
+  edits: [CheckEdit],
   candidates: [Candidate],
   results: [TestResult],
 ) {
   claim every failure in results {
     if failure.outcome is :failure
+        and failure.revision == edits.size
         and candidates.all(it => it.number <= failure.candidate)
         and results.all(it => it.outcome is :failure or it.candidate < failure.candidate) {
-      of(areas, candidates, results) is :failed(_)
+      of(areas, edits, candidates, results) is :failed(_)
     }
+  }
+}
+
+// Nobody ships a check that hasn't been passed as it now reads, whatever areas it's left with.
+pub proof fn edited_check_needs_new_pass(
+  areas: [Text],
+  edits: [CheckEdit],
+  candidates: [Candidate],
+  results: [TestResult],
+) {
+  claim if edits.last() is some(last) and of(areas, edits, candidates, results) is :passed(_) {
+    any it in results {
+      it.outcome is :pass and it.revision >= edits.size and it.candidate >= last.candidate
+    }
+  }
+}
+
+// An edit leaves nothing that was recorded before it, whether that's a pass or a failure.
+pub proof fn edit_outdates_every_result(
+  areas: [Text],
+  edits: [CheckEdit],
+  candidates: [Candidate],
+  results: [TestResult],
+) {
+  claim if results.all(it => it.revision < edits.size) {
+    of(areas, edits, candidates, results).status()
+      == if results.is_empty() { Status.untested } else { :reopened }
   }
 }
 
 // A candidate that changed none of a check's areas neither costs it a pass nor hides its failure.
 pub proof fn unrelated_change_keeps_standing(
   areas: [Text],
+  edits: [CheckEdit],
   before: [Candidate],
   added: Candidate,
   after: [Candidate],
   results: [TestResult],
 ) {
   claim if after == before + [added] and not touches(added, areas) {
-    of(areas, after, results) == of(areas, before, results)
+    of(areas, edits, after, results) == of(areas, edits, before, results)
   }
 }
 
 // The manager is never shown a preview that entering the candidate then contradicts.
 pub proof fn forecast_comes_true(
   areas: [Text],
+  edits: [CheckEdit],
   before: [Candidate],
   added: Candidate,
   after: [Candidate],
@@ -169,8 +235,9 @@ pub proof fn forecast_comes_true(
   require after == before + [added], before.all(it => it.number < added.number)
   require results.all(it => it.candidate < added.number)
 
-  forecast = status_of(areas, before, results).forecast(areas, added.changed)
+  is_edited = of(areas, edits, before, results) is :edited(_, _)
+  forecast = status_of(areas, edits, before, results).forecast(is_edited, areas, added.changed)
   claim (forecast is :reopens)
-    == (of(areas, after, results) is :reopened(_, by) and by == added.number)
-  claim (forecast is :carries_pass) == (of(areas, after, results) is :passed(_))
+    == (of(areas, edits, after, results) is :reopened(_, by) and by == added.number)
+  claim (forecast is :carries_pass) == (of(areas, edits, after, results) is :passed(_))
 }

@@ -13,8 +13,14 @@ fn sample_state() -> State {
   sample
 }
 
-fn pass_by(tester_id: Str, candidate: Int) -> Private<TestResult> {
-  Private("r", TestResult { candidate, outcome: :pass, tester_id, recorded_at: Moment.epoch() })
+fn pass_by(tester_id: Str, candidate: Int, revision: Int = 0) -> Private<TestResult> {
+  Private("r", TestResult {
+    candidate,
+    outcome: :pass,
+    tester_id,
+    recorded_at: Moment.epoch(),
+    revision,
+  })
 }
 
 fn changing(number: Int, changed: [Text]) -> Candidate {
@@ -93,10 +99,32 @@ test "a check is never erased" {
   expect not is_allowed("mia", db => db.checks.remove(("r", 1)))
 }
 
-test "no edit to a check makes it pass" {
-  var reopened = sample_state()
-  reopened.checks.put(("r", 1), covering(1, "search"))
-  expect not is_allowed_from(reopened, "mia", db => db.checks.put(("r", 1), covering(1, "cart")))
+fn edited(check: Check) -> Check {
+  Check { ..check, edits: [rows.CheckEdit { editor_name: "Mia", candidate: 2 }] }
+}
+
+test "a check's edits are never forgotten, and new areas take one" {
+  expect is_allowed("mia", db => db.checks.put(("r", 1), edited(covering(1, "mail"))))
+  expect not is_allowed("mia", db => db.checks.put(("r", 1), covering(1, "mail")))
+  expect not is_allowed("mia", db => db.checks.put(("r", 2), edited(covering(2, "mail"))))
+
+  var before = sample_state()
+  before.checks.put(("r", 2), edited(covering(2, "cart")))
+  expect not is_allowed_from(before, "mia", db => db.checks.put(("r", 2), covering(2, "cart")))
+}
+
+test "no pass is taken for an edit that's still to come, and no edit could cash one in" {
+  early = pass_by("tom", 2, revision: 1)
+  expect not is_allowed("tom", db => db.results.put(("r", 1, "b"), early))
+
+  var before = sample_state()
+  before.candidates.put(("r", 3), changing(3, ["cart"]))
+  before.results.put(("r", 1, "b"), early)
+  expect not is_allowed_from(
+    before,
+    "mia",
+    db => db.checks.put(("r", 1), edited(covering(1, "mail"))),
+  )
 }
 
 test "a check only covers areas that exist" {

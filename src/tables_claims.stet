@@ -39,6 +39,7 @@ pub spec fn State.is_fully_passed(self, release_id: Str) -> Bool {
     check.is_dropped
       or standing.has_standing_pass(
         check.areas,
+        check.edits,
         candidates,
         @saved_results(release_id, check.number),
       )
@@ -55,6 +56,18 @@ pub spec fn State.is_numbered(self) -> Bool {
 }
 
 pub proof fn new_state_is_numbered() { claim State {}.is_numbered() }
+
+// No result is of a revision that its check hasn't had yet. `State.rules` shows that every change
+// keeps this true, and results from before there were revisions have 0.
+pub spec fn State.revisions_exist(self) -> Bool {
+  every key: (Text, Int, Text) {
+    if @results.row(key) is some(row) and row.read(private_rows.read_as(key.0)) is some(recorded) {
+      recorded.revision <= (@checks.row((key.0, key.1))?.edits.size else 0)
+    }
+  }
+}
+
+pub proof fn new_state_has_no_revisions() { claim State {}.revisions_exist() }
 
 // That check has `added` after its earlier results, and every other check's are as they were.
 pub spec fn State.has_added_result(
@@ -156,6 +169,13 @@ proof fn other_rows_stay(before: State, after: State, key: (Text, Int, Text), ot
   prove every it in before.results.entries() { it.0 == key or after.results.entries().has(it) }
   prove every it in after.results.entries() { it.0 == key or before.results.entries().has(it) }
   is_filtered(earlier, after.results.entries(), it => it.0 == other.0 and it.1 == other.1)
+}
+
+pub proof fn no_result_is_ahead(db: State, release_id: Text, number: Int) {
+  require db.revisions_exist()
+  claim every it in db.saved_results(release_id, number) {
+    it.revision <= (db.saved_check(release_id, number)?.edits.size else 0)
+  }
 }
 
 pub proof fn candidates_count_up(db: State, release_id: Text) {

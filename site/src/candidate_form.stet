@@ -86,7 +86,7 @@ view Preview(release_id: Text, changed: List<Text>) {
 }
 
 fn forecast(entry: Entry, changed: [Text]) -> Forecast {
-  entry.verdict.status.forecast(entry.details.areas, changed)
+  entry.verdict.status.forecast(entry.verdict.is_reopened_by_edit, entry.details.areas, changed)
 }
 
 fn counted(count: Int, one: Str, several: Str) -> Text {

@@ -52,8 +52,9 @@ pub view EditCheckDialog(
     >
       <h2>"Edit check #{entry.number}"</h2>
       <CheckFields check={edit @draft} tags={tags} teammates={teammates}/>
+      <label><input type="checkbox" name="is_wording_only"/>"Wording only"</label>
       <p class="muted">
-        "Its results are kept, and are judged by the areas ticked here. To test something different, add a new check instead."
+        "A new title or new steps reopen this check, unless you tick that. Changing its areas always does."
       </p>
       <footer>
         <button type="button" on.click={on.close()}>"Cancel"</button>

@@ -55,11 +55,12 @@ fn columns(builds: [Build]) -> List<Column> {
 }
 
 view StepCell(step: Step) {
-  words = describe(step.status, step.was_reopened, step.was_tested)
+  was_reopened = step.was_reopened or step.was_edited
+  words = describe(step.status, was_reopened, step.was_tested)
 
   <span class="step is-{step.status.name}" data-tip={words}>
     <span class="sr-only">{words}</span>
-    if step.was_reopened { <StatusIcon status={:reopened}/> }
+    if was_reopened { <StatusIcon status={:reopened}/> }
     if step.was_tested { <StatusIcon status={step.status}/> }
   </span>
 }

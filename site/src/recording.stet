@@ -4,7 +4,7 @@ import widgets/dialog
 import widgets/toasts
 import ../../src/checklist { Entry }
 import ../../src/releases { Summary }
-import ../../src/results
+import ../../src/results { Receipt, Shown }
 import ../../src/rows { Note, Outcome }
 import ./under_test
 
@@ -75,10 +75,14 @@ pub view ResultForm(release: Summary, entry: Entry) {
 
 fn record(release: Summary, entry: Entry, outcome: Outcome, note: Note) {
   candidate = under_test.candidate(release) else panic("the buttons are only drawn for a candidate")
-  verdict = await Server.results.record(release.id, entry.number, candidate.number, outcome, note)
+  shown = Shown { revision: entry.revision }
+  Receipt { verdict, caveat } =
+    await Server.results.record(release.id, entry.number, candidate.number, outcome, note, shown)
   verb = if outcome is :pass { "passed" } else { "failed" }
   saved = "You {verb} “{entry.details.title}” on {candidate.name}"
-  if (outcome, verdict.status) is (:pass, :passed) | (:failure, :failed) {
+  if caveat is some(words) {
+    toasts.show("{saved}, but {words}.", kind: :warning, duration: 15s)
+  } else if (outcome, verdict.status) is (:pass, :passed) | (:failure, :failed) {
     toasts.show("{saved}.")
   } else {
     toasts.show(
