@@ -1,0 +1,54 @@
+// A pass only clears the failures that had reached its tester's screen.
+import test_tabs { css }
+import server/scenarios { wait }
+import ./main { play }
+import ./results
+import ./shipping
+import ./shop { checkout, passed_shop }
+
+with scenarios
+
+test "a failure that overtakes a pass stands, until its tester has seen it and passes again"
+    with test_tabs {
+  play(() => {
+    shop = passed_shop()
+    shop.enter_candidate("Cart")
+    (screen, button) = each(("", "Pass on RC2: Checkout"), ("/checks/1", "Pass on RC2"))
+    tab = shop.open(shop.tom, screen)
+    tab.set_network(each(:offline, :late_request(5s)))
+    tab.click(button)
+    _ = shop.mia.send(Server.results.record(shop.id, checkout, 2, :failure, "Total is wrong"))
+    tab.set_network(:ok)
+    wait(10s)
+    past = shop.tom.send(Server.results.list(shop.id, checkout))
+    expect past.map(it => it.outcome) == [:pass, :failure, :pass]
+    expect shop.status(checkout) == :failed
+    expect tab.is_visible("Total is wrong")
+    expect tab.has_text(
+      css(".toasts"),
+      "on RC2, but Mia's failure stands, since it hadn't reached your screen.",
+    )
+    expect shop.mia.send(Server.shipping.ship(shop.id, 2)) fails e and e.kind is :invalid
+
+    tab.click(button)
+    expect shop.status(checkout) == :passed
+    expect tab.is_visible(
+      "Tom passed it on RC2. Mia failed it on RC2, and that was cleared without a fix."
+    )
+  })
+}
+
+test "a row shows every failure that its Pass button would clear" with test_tabs {
+  play(() => {
+    shop = passed_shop()
+    shop.fail_check(checkout, 1, "Long since cleared")
+    shop.pass([checkout], 1)
+    _ = shop.mia.send(Server.results.record(shop.id, checkout, 1, :failure, "Total is wrong"))
+    shop.fail_check(checkout, 1, "No receipt")
+    tab = shop.open(shop.tom)
+    expect tab.texts(css(".note")) == ["No receipt", "Total is wrong"]
+    expect tab.texts(css(".reason")) == ["Tom failed it on RC1.", "Mia failed it on RC1."]
+    tab.click("Pass on RC1: Checkout")
+    expect shop.status(checkout) == :passed
+  })
+}
