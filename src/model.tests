@@ -39,12 +39,14 @@ type Step =
 
 type Steps = List<Step> where it.size <= 16
 
+data ModelFailure { candidate: Int, is_seen: Bool = false }
+
 // Each begins with a pass on RC1. Unlike the server, this forgets a failure once it's cleared,
 // and every result at an edit.
 data ModelCheck {
   covered: List<Part>,
   passed_on: List<Int> = [1],
-  failed_on: List<Int> = [],
+  failures: List<ModelFailure> = [],
   last_tested: Int = 1,
   edited_on: Int = 0,
   on_screen: Shown = Shown {},
@@ -65,14 +67,14 @@ fn Model.next_change(self, check: ModelCheck, tested: Int) -> Int? {
 }
 
 fn Model.status(self, check: ModelCheck) -> Status {
-  if check.failed_on.any(it => @next_change(check, it) is none) { return :failed }
+  if check.failures.any(it => @next_change(check, it.candidate) is none) { return :failed }
   if check.passed_on.any(it => @next_change(check, it) is none) { :passed } else { :reopened }
 }
 
 fn Model.reopen(edit self, which: Which) {
   newest = @changes.size
   edit check = @checks[Int(which)]
-  (check.passed_on, check.failed_on, check.edited_on) = ([], [], newest)
+  (check.passed_on, check.failures, check.edited_on) = ([], [], newest)
   check.has_unseen_edit = true
 }
 
@@ -84,6 +86,7 @@ fn take_step(shop: Shop, edit model: Model, step: Step) {
       if screen is :fresh {
         check.on_screen = shop.shown(Int(which) + 1)
         check.has_unseen_edit = false
+        for edit failure in check.failures { failure.is_seen = true }
       }
 
       recording =
@@ -95,10 +98,13 @@ fn take_step(shop: Shop, edit model: Model, step: Step) {
 
       _ = shop.tom.send(recording)
       check.last_tested = max(check.last_tested, tested)
-      if outcome is :failure { return check.failed_on.push(tested) }
+      if outcome is :failure {
+        return check.failures.push(ModelFailure { candidate: tested })
+      }
+
       if tested < check.edited_on or check.has_unseen_edit { return }
       check.passed_on.push(tested)
-      check.failed_on.retain(it => it > tested)
+      check.failures.retain(it => it.candidate > tested or not it.is_seen)
     }
     :enter(changed) => {
       shop.enter_candidate(changed?.title else "")
@@ -166,6 +172,26 @@ fn Model.required_statuses(self) -> List<Status> {
 
 test "the server agrees with a plain model" (steps: Steps) with scenarios {
   set_time_limit(5m)
+  play_steps(steps)
+}
+
+// Generated steps seldom land on one check often enough to cross like this.
+test "the server agrees with the model on every way that three results can cross" with scenarios {
+  set_time_limit(5m)
+  play_steps(
+    List.filled_by(
+      3,
+      _ => each(
+        Step.record(:checkout, :previous, :failure, :stale),
+        :record(:checkout, :newest, :failure, :fresh),
+        :record(:checkout, :newest, :pass, :stale),
+        :record(:checkout, :previous, :pass, :fresh),
+      ),
+    )
+  )
+}
+
+fn play_steps(steps: [Step]) {
   play(() => {
     shop = planned_shop()
     shop.enter_candidate("")
