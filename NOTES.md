@@ -3,7 +3,6 @@
 ## Open questions
 The owner has ruled that these are faults. Each says what the app does until it's mended.
 
-- **May a pass clear a failure that its tester never saw?** It does, if it's saved afterward, on the same candidate or a newer one. That includes a pass that was pressed first and delayed by the network. If no candidate changed the check's areas in between, its row still mentions the failure, but the release can ship. The alternative is that a pass only clears the failures that its tester was shown.
 - **May two people have one name?** They may, and anyone can change theirs. So a tester can take the manager's name, and his results and activity then read as hers, even in a release that has shipped. The alternative is to keep names distinct within a team, or to let only managers change them.
 
 ## Rules that must always hold
@@ -22,6 +21,7 @@ Passes:
 - A new candidate reopens only the checks that cover an area that it changed.
 - No edit to a check ever turns it from not passed to passed.
 - A result stays with the candidate that the tester saw, even if a newer one was entered before it arrived.
+- A pass never clears a failure that hadn't reached its tester's screen.
 - A pass on an older candidate never clears a failure on a newer one.
 - A check's results count in the order that they were saved, whatever the clock says.
 - A result is never changed or removed. A mistake is corrected by recording another.
@@ -46,7 +46,8 @@ Shipping:
 - A late failure on an older candidate blocks a pass on a newer one, if none of the check's areas changed between the two.
 - An area that's named later is taken as unchanged by earlier candidates.
 - If several candidates changed a check's areas since it was last tested, the first is the one that reopened it.
-- A failing check shows its open failure that was recorded last. Any other shows the last result on the newest candidate that has one, and a passed check leaves out those that an edit outdated.
+- A pass that a failure overtook is saved, the check goes on failing, and its tester is told whose failure stands. Passing it again clears that.
+- A failing check shows its open failure that was recorded last, and its row lists the other open ones, since Pass clears them too. Any other check shows the last result on the newest candidate that has one, and a passed check leaves out those that an edit outdated.
 - The manager can tick an area that she missed on any candidate but the first. The History and Candidates screens then read as if it had always been ticked, and they follow edits to a check's areas too.
 - The manager can drop a check and restore it. A dropped check stays on the list, keeps its results and takes no new ones. If the check or its standing has changed since she looked, she has to press again.
 - A check can be assigned to someone, but anyone on the team can record its result.

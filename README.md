@@ -13,6 +13,7 @@ NOTES.md has the rules, and the questions that the brief left open.
 - A check counts as passed exactly when it has a pass that no later candidate's changes touch and no edit has outdated, and no uncleared failure that's just as current.
 - A check never counts as passed if a candidate has changed one of its areas since it was last tested, and a candidate that changes none of them leaves it just as it stood.
 - Once an edit has reopened a check, it only counts as passed with a pass of the edited check, on the candidate that was then the newest or a later one. If all its results are from before the edit, it needs repeating, and with none it's untested.
+- A failure that's still current keeps its check failing until there's a pass whose screen had it. Passes that were saved before the app kept track of that clear every earlier failure, as they did then.
 - Passes on older candidates never hide a failure on the newest.
 - The candidate that's picked as having reopened a check is the first to change its areas after its newest result.
 - The result that's picked for a failing check is its last open failure, and for any other it's the last on the newest tested candidate. A passed check's is never one that an edit outdated.
@@ -20,7 +21,7 @@ NOTES.md has the rules, and the questions that the brief left open.
 
 It shows these of the server's queries and mutations:
 - A result is taken exactly when it comes from the team of an open release, for a candidate that exists and a check that hasn't been dropped, with a note if it's a failure, and doesn't say that its screen showed more than is saved.
-- It's saved with the check, candidate, outcome and note that were sent, under the sender's account. It goes after that check's earlier results, whatever the clock says, and no other check's results change. Reading a check's results finds them all, in that order.
+- It's saved with the check, candidate, outcome and note that were sent, and how many results its screen had, under the sender's account. It goes after that check's earlier results, whatever the clock says, and no other check's results change. Reading a check's results finds them all, in that order.
 - A release ships exactly when it's open, its manager names its newest candidate, and it has checks that all have a standing pass, leaving out dropped ones.
 - A new check or candidate is saved with just the areas that were ticked, and ticking a missed area adds just that one to the candidate.
 - An edit is saved as reopening its check exactly when it changes the areas, or changes the title or steps without "Wording only". It's saved with its editor's name and the newest candidate.
@@ -55,7 +56,7 @@ These are checked on every save, and on the stored rows when a build with new ru
 ## What's only tested
 - That the page sends the candidate that the tester's screen named, and what it showed of the check, through live updates, reloads and slow or lost requests, and that a result is saved once through a crash.
 - That each screen draws what it was sent, and that the preview adds up its forecasts.
-- The rest of the wording: which areas a reason names, that a failure was cleared without a fix, why a listed result no longer counts, and the activity.
+- The rest of the wording: which areas a reason names, that a failure was cleared without a fix, why a listed result no longer counts, what a tester is told of a pass that falls short, a row's other open failures, and the activity.
 - That allowed actions other than recording and shipping succeed, that an edit or a copy saves what was asked for, and that someone's list has all their releases.
 - That a name which reads as another's is refused, and so is an edit or a drop from a screen that's out of date.
 - That no reply tells an outsider about a release or its failures. Its tables can only be read after a permission check, but what each query and mutation then sends is tested.

@@ -16,6 +16,11 @@ pub data Entry {
   is_mine: Bool,
   is_dropped: Bool,
   verdict: Verdict,
+  result_count: Size,
+
+  // A row shows these too, since its Pass button clears them. Only `list` fills this in, as a
+  // check's own screen has all of its results.
+  other_failures: List<Verdict> = [],
 }
 
 spec fn Entry.is_true_of(self, db: State, release_id: Str, check: Check) -> Bool {
@@ -24,6 +29,7 @@ spec fn Entry.is_true_of(self, db: State, release_id: Str, check: Check) -> Bool
     and @details.areas == check.areas
     and @details.steps == check.steps
     and @revision == check.edits.size
+    and @result_count == db.saved_results(release_id, check.number).size
     and @is_dropped == check.is_dropped
     and @verdict.is_true_of(db, release_id, check)
 }
@@ -38,7 +44,23 @@ export query list(user: User, db: State, release_id: Text) -> List<Entry> {
 
   viewer = db.viewer(user, release_id)
   ledger = Ledger(db, viewer)
-  db.checks_of(viewer).map(check => entry(db, viewer, ledger, check))
+  db.checks_of(viewer).map(check => {
+    var row = entry(db, viewer, ledger, check)
+    if row.verdict.status is :failed and row.result_count > 1 {
+      row.other_failures = other_failures(db, viewer, ledger, check)
+    }
+
+    row
+  })
+}
+
+// The verdict tells of the first.
+fn other_failures(db: State, viewer: Viewer, ledger: Ledger, check: Check) -> List<Verdict> {
+  ledger.open_failures(db, viewer, check)[1..].map(failure => Verdict {
+    status: :failed,
+    reason: ledger.why_it_stands(db, failure),
+    note: failure.note,
+  })
 }
 
 export query one(user: User, db: State, release_id: Text, number: Int) -> Entry {
@@ -67,5 +89,6 @@ pub fn entry(db: State, viewer: Viewer, ledger: Ledger, check: Check) -> Entry {
     is_mine: details.tester_id == viewer.user_id,
     is_dropped: check.is_dropped,
     verdict: ledger.verdict(db, viewer, check),
+    result_count: db.results_of(viewer, check.number).size,
   }
 }

@@ -133,7 +133,7 @@ test "a tester is told that his pass missed an edit, even if another pass stands
     shop.edit_check(checkout, it => { it.title = "Guest checkout" })
     shop.pass([checkout], 1)
     receipt = shop.tom.send(late)
-    expect receipt.caveat == "that doesn't count, since Mia has edited the check"
+    expect receipt.caveats == ["that doesn't count, since Mia has edited the check"]
     expect receipt.verdict.status == :passed and receipt.verdict.note == ""
   })
 }

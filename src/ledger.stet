@@ -60,8 +60,15 @@ pub fn Ledger.verdict(self, db: State, viewer: Viewer, check: Check) -> Verdict 
   }
 }
 
-// A pass clears a failure even if its tester never saw that one. So if nothing was fixed in
-// between, the manager should hear of it before she ships.
+// The last to be recorded comes first.
+pub fn Ledger.open_failures(self, db: State, viewer: Viewer, check: Check) -> List<TestResult> {
+  results = db.results_of(viewer, check.number)
+  first = standing.unchanged_since(standing.changes_to(check.areas, @candidates))
+  standing.open_failures(check.edits, results, first).map(at => copy results[at])
+}
+
+// If a pass cleared a failure though nothing was fixed in between, the manager should hear of it
+// before she ships.
 fn Ledger.disagreement(
   self,
   db: State,
@@ -78,7 +85,7 @@ fn Ledger.disagreement(
   cleared.map(failure => " {@retell(db, failure)}, and that was cleared without a fix.") else ""
 }
 
-fn Ledger.why_it_stands(self, db: State, recorded: TestResult) -> Text {
+pub fn Ledger.why_it_stands(self, db: State, recorded: TestResult) -> Text {
   if recorded.candidate == @candidates.size { return "{@retell(db, recorded)}." }
   "{@retell(db, recorded)}, and its areas haven't changed since."
 }

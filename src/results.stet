@@ -8,10 +8,10 @@ import ./standing
 import ./state { State }
 
 // What a tester's screen had of a check. A call that leaves it out is taken to have seen nothing.
-pub data Shown { revision: Revision = 0 }
+pub data Shown { revision: Revision = 0, result_count: Size = 0 }
 
-// `verdict` is how the check stands afterward. `caveat` finishes "You passed it, but".
-pub data Receipt { verdict: Verdict, caveat: Text? }
+// `verdict` is how the check stands afterward. Each caveat finishes "You passed it, but".
+pub data Receipt { verdict: Verdict, caveats: List<Text> }
 
 // `candidate` is the one that the tester saw, which needn't be the newest any more.
 export mutation record(
@@ -29,6 +29,7 @@ export mutation record(
       and (old db).saved_check(release_id, number) is some(saved)
       and not saved.is_dropped
       and shown.revision <= saved.edits.size
+      and shown.result_count <= (old db).saved_results(release_id, number).size
       and (old db).saved_candidate(release_id, candidate) is not none
       and (outcome is :pass or not note.is_blank()))
 
@@ -41,6 +42,8 @@ export mutation record(
       tester_id: old tx.user_id,
       recorded_at: old tx.now,
       revision: if outcome is :pass { shown.revision } else { saved.edits.size },
+      position: (old db).saved_results(release_id, number).size,
+      seen: shown.result_count,
     }
 
     db.has_added_result(old db, release_id, number, sent)
@@ -58,7 +61,8 @@ export mutation record(
     fail calls.invalid("That check has been dropped, so it needs no result.")
   }
 
-  if shown.revision > check.edits.size {
+  position = db.results_of(viewer, number).size
+  if shown.revision > check.edits.size or shown.result_count > position {
     fail calls.invalid("Your screen doesn't match what's saved. Reload it, and try again.")
   }
 
@@ -73,13 +77,26 @@ export mutation record(
     tester_id: tx.user_id,
     recorded_at: tx.now,
     revision: if outcome is :pass { shown.revision } else { check.edits.size },
+    position,
+    seen: shown.result_count,
   }
 
   db.add_result(edit tx, viewer, number, recorded)
   db.log(edit tx, viewer, "{outcome.verb()} “{check.title}” on {tested.name}")
   ledger = Ledger(db, viewer)
-  caveat = outdating_edit(ledger, check, recorded).map(why => "that doesn't count, since {why}")
-  Receipt { verdict: ledger.verdict(db, viewer, check), caveat }
+  var caveats = List<Text>()
+  if outdating_edit(ledger, check, recorded) is some(why) {
+    caveats.push("that doesn't count, since {why}")
+  }
+
+  if outcome is :pass
+      and ledger.open_failures(db, viewer, check).first() is some(failure)
+      and failure.position >= shown.result_count {
+    tester = account.name_of(db, failure.tester_id)
+    caveats.push("{tester}'s failure stands, since it hadn't reached your screen")
+  }
+
+  Receipt { verdict: ledger.verdict(db, viewer, check), caveats }
 }
 
 // Says which edit keeps a result from counting, if one does.

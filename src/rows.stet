@@ -88,6 +88,11 @@ pub data TestResult {
   // A pass is of the revision that its tester's screen showed. A failure is of the one that the
   // check had when it was saved, since the fault may be there whatever the screen said.
   revision: Revision = 0,
+
+  // How many results its check had before it, and how many of those had reached its tester's
+  // screen. A pass from before these were saved has no `seen`, and clears every earlier failure.
+  position: Size = 0,
+  seen: Size? = none,
 }
 
 // `deed` finishes a sentence that begins with the person's name, as in "shipped RC3".

@@ -191,7 +191,8 @@ fn State.sorts_after_results(self, key: (Text, Int, Text)) -> Bool {
   earlier.all(it => it.2 < key.2)
 }
 
-// A pass for a candidate or a revision that's still to come would stand through its changes.
+// A pass for a candidate or a revision that's still to come would stand through its changes, and
+// one that didn't say what its screen had would clear every failure.
 fn results_are_genuine(before: State, after: State, tx: Tx) -> Bool {
   after.results.all_changes(before.results, (key, _, now) => {
     (release_id, number, _) = key
@@ -203,6 +204,8 @@ fn results_are_genuine(before: State, after: State, tx: Tx) -> Bool {
       and before.checks.get((release_id, number)) is some(check)
       and not check.is_dropped
       and recorded.revision <= check.edits.size
+      and recorded.seen is some(count)
+      and count <= recorded.position
       and before.candidates.has((release_id, recorded.candidate))
   })
 }

@@ -81,7 +81,10 @@ pub fn Shop.enter_candidate(self, changed: Str) {
 }
 
 // Returns what a screen that's up to date has of a check.
-pub fn Shop.shown(self, number: Int) -> Shown { Shown { revision: @entry(number).revision } }
+pub fn Shop.shown(self, number: Int) -> Shown {
+  entry = @entry(number)
+  Shown { revision: entry.revision, result_count: entry.result_count }
+}
 
 // Has Tom pass each of these checks.
 pub fn Shop.pass(self, numbers: [Int], candidate: Int) {

@@ -50,10 +50,9 @@ pub fn given(changes: [Int], edits: [CheckEdit], results: [TestResult]) -> Stand
     return :reopened(newest, number)
   }
 
-  // Every result since the areas last changed is about the same code.
-  unchanged_since = changes.max() else 0
-  if open_failure(edits, results, unchanged_since) is some(failure) { return :failed(failure) }
-  if newest_result(edits, results) is some(pass) and pass.candidate >= unchanged_since {
+  first = unchanged_since(changes)
+  if open_failures(edits, results, first).first() is some(at) { return :failed(results[at]) }
+  if newest_result(edits, results) is some(pass) and pass.candidate >= first {
     return :passed(pass)
   }
 
@@ -67,6 +66,9 @@ pub fn survives_edits(recorded: TestResult, edits: [CheckEdit]) -> Bool {
   recorded.revision >= edits.size
     and (recorded.outcome is :failure or recorded.candidate >= last.candidate)
 }
+
+// Every result since the areas last changed is about the same code.
+pub fn unchanged_since(changes: [Int]) -> Int { changes.max() else 0 }
 
 pub fn first_change_after(tested: Int, changes: [Int]) -> Int? {
   changes.filter(number => number > tested).min()
@@ -98,44 +100,46 @@ fn newest_result(edits: [CheckEdit], results: [TestResult]) -> read TestResult? 
   results.last_where(it => it.candidate == number and survives_edits(it, edits))
 }
 
-// Returns the last failure, on candidate `first` or a newer one, that no pass has cleared.
-fn open_failure(edits: [CheckEdit], results: [TestResult], first: Int) -> TestResult? {
-  claim (result is not none) == any at in 0..results.size {
-    is_uncleared_failure(edits, results, at) and results[at].candidate >= first
-  }
+// Returns the indexes of the failures, on candidate `first` or a newer one, that no pass has
+// cleared. The last to be recorded comes first.
+pub fn open_failures(edits: [CheckEdit], results: [TestResult], first: Int) -> List<Int> {
+  claim are_open_failures(result, 0, edits, results, first)
 
-  claim if result is some(failure) {
-    any at in 0..results.size {
-      results[at] == failure
-        and failure.candidate >= first
-        and is_uncleared_failure(edits, results, at)
-        and every later in at + 1..results.size {
-          not is_uncleared_failure(edits, results, later) or results[later].candidate < first
-        }
-    }
-  }
+  var open = List<Int>()
 
-  var cleared_through = first - 1
+  // For each candidate, the last position that a later pass on it had seen.
+  var cleared = Map<Int, Int>()
   for index, recorded in reverse results {
-    invariant cleared_through >= first - 1
+    invariant are_open_failures(open, index, edits, results, first)
     invariant every at in index..results.size {
-      results[at].candidate <= cleared_through or not follows_edits(results[at], edits)
+      it = results[at]
+      if it.outcome is :pass and it.candidate >= first and follows_edits(it, edits) {
+        cleared.get(it.candidate) is some(through) and through >= last_seen(it)
+      }
     }
 
-    invariant every at in index..results.size {
-      not is_uncleared_failure(edits, results, at) or results[at].candidate < first
+    invariant every candidate, through in cleared {
+      any at in index..results.size {
+        it = results[at]
+        it.outcome is :pass
+          and follows_edits(it, edits)
+          and it.candidate == candidate
+          and last_seen(it) == through
+      }
     }
 
-    invariant cleared_through == first - 1 or any at in index..results.size {
-      results[at].outcome is :pass
-        and results[at].candidate == cleared_through
-        and follows_edits(results[at], edits)
+    if recorded.candidate < first or not survives_edits(recorded, edits) { continue }
+    if recorded.outcome is :pass {
+      through = last_seen(recorded)
+      cleared[recorded.candidate] = max(through, cleared.get(recorded.candidate) else through)
+    } else if not cleared.any(
+      (candidate, through) => candidate >= recorded.candidate and through >= recorded.position
+    ) {
+      open.push(index)
     }
-
-    if recorded.candidate <= cleared_through or not survives_edits(recorded, edits) { continue }
-    if recorded.outcome is :failure { return recorded }
-    cleared_through = recorded.candidate
   }
 
-  none
+  open
 }
+
+fn last_seen(pass: TestResult) -> Int { pass.seen.map(count => count - 1) else Int.max_value() }

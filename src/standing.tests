@@ -10,6 +10,7 @@ fn builds(changes: [Str]) -> List<Candidate> {
   })
 }
 
+// These don't say what their screens had, like the results that earlier builds saved.
 fn recorded(outcome: Outcome, candidate: Int) -> TestResult {
   TestResult { candidate, outcome, tester_id: "tom", recorded_at: Moment.epoch() }
 }
@@ -72,4 +73,11 @@ test "of several results on the newest tested candidate, the last is shown" {
   results = [failure_on(2), pass_on(2), unas, pass_on(1)]
   expect checkout(["", ""], results) == :passed(unas)
   expect checkout(["", "", "cart"], results) == :reopened(unas, 3)
+}
+
+test "a failure that an earlier build saved is only cleared from a screen that had it" {
+  blind = TestResult { ..pass_on(1), position: 1, seen: 0 }
+  informed = TestResult { ..blind, seen: 1 }
+  expect checkout([""], [failure_on(1), blind]) == :failed(failure_on(1))
+  expect checkout([""], [failure_on(1), informed]) == :passed(informed)
 }

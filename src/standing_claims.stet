@@ -29,6 +29,7 @@ pub spec fn follows_edits(recorded: TestResult, edits: [CheckEdit]) -> Bool {
 }
 
 // Only a pass that's recorded afterward, on the same candidate or a newer one, clears a failure.
+// Its tester's screen has to have had that failure.
 spec fn is_uncleared_failure(edits: [CheckEdit], results: [TestResult], at: Int) -> Bool {
   0 <= at < results.size
     and results[at].outcome is :failure
@@ -37,6 +38,27 @@ spec fn is_uncleared_failure(edits: [CheckEdit], results: [TestResult], at: Int)
       results[later].outcome is :failure
         or results[later].candidate < results[at].candidate
         or not follows_edits(results[later], edits)
+        or (results[later].seen is some(count) and count <= results[at].position)
+    }
+}
+
+// `found` has the index of each uncleared failure from `start` on, beginning with the last.
+pub spec fn are_open_failures(
+  found: [Int],
+  start: Int,
+  edits: [CheckEdit],
+  results: [TestResult],
+  first: Int,
+) -> Bool {
+  (every at in found {
+    start <= at <= found[0]
+      and is_uncleared_failure(edits, results, at)
+      and results[at].candidate >= first
+  })
+    and every at in start..results.size {
+      if is_uncleared_failure(edits, results, at) and results[at].candidate >= first {
+        found.has(at)
+      }
     }
 }
 
@@ -177,6 +199,25 @@ pub proof fn old_pass_never_hides_failure(
         and failure.revision == edits.size
         and candidates.all(it => it.number <= failure.candidate)
         and results.all(it => it.outcome is :failure or it.candidate < failure.candidate) {
+      of(areas, edits, candidates, results) is :failed(_)
+    }
+  }
+}
+
+// Nobody ships over a failure that no passing tester was shown, in whatever order they were saved.
+pub proof fn unseen_failure_stands(
+  areas: [Text],
+  edits: [CheckEdit],
+  candidates: [Candidate],
+  results: [TestResult],
+) {
+  claim every failure in results {
+    if failure.outcome is :failure
+        and failure.revision == edits.size
+        and still_applies(failure, areas, candidates)
+        and results.all(
+          it => it.outcome is :failure or (it.seen is some(count) and count <= failure.position)
+        ) {
       of(areas, edits, candidates, results) is :failed(_)
     }
   }

@@ -13,13 +13,19 @@ fn sample_state() -> State {
   sample
 }
 
-fn pass_by(tester_id: Str, candidate: Int, revision: Int = 0) -> Private<TestResult> {
+fn pass_by(
+  tester_id: Str,
+  candidate: Int,
+  revision: Int = 0,
+  seen: Size? = 0,
+) -> Private<TestResult> {
   Private("r", TestResult {
     candidate,
     outcome: :pass,
     tester_id,
     recorded_at: Moment.epoch(),
     revision,
+    seen,
   })
 }
 
@@ -166,6 +172,11 @@ test "the team records results in their own names, for what exists" {
   expect not is_allowed("sam", db => db.results.put(("r", 1, "b"), pass_by("sam", 2)))
   expect not is_allowed("tom", db => db.results.put(("r", 1, "b"), pass_by("tom", 3)))
   expect not is_allowed("tom", db => db.results.put(("r", 2, "b"), pass_by("tom", 2)))
+}
+
+test "a new result says what its screen had, and that's no more than there was" {
+  expect not is_allowed("tom", db => db.results.put(("r", 1, "b"), pass_by("tom", 2, seen: none)))
+  expect not is_allowed("tom", db => db.results.put(("r", 1, "b"), pass_by("tom", 2, seen: 2)))
 }
 
 test "a dropped check takes no results" {

@@ -1,10 +1,11 @@
 // A pass only clears the failures that had reached its tester's screen.
 import test_tabs { css }
 import server/scenarios { wait }
-import ./main { play }
-import ./results
+import ./main { play, race }
+import ./results { Shown }
 import ./shipping
 import ./shop { checkout, passed_shop }
+import ./checklist
 
 with scenarios
 
@@ -50,5 +51,43 @@ test "a row shows every failure that its Pass button would clear" with test_tabs
     expect tab.texts(css(".reason")) == ["Tom failed it on RC1.", "Mia failed it on RC1."]
     tab.click("Pass on RC1: Checkout")
     expect shop.status(checkout) == :passed
+  })
+}
+
+test "a pass clears the failure that it saw, and not the one that came after" {
+  play(() => {
+    shop = passed_shop()
+    shop.fail_check(checkout, 1, "No receipt")
+    late = Server.results.record(shop.id, checkout, 1, :pass, "", shop.shown(checkout))
+    _ = shop.mia.send(Server.results.record(shop.id, checkout, 1, :failure, "Total is wrong"))
+    expect shop.tom.send(late).verdict.note == "Total is wrong"
+    expect shop.tom.send(Server.checklist.list(shop.id))[0].other_failures.is_empty()
+  })
+}
+
+test "when a pass races a failure, the failure stands whichever is saved first" {
+  play(() => {
+    shop = passed_shop()
+    passing = Server.results.record(shop.id, checkout, 1, :pass, "", shop.shown(checkout))
+    failing = Server.results.record(shop.id, checkout, 1, :failure, "Total is wrong")
+    (first, gap) = (each(0, 1), each(0ms, 1ms, 20ms))
+    simulate(only: [], () => {
+      _ = race(2, first, gap, i => if i == 0 {
+        shop.tom.send(passing)
+      } else {
+        shop.mia.send(failing)
+      })
+    })
+
+    expect shop.status(checkout) == :failed
+  })
+}
+
+test "a call can't say that its screen had results or edits that are still to come" {
+  play(() => {
+    shop = passed_shop()
+    ahead = each(Shown { result_count: 2 }, Shown { revision: 1 })
+    expect shop.tom.send(Server.results.record(shop.id, checkout, 1, :pass, "", ahead)) fails e
+      and e.message.starts_with("Your screen doesn't match")
   })
 }

@@ -84,7 +84,10 @@ def start_full_release(client, covered, changed):
 
 def pass_checks(client, release, numbers, candidate):
     for number in numbers:
-        client.call("results/record", **release, number=number, candidate=candidate, outcome="pass")
+        entry = client.call("checklist/one", **release, number=number)
+        shown = {"revision": entry["revision"], "result_count": entry["result_count"]}
+        tested = {"number": number, "candidate": candidate, "shown": shown}
+        client.call("results/record", **release, **tested, outcome="pass")
 
 
 def read_screens(client, release):

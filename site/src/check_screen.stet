@@ -55,7 +55,7 @@ view CheckScreen(id: Text, number: Int) at "/releases/{id}/checks/{number}" in R
         <p class="typed">{@entry.details.steps}</p>
       }
       if @release.may_record and not @entry.is_dropped {
-        <ResultForm release={@release} entry={@entry}/>
+        <ResultForm release={@release} entry={@entry} result_count={@past.size}/>
       }
     </section>
     <section class="stack">

@@ -125,8 +125,10 @@ view CheckRow(release: Summary, entry: Entry, on.fail) {
         <a href="/releases/{release.id}/checks/{entry.number}">{entry.details.title}</a>
         <AreaBadges names={entry.area_names}/>
       </div>
-      <p class="reason">{entry.verdict.reason}</p>
-      if not entry.verdict.note.is_blank() { <p class="typed note">{entry.verdict.note}</p> }
+      for i, verdict in [entry.verdict] + entry.other_failures key i {
+        <p class="reason">{verdict.reason}</p>
+        if not verdict.note.is_blank() { <p class="typed note">{verdict.note}</p> }
+      }
     </div>
     if entry.tester is some(name) { <small class="muted tester">"For {name}"</small> }
     if release.may_record and not entry.is_dropped {

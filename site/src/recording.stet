@@ -17,7 +17,7 @@ pub view QuickButtons(release: Summary, entry: Entry, on.fail) {
       <button
         class="small"
         aria-label="Pass on {candidate.name}: {entry.details.title}"
-        on.click={await record(release, entry, :pass, "")}
+        on.click={await record(release, entry, entry.result_count, :pass, "")}
       >
         <Icon name={icons.check} class="success"/>"Pass on {candidate.name}"
       </button>
@@ -34,7 +34,7 @@ pub view FailureDialog(release: Summary, entry: Entry, on.close) {
   <dialog.AlertDialog aria-label="Record a failure" on.close={on.close()}>
     <form
       on.submit={
-        await record(release, entry, :failure, form)
+        await record(release, entry, entry.result_count, :failure, form)
         on.close()
       }
     >
@@ -48,12 +48,13 @@ pub view FailureDialog(release: Summary, entry: Entry, on.close) {
   </dialog.AlertDialog>
 }
 
-pub view ResultForm(release: Summary, entry: Entry) {
+// `result_count` is how many results are listed beside the form.
+pub view ResultForm(release: Summary, entry: Entry, result_count: Size) {
   candidate = under_test.candidate(release) else return
 
   <form
     on.submit={
-      await record(release, entry, form)
+      await record(release, entry, result_count, form)
       form.reset()
     }
   >
@@ -73,15 +74,15 @@ pub view ResultForm(release: Summary, entry: Entry) {
   </form>
 }
 
-fn record(release: Summary, entry: Entry, outcome: Outcome, note: Note) {
+fn record(release: Summary, entry: Entry, result_count: Size, outcome: Outcome, note: Note) {
   candidate = under_test.candidate(release) else panic("the buttons are only drawn for a candidate")
-  shown = Shown { revision: entry.revision }
-  Receipt { verdict, caveat } =
+  shown = Shown { revision: entry.revision, result_count }
+  Receipt { verdict, caveats } =
     await Server.results.record(release.id, entry.number, candidate.number, outcome, note, shown)
   verb = if outcome is :pass { "passed" } else { "failed" }
   saved = "You {verb} “{entry.details.title}” on {candidate.name}"
-  if caveat is some(words) {
-    toasts.show("{saved}, but {words}.", kind: :warning, duration: 15s)
+  if not caveats.is_empty() {
+    toasts.show("{saved}, but {caveats.join(", and ")}.", kind: :warning, duration: 15s)
   } else if (outcome, verdict.status) is (:pass, :passed) | (:failure, :failed) {
     toasts.show("{saved}.")
   } else {
