@@ -34,6 +34,10 @@ pub fn signed_in(name: Str) -> TestClient {
   as_user(name).with_login(anonymous().post_call(signing_in))
 }
 
+pub fn set_own_name(person: TestClient, name: Str) {
+  _ = person.send(Server.account.rename(Edit.of(person.send(Server.account.me()).name, name)))
+}
+
 pub fn join_by_form(tab: BrowserTab, name: Str) {
   if not anyone_may_join {
     _ = invited(name)
