@@ -3,7 +3,7 @@
 ## Open questions
 The owner has ruled that these are faults. Each says what the app does until it's mended.
 
-- **May two people have one name?** They may, and anyone can change theirs. So a tester can take the manager's name, and his results and activity then read as hers, even in a release that has shipped. The alternative is to keep names distinct within a team, or to let only managers change them.
+- **May two people have one name?** They may, and anyone can change theirs. So a tester can take the manager's name, and his later results and activity then read as hers. The alternative is to keep names distinct within a team, or to let only managers change them.
 
 ## Rules that must always hold
 
@@ -25,6 +25,7 @@ Passes:
 - A pass on an older candidate never clears a failure on a newer one.
 - A check's results count in the order that they were saved, whatever the clock says.
 - A result is never changed or removed. A mistake is corrected by recording another.
+- No rename changes who a result says recorded it.
 - A candidate is never renamed or removed, and an area that's ticked on it is never unticked.
 - Every check covers at least one area, and an area that's in use is never removed.
 
@@ -52,6 +53,7 @@ Shipping:
 - The manager can drop a check and restore it. A dropped check stays on the list, keeps its results and takes no new ones. If the check or its standing has changed since she looked, she has to press again.
 - A check can be assigned to someone, but anyone on the team can record its result.
 - The results of someone who has left the team still count, and their checks become anyone's. If they're put back, so are those checks, unless they've been edited meanwhile.
+- A result, an edit or a line of activity keeps the name that its author had at the time. Those from before names were saved with them keep the name that he had at that upgrade.
 - A manager who hands a release over stays on as a tester. One who loses the role can only test, until an admin hands the release over.
 - An admin can hand a release to any manager, or take it over and then ship it, whether or not its manager has left.
 - A manager can disable any tester. That's the only way to stop someone on a shipped release's team from reading it.

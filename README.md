@@ -21,7 +21,7 @@ NOTES.md has the rules, and the questions that the brief left open.
 
 It shows these of the server's queries and mutations:
 - A result is taken exactly when it comes from the team of an open release, for a candidate that exists and a check that hasn't been dropped, with a note if it's a failure, and doesn't say that its screen showed more than is saved.
-- It's saved with the check, candidate, outcome and note that were sent, and how many results its screen had, under the sender's account. It goes after that check's earlier results, whatever the clock says, and no other check's results change. Reading a check's results finds them all, in that order.
+- It's saved with the check, candidate, outcome and note that were sent, and how many results its screen had, under the sender's account and present name. It goes after that check's earlier results, whatever the clock says, and no other check's results change. Reading a check's results finds them all, in that order.
 - A release ships exactly when it's open, its manager names its newest candidate, and it has checks that all have a standing pass, leaving out dropped ones.
 - A new check or candidate is saved with just the areas that were ticked, and ticking a missed area adds just that one to the candidate.
 - An edit is saved as reopening its check exactly when it changes the areas, or changes the title or steps without "Wording only". It's saved with its editor's name and the newest candidate.
@@ -39,7 +39,7 @@ And it shows that no mutation can break these, which are also checked on every s
 - A result is recorded by someone on the team, under their own account, for a candidate that exists and a check that hasn't been dropped. It goes after that check's earlier ones. It's never changed or removed, and nor is a line of the activity.
 - No edit to a check turns it from not passed to passed. Its edits are never forgotten, and its areas never change without one.
 - No check or candidate is erased, a candidate is never renamed and never loses a tick, and an area that's in use isn't removed.
-- Only a manager or an admin sets someone else's name.
+- Only a manager or an admin sets someone else's name, and no rename changes who a result says recorded it.
 
 ### Where the proofs stop
 - They begin with a call's arguments and its caller, and end with its result. Signing in, the network, the disk and the page are outside them, apart from the preview's forecast.

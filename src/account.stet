@@ -26,7 +26,7 @@ export query me(user: User, db: State) -> Me {
 // The first admin starts out as just "Admin".
 export mutation rename(user: User, edit db: State, change: Edit<UserName>) -> UserName {
   name = change.over(db.names.get(user.id) else panic("every account has a name"))
-  db.names.put(user.id, name)
+  db.set_name(user.id, name)
   name
 }
 

@@ -1,7 +1,6 @@
 // What has been done to a release, and by whom. The team can see here if a check was dropped or
 // narrowed on the way to shipping.
 import server/backend { User }
-import ./account
 import ./state { State }
 
 const page_size = 50
@@ -15,7 +14,7 @@ pub data LinePage { lines: List<Line>, next: Text? }
 export query list(user: User, db: State, release_id: Text, before: Text?) -> LinePage {
   page = db.events_of(db.viewer(user, release_id), before else "", page_size)
   lines = page.items.map(((id, event)) => {
-    Line { id, person: account.name_of(db, event.user_id), deed: event.deed, at: event.at }
+    Line { id, person: db.author_of(event), deed: event.deed, at: event.at }
   })
 
   LinePage { lines, next: page.next }

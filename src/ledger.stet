@@ -2,7 +2,6 @@
 part ledger_claims
 
 import ../share/statuses { Status }
-import ./account
 import ./areas
 import ./rows { Area, Candidate, Check, TestResult }
 import ./standing { Standing }
@@ -91,7 +90,7 @@ pub fn Ledger.why_it_stands(self, db: State, recorded: TestResult) -> Text {
 }
 
 fn Ledger.retell(self, db: State, recorded: TestResult) -> Text {
-  tester = account.name_of(db, recorded.tester_id)
+  tester = db.tester_of(recorded)
   "{tester} {recorded.outcome.verb()} it on {@candidate(recorded.candidate).name}"
 }
 

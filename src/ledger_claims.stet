@@ -38,7 +38,7 @@ spec fn Verdict.explains(self, current: Standing, db: State, release_id: Str) ->
 }
 
 spec fn account_of(recorded: TestResult, db: State, release_id: Str) -> Text {
-  tester = db.names.row(recorded.tester_id) else ""
+  tester = db.credited_with(recorded)
   verb = if recorded.outcome is :pass { "passed" } else { "failed" }
   "{tester} {verb} it on {candidate_name(db, release_id, recorded.candidate)}"
 }

@@ -40,6 +40,7 @@ export mutation record(
       outcome,
       note,
       tester_id: old tx.user_id,
+      tester_name: db.names.row(old tx.user_id),
       recorded_at: old tx.now,
       revision: if outcome is :pass { shown.revision } else { saved.edits.size },
       position: (old db).saved_results(release_id, number).size,
@@ -75,6 +76,7 @@ export mutation record(
     outcome,
     note,
     tester_id: tx.user_id,
+    tester_name: account.name_of(db, tx.user_id),
     recorded_at: tx.now,
     revision: if outcome is :pass { shown.revision } else { check.edits.size },
     position,
@@ -92,8 +94,7 @@ export mutation record(
   if outcome is :pass
       and ledger.open_failures(db, viewer, check).first() is some(failure)
       and failure.position >= shown.result_count {
-    tester = account.name_of(db, failure.tester_id)
-    caveats.push("{tester}'s failure stands, since it hadn't reached your screen")
+    caveats.push("{db.tester_of(failure)}'s failure stands, since it hadn't reached your screen")
   }
 
   Receipt { verdict: ledger.verdict(db, viewer, check), caveats }
@@ -134,7 +135,7 @@ spec fn PastResult.is_true_of(
   check = db.saved_check(release_id, number) else return false
   @outcome == recorded.outcome
     and @note == recorded.note
-    and @tester == (db.names.row(recorded.tester_id) else "")
+    and @tester == db.credited_with(recorded)
     and (@outdated_because is none)
       == (standing.follows_edits(recorded, check.edits)
         and standing.still_applies(recorded, check.areas, db.saved_candidates(release_id)))
@@ -172,7 +173,7 @@ export query list(user: User, db: State, release_id: Text, number: Int) -> List<
       candidate: ledger.candidate(recorded.candidate).name,
       outcome: recorded.outcome,
       note: recorded.note,
-      tester: account.name_of(db, recorded.tester_id),
+      tester: db.tester_of(recorded),
       recorded_at: recorded.recorded_at,
       outdated_because: outdating_edit(ledger, check, recorded)
         else change.map(it => "{ledger.candidate(it).name} changed {ledger.overlap(check, it)}"),

@@ -93,7 +93,11 @@ pub data TestResult {
   // screen. A pass from before these were saved has no `seen`, and clears every earlier failure.
   position: Size = 0,
   seen: Size? = none,
+
+  // Older results have none, so read it with `State.tester_of`.
+  tester_name: Text? = none,
 }
 
-// `deed` finishes a sentence that begins with the person's name, as in "shipped RC3".
-pub data Event { user_id: Text, deed: Text, at: Moment }
+// `deed` finishes a sentence that begins with the person's name, as in "shipped RC3". Older
+// events have no `user_name`.
+pub data Event { user_id: Text, deed: Text, at: Moment, user_name: Text? = none }

@@ -9,7 +9,8 @@ pub State is saved_state.Stored {
 
   fn rules(before: State, after: State, edit tx: Tx) {
     // A new table won't compile until it's listed here.
-    State { names, releases: _, areas: _, checks, candidates: _, results, events } = after
+    State { names, original_names, releases: _, areas: _, checks, candidates: _, results, events } =
+      after
 
     only_own_name = names.all_changes(before.names, (user_id, _, _) => user_id == tx.user_id)
     kept_names = tx.keeps_rule(
@@ -17,6 +18,18 @@ pub State is saved_state.Stored {
       only_own_name or tx.role >= Role.manager.rank(),
     )
     proved require kept_names
+
+    // Newer results have their own copy of the name, and a result is never changed.
+    credit_stays = names.all_changes(
+      before.names,
+      (id, _, _) => keeps_original_name(before, after, id),
+    )
+      and original_names.all_changes(
+        before.original_names,
+        (id, _, _) => keeps_original_name(before, after, id),
+      )
+    kept_credit = tx.keeps_rule("no rename changes who a result says recorded it", credit_stays)
+    proved require kept_credit
 
     kept_releases = tx.keeps_rule(
       "only its manager starts or changes a release",
@@ -102,6 +115,11 @@ pub State is saved_state.Stored {
     )
     proved require if before.is_numbered() and guards.have_passed() { after.is_numbered() }
   }
+}
+
+fn keeps_original_name(before: State, after: State, user_id: Str) -> Bool {
+  original = before.original_name(user_id) else return true
+  after.original_name(user_id) == original
 }
 
 fn State.is_managed_by(self, tx: Tx, release_id: Str) -> Bool {
@@ -199,6 +217,7 @@ fn results_are_genuine(before: State, after: State, tx: Tx) -> Bool {
     stored = now else return true
     recorded = stored.read(private_rows.read_as(release_id)) else return false
     recorded.tester_id == tx.user_id
+      and recorded.tester_name == before.names.get(tx.user_id)
       and before.releases.get(release_id) is some(release)
       and release.has_on_team(tx.user_id)
       and before.checks.get((release_id, number)) is some(check)

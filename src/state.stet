@@ -2,6 +2,7 @@
 // access.stet, and every change has to pass rules.stet.
 part access
 part access_claims
+part authors
 part rules
 part tables
 part tables_claims
@@ -19,6 +20,10 @@ import ./standing
 pub type State {
   // By user id. Testers are shown these, and not email addresses.
   pub names: store.Table<Text, UserName> = store.Table(),
+
+  // What each person was called before their first rename. Results and events that were saved
+  // without a name go by this.
+  original_names: store.Table<Text, UserName> = store.Table(),
   releases: store.Table<Text, Release> = store.Table(),
 
   // Each of these keys begins with a release's id.

@@ -61,6 +61,28 @@ test "only a manager can set someone else's name" {
   expect not is_allowed("sam", db => db.names.put("tom", "Tom"))
 }
 
+test "a result that was saved without a name keeps the one that its tester had" {
+  var db = sample_state()
+  db.set_name("tom", "Tom")
+  expect not is_allowed_from(db, "tom", it => it.names.put("tom", "Thomas"))
+  expect is_allowed_from(db, "tom", it => it.set_name("tom", "Thomas"))
+
+  recorded = db.read_results(private_rows.read_as("r"), 1)[0]
+  event = Event { user_id: "tom", deed: "passed “Works” on RC1", at: Moment.epoch() }
+  for name in ["Thomas", "Tommy", "T"] {
+    expect db.tester_of(recorded) == "Tom" and db.author_of(event) == "Tom"
+    db.set_name("tom", name)
+  }
+
+  expect not is_allowed_from(db, "tom", it => it.original_names.remove("tom"))
+}
+
+test "a new result has its tester's present name" {
+  var named = sample_state()
+  named.set_name("tom", "Tom")
+  expect not is_allowed_from(named, "tom", db => db.results.put(("r", 1, "b"), pass_by("tom", 2)))
+}
+
 test "only a manager starts a release, as her own" {
   expect is_allowed("max", db => db.releases.put("new", Release { name: "5", manager_id: "max" }))
   toms = Release { name: "5", manager_id: "tom" }

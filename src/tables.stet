@@ -180,6 +180,6 @@ fn State.id_after_results(self, release_id: Str, number: Int, new_id: Str) -> Te
 
 // Adds a line to the release's activity.
 pub fn State.log(edit self, edit tx: Tx, viewer: Viewer, deed: Str) {
-  event = Event { user_id: tx.user_id, deed, at: tx.now }
+  event = Event { user_id: tx.user_id, deed, at: tx.now, user_name: @names.get(tx.user_id) }
   @events.insert((viewer.release_id, tx.new_id()), Private(viewer.release_id, event))
 }

@@ -24,6 +24,13 @@ pub spec fn State.saved_results(self, release_id: Str, number: Int) -> [TestResu
   readable(@result_rows(release_id, number), private_rows.read_as(release_id))
 }
 
+// `State.rules` shows that no change alters this, for any result.
+pub spec fn State.credited_with(self, recorded: TestResult) -> Text {
+  if recorded.tester_name is some(name) { return name }
+  if @original_names.row(recorded.tester_id) is some(name) { return name }
+  @names.row(recorded.tester_id) else ""
+}
+
 pub spec fn State.keeps_other_checks(self, before: State, release_id: Str, number: Int) -> Bool {
   @checks.differs_only_at(before.checks, (release_id, number))
 }
