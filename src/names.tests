@@ -1,13 +1,15 @@
 // People's names, on what they did and within a team.
 import test_tabs { css }
-import server/scenarios
-import ./account { set_own_name }
+import server/scenarios { wait }
+import ./account { joined, set_own_name }
 import ./activity
 import ./checklist
 import ./main { play }
+import ./people
 import ./results
 import ./shipping
 import ./shop { Shop, checkout, filters, passed_shop, planned_shop, refunds }
+import ./team
 
 with scenarios
 
@@ -52,5 +54,34 @@ test "no rename changes who is said to have done anything, however a check stand
     }
 
     expect shop.reasons()[3] == "Reopened by Mia 2's edit. Tom 2 failed it on RC3."
+  })
+}
+
+test "Tom can't take his manager's name, even once their release has shipped" with test_tabs {
+  play(() => {
+    shop = passed_shop()
+    shop.mia.send(Server.shipping.ship(shop.id, 1))
+    tab = shop.tom.open_tab("/account")
+    tab.type("Your name", " mia ")
+    tab.click("Change name")
+    expect shop.tom.send(Server.account.me()).name == "Tom"
+    expect tab.is_visible("Someone on the team of Shop 4.2 already has that name.")
+  })
+}
+
+test "a second Tom can join the app, but has to change his name to join the team" with test_tabs {
+  play(() => {
+    (shop, other) = (passed_shop(), joined("other", "Tom"))
+    tab = shop.open(shop.mia, "/setup")
+    tab.type("Testers to add", "tom")
+    tab.click("Tom (other@example.com)")
+    tab.click("Add to team")
+    expect tab.is_visible(
+      "The team would have two people called Tom. One has to change their name first."
+    )
+    set_own_name(other, "Tom B")
+    wait(2s)
+    tab.click("Add to team")
+    expect shop.mia.send(Server.team.list(shop.id)).map(it => it.name) == ["Mia", "Tom", "Tom B"]
   })
 }
