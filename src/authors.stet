@@ -27,3 +27,26 @@ pub fn State.tester_of(self, recorded: TestResult) -> Text {
 pub fn State.author_of(self, event: Event) -> Text {
   @name_at_the_time(event.user_id, event.user_name)
 }
+
+// Returns the name of one of these teammates, if another's on the team reads the same.
+fn State.shared_name(self, release: Release, user_ids: [Text]) -> Text? {
+  if user_ids.is_empty() { return none }
+
+  var counts = Map<Text, Int>()
+  for name in release.team().filter_map(id => @names.get(id)) {
+    counts.get_or_insert(spelling.as_read(name), 0) += 1
+  }
+
+  for name in user_ids.filter_map(id => @names.get(id)) {
+    if counts.get(spelling.as_read(name)) is some(count) and count > 1 { return name }
+  }
+
+  none
+}
+
+// Returns a release on whose team this person has a namesake.
+fn State.release_with_namesake(self, user_id: Str) -> Release? {
+  @releases.all().values().first_where(release => {
+    release.has_on_team(user_id) and @shared_name(release, [user_id]) is not none
+  })
+}

@@ -1,11 +1,13 @@
 // People's names, on what they did and within a team.
+import calls { Edit }
 import test_tabs { css }
 import server/scenarios { wait }
-import ./account { joined, set_own_name }
+import ./account { joined, set_own_name, signed_in }
 import ./activity
 import ./checklist
-import ./main { play }
-import ./people
+import ./main { play, race }
+import ./people { invited }
+import ./releases { Details }
 import ./results
 import ./shipping
 import ./shop { Shop, checkout, filters, passed_shop, planned_shop, refunds }
@@ -83,5 +85,64 @@ test "a second Tom can join the app, but has to change his name to join the team
     wait(2s)
     tab.click("Add to team")
     expect shop.mia.send(Server.team.list(shop.id)).map(it => it.name) == ["Mia", "Tom", "Tom B"]
+  })
+}
+
+type Way = rename | add | add_together | hand_over | copy_release | invite_again
+
+// Tries to have a team with Una on it, and someone else who's called `name`.
+fn bring_together(way: Way, name: Str) {
+  (shop, admin, (_, una_id)) = (passed_shop(), signed_in("admin"), invited("Una"))
+  (other, other_id) = invited("Max", :manager)
+  set_own_name(other, name)
+  if way is not :add_together { shop.mia.send(Server.team.add(shop.id, [una_id])) }
+
+  match way {
+    :rename => set_own_name(shop.tom, name)
+    :add | :add_together => shop.mia.send(Server.team.add(shop.id, [una_id, other_id]))
+    :hand_over => admin.send(Server.team.hand_over(shop.id, other_id))
+    :copy_release => {
+      set_own_name(admin, name)
+      _ = admin.send(Server.releases.start(Details { name: "Shop 4.3" }, shop.id))
+    }
+    :invite_again => {
+      shop.mia.send(Server.team.add(shop.id, [invite_vic(shop)]))
+      admin.send(Server.people.invite(name, "vic@example.com", :tester))
+    }
+  }
+}
+
+fn invite_vic(shop: Shop) -> Text {
+  shop.mia.send(Server.people.invite("Vic", "vic@example.com", :tester))
+  shop.mia.send(Server.people.list()).last()?.id else panic("he has just been invited")
+}
+
+test "every way of giving two teammates one name is refused, with a reason" {
+  set_time_limit(2m)
+  play(() => {
+    way = Way.all[each(0..Way.all.size)]
+    if each(false, true) {
+      expect bring_together(way, " u\u{200B}NA ") fails e
+        and e.kind is :invalid
+        and e.message.contains("name")
+    } else {
+      bring_together(way, "Una B")
+    }
+  })
+}
+
+test "of two teammates who take one name at once, just one gets it" {
+  play(() => {
+    shop = passed_shop()
+    (first, gap) = (each(0, 1), each(0ms, 1ms, 20ms))
+    simulate(only: [], () => {
+      replies = race(2, first, gap, i => if i == 0 {
+        shop.mia.post_call(Server.account.rename(Edit.of("Mia", "Sam")))
+      } else {
+        shop.tom.post_call(Server.account.rename(Edit.of("Tom", "Sam")))
+      })
+
+      expect replies.map(it => it.status()).sorted() == [200, 400]
+    })
   })
 }

@@ -31,6 +31,8 @@ pub State is saved_state.Stored {
     kept_credit = tx.keeps_rule("no rename changes who a result says recorded it", credit_stays)
     proved require kept_credit
 
+    tx.guard_rule("no two teammates come to share a name", names_stay_apart(before, after))
+
     kept_releases = tx.keeps_rule(
       "only its manager starts or changes a release",
       manager_owns_release(before, after, tx),
@@ -120,6 +122,18 @@ pub State is saved_state.Stored {
 fn keeps_original_name(before: State, after: State, user_id: Str) -> Bool {
   original = before.original_name(user_id) else return true
   after.original_name(user_id) == original
+}
+
+// Earlier builds allowed namesakes, so this only tests new names and new teammates.
+fn names_stay_apart(before: State, after: State) -> Bool {
+  after.names.all_changes(before.names, (user_id, was, now) => {
+    (some(previous), some(current)) = (was, now) else return true
+    spelling.reads_the_same(previous, current) or after.release_with_namesake(user_id) is none
+  }) and after.releases.all_changes(before.releases, (_, was, now) => {
+    current = now else return true
+    newcomers = current.team().filter(id => was?.has_on_team(id) != true)
+    after.shared_name(current, newcomers) is none
+  })
 }
 
 fn State.is_managed_by(self, tx: Tx, release_id: Str) -> Bool {

@@ -4,7 +4,7 @@ import unicode
 // Ignores capitals, characters that aren't drawn, and how the gaps between words were typed.
 pub fn reads_the_same(name: Str, other: Str) -> Bool { as_read(name) == as_read(other) }
 
-fn as_read(name: Str) -> Text {
+pub fn as_read(name: Str) -> Text {
   var drawn = ""
   for char in name.chars {
     if unicode.is_default_ignorable(char) { continue }

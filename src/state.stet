@@ -15,6 +15,7 @@ import server/saved_state { Tx }
 import server/store
 import ./roles { Role }
 import ./rows { Area, Candidate, Check, Event, Release, TestResult, UserName }
+import ./spelling
 import ./standing
 
 pub type State {

@@ -83,6 +83,23 @@ test "a new result has its tester's present name" {
   expect not is_allowed_from(named, "tom", db => db.results.put(("r", 1, "b"), pass_by("tom", 2)))
 }
 
+test "no two teammates come to share a name, but those who already do stay" {
+  var db = sample_state()
+  for (id, name) in [("mia", "Mia"), ("tom", "Tom"), ("sam", "TOM"), ("una", "Una")] {
+    db.names.put(id, name)
+    db.original_names.put(id, name)
+  }
+
+  expect not is_allowed_from(db, "tom", it => it.names.put("tom", " mia "))
+  expect is_allowed_from(db, "sam", it => it.names.put("sam", "Mia"))
+  expect not is_allowed_from(db, "mia", it => do_work(edit it, :add_tester))
+
+  do_work(edit db, :add_tester)
+  expect is_allowed_from(db, "sam", it => it.set_name("sam", each("Tom", "Sam")))
+  expect is_allowed_from(db, "mia", it => edit_release(edit it, r => r.tester_ids.push("una")))
+  expect is_allowed_from(db, "mia", it => ship(edit it, 2))
+}
+
 test "only a manager starts a release, as her own" {
   expect is_allowed("max", db => db.releases.put("new", Release { name: "5", manager_id: "max" }))
   toms = Release { name: "5", manager_id: "tom" }
