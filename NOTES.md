@@ -1,9 +1,7 @@
 # Notes
 
 ## Open questions
-The owner has ruled that these are faults. Each says what the app does until it's mended.
-
-- **May two people have one name?** They may, and anyone can change theirs. So a tester can take the manager's name, and his later results and activity then read as hers. The alternative is to keep names distinct within a team, or to let only managers change them.
+There are none.
 
 ## Rules that must always hold
 
@@ -54,6 +52,8 @@ Shipping:
 - A check can be assigned to someone, but anyone on the team can record its result.
 - The results of someone who has left the team still count, and their checks become anyone's. If they're put back, so are those checks, unless they've been edited meanwhile.
 - A result, an edit or a line of activity keeps the name that its author had at the time. Those from before names were saved with them keep the name that he had at that upgrade.
+- A rename, or an addition to a team, is refused if two teammates' names would then read the same, compared as areas' names are. That covers shipped and shelved releases, a hand-over, and inviting someone again under a new name. Namesakes who were already on a team stay, but it can't be copied until they differ.
+- A manager who invites someone again can't change their name to one that anybody else has, since a narrower refusal would tell her of teams that she can't see. An admin is only refused a teammate's name.
 - A manager who hands a release over stays on as a tester. One who loses the role can only test, until an admin hands the release over.
 - An admin can hand a release to any manager, or take it over and then ship it, whether or not its manager has left.
 - A manager can disable any tester. That's the only way to stop someone on a shipped release's team from reading it.

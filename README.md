@@ -53,6 +53,8 @@ These are checked on every save, and on the stored rows when a build with new ru
 - Every tag names one of its release's areas.
 - Checks and candidates are numbered from 1, with no gaps. The proofs about the history and about candidates' names rest on this, and it's proved that the check is enough for them.
 
+Every save is also refused if a new name or a new teammate would give a team two names that read the same.
+
 ## What's only tested
 - That the page sends the candidate that the tester's screen named, and what it showed of the check, through live updates, reloads and slow or lost requests, and that a result is saved once through a crash.
 - That each screen draws what it was sent, and that the preview adds up its forecasts.

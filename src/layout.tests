@@ -50,7 +50,7 @@ test "every screen of a release fits a phone, even if each text is one word of i
     renaming = Edit.of(Details { name: "Shop 4.2" }, Details { name: "s".repeat(60) })
     _ = shop.mia.send(Server.releases.update(shop.id, renaming))
     for (person, name) in [(shop.mia, "Mia"), (shop.tom, "Tom")] {
-      _ = person.send(Server.account.rename(Edit.of(name, "p".repeat(100))))
+      _ = person.send(Server.account.rename(Edit.of(name, name + "p".repeat(97))))
     }
 
     _ = shop.mia.send(Server.areas.add(shop.id, area))

@@ -146,3 +146,16 @@ test "of two teammates who take one name at once, just one gets it" {
     })
   })
 }
+
+test "inviting someone again under a taken name doesn't tell a manager of another's team" {
+  play(() => {
+    (shop, (max, _)) = (passed_shop(), invited("Max", :manager))
+    vic_id = invite_vic(shop)
+    if each(false, true) { shop.mia.send(Server.team.add(shop.id, [vic_id])) }
+    expect max.send(Server.people.invite("Tom", "vic@example.com", :tester)) fails e
+      and e.message.starts_with("Someone else has that name.")
+    for name in ["Vic", "Victor"] {
+      max.send(Server.people.invite(name, "vic@example.com", :tester))
+    }
+  })
+}

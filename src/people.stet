@@ -4,6 +4,7 @@
 //
 // Nothing here sets a password or an address, since whoever can do that can sign in as anyone, and
 // read what's private to them. People choose their own passwords, by a link that's mailed to them.
+import calls
 import fields
 import server/backend { After, Staff, Tx }
 import server/members
@@ -13,6 +14,7 @@ import ./account { UserName }
 import ./account_mail
 import ./roles
 import ./roles { Role }
+import ./spelling
 import ./state { database, State }
 
 // If the role went to whoever joined first, a stranger could take over a new server. If no admin
@@ -67,7 +69,21 @@ Invitation is backend.Change {
     if @role is not :tester { roles.check_is_admin(staff.role) }
     member = password_reset.invite(edit tx, @email, members.as_staff(staff), database)
     members.set_role(edit tx, member.id, @role.rank(), members.as_staff(staff), database)
+    if staff.role < Role.admin.rank() { check_nobody_has_name(db, member.id, @name) }
     db.set_name(member.id, @name)
+  }
+}
+
+// Inviting someone again can rename them. If that were refused just for a teammate's name, it would
+// tell a manager of a release that she can't see.
+fn check_nobody_has_name(db: State, user_id: Str, name: Str) {
+  previous = db.names.get(user_id) else return
+  if spelling.reads_the_same(previous, name) { return }
+  if db.names.all().values().any(other => spelling.reads_the_same(other, name)) {
+    fail calls.invalid(
+      "Someone else has that name. To use it, withdraw this invitation and send a new one.",
+      field: "name",
+    )
   }
 }
 

@@ -84,6 +84,7 @@ export mutation start(
     tester_ids,
   }
 
+  db.check_newcomers(release, release.team())
   viewer = db.add_release(edit tx, release)
   if earlier is some(source) { copy_checklist(edit db, source, viewer) }
   db.log(edit tx, viewer, "started the release")

@@ -129,11 +129,12 @@ fn names_stay_apart(before: State, after: State) -> Bool {
   after.names.all_changes(before.names, (user_id, was, now) => {
     (some(previous), some(current)) = (was, now) else return true
     spelling.reads_the_same(previous, current) or after.release_with_namesake(user_id) is none
-  }) and after.releases.all_changes(before.releases, (_, was, now) => {
-    current = now else return true
-    newcomers = current.team().filter(id => was?.has_on_team(id) != true)
-    after.shared_name(current, newcomers) is none
   })
+    and after.releases.all_changes(before.releases, (_, was, now) => {
+      current = now else return true
+      newcomers = current.team().filter(id => was?.has_on_team(id) != true)
+      after.shared_name(current, newcomers) is none
+    })
 }
 
 fn State.is_managed_by(self, tx: Tx, release_id: Str) -> Bool {

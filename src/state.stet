@@ -2,7 +2,7 @@
 // access.stet, and every change has to pass rules.stet.
 part access
 part access_claims
-part authors
+part naming
 part rules
 part tables
 part tables_claims

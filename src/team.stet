@@ -26,6 +26,7 @@ export mutation add(edit db: State, edit tx: Tx, release_id: Text, user_ids: Lis
     db.log(edit tx, viewer, "put {account.name_of(db, id)} on the team")
   }
 
+  db.check_newcomers(release, user_ids.filter(id => not viewer.release.has_on_team(id)))
   db.put_release(viewer, release)
 }
 
@@ -53,6 +54,7 @@ export mutation hand_over(edit db: State, edit tx: Tx, release_id: Text, user_id
   release.tester_ids.retain(id => id != user_id)
   release.tester_ids.push(viewer.release.manager_id)
   release.manager_id = user_id
+  if not viewer.release.has_on_team(user_id) { db.check_newcomers(release, [user_id]) }
   db.put_release(viewer, release)
   db.log(edit tx, viewer, "made {account.name_of(db, user_id)} the manager")
 }

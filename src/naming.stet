@@ -1,12 +1,23 @@
-// People's names, now and when they did something.
+// People's names, which stay with what they did, and tell them from their teammates.
 part of state
 
 pub fn State.set_name(edit self, user_id: Str, name: UserName) {
-  if not @original_names.has(user_id) and @names.get(user_id) is some(original) {
-    @original_names.put(user_id, original)
-  }
-
+  previous = @names.get(user_id) else return @names.put(user_id, name)
+  if not @original_names.has(user_id) { @original_names.put(user_id, previous) }
   @names.put(user_id, name)
+  if not spelling.reads_the_same(previous, name)
+      and @release_with_namesake(user_id) is some(release) {
+    fail calls.invalid("Someone on the team of {release.name} already has that name.")
+  }
+}
+
+// `release` already has the newcomers on its team.
+pub fn State.check_newcomers(self, release: Release, newcomers: [Text]) {
+  if @shared_name(release, newcomers) is some(name) {
+    fail calls.invalid(
+      "The team would have two people called {name}. One has to change their name first."
+    )
+  }
 }
 
 fn State.original_name(self, user_id: Str) -> UserName? {
