@@ -18,6 +18,7 @@ NOTES.md has the rules, and the questions that the brief left open.
 - The candidate that's picked as having reopened a check is the first to change its areas after its newest result.
 - The result that's picked for a failing check is its last open failure, and for any other it's the last on the newest tested candidate. A passed check's is never one that an edit outdated.
 - The preview's forecast for a check, that it's reopened or that its pass carries forward, is what the new candidate then does to it, if nothing else has changed meanwhile.
+- The areas that are picked for the warning beside Ship are just those that a candidate after the first changed and that no check covers, leaving out dropped ones.
 
 It shows these of the server's queries and mutations:
 - A result is taken exactly when it comes from the team of an open release, for a candidate that exists and a check that hasn't been dropped, with a note if it's a failure, and doesn't say that its screen showed more than is saved.
@@ -42,7 +43,7 @@ And it shows that no mutation can break these, which are also checked on every s
 - Only a manager or an admin sets someone else's name, and no rename changes who a result says recorded it.
 
 ### Where the proofs stop
-- They begin with a call's arguments and its caller, and end with its result. Signing in, the network, the disk and the page are outside them, apart from the preview's forecast.
+- They begin with a call's arguments and its caller, and end with its result. Signing in, the network, the disk and the page are outside them, apart from the preview's forecast and the choice of areas to warn of.
 - They go by the areas that a check covers now, and those that are ticked on each candidate. They take the manager's word for "Wording only", and a call's word for what its screen showed.
 - They say nothing of how long a call takes, or of one that panics or whose save fails, as on a full disk.
 - They take the word of Stet's store for how it keeps and walks rows.

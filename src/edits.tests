@@ -67,7 +67,14 @@ test "“Wording only” doesn't excuse new areas, which need a pass on the newe
     toms.click("Switch to RC2")
     toms.click("Pass on RC2: Checkout")
     expect toms.is_visible("Tom passed it on RC2.")
-    shop.mia.send(Server.shipping.ship(shop.id, 2))
+
+    mias.visit("/releases/{shop.id}")
+    warning = "Changed, but not covered by any check: Payments."
+    expect mias.has_text(css(".readiness"), warning)
+    mias.click("Ship RC2")
+    expect mias.has_text(css("dialog"), warning)
+    mias.click("Ship it")
+    expect mias.is_visible("RC2 shipped on Mar 1, 2027")
   })
 }
 

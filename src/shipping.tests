@@ -1,6 +1,8 @@
 import test_tabs { css }
 import server/scenarios { becomes_true, kill, start, wait }
 import ./account { signed_in }
+import ./areas
+import ./candidates
 import ./main { play, race }
 import ./people { invited }
 import ./releases
@@ -39,6 +41,23 @@ test "the manager ships once the last reopened check has been repeated" with tes
     expect toms.count(css(".checks button")) == 0 and not mias.is_visible("New candidate")
     toms.visit("/")
     expect toms.texts(css("[aria-label=Finished] h2")) == ["Shop 4.2"]
+  })
+}
+
+test "Ship names the areas that changed after the first candidate and have no check"
+    with test_tabs {
+  play(() => {
+    shop = planned_shop()
+    for name in ["Mail", "Help", "Ads"] { _ = shop.mia.send(Server.areas.add(shop.id, name)) }
+    _ = shop.mia.send(Server.candidates.enter(shop.id, 0, shop.area_ids("Help"), "RC1"))
+    shop.enter_candidate("Search Payments")
+    warnings = css(".readiness .alert")
+    expect shop.open(shop.mia).count(warnings) == 0
+
+    for changed in ["Mail", ""] { shop.enter_candidate(changed) }
+    for number in [refunds, filters] { shop.set_dropped(number, true) }
+    expect shop.open(shop.mia).texts(warnings)
+      == ["Changed, but not covered by any check: Search, Mail."]
   })
 }
 

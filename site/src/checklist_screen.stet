@@ -24,6 +24,7 @@ view ChecklistScreen(
   live builds = await Server.candidates.list(id)
   live tags = await Server.areas.list(id)
   live teammates = await Server.team.list(id)
+  live uncovered = readiness.uncovered_areas(@tags, @builds, @entries)
   live shown = @entries.filter(entry => {
     text_search.contains(entry.details.title, @search)
       and (@area.is_empty() or entry.details.areas.has(@area))
@@ -38,7 +39,7 @@ view ChecklistScreen(
   if @entries.is_empty() {
     <NoChecks release={@release} has_areas={not @tags.is_empty()} on.add={@is_adding = true}/>
   } else {
-    <Readiness release={@release} newest={@builds.first()}/>
+    <Readiness release={@release} newest={@builds.first()} uncovered={@uncovered}/>
     <div class="row filters">
       <input
         type="search"

@@ -2,12 +2,14 @@
 import icons { Icon }
 import locale
 import widgets/dialog
+import ../../src/areas { Tag }
 import ../../src/candidates { Build }
+import ../../src/checklist { Entry }
 import ../../src/releases { Summary }
 import ../../src/shipping
 import ./parts { AreaBadges, ProgressBar, Tally }
 
-pub view Readiness(release: Summary, newest: Build?) {
+pub view Readiness(release: Summary, newest: Build?, uncovered: List<Tag>) {
   <div
     class="card stack readiness"
     class.all-clear={is_all_clear(release) and release.stage is not :shelved}
@@ -15,11 +17,14 @@ pub view Readiness(release: Summary, newest: Build?) {
     <div class="row">
       <h2>{headline(release)}</h2>
       if release.may_manage {
-        <ShipButton release={release}/>
+        <ShipButton release={release} uncovered={uncovered}/>
       } else if release.stage is :open and is_all_clear(release) {
         <span class="muted end">"Only {release.manager} can ship it."</span>
       }
     </div>
+    if release.may_manage and not uncovered.is_empty() {
+      <p class="alert warning">{gap_warning(uncovered)}</p>
+    }
     <ProgressBar progress={release.progress}/>
     <Tally progress={release.progress}/>
     if newest is some(build) { <WhatsNew build={build}/> }
@@ -35,13 +40,32 @@ view WhatsNew(build: Build) {
   </div>
 }
 
-view ShipButton(release: Summary) {
+// Returns the areas whose changes would ship with nothing to test them.
+pub fn uncovered_areas(tags: [Tag], builds: [Build], entries: [Entry]) -> List<Tag> {
+  claim every tag: Tag {
+    result.has(tag)
+      == (tags.has(tag)
+        and (any build in builds { build.number > 1 and build.changed.has(tag.id) })
+        and every entry in entries { entry.is_dropped or not entry.details.areas.has(tag.id) })
+  }
+
+  changed = Set.of(builds.filter(it => it.number > 1).flat_map(it => it.changed))
+  covered = Set.of(entries.filter(it => not it.is_dropped).flat_map(it => it.details.areas))
+  tags.filter(tag => changed.has(tag.id) and not covered.has(tag.id))
+}
+
+fn gap_warning(uncovered: [Tag]) -> Text {
+  "Changed, but not covered by any check: {uncovered.map(tag => tag.name).join(", ")}."
+}
+
+view ShipButton(release: Summary, uncovered: List<Tag>) {
   // The candidate is a parameter, so that it's still the one that the question named even if
   // another is entered before the answer.
   action ship(number: Int, name: Text) {
     skip if running
 
-    detail = "This closes {release.details.name} for good. Nothing in it can be changed afterward."
+    closing = "This closes {release.details.name} for good. Nothing in it can be changed afterward."
+    detail = if uncovered.is_empty() { closing } else { "{gap_warning(uncovered)} {closing}" }
     if await dialog.confirm("Ship {name}?", detail, accept: "Ship it") {
       await Server.shipping.ship(release.id, number)
     }
