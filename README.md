@@ -31,6 +31,7 @@ It shows these of the server's queries and mutations:
 - A release's totals count those statuses, and show every check as passed exactly when shipping would agree.
 - The history has each check's status at each candidate, and whether that candidate or an edit reopened it. A check's list of results has them all, and marks just those that an edit or a later candidate's changes have outdated.
 - The checklist, the totals, the history and each check's results are sent to just those who may see the release.
+- A request to enable an account only succeeds for an admin.
 - The permission checks let just those whom NOTES.md names see a release, record on it, manage it, shelve it or hand it over. They give a stranger the same refusal whether or not it exists, and it's never in a stranger's list of releases.
 
 And it shows that no mutation can break these, which are also checked on every save:

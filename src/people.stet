@@ -66,7 +66,7 @@ data Invitation { name: UserName, email: Text, role: Role }
 
 Invitation is backend.Change {
   fn save(self, staff: Staff, edit db: State, edit tx: Tx) {
-    if @role is not :tester { roles.check_is_admin(staff.role) }
+    if @role is not :tester { roles.check_is_admin(staff.role, "give out roles") }
     member = password_reset.invite(edit tx, @email, members.as_staff(staff), database)
     members.set_role(edit tx, member.id, @role.rank(), members.as_staff(staff), database)
     if staff.role < Role.admin.rank() { check_nobody_has_name(db, member.id, @name) }
@@ -94,7 +94,7 @@ export mutation withdraw(staff: Staff, edit _db: State, edit tx: Tx, id: Text) {
 }
 
 export mutation set_role(staff: Staff, edit _db: State, edit tx: Tx, id: Text, role: Role) {
-  roles.check_is_admin(staff.role)
+  roles.check_is_admin(staff.role, "give out roles")
   members.set_role(edit tx, id, role.rank(), members.as_staff(staff), database)
 }
 
@@ -106,9 +106,12 @@ export mutation set_disabled(
   id: Text,
   is_disabled: Bool,
 ) {
+  claim if succeeds and not is_disabled { staff.role >= Role.admin.rank() }
+
   if is_disabled {
     members.disable(edit tx, id, members.as_staff(staff), database)
   } else {
+    roles.check_is_admin(staff.role, "enable an account")
     members.enable(edit tx, id, members.as_staff(staff), database)
   }
 }

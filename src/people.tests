@@ -62,3 +62,37 @@ test "an admin can disable another, even the first, but not themselves" with sce
     expect ann.send(Server.people.set_disabled(ann_id, true)) fails e and e.kind is :forbidden
   })
 }
+
+test "only an admin enables a tester, whoever disabled him" with scenarios, test_tabs {
+  play(() => {
+    ((mia, _), (_, tom_id), admin) = (invited("Mia", :manager), invited("Tom"), signed_in("admin"))
+    tab = signed_in(each("admin", "Mia")).open_tab("/people")
+    tab.click("Change tom@example.com")
+    tab.click("Disable")
+
+    mias = mia.open_tab("/people")
+    expect mias.is_visible("disabled") and not mias.is_visible("Change tom@example.com")
+    expect mia.send(Server.people.set_disabled(tom_id, false)) fails e
+      and e.message == "Only an admin can enable an account."
+    expect anonymous().send(Server.account.sign_in("tom@example.com", "a-password")) fails _
+
+    office = admin.open_tab("/people")
+    office.click("Change tom@example.com")
+    office.click("Enable")
+    expect signed_in("Tom").send(Server.account.me()).name == "Tom"
+  })
+}
+
+test "a manager can't enable someone by inviting them again" with scenarios, test_tabs {
+  play(() => {
+    (mia, _) = invited("Mia", :manager)
+    mia.send(Server.people.invite("Una", "una@example.com", :tester))
+    signed_in("admin").send(Server.people.set_disabled(id_of(mia, "Una"), true))
+    expect mia.send(Server.people.invite("Una", "una@example.com", :tester)) fails e
+      and e.code == "taken"
+
+    tab = mia.open_tab("/people")
+    tab.click("Change una@example.com")
+    expect tab.is_visible("Withdraw invitation") and not tab.is_visible("Enable")
+  })
+}

@@ -15,6 +15,7 @@ pub fn with_rank(rank: Int) -> Role {
   Role.all.filter(role => role.rank() <= rank).max_by(role => role.rank()) else :tester
 }
 
-pub fn check_is_admin(rank: Int) {
-  if rank < Role.admin.rank() { fail calls.forbidden("Only an admin can give out roles.") }
+// `deed` finishes "Only an admin can".
+pub fn check_is_admin(rank: Int, deed: Str) {
+  if rank < Role.admin.rank() { fail calls.forbidden("Only an admin can {deed}.") }
 }

@@ -58,7 +58,9 @@ view RoleBadges(person: Person) {
 }
 
 view PersonMenu(person: Person, is_admin: Bool) {
-  if not person.may_change { return }
+  may_switch = is_admin or not person.is_disabled
+
+  if not person.may_change or not (may_switch or person.is_invited) { return }
   <menus.Menu class="ghost icon" aria-label="Change {person.email}">
     view label() { <Icon name={icons.ellipsis}/> }
     for role in Role.all if is_admin and role != person.role {
@@ -66,9 +68,11 @@ view PersonMenu(person: Person, is_admin: Bool) {
         "Make {role.name}"
       </menus.MenuItem>
     }
-    <menus.MenuItem on.click={Server.people.set_disabled(person.id, not person.is_disabled)}>
-      if person.is_disabled { "Enable" } else { "Disable" }
-    </menus.MenuItem>
+    if may_switch {
+      <menus.MenuItem on.click={Server.people.set_disabled(person.id, not person.is_disabled)}>
+        if person.is_disabled { "Enable" } else { "Disable" }
+      </menus.MenuItem>
+    }
     if person.is_invited {
       <menus.MenuItem on.click={Server.people.withdraw(person.id)}>
         "Withdraw invitation"
