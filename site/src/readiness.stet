@@ -23,7 +23,7 @@ pub view Readiness(release: Summary, newest: Build?, uncovered: List<Tag>) {
       }
     </div>
     if release.may_manage and not uncovered.is_empty() {
-      <p class="alert warning">{gap_warning(uncovered)}</p>
+      <div class="alert warning notice"><p>{gap_warning(uncovered)}</p></div>
     }
     <ProgressBar progress={release.progress}/>
     <Tally progress={release.progress}/>
