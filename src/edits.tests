@@ -94,7 +94,8 @@ test "new wording or a new tester keeps a pass, and new steps outdate it" with t
 
     tab.click("Edit")
     tab.click("Wording only")
-    tab.click("Cancel")
+    wait(2s)
+    if each(false, true) { tab.reload() } else { tab.click("Cancel") }
     tab.click("Edit")
     tab.type("How to test it (optional)", "Pay with a gift card.")
     tab.click("Save")

@@ -112,6 +112,17 @@ def ship_after_reopening(client):
     client.call("shipping/ship", **release, candidate=CANDIDATES)
 
 
+def edit_every_check(client):
+    release = start_full_release(client, every_twentieth, lambda _areas, _i: [])
+    pass_checks(client, release, range(1, CHECKS + 1), 1)
+    for entry in client.call("checklist/list", **release):
+        change = {"was": entry["details"], "now": entry["details"] | {"steps": "s" * 2000}}
+        client.call("checks/update", **release, number=entry["number"], change=change)
+    assert client.call("releases/one", **release)["progress"]["reopened"] == CHECKS
+    read_screens(client, release)
+    client.call("releases/start", details={"name": "Copy"}, copy_of=release["release_id"])
+
+
 def carry_broad_checks(client):
     """It takes the most comparisons to find that half of the areas miss the other half."""
     half = AREAS // 2
@@ -146,6 +157,7 @@ def run(client):
     for covered_count, changed_count in [(1, AREAS), (AREAS, 1), (8, 8), (AREAS, AREAS)]:
         retest_often(client, covered_count, changed_count)
     carry_broad_checks(client)
+    edit_every_check(client)
     for export, took in client.slowest.items():
         print(f"{export}: at most {took:.3f} s")
 
