@@ -41,22 +41,22 @@ Shipping:
 - Changing a check's areas reopens it. So does changing its title or steps, unless the manager ticks "Wording only", which starts unticked and is noted in Activity. Changing its tester reopens nothing, and a check with no results stays untested.
 - Such an edit outdates all of the check's results for good, and they stay listed. It then needs a pass from a screen that showed the edited check, on the candidate that was newest at the edit or a later one. That goes for an untested check too. Any other pass is kept but doesn't count, and its tester is told why. A failure that's saved after the edit counts as usual, whatever its screen showed.
 - The row of a check that edits reopened says who made the last one. But if a candidate since its newest result changed one of its present areas, the row names that candidate, and the preview and the Candidates screen count it as reopening the check.
-- History shows an edit from the candidate that was then the newest.
+- History shows an edit from the candidate that was then the newest. Earlier columns take no account of its call for a new pass.
 - A late failure on an older candidate blocks a pass on a newer one, if none of the check's areas changed between the two.
 - An area that's named later is taken as unchanged by earlier candidates.
 - If several candidates changed a check's areas since it was last tested, the first is the one that reopened it.
 - A pass that a failure overtook is saved, the check goes on failing, and its tester is told whose failure stands. Passing it again clears that.
 - A failing check shows its open failure that was recorded last, and its row lists the other open ones, since Pass clears them too. Any other check shows the last result on the newest candidate that has one, and a passed check leaves out those that an edit outdated.
 - The manager can tick an area that she missed on any candidate but the first. The History and Candidates screens then read as if it had always been ticked, and they follow edits to a check's areas too.
-- The manager can drop a check and restore it. A dropped check stays on the list, keeps its results and takes no new ones. If the check or its standing has changed since she looked, she has to press again.
+- The manager can drop a check and restore it. A dropped check stays on the list, keeps its results and takes no new ones. If the check, its standing or its results have changed since she looked, she has to press again.
 - A check can be assigned to someone, but anyone on the team can record its result.
 - The results of someone who has left the team still count, and their checks become anyone's. If they're put back, so are those checks, unless they've been edited meanwhile.
 - A result, an edit or a line of activity keeps the name that its author had at the time. Those from before names were saved with them keep the name that he had at that upgrade.
-- A rename, or an addition to a team, is refused if two teammates' names would then read the same, compared as areas' names are. That covers shipped and shelved releases, a hand-over, and inviting someone again under a new name. Namesakes who were already on a team stay, but it can't be copied until they differ.
+- A rename, or an addition to a team, is refused if two teammates' names would then read the same, compared as areas' names are. That covers shipped and shelved releases, a hand-over, and inviting someone again under a new name. Namesakes who were already on a team stay, but it can't be copied until they differ. A name is free again once its owner has changed it or left the team.
 - A manager who invites someone again can't change their name to one that anybody else has, since a narrower refusal would tell her of teams that she can't see. An admin is only refused a teammate's name.
 - A manager who hands a release over stays on as a tester. One who loses the role can only test, until an admin hands the release over.
 - An admin can hand a release to any manager, or take it over and then ship it, whether or not its manager has left.
-- A manager can disable any tester. That's the only way to stop someone on a shipped release's team from reading it.
+- A manager can disable any tester. That's the only way to stop someone on a shipped release's team from reading it. She can also withdraw a disabled person's unaccepted invitation, and inviting them again then makes a new account.
 - Beside Ship, and in its confirmation, the manager is told of each area that a candidate after the first changed and that no check covers, leaving out dropped checks. That doesn't stop her shipping.
 - A result that arrives after shipping is refused, and its tester is told that the release has shipped. The manager isn't told, even of a failure.
 - A new release can copy an earlier one's areas, team and checks, apart from dropped ones. It never copies results, and earlier edits ask nothing of it.

@@ -48,7 +48,7 @@ And it shows that no mutation can break these, which are also checked on every s
 - They go by the areas that a check covers now, and those that are ticked on each candidate. They take the manager's word for "Wording only", and a call's word for what its screen showed.
 - They say nothing of how long a call takes, or of one that panics or whose save fails, as on a full disk.
 - They take the word of Stet's store for how it keeps and walks rows.
-- The last list is about this build's changes, and not about rows that another build saved.
+- The last list is about this build's changes, and not about rows that another build saved. An edit that an earlier build saved reopens nothing.
 
 ## What's checked at run time
 These are checked on every save, and on the stored rows when a build with new rules starts. A change that broke one would be refused.
@@ -62,7 +62,7 @@ Every save is also refused if a new name or a new teammate would give a team two
 - That each screen draws what it was sent, and that the preview adds up its forecasts.
 - The rest of the wording: which areas a reason names, that a failure was cleared without a fix, why a listed result no longer counts, what a tester is told of a pass that falls short, a row's other open failures, and the activity.
 - That allowed actions other than recording and shipping succeed, that an edit or a copy saves what was asked for, and that someone's list has all their releases.
-- That a name which reads as another's is refused, and so is an edit or a drop from a screen that's out of date.
+- That the activity keeps its authors' names, that a name which reads as another's is refused, and so is an edit or a drop from a screen that's out of date.
 - That no reply tells an outsider about a release or its failures. Its tables can only be read after a permission check, but what each query and mutation then sends is tested.
 - That no request panics, and that calls which arrive together take effect one at a time.
 
@@ -87,6 +87,8 @@ For a hosting service, run `stet release --verify --target x86_64-linux-gnu` and
 - DATA is the folder that it saves in, which has to be on a disk that lasts. After the first start, set DATA_THERE=1, so that it won't start empty if that disk is missing. Back it up with `out/backup --from FOLDER --to NEW_FOLDER`, and never with cp.
 - ADMIN_EMAIL and ADMIN_PASSWORD add an admin. Use an address that's yours, since its mail can reset the password. If no admin can sign in, a new address adds another.
 - SMTP is the mail relay's HOST:PORT, and SMTP_LOGIN is user:password@HOST if it needs a login. MAIL_FROM is the sender's address, and SITE_URL is where a mail's links lead.
+
+This build opens an earlier one's data as it is, but going back afterward takes a backup.
 
 There's no limit on results or releases, so a teammate or a manager with a script could fill the server. A check runs out of room at about 16,000 results with the longest notes.
 
