@@ -10,13 +10,14 @@ Who may see and do what:
 - Anyone can join, as a tester. They can't tell that a release exists until its manager puts them on its team.
 - A tester sees the releases whose team they're on, and records passes and failures there, only under their own account.
 - A manager can also start releases, invite and disable testers, and see people's email addresses.
-- Each release has one manager. Only she changes its areas, checks, candidates and team. She can record results too.
+- Each release has one manager. Only she changes its areas, platforms, checks, candidates and team. She can record results too.
 - Only an admin enables an account.
 - An admin can do what a manager can, gives out roles, and can read or hand over any release.
 
 Passes:
-- A pass carries forward only if no later candidate changed any area that its check covers.
-- A new candidate reopens only the checks that cover an area that it changed.
+- A pass carries forward only if no later candidate changed any area that its check covers. For a platform's pass, that means changed it on that platform.
+- A new candidate reopens only the checks that cover an area that it changed, and only on the platforms where it changed.
+- A result on one platform never changes how its check stands on another.
 - No edit to a check ever turns it from not passed to passed.
 - A result stays with the candidate that the tester saw, even if a newer one was entered before it arrived.
 - A pass never clears a failure that hadn't reached its tester's screen.
@@ -24,11 +25,12 @@ Passes:
 - A check's results count in the order that they were saved, whatever the clock says.
 - A result is never changed or removed. A mistake is corrected by recording another.
 - No rename changes who a result says recorded it.
-- A candidate is never renamed or removed, and an area that's ticked on it is never unticked.
+- A candidate is never renamed or removed, and an area that's ticked on it is never unticked or narrowed.
 - Every check covers at least one area, and an area that's in use is never removed.
+- A platform is never renamed, and is never removed while a check, a narrowed tick or a result names it.
 
 Shipping:
-- Only the release's manager can ship, and only once every check has a standing pass. A check that she has dropped doesn't count.
+- Only the release's manager can ship, and only once every check has a standing pass, on each of its platforms if it has any. A check that she has dropped doesn't count.
 - What ships is the newest candidate, and it's the one that the manager was looking at.
 - A release with no checks can't ship.
 - Nothing about a release changes once it has shipped.
@@ -57,10 +59,24 @@ Shipping:
 - A manager who hands a release over stays on as a tester. One who loses the role can only test, until an admin hands the release over.
 - An admin can hand a release to any manager, or take it over and then ship it, whether or not its manager has left.
 - A manager can disable any tester. That's the only way to stop someone on a shipped release's team from reading it. She can also withdraw a disabled person's unaccepted invitation, and inviting them again then makes a new account.
-- Beside Ship, and in its confirmation, the manager is told of each area that a candidate after the first changed and that no check covers, leaving out dropped checks. That doesn't stop her shipping.
+- Beside Ship, and in its confirmation, the manager is told of each area that a candidate after the first changed and that no check covers, leaving out dropped checks. One that's covered, but not on a platform where it changed, is named once for each such platform, as "Cart on Web". A check with no platforms covers them all. That doesn't stop her shipping.
 - A result that arrives after shipping is refused, and its tester is told that the release has shipped. The manager isn't told, even of a failure.
-- A new release can copy an earlier one's areas, team and checks, apart from dropped ones. It never copies results, and earlier edits ask nothing of it.
-- No two areas or candidates of a release have the same name, whatever their capitals, extra spaces or invisible characters.
-- A release has at most 60 areas, 200 candidates and 1,000 checks, counting dropped ones. There's no limit on results or releases.
+- A new release can copy an earlier one's areas, platforms, team and checks, apart from dropped ones. Each check keeps its platforms. It never copies results, and earlier edits ask nothing of it.
+- No two areas, platforms or candidates of a release have the same name, whatever their capitals, extra spaces or invisible characters.
+- A release has at most 60 areas, 8 platforms, 200 candidates and 1,000 checks, counting dropped ones. There's no limit on results or releases.
 - A click beside a form's dialog leaves it open. Cancel and Escape close it, and discard what was typed.
 - A target date that has passed is shown in red, and stops nothing.
+
+Platforms:
+- The manager ticks the platforms that a check must pass on. Each then stands by the rules above, on its own results, and is untested without any. The check is failing if any platform is. Otherwise it needs repeating if any does, or else is untested if any is, or else is passed. The totals, a tester's "for you" count and shipping go by that.
+- A ticked area changed on every platform, even those named later, unless its tick is narrowed to one or more. A tick that's narrowed to all of the present ones doesn't take in later ones. Any tick reopens the checks that cover it and have no platforms.
+- A missed area can be added on one platform or on all. A narrowed tick can be widened by a platform or to all, and then reads as if it had always been so. Once it's on all, it names none.
+- Adding a platform to a check that has some is a reopening edit for that platform alone. Taking one off, or giving a check its first, is one for the whole check. "Wording only" excuses neither.
+- A result names the platform whose button was pressed, and is refused if the release doesn't have it. One for a platform that its check lacks when it arrives, or with none when the check has some, is kept and its tester is told why it doesn't count. It never does, so it leaves a platform untested even if the check is given that platform later.
+- There are two exceptions. A check with no platforms counts any failure. A failure with no platform counts on each that its check has when it arrives, and each needs its own pass. It's listed as outdated once it's outdated on all of them.
+- A check that loses its last platform needs repeating if any of its results ever counted. History's earlier columns then read those results as if they had named no platform.
+- The platform filter shows the checks that have that platform, with only its line and grouped by how they stand there, and also those that have none.
+- Beside Ship, each platform's count is of the checks that have it and no standing pass there. Checks with no platforms aren't in those counts.
+- The preview and Candidates count a reopened check once, and name its reopened platforms. The preview counts each platform's carried pass.
+- A dropped check still keeps its platforms from being removed.
+- A release with no platforms mentions them only under Setup.
