@@ -10,6 +10,7 @@ import ./checklist
 import ./checks { CheckDetails }
 import ./main { play }
 import ./people { invited }
+import ./platforms
 import ./releases { Details }
 import ./results
 import ./shipping
@@ -79,6 +80,10 @@ fn set_up_team(name: Str) -> Customer {
 fn fill_in_release(manager: TestClient, id: Str, name: Str) {
   area_id = manager.send(Server.areas.add(id, "{name} area"))
   _ = manager.send(Server.areas.rename(id, area_id, Edit.of("{name} area", "{name} cart")))
+
+  platform_ids =
+    ["phone", "web", "watch"].map(it => manager.send(Server.platforms.add(id, "{name} {it}")))
+  manager.send(Server.platforms.remove(id, platform_ids[2]))
 
   details = CheckDetails { title: "{name} pays", areas: [area_id] }
   check = manager.send(Server.checks.add(id, details))

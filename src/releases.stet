@@ -4,7 +4,7 @@ import time
 import server/backend { Tx, User }
 import ./account
 import ./ledger { Ledger, Progress }
-import ./rows { Check, Release, ReleaseName, Stage }
+import ./rows { Check, Platform, Release, ReleaseName, Stage }
 import ./state { State, Viewer }
 
 pub data Details { name: ReleaseName, target: time.Date? = none }
@@ -20,6 +20,7 @@ pub data Summary {
   details: Details,
   manager: Text,
   stage: Stage,
+  platforms: List<Platform>,
   candidates: List<CandidateLabel>,  // The oldest comes first.
   progress: Progress,
   may_record: Bool,
@@ -41,6 +42,7 @@ fn summarize(db: State, viewer: Viewer) -> Summary {
     details: Details(viewer.release),
     manager: account.name_of(db, viewer.release.manager_id),
     stage: viewer.release.stage,
+    platforms: viewer.release.platforms,
     candidates: ledger.candidates.map(it => CandidateLabel { number: it.number, name: it.name }),
     progress: ledger.progress(db, viewer),
     may_record: viewer.may(:record),
@@ -77,11 +79,16 @@ export mutation start(
   state.permit_starting(tx)
   earlier = copy_of.map(id => db.viewer(user, id))
   tester_ids = earlier.map(it => still_here(tx, it.release)) else []
+
+  // The copy's platforms have their own ids, so it takes no result that's for the original's.
+  var platforms: List<Platform> = earlier?.release.platforms else []
+  for edit platform in platforms { platform.id = tx.new_id() }
   release = Release {
     name: details.name,
     target: details.target,
     manager_id: tx.user_id,
     tester_ids,
+    platforms,
   }
 
   db.check_newcomers(release, release.team())

@@ -11,6 +11,7 @@ import ./checklist
 import ./checks
 import ./history
 import ./people
+import ./platforms
 import ./reset
 import ./results
 import ./shipping
@@ -34,6 +35,7 @@ pub fn add(edit router: backend.Router) {
   checks.add_routes(edit router)
   history.add_routes(edit router)
   people.add_routes(edit router)
+  platforms.add_routes(edit router)
   releases.add_routes(edit router)
   reset.add_routes(edit router)
   results.add_routes(edit router)

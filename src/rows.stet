@@ -11,12 +11,19 @@ pub type ReleaseName = Text
 
 pub type Stage = open | shelved | shipped(candidate: Int, at: Moment)
 
+pub type PlatformName = Text
+  where not it.is_blank() and it.char_count() <= 30, "Name the platform in up to 30 characters."
+
+// Something that the product runs on, such as iOS.
+pub data Platform { key id: Text, name: PlatformName }
+
 pub data Release {
   name: ReleaseName,
   target: time.Date? = none,
   manager_id: Text,
   tester_ids: List<Text> = [],
   stage: Stage = :open,
+  platforms: List<Platform> = [],
 }
 
 // The manager comes first.
@@ -24,6 +31,10 @@ pub fn Release.team(self) -> List<Text> { [@manager_id] + @tester_ids }
 
 pub fn Release.has_on_team(self, user_id: Str) -> Bool {
   @manager_id == user_id or @tester_ids.has(user_id)
+}
+
+pub fn Release.has_platform(self, platform_id: Str) -> Bool {
+  @platforms.any(it => it.id == platform_id)
 }
 
 pub type AreaName = Text

@@ -43,6 +43,8 @@ pub State is saved_state.Stored {
     kept_plans = tx.keeps_rule("only its manager plans a release", is_managers_plan)
     proved require kept_plans
 
+    tx.guard_rule("a platform is never renamed", platforms_keep_names(before, after))
+
     checks_stay = checks.all_changes(before.checks, (_, _, now) => now is not none)
     kept_checks = tx.keeps_rule("a check is never erased", checks_stay)
     proved require kept_checks
@@ -165,6 +167,13 @@ fn all_plan_changes(before: State, after: State, rule: fn(Str) -> Bool) -> Bool 
   after.areas.all_changes(before.areas, (key, _, _) => rule(key.0))
     and after.checks.all_changes(before.checks, (key, _, _) => rule(key.0))
     and after.candidates.all_changes(before.candidates, (key, _, _) => rule(key.0))
+}
+
+fn platforms_keep_names(before: State, after: State) -> Bool {
+  after.releases.all_changes(before.releases, (_, was, now) => {
+    (some(previous), some(current)) = (was, now) else return true
+    previous.platforms.all(it => current.platforms.has(it) or not current.has_platform(it.id))
+  })
 }
 
 fn edits_stay(before: State, after: State) -> Bool {

@@ -8,6 +8,7 @@ import ./candidates
 import ./checklist { Entry }
 import ./checks { CheckDetails }
 import ./people { invited }
+import ./platforms
 import ./releases { Details }
 import ./results { Shown }
 import ./team
@@ -48,6 +49,15 @@ pub fn passed_shop() -> Shop {
 // `names` are separated by spaces.
 pub fn Shop.area_ids(self, names: Str) -> List<Text> {
   @mia.send(Server.areas.list(@id)).filter(tag => names.contains(tag.name)).map(tag => tag.id)
+}
+
+pub fn Shop.add_platforms(self, names: Str) {
+  for name in names.words() { _ = @mia.send(Server.platforms.add(@id, name)) }
+}
+
+pub fn Shop.platform_ids(self, names: Str) -> List<Text> {
+  all = @mia.send(Server.releases.one(@id)).platforms
+  all.filter(it => names.contains(it.name)).map(it => it.id)
 }
 
 pub fn Shop.add_check(self, title: Str, covered: Str, tester_id: Text? = none) {

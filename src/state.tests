@@ -4,7 +4,14 @@
 // Mia manages the release "r", and Tom tests it.
 fn sample_state() -> State {
   var sample = State {}
-  sample.releases.insert("r", Release { name: "4.2", manager_id: "mia", tester_ids: ["tom"] })
+  platforms = ["ios", "web"].map(id => rows.Platform { id, name: id })
+  sample.releases.insert("r", Release {
+    name: "4.2",
+    manager_id: "mia",
+    tester_ids: ["tom"],
+    platforms,
+  })
+
   for id in ["cart", "search", "mail"] { sample.areas.insert(("r", id), Area { id, name: id }) }
   sample.checks.insert(("r", 1), covering(1, "cart"))
   sample.candidates.insert(("r", 1), changing(1, []))
@@ -138,6 +145,11 @@ test "only its manager plans a release" {
   expect is_allowed(user_id, db => db.areas.remove(("r", "mail"))) == is_hers
   expect is_allowed(user_id, db => db.checks.put(("r", 2), covering(2, "cart"))) == is_hers
   expect is_allowed(user_id, db => db.candidates.put(("r", 3), changing(3, []))) == is_hers
+}
+
+test "a platform is never renamed" {
+  expect is_allowed("mia", db => edit_release(edit db, it => it.platforms.truncate(1)))
+  expect not is_allowed("mia", db => edit_release(edit db, it => { it.platforms[0].name = "TV" }))
 }
 
 test "a check is never erased" {

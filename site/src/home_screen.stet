@@ -84,7 +84,8 @@ view NewReleaseDialog(earlier: List<Summary>, on.close) {
               <option value={release.id}>"Copy {release.details.name}"</option>
             }
           </select>
-          <small>"A copy has the same areas, checks and team, but no candidates or results."</small>
+          platforms = if earlier.all(it => it.platforms.is_empty()) { "" } else { " platforms," }
+          <small>"A copy has the same areas,{platforms} checks and team, but no candidates or results."</small>
         </label>
       }
       <footer>

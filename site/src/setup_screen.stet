@@ -7,6 +7,7 @@ import ../../src/shipping
 import ../../src/team
 import ./areas_section { AreasSection }
 import ./layout { Field }
+import ./platforms_section { PlatformsSection }
 import ./release_layout { ReleaseLayout }
 import ./team_section { TeamSection }
 
@@ -18,6 +19,7 @@ view SetupScreen(id: Text) at "/releases/{id}/setup" in ReleaseLayout {
   <title>"Setup of {@release.details.name}"</title>
   <div class="columns">
     <AreasSection release={@release} tags={@tags}/>
+    <PlatformsSection release={@release}/>
     <TeamSection release={@release} teammates={@teammates}/>
     if @release.may_manage { <DetailsSection release={@release}/> }
   </div>
