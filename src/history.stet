@@ -2,16 +2,13 @@
 import fields
 import server/backend { User }
 import ../share/statuses { Status }
+import ../share/steps { PackedStep, Step }
 import ./rows { Candidate, Check, TestResult }
 import ./standing { Standing }
 import ./state { State }
 
-// `was_tested` says that the status comes from a result on this candidate, and wasn't carried to
-// it. `was_edited` says that an edit outdated a result while this candidate was the newest.
-pub data Step { status: Status, was_reopened: Bool, was_edited: Bool, was_tested: Bool }
-
 // A trail has a step for each candidate, beginning with the oldest.
-pub data Trail { key number: Int, title: Text, steps: List<Step> }
+pub data Trail { key number: Int, title: Text, steps: List<PackedStep> }
 
 pub Trail is fields.Fields
 
@@ -40,53 +37,60 @@ fn trail(check: Check, candidates: [Candidate], results: [TestResult]) -> Trail 
   spec is_numbered = every i in 0..candidates.size { candidates[i].number == i + 1 }
   claim if is_numbered { result.is_true_of(check, candidates, results) }
 
-  // This works back from the newest candidate, forgetting each one in turn, so that no step has to
-  // compare areas or copy results.
+  // This works back from the newest candidate, forgetting each one in turn. It only judges the
+  // check afresh where something happened to it, since most candidates leave it as it was.
   var changes = standing.changes_to(check.areas, candidates)
   var so_far = results.filter(it => it.candidate <= candidates.size)
   var edits = check.edits.filter(it => it.candidate <= candidates.size)
-  var steps = List<Step>()
+  var current = standing.given(changes, edits, so_far)
+  var packed = List<PackedStep>()
   for index, _ in reverse candidates {
     invariant so_far == results.filter(it => it.candidate <= index)
     invariant edits == check.edits.filter(it => it.candidate <= index)
     invariant if is_numbered {
       standing.are_changes(changes, check.areas, candidates[..index])
+        and current.status() == standing.status_of(check.areas, edits, candidates[..index], so_far)
+        and current.holds_deciding_result(check.areas, edits, candidates[..index], so_far)
     }
 
-    invariant steps.size == candidates.size - index
+    invariant packed.size == candidates.size - index
     invariant if is_numbered {
-      every i in 0..steps.size {
-        steps[i].is_true_of(check, candidates[..candidates.size - i], results)
+      every i in 0..packed.size {
+        is_step_of(packed[i], check, candidates[..candidates.size - i], results)
       }
     }
 
     number = index + 1
-    after_testing = standing.given(changes, edits, so_far)
+    (status, was_tested) = outcome_at(number, current)
     was_edited =
       edits.last()?.candidate == number and not so_far.all(it => standing.survives_edits(it, edits))
-    so_far.retain(it => it.candidate < number)
+    if so_far.any(it => it.candidate == number) {
+      so_far.retain(it => it.candidate < number)
+      current = standing.given(changes, edits, so_far)
+    }
+
     proof filters_narrow(results, it => it.candidate, number)
-    step = step_at(number, was_edited, standing.given(changes, edits, so_far), after_testing)
-    prove if is_numbered { step.is_true_of(check, candidates[..number], results) }
-    steps.push(step)
+    was_reopened = current is :reopened(_, by) and by == number
+    packed.push(Step { status, was_reopened, was_edited, was_tested }.pack())
     changes.retain(it => it < number)
-    edits.retain(it => it.candidate < number)
     proof filters_narrow(check.edits, it => it.candidate, number)
+    if was_reopened or edits.any(it => it.candidate == number) {
+      edits.retain(it => it.candidate < number)
+      current = standing.given(changes, edits, so_far)
+    }
   }
 
-  Trail { number: check.number, title: check.title, steps: steps.reversed() }
+  Trail { number: check.number, title: check.title, steps: packed.reversed() }
 }
 
-fn step_at(number: Int, was_edited: Bool, on_arrival: Standing, after_testing: Standing) -> Step {
-  was_reopened = on_arrival is :reopened(_, by) and by == number
-  (status, was_tested) = match after_testing {
+// Returns the status, and whether it comes from a result on that candidate.
+fn outcome_at(number: Int, current: Standing) -> (Status, Bool) {
+  match current {
     :untested => (Status.untested, false)
     :reopened(_, _) | :edited(_, _) => (Status.reopened, false)
     :passed(pass) => (Status.passed, pass.candidate == number)
     :failed(failure) => (Status.failed, failure.candidate == number)
   }
-
-  Step { status, was_reopened, was_edited, was_tested }
 }
 
 // ## What the grid has to show
@@ -100,18 +104,18 @@ spec fn Trail.is_true_of(
   @number == check.number
     and @title == check.title
     and @steps.size == candidates.size
-    and every i in 0..candidates.size { @steps[i].is_true_of(check, candidates[..i + 1], results) }
+    and every i in 0..candidates.size { is_step_of(@steps[i], check, candidates[..i + 1], results) }
 }
 
-spec fn Step.is_true_of(
-  self,
+spec fn is_step_of(
+  packed: PackedStep,
   check: Check,
   candidates: [Candidate],
   results: [TestResult],
 ) -> Bool {
   opaque
 
-  number = candidates.size
+  (step, number) = (steps.unpack(packed), candidates.size)
   (areas, edits) = (check.areas, check.edits.filter(it => it.candidate <= number))
   so_far = results.filter(it => it.candidate <= number)
   outdates_a_result = any it in results {
@@ -121,16 +125,16 @@ spec fn Step.is_true_of(
   has_deciding_result = any it in so_far {
     it.candidate == number
       and standing.follows_edits(it, edits)
-      and (@status is :passed
+      and (step.status is :passed
         or standing.is_last_open_failure(it, areas, edits, candidates, so_far))
   }
 
-  @status == standing.status_of(areas, edits, candidates, so_far)
-    and @was_reopened == outdates_a_result
-    and @was_edited
+  step.status == standing.status_of(areas, edits, candidates, so_far)
+    and step.was_reopened == outdates_a_result
+    and step.was_edited
       == (edits.last()?.candidate == number
         and any it in so_far { not standing.follows_edits(it, edits) })
-    and @was_tested == has_deciding_result
+    and step.was_tested == has_deciding_result
 }
 
 proof fn filters_narrow<T: Exact>(items: [T], candidate: fn(T) -> Int, number: Int) {

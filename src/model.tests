@@ -2,6 +2,7 @@
 // covers what the proofs leave out: a panic, a rule that refuses a fair change, and a restart.
 import server/scenarios { kill, move_clock, start }
 import ../share/statuses { Status }
+import ../share/steps { unpack }
 import ./candidates
 import ./checklist
 import ./history
@@ -161,7 +162,7 @@ fn compare(shop: Shop, model: Model) {
 
   required = model.required_statuses()
   trails = shop.tom.send(Server.history.trails(shop.id))
-  expect trails.map(it => it.steps[model.changes.size - 1].status) == required
+  expect trails.map(it => unpack(it.steps[model.changes.size - 1]).status) == required
   progress = shop.tom.send(Server.releases.one(shop.id)).progress
   expect (progress.passed, progress.total) == (required.count(it => it is :passed), required.size)
 }

@@ -11,6 +11,7 @@ import uuid
 
 AREAS, CHECKS, CANDIDATES = 60, 1000, 200
 RETESTS = 1000
+PASSED = 3  # as share/steps.stet packs it
 QUERIES = """
     activity/list areas/list candidates/list checklist/list history/trails releases/one team/list
 """.split()
@@ -129,7 +130,7 @@ def carry_broad_checks(client):
     release = start_full_release(client, lambda areas, _: areas[:half], lambda areas, _: areas[half:])
     pass_checks(client, release, range(1, CHECKS + 1), 1)
     trails = client.call("history/trails", **release)
-    assert {step["status"] for trail in trails for step in trail["steps"]} == {"passed"}
+    assert {step // 8 for trail in trails for step in trail["steps"]} == {PASSED}
     read_screens(client, release)
     client.call("shipping/ship", **release, candidate=CANDIDATES)
 

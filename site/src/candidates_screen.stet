@@ -2,6 +2,7 @@
 import widgets/dialog
 import widgets/menus
 import widgets/relative_time { RelativeTime }
+import ../../share/steps
 import ../../src/areas { Tag }
 import ../../src/candidates { Build }
 import ../../src/history { Trail }
@@ -21,7 +22,7 @@ view CandidatesScreen(id: Text) at "/releases/{id}/candidates" in ReleaseLayout 
   }
   <ol class="timeline">
     for build in @builds {
-      reopened = @trails.filter(trail => trail.steps.get(build.number - 1)?.was_reopened == true)
+      reopened = @trails.filter(trail => trail.steps.get(build.number - 1) is some(packed) and steps.unpack(packed).was_reopened)
       <CandidateCard release={@release} build={build} tags={@tags} reopened={reopened}/>
     }
   </ol>

@@ -2,8 +2,9 @@
 import extra/data_table { Column }
 import widgets/tooltips
 import ../../share/statuses { Status }
+import ../../share/steps { Step }
 import ../../src/candidates { Build }
-import ../../src/history { Step, Trail }
+import ../../src/history { Trail }
 import ./parts { StatusIcon }
 import ./release_layout { ReleaseLayout }
 
@@ -33,8 +34,8 @@ view HistoryScreen(id: Text) at "/releases/{id}/history" in ReleaseLayout {
     view cell(trail, field) {
       if field == "title" {
         <a href="/releases/{id}/checks/{trail.number}">{trail.title}</a>
-      } else if field.to_int() is some(number) and trail.steps.get(number - 1) is some(step) {
-        <StepCell step={step}/>
+      } else if field.to_int() is some(number) and trail.steps.get(number - 1) is some(packed) {
+        <StepCell step={steps.unpack(packed)}/>
       }
     }
   </data_table.Table>
