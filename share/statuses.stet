@@ -3,6 +3,11 @@
 // The checklist shows its groups in this order.
 pub type Status = failed | reopened | untested | passed
 
+// A check stands as the worst of its platforms does.
+pub fn worst(statuses: [Status]) -> Status {
+  Status.all.first_where(it => statuses.has(it)) else panic("every check has at least one line")
+}
+
 pub type Forecast = reopens | carries_pass | leaves_waiting
 
 // Says what a new candidate that changed these areas would do to a check. One that's already

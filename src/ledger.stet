@@ -125,20 +125,16 @@ pub fn Ledger.progress(self, db: State, viewer: Viewer) -> Progress {
     invariant progress.counts(checks[..done], db, viewer.release_id, viewer.user_id)
 
     if check.is_dropped { continue }
-    current =
-      standing.of(check.areas, check.edits, @candidates, db.results_of(viewer, check.number))
+    status = standing.overall(check, @candidates, db.results_of(viewer, check.number))
     progress.total += 1
-    match current {
-      :passed(_) => progress.passed += 1
+    match status {
+      :passed => progress.passed += 1
       :untested => progress.untested += 1
-      :reopened(_, _) | :edited(_, _) => progress.reopened += 1
-      :failed(_) => progress.failed += 1
+      :reopened => progress.reopened += 1
+      :failed => progress.failed += 1
     }
 
-    if check.tester_id == viewer.user_id
-        and current is :untested | :reopened(_, _) | :edited(_, _) {
-      progress.mine += 1
-    }
+    if check.tester_id == viewer.user_id and status is :untested | :reopened { progress.mine += 1 }
   }
 
   progress

@@ -2,9 +2,8 @@
 part of ledger
 
 pub spec fn saved_status(db: State, release_id: Str, check: Check) -> Status {
-  standing.status_of(
-    check.areas,
-    check.edits,
+  standing.overall_status(
+    check,
     db.saved_candidates(release_id),
     db.saved_results(release_id, check.number),
   )

@@ -50,7 +50,8 @@ pub type CheckTitle = Text
 pub type CoveredAreas = List<Text> where not it.is_empty(), "Tick at least one area."
 
 // An edit that called for a new pass. `candidate` was then the newest, or is 0 if there was none.
-pub data CheckEdit { editor_name: Text, candidate: Int }
+// If it only added platforms to a check that had some, it reopened just those, which are `only_on`.
+pub data CheckEdit { editor_name: Text, candidate: Int, only_on: List<Text> = [] }
 
 // How many of those edits a check had had.
 pub type Revision = Int where it >= 0
@@ -65,6 +66,7 @@ pub data Check {
   tester_id: Text? = none,
   is_dropped: Bool = false,
   edits: List<CheckEdit> = [],
+  platforms: List<Text> = [],  // the ids of those that it must pass on
 }
 
 pub type CandidateName = Text
@@ -107,6 +109,10 @@ pub data TestResult {
 
   // Older results have none, so read it with `State.tester_of`.
   tester_name: Text? = none,
+
+  // The platform whose button was pressed, and those that its check had when it was saved.
+  platform: Text? = none,
+  check_platforms: List<Text> = [],
 }
 
 // `deed` finishes a sentence that begins with the person's name, as in "shipped RC3". Older

@@ -195,15 +195,14 @@ fn edits_earn_no_pass(before: State, after: State) -> Bool {
 }
 
 fn State.has_passed(self, release_id: Str, number: Int, check: Check) -> Bool {
-  claim result == standing.has_standing_pass(
-    check.areas,
-    check.edits,
+  claim result == standing.passes_everywhere(
+    check,
     @saved_candidates(release_id),
     @saved_results(release_id, number),
   )
 
   results = @read_results(private_rows.read_as(release_id), number)
-  standing.of(check.areas, check.edits, rows_under(@candidates, release_id), results) is :passed(_)
+  standing.overall(check, rows_under(@candidates, release_id), results) is :passed
 }
 
 fn candidates_stay(before: State, after: State) -> Bool {

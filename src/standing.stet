@@ -1,10 +1,11 @@
 // The heart of the app: whether a check has a pass that still stands. These are plain functions of
-// the check's areas and edits, the release's candidates, and the check's results in the order that
-// they were recorded.
+// the check, the release's candidates, and the check's results in the order that they were
+// recorded. Each of a check's platforms is judged by itself. A platform of none is for a check that
+// has none.
 part standing_claims
 
 import ../share/statuses { Status }
-import ./rows { Candidate, CheckEdit, TestResult }
+import ./rows { Candidate, Check, CheckEdit, TestResult }
 
 // Each case holds the result that decides it.
 pub type Standing =
@@ -15,15 +16,98 @@ pub type Standing =
   | edited(outdated: TestResult, last_edit: CheckEdit)
 
 pub fn of(
-  areas: [Text],
-  edits: [CheckEdit],
+  check: Check,
+  platform: Text?,
   candidates: [Candidate],
   results: [TestResult],
 ) -> Standing {
-  claim result.status() == status_of(areas, edits, candidates, results)
-  claim result.holds_deciding_result(areas, edits, candidates, results)
+  claim result.is_true_of(check, platform, candidates, results)
 
-  given(changes_to(areas, candidates), edits, results)
+  Line(check, platform, changes_to(check.areas, candidates), results).standing()
+}
+
+pub fn overall(check: Check, candidates: [Candidate], results: [TestResult]) -> Status {
+  claim result == overall_status(check, candidates, results)
+
+  statuses.worst(lines(check, candidates, results).map(line => line.standing().to_status()))
+}
+
+fn Standing.to_status(self) -> Status {
+  claim result == @status()
+
+  match self {
+    :untested => :untested
+    :passed(_) => :passed
+    :failed(_) => :failed
+    :reopened(_, _) | :edited(_, _) => :reopened
+  }
+}
+
+// ## Sorting out what bears on each platform
+
+// All that decides how a check stands on one platform.
+pub data Line {
+  platform: Text?,
+  changes: List<Int>,
+  edits: List<CheckEdit>,
+  results: List<TestResult>,
+}
+
+// Returns one for each of the check's platforms, or just one if it has none.
+pub fn lines(check: Check, candidates: [Candidate], results: [TestResult]) -> List<Line> {
+  spec required = required_platforms(check)
+  claim result.size == required.size and every i in 0..required.size {
+    result[i].platform == required[i] and result[i].is_true_of(check, candidates, results)
+  }
+
+  changes = changes_to(check.areas, candidates)
+  if check.platforms.is_empty() { return [Line(check, none, changes, results)] }
+  check.platforms.map(id => Line(check, id, changes, results))
+}
+
+fn Line.new(check: Check, platform: Text?, changes: [Int], results: [TestResult]) -> Line {
+  Line {
+    platform,
+    changes,
+    edits: edits_on(check.edits, platform),
+    results: results.filter(it => counts_on(it, platform)),
+  }
+}
+
+pub fn Line.standing(self) -> Standing { given(@changes, @edits, @results) }
+
+pub fn counts_on(recorded: TestResult, platform: Text?) -> Bool {
+  claim result == bears_on(recorded, platform)
+
+  id = platform else return not is_stray(recorded)
+  recorded.check_platforms.has(id)
+    and (recorded.platform == id or (recorded.platform is none and recorded.outcome is :failure))
+}
+
+// Whether a result never counts, since its platform didn't suit its check when it arrived.
+pub fn is_stray(recorded: TestResult) -> Bool {
+  had = recorded.check_platforms
+  if recorded.outcome is :failure and (had.is_empty() or recorded.platform is none) { return false }
+  if recorded.platform is some(id) { not had.has(id) } else { not had.is_empty() }
+}
+
+// Returns the edits up to the last that reopened the platform. Earlier ones for other platforms are
+// left in, since a result's revision counts them all.
+pub fn edits_on(edits: [CheckEdit], platform: Text?) -> [CheckEdit] {
+  claim result == own_edits(edits, platform)
+
+  for index, made in reverse edits {
+    invariant own_edits(edits[..index], platform) == own_edits(edits, platform)
+
+    if reopens(made, platform) { return edits[..=index] }
+  }
+
+  edits[..0]
+}
+
+pub fn reopens(made: CheckEdit, platform: Text?) -> Bool {
+  id = platform else return true
+  made.only_on.is_empty() or made.only_on.has(id)
 }
 
 // Returns the numbers of the candidates that changed any of `areas`. This is the costly part of
@@ -35,7 +119,9 @@ pub fn changes_to(areas: [Text], candidates: [Candidate]) -> List<Int> {
   candidates.filter(it => it.changed.any(area => covered.has(area))).map(it => it.number)
 }
 
-// This is `of`, for a caller that already has the check's `changes_to`.
+// ## Judging one platform
+
+// These take just what bears on it, as a Line has.
 pub fn given(changes: [Int], edits: [CheckEdit], results: [TestResult]) -> Standing {
   claim every areas: List<Text>, candidates: List<Candidate> {
     if are_changes(changes, areas, candidates) {

@@ -18,9 +18,10 @@ fn recorded(outcome: Outcome, candidate: Int) -> TestResult {
 fn pass_on(candidate: Int) -> TestResult { recorded(:pass, candidate) }
 fn failure_on(candidate: Int) -> TestResult { recorded(:failure, candidate) }
 
-// The check in these tests covers the cart and payments.
+const plain = Check { number: 1, title: "Checkout", areas: ["cart", "payments"] }
+
 fn checkout(changes: [Str], results: [TestResult]) -> Standing {
-  of(["cart", "payments"], [], builds(changes), results)
+  of(plain, none, builds(changes), results)
 }
 
 test "a check with no results is untested, whatever has changed" {
@@ -80,4 +81,42 @@ test "a failure that an earlier build saved is only cleared from a screen that h
   informed = TestResult { ..blind, seen: 1 }
   expect checkout([""], [failure_on(1), blind]) == :failed(failure_on(1))
   expect checkout([""], [failure_on(1), informed]) == :passed(informed)
+}
+
+const mobile = Check { ..plain, platforms: ["ios", "android"] }
+
+fn sent(unsent: TestResult, platform: Text?, check: Check = mobile) -> TestResult {
+  TestResult { ..unsent, platform, check_platforms: check.platforms }
+}
+
+// RC2 changes the cart.
+fn statuses_of(check: Check, results: [TestResult]) -> List<Status> {
+  lines(check, builds(["", "cart"]), results).map(line => line.standing().to_status())
+}
+
+test "a check stands as the worst of its platforms does" {
+  worst_first: [[TestResult]] = [[failure_on(2)], [pass_on(1)], [], [pass_on(2)]]
+  (ios, android) = (each(0..4), each(0..4))
+  results = worst_first[ios].map(it => sent(it, "ios"))
+    + worst_first[android].map(it => sent(it, "android"))
+  expect statuses_of(mobile, results) == [Status.all[ios], Status.all[android]]
+  expect overall(mobile, builds(["", "cart"]), results) == Status.all[min(ios, android)]
+}
+
+test "a failure with no platform counts on each, and a pass with none counts on none" {
+  expect statuses_of(mobile, [sent(pass_on(2), none)]) == [:untested, :untested]
+  results = [sent(failure_on(2), none), sent(pass_on(2), "ios")]
+  expect statuses_of(mobile, results) == [:passed, :failed]
+}
+
+test "a check with no platforms counts any failure, but no pass that names one" {
+  expect statuses_of(plain, [sent(failure_on(2), "web", check: plain)]) == [:failed]
+  expect statuses_of(plain, [sent(pass_on(2), "web", check: plain)]) == [:untested]
+}
+
+test "a platform that's added starts untested, and costs the others nothing" {
+  adding = CheckEdit { editor_name: "Mia", candidate: 2, only_on: ["web"] }
+  wider = Check { ..mobile, platforms: ["ios", "android", "web"], edits: [adding] }
+  results = [sent(failure_on(2), none), sent(failure_on(2), "web"), sent(pass_on(2), "ios")]
+  expect statuses_of(wider, results) == [:passed, :failed, :untested]
 }

@@ -170,18 +170,116 @@ pub spec fn Standing.holds_deciding_result(
   }
 }
 
+// ## Platforms
+
+pub spec fn required_platforms(check: Check) -> [Text?] {
+  if check.platforms.is_empty() { [none] } else { check.platforms.map(id => some(id)) }
+}
+
+// A result counts on the platform that it names, if its check had that when it arrived. A failure
+// that names none counts on each that the check had.
+spec fn is_result_on(recorded: TestResult, id: Text) -> Bool {
+  recorded.check_platforms.has(id) and match recorded.platform {
+    some(named) => named == id
+    none => recorded.outcome is :failure
+  }
+}
+
+// A check with no platforms takes any failure, and a pass that names none. It also keeps what
+// counted while it had some, though the edit that took the last of them off has outdated that.
+pub spec fn bears_on(recorded: TestResult, platform: Text?) -> Bool {
+  if platform is some(id) { return is_result_on(recorded, id) }
+  if recorded.check_platforms.is_empty() {
+    recorded.outcome is :failure or recorded.platform is none
+  } else {
+    any id in recorded.check_platforms { is_result_on(recorded, id) }
+  }
+}
+
+pub spec fn own_results(results: [TestResult], platform: Text?) -> [TestResult] {
+  results.filter(it => bears_on(it, platform))
+}
+
+pub spec fn is_edit_on(made: CheckEdit, platform: Text?) -> Bool {
+  made.only_on.is_empty() or platform is none or any id in made.only_on { platform == id }
+}
+
+// For one platform, it's as if the latest edits hadn't been made, if they only added others.
+pub spec fn own_edits(edits: [CheckEdit], platform: Text?) -> [CheckEdit] {
+  claim result.size <= edits.size and result == edits[..result.size]
+  claim result.is_empty() or is_edit_on(edits[result.size - 1], platform)
+  claim every at in result.size..edits.size { not is_edit_on(edits[at], platform) }
+
+  if edits.is_empty() or is_edit_on(edits[edits.size - 1], platform) { return edits }
+  own_edits(edits[..edits.size - 1], platform)
+}
+
+pub spec fn Line.is_true_of(
+  self,
+  check: Check,
+  candidates: [Candidate],
+  results: [TestResult],
+) -> Bool {
+  are_changes(@changes, check.areas, candidates)
+    and @edits == own_edits(check.edits, @platform)
+    and @results == own_results(results, @platform)
+}
+
+pub spec fn status_on(
+  check: Check,
+  platform: Text?,
+  candidates: [Candidate],
+  results: [TestResult],
+) -> Status {
+  status_of(
+    check.areas,
+    own_edits(check.edits, platform),
+    candidates,
+    own_results(results, platform),
+  )
+}
+
+pub spec fn Standing.is_true_of(
+  self,
+  check: Check,
+  platform: Text?,
+  candidates: [Candidate],
+  results: [TestResult],
+) -> Bool {
+  (edits, own) = (own_edits(check.edits, platform), own_results(results, platform))
+  @status() == status_on(check, platform, candidates, results)
+    and @holds_deciding_result(check.areas, edits, candidates, own)
+}
+
+pub spec fn overall_status(check: Check, candidates: [Candidate], results: [TestResult]) -> Status {
+  each_status = required_platforms(check).map(it => status_on(check, it, candidates, results))
+  if each_status.has(:failed) { return :failed }
+  if each_status.has(:reopened) { return :reopened }
+  if each_status.has(:untested) { :untested } else { :passed }
+}
+
+pub spec fn passes_everywhere(
+  check: Check,
+  candidates: [Candidate],
+  results: [TestResult],
+) -> Bool {
+  every platform in required_platforms(check) {
+    status_on(check, platform, candidates, results) is :passed
+  }
+}
+
 // ## Harm that must never happen
 
 // Nobody ships a change that hasn't been tested.
 pub proof fn untested_change_never_passes(
-  areas: [Text],
-  edits: [CheckEdit],
+  check: Check,
+  platform: Text?,
   candidates: [Candidate],
   results: [TestResult],
 ) {
   claim every candidate in candidates {
-    if touches(candidate, areas) and results.all(it => it.candidate < candidate.number) {
-      of(areas, edits, candidates, results) is not :passed(_)
+    if touches(candidate, check.areas) and results.all(it => it.candidate < candidate.number) {
+      of(check, platform, candidates, results) is not :passed(_)
     }
   }
 }
@@ -189,85 +287,91 @@ pub proof fn untested_change_never_passes(
 // A failure on the newest candidate can't be hidden by passes on older ones, whenever they arrive.
 // Only a later edit takes its place.
 pub proof fn old_pass_never_hides_failure(
-  areas: [Text],
-  edits: [CheckEdit],
+  check: Check,
+  platform: Text?,
   candidates: [Candidate],
   results: [TestResult],
 ) {
   claim every failure in results {
     if failure.outcome is :failure
-        and failure.revision == edits.size
+        and bears_on(failure, platform)
+        and failure.revision == check.edits.size
         and candidates.all(it => it.number <= failure.candidate)
         and results.all(it => it.outcome is :failure or it.candidate < failure.candidate) {
-      of(areas, edits, candidates, results) is :failed(_)
+      of(check, platform, candidates, results) is :failed(_)
     }
   }
 }
 
 // Nobody ships over a failure that no passing tester was shown, in whatever order they were saved.
 pub proof fn unseen_failure_stands(
-  areas: [Text],
-  edits: [CheckEdit],
+  check: Check,
+  platform: Text?,
   candidates: [Candidate],
   results: [TestResult],
 ) {
   claim every failure in results {
     if failure.outcome is :failure
-        and failure.revision == edits.size
-        and still_applies(failure, areas, candidates)
+        and bears_on(failure, platform)
+        and failure.revision == check.edits.size
+        and still_applies(failure, check.areas, candidates)
         and results.all(
           it => it.outcome is :failure or (it.seen is some(count) and count <= failure.position)
         ) {
-      of(areas, edits, candidates, results) is :failed(_)
+      of(check, platform, candidates, results) is :failed(_)
     }
   }
 }
 
 // Nobody ships a check that hasn't been passed as it now reads, whatever areas it's left with.
 pub proof fn edited_check_needs_new_pass(
-  areas: [Text],
-  edits: [CheckEdit],
+  check: Check,
+  platform: Text?,
   candidates: [Candidate],
   results: [TestResult],
 ) {
-  claim if edits.last() is some(last) and of(areas, edits, candidates, results) is :passed(_) {
+  claim if check.edits.last() is some(last)
+      and is_edit_on(last, platform)
+      and of(check, platform, candidates, results) is :passed(_) {
     any it in results {
-      it.outcome is :pass and it.revision >= edits.size and it.candidate >= last.candidate
+      it.outcome is :pass and it.revision >= check.edits.size and it.candidate >= last.candidate
     }
   }
 }
 
 // An edit leaves nothing that was recorded before it, whether that's a pass or a failure.
 pub proof fn edit_outdates_every_result(
-  areas: [Text],
-  edits: [CheckEdit],
+  check: Check,
+  platform: Text?,
   candidates: [Candidate],
   results: [TestResult],
 ) {
-  claim if results.all(it => it.revision < edits.size) {
-    of(areas, edits, candidates, results).status()
-      == if results.is_empty() { Status.untested } else { :reopened }
+  claim if check.edits.last() is some(last)
+      and is_edit_on(last, platform)
+      and results.all(it => it.revision < check.edits.size) {
+    of(check, platform, candidates, results).status()
+      == if own_results(results, platform).is_empty() { Status.untested } else { :reopened }
   }
 }
 
 // A candidate that changed none of a check's areas neither costs it a pass nor hides its failure.
 pub proof fn unrelated_change_keeps_standing(
-  areas: [Text],
-  edits: [CheckEdit],
+  check: Check,
+  platform: Text?,
   before: [Candidate],
   added: Candidate,
   after: [Candidate],
   results: [TestResult],
 ) {
-  claim if after == before + [added] and not touches(added, areas) {
-    of(areas, edits, after, results) == of(areas, edits, before, results)
+  claim if after == before + [added] and not touches(added, check.areas) {
+    of(check, platform, after, results) == of(check, platform, before, results)
   }
 }
 
 // The manager is never shown a preview that entering the candidate then contradicts.
 pub proof fn forecast_comes_true(
-  areas: [Text],
-  edits: [CheckEdit],
+  check: Check,
+  platform: Text?,
   before: [Candidate],
   added: Candidate,
   after: [Candidate],
@@ -276,9 +380,52 @@ pub proof fn forecast_comes_true(
   require after == before + [added], before.all(it => it.number < added.number)
   require results.all(it => it.candidate < added.number)
 
-  is_edited = of(areas, edits, before, results) is :edited(_, _)
-  forecast = status_of(areas, edits, before, results).forecast(is_edited, areas, added.changed)
+  is_edited = of(check, platform, before, results) is :edited(_, _)
+  forecast =
+    status_on(check, platform, before, results).forecast(is_edited, check.areas, added.changed)
   claim (forecast is :reopens)
-    == (of(areas, edits, after, results) is :reopened(_, by) and by == added.number)
-  claim (forecast is :carries_pass) == (of(areas, edits, after, results) is :passed(_))
+    == (of(check, platform, after, results) is :reopened(_, by) and by == added.number)
+  claim (forecast is :carries_pass) == (of(check, platform, after, results) is :passed(_))
+}
+
+// A pass on Android never hides a crash on an iPhone, and the crash never costs Android its pass.
+pub proof fn platforms_stay_apart(
+  check: Check,
+  platform: Text,
+  candidates: [Candidate],
+  before: [TestResult],
+  added: TestResult,
+  after: [TestResult],
+) {
+  claim if after == before + [added] and added.platform is some(other) and other != platform {
+    of(check, platform, candidates, after) == of(check, platform, candidates, before)
+  }
+}
+
+// Nobody ships on a platform where nobody has passed the check.
+pub proof fn each_platform_needs_its_own_pass(
+  check: Check,
+  candidates: [Candidate],
+  results: [TestResult],
+) {
+  claim if overall(check, candidates, results) is :passed {
+    every platform in check.platforms {
+      any it in results { it.outcome is :pass and it.platform == platform }
+    }
+  }
+}
+
+// Giving a check another platform costs the rest nothing, whenever their results arrive.
+pub proof fn added_platform_leaves_the_rest(
+  before: Check,
+  added: CheckEdit,
+  after: Check,
+  platform: Text,
+  candidates: [Candidate],
+  results: [TestResult],
+) {
+  require after.areas == before.areas, after.edits == before.edits + [added]
+  claim if not added.only_on.is_empty() and not added.only_on.has(platform) {
+    of(after, platform, candidates, results) == of(before, platform, candidates, results)
+  }
 }

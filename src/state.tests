@@ -25,6 +25,8 @@ fn pass_by(
   candidate: Int,
   revision: Int = 0,
   seen: Size? = 0,
+  platform: Text? = none,
+  had: [Text] = [],
 ) -> Private<TestResult> {
   Private("r", TestResult {
     candidate,
@@ -33,6 +35,8 @@ fn pass_by(
     recorded_at: Moment.epoch(),
     revision,
     seen,
+    platform,
+    check_platforms: had,
   })
 }
 
@@ -256,6 +260,17 @@ test "nothing ships with a check that's untested or reopened, or with none" {
 
     ship(edit db, 2)
   })
+}
+
+test "nothing ships with a platform that has no pass" {
+  var before = sample_state()
+  before.checks.put(("r", 1), Check { ..covering(1, "cart"), platforms: ["ios", "web"] })
+  for platform in ["ios", "web"] {
+    expect not is_allowed_from(before, "mia", db => ship(edit db, 2))
+    before.results.put(("r", 1, platform), pass_by("tom", 2, platform: platform, had: ["ios", "web"]))
+  }
+
+  expect is_allowed_from(before, "mia", db => ship(edit db, 2))
 }
 
 test "a release that has shipped never changes" {

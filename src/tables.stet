@@ -95,8 +95,7 @@ fn State.all_passes_stand(self, reader: Reader) -> Bool {
   required = rows_under(@checks, reader.owner).filter(check => not check.is_dropped)
   candidates = rows_under(@candidates, reader.owner)
   not required.is_empty() and required.all(check => {
-    standing.of(check.areas, check.edits, candidates, @read_results(reader, check.number))
-      is :passed(_)
+    standing.overall(check, candidates, @read_results(reader, check.number)) is :passed
   })
 }
 

@@ -44,12 +44,7 @@ pub spec fn State.is_fully_passed(self, release_id: Str) -> Bool {
   (checks, candidates) = (@saved_checks(release_id), @saved_candidates(release_id))
   (any check in checks { not check.is_dropped }) and every check in checks {
     check.is_dropped
-      or standing.has_standing_pass(
-        check.areas,
-        check.edits,
-        candidates,
-        @saved_results(release_id, check.number),
-      )
+      or standing.passes_everywhere(check, candidates, @saved_results(release_id, check.number))
   }
 }
 
