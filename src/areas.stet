@@ -1,6 +1,7 @@
 // The parts of the product, which checks cover and candidates change.
 import calls { Edit }
 import server/backend { Tx, User }
+import ../share/wording
 import ./rows { Area }
 import ./spelling
 import ./state { State, Viewer }
@@ -83,9 +84,6 @@ pub fn names(all: [Area], ids: [Text]) -> List<Text> {
   all.filter(area => ids.has(area.id)).map(area => Text(area.name))
 }
 
-// Lists them as a sentence would, as in "Cart, Search and Mail".
 pub fn in_words(all: [Area], ids: [Text]) -> Text {
-  var listed = names(all, ids)
-  last = listed.pop() else return "no areas"
-  if listed.is_empty() { last } else { "{listed.join(", ")} and {last}" }
+  wording.listed(names(all, ids)) else "no areas"
 }

@@ -5,6 +5,7 @@ import ./account
 import ./areas
 import ./checklist { Entry }
 import ./ledger { Ledger }
+import ./platforms
 import ./rows { Check, CheckEdit, CheckTitle, CoveredAreas, Note, Release }
 import ./state { State, Viewer }
 
@@ -16,12 +17,19 @@ pub data CheckDetails {
   steps: Note = "",
   areas: CoveredAreas,
   tester_id: Text? = none,
+  platforms: List<Text> = [],
 }
 
 // A check whose tester has left the team is anyone's.
 pub fn CheckDetails.new(check: Check, release: Release) -> CheckDetails {
   tester_id: Text? = if check.tester_id is some(id) and release.has_on_team(id) { id } else { none }
-  CheckDetails { title: check.title, steps: check.steps, areas: check.areas, tester_id }
+  CheckDetails {
+    title: check.title,
+    steps: check.steps,
+    areas: check.areas,
+    tester_id,
+    platforms: check.platforms,
+  }
 }
 
 // Returns the new check's number.
@@ -30,6 +38,7 @@ export mutation add(edit db: State, edit tx: Tx, release_id: Text, details: Chec
     db.saved_check(release_id, result) is some(saved)
       and not saved.is_dropped
       and areas.are_same(saved.areas, details.areas)
+      and areas.are_same(saved.platforms, details.platforms)
   }
 
   // If it took another check's number, it would erase that check and inherit its pass.
@@ -61,6 +70,7 @@ export mutation update(
   claim if succeeds {
     db.saved_check(release_id, number) is some(now)
       and now.areas == result.areas
+      and now.platforms == result.platforms
       and now.is_dropped == (old db).saved_check(release_id, number)?.is_dropped
       and db.keeps_other_checks(old db, release_id, number)
   }
@@ -69,13 +79,14 @@ export mutation update(
   claim if succeeds {
     (old db).saved_check(release_id, number) is some(was)
       and db.saved_check(release_id, number) is some(now)
-      and if now.areas == was.areas
-          and (is_wording_only or (now.title == was.title and now.steps == was.steps)) {
+      and if is_same_test(was, now, is_wording_only)
+          and areas.are_same(now.platforms, was.platforms) {
             now.edits == was.edits
           } else {
             now.edits.size == was.edits.size + 1
               and now.edits.last()?.candidate == db.saved_candidates(release_id).size
               and now.edits.last()?.editor_name == db.names.row(old tx.user_id)
+              and now.edits.last()?.only_on == reopened_alone(was, now, is_wording_only)
           }
   }
 
@@ -87,9 +98,18 @@ export mutation update(
   edited.is_dropped = saved.is_dropped
   edited.edits = saved.edits
   is_rewritten = edited.title != saved.title or edited.steps != saved.steps
-  if edited.areas != saved.areas or (is_rewritten and not is_wording_only) {
+  added = edited.platforms.filter(id => not saved.platforms.has(id))
+  reopens_all = edited.areas != saved.areas
+    or (is_rewritten and not is_wording_only)
+    or not saved.platforms.all(id => edited.platforms.has(id))
+    or (saved.platforms.is_empty() and not added.is_empty())
+  if reopens_all or not added.is_empty() {
     editor_name = account.name_of(db, tx.user_id)
-    edited.edits.push(CheckEdit { editor_name, candidate: db.candidates_of(viewer).size })
+    edited.edits.push(CheckEdit {
+      editor_name,
+      candidate: db.candidates_of(viewer).size,
+      only_on: if reopens_all { [] } else { added },
+    })
   }
 
   db.put_check(viewer, number, edited)
@@ -99,6 +119,19 @@ export mutation update(
   }
 
   details
+}
+
+spec fn is_same_test(was: Check, now: Check, is_wording_only: Bool) -> Bool {
+  now.areas == was.areas
+    and (is_wording_only or (now.title == was.title and now.steps == was.steps))
+}
+
+// This is empty for an edit that reopens the whole check.
+spec fn reopened_alone(was: Check, now: Check, is_wording_only: Bool) -> [Text] {
+  only_adds = is_same_test(was, now, is_wording_only)
+    and not was.platforms.is_empty()
+    and every id in was.platforms { now.platforms.has(id) }
+  if only_adds { now.platforms.filter(id => not was.platforms.has(id)) } else { [] }
 }
 
 // The manager's decision depends on how the check stands, so `seen` has that too.
@@ -127,7 +160,9 @@ export mutation set_dropped(
 
 fn validated(db: State, viewer: Viewer, number: Int, details: CheckDetails) -> Check {
   claim if succeeds {
-    result.number == number and areas.are_same(result.areas, details.areas)
+    result.number == number
+      and areas.are_same(result.areas, details.areas)
+      and areas.are_same(result.platforms, details.platforms)
   }
 
   CheckDetails { title, steps, tester_id, .. } = details
@@ -135,7 +170,14 @@ fn validated(db: State, viewer: Viewer, number: Int, details: CheckDetails) -> C
     fail calls.invalid("That tester isn't on this release's team.")
   }
 
-  Check { number, title, steps, areas: areas.ticked(db, viewer, details.areas), tester_id }
+  Check {
+    number,
+    title,
+    steps,
+    areas: areas.ticked(db, viewer, details.areas),
+    tester_id,
+    platforms: platforms.ticked(viewer.release, details.platforms),
+  }
 }
 
 fn differences(
@@ -156,6 +198,13 @@ fn differences(
     all = db.areas_of(viewer)
     (old_areas, new_areas) = (areas.in_words(all, was.areas), areas.in_words(all, now.areas))
     deeds.push("changed what “{now.title}” covers from {old_areas} to {new_areas}")
+  }
+
+  if now.platforms != was.platforms {
+    all = viewer.release.platforms
+    (before, after) =
+      (platforms.in_words(all, was.platforms), platforms.in_words(all, now.platforms))
+    deeds.push("changed what “{now.title}” must pass on from {before} to {after}")
   }
 
   if now.tester_id != was.tester_id {

@@ -1,6 +1,8 @@
 // What the product runs on. A check may have to pass on several.
 import calls
 import server/backend { Tx }
+import ../share/wording
+import ./areas
 import ./rows { Platform, PlatformName, Release }
 import ./spelling
 import ./state { State }
@@ -28,6 +30,12 @@ export mutation add(edit db: State, edit tx: Tx, release_id: Text, name: Platfor
 export mutation remove(edit db: State, edit tx: Tx, release_id: Text, platform_id: Text) {
   viewer = db.permit(tx, release_id, :manage)
   platform = find(viewer.release, platform_id)
+  if db.uses_platform(viewer, platform_id) {
+    fail calls.invalid(
+      "{platform.name} can't be removed, since a check, a candidate or a result names it."
+    )
+  }
+
   platforms = viewer.release.platforms.filter(it => it.id != platform_id)
   db.put_release(viewer, Release { ..viewer.release, platforms })
   db.log(edit tx, viewer, "removed the platform {platform.name}")
@@ -36,4 +44,22 @@ export mutation remove(edit db: State, edit tx: Tx, release_id: Text, platform_i
 pub fn find(release: Release, platform_id: Str) -> Platform {
   release.platforms.first_where(it => it.id == platform_id)
     else fail calls.not_found("This release has no such platform.")
+}
+
+// Returns the ids that a form has sent, once each and in the release's order.
+pub fn ticked(release: Release, ids: [Text]) -> List<Text> {
+  claim if succeeds { areas.are_same(result, ids) }
+
+  known = release.platforms.map(platform => platform.id)
+  if not ids.all(id => known.has(id)) {
+    fail calls.invalid(
+      "One of those platforms has been removed. Open the form again, and tick afresh."
+    )
+  }
+
+  known.filter(id => ids.has(id))
+}
+
+pub fn in_words(all: [Platform], ids: [Text]) -> Text {
+  wording.listed(all.filter(it => ids.has(it.id)).map(it => Text(it.name))) else "no platforms"
 }

@@ -1,10 +1,11 @@
 // Naming a release's platforms.
-import test_tabs { css }
+import test_tabs { css, role }
 import server/scenarios
+import ./checks { CheckDetails }
 import ./main { play }
 import ./releases { Details }
 import ./shipping
-import ./shop { Shop, empty_shop, passed_shop }
+import ./shop { Shop, checkout, empty_shop, passed_shop }
 
 with scenarios
 
@@ -48,5 +49,51 @@ test "a shipped release's platforms can be copied, but not added to or removed" 
 
     id = shop.mia.send(Server.releases.start(Details { name: "Shop 4.3" }, shop.id))
     expect shop.tom.send(Server.releases.one(id)).platforms.map(it => it.name) == ["iOS", "Web"]
+  })
+}
+
+test "the manager ticks a check's platforms, which then can't be removed" with test_tabs {
+  play(() => {
+    shop = passed_shop()
+    shop.add_platforms("iOS Android Web")
+    tab = shop.open(shop.mia)
+    tab.click("Add check")
+    tab.type("What must work", "Sorting")
+    for name in ["Search", "Web", "iOS"] { tab.click(role(:checkbox, name)) }
+    tab.click("Add to checklist")
+    expect shop.entry(2).details.platforms == shop.platform_ids("iOS Web")
+
+    shop.set_dropped(2, true)
+    tab.visit("/releases/{shop.id}/setup")
+    for name in ["Android", "Web"] { tab.click("Remove the platform {name}") }
+    expect tab.has_text(css("body"), "Web can't be removed")
+    expect tab.texts(css("[aria-label=Platforms] li > div")) == ["iOS", "Web"]
+  })
+}
+
+test "a check's first platform costs it its pass, even with “Wording only”" with test_tabs {
+  play(() => {
+    shop = passed_shop()
+    shop.add_platforms("iOS Android")
+    tab = shop.open(shop.mia, "/checks/{checkout}")
+    tab.click("Edit")
+    for name in ["iOS", "Android", "Wording only"] { tab.click(role(:checkbox, name)) }
+    tab.click("Save")
+    expect shop.mia.send(Server.shipping.ship(shop.id, 1)) fails e and e.kind is :invalid
+    expect shop.open(shop.tom, "/activity").texts(css(".activity p"))[0]
+      == "Mia changed what “Checkout” must pass on from no platforms to iOS and Android."
+  })
+}
+
+test "a copy's checks have its own platforms, and can't be given the original's" {
+  play(() => {
+    shop = passed_shop()
+    shop.add_platforms("iOS Android Web")
+    shop.set_platforms(checkout, "iOS Web")
+    id = shop.mia.send(Server.releases.start(Details { name: "Shop 4.3" }, shop.id))
+    next = Shop { ..shop, id }
+    expect next.entry(checkout).details.platforms == next.platform_ids("iOS Web")
+    lost = CheckDetails { ..next.entry(checkout).details, platforms: shop.platform_ids("iOS") }
+    expect shop.mia.send(Server.checks.add(id, lost)) fails e and e.kind is :invalid
   })
 }

@@ -106,7 +106,12 @@ fn still_here(tx: Tx, release: Release) -> List<Text> {
 fn copy_checklist(edit db: State, source: Viewer, target: Viewer) {
   for area in db.areas_of(source) { db.put_area(target, area) }
   for index, check in db.checks_of(source).filter(check => not check.is_dropped) {
-    db.add_check(target, Check { ..check, number: index + 1, edits: [] })
+    var platforms = List<Text>()
+    for at, platform in source.release.platforms {
+      if check.platforms.has(platform.id) { platforms.push(target.release.platforms[at].id) }
+    }
+
+    db.add_check(target, Check { ..check, number: index + 1, edits: [], platforms })
   }
 }
 

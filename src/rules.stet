@@ -44,13 +44,14 @@ pub State is saved_state.Stored {
     proved require kept_plans
 
     tx.guard_rule("a platform is never renamed", platforms_keep_names(before, after))
+    tx.guard_rule("a platform that's in use isn't removed", used_platforms_stay(before, after))
 
     checks_stay = checks.all_changes(before.checks, (_, _, now) => now is not none)
     kept_checks = tx.keeps_rule("a check is never erased", checks_stay)
     proved require kept_checks
 
     kept_edits = tx.keeps_rule(
-      "a check's edits are never forgotten, and new areas take one",
+      "a check's edits are never forgotten, and new areas or platforms take one",
       edits_stay(before, after),
     )
     proved require kept_edits
@@ -103,7 +104,10 @@ pub State is saved_state.Stored {
   }
 
   fn invariants(before: State, after: State, edit guards: saved_state.Checks) {
-    guards.guard_rule("every tag is one of the release's areas", tags_exist(before, after))
+    guards.guard_rule(
+      "every tag is one of the release's areas or platforms",
+      tags_exist(before, after),
+    )
 
     used_areas_stay = after.areas.all_changes(before.areas, (key, _, now) => {
       now is not none or not after.is_area_used(key.0, key.1)
@@ -176,6 +180,15 @@ fn platforms_keep_names(before: State, after: State) -> Bool {
   })
 }
 
+fn used_platforms_stay(before: State, after: State) -> Bool {
+  after.releases.all_changes(before.releases, (id, was, now) => {
+    (some(previous), some(current)) = (was, now) else return true
+    previous.platforms.all(it => {
+      current.has_platform(it.id) or not after.is_platform_used(private_rows.read_as(id), it.id)
+    })
+  })
+}
+
 fn edits_stay(before: State, after: State) -> Bool {
   after.checks.all_changes(before.checks, (_, was, now) => {
     current = now else return false
@@ -183,8 +196,17 @@ fn edits_stay(before: State, after: State) -> Bool {
     count = previous.edits.size
     current.edits.size >= count
       and current.edits[..count] == previous.edits
-      and (current.areas == previous.areas or current.edits.size > count)
+      and is_accounted_for(previous, current, current.edits[count..])
   })
+}
+
+// Only an edit that just adds platforms, to a check that has some, may leave the rest standing.
+fn is_accounted_for(was: Check, now: Check, new_edits: [CheckEdit]) -> Bool {
+  new_edits.any(it => it.only_on.is_empty())
+    or (now.areas == was.areas
+      and now.platforms.is_empty() == was.platforms.is_empty()
+      and was.platforms.all(id => now.platforms.has(id))
+      and now.platforms.all(id => was.platforms.has(id) or new_edits.any(it => it.only_on.has(id))))
 }
 
 fn edits_earn_no_pass(before: State, after: State) -> Bool {
@@ -302,7 +324,8 @@ fn candidates_in_order(before: State, after: State) -> Bool {
 fn tags_exist(before: State, after: State) -> Bool {
   after.checks.all_changes(
     before.checks,
-    (key, _, now) => after.has_areas(key.0, now?.areas else []),
+    (key, _, now) => after.has_areas(key.0, now?.areas else [])
+      and after.has_platforms(key.0, now?.platforms else []),
   )
     and after.candidates.all_changes(
       before.candidates,
@@ -312,4 +335,8 @@ fn tags_exist(before: State, after: State) -> Bool {
 
 fn State.has_areas(self, release_id: Str, area_ids: [Text]) -> Bool {
   area_ids.all(area_id => @areas.has((release_id, area_id)))
+}
+
+fn State.has_platforms(self, release_id: Str, platform_ids: [Text]) -> Bool {
+  platform_ids.all(id => @releases.get(release_id)?.has_platform(id) == true)
 }

@@ -60,11 +60,12 @@ pub fn Shop.platform_ids(self, names: Str) -> List<Text> {
   all.filter(it => names.contains(it.name)).map(it => it.id)
 }
 
-pub fn Shop.add_check(self, title: Str, covered: Str, tester_id: Text? = none) {
+pub fn Shop.add_check(self, title: Str, covered: Str, tester_id: Text? = none, on: Str = "") {
   _ = @mia.send(Server.checks.add(@id, CheckDetails {
     title,
     areas: @area_ids(covered),
     tester_id,
+    platforms: @platform_ids(on),
   }))
 }
 
@@ -78,6 +79,10 @@ pub fn Shop.edit_check<E>(
   var now = copy was
   change(edit now)
   _ = @mia.send(Server.checks.update(@id, number, Edit.of(was, now), is_wording_only))
+}
+
+pub fn Shop.set_platforms(self, number: Int, names: Str) {
+  @edit_check(number, it => { it.platforms = @platform_ids(names) })
 }
 
 pub fn Shop.set_dropped(self, number: Int, is_dropped: Bool) {

@@ -14,7 +14,7 @@ import server/private_rows { Private, Reader }
 import server/saved_state { Tx }
 import server/store
 import ./roles { Role }
-import ./rows { Area, Candidate, Check, Event, Release, TestResult, UserName }
+import ./rows { Area, Candidate, Check, CheckEdit, Event, Release, TestResult, UserName }
 import ./spelling
 import ./standing
 

@@ -160,8 +160,36 @@ test "a check is never erased" {
   expect not is_allowed("mia", db => db.checks.remove(("r", 1)))
 }
 
-fn edited(check: Check) -> Check {
-  Check { ..check, edits: [rows.CheckEdit { editor_name: "Mia", candidate: 2 }] }
+fn edited(check: Check, only_on: [Text] = []) -> Check {
+  Check { ..check, edits: [CheckEdit { editor_name: "Mia", candidate: 2, only_on }] }
+}
+
+fn running_on(platforms: [Text]) -> Check { Check { ..covering(1, "cart"), platforms } }
+
+fn may_replace(was: Check, now: Check) -> Bool {
+  var before = sample_state()
+  before.checks.put(("r", 1), was)
+  is_allowed_from(before, "mia", db => db.checks.put(("r", 1), now))
+}
+
+test "new platforms take an edit, which only spares the others if it adds to them" {
+  (plain, one, two) = (running_on([]), running_on(["ios"]), running_on(["ios", "web"]))
+  expect may_replace(one, edited(two, only_on: ["web"]))
+  expect not may_replace(one, two) and not may_replace(one, edited(two, only_on: ["ios"]))
+  for (was, now) in [(plain, one), (two, one), (one, plain)] {
+    expect may_replace(was, edited(now)) and not may_replace(was, edited(now, only_on: ["ios"]))
+  }
+}
+
+test "a check only has platforms that exist" {
+  expect not may_replace(running_on([]), edited(running_on(["tv"])))
+  var before = sample_state()
+  before.checks.put(("r", 1), running_on(["web"]))
+  expect not is_allowed_from(
+    before,
+    "mia",
+    db => edit_release(edit db, it => it.platforms.truncate(1)),
+  )
 }
 
 test "a check's edits are never forgotten, and new areas take one" {
@@ -264,10 +292,12 @@ test "nothing ships with a check that's untested or reopened, or with none" {
 
 test "nothing ships with a platform that has no pass" {
   var before = sample_state()
-  before.checks.put(("r", 1), Check { ..covering(1, "cart"), platforms: ["ios", "web"] })
+  before.checks.put(("r", 1), running_on(["ios", "web"]))
   for platform in ["ios", "web"] {
     expect not is_allowed_from(before, "mia", db => ship(edit db, 2))
-    before.results.put(("r", 1, platform), pass_by("tom", 2, platform: platform, had: ["ios", "web"]))
+    before.results.put(("r", 1, platform), pass_by("tom", 2, platform: platform, had: [
+      "ios", "web",
+    ]))
   }
 
   expect is_allowed_from(before, "mia", db => ship(edit db, 2))

@@ -104,6 +104,14 @@ fn State.is_area_used(self, release_id: Str, area_id: Str) -> Bool {
     or @candidates.all().under(release_id).values().any(candidate => candidate.changed.has(area_id))
 }
 
+pub fn State.uses_platform(self, viewer: Viewer, platform_id: Str) -> Bool {
+  @is_platform_used(viewer.reader, platform_id)
+}
+
+fn State.is_platform_used(self, reader: Reader, platform_id: Str) -> Bool {
+  @checks.all().under(reader.owner).values().any(check => check.platforms.has(platform_id))
+}
+
 // ## Writing
 
 pub fn State.add_release(edit self, edit tx: Tx, take release: Release) -> Viewer {

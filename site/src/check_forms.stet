@@ -5,25 +5,27 @@ import widgets/toasts
 import ../../src/areas { Tag }
 import ../../src/checklist { Entry }
 import ../../src/checks { CheckDetails }
+import ../../src/releases { Summary }
+import ../../src/rows { Platform }
 import ../../src/team { Teammate }
 
 // This stays open, since checks are usually listed several at a time.
-pub view NewCheckDialog(release_id: Text, tags: List<Tag>, teammates: List<Teammate>, on.close) {
+pub view NewCheckDialog(release: Summary, tags: List<Tag>, teammates: List<Teammate>, on.close) {
   var draft = Draft<CheckDetails>.blank()
 
   <dialog.AlertDialog aria-label="New check" class="roomy" on.close={on.close()}>
     <form
       edits={edit @draft}
-      key={release_id}
+      key={release.id}
       on.submit={
-        _ = await Server.checks.add(release_id, form)
+        _ = await Server.checks.add(release.id, form)
         form.reset()
         toasts.show("The check has been added.", kind: :success)
         Window.focus("check-title")
       }
     >
       <h2>"New check"</h2>
-      <CheckFields check={edit @draft} tags={tags} teammates={teammates}/>
+      <CheckFields check={edit @draft} tags={tags} platforms={release.platforms} teammates={teammates}/>
       <footer>
         <button type="button" on.click={on.close()}>"Close"</button>
         <button class="primary">"Add to checklist"</button>
@@ -33,7 +35,7 @@ pub view NewCheckDialog(release_id: Text, tags: List<Tag>, teammates: List<Teamm
 }
 
 pub view EditCheckDialog(
-  release_id: Text,
+  release: Summary,
   entry: Entry,
   tags: List<Tag>,
   teammates: List<Teammate>,
@@ -46,15 +48,18 @@ pub view EditCheckDialog(
       edits={edit @draft}
       key={entry.number}
       on.submit={
-        await Server.checks.update(release_id, entry.number, form)
+        await Server.checks.update(release.id, entry.number, form)
         on.close()
       }
     >
       <h2>"Edit check #{entry.number}"</h2>
-      <CheckFields check={edit @draft} tags={tags} teammates={teammates}/>
+      <CheckFields check={edit @draft} tags={tags} platforms={release.platforms} teammates={teammates}/>
       <label><input type="checkbox" name="is_wording_only"/>"Wording only"</label>
       <p class="muted">
         "A new title or new steps reopen this check, unless you tick that. Changing its areas always does."
+        if not release.platforms.is_empty() {
+          " So does taking a platform off or ticking its first. Ticking another reopens just that one."
+        }
       </p>
       <footer>
         <button type="button" on.click={on.close()}>"Cancel"</button>
@@ -64,7 +69,7 @@ pub view EditCheckDialog(
   </dialog.AlertDialog>
 }
 
-view CheckFields(edit check: Draft<CheckDetails>, tags: List<Tag>, teammates: List<Teammate>) {
+view CheckFields(edit check: Draft<CheckDetails>, tags: List<Tag>, platforms: List<Platform>, teammates: List<Teammate>) {
   <div>
     <label>
       "What must work" <input id="check-title" value={edit @check.title} required autofocus/>
@@ -76,6 +81,14 @@ view CheckFields(edit check: Draft<CheckDetails>, tags: List<Tag>, teammates: Li
       <label><input type="checkbox" value={tag.id} checked={edit @check.areas}/>{tag.name}</label>
     }
   </fieldset>
+  if not platforms.is_empty() {
+    <fieldset class="area-choices">
+      <legend>"Platforms that it must pass on (optional)"</legend>
+      for platform in platforms {
+        <label><input type="checkbox" value={platform.id} checked={edit @check.platforms}/>{platform.name}</label>
+      }
+    </fieldset>
+  }
   <div>
     <label>"How to test it (optional)" <textarea value={edit @check.steps}></textarea></label>
   </div>

@@ -68,7 +68,7 @@ view CheckScreen(id: Text, number: Int) at "/releases/{id}/checks/{number}" in R
   </div>
   if @is_editing {
     <EditCheckDialog
-      release_id={id}
+      release={@release}
       entry={@entry}
       tags={@tags}
       teammates={@teammates}

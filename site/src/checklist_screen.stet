@@ -79,7 +79,7 @@ view ChecklistScreen(
   }
   if @is_adding {
     <NewCheckDialog
-      release_id={id}
+      release={@release}
       tags={@tags}
       teammates={@teammates}
       on.close={@is_adding = false}
