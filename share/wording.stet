@@ -5,3 +5,6 @@ pub fn listed(names: [Text]) -> Text? {
   last = try names.last()
   if names.size == 1 { last } else { "{names[..names.size - 1].join(", ")} and {last}" }
 }
+
+// This follows what the platforms belong to, as in "Checkout on iOS and Web".
+pub fn on(platform_names: [Text]) -> Text { listed(platform_names).map(it => " on {it}") else "" }

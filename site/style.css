@@ -91,6 +91,14 @@ dialog.roomy { width: 38rem; max-height: 92dvh; margin-top: 4dvh }
 .check-heading > a:hover { text-decoration: underline }
 .checks > .dropped { filter: grayscale(1) }
 .result-buttons { --gap: .4rem }
+.platform-lines { margin: 0; padding: 0; list-style: none }
+.checks .platform-lines { flex: 1 1 100%; min-width: 0; padding-inline-start: 2.35rem }
+.platform-lines > li { display: flex; flex-wrap: wrap; gap: .4rem .6rem; align-items: start; margin: 0; padding-block: .5rem; border-top: 1px solid var(--border) }
+.platform-lines > li:last-child { padding-bottom: 0 }
+.platform-lines .check-text { flex-basis: 12rem; overflow-wrap: anywhere }
+.platform-lines .mark { width: 1.3rem; height: 1.3rem }
+.platform-lines .mark svg { width: .8rem; height: .8rem }
+.platform-lines form { flex: 1 1 100% }
 .results > li { align-items: start }
 .results > li:has(.outdated) .mark { background: var(--input) }
 @media (width < 40rem) {

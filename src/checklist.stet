@@ -1,5 +1,6 @@
 // A release's checks, as its team sees them.
 import server/backend { User }
+import ../share/statuses { Status }
 import ./account
 import ./areas
 import ./checks { CheckDetails }
@@ -15,11 +16,12 @@ pub data Entry {
   tester: Text?,
   is_mine: Bool,
   is_dropped: Bool,
-  verdict: Verdict,
+  status: Status,
+  verdicts: List<Verdict>,  // one for each platform, or just one if it has none
   result_count: Size,
 
-  // A row shows these too, since its Pass button clears them. Only `list` fills this in, as a
-  // check's own screen has all of its results.
+  // A row shows these too, since its Pass buttons clear them. Only `list` fills this in, as what
+  // `one` gives is sent back to drop the check, and these have no limit.
   other_failures: List<Verdict> = [],
 }
 
@@ -27,11 +29,13 @@ spec fn Entry.is_true_of(self, db: State, release_id: Str, check: Check) -> Bool
   @number == check.number
     and @details.title == check.title
     and @details.areas == check.areas
+    and @details.platforms == check.platforms
     and @details.steps == check.steps
     and @revision == check.edits.size
     and @result_count == db.saved_results(release_id, check.number).size
     and @is_dropped == check.is_dropped
-    and @verdict.is_true_of(db, release_id, check)
+    and @status == ledger.saved_status(db, release_id, check)
+    and ledger.are_verdicts_on(@verdicts, db, release_id, check)
 }
 
 export query list(user: User, db: State, release_id: Text) -> List<Entry> {
@@ -46,21 +50,17 @@ export query list(user: User, db: State, release_id: Text) -> List<Entry> {
   ledger = Ledger(db, viewer)
   db.checks_of(viewer).map(check => {
     var row = entry(db, viewer, ledger, check)
-    if row.verdict.status is :failed and row.result_count > 1 {
-      row.other_failures = other_failures(db, viewer, ledger, check)
+    if row.status is :failed and row.result_count > 1 {
+      row.other_failures = ledger.other_failures(db, viewer, check)
     }
 
     row
   })
 }
 
-// The verdict tells of the first.
-fn other_failures(db: State, viewer: Viewer, ledger: Ledger, check: Check) -> List<Verdict> {
-  ledger.open_failures(db, viewer, check)[1..].map(failure => Verdict {
-    status: :failed,
-    reason: ledger.why_it_stands(db, failure),
-    note: failure.note,
-  })
+export query other_failures(user: User, db: State, release_id: Text, number: Int) -> List<Verdict> {
+  viewer = db.viewer(user, release_id)
+  Ledger(db, viewer).other_failures(db, viewer, db.check_of(viewer, number))
 }
 
 export query one(user: User, db: State, release_id: Text, number: Int) -> Entry {
@@ -80,6 +80,7 @@ pub fn entry(db: State, viewer: Viewer, ledger: Ledger, check: Check) -> Entry {
   claim result.is_true_of(db, viewer.release_id, check)
 
   details = CheckDetails(check, viewer.release)
+  verdicts = ledger.verdicts(db, viewer, check)
   Entry {
     number: check.number,
     details,
@@ -88,7 +89,8 @@ pub fn entry(db: State, viewer: Viewer, ledger: Ledger, check: Check) -> Entry {
     tester: details.tester_id.map(id => account.name_of(db, id)),
     is_mine: details.tester_id == viewer.user_id,
     is_dropped: check.is_dropped,
-    verdict: ledger.verdict(db, viewer, check),
+    status: statuses.worst(verdicts.map(it => it.status)),
+    verdicts,
     result_count: db.results_of(viewer, check.number).size,
   }
 }

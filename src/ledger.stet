@@ -3,12 +3,14 @@ part ledger_claims
 
 import ../share/statuses { Status }
 import ./areas
-import ./rows { Area, Candidate, Check, TestResult }
-import ./standing { Standing }
+import ./rows { Area, Candidate, Check, Platform, TestResult }
+import ./standing { Line, Standing }
 import ./state { State, Viewer }
 
-// `note` is what the tester wrote with the result that decides it.
+// How a check stands on one platform, or as a whole if it has none. `note` is what the tester wrote
+// with the result that decides it.
 pub data Verdict {
+  platform: Platform?,
   status: Status,
   reason: Text,
   note: Text = "",
@@ -16,41 +18,63 @@ pub data Verdict {
 }
 
 // What all of a release's checks are judged against, so that it's only read once.
-pub data Ledger { areas: List<Area>, candidates: List<Candidate> }
+pub data Ledger { areas: List<Area>, platforms: List<Platform>, candidates: List<Candidate> }
 
 pub fn Ledger.new(db: State, viewer: Viewer) -> Ledger {
-  Ledger { areas: db.areas_of(viewer), candidates: db.candidates_of(viewer) }
+  Ledger {
+    areas: db.areas_of(viewer),
+    platforms: viewer.release.platforms,
+    candidates: db.candidates_of(viewer),
+  }
 }
 
 pub fn Ledger.candidate(self, number: Int) -> read Candidate { @candidates[number - 1] }
 
-pub fn Ledger.verdict(self, db: State, viewer: Viewer, check: Check) -> Verdict {
+pub fn Ledger.platform(self, platform_id: Str) -> Platform {
+  @platforms.first_where(it => it.id == platform_id)
+    else panic("a platform that's in use is never removed")
+}
+
+pub fn Ledger.lines(self, db: State, viewer: Viewer, check: Check) -> List<Line> {
+  standing.lines(check, @candidates, db.results_of(viewer, check.number))
+}
+
+pub fn Ledger.verdicts(self, db: State, viewer: Viewer, check: Check) -> List<Verdict> {
   proved require @candidates == db.saved_candidates(viewer.release_id)
-  claim result.is_true_of(db, viewer.release_id, check)
+  claim are_verdicts_on(result, db, viewer.release_id, check)
+
+  @lines(db, viewer, check).map(line => @verdict(db, viewer, check, line))
+}
+
+fn Ledger.verdict(self, db: State, viewer: Viewer, check: Check, line: Line) -> Verdict {
+  proved require @candidates == db.saved_candidates(viewer.release_id)
+  proved require line.is_true_of(
+    check,
+    @candidates,
+    db.saved_results(viewer.release_id, check.number),
+  )
+  claim result.is_true_of(db, viewer.release_id, check, line.platform)
 
   proof if db.is_numbered() { state.candidates_count_up(db, viewer.release_id) }
-  results = db.results_of(viewer, check.number)
-  changes = standing.changes_to(check.areas, @candidates)
-  match standing.given(changes, check.edits, results) {
-    :untested => Verdict { status: :untested, reason: "Nobody has tested this yet." }
+  platform = line.platform.map(id => @platform(id))
+  match line.standing() {
+    :untested => Verdict { platform, status: :untested, reason: "Nobody has tested this yet." }
     :passed(pass) => {
-      reason = @why_it_stands(db, pass) + @disagreement(db, check, changes, results)
-      Verdict { status: :passed, reason, note: pass.note }
+      reason = @why_it_stands(db, platform, pass) + @disagreement(db, line)
+      Verdict { platform, status: :passed, reason, note: pass.note }
     }
-    :failed(failure) => Verdict {
-      status: :failed,
-      reason: @why_it_stands(db, failure),
-      note: failure.note,
-    }
+    :failed(failure) => @failing(db, platform, failure)
     :reopened(outdated, number) => {
       cause = "Reopened by {@candidate(number).name}, which changed {@overlap(check, number)}"
       Verdict {
+        platform,
         status: :reopened,
         reason: "{cause}. {@retell(db, outdated)}.",
         note: outdated.note,
       }
     }
     :edited(outdated, last_edit) => Verdict {
+      platform,
       status: :reopened,
       reason: "Reopened by {last_edit.editor_name}'s edit. {@retell(db, outdated)}.",
       note: outdated.note,
@@ -59,34 +83,39 @@ pub fn Ledger.verdict(self, db: State, viewer: Viewer, check: Check) -> Verdict 
   }
 }
 
-// The last to be recorded comes first.
-pub fn Ledger.open_failures(self, db: State, viewer: Viewer, check: Check) -> List<TestResult> {
-  results = db.results_of(viewer, check.number)
-  first = standing.unchanged_since(standing.changes_to(check.areas, @candidates))
-  standing.open_failures(check.edits, results, first).map(at => copy results[at])
+// Returns the open failures that the check's verdicts don't tell of.
+pub fn Ledger.other_failures(self, db: State, viewer: Viewer, check: Check) -> List<Verdict> {
+  var others = List<Verdict>()
+  for line in @lines(db, viewer, check) {
+    platform = line.platform.map(id => @platform(id))
+    for index, failure in line.open_failures() {
+      if index > 0 { others.push(@failing(db, platform, failure)) }
+    }
+  }
+
+  others
+}
+
+fn Ledger.failing(self, db: State, platform: Platform?, failure: TestResult) -> Verdict {
+  Verdict {
+    platform,
+    status: :failed,
+    reason: @why_it_stands(db, platform, failure),
+    note: failure.note,
+  }
 }
 
 // If a pass cleared a failure though nothing was fixed in between, the manager should hear of it
 // before she ships.
-fn Ledger.disagreement(
-  self,
-  db: State,
-  check: Check,
-  changes: [Int],
-  results: [TestResult],
-) -> Text {
-  cleared = results.last_where(it => {
-    it.outcome is :failure
-      and standing.survives_edits(it, check.edits)
-      and standing.first_change_after(it.candidate, changes) is none
-  })
-
+fn Ledger.disagreement(self, db: State, line: Line) -> Text {
+  cleared = line.results.last_where(it => it.outcome is :failure and line.is_current(it))
   cleared.map(failure => " {@retell(db, failure)}, and that was cleared without a fix.") else ""
 }
 
-pub fn Ledger.why_it_stands(self, db: State, recorded: TestResult) -> Text {
+fn Ledger.why_it_stands(self, db: State, platform: Platform?, recorded: TestResult) -> Text {
   if recorded.candidate == @candidates.size { return "{@retell(db, recorded)}." }
-  "{@retell(db, recorded)}, and its areas haven't changed since."
+  there = platform.map(it => " on {it.name}") else ""
+  "{@retell(db, recorded)}, and its areas haven't changed{there} since."
 }
 
 fn Ledger.retell(self, db: State, recorded: TestResult) -> Text {

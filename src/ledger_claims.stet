@@ -9,14 +9,40 @@ pub spec fn saved_status(db: State, release_id: Str, check: Check) -> Status {
   )
 }
 
-pub spec fn Verdict.is_true_of(self, db: State, release_id: Str, check: Check) -> Bool {
+pub spec fn are_verdicts_on(verdicts: [Verdict], db: State, release_id: Str, check: Check) -> Bool {
+  required = standing.required_platforms(check)
+  verdicts.size == required.size
+    and every i in 0..required.size { verdicts[i].is_true_of(db, release_id, check, required[i]) }
+}
+
+pub spec fn Verdict.is_true_of(
+  self,
+  db: State,
+  release_id: Str,
+  check: Check,
+  platform: Text?,
+) -> Bool {
+  (candidates, results) =
+    (db.saved_candidates(release_id), db.saved_results(release_id, check.number))
+  @platform?.id == platform
+    and @status == standing.status_on(check, platform, candidates, results)
+    and @has_true_reason(db, release_id, check, platform)
+}
+
+spec fn Verdict.has_true_reason(
+  self,
+  db: State,
+  release_id: Str,
+  check: Check,
+  platform: Text?,
+) -> Bool {
   opaque
 
   (candidates, results) =
     (db.saved_candidates(release_id), db.saved_results(release_id, check.number))
-  @status == saved_status(db, release_id, check) and any current: Standing {
+  any current: Standing {
     current.status() == @status
-      and current.holds_deciding_result(check.areas, check.edits, candidates, results)
+      and current.is_true_of(check, platform, candidates, results)
       and @is_reopened_by_edit == (current is :edited(_, _))
       and if db.is_numbered() { @explains(current, db, release_id) }
   }

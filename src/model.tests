@@ -151,12 +151,12 @@ fn take_step(shop: Shop, edit model: Model, step: Step) {
 
 fn compare(shop: Shop, model: Model) {
   entries = shop.tom.send(Server.checklist.list(shop.id))
-  expect entries.map(it => it.verdict.status) == model.checks.map(it => model.status(it))
+  expect entries.map(it => it.status) == model.checks.map(it => model.status(it))
   for i, check in model.checks {
     if model.next_change(check, check.last_tested) is some(number) {
-      expect entries[i].verdict.reason.starts_with("Reopened by RC{number},")
+      expect entries[i].verdicts[0].reason.starts_with("Reopened by RC{number},")
     } else if model.status(check) is :reopened {
-      expect entries[i].verdict.reason.starts_with("Reopened by Mia's edit.")
+      expect entries[i].verdicts[0].reason.starts_with("Reopened by Mia's edit.")
     }
   }
 

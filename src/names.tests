@@ -31,7 +31,7 @@ fn credits(shop: Shop) -> List<Text> {
   var lines =
     shop.mia.send(Server.activity.list(shop.id, none)).lines.map(it => "{it.person} {it.deed}")
   for entry in shop.mia.send(Server.checklist.list(shop.id)) {
-    lines += ([entry.verdict] + entry.other_failures).map(it => it.reason)
+    lines += (entry.verdicts + entry.other_failures).map(it => it.reason)
     lines += shop.mia.send(Server.results.list(shop.id, entry.number)).map(it => it.tester)
   }
 

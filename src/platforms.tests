@@ -97,3 +97,14 @@ test "a copy's checks have its own platforms, and can't be given the original's"
     expect shop.mia.send(Server.checks.add(id, lost)) fails e and e.kind is :invalid
   })
 }
+
+test "a check's row and its own screen have a line for each platform" with test_tabs {
+  play(() => {
+    shop = passed_shop()
+    shop.add_platforms("iOS Android Web")
+    shop.set_platforms(checkout, "iOS Web")
+    tab = shop.open(shop.tom, each("", "/checks/{checkout}"))
+    expect tab.texts(css(".platform-lines strong")) == ["iOS: Not tested", "Web: Not tested"]
+    expect shop.status(checkout) == :untested
+  })
+}

@@ -52,7 +52,7 @@ export mutation record(
 
   claim if succeeds {
     db.saved_check(release_id, number) is some(saved)
-      and result.verdict.is_true_of(db, release_id, saved)
+      and result.verdict.is_true_of(db, release_id, saved, result.verdict.platform?.id)
   }
 
   viewer = db.permit(tx, release_id, :record)
@@ -92,12 +92,12 @@ export mutation record(
   }
 
   if outcome is :pass
-      and ledger.open_failures(db, viewer, check).first() is some(failure)
+      and ledger.lines(db, viewer, check)[0].open_failures().first() is some(failure)
       and failure.position >= shown.result_count {
     caveats.push("{db.tester_of(failure)}'s failure stands, since it hadn't reached your screen")
   }
 
-  Receipt { verdict: ledger.verdict(db, viewer, check), caveats }
+  Receipt { verdict: ledger.verdicts(db, viewer, check)[0], caveats }
 }
 
 // Says which edit keeps a result from counting, if one does.

@@ -132,10 +132,10 @@ test "results keep their order through restarts and a clock that's set back" {
     shop.enter_candidate("")
     for round in 1..=4 {
       shop.fail_check(checkout, 1, "Fault {round}")
-      expect shop.entry(checkout).verdict.status is :failed
+      expect shop.entry(checkout).status is :failed
       cause(upset)
       shop.pass([checkout], 1)
-      expect shop.entry(checkout).verdict.status is :passed
+      expect shop.entry(checkout).status is :passed
       cause(upset)
     }
 

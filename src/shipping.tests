@@ -126,7 +126,7 @@ test "when a failure races the manager's Ship, exactly one of them is saved" {
       })
 
       expect replies.count(reply => reply.status() == 200) == 1
-      expect has_shipped(shop) == (shop.entry(refunds).verdict.status is :passed)
+      expect has_shipped(shop) == (shop.entry(refunds).status is :passed)
     })
   })
 }

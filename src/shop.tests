@@ -113,12 +113,12 @@ pub fn Shop.fail_check(self, number: Int, candidate: Int, note: Str = "It broke.
 }
 
 pub fn Shop.reasons(self) -> List<Text> {
-  @mia.send(Server.checklist.list(@id)).map(entry => entry.verdict.reason)
+  @mia.send(Server.checklist.list(@id)).flat_map(entry => entry.verdicts.map(it => it.reason))
 }
 
 pub fn Shop.entry(self, number: Int) -> Entry { @mia.send(Server.checklist.one(@id, number)) }
 
-pub fn Shop.status(self, number: Int) -> Status { @entry(number).verdict.status }
+pub fn Shop.status(self, number: Int) -> Status { @entry(number).status }
 
 // Opens one of the release's screens, such as "/setup".
 pub fn Shop.open(self, person: TestClient, screen: Str = "") -> BrowserTab {

@@ -76,6 +76,16 @@ fn Line.new(check: Check, platform: Text?, changes: [Int], results: [TestResult]
 
 pub fn Line.standing(self) -> Standing { given(@changes, @edits, @results) }
 
+// The last to be recorded comes first.
+pub fn Line.open_failures(self) -> List<TestResult> {
+  open_failures(@edits, @results, unchanged_since(@changes)).map(at => copy @results[at])
+}
+
+// Whether no edit or candidate has outdated a result.
+pub fn Line.is_current(self, recorded: TestResult) -> Bool {
+  survives_edits(recorded, @edits) and first_change_after(recorded.candidate, @changes) is none
+}
+
 pub fn counts_on(recorded: TestResult, platform: Text?) -> Bool {
   claim result == bears_on(recorded, platform)
 
@@ -154,7 +164,7 @@ pub fn survives_edits(recorded: TestResult, edits: [CheckEdit]) -> Bool {
 }
 
 // Every result since the areas last changed is about the same code.
-pub fn unchanged_since(changes: [Int]) -> Int { changes.max() else 0 }
+fn unchanged_since(changes: [Int]) -> Int { changes.max() else 0 }
 
 pub fn first_change_after(tested: Int, changes: [Int]) -> Int? {
   changes.filter(number => number > tested).min()
@@ -188,7 +198,7 @@ fn newest_result(edits: [CheckEdit], results: [TestResult]) -> read TestResult? 
 
 // Returns the indexes of the failures, on candidate `first` or a newer one, that no pass has
 // cleared. The last to be recorded comes first.
-pub fn open_failures(edits: [CheckEdit], results: [TestResult], first: Int) -> List<Int> {
+fn open_failures(edits: [CheckEdit], results: [TestResult], first: Int) -> List<Int> {
   claim are_open_failures(result, 0, edits, results, first)
 
   var open = List<Int>()

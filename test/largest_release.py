@@ -95,7 +95,7 @@ def read_screens(client, release):
     client.call("releases/list")
     for query in QUERIES:
         client.call(query, **release)
-    for query in ["checklist/one", "results/list"]:
+    for query in ["checklist/one", "checklist/other_failures", "results/list"]:
         client.call(query, **release, number=1)
 
 
@@ -105,7 +105,7 @@ def ship_after_reopening(client):
     # The last candidate changes the areas of every twentieth check.
     pass_checks(client, release, range(1, CHECKS + 1), CANDIDATES - 1)
     entries = client.call("checklist/list", **release)
-    reopened = [entry["number"] for entry in entries if entry["verdict"]["status"] == "reopened"]
+    reopened = [entry["number"] for entry in entries if entry["status"] == "reopened"]
     assert reopened == list(range(20, CHECKS + 1, 20)), reopened
 
     read_screens(client, release)

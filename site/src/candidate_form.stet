@@ -1,9 +1,11 @@
 // The dialog in which the manager enters a candidate, and ticks the areas that it changed.
 import widgets/dialog
 import ../../share/statuses { Forecast }
+import ../../share/wording
 import ../../src/areas { Tag }
 import ../../src/candidates
 import ../../src/checklist { Entry }
+import ../../src/ledger { Verdict }
 import ../../src/releases { CandidateLabel, Summary }
 import ./layout { Field }
 import ./under_test
@@ -70,8 +72,8 @@ view Preview(release_id: Text, changed: List<Text>) {
   live entries = Server.checklist.list(release_id)
 
   required = (@entries else return).filter(it => not it.is_dropped)
-  reopened = required.filter(it => forecast(it, changed) is :reopens)
-  carried = required.count(it => forecast(it, changed) is :carries_pass)
+  reopened = required.filter(it => not expecting(:reopens, it, changed).is_empty())
+  carried = required.sum(it => expecting(:carries_pass, it, changed).size)
 
   <div class="preview" class.is-reopened={not reopened.is_empty()}>
     <p role="status">
@@ -79,14 +81,20 @@ view Preview(release_id: Text, changed: List<Text>) {
     </p>
     if not reopened.is_empty() {
       <ul>
-        for entry in reopened { <li>{entry.details.title}</li> }
+        for entry in reopened {
+          platforms = expecting(:reopens, entry, changed).filter_map(it => it.platform)
+          <li>"{entry.details.title}{wording.on(platforms.map(it => Text(it.name)))}"</li>
+        }
       </ul>
     }
   </div>
 }
 
-fn forecast(entry: Entry, changed: [Text]) -> Forecast {
-  entry.verdict.status.forecast(entry.verdict.is_reopened_by_edit, entry.details.areas, changed)
+// Returns those of a check's verdicts that have that forecast.
+fn expecting(forecast: Forecast, entry: Entry, changed: [Text]) -> List<Verdict> {
+  entry.verdicts.filter(
+    it => it.status.forecast(it.is_reopened_by_edit, entry.details.areas, changed) == forecast
+  )
 }
 
 fn counted(count: Int, one: Str, several: Str) -> Text {

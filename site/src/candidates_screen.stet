@@ -22,7 +22,10 @@ view CandidatesScreen(id: Text) at "/releases/{id}/candidates" in ReleaseLayout 
   }
   <ol class="timeline">
     for build in @builds {
-      reopened = @trails.filter(trail => trail.steps.get(build.number - 1) is some(packed) and steps.unpack(packed).was_reopened)
+      reopened = @trails.filter(
+        trail => trail.steps.get(build.number - 1) is some(packed)
+          and steps.unpack(packed).was_reopened
+      )
       <CandidateCard release={@release} build={build} tags={@tags} reopened={reopened}/>
     }
   </ol>

@@ -25,7 +25,12 @@ pub view NewCheckDialog(release: Summary, tags: List<Tag>, teammates: List<Teamm
       }
     >
       <h2>"New check"</h2>
-      <CheckFields check={edit @draft} tags={tags} platforms={release.platforms} teammates={teammates}/>
+      <CheckFields
+        check={edit @draft}
+        tags={tags}
+        platforms={release.platforms}
+        teammates={teammates}
+      />
       <footer>
         <button type="button" on.click={on.close()}>"Close"</button>
         <button class="primary">"Add to checklist"</button>
@@ -53,7 +58,12 @@ pub view EditCheckDialog(
       }
     >
       <h2>"Edit check #{entry.number}"</h2>
-      <CheckFields check={edit @draft} tags={tags} platforms={release.platforms} teammates={teammates}/>
+      <CheckFields
+        check={edit @draft}
+        tags={tags}
+        platforms={release.platforms}
+        teammates={teammates}
+      />
       <label><input type="checkbox" name="is_wording_only"/>"Wording only"</label>
       <p class="muted">
         "A new title or new steps reopen this check, unless you tick that. Changing its areas always does."
@@ -69,7 +79,12 @@ pub view EditCheckDialog(
   </dialog.AlertDialog>
 }
 
-view CheckFields(edit check: Draft<CheckDetails>, tags: List<Tag>, platforms: List<Platform>, teammates: List<Teammate>) {
+view CheckFields(
+  edit check: Draft<CheckDetails>,
+  tags: List<Tag>,
+  platforms: List<Platform>,
+  teammates: List<Teammate>,
+) {
   <div>
     <label>
       "What must work" <input id="check-title" value={edit @check.title} required autofocus/>
@@ -85,7 +100,10 @@ view CheckFields(edit check: Draft<CheckDetails>, tags: List<Tag>, platforms: Li
     <fieldset class="area-choices">
       <legend>"Platforms that it must pass on (optional)"</legend>
       for platform in platforms {
-        <label><input type="checkbox" value={platform.id} checked={edit @check.platforms}/>{platform.name}</label>
+        <label>
+          <input type="checkbox" value={platform.id} checked={edit @check.platforms}/>
+          {platform.name}
+        </label>
       }
     </fieldset>
   }

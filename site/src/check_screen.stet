@@ -10,13 +10,14 @@ import ../../src/releases
 import ../../src/results { PastResult }
 import ../../src/team
 import ./check_forms { EditCheckDialog }
-import ./parts { AreaBadges, StatusIcon }
+import ./parts { AreaBadges, PlatformLine, StatusIcon }
 import ./recording { ResultForm }
 import ./release_layout { ReleaseLayout }
 
 view CheckScreen(id: Text, number: Int) at "/releases/{id}/checks/{number}" in ReleaseLayout {
   live release = await Server.releases.one(id)
   live entry = await Server.checklist.one(id, number)
+  live other_failures = await Server.checklist.other_failures(id, number)
   live past = await Server.results.list(id, number)
   live tags = await Server.areas.list(id)
   live teammates = await Server.team.list(id)
@@ -39,10 +40,11 @@ view CheckScreen(id: Text, number: Int) at "/releases/{id}/checks/{number}" in R
   if @entry.is_dropped {
     <p class="alert">"This check has been dropped, so the release can ship without it."</p>
   } else {
-    <div class="verdict is-{@entry.verdict.status.name}">
-      <StatusIcon status={@entry.verdict.status}/>
+    <div class="verdict is-{@entry.status.name}">
+      <StatusIcon status={@entry.status}/>
       <div>
-        <strong>{parts.label_of(@entry.verdict.status)}</strong><p>{@entry.verdict.reason}</p>
+        <strong>{parts.label_of(@entry.status)}</strong>
+        if @entry.details.platforms.is_empty() { <p>{@entry.verdicts[0].reason}</p> }
       </div>
     </div>
   }
@@ -53,6 +55,18 @@ view CheckScreen(id: Text, number: Int) at "/releases/{id}/checks/{number}" in R
         <p class="muted">"No steps have been written down."</p>
       } else {
         <p class="typed">{@entry.details.steps}</p>
+      }
+      if not @entry.details.platforms.is_empty() {
+        <ul class="platform-lines">
+          for verdict in @entry.verdicts key verdict.platform?.id else "" {
+            platform = verdict.platform else continue
+            <PlatformLine
+              name={platform.name}
+              verdict={verdict}
+              other_failures={@other_failures}
+            ></PlatformLine>
+          }
+        </ul>
       }
       if @release.may_record and not @entry.is_dropped {
         <ResultForm release={@release} entry={@entry} result_count={@past.size}/>

@@ -8,7 +8,7 @@ import ../../src/checklist { Entry }
 import ../../src/releases { Summary }
 import ../../src/team
 import ./check_forms { NewCheckDialog }
-import ./parts { AreaBadges, StatusIcon }
+import ./parts { AreaBadges, PlatformLine, Reasons, StatusIcon }
 import ./readiness { Readiness }
 import ./recording { FailureDialog, QuickButtons }
 import ./release_layout { ReleaseLayout }
@@ -63,7 +63,7 @@ view ChecklistScreen(
       <CheckGroup
         release={@release}
         label={parts.label_of(status)}
-        entries={@shown.filter(it => it.verdict.status == status and not it.is_dropped)}
+        entries={@shown.filter(it => it.status == status and not it.is_dropped)}
         on.fail={@failing_number = value}
       />
     }
@@ -120,20 +120,31 @@ view CheckGroup(release: Summary, label: Str, entries: List<Entry>, on.fail: Int
 
 view CheckRow(release: Summary, entry: Entry, on.fail) {
   <li class.dropped={entry.is_dropped}>
-    <StatusIcon status={entry.verdict.status}/>
+    <StatusIcon status={entry.status}/>
     <div class="check-text">
       <div class="check-heading">
         <a href="/releases/{release.id}/checks/{entry.number}">{entry.details.title}</a>
         <AreaBadges names={entry.area_names}/>
       </div>
-      for i, verdict in [entry.verdict] + entry.other_failures key i {
-        <p class="reason">{verdict.reason}</p>
-        if not verdict.note.is_blank() { <p class="typed note">{verdict.note}</p> }
+      if entry.details.platforms.is_empty() {
+        <Reasons verdict={entry.verdicts[0]} other_failures={entry.other_failures}/>
       }
     </div>
     if entry.tester is some(name) { <small class="muted tester">"For {name}"</small> }
     if release.may_record and not entry.is_dropped {
       <QuickButtons release={release} entry={entry} on.fail={on.fail()}/>
+    }
+    if not entry.details.platforms.is_empty() {
+      <ul class="platform-lines">
+        for verdict in entry.verdicts key verdict.platform?.id else "" {
+          platform = verdict.platform else continue
+          <PlatformLine
+            name={platform.name}
+            verdict={verdict}
+            other_failures={entry.other_failures}
+          ></PlatformLine>
+        }
+      </ul>
     }
   </li>
 }

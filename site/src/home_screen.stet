@@ -85,7 +85,9 @@ view NewReleaseDialog(earlier: List<Summary>, on.close) {
             }
           </select>
           platforms = if earlier.all(it => it.platforms.is_empty()) { "" } else { " platforms," }
-          <small>"A copy has the same areas,{platforms} checks and team, but no candidates or results."</small>
+          <small>
+            "A copy has the same areas,{platforms} checks and team, but no candidates or results."
+          </small>
         </label>
       }
       <footer>

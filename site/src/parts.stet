@@ -1,7 +1,7 @@
 // Small views that several screens use.
 import icons { Icon }
 import ../../share/statuses { Status }
-import ../../src/ledger { Progress }
+import ../../src/ledger { Progress, Verdict }
 
 pub table label_of(status: Status) -> Str {
   :failed   => "Failing"
@@ -55,6 +55,31 @@ pub view Tally(progress: Progress) {
       </li>
     }
   </ul>
+}
+
+// Says why a check stands as it does. `other_failures` may have those of its other platforms too.
+pub view Reasons(verdict: Verdict, other_failures: List<Verdict>) {
+  for i, told in [verdict] + other_failures.filter(it => it.platform == verdict.platform) key i {
+    <p class="reason">{told.reason}</p>
+    if not told.note.is_blank() { <p class="typed note">{told.note}</p> }
+  }
+}
+
+// `children` are its buttons.
+pub view PlatformLine(
+  name: Text,
+  verdict: Verdict,
+  other_failures: List<Verdict>,
+  children: view(),
+) {
+  <li>
+    <StatusIcon status={verdict.status}/>
+    <div class="check-text">
+      <strong>"{name}: {label_of(verdict.status)}"</strong>
+      <Reasons verdict={verdict} other_failures={other_failures}/>
+    </div>
+    children()
+  </li>
 }
 
 pub view AreaBadges(names: List<Text>) {

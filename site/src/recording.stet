@@ -13,7 +13,7 @@ pub view QuickButtons(release: Summary, entry: Entry, on.fail) {
   candidate = under_test.candidate(release) else return
 
   <div class="row result-buttons">
-    if entry.verdict.status is not :passed {
+    if entry.status is not :passed {
       <button
         class="small"
         aria-label="Pass on {candidate.name}: {entry.details.title}"
