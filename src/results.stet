@@ -3,14 +3,16 @@ import calls
 import server/backend { Tx, User }
 import ./account
 import ./ledger { Ledger, Verdict }
-import ./rows { Check, Note, Outcome, Revision, TestResult }
-import ./standing
+import ./platforms
+import ./rows { Candidate, Check, Note, Outcome, Revision, TestResult }
+import ./standing { Line }
 import ./state { State }
 
 // What a tester's screen had of a check. A call that leaves it out is taken to have seen nothing.
 pub data Shown { revision: Revision = 0, result_count: Size = 0 }
 
-// `verdict` is how the check stands afterward. Each caveat finishes "You passed it, but".
+// `verdict` is how the check stands afterward on the result's platform, or else where it stands worst.
+// Each caveat finishes "You passed it, but".
 pub data Receipt { verdict: Verdict, caveats: List<Text> }
 
 // `candidate` is the one that the tester saw, which needn't be the newest any more.
@@ -23,6 +25,7 @@ export mutation record(
   outcome: Outcome,
   note: Note = "",
   shown: Shown = Shown {},
+  platform: Text? = none,
 ) -> Receipt {
   claim succeeds
     == ((old db).may_do(old tx.user_id, old tx.role, release_id, :record)
@@ -31,6 +34,8 @@ export mutation record(
       and shown.revision <= saved.edits.size
       and shown.result_count <= (old db).saved_results(release_id, number).size
       and (old db).saved_candidate(release_id, candidate) is not none
+      and (old db).saved_release(release_id) is some(release)
+      and (platform is none or any it in release.platforms { platform == it.id })
       and (outcome is :pass or not note.is_blank()))
 
   // What's saved is what was sent, however many candidates have been entered since.
@@ -45,6 +50,8 @@ export mutation record(
       revision: if outcome is :pass { shown.revision } else { saved.edits.size },
       position: (old db).saved_results(release_id, number).size,
       seen: shown.result_count,
+      platform,
+      check_platforms: saved.platforms,
     }
 
     db.has_added_result(old db, release_id, number, sent)
@@ -58,6 +65,7 @@ export mutation record(
   viewer = db.permit(tx, release_id, :record)
   check = db.check_of(viewer, number)
   tested = db.candidate_of(viewer, candidate)
+  there = if platform is some(id) { " for {platforms.find(viewer.release, id).name}" } else { "" }
   if check.is_dropped {
     fail calls.invalid("That check has been dropped, so it needs no result.")
   }
@@ -81,46 +89,83 @@ export mutation record(
     revision: if outcome is :pass { shown.revision } else { check.edits.size },
     position,
     seen: shown.result_count,
+    platform,
+    check_platforms: check.platforms,
   }
 
   db.add_result(edit tx, viewer, number, recorded)
-  db.log(edit tx, viewer, "{outcome.verb()} “{check.title}” on {tested.name}")
+  db.log(edit tx, viewer, "{outcome.verb()} “{check.title}” on {tested.name}{there}")
   ledger = Ledger(db, viewer)
+  verdicts = ledger.verdicts(db, viewer, check)
+  verdict = verdicts.first_where(it => it.platform?.id == platform)
+    else (verdicts.min_by(it => Int(it.status)) else panic("every check has at least one line"))
+  Receipt { verdict, caveats: caveats_of(db, ledger, check, ledger.lines(db, viewer, check), recorded) }
+}
+
+fn caveats_of(db: State, ledger: Ledger, check: Check, lines: [Line], recorded: TestResult) -> List<Text> {
+  line = lines.first_where(it => standing.counts_on(recorded, it.platform))
+    else return ["that doesn't count, since {why_stray(ledger, recorded)}"]
   var caveats = List<Text>()
-  if outdating_edit(ledger, check, recorded) is some(why) {
+  if outdating_edit(ledger, check, line.platform, recorded) is some(why) {
     caveats.push("that doesn't count, since {why}")
   }
 
-  if outcome is :pass
-      and ledger.lines(db, viewer, check)[0].open_failures().first() is some(failure)
-      and failure.position >= shown.result_count {
+  if recorded.outcome is :pass
+      and line.open_failures().first() is some(failure)
+      and recorded.seen is some(count)
+      and failure.position >= count {
     caveats.push("{db.tester_of(failure)}'s failure stands, since it hadn't reached your screen")
   }
 
-  Receipt { verdict: ledger.verdicts(db, viewer, check)[0], caveats }
+  caveats
 }
 
-// Says which edit keeps a result from counting, if one does.
-fn outdating_edit(ledger: Ledger, check: Check, recorded: TestResult) -> Text? {
-  claim (result is none) == standing.follows_edits(recorded, check.edits)
+fn why_stray(ledger: Ledger, recorded: TestResult) -> Text {
+  id = recorded.platform else return "it named no platform, and the check had some when it arrived"
+  "{ledger.platform(id).name} wasn't one of the check's platforms when it arrived"
+}
 
-  if standing.survives_edits(recorded, check.edits) { return none }
-  if check.edits.get(recorded.revision) is some(missed) {
-    return "{missed.editor_name} has edited the check"
+// Says which edit keeps a result from counting on a platform, if one does.
+fn outdating_edit(ledger: Ledger, check: Check, platform: Text?, recorded: TestResult) -> Text? {
+  edits = standing.edits_on(check.edits, platform)
+  if standing.survives_edits(recorded, edits) { return none }
+  for index, made in edits {
+    if index >= recorded.revision and standing.reopens(made, platform) {
+      return "{made.editor_name} has edited the check"
+    }
   }
 
-  last = check.edits[check.edits.size - 1]
+  last = edits[edits.size - 1]
   "{last.editor_name}'s edit calls for a pass on {ledger.candidate(last.candidate).name} or later"
+}
+
+// Returns none while the result counts on any of the check's lines.
+fn why_outdated(ledger: Ledger, check: Check, lines: [Line], recorded: TestResult) -> Text? {
+  if lines.any(it => standing.counts_on(recorded, it.platform) and it.is_current(recorded)) {
+    return none
+  }
+
+  if standing.is_stray(recorded) { return why_stray(ledger, recorded) }
+  line = lines.first_where(it => standing.counts_on(recorded, it.platform)) else {
+    return outdating_edit(ledger, check, recorded.platform, recorded) else panic("only an edit changes a check's platforms")
+  }
+
+  if outdating_edit(ledger, check, line.platform, recorded) is some(why) { return why }
+  number = standing.first_change_after(recorded.candidate, line.changes)
+    else panic("only a candidate can have outdated it")
+  "{ledger.candidate(number).name} changed {ledger.overlap(check, number)}"
 }
 
 pub data PastResult {
   key position: Int,
   candidate: Text,
+  platform: Text?,
   outcome: Outcome,
   note: Text,
   tester: Text,
   recorded_at: Moment,
   outdated_because: Text?,
+  never_counted: Bool,
 }
 
 spec fn PastResult.is_true_of(
@@ -136,12 +181,19 @@ spec fn PastResult.is_true_of(
   @outcome == recorded.outcome
     and @note == recorded.note
     and @tester == db.credited_with(recorded)
-    and (@outdated_because is none)
-      == (standing.follows_edits(recorded, check.edits)
-        and standing.still_applies(recorded, check.areas, db.saved_candidates(release_id)))
+    and (@platform is none) == (recorded.platform is none)
+    and (@outdated_because is none) == is_current(recorded, check, db.saved_candidates(release_id))
     and if db.is_numbered() {
       db.saved_candidate(release_id, recorded.candidate)?.name == @candidate
     }
+}
+
+spec fn is_current(recorded: TestResult, check: Check, candidates: [Candidate]) -> Bool {
+  any platform in standing.required_platforms(check) {
+    standing.bears_on(recorded, platform)
+      and standing.follows_edits(recorded, standing.own_edits(check.edits, platform))
+      and standing.still_applies(recorded, check.areas, candidates)
+  }
 }
 
 // Returns a check's results, beginning with the last to be recorded.
@@ -158,7 +210,7 @@ export query list(user: User, db: State, release_id: Text, number: Int) -> List<
 
   viewer = db.viewer(user, release_id)
   (check, ledger) = (db.check_of(viewer, number), Ledger(db, viewer))
-  changes = standing.changes_to(check.areas, ledger.candidates)
+  lines = ledger.lines(db, viewer, check)
   var past = List<PastResult>()
   for position, recorded in reverse db.results_of(viewer, number) {
     invariant past.size == saved.size - position
@@ -167,16 +219,16 @@ export query list(user: User, db: State, release_id: Text, number: Int) -> List<
     }
 
     proof if db.is_numbered() { state.candidates_count_up(db, release_id) }
-    change = standing.first_change_after(recorded.candidate, changes)
     shown = PastResult {
       position,
       candidate: ledger.candidate(recorded.candidate).name,
+      platform: recorded.platform.map(id => Text(ledger.platform(id).name)),
       outcome: recorded.outcome,
       note: recorded.note,
       tester: db.tester_of(recorded),
       recorded_at: recorded.recorded_at,
-      outdated_because: outdating_edit(ledger, check, recorded)
-        else change.map(it => "{ledger.candidate(it).name} changed {ledger.overlap(check, it)}"),
+      outdated_because: why_outdated(ledger, check, lines, recorded),
+      never_counted: standing.is_stray(recorded),
     }
 
     prove shown.is_true_of(recorded, db, release_id, number)

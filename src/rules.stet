@@ -268,6 +268,8 @@ fn results_are_genuine(before: State, after: State, tx: Tx) -> Bool {
       and before.checks.get((release_id, number)) is some(check)
       and not check.is_dropped
       and recorded.revision <= check.edits.size
+      and recorded.check_platforms == check.platforms
+      and (recorded.platform.map(id => release.has_platform(id)) else true)
       and recorded.seen is some(count)
       and count <= recorded.position
       and before.candidates.has((release_id, recorded.candidate))

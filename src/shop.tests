@@ -11,6 +11,7 @@ import ./people { invited }
 import ./platforms
 import ./releases { Details }
 import ./results { Shown }
+import ./shipping
 import ./team
 
 pub data Shop { id: Text, mia: TestClient, tom: TestClient, tom_id: Text }
@@ -43,6 +44,23 @@ pub fn passed_shop() -> Shop {
   shop.add_check("Checkout", "Cart Payments")
   shop.enter_candidate("")
   shop.pass([checkout], 1)
+  shop
+}
+
+// The second check in `mobile_shop`.
+pub const receipt = 2
+
+// Checkout has to pass on iOS and Android, and Receipt has no platforms. Tom has passed all of that
+// on RC1.
+pub fn mobile_shop() -> Shop {
+  shop = empty_shop()
+  for name in ["Cart", "Payments"] { _ = shop.mia.send(Server.areas.add(shop.id, name)) }
+  shop.add_platforms("iOS Android Web")
+  shop.add_check("Checkout", "Cart Payments", on: "iOS Android")
+  shop.add_check("Receipt", "Payments")
+  shop.enter_candidate("")
+  shop.pass([receipt], 1)
+  shop.pass_on(checkout, 1, "iOS Android")
   shop
 }
 
@@ -123,6 +141,25 @@ pub fn Shop.status(self, number: Int) -> Status { @entry(number).status }
 // Opens one of the release's screens, such as "/setup".
 pub fn Shop.open(self, person: TestClient, screen: Str = "") -> BrowserTab {
   person.open_tab("/releases/{@id}{screen}")
+}
+
+// Has Tom pass a check on each of these platforms.
+pub fn Shop.pass_on(self, number: Int, candidate: Int, platforms: Str) {
+  for id in @platform_ids(platforms) {
+    _ = @tom.send(Server.results.record(@id, number, candidate, :pass, "", @shown(number), id))
+  }
+}
+
+pub fn Shop.fail_on(self, number: Int, candidate: Int, platform: Str, note: Str = "It broke.") {
+  id = @platform_ids(platform)[0]
+  _ = @tom.send(Server.results.record(@id, number, candidate, :failure, note, Shown {}, id))
+}
+
+// Returns how a check stands on each of its platforms.
+pub fn Shop.statuses(self, number: Int) -> List<Status> { @entry(number).verdicts.map(it => it.status) }
+
+pub fn Shop.is_refused_shipping(self, candidate: Int) -> Bool {
+  @mia.post_call(Server.shipping.ship(@id, candidate)).status() == 400
 }
 
 // Returns the titles on a checklist, or in one of its groups.

@@ -262,6 +262,19 @@ test "a new result says what its screen had, and that's no more than there was" 
   expect not is_allowed("tom", db => db.results.put(("r", 1, "b"), pass_by("tom", 2, seen: 2)))
 }
 
+test "a result's platform is the release's, and it says truly which its check had" {
+  for (platform, had, is_fair) in [("web", 0, true), ("tv", 0, false), ("web", 1, false)] {
+    recorded = pass_by("tom", 2, platform: platform, had: List.filled(had, Text("web")))
+    expect is_allowed("tom", db => db.results.put(("r", 1, "b"), recorded)) == is_fair
+  }
+}
+
+test "a platform that a result names isn't removed" {
+  var before = sample_state()
+  before.results.put(("r", 1, "b"), pass_by("tom", 2, platform: "web"))
+  expect not is_allowed_from(before, "mia", db => edit_release(edit db, it => it.platforms.truncate(1)))
+}
+
 test "a dropped check takes no results" {
   var dropped = sample_state()
   dropped.checks.put(("r", 1), Check { ..covering(1, "cart"), is_dropped: true })

@@ -110,6 +110,7 @@ pub fn State.uses_platform(self, viewer: Viewer, platform_id: Str) -> Bool {
 
 fn State.is_platform_used(self, reader: Reader, platform_id: Str) -> Bool {
   @checks.all().under(reader.owner).values().any(check => check.platforms.has(platform_id))
+    or @results.all().under(reader.owner).values().any(row => opened(row, reader).platform == platform_id)
 }
 
 // ## Writing

@@ -21,6 +21,7 @@ view CheckScreen(id: Text, number: Int) at "/releases/{id}/checks/{number}" in R
   live past = await Server.results.list(id, number)
   live tags = await Server.areas.list(id)
   live teammates = await Server.team.list(id)
+  live has_forms = @release.may_record and not @entry.is_dropped
   var is_editing = false
 
   <title>{@entry.details.title}</title>
@@ -59,17 +60,15 @@ view CheckScreen(id: Text, number: Int) at "/releases/{id}/checks/{number}" in R
       if not @entry.details.platforms.is_empty() {
         <ul class="platform-lines">
           for verdict in @entry.verdicts key verdict.platform?.id else "" {
-            platform = verdict.platform else continue
-            <PlatformLine
-              name={platform.name}
-              verdict={verdict}
-              other_failures={@other_failures}
-            ></PlatformLine>
+            <PlatformLine verdict={verdict} other_failures={@other_failures}>
+              if @has_forms {
+                <ResultForm release={@release} entry={@entry} platform={verdict.platform} result_count={@past.size}/>
+              }
+            </PlatformLine>
           }
         </ul>
-      }
-      if @release.may_record and not @entry.is_dropped {
-        <ResultForm release={@release} entry={@entry} result_count={@past.size}/>
+      } else if @has_forms {
+        <ResultForm release={@release} entry={@entry} platform={none} result_count={@past.size}/>
       }
     </section>
     <section class="stack">
@@ -93,19 +92,21 @@ view CheckScreen(id: Text, number: Int) at "/releases/{id}/checks/{number}" in R
 
 view ResultRow(recorded: PastResult) {
   is_pass = recorded.outcome is :pass
+  there = recorded.platform.map(name => " for {name}") else ""
 
   <li>
     <StatusIcon status={if is_pass { :passed } else { :failed }}/>
     <div class="check-text">
       <p>
-        <strong>"{if is_pass { "Passed" } else { "Failed" }} on {recorded.candidate}"</strong>
+        <strong>"{if is_pass { "Passed" } else { "Failed" }} on {recorded.candidate}{there}"</strong>
         <span class="muted">
           " · {recorded.tester} · " <RelativeTime at={recorded.recorded_at} is_past={true}/>
         </span>
       </p>
       if not recorded.note.is_blank() { <p class="typed note">{recorded.note}</p> }
       if recorded.outdated_because is some(change) {
-        <p class="reason outdated">"No longer counts, since {change}."</p>
+        verb = if recorded.never_counted { "Doesn't count" } else { "No longer counts" }
+        <p class="reason outdated">"{verb}, since {change}."</p>
       }
     </div>
   </li>

@@ -6,12 +6,16 @@ import ../../src/areas
 import ../../src/candidates
 import ../../src/checklist { Entry }
 import ../../src/releases { Summary }
+import ../../src/rows { Platform }
 import ../../src/team
 import ./check_forms { NewCheckDialog }
 import ./parts { AreaBadges, PlatformLine, Reasons, StatusIcon }
 import ./readiness { Readiness }
 import ./recording { FailureDialog, QuickButtons }
 import ./release_layout { ReleaseLayout }
+
+// Whose Fail button was pressed.
+data Failing { number: Int, platform: Platform? }
 
 view ChecklistScreen(
   id: Text,
@@ -34,7 +38,7 @@ view ChecklistScreen(
   var is_adding = false
 
   // A row can't keep this, since someone else's result may move the row to another group.
-  var failing_number: Int? = none
+  var failing: Failing? = none
 
   if @entries.is_empty() {
     <NoChecks release={@release} has_areas={not @tags.is_empty()} on.add={@is_adding = true}/>
@@ -64,17 +68,18 @@ view ChecklistScreen(
         release={@release}
         label={parts.label_of(status)}
         entries={@shown.filter(it => it.status == status and not it.is_dropped)}
-        on.fail={@failing_number = value}
+        on.fail={@failing = value}
       />
     }
     <CheckGroup release={@release} label="Dropped" entries={@shown.filter(it => it.is_dropped)}/>
   }
-  if @entries.first_where(it => it.number == @failing_number) is some(entry) {
+  if @failing is some(failing) and @entries.first_where(it => it.number == failing.number) is some(entry) {
     <FailureDialog
       release={@release}
       entry={entry}
-      key={entry.number}
-      on.close={@failing_number = none}
+      platform={failing.platform}
+      key="{entry.number}{failing.platform?.id else ""}"
+      on.close={@failing = none}
     />
   }
   if @is_adding {
@@ -106,19 +111,22 @@ view NoChecks(release: Summary, has_areas: Bool, on.add) {
   </div>
 }
 
-view CheckGroup(release: Summary, label: Str, entries: List<Entry>, on.fail: Int) {
+view CheckGroup(release: Summary, label: Str, entries: List<Entry>, on.fail: Failing) {
   if entries.is_empty() { return }
   <div class="check-group">
     <h2>{label} <span class="badge">"{entries.size}"</span></h2>
     <ul class="checks" aria-label={label}>
       for entry in entries {
-        <CheckRow release={release} entry={entry} on.fail={on.fail(entry.number)}/>
+        <CheckRow release={release} entry={entry} on.fail={on.fail(Failing { number: entry.number, platform: value })}/>
       }
     </ul>
   </div>
 }
 
-view CheckRow(release: Summary, entry: Entry, on.fail) {
+view CheckRow(release: Summary, entry: Entry, on.fail: Platform?) {
+  has_buttons = release.may_record and not entry.is_dropped
+  whole = entry.verdicts.first_where(it => it.platform is none)
+
   <li class.dropped={entry.is_dropped}>
     <StatusIcon status={entry.status}/>
     <div class="check-text">
@@ -126,25 +134,21 @@ view CheckRow(release: Summary, entry: Entry, on.fail) {
         <a href="/releases/{release.id}/checks/{entry.number}">{entry.details.title}</a>
         <AreaBadges names={entry.area_names}/>
       </div>
-      if entry.details.platforms.is_empty() {
-        <Reasons verdict={entry.verdicts[0]} other_failures={entry.other_failures}/>
-      }
+      if whole is some(verdict) { <Reasons verdict={verdict} other_failures={entry.other_failures}/> }
     </div>
     if entry.tester is some(name) { <small class="muted tester">"For {name}"</small> }
-    if release.may_record and not entry.is_dropped {
-      <QuickButtons release={release} entry={entry} on.fail={on.fail()}/>
-    }
-    if not entry.details.platforms.is_empty() {
+    if whole is none {
       <ul class="platform-lines">
         for verdict in entry.verdicts key verdict.platform?.id else "" {
-          platform = verdict.platform else continue
-          <PlatformLine
-            name={platform.name}
-            verdict={verdict}
-            other_failures={entry.other_failures}
-          ></PlatformLine>
+          <PlatformLine verdict={verdict} other_failures={entry.other_failures}>
+            if has_buttons {
+              <QuickButtons release={release} entry={entry} verdict={verdict} on.fail={on.fail(verdict.platform)}/>
+            }
+          </PlatformLine>
         }
       </ul>
+    } else if has_buttons {
+      <QuickButtons release={release} entry={entry} verdict={entry.verdicts[0]} on.fail={on.fail(none)}/>
     }
   </li>
 }

@@ -67,15 +67,16 @@ pub view Reasons(verdict: Verdict, other_failures: List<Verdict>) {
 
 // `children` are its buttons.
 pub view PlatformLine(
-  name: Text,
   verdict: Verdict,
   other_failures: List<Verdict>,
   children: view(),
 ) {
+  platform = verdict.platform else return
+
   <li>
     <StatusIcon status={verdict.status}/>
     <div class="check-text">
-      <strong>"{name}: {label_of(verdict.status)}"</strong>
+      <strong>"{platform.name}: {label_of(verdict.status)}"</strong>
       <Reasons verdict={verdict} other_failures={other_failures}/>
     </div>
     children()

@@ -3,38 +3,40 @@ import icons { Icon }
 import widgets/dialog
 import widgets/toasts
 import ../../src/checklist { Entry }
+import ../../src/ledger { Verdict }
 import ../../src/releases { Summary }
 import ../../src/results { Receipt, Shown }
-import ../../src/rows { Note, Outcome }
+import ../../src/rows { Note, Outcome, Platform }
 import ./under_test
 
 // A failure needs a note, so `on.fail` should open a FailureDialog.
-pub view QuickButtons(release: Summary, entry: Entry, on.fail) {
+pub view QuickButtons(release: Summary, entry: Entry, verdict: Verdict, on.fail) {
   candidate = under_test.candidate(release) else return
+  there = for_platform(verdict.platform)
 
   <div class="row result-buttons">
-    if entry.status is not :passed {
+    if verdict.status is not :passed {
       <button
         class="small"
-        aria-label="Pass on {candidate.name}: {entry.details.title}"
-        on.click={await record(release, entry, entry.result_count, :pass, "")}
+        aria-label="Pass on {candidate.name}{there}: {entry.details.title}"
+        on.click={await record(release, entry, verdict.platform, entry.result_count, :pass, "")}
       >
         <Icon name={icons.check} class="success"/>"Pass on {candidate.name}"
       </button>
     }
-    <button class="small" aria-label="Fail: {entry.details.title}" on.click={on.fail()}>
+    <button class="small" aria-label="Fail{there}: {entry.details.title}" on.click={on.fail()}>
       <Icon name={icons.x} class="danger"/>"Fail"
     </button>
   </div>
 }
 
-pub view FailureDialog(release: Summary, entry: Entry, on.close) {
+pub view FailureDialog(release: Summary, entry: Entry, platform: Platform?, on.close) {
   candidate = under_test.candidate(release) else return
 
   <dialog.AlertDialog aria-label="Record a failure" on.close={on.close()}>
     <form
       on.submit={
-        await record(release, entry, entry.result_count, :failure, form)
+        await record(release, entry, platform, entry.result_count, :failure, form)
         on.close()
       }
     >
@@ -42,45 +44,48 @@ pub view FailureDialog(release: Summary, entry: Entry, on.close) {
       <div><label>"What went wrong?" <textarea name="note" autofocus></textarea></label></div>
       <footer>
         <button type="button" on.click={on.close()}>"Cancel"</button>
-        <button class="danger">"Fail on {candidate.name}"</button>
+        <button class="danger">"Fail on {candidate.name}{for_platform(platform)}"</button>
       </footer>
     </form>
   </dialog.AlertDialog>
 }
 
 // `result_count` is how many results are listed beside the form.
-pub view ResultForm(release: Summary, entry: Entry, result_count: Size) {
+pub view ResultForm(release: Summary, entry: Entry, platform: Platform?, result_count: Size) {
   candidate = under_test.candidate(release) else return
+  there = for_platform(platform)
 
   <form
     on.submit={
-      await record(release, entry, result_count, form)
+      await record(release, entry, platform, result_count, form)
       form.reset()
     }
   >
     <div>
       <label>
-        "Note" <textarea name="note" placeholder="What you saw, and on which device"></textarea>
+        "Note{there}" <textarea name="note" placeholder="What you saw, and on which device"></textarea>
       </label>
     </div>
     <div class="row">
-      <button name="outcome" value="pass">
+      <button name="outcome" value="pass" aria-label="Pass on {candidate.name}{there}">
         <Icon name={icons.check} class="success"/>"Pass on {candidate.name}"
       </button>
-      <button name="outcome" value="failure">
+      <button name="outcome" value="failure" aria-label="Fail on {candidate.name}{there}">
         <Icon name={icons.x} class="danger"/>"Fail on {candidate.name}"
       </button>
     </div>
   </form>
 }
 
-fn record(release: Summary, entry: Entry, result_count: Size, outcome: Outcome, note: Note) {
+fn for_platform(platform: Platform?) -> Text { platform.map(it => " for {it.name}") else "" }
+
+fn record(release: Summary, entry: Entry, platform: Platform?, result_count: Size, outcome: Outcome, note: Note) {
   candidate = under_test.candidate(release) else panic("the buttons are only drawn for a candidate")
   shown = Shown { revision: entry.revision, result_count }
   Receipt { verdict, caveats } =
-    await Server.results.record(release.id, entry.number, candidate.number, outcome, note, shown)
+    await Server.results.record(release.id, entry.number, candidate.number, outcome, note, shown, platform?.id)
   verb = if outcome is :pass { "passed" } else { "failed" }
-  saved = "You {verb} “{entry.details.title}” on {candidate.name}"
+  saved = "You {verb} “{entry.details.title}” on {candidate.name}{for_platform(platform)}"
   if not caveats.is_empty() {
     toasts.show("{saved}, but {caveats.join(", and ")}.", kind: :warning, duration: 15s)
   } else if (outcome, verdict.status) is (:pass, :passed) | (:failure, :failed) {
