@@ -28,7 +28,7 @@ fieldset[name=code] { display: contents }
 .inline-form { flex-grow: 1; flex-wrap: nowrap; align-items: start }
 .inline-form > :first-child { flex: 1; min-width: 0 }
 /* Anything that people type may be one long word, such as an address. */
-h1, h2, p, .list, .facts, .tester, .history a, .check-heading, .release-cards, .typed { overflow-wrap: anywhere }
+h1, h2, p, .list, .facts, .tester, .history .wrap, .check-heading, .release-cards, .typed { overflow-wrap: anywhere }
 .typed { white-space: pre-wrap }
 /* This hangs from the top, so that its boxes stay under the pointer as a preview grows. */
 dialog.roomy { width: 38rem; max-height: 92dvh; margin-top: 4dvh }

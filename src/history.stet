@@ -1,16 +1,17 @@
 // How each check stood at each candidate.
-import fields
 import server/backend { User }
 import ../share/statuses { Status }
 import ../share/steps { PackedStep, Step }
-import ./rows { Candidate, Check, TestResult }
-import ./standing { Standing }
+import ./ledger { Ledger }
+import ./rows { Candidate, Check, Platform, TestResult }
+import ./standing { Line, Standing }
 import ./state { State }
 
-// A trail has a step for each candidate, beginning with the oldest.
-pub data Trail { key number: Int, title: Text, steps: List<PackedStep> }
+// A trail has a line for each of its check's platforms, or just one if that has none.
+pub data Trail { key number: Int, title: Text, lines: List<TrailLine> }
 
-pub Trail is fields.Fields
+// There's a step for each candidate, beginning with the oldest.
+pub data TrailLine { platform: Platform?, steps: List<PackedStep> }
 
 export query trails(user: User, db: State, release_id: Text) -> List<Trail> {
   claim succeeds == db.may_see(user.id, user.role, release_id)
@@ -27,60 +28,77 @@ export query trails(user: User, db: State, release_id: Text) -> List<Trail> {
 
   proof if db.is_numbered() { state.candidates_count_up(db, release_id) }
   viewer = db.viewer(user, release_id)
-  candidates = db.candidates_of(viewer)
-  db.checks_of(viewer).filter(check => not check.is_dropped).map(check => {
-    trail(check, candidates, db.results_of(viewer, check.number))
-  })
+  ledger = Ledger(db, viewer)
+  db.checks_of(viewer)
+    .filter(check => not check.is_dropped)
+    .map(check => { trail(ledger, check, db.results_of(viewer, check.number)) })
 }
 
-fn trail(check: Check, candidates: [Candidate], results: [TestResult]) -> Trail {
-  spec is_numbered = every i in 0..candidates.size { candidates[i].number == i + 1 }
-  claim if is_numbered { result.is_true_of(check, candidates, results) }
+fn trail(ledger: Ledger, check: Check, results: [TestResult]) -> Trail {
+  claim if are_numbered(ledger.candidates) { result.is_true_of(check, ledger.candidates, results) }
+
+  lines = standing.lines(check, ledger.candidates, results).map(line => TrailLine {
+    platform: line.platform.map(id => ledger.platform(id)),
+    steps: steps_along(line, check, ledger.candidates),
+  })
+
+  Trail { number: check.number, title: check.title, lines }
+}
+
+fn steps_along(line: Line, check: Check, candidates: [Candidate]) -> List<PackedStep> {
+  proved require standing.are_changes(line.changes, check.areas, candidates)
+  spec is_numbered = are_numbered(candidates)
+  claim if is_numbered {
+    are_steps_of(result, check, line.platform, candidates, line.results)
+  }
 
   // This works back from the newest candidate, forgetting each one in turn. It only judges the
   // check afresh where something happened to it, since most candidates leave it as it was.
-  var changes = standing.changes_to(check.areas, candidates)
-  var so_far = results.filter(it => it.candidate <= candidates.size)
+  platform = line.platform
+  var changes = copy line.changes
+  var so_far = line.results.filter(it => it.candidate <= candidates.size)
   var edits = check.edits.filter(it => it.candidate <= candidates.size)
-  var current = standing.given(changes, edits, so_far)
+  var current = standing.given(changes, standing.edits_on(edits, platform), so_far)
   var packed = List<PackedStep>()
   for index, _ in reverse candidates {
-    invariant so_far == results.filter(it => it.candidate <= index)
+    invariant so_far == line.results.filter(it => it.candidate <= index)
     invariant edits == check.edits.filter(it => it.candidate <= index)
     invariant if is_numbered {
+      own = standing.own_edits(edits, platform)
       standing.are_changes(changes, check.areas, candidates[..index])
-        and current.status() == standing.status_of(check.areas, edits, candidates[..index], so_far)
-        and current.holds_deciding_result(check.areas, edits, candidates[..index], so_far)
+        and current.status() == standing.status_of(check.areas, own, candidates[..index], so_far)
+        and current.holds_deciding_result(check.areas, own, candidates[..index], so_far)
     }
 
     invariant packed.size == candidates.size - index
     invariant if is_numbered {
       every i in 0..packed.size {
-        is_step_of(packed[i], check, candidates[..candidates.size - i], results)
+        is_step_of(packed[i], check, platform, candidates[..candidates.size - i], line.results)
       }
     }
 
     number = index + 1
     (status, was_tested) = outcome_at(number, current)
+    own = standing.edits_on(edits, platform)
     was_edited =
-      edits.last()?.candidate == number and not so_far.all(it => standing.survives_edits(it, edits))
+      own.last()?.candidate == number and not so_far.all(it => standing.survives_edits(it, own))
     if so_far.any(it => it.candidate == number) {
       so_far.retain(it => it.candidate < number)
-      current = standing.given(changes, edits, so_far)
+      current = standing.given(changes, own, so_far)
     }
 
-    proof filters_narrow(results, it => it.candidate, number)
+    proof filters_narrow(line.results, it => it.candidate, number)
     was_reopened = current is :reopened(_, by) and by == number
     packed.push(Step { status, was_reopened, was_edited, was_tested }.pack())
     changes.retain(it => it < number)
     proof filters_narrow(check.edits, it => it.candidate, number)
     if was_reopened or edits.any(it => it.candidate == number) {
       edits.retain(it => it.candidate < number)
-      current = standing.given(changes, edits, so_far)
+      current = standing.given(changes, standing.edits_on(edits, platform), so_far)
     }
   }
 
-  Trail { number: check.number, title: check.title, steps: packed.reversed() }
+  packed.reversed()
 }
 
 // Returns the status, and whether it comes from a result on that candidate.
@@ -101,22 +119,46 @@ spec fn Trail.is_true_of(
   candidates: [Candidate],
   results: [TestResult],
 ) -> Bool {
+  required = standing.required_platforms(check)
   @number == check.number
     and @title == check.title
-    and @steps.size == candidates.size
-    and every i in 0..candidates.size { is_step_of(@steps[i], check, candidates[..i + 1], results) }
+    and @lines.size == required.size
+    and every i in 0..required.size {
+      own = standing.own_results(results, required[i])
+      @lines[i].platform?.id == required[i]
+        and are_steps_of(@lines[i].steps, check, required[i], candidates, own)
+    }
+}
+
+spec fn are_numbered(candidates: [Candidate]) -> Bool {
+  every i in 0..candidates.size { candidates[i].number == i + 1 }
+}
+
+// From here on, `results` are the platform's own.
+spec fn are_steps_of(
+  packed: [PackedStep],
+  check: Check,
+  platform: Text?,
+  candidates: [Candidate],
+  results: [TestResult],
+) -> Bool {
+  packed.size == candidates.size and every i in 0..candidates.size {
+    is_step_of(packed[i], check, platform, candidates[..i + 1], results)
+  }
 }
 
 spec fn is_step_of(
   packed: PackedStep,
   check: Check,
+  platform: Text?,
   candidates: [Candidate],
   results: [TestResult],
 ) -> Bool {
   opaque
 
   (step, number) = (steps.unpack(packed), candidates.size)
-  (areas, edits) = (check.areas, check.edits.filter(it => it.candidate <= number))
+  (areas, edits) =
+    (check.areas, standing.own_edits(check.edits.filter(it => it.candidate <= number), platform))
   so_far = results.filter(it => it.candidate <= number)
   outdates_a_result = any it in results {
     standing.is_first_change_after(it.candidate, number, areas, candidates)

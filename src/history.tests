@@ -1,7 +1,7 @@
 import test_tabs { css, in_row, role }
 import server/scenarios
 import ./main { play }
-import ./shop { Shop, checkout, filters, planned_shop, refunds }
+import ./shop { Shop, checkout, filters, mobile_shop, planned_shop, refunds }
 
 with scenarios
 
@@ -89,5 +89,42 @@ test "the legend has a sample of every kind of line and mark that the grid draws
         expect tab.count(css(".legend {shape}")) == min(tab.count(css("td {shape}")), 1)
       }
     }
+  })
+}
+
+test "the grid has a line for each of a check's present platforms" with test_tabs {
+  play(() => {
+    shop = mobile_shop()
+    shop.enter_candidate("")
+    shop.fail_on(checkout, 2, "iOS")
+    shop.set_platforms(checkout, "iOS Android Web")
+    shop.enter_candidate("Cart")
+    shop.pass_on(checkout, 3, "Web")
+    tab = shop.open(shop.tom, "/history")
+    expect tab.texts(css("td.wrap"))
+      == ["Checkout on iOS", "Checkout on Android", "Checkout on Web", "Receipt"]
+    expect tab.texts(css("tbody .sr-only")).chunks(3).map(it => it.join(", ")) == [
+      "Passed, Failed, Reopened",
+      "Passed, Pass carried forward, Reopened",
+      "Not tested, Not tested, Passed",
+      "Passed, Pass carried forward, Pass carried forward",
+    ]
+
+    tab.type(css("input[type=search]"), "android")
+    expect tab.texts(css("td.wrap")) == ["Checkout on Android"]
+    tab.click("Candidates")
+    expect tab.texts(css(".facts a")) == ["Checkout on iOS and Android"]
+  })
+}
+
+test "the preview counts a reopened check once, and each platform's carried pass" with test_tabs {
+  play(() => {
+    shop = mobile_shop()
+    tab = shop.open(shop.mia)
+    tab.click("New candidate")
+    expect tab.is_visible("This reopens no checks, and 3 passes carry forward.")
+    tab.click(role(:checkbox, "Cart"))
+    expect tab.is_visible("This reopens 1 check, and 1 pass carries forward.")
+    expect tab.texts(css(".preview li")) == ["Checkout on iOS and Android"]
   })
 }

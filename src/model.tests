@@ -162,7 +162,7 @@ fn compare(shop: Shop, model: Model) {
 
   required = model.required_statuses()
   trails = shop.tom.send(Server.history.trails(shop.id))
-  expect trails.map(it => unpack(it.steps[model.changes.size - 1]).status) == required
+  expect trails.map(it => unpack(it.lines[0].steps[model.changes.size - 1]).status) == required
   progress = shop.tom.send(Server.releases.one(shop.id)).progress
   expect (progress.passed, progress.total) == (required.count(it => it is :passed), required.size)
 }

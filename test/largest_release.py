@@ -130,7 +130,7 @@ def carry_broad_checks(client):
     release = start_full_release(client, lambda areas, _: areas[:half], lambda areas, _: areas[half:])
     pass_checks(client, release, range(1, CHECKS + 1), 1)
     trails = client.call("history/trails", **release)
-    assert {step // 8 for trail in trails for step in trail["steps"]} == {PASSED}
+    assert {step // 8 for trail in trails for line in trail["lines"] for step in line["steps"]} == {PASSED}
     read_screens(client, release)
     client.call("shipping/ship", **release, candidate=CANDIDATES)
 

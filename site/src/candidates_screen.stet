@@ -3,6 +3,7 @@ import widgets/dialog
 import widgets/menus
 import widgets/relative_time { RelativeTime }
 import ../../share/steps
+import ../../share/wording
 import ../../src/areas { Tag }
 import ../../src/candidates { Build }
 import ../../src/history { Trail }
@@ -22,16 +23,23 @@ view CandidatesScreen(id: Text) at "/releases/{id}/candidates" in ReleaseLayout 
   }
   <ol class="timeline">
     for build in @builds {
-      reopened = @trails.filter(
-        trail => trail.steps.get(build.number - 1) is some(packed)
-          and steps.unpack(packed).was_reopened
-      )
+      reopened = @trails.filter_map(trail => reopening(trail, build.number))
       <CandidateCard release={@release} build={build} tags={@tags} reopened={reopened}/>
     }
   </ol>
 }
 
-view CandidateCard(release: Summary, build: Build, tags: List<Tag>, reopened: List<Trail>) {
+// A check that a candidate reopened. Its label names the platforms, if it has any.
+data Reopening { key number: Int, label: Text }
+
+fn reopening(trail: Trail, candidate: Int) -> Reopening? {
+  lines = trail.lines.filter(line => line.steps.get(candidate - 1) is some(packed) and steps.unpack(packed).was_reopened)
+  if lines.is_empty() { return none }
+  platforms = lines.filter_map(line => line.platform)
+  Reopening { number: trail.number, label: "{trail.title}{wording.on(platforms.map(it => Text(it.name)))}" }
+}
+
+view CandidateCard(release: Summary, build: Build, tags: List<Tag>, reopened: List<Reopening>) {
   live is_newest = build.number == release.candidates.size
   live unticked = tags.filter(tag => not build.changed.has(tag.id))
 
@@ -64,8 +72,8 @@ view CandidateCard(release: Summary, build: Build, tags: List<Tag>, reopened: Li
         <dt>"Reopened"</dt>
         <dd class="links">
           if reopened.is_empty() { "No checks" }
-          for trail in reopened {
-            <a href="/releases/{release.id}/checks/{trail.number}">{trail.title}</a>
+          for check in reopened {
+            <a href="/releases/{release.id}/checks/{check.number}">{check.label}</a>
           }
         </dd>
       </dl>

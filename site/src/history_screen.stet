@@ -1,17 +1,23 @@
 // A grid of checks by candidates, in which a line shows how far each result has carried.
+import fields
 import extra/data_table { Column }
 import widgets/tooltips
 import ../../share/statuses { Status }
-import ../../share/steps { Step }
+import ../../share/steps { PackedStep, Step }
 import ../../src/candidates { Build }
 import ../../src/history { Trail }
 import ./parts { StatusIcon }
 import ./release_layout { ReleaseLayout }
 
+// `platform` is a name, which is empty for a check that has none.
+data GridRow { number: Int, title: Text, platform: Text, steps: List<PackedStep> }
+
+GridRow is fields.Fields
+
 view HistoryScreen(id: Text) at "/releases/{id}/history" in ReleaseLayout {
   live trails = await Server.history.trails(id)
   live builds = await Server.candidates.list(id)
-  live table = data_table.table(@trails, trail => "{trail.number}", columns(@builds))
+  live table = data_table.table(@trails.flat_map(rows_of), row => "{row.number} {row.platform}", columns(@builds))
 
   if @builds.is_empty() {
     <p class="empty">
@@ -31,10 +37,11 @@ view HistoryScreen(id: Text) at "/releases/{id}/history" in ReleaseLayout {
     cards={false}
     class="pin-first history"
   >
-    view cell(trail, field) {
+    view cell(row, field) {
       if field == "title" {
-        <a href="/releases/{id}/checks/{trail.number}">{trail.title}</a>
-      } else if field.to_int() is some(number) and trail.steps.get(number - 1) is some(packed) {
+        <a href="/releases/{id}/checks/{row.number}">{row.title}</a>
+        if not row.platform.is_empty() { <span class="muted">" on {row.platform}"</span> }
+      } else if field.to_int() is some(number) and row.steps.get(number - 1) is some(packed) {
         <StepCell step={steps.unpack(packed)}/>
       }
     }
@@ -43,9 +50,13 @@ view HistoryScreen(id: Text) at "/releases/{id}/history" in ReleaseLayout {
   <tooltips.Tooltips/>
 }
 
+fn rows_of(trail: Trail) -> List<GridRow> {
+  trail.lines.map(line => GridRow { number: trail.number, title: trail.title, platform: line.platform?.name else "", steps: line.steps })
+}
+
 // A candidate's column goes by its number.
 fn columns(builds: [Build]) -> List<Column> {
-  [data_table.column("title", "Check", cell_class: "wrap")] + builds.reversed().map(
+  [data_table.column("title", "Check", cell_class: "wrap", also_shows: ["platform"])] + builds.reversed().map(
     build => data_table.column(
       "{build.number}",
       build.name,
