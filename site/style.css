@@ -33,6 +33,7 @@ h1, h2, p, .list, .facts, .tester, .history .wrap, .check-heading, .release-card
 /* This hangs from the top, so that its boxes stay under the pointer as a preview grows. */
 dialog.roomy { width: 38rem; max-height: 92dvh; margin-top: 4dvh }
 .area-badges { display: inline-flex; flex-wrap: wrap; gap: .25rem }
+.area-badges .badge { white-space: normal }
 .area-choices { display: flex; flex-flow: row wrap; gap: .5rem }
 .area-choices label { padding: .4rem .75rem; border: 1px solid var(--border); border-radius: var(--radius); cursor: pointer }
 .area-choices label:has(:checked) { border-color: var(--primary); background: color-mix(in srgb, var(--primary) 10%, transparent) }

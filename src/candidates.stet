@@ -1,10 +1,13 @@
 // The builds that might ship.
 import calls
 import server/backend { Tx, User }
+import ../share/ticks { NarrowedTick }
+import ../share/wording
 import ./areas
-import ./rows { Candidate, CandidateName, CandidateNumber, Note }
+import ./platforms
+import ./rows { Area, Candidate, CandidateName, CandidateNumber, Note, Platform }
 import ./spelling
-import ./state { State }
+import ./state { State, Viewer }
 
 // The history grid has a column for each.
 const max_candidates = 200
@@ -15,6 +18,7 @@ pub data Build {
   note: Text,
   entered_at: Moment,
   changed: List<Text>,
+  narrowed: List<NarrowedTick>,
   changed_names: List<Text>,
 }
 
@@ -28,12 +32,22 @@ export query list(user: User, db: State, release_id: Text) -> List<Build> {
     note: candidate.note,
     entered_at: candidate.entered_at,
     changed: candidate.changed,
-    changed_names: areas.names(all_areas, candidate.changed),
+    narrowed: candidate.narrowed,
+    changed_names: tick_names(all_areas, viewer.release.platforms, candidate),
   })
 }
 
-// `changed` says what differs from the candidate whose number is `previous`, so that has to be the
-// newest still. It's 0 for a release's first. Returns the new one's number.
+// A narrowed tick names its platforms, as in "Cart (iOS and Web)".
+fn tick_names(all_areas: [Area], all_platforms: [Platform], candidate: Candidate) -> List<Text> {
+  all_areas.filter_map(area => {
+    if candidate.changed.has(area.id) { return some(Text(area.name)) }
+    tick = try candidate.narrowed.first_where(it => it.area_id == area.id)
+    some("{area.name} ({platforms.in_words(all_platforms, tick.platforms)})")
+  })
+}
+
+// `changed` and `narrowed` say what differs from the candidate whose number is `previous`, so that
+// has to be the newest still. It's 0 for a release's first. Returns the new one's number.
 export mutation enter(
   edit db: State,
   edit tx: Tx,
@@ -42,6 +56,7 @@ export mutation enter(
   changed: List<Text>,
   name: CandidateName,
   note: Note = "",
+  narrowed: List<NarrowedTick> = [],
 ) -> Int {
   // A tick that got lost here would let a pass carry over a change.
   claim if succeeds {
@@ -50,6 +65,7 @@ export mutation enter(
       and db.saved_candidate(release_id, result) is some(saved)
       and saved.name == name
       and areas.are_same(saved.changed, changed)
+      and are_same_ticks(saved.narrowed, narrowed)
   }
 
   viewer = db.permit(tx, release_id, :manage)
@@ -77,15 +93,50 @@ export mutation enter(
   }
 
   ticked = areas.ticked(db, viewer, changed)
-  db.add_candidate(viewer, Candidate { number, name, changed: ticked, note, entered_at: tx.now })
+  candidate = Candidate {
+    number,
+    name,
+    changed: ticked,
+    note,
+    entered_at: tx.now,
+    narrowed: validated(db, viewer, ticked, narrowed),
+  }
+
+  db.add_candidate(viewer, candidate)
   changes = if number == 1 {
     ""
   } else {
-    ", which changed {areas.in_words(db.areas_of(viewer), ticked)}"
+    names = tick_names(db.areas_of(viewer), viewer.release.platforms, candidate)
+    ", which changed {wording.listed(names) else "no areas"}"
   }
 
   db.log(edit tx, viewer, "entered {name}{changes}")
   number
+}
+
+fn validated(
+  db: State,
+  viewer: Viewer,
+  changed: [Text],
+  narrowed: [NarrowedTick],
+) -> List<NarrowedTick> {
+  claim if succeeds { are_same_ticks(result, narrowed) }
+
+  area_ids = areas.ticked(db, viewer, narrowed.map(tick => tick.area_id))
+  if area_ids.size < narrowed.size or area_ids.any(id => changed.has(id)) {
+    fail calls.invalid("Tick each area once.")
+  }
+
+  narrowed.map(tick => NarrowedTick {
+    ..tick,
+    platforms: platforms.ticked(viewer.release, tick.platforms),
+  })
+}
+
+spec fn are_same_ticks(saved: [NarrowedTick], sent: [NarrowedTick]) -> Bool {
+  saved.size == sent.size and every i in 0..sent.size {
+    saved[i].area_id == sent[i].area_id and areas.are_same(saved[i].platforms, sent[i].platforms)
+  }
 }
 
 // This is for a change that the manager only hears of afterward. Nothing unticks an area, since

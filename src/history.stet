@@ -46,7 +46,7 @@ fn trail(ledger: Ledger, check: Check, results: [TestResult]) -> Trail {
 }
 
 fn steps_along(line: Line, check: Check, candidates: [Candidate]) -> List<PackedStep> {
-  proved require standing.are_changes(line.changes, check.areas, candidates)
+  proved require standing.are_changes(line.changes, check.areas, line.platform, candidates)
   spec is_numbered = are_numbered(candidates)
   claim if is_numbered {
     are_steps_of(result, check, line.platform, candidates, line.results)
@@ -65,9 +65,10 @@ fn steps_along(line: Line, check: Check, candidates: [Candidate]) -> List<Packed
     invariant edits == check.edits.filter(it => it.candidate <= index)
     invariant if is_numbered {
       own = standing.own_edits(edits, platform)
-      standing.are_changes(changes, check.areas, candidates[..index])
-        and current.status() == standing.status_of(check.areas, own, candidates[..index], so_far)
-        and current.holds_deciding_result(check.areas, own, candidates[..index], so_far)
+      standing.are_changes(changes, check.areas, platform, candidates[..index])
+        and current.status()
+          == standing.status_of(check.areas, platform, own, candidates[..index], so_far)
+        and current.holds_deciding_result(check.areas, platform, own, candidates[..index], so_far)
     }
 
     invariant packed.size == candidates.size - index
@@ -161,17 +162,17 @@ spec fn is_step_of(
     (check.areas, standing.own_edits(check.edits.filter(it => it.candidate <= number), platform))
   so_far = results.filter(it => it.candidate <= number)
   outdates_a_result = any it in results {
-    standing.is_first_change_after(it.candidate, number, areas, candidates)
+    standing.is_first_change_after(it.candidate, number, areas, platform, candidates)
   }
 
   has_deciding_result = any it in so_far {
     it.candidate == number
       and standing.follows_edits(it, edits)
       and (step.status is :passed
-        or standing.is_last_open_failure(it, areas, edits, candidates, so_far))
+        or standing.is_last_open_failure(it, areas, platform, edits, candidates, so_far))
   }
 
-  step.status == standing.status_of(areas, edits, candidates, so_far)
+  step.status == standing.status_of(areas, platform, edits, candidates, so_far)
     and step.was_reopened == outdates_a_result
     and step.was_edited
       == (edits.last()?.candidate == number

@@ -65,7 +65,7 @@ fn Ledger.verdict(self, db: State, viewer: Viewer, check: Check, line: Line) -> 
     }
     :failed(failure) => @failing(db, platform, failure)
     :reopened(outdated, number) => {
-      cause = "Reopened by {@candidate(number).name}, which changed {@overlap(check, number)}"
+      cause = "Reopened by {@candidate(number).name}, which changed {@overlap(check, line.platform, number)}"
       Verdict {
         platform,
         status: :reopened,
@@ -123,9 +123,10 @@ fn Ledger.retell(self, db: State, recorded: TestResult) -> Text {
   "{tester} {recorded.outcome.verb()} it on {@candidate(recorded.candidate).name}"
 }
 
-// Names the areas that the check covers and the candidate changed.
-pub fn Ledger.overlap(self, check: Check, number: Int) -> Text {
-  shared = check.areas.filter(id => @candidate(number).changed.has(id))
+// Names the areas that the check covers and the candidate changed on that platform.
+pub fn Ledger.overlap(self, check: Check, platform: Text?, number: Int) -> Text {
+  changed = @candidate(number).areas_on(platform)
+  shared = check.areas.filter(id => changed.has(id))
   areas.in_words(@areas, shared)
 }
 

@@ -11,8 +11,8 @@ import ./state { State }
 // What a tester's screen had of a check. A call that leaves it out is taken to have seen nothing.
 pub data Shown { revision: Revision = 0, result_count: Size = 0 }
 
-// `verdict` is how the check stands afterward on the result's platform, or else where it stands worst.
-// Each caveat finishes "You passed it, but".
+// `verdict` is how the check stands afterward on the result's platform, or else where it stands
+// worst. Each caveat finishes "You passed it, but".
 pub data Receipt { verdict: Verdict, caveats: List<Text> }
 
 // `candidate` is the one that the tester saw, which needn't be the newest any more.
@@ -99,10 +99,19 @@ export mutation record(
   verdicts = ledger.verdicts(db, viewer, check)
   verdict = verdicts.first_where(it => it.platform?.id == platform)
     else (verdicts.min_by(it => Int(it.status)) else panic("every check has at least one line"))
-  Receipt { verdict, caveats: caveats_of(db, ledger, check, ledger.lines(db, viewer, check), recorded) }
+  Receipt {
+    verdict,
+    caveats: caveats_of(db, ledger, check, ledger.lines(db, viewer, check), recorded),
+  }
 }
 
-fn caveats_of(db: State, ledger: Ledger, check: Check, lines: [Line], recorded: TestResult) -> List<Text> {
+fn caveats_of(
+  db: State,
+  ledger: Ledger,
+  check: Check,
+  lines: [Line],
+  recorded: TestResult,
+) -> List<Text> {
   line = lines.first_where(it => standing.counts_on(recorded, it.platform))
     else return ["that doesn't count, since {why_stray(ledger, recorded)}"]
   var caveats = List<Text>()
@@ -147,13 +156,14 @@ fn why_outdated(ledger: Ledger, check: Check, lines: [Line], recorded: TestResul
 
   if standing.is_stray(recorded) { return why_stray(ledger, recorded) }
   line = lines.first_where(it => standing.counts_on(recorded, it.platform)) else {
-    return outdating_edit(ledger, check, recorded.platform, recorded) else panic("only an edit changes a check's platforms")
+    return outdating_edit(ledger, check, recorded.platform, recorded)
+      else panic("only an edit changes a check's platforms")
   }
 
   if outdating_edit(ledger, check, line.platform, recorded) is some(why) { return why }
   number = standing.first_change_after(recorded.candidate, line.changes)
     else panic("only a candidate can have outdated it")
-  "{ledger.candidate(number).name} changed {ledger.overlap(check, number)}"
+  "{ledger.candidate(number).name} changed {ledger.overlap(check, line.platform, number)}"
 }
 
 pub data PastResult {
@@ -192,7 +202,7 @@ spec fn is_current(recorded: TestResult, check: Check, candidates: [Candidate]) 
   any platform in standing.required_platforms(check) {
     standing.bears_on(recorded, platform)
       and standing.follows_edits(recorded, standing.own_edits(check.edits, platform))
-      and standing.still_applies(recorded, check.areas, candidates)
+      and standing.still_applies(recorded, check.areas, platform, candidates)
   }
 }
 

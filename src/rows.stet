@@ -1,5 +1,6 @@
 // The rows that the server saves. A form shows the message that follows each `where`.
 import time
+import ../share/ticks { NarrowedTick }
 
 pub type UserName = Text
   where not it.is_blank() and it.char_count() <= 100, "Enter a name of up to 100 characters."
@@ -75,13 +76,20 @@ pub type CandidateName = Text
 // A release's candidates are numbered in the order that they were entered.
 pub type CandidateNumber = Int where it >= 1
 
-// A build that might ship. `changed` has the ids of the areas that differ from the one before.
+// A build that might ship. `changed` has the ids of the areas that differ from the one before on
+// every platform, and `narrowed` has the rest of its ticks.
 pub data Candidate {
   number: CandidateNumber,
   name: CandidateName,
   changed: List<Text>,
   note: Note = "",
   entered_at: Moment,
+  narrowed: List<NarrowedTick> = [],
+}
+
+// Returns the ids of the areas that it changed on a platform, or on any if that's none.
+pub fn Candidate.areas_on(self, platform: Text?) -> List<Text> {
+  ticks.areas_on(@changed, @narrowed, platform)
 }
 
 pub type Outcome = pass | failure

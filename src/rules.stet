@@ -63,7 +63,8 @@ pub State is saved_state.Stored {
       proved require if before.revisions_exist() { after.revisions_exist() }
     }
 
-    kept_ticks = tx.keeps_rule("a candidate only ever gains ticks", candidates_stay(before, after))
+    kept_ticks =
+      tx.keeps_rule("a candidate only ever gains or widens ticks", candidates_stay(before, after))
     proved require kept_ticks
 
     results_stay = results.all_old_rows(before.results, _ => false)
@@ -231,8 +232,13 @@ fn candidates_stay(before: State, after: State) -> Bool {
   after.candidates.all_changes(before.candidates, (_, was, now) => {
     previous = was else return true
     current = now else return false
-    current == Candidate { ..previous, changed: current.changed }
+    current == Candidate { ..previous, changed: current.changed, narrowed: current.narrowed }
       and previous.changed.all(area_id => current.changed.has(area_id))
+      and previous.narrowed.all(
+        tick => current.changed.has(tick.area_id) or current.narrowed.any(it => {
+          it.area_id == tick.area_id and tick.platforms.all(id => it.platforms.has(id))
+        })
+      )
   })
 }
 
@@ -331,7 +337,8 @@ fn tags_exist(before: State, after: State) -> Bool {
   )
     and after.candidates.all_changes(
       before.candidates,
-      (key, _, now) => after.has_areas(key.0, now?.changed else []),
+      (key, _, now) => after.has_areas(key.0, now?.areas_on(none) else [])
+        and after.has_platforms(key.0, now?.narrowed.flat_map(tick => tick.platforms) else []),
     )
 }
 

@@ -3,6 +3,7 @@ import calls { Edit, Seen }
 import test_tabs { BrowserTab, css }
 import server/scenarios { TestClient }
 import ../share/statuses { Status }
+import ../share/ticks { NarrowedTick }
 import ./areas
 import ./candidates
 import ./checklist { Entry }
@@ -107,10 +108,13 @@ pub fn Shop.set_dropped(self, number: Int, is_dropped: Bool) {
   @mia.send(Server.checks.set_dropped(@id, number, Seen.of(@entry(number)), is_dropped))
 }
 
-// Enters RC1, then RC2, and so on.
-pub fn Shop.enter_candidate(self, changed: Str) {
+// Enters RC1, then RC2, and so on. Each of `narrowed` is an area and its platforms, as in "Cart
+// iOS".
+pub fn Shop.enter_candidate(self, changed: Str, narrowed: [Str] = []) {
   count = @mia.send(Server.candidates.list(@id)).size
-  _ = @mia.send(Server.candidates.enter(@id, count, @area_ids(changed), "RC{count + 1}"))
+  sent =
+    narrowed.map(it => NarrowedTick { area_id: @area_ids(it)[0], platforms: @platform_ids(it) })
+  _ = @mia.send(Server.candidates.enter(@id, count, @area_ids(changed), "RC{count + 1}", "", sent))
 }
 
 // Returns what a screen that's up to date has of a check.
@@ -156,7 +160,9 @@ pub fn Shop.fail_on(self, number: Int, candidate: Int, platform: Str, note: Str 
 }
 
 // Returns how a check stands on each of its platforms.
-pub fn Shop.statuses(self, number: Int) -> List<Status> { @entry(number).verdicts.map(it => it.status) }
+pub fn Shop.statuses(self, number: Int) -> List<Status> {
+  @entry(number).verdicts.map(it => it.status)
+}
 
 pub fn Shop.is_refused_shipping(self, candidate: Int) -> Bool {
   @mia.post_call(Server.shipping.ship(@id, candidate)).status() == 400

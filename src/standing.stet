@@ -5,6 +5,7 @@
 part standing_claims
 
 import ../share/statuses { Status }
+import ../share/ticks
 import ./rows { Candidate, Check, CheckEdit, TestResult }
 
 // Each case holds the result that decides it.
@@ -48,7 +49,7 @@ fn Standing.to_status(self) -> Status {
 // All that decides how a check stands on one platform.
 pub data Line {
   platform: Text?,
-  changes: List<Int>,
+  changes: List<Int>,  // the numbers of the candidates that changed the check's areas there
   edits: List<CheckEdit>,
   results: List<TestResult>,
 }
@@ -65,10 +66,10 @@ pub fn lines(check: Check, candidates: [Candidate], results: [TestResult]) -> Li
   check.platforms.map(id => Line(check, id, changes, results))
 }
 
-fn Line.new(check: Check, platform: Text?, changes: [Int], results: [TestResult]) -> Line {
+fn Line.new(check: Check, platform: Text?, changes: [Change], results: [TestResult]) -> Line {
   Line {
     platform,
-    changes,
+    changes: changes.filter_map(it => if it.reaches(platform) { some(it.number) } else { none }),
     edits: edits_on(check.edits, platform),
     results: results.filter(it => counts_on(it, platform)),
   }
@@ -120,23 +121,38 @@ pub fn reopens(made: CheckEdit, platform: Text?) -> Bool {
   made.only_on.is_empty() or made.only_on.has(id)
 }
 
-// Returns the numbers of the candidates that changed any of `areas`. This is the costly part of
-// judging a check, so call it once for each check, and not for each of its results or candidates.
-pub fn changes_to(areas: [Text], candidates: [Candidate]) -> List<Int> {
-  claim are_changes(result, areas, candidates)
+// What one candidate did to a check's areas. `narrowed_to` has the platforms of each narrowed tick.
+type Change { number: Int, is_everywhere: Bool, narrowed_to: List<[Text]> }
+
+fn Change.reaches(self, platform: Text?) -> Bool {
+  @is_everywhere or @narrowed_to.any(it => ticks.reaches(it, platform))
+}
+
+// This is the costly part of judging a check, so call it once for each check, and not for each of
+// its platforms, results or candidates.
+fn changes_to(areas: [Text], candidates: [Candidate]) -> List<Change> {
+  from candidates
 
   covered = Set.of(areas)
-  candidates.filter(it => it.changed.any(area => covered.has(area))).map(it => it.number)
+  candidates.map(it => Change {
+    number: it.number,
+    is_everywhere: it.changed.any(area => covered.has(area)),
+    narrowed_to: it.narrowed.filter_map(tick => if covered.has(tick.area_id) {
+      some(tick.platforms[..])
+    } else {
+      none
+    }),
+  })
 }
 
 // ## Judging one platform
 
 // These take just what bears on it, as a Line has.
 pub fn given(changes: [Int], edits: [CheckEdit], results: [TestResult]) -> Standing {
-  claim every areas: List<Text>, candidates: List<Candidate> {
-    if are_changes(changes, areas, candidates) {
-      result.status() == status_of(areas, edits, candidates, results)
-        and result.holds_deciding_result(areas, edits, candidates, results)
+  claim every areas: List<Text>, platform: Text?, candidates: List<Candidate> {
+    if are_changes(changes, areas, platform, candidates) {
+      result.status() == status_of(areas, platform, edits, candidates, results)
+        and result.holds_deciding_result(areas, platform, edits, candidates, results)
     }
   }
 

@@ -2,21 +2,33 @@
 // helper with the code that it judges.
 part of standing
 
-spec fn touches(candidate: Candidate, areas: [Text]) -> Bool {
-  any area in areas { candidate.changed.has(area) }
+spec fn touches(candidate: Candidate, areas: [Text], platform: Text?) -> Bool {
+  any area in areas {
+    ticks.is_changed(candidate.changed, candidate.narrowed, area, platform)
+  }
 }
 
-pub spec fn are_changes(changes: [Int], areas: [Text], candidates: [Candidate]) -> Bool {
-  (every it in candidates { changes.has(it.number) or not touches(it, areas) })
+pub spec fn are_changes(
+  changes: [Int],
+  areas: [Text],
+  platform: Text?,
+  candidates: [Candidate],
+) -> Bool {
+  (every it in candidates { changes.has(it.number) or not touches(it, areas, platform) })
     and every number in changes {
-      any it in candidates { it.number == number and touches(it, areas) }
+      any it in candidates { it.number == number and touches(it, areas, platform) }
     }
 }
 
-// No later candidate changed any area that the check covers.
-pub spec fn still_applies(recorded: TestResult, areas: [Text], candidates: [Candidate]) -> Bool {
+// No later candidate changed any area that the check covers, on that platform.
+pub spec fn still_applies(
+  recorded: TestResult,
+  areas: [Text],
+  platform: Text?,
+  candidates: [Candidate],
+) -> Bool {
   every candidate in candidates {
-    candidate.number <= recorded.candidate or not touches(candidate, areas)
+    candidate.number <= recorded.candidate or not touches(candidate, areas, platform)
   }
 }
 
@@ -64,12 +76,14 @@ pub spec fn are_open_failures(
 
 spec fn has_open_failure(
   areas: [Text],
+  platform: Text?,
   edits: [CheckEdit],
   candidates: [Candidate],
   results: [TestResult],
 ) -> Bool {
   any at in 0..results.size {
-    is_uncleared_failure(edits, results, at) and still_applies(results[at], areas, candidates)
+    is_uncleared_failure(edits, results, at)
+      and still_applies(results[at], areas, platform, candidates)
   }
 }
 
@@ -77,16 +91,17 @@ spec fn has_open_failure(
 pub spec fn is_last_open_failure(
   failure: TestResult,
   areas: [Text],
+  platform: Text?,
   edits: [CheckEdit],
   candidates: [Candidate],
   results: [TestResult],
 ) -> Bool {
-  still_applies(failure, areas, candidates) and any at in 0..results.size {
+  still_applies(failure, areas, platform, candidates) and any at in 0..results.size {
     results[at] == failure
       and is_uncleared_failure(edits, results, at)
       and every later in at + 1..results.size {
         not (is_uncleared_failure(edits, results, later)
-          and still_applies(results[later], areas, candidates))
+          and still_applies(results[later], areas, platform, candidates))
       }
   }
 }
@@ -107,36 +122,43 @@ spec fn is_newest_result(newest: TestResult, edits: [CheckEdit], results: [TestR
 
 pub spec fn has_standing_pass(
   areas: [Text],
+  platform: Text?,
   edits: [CheckEdit],
   candidates: [Candidate],
   results: [TestResult],
 ) -> Bool {
   (any pass in results {
-    pass.outcome is :pass and follows_edits(pass, edits) and still_applies(pass, areas, candidates)
-  }) and not has_open_failure(areas, edits, candidates, results)
+    pass.outcome is :pass
+      and follows_edits(pass, edits)
+      and still_applies(pass, areas, platform, candidates)
+  }) and not has_open_failure(areas, platform, edits, candidates, results)
 }
 
 pub spec fn is_first_change_after(
   tested: Int,
   number: Int,
   areas: [Text],
+  platform: Text?,
   candidates: [Candidate],
 ) -> Bool {
   number > tested
-    and (any candidate in candidates { candidate.number == number and touches(candidate, areas) })
+    and (any candidate in candidates {
+      candidate.number == number and touches(candidate, areas, platform)
+    })
     and every between in candidates {
-      not (tested < between.number < number and touches(between, areas))
+      not (tested < between.number < number and touches(between, areas, platform))
     }
 }
 
 pub spec fn status_of(
   areas: [Text],
+  platform: Text?,
   edits: [CheckEdit],
   candidates: [Candidate],
   results: [TestResult],
 ) -> Status {
-  if has_standing_pass(areas, edits, candidates, results) { return :passed }
-  if has_open_failure(areas, edits, candidates, results) { return :failed }
+  if has_standing_pass(areas, platform, edits, candidates, results) { return :passed }
+  if has_open_failure(areas, platform, edits, candidates, results) { return :failed }
   if results.is_empty() { :untested } else { :reopened }
 }
 
@@ -152,6 +174,7 @@ pub spec fn Standing.status(self) -> Status {
 pub spec fn Standing.holds_deciding_result(
   self,
   areas: [Text],
+  platform: Text?,
   edits: [CheckEdit],
   candidates: [Candidate],
   results: [TestResult],
@@ -160,12 +183,12 @@ pub spec fn Standing.holds_deciding_result(
     :untested => results.is_empty()
     :passed(pass) => is_newest_result(pass, edits, results)
       and pass.outcome is :pass
-      and still_applies(pass, areas, candidates)
-    :failed(failure) => is_last_open_failure(failure, areas, edits, candidates, results)
+      and still_applies(pass, areas, platform, candidates)
+    :failed(failure) => is_last_open_failure(failure, areas, platform, edits, candidates, results)
     :reopened(outdated, number) => is_newest_result(outdated, [], results)
-      and is_first_change_after(outdated.candidate, number, areas, candidates)
+      and is_first_change_after(outdated.candidate, number, areas, platform, candidates)
     :edited(outdated, last_edit) => is_newest_result(outdated, [], results)
-      and still_applies(outdated, areas, candidates)
+      and still_applies(outdated, areas, platform, candidates)
       and edits.last() == last_edit
   }
 }
@@ -220,7 +243,7 @@ pub spec fn Line.is_true_of(
   candidates: [Candidate],
   results: [TestResult],
 ) -> Bool {
-  are_changes(@changes, check.areas, candidates)
+  are_changes(@changes, check.areas, @platform, candidates)
     and @edits == own_edits(check.edits, @platform)
     and @results == own_results(results, @platform)
 }
@@ -233,6 +256,7 @@ pub spec fn status_on(
 ) -> Status {
   status_of(
     check.areas,
+    platform,
     own_edits(check.edits, platform),
     candidates,
     own_results(results, platform),
@@ -248,7 +272,7 @@ pub spec fn Standing.is_true_of(
 ) -> Bool {
   (edits, own) = (own_edits(check.edits, platform), own_results(results, platform))
   @status() == status_on(check, platform, candidates, results)
-    and @holds_deciding_result(check.areas, edits, candidates, own)
+    and @holds_deciding_result(check.areas, platform, edits, candidates, own)
 }
 
 pub spec fn overall_status(check: Check, candidates: [Candidate], results: [TestResult]) -> Status {
@@ -278,7 +302,8 @@ pub proof fn untested_change_never_passes(
   results: [TestResult],
 ) {
   claim every candidate in candidates {
-    if touches(candidate, check.areas) and results.all(it => it.candidate < candidate.number) {
+    if touches(candidate, check.areas, platform)
+        and results.all(it => it.candidate < candidate.number) {
       of(check, platform, candidates, results) is not :passed(_)
     }
   }
@@ -314,7 +339,7 @@ pub proof fn unseen_failure_stands(
     if failure.outcome is :failure
         and bears_on(failure, platform)
         and failure.revision == check.edits.size
-        and still_applies(failure, check.areas, candidates)
+        and still_applies(failure, check.areas, platform, candidates)
         and results.all(
           it => it.outcome is :failure or (it.seen is some(count) and count <= failure.position)
         ) {
@@ -363,7 +388,7 @@ pub proof fn unrelated_change_keeps_standing(
   after: [Candidate],
   results: [TestResult],
 ) {
-  claim if after == before + [added] and not touches(added, check.areas) {
+  claim if after == before + [added] and not touches(added, check.areas, platform) {
     of(check, platform, after, results) == of(check, platform, before, results)
   }
 }
@@ -380,9 +405,9 @@ pub proof fn forecast_comes_true(
   require after == before + [added], before.all(it => it.number < added.number)
   require results.all(it => it.candidate < added.number)
 
+  changed = added.areas_on(platform)
   is_edited = of(check, platform, before, results) is :edited(_, _)
-  forecast =
-    status_on(check, platform, before, results).forecast(is_edited, check.areas, added.changed)
+  forecast = status_on(check, platform, before, results).forecast(is_edited, check.areas, changed)
   claim (forecast is :reopens)
     == (of(check, platform, after, results) is :reopened(_, by) and by == added.number)
   claim (forecast is :carries_pass) == (of(check, platform, after, results) is :passed(_))

@@ -1,5 +1,6 @@
 // These tests break each rule on purpose. The mutations never do, so nothing else would notice if a
 // rule were weakened.
+import ../share/ticks { NarrowedTick }
 
 // Mia manages the release "r", and Tom tests it.
 fn sample_state() -> State {
@@ -234,6 +235,35 @@ test "a candidate only ever gains ticks" {
   expect not is_allowed("mia", db => db.candidates.put(("r", 2), renamed))
 }
 
+fn narrowing(area_id: Str, platforms: [Text]) -> Candidate {
+  Candidate { ..changing(2, []), narrowed: [NarrowedTick { area_id, platforms }] }
+}
+
+test "a tick can be widened to platforms that exist, but is never narrowed" {
+  expect not is_allowed("mia", db => db.candidates.put(("r", 2), narrowing("search", [
+    "ios", "web",
+  ])))
+  var before = sample_state()
+  before.candidates.put(("r", 2), narrowing("search", ["web"]))
+  for wider in [narrowing("search", ["ios", "web"]), changing(2, ["search"])] {
+    expect is_allowed_from(before, "mia", db => db.candidates.put(("r", 2), wider))
+  }
+
+  for other in [
+    narrowing("search", ["ios"]),
+    narrowing("mail", ["web"]),
+    narrowing("search", ["web", "tv"]),
+  ] {
+    expect not is_allowed_from(before, "mia", db => db.candidates.put(("r", 2), other))
+  }
+
+  expect not is_allowed_from(
+    before,
+    "mia",
+    db => edit_release(edit db, it => it.platforms.truncate(1)),
+  )
+}
+
 test "a result is never changed or removed" {
   expect not is_allowed("tom", db => db.results.put(("r", 1, "a"), pass_by("tom", 2)))
   expect not is_allowed(each("tom", "mia"), db => db.results.remove(("r", 1, "a")))
@@ -272,7 +302,11 @@ test "a result's platform is the release's, and it says truly which its check ha
 test "a platform that a result names isn't removed" {
   var before = sample_state()
   before.results.put(("r", 1, "b"), pass_by("tom", 2, platform: "web"))
-  expect not is_allowed_from(before, "mia", db => edit_release(edit db, it => it.platforms.truncate(1)))
+  expect not is_allowed_from(
+    before,
+    "mia",
+    db => edit_release(edit db, it => it.platforms.truncate(1)),
+  )
 }
 
 test "a dropped check takes no results" {

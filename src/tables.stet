@@ -101,7 +101,10 @@ fn State.all_passes_stand(self, reader: Reader) -> Bool {
 
 fn State.is_area_used(self, release_id: Str, area_id: Str) -> Bool {
   @checks.all().under(release_id).values().any(check => check.areas.has(area_id))
-    or @candidates.all().under(release_id).values().any(candidate => candidate.changed.has(area_id))
+    or @candidates.all()
+      .under(release_id)
+      .values()
+      .any(candidate => candidate.areas_on(none).has(area_id))
 }
 
 pub fn State.uses_platform(self, viewer: Viewer, platform_id: Str) -> Bool {
@@ -110,7 +113,14 @@ pub fn State.uses_platform(self, viewer: Viewer, platform_id: Str) -> Bool {
 
 fn State.is_platform_used(self, reader: Reader, platform_id: Str) -> Bool {
   @checks.all().under(reader.owner).values().any(check => check.platforms.has(platform_id))
-    or @results.all().under(reader.owner).values().any(row => opened(row, reader).platform == platform_id)
+    or @candidates.all()
+      .under(reader.owner)
+      .values()
+      .any(it => it.narrowed.any(tick => tick.platforms.has(platform_id)))
+    or @results.all()
+      .under(reader.owner)
+      .values()
+      .any(row => opened(row, reader).platform == platform_id)
 }
 
 // ## Writing

@@ -1,32 +1,46 @@
 // The dialog in which the manager enters a candidate, and ticks the areas that it changed.
 import widgets/dialog
-import ../../share/statuses { Forecast }
+import ../../share/ticks { NarrowedTick }
 import ../../share/wording
 import ../../src/areas { Tag }
 import ../../src/candidates
 import ../../src/checklist { Entry }
-import ../../src/ledger { Verdict }
 import ../../src/releases { CandidateLabel, Summary }
+import ../../src/rows { CandidateName, Note, Platform }
 import ./layout { Field }
 import ./under_test
 
 pub view NewCandidateDialog(release: Summary, tags: List<Tag>, on.close) {
   // The ticks compare the new build with this one, so it mustn't follow a change in another tab.
   var previous: CandidateLabel? = release.candidates.last()
-  var changed = List<Text>()
+  var ticked = List<Text>()
+  var narrowed = List<NarrowedTick>()
+  live changed = @ticked.filter(id => not @narrowed.any(tick => tick.area_id == id))
   live previous_number = @previous?.number else 0
 
   fn set_ticked(area_id: Str, is_ticked: Bool) {
-    @changed.retain(id => id != area_id)
-    if is_ticked { @changed.push(area_id) }
+    @ticked.retain(id => id != area_id)
+    narrow(area_id, [])
+    if is_ticked { @ticked.push(area_id) }
+  }
+
+  // With no platforms, the tick is for all of them.
+  fn narrow(area_id: Str, platforms: [Text]) {
+    @narrowed.retain(tick => tick.area_id != area_id)
+    if not platforms.is_empty() { @narrowed.push(NarrowedTick { area_id, platforms }) }
+  }
+
+  fn enter(name: CandidateName, note: Note) {
+    number =
+      await Server.candidates.enter(release.id, @previous_number, @changed, name, note, @narrowed)
+    under_test.choose(release.id, number)
   }
 
   <dialog.AlertDialog aria-label="Enter a candidate" class="roomy" on.close={on.close()}>
     <form
       on.submit={
         // allow(unchecked-edit): The name is only a suggestion, and replaces nothing.
-        number = await Server.candidates.enter(release.id, @previous_number, @changed, form)
-        under_test.choose(release.id, number)
+        await enter(form)
         on.close()
       }
     >
@@ -39,14 +53,22 @@ pub view NewCandidateDialog(release: Summary, tags: List<Tag>, on.close) {
             <label>
               <input
                 type="checkbox"
-                checked={@changed.has(tag.id)}
+                checked={@ticked.has(tag.id)}
                 on.change={set_ticked(tag.id, checked)}
               />
               {tag.name}
             </label>
           }
         </fieldset>
-        <Preview release_id={release.id} changed={@changed}/>
+        for tag in tags if @ticked.has(tag.id) and not release.platforms.is_empty() {
+          <Narrowing
+            tag={tag}
+            platforms={release.platforms}
+            chosen={@narrowed.first_where(tick => tick.area_id == tag.id)?.platforms else []}
+            on.choose={narrow(tag.id, value)}
+          />
+        }
+        <Preview release_id={release.id} changed={@changed} narrowed={@narrowed}/>
       } else {
         <p class="alert">"This is the first candidate, so every check has to be run on it."</p>
       }
@@ -58,6 +80,7 @@ pub view NewCandidateDialog(release: Summary, tags: List<Tag>, on.close) {
       </div>
       <p class="muted">
         "You can tick more areas later, but can't untick one or rename the candidate."
+        if not release.platforms.is_empty() { " A tick can be widened later, but never narrowed." }
       </p>
       <footer>
         <button type="button" on.click={on.close()}>"Cancel"</button>
@@ -67,13 +90,38 @@ pub view NewCandidateDialog(release: Summary, tags: List<Tag>, on.close) {
   </dialog.AlertDialog>
 }
 
+view Narrowing(tag: Tag, platforms: List<Platform>, chosen: List<Text>, on.choose: List<Text>) {
+  <fieldset class="area-choices">
+    <legend>
+      if chosen.is_empty() {
+        "{tag.name} changed on every platform, unless you pick some"
+      } else {
+        "{tag.name} changed only on"
+      }
+    </legend>
+    for platform in platforms {
+      others = chosen.filter(id => id != platform.id)
+      <label>
+        <input
+          type="checkbox"
+          aria-label="{tag.name} on {platform.name}"
+          checked={chosen.has(platform.id)}
+          on.change={on.choose(if checked { others + [platform.id] } else { others })}
+        />
+        {platform.name}
+      </label>
+    }
+  </fieldset>
+}
+
 // Says what entering the candidate would do.
-view Preview(release_id: Text, changed: List<Text>) {
+view Preview(release_id: Text, changed: List<Text>, narrowed: List<NarrowedTick>) {
   live entries = Server.checklist.list(release_id)
 
-  required = (@entries else return).filter(it => not it.is_dropped)
-  reopened = required.filter(it => not expecting(:reopens, it, changed).is_empty())
-  carried = required.sum(it => expecting(:carries_pass, it, changed).size)
+  outlooks =
+    (@entries else return).filter(it => not it.is_dropped).map(it => outlook(it, changed, narrowed))
+  reopened = outlooks.filter(it => it.is_reopened)
+  carried = outlooks.sum(it => it.carried)
 
   <div class="preview" class.is-reopened={not reopened.is_empty()}>
     <p role="status">
@@ -81,20 +129,35 @@ view Preview(release_id: Text, changed: List<Text>) {
     </p>
     if not reopened.is_empty() {
       <ul>
-        for entry in reopened {
-          platforms = expecting(:reopens, entry, changed).filter_map(it => it.platform)
-          <li>"{entry.details.title}{wording.on(platforms.map(it => Text(it.name)))}"</li>
-        }
+        for check in reopened { <li>{check.label}</li> }
       </ul>
     }
   </div>
 }
 
-// Returns those of a check's verdicts that have that forecast.
-fn expecting(forecast: Forecast, entry: Entry, changed: [Text]) -> List<Verdict> {
-  entry.verdicts.filter(
-    it => it.status.forecast(it.is_reopened_by_edit, entry.details.areas, changed) == forecast
-  )
+// What the candidate would do to one check. The label names the platforms that it would reopen.
+data Outlook { key number: Int, label: Text, is_reopened: Bool, carried: Int }
+
+fn outlook(entry: Entry, changed: [Text], narrowed: [NarrowedTick]) -> Outlook {
+  var platforms = List<Text>(), is_reopened = false, carried = 0
+  for verdict in entry.verdicts {
+    there = ticks.areas_on(changed, narrowed, verdict.platform?.id)
+    match verdict.status.forecast(verdict.is_reopened_by_edit, entry.details.areas, there) {
+      :reopens => {
+        is_reopened = true
+        if verdict.platform is some(platform) { platforms.push(platform.name) }
+      }
+      :carries_pass => carried += 1
+      :leaves_waiting => {}
+    }
+  }
+
+  Outlook {
+    number: entry.number,
+    label: "{entry.details.title}{wording.on(platforms)}",
+    is_reopened,
+    carried,
+  }
 }
 
 fn counted(count: Int, one: Str, several: Str) -> Text {

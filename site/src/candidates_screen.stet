@@ -33,10 +33,15 @@ view CandidatesScreen(id: Text) at "/releases/{id}/candidates" in ReleaseLayout 
 data Reopening { key number: Int, label: Text }
 
 fn reopening(trail: Trail, candidate: Int) -> Reopening? {
-  lines = trail.lines.filter(line => line.steps.get(candidate - 1) is some(packed) and steps.unpack(packed).was_reopened)
+  lines = trail.lines.filter(
+    line => line.steps.get(candidate - 1) is some(packed) and steps.unpack(packed).was_reopened
+  )
   if lines.is_empty() { return none }
   platforms = lines.filter_map(line => line.platform)
-  Reopening { number: trail.number, label: "{trail.title}{wording.on(platforms.map(it => Text(it.name)))}" }
+  Reopening {
+    number: trail.number,
+    label: "{trail.title}{wording.on(platforms.map(it => Text(it.name)))}",
+  }
 }
 
 view CandidateCard(release: Summary, build: Build, tags: List<Tag>, reopened: List<Reopening>) {
@@ -63,7 +68,7 @@ view CandidateCard(release: Summary, build: Build, tags: List<Tag>, reopened: Li
       <dl class="facts">
         <dt>"Changed"</dt>
         <dd>
-          if build.changed.is_empty() {
+          if build.changed_names.is_empty() {
             "No areas"
           } else {
             <AreaBadges names={build.changed_names}/>

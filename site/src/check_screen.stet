@@ -62,7 +62,12 @@ view CheckScreen(id: Text, number: Int) at "/releases/{id}/checks/{number}" in R
           for verdict in @entry.verdicts key verdict.platform?.id else "" {
             <PlatformLine verdict={verdict} other_failures={@other_failures}>
               if @has_forms {
-                <ResultForm release={@release} entry={@entry} platform={verdict.platform} result_count={@past.size}/>
+                <ResultForm
+                  release={@release}
+                  entry={@entry}
+                  platform={verdict.platform}
+                  result_count={@past.size}
+                />
               }
             </PlatformLine>
           }
@@ -98,7 +103,9 @@ view ResultRow(recorded: PastResult) {
     <StatusIcon status={if is_pass { :passed } else { :failed }}/>
     <div class="check-text">
       <p>
-        <strong>"{if is_pass { "Passed" } else { "Failed" }} on {recorded.candidate}{there}"</strong>
+        <strong>
+          "{if is_pass { "Passed" } else { "Failed" }} on {recorded.candidate}{there}"
+        </strong>
         <span class="muted">
           " · {recorded.tester} · " <RelativeTime at={recorded.recorded_at} is_past={true}/>
         </span>

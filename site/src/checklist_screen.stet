@@ -73,7 +73,8 @@ view ChecklistScreen(
     }
     <CheckGroup release={@release} label="Dropped" entries={@shown.filter(it => it.is_dropped)}/>
   }
-  if @failing is some(failing) and @entries.first_where(it => it.number == failing.number) is some(entry) {
+  if @failing is some(failing)
+      and @entries.first_where(it => it.number == failing.number) is some(entry) {
     <FailureDialog
       release={@release}
       entry={entry}
@@ -117,7 +118,11 @@ view CheckGroup(release: Summary, label: Str, entries: List<Entry>, on.fail: Fai
     <h2>{label} <span class="badge">"{entries.size}"</span></h2>
     <ul class="checks" aria-label={label}>
       for entry in entries {
-        <CheckRow release={release} entry={entry} on.fail={on.fail(Failing { number: entry.number, platform: value })}/>
+        <CheckRow
+          release={release}
+          entry={entry}
+          on.fail={on.fail(Failing { number: entry.number, platform: value })}
+        />
       }
     </ul>
   </div>
@@ -134,7 +139,9 @@ view CheckRow(release: Summary, entry: Entry, on.fail: Platform?) {
         <a href="/releases/{release.id}/checks/{entry.number}">{entry.details.title}</a>
         <AreaBadges names={entry.area_names}/>
       </div>
-      if whole is some(verdict) { <Reasons verdict={verdict} other_failures={entry.other_failures}/> }
+      if whole is some(verdict) {
+        <Reasons verdict={verdict} other_failures={entry.other_failures}/>
+      }
     </div>
     if entry.tester is some(name) { <small class="muted tester">"For {name}"</small> }
     if whole is none {
@@ -142,13 +149,23 @@ view CheckRow(release: Summary, entry: Entry, on.fail: Platform?) {
         for verdict in entry.verdicts key verdict.platform?.id else "" {
           <PlatformLine verdict={verdict} other_failures={entry.other_failures}>
             if has_buttons {
-              <QuickButtons release={release} entry={entry} verdict={verdict} on.fail={on.fail(verdict.platform)}/>
+              <QuickButtons
+                release={release}
+                entry={entry}
+                verdict={verdict}
+                on.fail={on.fail(verdict.platform)}
+              />
             }
           </PlatformLine>
         }
       </ul>
     } else if has_buttons {
-      <QuickButtons release={release} entry={entry} verdict={entry.verdicts[0]} on.fail={on.fail(none)}/>
+      <QuickButtons
+        release={release}
+        entry={entry}
+        verdict={entry.verdicts[0]}
+        on.fail={on.fail(none)}
+      />
     }
   </li>
 }

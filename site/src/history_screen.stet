@@ -17,7 +17,11 @@ GridRow is fields.Fields
 view HistoryScreen(id: Text) at "/releases/{id}/history" in ReleaseLayout {
   live trails = await Server.history.trails(id)
   live builds = await Server.candidates.list(id)
-  live table = data_table.table(@trails.flat_map(rows_of), row => "{row.number} {row.platform}", columns(@builds))
+  live table = data_table.table(
+    @trails.flat_map(rows_of),
+    row => "{row.number} {row.platform}",
+    columns(@builds),
+  )
 
   if @builds.is_empty() {
     <p class="empty">
@@ -51,19 +55,25 @@ view HistoryScreen(id: Text) at "/releases/{id}/history" in ReleaseLayout {
 }
 
 fn rows_of(trail: Trail) -> List<GridRow> {
-  trail.lines.map(line => GridRow { number: trail.number, title: trail.title, platform: line.platform?.name else "", steps: line.steps })
+  trail.lines.map(line => GridRow {
+    number: trail.number,
+    title: trail.title,
+    platform: line.platform?.name else "",
+    steps: line.steps,
+  })
 }
 
 // A candidate's column goes by its number.
 fn columns(builds: [Build]) -> List<Column> {
-  [data_table.column("title", "Check", cell_class: "wrap", also_shows: ["platform"])] + builds.reversed().map(
-    build => data_table.column(
-      "{build.number}",
-      build.name,
-      cell_class: "step-cell",
-      has_data: false,
+  [data_table.column("title", "Check", cell_class: "wrap", also_shows: ["platform"])]
+    + builds.reversed().map(
+      build => data_table.column(
+        "{build.number}",
+        build.name,
+        cell_class: "step-cell",
+        has_data: false,
+      )
     )
-  )
 }
 
 view StepCell(step: Step) {

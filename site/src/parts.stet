@@ -66,11 +66,7 @@ pub view Reasons(verdict: Verdict, other_failures: List<Verdict>) {
 }
 
 // `children` are its buttons.
-pub view PlatformLine(
-  verdict: Verdict,
-  other_failures: List<Verdict>,
-  children: view(),
-) {
+pub view PlatformLine(verdict: Verdict, other_failures: List<Verdict>, children: view()) {
   platform = verdict.platform else return
 
   <li>

@@ -32,7 +32,7 @@ pub view Readiness(release: Summary, newest: Build?, uncovered: List<Tag>) {
 }
 
 view WhatsNew(build: Build) {
-  if build.changed.is_empty() and build.note.is_blank() { return }
+  if build.changed_names.is_empty() and build.note.is_blank() { return }
   <div class="row whats-new">
     <strong>"New in {build.name}"</strong>
     <AreaBadges names={build.changed_names}/>

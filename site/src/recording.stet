@@ -63,7 +63,8 @@ pub view ResultForm(release: Summary, entry: Entry, platform: Platform?, result_
   >
     <div>
       <label>
-        "Note{there}" <textarea name="note" placeholder="What you saw, and on which device"></textarea>
+        "Note{there}"
+        <textarea name="note" placeholder="What you saw, and on which device"></textarea>
       </label>
     </div>
     <div class="row">
@@ -79,11 +80,25 @@ pub view ResultForm(release: Summary, entry: Entry, platform: Platform?, result_
 
 fn for_platform(platform: Platform?) -> Text { platform.map(it => " for {it.name}") else "" }
 
-fn record(release: Summary, entry: Entry, platform: Platform?, result_count: Size, outcome: Outcome, note: Note) {
+fn record(
+  release: Summary,
+  entry: Entry,
+  platform: Platform?,
+  result_count: Size,
+  outcome: Outcome,
+  note: Note,
+) {
   candidate = under_test.candidate(release) else panic("the buttons are only drawn for a candidate")
   shown = Shown { revision: entry.revision, result_count }
-  Receipt { verdict, caveats } =
-    await Server.results.record(release.id, entry.number, candidate.number, outcome, note, shown, platform?.id)
+  Receipt { verdict, caveats } = await Server.results.record(
+    release.id,
+    entry.number,
+    candidate.number,
+    outcome,
+    note,
+    shown,
+    platform?.id,
+  )
   verb = if outcome is :pass { "passed" } else { "failed" }
   saved = "You {verb} “{entry.details.title}” on {candidate.name}{for_platform(platform)}"
   if not caveats.is_empty() {
