@@ -118,7 +118,7 @@ dialog.roomy { width: 38rem; max-height: 92dvh; margin-top: 4dvh }
 .timeline > li > .row { min-height: 2rem; margin-top: calc(7px - 1rem) }
 .facts { display: grid; grid-template-columns: 5.5rem 1fr; gap: .5rem; align-items: baseline; margin: 0 }
 .facts dt { color: var(--muted-foreground) }
-.facts dd { margin: 0 }
+.facts dd { --gap: .5rem; min-width: 0; margin: 0 }
 .facts .links { display: grid; gap: .25rem; justify-items: start }
 .preview { padding: .75rem 1rem; border-radius: var(--radius); background: var(--tone-soft, var(--secondary)) }
 .preview p { font-weight: 600 }

@@ -1,7 +1,7 @@
 // The builds that might ship.
 import calls
 import server/backend { Tx, User }
-import ../share/ticks { NarrowedTick }
+import ../share/ticks { NarrowedTick, NarrowedTo }
 import ../share/wording
 import ./areas
 import ./platforms
@@ -139,19 +139,21 @@ spec fn are_same_ticks(saved: [NarrowedTick], sent: [NarrowedTick]) -> Bool {
   }
 }
 
-// This is for a change that the manager only hears of afterward. Nothing unticks an area, since
-// that would bring back passes that nobody has repeated.
+// This is for a change that the manager only hears of afterward. It ticks the area, or widens its
+// tick, on the platforms in `only_on` or else on all. Nothing unticks an area or narrows a tick,
+// since that would bring back passes that nobody has repeated.
 export mutation add_missed_area(
   edit db: State,
   edit tx: Tx,
   release_id: Text,
   number: Int,
   area_id: Text,
+  only_on: NarrowedTo? = none,
 ) {
   claim if succeeds {
     (old db).saved_candidate(release_id, number) is some(was)
       and db.saved_candidate(release_id, number) is some(saved)
-      and areas.are_same(saved.changed, was.changed + [area_id])
+      and has_gained(saved, was, area_id, only_on)
   }
 
   viewer = db.permit(tx, release_id, :manage)
@@ -161,6 +163,29 @@ export mutation add_missed_area(
   }
 
   if candidate.changed.has(area_id) { return }
-  db.tick_area(viewer, number, area_id)
-  db.log(edit tx, viewer, "added {area.name} to what {candidate.name} changed")
+  var widened = copy candidate, there = ""
+  widened.narrowed.retain(tick => tick.area_id != area_id)
+  if only_on is some(sent) {
+    earlier =
+      candidate.narrowed.filter(tick => tick.area_id == area_id).flat_map(it => it.platforms)
+    added = platforms.ticked(viewer.release, sent).filter(id => not earlier.has(id))
+    if added.is_empty() { return }
+    widened.narrowed.push(NarrowedTick { area_id, platforms: earlier + added })
+    there = " on {platforms.in_words(viewer.release.platforms, added)}"
+  } else {
+    widened.changed.push(area_id)
+    if not viewer.release.platforms.is_empty() { there = " on every platform" }
+  }
+
+  db.put_candidate(viewer, number, widened)
+  db.log(edit tx, viewer, "added {area.name}{there} to what {candidate.name} changed")
+}
+
+// It has changed all that it had, and that area on those platforms, and nothing else.
+spec fn has_gained(now: Candidate, was: Candidate, area_id: Text, only_on: NarrowedTo?) -> Bool {
+  every area: Text, platform: Text? {
+    is_added = area == area_id and if (only_on, platform) is (some(ids), some(id)) { ids.has(id) }
+    ticks.is_changed(now.changed, now.narrowed, area, platform)
+      == (is_added or ticks.is_changed(was.changed, was.narrowed, area, platform))
+  }
 }

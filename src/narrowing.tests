@@ -2,6 +2,7 @@
 import test_tabs { css, in_row, role }
 import server/scenarios
 import ./areas
+import ./candidates
 import ./main { play }
 import ./platforms
 import ./shipping
@@ -101,5 +102,52 @@ test "an area or a platform that only a narrowed tick names can't be removed" {
     expect shop.mia.send(Server.areas.remove(shop.id, mail)) fails e and e.kind is :invalid
     removing = Server.platforms.remove(shop.id, shop.platform_ids("Web")[0])
     expect shop.mia.send(removing) fails e and e.kind is :invalid
+  })
+}
+
+test "a tick that's widened reopens just the platform that it gains" with test_tabs {
+  play(() => {
+    shop = mobile_shop()
+    shop.enter_candidate("", narrowed: ["Cart iOS", "Payments Web"])
+    expect shop.statuses(checkout) == [:reopened, :passed] and shop.status(receipt) == :reopened
+    expect shop.reasons()[0] == "Reopened by RC2, which changed Cart. Tom passed it on RC1."
+    expect shop.open(shop.mia).count(css(".readiness .alert")) == 0
+    shop.pass([receipt], 2)
+    shop.pass_on(checkout, 2, "iOS")
+
+    tab = shop.open(shop.mia, "/candidates")
+    tab.click("Widen a tick on RC2")
+    tab.click("Cart")
+    expect not tab.is_visible("On iOS")
+    (choice, ticked, told) = each(
+      ("On Android", "Cart (iOS and Android)", "Mia added Cart on Android to what RC2 changed."),
+      ("On every platform", "Cart", "Mia added Cart on every platform to what RC2 changed."),
+    )
+    tab.click(choice)
+    tab.click("Tick it")
+    expect tab.texts(css(".facts .badge")) == [ticked, "Payments (Web)"]
+    expect shop.statuses(checkout) == [:passed, :reopened] and shop.is_refused_shipping(2)
+    expect shop.reasons()[1] == "Reopened by RC2, which changed Cart. Tom passed it on RC1."
+    tab.click("Activity")
+    expect tab.texts(css(".activity p"))[0] == told
+  })
+}
+
+test "a missed area can be added on one platform, and nothing narrows a tick" with test_tabs {
+  play(() => {
+    shop = mobile_shop()
+    shop.enter_candidate("")
+    tab = shop.open(shop.mia, "/candidates")
+    for target in ["Add a missed area to RC2", "Cart", "On Android", "Tick it"] {
+      tab.click(target)
+    }
+
+    expect shop.statuses(checkout) == [:passed, :reopened]
+
+    cart = shop.area_ids("Cart")[0]
+    shop.mia.send(Server.candidates.add_missed_area(shop.id, 2, cart))
+    shop.mia.send(Server.candidates.add_missed_area(shop.id, 2, cart, shop.platform_ids("Web")))
+    expect shop.statuses(checkout) == [:reopened, :reopened]
+    expect shop.mia.send(Server.candidates.list(shop.id))[0].changed_names == ["Cart"]
   })
 }

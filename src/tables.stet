@@ -161,9 +161,7 @@ pub fn State.add_candidate(edit self, viewer: Viewer, candidate: Candidate) {
   @candidates.insert((viewer.release_id, candidate.number), candidate)
 }
 
-pub fn State.tick_area(edit self, viewer: Viewer, number: Int, area_id: Str) {
-  var candidate = @candidate_of(viewer, number)
-  candidate.changed.push(area_id)
+pub fn State.put_candidate(edit self, viewer: Viewer, number: Int, take candidate: Candidate) {
   @candidates.put((viewer.release_id, number), candidate)
 }
 

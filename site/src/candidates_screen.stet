@@ -1,13 +1,16 @@
 // A release's candidates, with what each one changed and reopened.
+import icons { Icon }
 import widgets/dialog
 import widgets/menus
 import widgets/relative_time { RelativeTime }
 import ../../share/steps
+import ../../share/ticks
 import ../../share/wording
 import ../../src/areas { Tag }
 import ../../src/candidates { Build }
 import ../../src/history { Trail }
 import ../../src/releases { Summary }
+import ../../src/rows { Platform }
 import ./parts { AreaBadges }
 import ./release_layout { ReleaseLayout }
 
@@ -46,7 +49,9 @@ fn reopening(trail: Trail, candidate: Int) -> Reopening? {
 
 view CandidateCard(release: Summary, build: Build, tags: List<Tag>, reopened: List<Reopening>) {
   live is_newest = build.number == release.candidates.size
-  live unticked = tags.filter(tag => not build.changed.has(tag.id))
+  live ticked = ticks.areas_on(build.changed, build.narrowed, none)
+  live unticked = tags.filter(tag => not @ticked.has(tag.id))
+  live narrowed = tags.filter(tag => build.narrowed.any(tick => tick.area_id == tag.id))
 
   <li class="stack" class.newest={@is_newest}>
     <div class="row">
@@ -57,9 +62,6 @@ view CandidateCard(release: Summary, build: Build, tags: List<Tag>, reopened: Li
         <span class="badge primary">"Newest"</span>
       }
       <RelativeTime class="muted" at={build.entered_at} is_past={true}/>
-      if release.may_manage and build.number > 1 and not @unticked.is_empty() {
-        <MissedAreaMenu release_id={release.id} build={build} unticked={@unticked}/>
-      }
     </div>
     if not build.note.is_blank() { <p class="typed">{build.note}</p> }
     if build.number == 1 {
@@ -67,11 +69,29 @@ view CandidateCard(release: Summary, build: Build, tags: List<Tag>, reopened: Li
     } else {
       <dl class="facts">
         <dt>"Changed"</dt>
-        <dd>
+        <dd class="row">
           if build.changed_names.is_empty() {
-            "No areas"
+            <span>"No areas"</span>
           } else {
             <AreaBadges names={build.changed_names}/>
+          }
+          if release.may_manage and not @unticked.is_empty() {
+            <TickMenu
+              release={release}
+              build={build}
+              tags={@unticked}
+              words="Add a missed area"
+              name="Add a missed area to {build.name}"
+            />
+          }
+          if release.may_manage and not @narrowed.is_empty() {
+            <TickMenu
+              release={release}
+              build={build}
+              tags={@narrowed}
+              words="Widen a tick"
+              name="Widen a tick on {build.name}"
+            />
           }
         </dd>
         <dt>"Reopened"</dt>
@@ -86,20 +106,41 @@ view CandidateCard(release: Summary, build: Build, tags: List<Tag>, reopened: Li
   </li>
 }
 
-view MissedAreaMenu(release_id: Text, build: Build, unticked: List<Tag>) {
-  action tick(tag: Tag) {
+// Offers each of `tags` on the platforms where the candidate isn't yet said to have changed it.
+view TickMenu(release: Summary, build: Build, tags: List<Tag>, words: Str, name: Text) {
+  action tick(tag: Tag, platform: Platform?) {
     skip if running
 
-    detail = "Earlier passes that cover {tag.name} will no longer stand. This can't be undone."
-    if await dialog.confirm("Did {build.name} change {tag.name}?", detail, accept: "Tick it") {
-      await Server.candidates.add_missed_area(release_id, build.number, tag.id)
+    everywhere = if release.platforms.is_empty() { "" } else { " on every platform" }
+    there = platform.map(it => " on {it.name}") else everywhere
+    detail =
+      "Earlier passes that cover {tag.name}{there} will no longer stand. This can't be undone."
+    if await dialog.confirm(
+      "Did {build.name} change {tag.name}{there}?",
+      detail,
+      accept: "Tick it",
+    ) {
+      await Server.candidates.add_missed_area(release.id, build.number, tag.id, platform.map(it => [
+        it.id,
+      ]))
     }
   }
 
-  <menus.Menu class="ghost small end" aria-label="Add a missed area to {build.name}">
-    view label() { "Add a missed area" }
-    for tag in unticked {
-      <menus.MenuItem on.click={tick(tag)}>{tag.name}</menus.MenuItem>
+  <menus.Menu class="small" aria-label={name}>
+    view label() { <Icon name={icons.plus}/>{words} }
+    for tag in tags {
+      if release.platforms.is_empty() {
+        <menus.MenuItem on.click={tick(tag, none)}>{tag.name}</menus.MenuItem>
+      } else {
+        <menus.Submenu>
+          view label() { {tag.name} }
+          <menus.MenuItem on.click={tick(tag, none)}>"On every platform"</menus.MenuItem>
+          for platform in release.platforms {
+            if ticks.areas_on(build.changed, build.narrowed, platform.id).has(tag.id) { continue }
+            <menus.MenuItem on.click={tick(tag, platform)}>"On {platform.name}"</menus.MenuItem>
+          }
+        </menus.Submenu>
+      }
     }
   </menus.Menu>
 }
