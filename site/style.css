@@ -33,7 +33,7 @@ h1, h2, p, .list, .facts, .tester, .history .wrap, .check-heading, .release-card
 /* This hangs from the top, so that its boxes stay under the pointer as a preview grows. */
 dialog.roomy { width: 38rem; max-height: 92dvh; margin-top: 4dvh }
 .area-badges { display: inline-flex; flex-wrap: wrap; gap: .25rem }
-.area-badges .badge { white-space: normal }
+.area-badges .badge, .to-go .badge { white-space: normal }
 .area-choices { display: flex; flex-flow: row wrap; gap: .5rem }
 .area-choices label { padding: .4rem .75rem; border: 1px solid var(--border); border-radius: var(--radius); cursor: pointer }
 .area-choices label:has(:checked) { border-color: var(--primary); background: color-mix(in srgb, var(--primary) 10%, transparent) }
@@ -80,6 +80,8 @@ dialog.roomy { width: 38rem; max-height: 92dvh; margin-top: 4dvh }
 /* The checklist */
 .readiness h2 { font-size: 1.2rem }
 .readiness.all-clear { border-color: var(--success-mark); background: var(--success-soft) }
+.to-go { display: flex; flex-wrap: wrap; gap: .4rem; margin: 0; padding: 0; list-style: none; overflow-wrap: anywhere }
+.to-go li { margin: 0 }
 .whats-new { padding-top: .9rem; border-top: 1px solid var(--border) }
 .filters > :is(input, select) { width: auto; flex: 1 1 9rem; min-width: 0; max-width: 14rem }
 .check-group > h2 { display: flex; gap: .5rem; align-items: center; margin-bottom: .6rem; font-size: 1rem }

@@ -151,3 +151,19 @@ test "a missed area can be added on one platform, and nothing narrows a tick" wi
     expect shop.mia.send(Server.candidates.list(shop.id))[0].changed_names == ["Cart"]
   })
 }
+
+test "Ship names an area once if nothing covers it, and else on each platform that's left out"
+    with test_tabs {
+  play(() => {
+    shop = mobile_shop()
+    for name in ["Mail", "Help"] { _ = shop.mia.send(Server.areas.add(shop.id, name)) }
+    shop.add_check("Manual", "Help", on: "iOS")
+    shop.add_check("Basket", "Cart", on: "Web")
+    shop.set_dropped(4, true)
+    shop.enter_candidate("Cart Payments", narrowed: ["Mail iOS", "Help iOS Android"])
+    tab = shop.open(shop.mia)
+    expect tab.texts(css(".readiness .alert"))
+      == ["Changed, but not covered by any check: Mail, Help on Android, Cart on Web."]
+    expect tab.texts(css(".to-go li")) == ["iOS: 2 to go", "Android: 1 to go", "Web: 0 to go"]
+  })
+}

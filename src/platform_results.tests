@@ -7,7 +7,7 @@ import ./platforms
 import ./releases { Details }
 import ./results { Shown }
 import ./shipping
-import ./shop { Shop, checkout, mobile_shop, receipt }
+import ./shop { Shop, checkout, mobile_shop, receipt, titles }
 
 with scenarios
 
@@ -32,7 +32,15 @@ test "a pass on Android doesn't clear a crash on iOS" with test_tabs {
 
     toms.visit("/releases/{shop.id}")
     expect toms.texts(css(".tally li")) == ["Pass stands: 1", "Failing: 1"]
+    expect toms.texts(css(".to-go li")) == ["iOS: 1 to go", "Android: 0 to go", "Web: 0 to go"]
     expect shop.is_refused_shipping(1)
+    toms.type("Platform", "Android")
+    expect titles(toms, "Pass stands") == ["Checkout", "Receipt"]
+      and lines(toms) == ["Android: Pass stands"]
+    toms.type("Platform", "Web")
+    expect titles(toms) == ["Receipt"]
+    toms.type("Platform", "iOS")
+    expect titles(toms, "Failing") == ["Checkout"]
     toms.click("Pass on RC1 for iOS: Checkout")
     shop.mia.send(Server.shipping.ship(shop.id, 1))
     expect shop.open(shop.tom, "/activity").texts(css(".activity p"))[1]
@@ -58,6 +66,9 @@ test "an added platform needs its own pass, and a pass on its way to another sti
     shop = mobile_shop()
     shop.enter_candidate("Cart")
     expect shop.statuses(checkout) == [:reopened, :reopened] and shop.status(receipt) == :passed
+    mias = shop.open(shop.mia)
+    expect mias.texts(css(".readiness .alert"))
+      == ["Changed, but not covered by any check: Cart on Web."]
     shop.pass_on(checkout, 2, "iOS")
     tab = shop.open(shop.tom)
     tab.set_network(:late_request(5s))
@@ -66,6 +77,7 @@ test "an added platform needs its own pass, and a pass on its way to another sti
     tab.set_network(:ok)
     wait(10s)
     expect lines(tab) == ["iOS: Pass stands", "Android: Pass stands", "Web: Not tested"]
+    expect mias.count(css(".readiness .alert")) == 0
     expect shop.status(checkout) == :untested and shop.is_refused_shipping(2)
 
     tab.type("You're testing", "RC1")

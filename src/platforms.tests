@@ -1,11 +1,11 @@
 // Naming a release's platforms.
 import test_tabs { css, role }
-import server/scenarios
+import server/scenarios { wait }
 import ./checks { CheckDetails }
 import ./main { play }
 import ./releases { Details }
 import ./shipping
-import ./shop { Shop, checkout, empty_shop, passed_shop }
+import ./shop { Shop, checkout, empty_shop, mobile_shop, passed_shop, titles }
 
 with scenarios
 
@@ -106,5 +106,38 @@ test "a check's row and its own screen have a line for each platform" with test_
     tab = shop.open(shop.tom, each("", "/checks/{checkout}"))
     expect tab.texts(css(".platform-lines strong")) == ["iOS: Not tested", "Web: Not tested"]
     expect shop.status(checkout) == :untested
+  })
+}
+
+test "the filter lets go of a platform that's removed" with test_tabs {
+  play(() => {
+    shop = mobile_shop()
+    tab = shop.open(shop.tom)
+    tab.type("Platform", "Web")
+    shop.mia.send(Server.platforms.remove(shop.id, shop.platform_ids("Web")[0]))
+    wait(5s)
+    expect titles(tab) == ["Checkout", "Receipt"]
+  })
+}
+
+test "a release with no platforms mentions them only under Setup" with test_tabs {
+  play(() => {
+    shop = passed_shop()
+    shop.enter_candidate("Cart")
+    (screen, clicks) = each(
+      ("", "Add check"),
+      ("", "New candidate,Cart"),
+      ("/checks/1", "Edit"),
+      ("/history", ""),
+      ("/candidates", "Add a missed area to RC2,Search"),
+      ("/activity", "Releases,New release"),
+    )
+    tab = shop.open(shop.mia, screen)
+    for target in clicks.split(',') {
+      expect not tab.screen().lower_ascii().contains("platform")
+      if not target.is_empty() { tab.click(target) }
+    }
+
+    expect not tab.screen().lower_ascii().contains("platform")
   })
 }

@@ -21,6 +21,7 @@ view ChecklistScreen(
   id: Text,
   edit search: Text = "",
   edit area: Text = "",
+  edit platform: Text = "",
   edit mine: Bool = false,
 ) at "/releases/{id}" in ReleaseLayout {
   live release = await Server.releases.one(id)
@@ -28,8 +29,11 @@ view ChecklistScreen(
   live builds = await Server.candidates.list(id)
   live tags = await Server.areas.list(id)
   live teammates = await Server.team.list(id)
-  live uncovered = readiness.uncovered_areas(@tags, @builds, @entries)
-  live shown = @entries.filter(entry => {
+  live uncovered = readiness.gaps(@tags, @release.platforms, @builds, @entries)
+
+  // The address may name a platform that has since been removed.
+  live chosen = @release.platforms.first_where(it => it.id == @platform)
+  live shown = @entries.filter_map(entry => seen_on(entry, @chosen)).filter(entry => {
     text_search.contains(entry.details.title, @search)
       and (@area.is_empty() or entry.details.areas.has(@area))
       and (not @mine or entry.is_mine)
@@ -43,7 +47,12 @@ view ChecklistScreen(
   if @entries.is_empty() {
     <NoChecks release={@release} has_areas={not @tags.is_empty()} on.add={@is_adding = true}/>
   } else {
-    <Readiness release={@release} newest={@builds.first()} uncovered={@uncovered}/>
+    <Readiness
+      release={@release}
+      entries={@entries}
+      newest={@builds.first()}
+      uncovered={@uncovered}
+    />
     <div class="row filters">
       <input
         type="search"
@@ -55,6 +64,12 @@ view ChecklistScreen(
         <option value="">"All areas"</option>
         for tag in @tags { <option value={tag.id}>{tag.name}</option> }
       </select>
+      if not @release.platforms.is_empty() {
+        <select aria-label="Platform" value={@chosen?.id else ""} on.change={@platform = value}>
+          <option value="">"All platforms"</option>
+          for option in @release.platforms { <option value={option.id}>{option.name}</option> }
+        </select>
+      }
       <label><input type="checkbox" role="switch" checked={edit @mine}/>"Assigned to me"</label>
       if @release.may_manage {
         <button class="end" on.click={@is_adding = true}>
@@ -91,6 +106,13 @@ view ChecklistScreen(
       on.close={@is_adding = false}
     />
   }
+}
+
+// Returns a check as the platform filter shows it, or none if it's only for other platforms.
+fn seen_on(entry: Entry, chosen: Platform?) -> Entry? {
+  if chosen is none or entry.details.platforms.is_empty() { return entry }
+  verdict = try entry.verdicts.first_where(it => it.platform == chosen)
+  Entry { ..entry, status: verdict.status, verdicts: [verdict] }
 }
 
 view NoChecks(release: Summary, has_areas: Bool, on.add) {

@@ -2,14 +2,16 @@
 import icons { Icon }
 import locale
 import widgets/dialog
+import ../../share/ticks
 import ../../src/areas { Tag }
 import ../../src/candidates { Build }
 import ../../src/checklist { Entry }
 import ../../src/releases { Summary }
+import ../../src/rows { Platform }
 import ../../src/shipping
 import ./parts { AreaBadges, ProgressBar, Tally }
 
-pub view Readiness(release: Summary, newest: Build?, uncovered: List<Tag>) {
+pub view Readiness(release: Summary, entries: List<Entry>, newest: Build?, uncovered: List<Text>) {
   <div
     class="card stack readiness"
     class.all-clear={is_all_clear(release) and release.stage is not :shelved}
@@ -22,6 +24,14 @@ pub view Readiness(release: Summary, newest: Build?, uncovered: List<Tag>) {
         <span class="muted end">"Only {release.manager} can ship it."</span>
       }
     </div>
+    if not release.platforms.is_empty() {
+      <ul class="to-go" aria-label="Checks to go on each platform">
+        for platform in release.platforms {
+          count = count_to_go(entries, platform)
+          <li class="badge" class.warning={count > 0}>"{platform.name}: {count} to go"</li>
+        }
+      </ul>
+    }
     if release.may_manage and not uncovered.is_empty() {
       <div class="alert warning notice"><p>{gap_warning(uncovered)}</p></div>
     }
@@ -40,25 +50,67 @@ view WhatsNew(build: Build) {
   </div>
 }
 
-// Returns the areas whose changes would ship with nothing to test them.
-pub fn uncovered_areas(tags: [Tag], builds: [Build], entries: [Entry]) -> List<Tag> {
+// Names the changes that would ship with nothing to test them, as in "Search" or "Cart on Web".
+pub fn gaps(tags: [Tag], platforms: [Platform], builds: [Build], entries: [Entry]) -> List<Text> {
+  nowhere = uncovered_areas(tags, none, builds, entries)
+  var names = nowhere.map(tag => Text(tag.name))
+  for platform in platforms {
+    for tag in uncovered_areas(tags, platform.id, builds, entries) {
+      if not nowhere.has(tag) { names.push("{tag.name} on {platform.name}") }
+    }
+  }
+
+  names
+}
+
+// Returns the areas that changed on a platform where no check covers them. With none, it's those
+// that changed anywhere and that no check covers at all.
+pub fn uncovered_areas(
+  tags: [Tag],
+  platform: Text?,
+  builds: [Build],
+  entries: [Entry],
+) -> List<Tag> {
   claim every tag: Tag {
     result.has(tag)
       == (tags.has(tag)
-        and (any build in builds { build.number > 1 and build.changed.has(tag.id) })
-        and every entry in entries { entry.is_dropped or not entry.details.areas.has(tag.id) })
+        and (any build in builds {
+          build.number > 1 and ticks.is_changed(build.changed, build.narrowed, tag.id, platform)
+        })
+        and every entry in entries {
+          entry.is_dropped
+            or not entry.details.areas.has(tag.id)
+            or (platform is some(id)
+              and not entry.details.platforms.is_empty()
+              and not entry.details.platforms.has(id))
+        })
   }
 
-  changed = Set.of(builds.filter(it => it.number > 1).flat_map(it => it.changed))
-  covered = Set.of(entries.filter(it => not it.is_dropped).flat_map(it => it.details.areas))
+  changed = Set.of(
+    builds
+      .filter(it => it.number > 1)
+      .flat_map(it => ticks.areas_on(it.changed, it.narrowed, platform))
+  )
+  required = entries.filter(
+    it => not it.is_dropped
+      and (it.details.platforms.is_empty() or ticks.reaches(it.details.platforms, platform))
+  )
+  covered = Set.of(required.flat_map(it => it.details.areas))
   tags.filter(tag => changed.has(tag.id) and not covered.has(tag.id))
 }
 
-fn gap_warning(uncovered: [Tag]) -> Text {
-  "Changed, but not covered by any check: {uncovered.map(tag => tag.name).join(", ")}."
+fn gap_warning(uncovered: [Text]) -> Text {
+  "Changed, but not covered by any check: {uncovered.join(", ")}."
 }
 
-view ShipButton(release: Summary, uncovered: List<Tag>) {
+fn count_to_go(entries: [Entry], platform: Platform) -> Int {
+  entries.count(
+    entry => not entry.is_dropped
+      and entry.verdicts.any(it => it.platform == platform and it.status is not :passed)
+  )
+}
+
+view ShipButton(release: Summary, uncovered: List<Text>) {
   // The candidate is a parameter, so that it's still the one that the question named even if
   // another is entered before the answer.
   action ship(number: Int, name: Text) {
