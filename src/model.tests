@@ -19,6 +19,11 @@ table Part | title: Str {
   search   | "Search"
 }
 
+table Device | title: Str {
+  ios        | "iOS"
+  web        | "Web"
+}
+
 type Which = checkout | refunds | filters
 
 // How many candidates before the newest.
@@ -37,86 +42,177 @@ type Step =
   | drop_or_restore(Which)
   | shelve_and_resume
   | restart_earlier
+  | on_platforms(Which, PlatformStep)
+
+type PlatformStep =
+  | record(Device?, Age, Outcome, Screen)
+  | enter(Part, Device)
+  | tick(Age, Part, Device?)
+  | add_or_remove(Device)
 
 type Steps = List<Step> where it.size <= 16
+type PlatformSteps = List<PlatformStep> where it.size <= 16
 
 data ModelFailure { candidate: Int, is_seen: Bool = false }
 
-// Each begins with a pass on RC1. Unlike the server, this forgets a failure once it's cleared,
-// and every result at an edit.
+// Unlike the server, this forgets a failure once it's cleared, and every result at an edit.
+data ModelLine {
+  device: Device?,
+  passed_on: List<Int> = [],
+  failures: List<ModelFailure> = [],
+  last_tested: Int? = none,
+  edited_on: Int = 0,
+  has_unseen_edit: Bool = false,
+}
+
+// Each begins with no platforms, and a pass on RC1. It keeps a line for every device, in use or
+// not.
 data ModelCheck {
   covered: List<Part>,
-  passed_on: List<Int> = [1],
-  failures: List<ModelFailure> = [],
-  last_tested: Int = 1,
-  edited_on: Int = 0,
+  devices: List<Device> = [],
+  lines: List<ModelLine> = [
+    ModelLine { device: none, passed_on: [1], last_tested: 1 },
+    ModelLine { device: :ios },
+    ModelLine { device: :web },
+  ],
   on_screen: Shown = Shown {},
-  has_unseen_edit: Bool = false,
   is_dropped: Bool = false,
 }
 
-data Model { checks: List<ModelCheck>, changes: List<List<Part>> }
+fn ModelCheck.present_lines(self) -> List<ModelLine> {
+  @lines.filter(line => line.device.map(it => @devices.has(it)) else @devices.is_empty())
+}
+
+// A tick with no device is for all of them.
+data ModelTick { part: Part, device: Device? = none }
+
+data Model { checks: List<ModelCheck>, changes: List<List<ModelTick>> }
 
 fn Model.candidate(self, age: Age) -> Int { max(1, @changes.size - Int(age)) }
 
-fn Model.next_change(self, check: ModelCheck, tested: Int) -> Int? {
+fn Model.next_change(self, check: ModelCheck, line: ModelLine, tested: Int) -> Int? {
   for number in tested + 1..=@changes.size {
-    if @changes[number - 1].any(part => check.covered.has(part)) { return number }
+    for tick in @changes[number - 1] {
+      is_there = tick.device is none or line.device is none or tick.device == line.device
+      if is_there and check.covered.has(tick.part) { return number }
+    }
   }
 
   none
 }
 
+fn Model.line_status(self, check: ModelCheck, line: ModelLine) -> Status {
+  if line.last_tested is none { return :untested }
+  if line.failures.any(it => @next_change(check, line, it.candidate) is none) { return :failed }
+  if line.passed_on.any(it => @next_change(check, line, it) is none) { :passed } else { :reopened }
+}
+
+fn Model.line_statuses(self, check: ModelCheck) -> List<Status> {
+  check.present_lines().map(line => @line_status(check, line))
+}
+
 fn Model.status(self, check: ModelCheck) -> Status {
-  if check.failures.any(it => @next_change(check, it.candidate) is none) { return :failed }
-  if check.passed_on.any(it => @next_change(check, it) is none) { :passed } else { :reopened }
+  for status in [Status.failed, :reopened, :untested] {
+    if @line_statuses(check).has(status) { return status }
+  }
+
+  :passed
 }
 
-fn Model.reopen(edit self, which: Which) {
+fn Model.reopen(edit self, which: Which, only_on: Device? = none) {
   newest = @changes.size
-  edit check = @checks[Int(which)]
-  (check.passed_on, check.failures, check.edited_on) = ([], [], newest)
-  check.has_unseen_edit = true
+  for edit line in @checks[Int(which)].lines {
+    if only_on is not none and line.device != only_on { continue }
+    (line.passed_on, line.failures, line.edited_on) = ([], [], newest)
+    line.has_unseen_edit = true
+  }
 }
 
-fn take_step(shop: Shop, edit model: Model, step: Step) {
+fn ModelCheck.take_result(edit self, device: Device?, tested: Int, outcome: Outcome) {
+  is_failure = outcome is :failure
+  present = @present_lines().map(line => line.device)
+  counts_on = present.filter(it => it == device or (is_failure and (it is none or device is none)))
+  for edit line in @lines {
+    // A check that loses its last platform needs repeating, if any of them had a result.
+    if counts_on.has(line.device) or (line.device is none and not counts_on.is_empty()) {
+      line.last_tested = max(line.last_tested else 0, tested)
+    }
+
+    if not counts_on.has(line.device) { continue }
+    if is_failure {
+      line.failures.push(ModelFailure { candidate: tested })
+    } else if tested >= line.edited_on and not line.has_unseen_edit {
+      line.passed_on.push(tested)
+      line.failures.retain(it => it.candidate > tested or not it.is_seen)
+    }
+  }
+}
+
+fn take_platform_step(shop: Shop, edit model: Model, which: Which, step: PlatformStep) {
   match step {
-    :record(which, age, outcome, screen) => {
+    :record(device, age, outcome, screen) => {
       tested = model.candidate(age)
       edit check = model.checks[Int(which)]
       if screen is :fresh {
         check.on_screen = shop.shown(Int(which) + 1)
-        check.has_unseen_edit = false
-        for edit failure in check.failures { failure.is_seen = true }
+        for edit line in check.lines {
+          line.has_unseen_edit = false
+          for edit failure in line.failures { failure.is_seen = true }
+        }
       }
 
-      recording =
-        Server.results.record(shop.id, Int(which) + 1, tested, outcome, "Seen.", check.on_screen)
+      platform = device.map(it => shop.platform_ids(it.title)[0])
+      recording = Server.results.record(
+        shop.id,
+        Int(which) + 1,
+        tested,
+        outcome,
+        "Seen.",
+        check.on_screen,
+        platform,
+      )
       if check.is_dropped {
         expect shop.tom.send(recording) fails e and e.kind is :invalid
         return
       }
 
       _ = shop.tom.send(recording)
-      check.last_tested = max(check.last_tested, tested)
-      if outcome is :failure {
-        return check.failures.push(ModelFailure { candidate: tested })
-      }
-
-      if tested < check.edited_on or check.has_unseen_edit { return }
-      check.passed_on.push(tested)
-      check.failures.retain(it => it.candidate > tested or not it.is_seen)
+      check.take_result(device, tested, outcome)
     }
-    :enter(changed) => {
-      shop.enter_candidate(changed?.title else "")
-      model.changes.push(Part.all.filter(part => part == changed))
+    :enter(part, device) => {
+      shop.enter_candidate("", narrowed: ["{part.title} {device.title}"])
+      model.changes.push([ModelTick { part, device }])
     }
-    :tick(age, part) => {
+    :tick(age, part, device) => {
       (number, area_id) = (model.candidate(age), shop.area_ids(part.title)[0])
       if number == 1 { return }
-      shop.mia.send(Server.candidates.add_missed_area(shop.id, number, area_id))
-      model.changes[number - 1].push(part)
+      only_on = device.map(it => shop.platform_ids(it.title))
+      shop.mia.send(Server.candidates.add_missed_area(shop.id, number, area_id, only_on))
+      model.changes[number - 1].push(ModelTick { part, device })
     }
+    :add_or_remove(device) => {
+      had = copy model.checks[Int(which)].devices
+      devices = Device.all.filter(it => had.has(it) != (it == device))
+      shop.edit_check(Int(which) + 1, is_wording_only: true, it => {
+        it.platforms = devices.flat_map(each_one => shop.platform_ids(each_one.title))
+      })
+
+      model.reopen(which, only_on: if had.is_empty() or had.has(device) { none } else { device })
+      model.checks[Int(which)].devices = devices
+    }
+  }
+}
+
+fn take_step(shop: Shop, edit model: Model, step: Step) {
+  match step {
+    :on_platforms(which, inner) => take_platform_step(shop, edit model, which, inner)
+    :record(which, age, outcome, screen) =>
+      take_platform_step(shop, edit model, which, :record(none, age, outcome, screen))
+    :enter(changed) => {
+      shop.enter_candidate(changed?.title else "")
+      model.changes.push(Part.all.filter(part => part == changed).map(part => ModelTick { part }))
+    }
+    :tick(age, part) => take_platform_step(shop, edit model, :checkout, :tick(age, part, none))
     :cover(which, part, is_wording_only) => {
       shop.edit_check(Int(which) + 1, is_wording_only: is_wording_only, it => {
         it.areas = shop.area_ids(part.title)
@@ -153,16 +249,27 @@ fn compare(shop: Shop, model: Model) {
   entries = shop.tom.send(Server.checklist.list(shop.id))
   expect entries.map(it => it.status) == model.checks.map(it => model.status(it))
   for i, check in model.checks {
-    if model.next_change(check, check.last_tested) is some(number) {
-      expect entries[i].verdicts[0].reason.starts_with("Reopened by RC{number},")
-    } else if model.status(check) is :reopened {
-      expect entries[i].verdicts[0].reason.starts_with("Reopened by Mia's edit.")
+    expect entries[i].verdicts.map(it => it.status) == model.line_statuses(check)
+    for j, line in check.present_lines() {
+      reason = entries[i].verdicts[j].reason
+      if line.last_tested is some(tested)
+          and model.next_change(check, line, tested) is some(number) {
+        expect reason.starts_with("Reopened by RC{number},")
+      } else if model.line_status(check, line) is :reopened {
+        expect reason.starts_with("Reopened by Mia's edit.")
+      }
     }
+
+    // Some result is listed as counting just while one decides how a platform stands.
+    past = shop.tom.send(Server.results.list(shop.id, i + 1))
+    expect past.any(it => it.outdated_because is none)
+      == model.line_statuses(check).any(it => it is :passed | :failed)
   }
 
   required = model.required_statuses()
   trails = shop.tom.send(Server.history.trails(shop.id))
-  expect trails.map(it => unpack(it.lines[0].steps[model.changes.size - 1]).status) == required
+  expect trails.map(it => it.lines.map(line => unpack(line.steps[model.changes.size - 1]).status))
+    == model.checks.filter(it => not it.is_dropped).map(it => model.line_statuses(it))
   progress = shop.tom.send(Server.releases.one(shop.id)).progress
   expect (progress.passed, progress.total) == (required.count(it => it is :passed), required.size)
 }
@@ -174,6 +281,18 @@ fn Model.required_statuses(self) -> List<Status> {
 test "the server agrees with a plain model" (steps: Steps) with scenarios {
   set_time_limit(5m)
   play_steps(steps)
+}
+
+test "the server agrees with the model on one check that has platforms" (steps: PlatformSteps)
+    with scenarios {
+  set_time_limit(5m)
+  opening: List<PlatformStep> = [
+    :add_or_remove(:ios),
+    :add_or_remove(:web),
+    :record(:ios, :newest, :pass, :fresh),
+  ]
+
+  play_steps((opening + steps).map(step => Step.on_platforms(:checkout, step)))
 }
 
 // Generated steps seldom land on one check often enough to cross like this.
@@ -195,6 +314,7 @@ test "the server agrees with the model on every way that three results can cross
 fn play_steps(steps: [Step]) {
   play(() => {
     shop = planned_shop()
+    shop.add_platforms("iOS Web")
     shop.enter_candidate("")
     shop.pass([1, 2, 3], 1)
     for _ in 0..2 { shop.enter_candidate("") }
