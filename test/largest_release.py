@@ -152,22 +152,29 @@ def retest_often(client, covered_count, changed_count):
 
 
 def run(client):
-    client.wait_for_server()
-    client.call("account/sign_in", **LOGIN)
     ship_after_reopening(client)
     for covered_count, changed_count in [(1, AREAS), (AREAS, 1), (8, 8), (AREAS, AREAS)]:
         retest_often(client, covered_count, changed_count)
     carry_broad_checks(client)
     edit_every_check(client)
-    for export, took in client.slowest.items():
-        print(f"{export}: at most {took:.3f} s")
 
 
-with tempfile.TemporaryDirectory() as data:
-    settings = {"DATA": data, "ADMIN_EMAIL": LOGIN["email"], "ADMIN_PASSWORD": LOGIN["password"]}
-    server = subprocess.Popen([os.environ["PROGRAM"]], env=os.environ | settings)
-    try:
-        run(Client())
-    finally:
-        server.terminate()
-        server.wait()
+def play(scene):
+    """Runs a scene on a new server, and prints how long each kind of call took."""
+    with tempfile.TemporaryDirectory() as data:
+        settings = {"DATA": data, "ADMIN_EMAIL": LOGIN["email"], "ADMIN_PASSWORD": LOGIN["password"]}
+        server = subprocess.Popen([os.environ["PROGRAM"]], env=os.environ | settings)
+        try:
+            client = Client()
+            client.wait_for_server()
+            client.call("account/sign_in", **LOGIN)
+            scene(client)
+            for export, took in client.slowest.items():
+                print(f"{export}: at most {took:.3f} s")
+        finally:
+            server.terminate()
+            server.wait()
+
+
+if __name__ == "__main__":
+    play(run)
