@@ -22,18 +22,19 @@ fieldset[name=code] { display: contents }
 .columns > section { padding: 1.25rem; border: 1px solid var(--border); border-radius: calc(var(--radius) + 4px); background: var(--card) }
 .columns > section > *, .columns > section form { margin-block: 0; max-width: none }
 .columns, .timeline, .check-group, .filters { margin-top: 1.5rem }
+.columns.setup { --column-width: 26rem }
 .columns { gap: 1.25rem; align-items: start }
 .list > li { align-items: center; gap: .6rem }
 .short-form { max-width: 30rem }
 .inline-form { flex-grow: 1; flex-wrap: nowrap; align-items: start }
 .inline-form > :first-child { flex: 1; min-width: 0 }
 /* Anything that people type may be one long word, such as an address. */
-h1, h2, p, .list, .facts, .tester, .history .wrap, .check-heading, .release-cards, .typed { overflow-wrap: anywhere }
+h1, h2, p, .list, .facts, .tester, .history .wrap, .check-heading, .release-cards, .typed, .platform-lines, .area-choices, .preview { overflow-wrap: anywhere }
 .typed { white-space: pre-wrap }
 /* This hangs from the top, so that its boxes stay under the pointer as a preview grows. */
 dialog.roomy { width: 38rem; max-height: 92dvh; margin-top: 4dvh }
 .area-badges { display: inline-flex; flex-wrap: wrap; gap: .25rem }
-.area-badges .badge, .to-go .badge { white-space: normal }
+.area-badges .badge, .to-go .badge, dialog button.danger { max-width: 100%; height: auto; white-space: normal; overflow-wrap: anywhere }
 .area-choices { display: flex; flex-flow: row wrap; gap: .5rem }
 .area-choices label { padding: .4rem .75rem; border: 1px solid var(--border); border-radius: var(--radius); cursor: pointer }
 .area-choices label:has(:checked) { border-color: var(--primary); background: color-mix(in srgb, var(--primary) 10%, transparent) }
@@ -80,14 +81,14 @@ dialog.roomy { width: 38rem; max-height: 92dvh; margin-top: 4dvh }
 /* The checklist */
 .readiness h2 { font-size: 1.2rem }
 .readiness.all-clear { border-color: var(--success-mark); background: var(--success-soft) }
-.to-go { display: flex; flex-wrap: wrap; gap: .4rem; margin: 0; padding: 0; list-style: none; overflow-wrap: anywhere }
+.to-go { display: flex; flex-wrap: wrap; gap: .4rem; margin: 0; padding: 0; list-style: none }
 .to-go li { margin: 0 }
 .whats-new { padding-top: .9rem; border-top: 1px solid var(--border) }
 .filters > :is(input, select) { width: auto; flex: 1 1 9rem; min-width: 0; max-width: 14rem }
 .check-group > h2 { display: flex; gap: .5rem; align-items: center; margin-bottom: .6rem; font-size: 1rem }
 .checks { margin: 0; padding: 0; border: 1px solid var(--border); border-radius: var(--radius); background: var(--card); list-style: none }
-.checks > li { display: flex; flex-wrap: wrap; gap: .5rem .75rem; align-items: center; padding: .75rem 1rem }
-.checks > li + li { border-top: 1px solid var(--border) }
+.check-row { display: flex; flex-wrap: wrap; gap: .5rem .75rem; align-items: center; margin: 0; padding: .75rem 1rem }
+.check-row + .check-row { border-top: 1px solid var(--border) }
 .check-text { display: grid; flex: 1 1 15rem; gap: .2rem; min-width: 0 }
 .check-heading { display: flex; flex-wrap: wrap; gap: .25rem .6rem; align-items: center }
 .check-heading > a { color: inherit; font-weight: 600; text-decoration: none }
@@ -98,14 +99,15 @@ dialog.roomy { width: 38rem; max-height: 92dvh; margin-top: 4dvh }
 .checks .platform-lines { flex: 1 1 100%; min-width: 0; padding-inline-start: 2.35rem }
 .platform-lines > li { display: flex; flex-wrap: wrap; gap: .4rem .6rem; align-items: start; margin: 0; padding-block: .5rem; border-top: 1px solid var(--border) }
 .platform-lines > li:last-child { padding-bottom: 0 }
-.platform-lines .check-text { flex-basis: 12rem; overflow-wrap: anywhere }
+.platform-lines .check-text { flex-basis: 12rem }
 .platform-lines .mark { width: 1.3rem; height: 1.3rem }
 .platform-lines .mark svg { width: .8rem; height: .8rem }
-.platform-lines form { flex: 1 1 100% }
+.platform-lines p { margin: 0 }
+.platform-lines form { flex: 1 1 100%; gap: .5rem; padding-block: .4rem .6rem }
 .results > li { align-items: start }
 .results > li:has(.outdated) .mark { background: var(--input) }
 @media (width < 40rem) {
-  .checks > li { align-items: start }
+  .check-row { align-items: start }
   .tester { align-self: center; margin-inline-start: 2.35rem }
   .result-buttons { margin-inline-start: auto }
 }
@@ -121,6 +123,8 @@ dialog.roomy { width: 38rem; max-height: 92dvh; margin-top: 4dvh }
 .facts { display: grid; grid-template-columns: 5.5rem 1fr; gap: .5rem; align-items: baseline; margin: 0 }
 .facts dt { color: var(--muted-foreground) }
 .facts dd { --gap: .5rem; min-width: 0; margin: 0 }
+.facts .tick-menu { border: 1px solid var(--primary); background: var(--card); color: var(--primary-text) }
+.facts .tick-menu:hover { background: var(--accent) }
 .facts .links { display: grid; gap: .25rem; justify-items: start }
 .preview { padding: .75rem 1rem; border-radius: var(--radius); background: var(--tone-soft, var(--secondary)) }
 .preview p { font-weight: 600 }

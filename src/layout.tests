@@ -1,6 +1,6 @@
 // These depend on where things are on the screen, so they run in Chromium.
 import calls { Edit }
-import test_tabs { BrowserTab, css }
+import test_tabs { BrowserTab, css, role }
 import server/scenarios
 import ./account
 import ./areas
@@ -54,11 +54,17 @@ test "every screen of a release fits a phone, even if each text is one word of i
     }
 
     _ = shop.mia.send(Server.areas.add(shop.id, area))
-    shop.add_check("c".repeat(120), area, tester_id: shop.tom_id)
+    platforms = List.filled_by(each(0, 8), i => "{i}{"W".repeat(29)}").join(" ")
+    shop.add_platforms(platforms)
+    shop.add_check("c".repeat(120), area, tester_id: shop.tom_id, on: platforms)
     shop.enter_candidate("")
     shop.fail_check(1, 1, note)
+    shop.pass_on(1, 1, platforms)
+    shop.fail_check(1, 1, note)
+    if not platforms.is_empty() { shop.enter_candidate("", narrowed: ["{area} {platforms}"]) }
+    previous = shop.mia.send(Server.candidates.list(shop.id)).size
     _ = shop.mia.send(
-      Server.candidates.enter(shop.id, 1, shop.area_ids(area), "b".repeat(24), note)
+      Server.candidates.enter(shop.id, previous, shop.area_ids(area), "b".repeat(24), note)
     )
 
     tab = shop.open(shop.mia, "/history")
@@ -71,5 +77,41 @@ test "every screen of a release fits a phone, even if each text is one word of i
     })
 
     expect too_wide.is_empty()
+
+    tab.visit("/releases/{shop.id}/checks/1")
+    tab.click("Edit")
+    expect not tab.overflows_horizontally(css("dialog"))
+    tab.click("Cancel")
+    tab.click("New candidate")
+    tab.click(role(:checkbox, area))
+    expect not tab.overflows_horizontally(css("dialog"))
+    tab.click("Cancel")
+    tab.visit("/releases/{shop.id}")
+    tab.click(
+      css(
+        ".check-row .result-buttons button[aria-label^='Fail{if platforms.is_empty() { "" } else { " for 0" }}']"
+      )
+    )
+    expect not tab.overflows_horizontally(css("dialog"))
+  })
+}
+
+test "a long checklist of platforms draws only the rows near the screen, and a search reaches the rest" {
+  set_time_limit(2m)
+  play(() => {
+    shop = planned_shop()
+    shop.add_platforms("A B C D E F G H")
+    for number in 4..=40 {
+      shop.add_check("Check {number}", "Cart", on: "A B C D E F G H")
+    }
+
+    shop.enter_candidate("")
+    tab = shop.open(shop.tom)
+    tab.resize(390, 800)
+    expect tab.bounding_box(css(".checks")).height > 8_000.0
+    expect 0 < tab.count(css(".check-row")) < 40
+    tab.type("Search checks", "40")
+    tab.click("Pass on RC1 for H: Check 40")
+    expect shop.statuses(40).last() == :passed
   })
 }

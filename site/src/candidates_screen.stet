@@ -126,7 +126,7 @@ view TickMenu(release: Summary, build: Build, tags: List<Tag>, words: Str, name:
     }
   }
 
-  <menus.Menu class="small" aria-label={name}>
+  <menus.Menu class="small tick-menu" aria-label={name}>
     view label() { <Icon name={icons.plus}/>{words} }
     for tag in tags {
       if release.platforms.is_empty() {

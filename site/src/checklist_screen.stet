@@ -134,27 +134,37 @@ view NoChecks(release: Summary, has_areas: Bool, on.add) {
   </div>
 }
 
+// Platforms can bring a checklist to 8,000 lines. A group with over this many only draws the rows
+// that are near the screen.
+const most_lines_drawn = 200
+
 view CheckGroup(release: Summary, label: Str, entries: List<Entry>, on.fail: Failing) {
   if entries.is_empty() { return }
+
+  is_long =
+    entries.sum(entry => entry.verdicts.count(it => it.platform is not none)) > most_lines_drawn
+
   <div class="check-group">
     <h2>{label} <span class="badge">"{entries.size}"</span></h2>
     <ul class="checks" aria-label={label}>
-      for entry in entries {
-        <CheckRow
-          release={release}
-          entry={entry}
-          on.fail={on.fail(Failing { number: entry.number, platform: value })}
-        />
+      if is_long {
+        for entry in entries row_height 300 {
+          <CheckRow release={release} entry={entry} on.fail={on.fail(value)}/>
+        }
+      } else {
+        for entry in entries {
+          <CheckRow release={release} entry={entry} on.fail={on.fail(value)}/>
+        }
       }
     </ul>
   </div>
 }
 
-view CheckRow(release: Summary, entry: Entry, on.fail: Platform?) {
+view CheckRow(release: Summary, entry: Entry, on.fail: Failing) {
   has_buttons = release.may_record and not entry.is_dropped
   whole = entry.verdicts.first_where(it => it.platform is none)
 
-  <li class.dropped={entry.is_dropped}>
+  <li class="check-row" class.dropped={entry.is_dropped}>
     <StatusIcon status={entry.status}/>
     <div class="check-text">
       <div class="check-heading">
@@ -175,7 +185,7 @@ view CheckRow(release: Summary, entry: Entry, on.fail: Platform?) {
                 release={release}
                 entry={entry}
                 verdict={verdict}
-                on.fail={on.fail(verdict.platform)}
+                on.fail={on.fail(Failing { number: entry.number, platform: verdict.platform })}
               />
             }
           </PlatformLine>
@@ -186,7 +196,7 @@ view CheckRow(release: Summary, entry: Entry, on.fail: Platform?) {
         release={release}
         entry={entry}
         verdict={entry.verdicts[0]}
-        on.fail={on.fail(none)}
+        on.fail={on.fail(Failing { number: entry.number, platform: none })}
       />
     }
   </li>

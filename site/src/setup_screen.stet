@@ -17,7 +17,7 @@ view SetupScreen(id: Text) at "/releases/{id}/setup" in ReleaseLayout {
   live teammates = await Server.team.list(id)
 
   <title>"Setup of {@release.details.name}"</title>
-  <div class="columns">
+  <div class="columns setup">
     <AreasSection release={@release} tags={@tags}/>
     <PlatformsSection release={@release}/>
     <TeamSection release={@release} teammates={@teammates}/>
