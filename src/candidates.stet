@@ -166,11 +166,20 @@ export mutation add_missed_area(
   var widened = copy candidate, there = ""
   widened.narrowed.retain(tick => tick.area_id != area_id)
   if only_on is some(sent) {
-    earlier =
-      candidate.narrowed.filter(tick => tick.area_id == area_id).flat_map(it => it.platforms)
+    earlier = narrowed_to(candidate, area_id)
     added = platforms.ticked(viewer.release, sent).filter(id => not earlier.has(id))
     if added.is_empty() { return }
     widened.narrowed.push(NarrowedTick { area_id, platforms: earlier + added })
+    prove every tick in candidate.narrowed {
+      if tick.area_id == area_id {
+        every id in tick.platforms {
+          widened.narrowed[widened.narrowed.size - 1].platforms.has(id)
+        }
+      } else {
+        widened.narrowed.has(tick)
+      }
+    }
+
     there = " on {platforms.in_words(viewer.release.platforms, added)}"
   } else {
     widened.changed.push(area_id)
@@ -179,6 +188,15 @@ export mutation add_missed_area(
 
   db.put_candidate(viewer, number, widened)
   db.log(edit tx, viewer, "added {area.name}{there} to what {candidate.name} changed")
+}
+
+fn narrowed_to(candidate: Candidate, area_id: Str) -> List<Text> {
+  claim every id: Text {
+    result.has(id)
+      == any tick in candidate.narrowed { tick.area_id == area_id and tick.platforms.has(id) }
+  }
+
+  candidate.narrowed.filter(tick => tick.area_id == area_id).flat_map(tick => tick.platforms)
 }
 
 // It has changed all that it had, and that area on those platforms, and nothing else.

@@ -7,6 +7,7 @@ import ./checklist { Entry }
 import ./ledger { Ledger }
 import ./platforms
 import ./rows { Check, CheckEdit, CheckTitle, CoveredAreas, Note, Release }
+import ./standing
 import ./state { State, Viewer }
 
 // The checklist is worked out and sent whole, after every change to it.
@@ -93,6 +94,7 @@ export mutation update(
   viewer = db.permit(tx, release_id, :manage)
   saved = db.check_of(viewer, number)
   proof if db.revisions_exist() { state.no_result_is_ahead(db, release_id, number) }
+  spec unedited = saved
   shown = CheckDetails(saved, viewer.release)
   var edited = validated(db, viewer, number, change.over(shown))
   edited.is_dropped = saved.is_dropped
@@ -110,6 +112,15 @@ export mutation update(
       candidate: db.candidates_of(viewer).size,
       only_on: if reopens_all { [] } else { added },
     })
+  }
+
+  proof if db.revisions_exist() {
+    standing.edit_earns_no_pass(
+      unedited,
+      edited,
+      db.saved_candidates(release_id),
+      db.saved_results(release_id, number),
+    )
   }
 
   db.put_check(viewer, number, edited)

@@ -3,7 +3,7 @@ import server/backend { User }
 import ../share/statuses { Status }
 import ../share/steps { PackedStep, Step }
 import ./ledger { Ledger }
-import ./rows { Candidate, Check, Platform, TestResult }
+import ./rows { Candidate, Check, CheckEdit, Platform, TestResult }
 import ./standing { Line, Standing }
 import ./state { State }
 
@@ -66,9 +66,7 @@ fn steps_along(line: Line, check: Check, candidates: [Candidate]) -> List<Packed
     invariant if is_numbered {
       own = standing.own_edits(edits, platform)
       standing.are_changes(changes, check.areas, platform, candidates[..index])
-        and current.status()
-          == standing.status_of(check.areas, platform, own, candidates[..index], so_far)
-        and current.holds_deciding_result(check.areas, platform, own, candidates[..index], so_far)
+        and stands_at(current, check, platform, own, candidates[..index], so_far)
     }
 
     invariant packed.size == candidates.size - index
@@ -89,13 +87,30 @@ fn steps_along(line: Line, check: Check, candidates: [Candidate]) -> List<Packed
     }
 
     proof filters_narrow(line.results, it => it.candidate, number)
+    prove so_far == line.results.filter(it => it.candidate <= number - 1)
+    prove if is_numbered {
+      stands_at(current, check, platform, own, candidates[..number], so_far)
+    }
+
     was_reopened = current is :reopened(_, by) and by == number
-    packed.push(Step { status, was_reopened, was_edited, was_tested }.pack())
+    proof if is_numbered {
+      before_testing(current, check, platform, own, candidates[..number], so_far, line.results)
+    }
+
+    step = Step { status, was_reopened, was_edited, was_tested }.pack()
+    prove if is_numbered {
+      is_step_of(step, check, platform, candidates[..number], line.results)
+    }
+
+    packed.push(step)
     changes.retain(it => it < number)
     proof filters_narrow(check.edits, it => it.candidate, number)
     if was_reopened or edits.any(it => it.candidate == number) {
       edits.retain(it => it.candidate < number)
       current = standing.given(changes, standing.edits_on(edits, platform), so_far)
+    } else {
+      prove identical(edits, check.edits.filter(it => it.candidate <= number - 1))
+      prove candidates[..number][..number - 1] == candidates[..index]
     }
   }
 
@@ -178,6 +193,43 @@ spec fn is_step_of(
       == (edits.last()?.candidate == number
         and any it in so_far { not standing.follows_edits(it, edits) })
     and step.was_tested == has_deciding_result
+}
+
+spec fn stands_at(
+  current: Standing,
+  check: Check,
+  platform: Text?,
+  edits: [CheckEdit],
+  candidates: [Candidate],
+  results: [TestResult],
+) -> Bool {
+  current.status() == standing.status_of(check.areas, platform, edits, candidates, results)
+    and current.holds_deciding_result(check.areas, platform, edits, candidates, results)
+}
+
+// Without the newest candidate's own results, a check is either reopened by it or stands as it did.
+proof fn before_testing(
+  current: Standing,
+  check: Check,
+  platform: Text?,
+  edits: [CheckEdit],
+  candidates: [Candidate],
+  earlier: [TestResult],
+  results: [TestResult],
+) {
+  number = candidates.size
+
+  require number > 0,
+    are_numbered(candidates),
+    earlier == results.filter(it => it.candidate <= number - 1)
+  require stands_at(current, check, platform, edits, candidates, earlier)
+
+  is_reopened = current is :reopened(_, by) and by == number
+  claim is_reopened == any it in results {
+    standing.is_first_change_after(it.candidate, number, check.areas, platform, candidates)
+  }
+
+  claim is_reopened or stands_at(current, check, platform, edits, candidates[..number - 1], earlier)
 }
 
 proof fn filters_narrow<T: Exact>(items: [T], candidate: fn(T) -> Int, number: Int) {

@@ -153,6 +153,15 @@ pub fn Ledger.progress(self, db: State, viewer: Viewer) -> Progress {
   var progress = Progress {}
   for done, check in checks {
     invariant progress.counts(checks[..done], db, viewer.release_id, viewer.user_id)
+    invariant progress.passed <= progress.total
+    invariant (progress.passed == progress.total) == every it in checks[..done] {
+      it.is_dropped
+        or standing.passes_everywhere(
+          it,
+          @candidates,
+          db.saved_results(viewer.release_id, it.number),
+        )
+    }
 
     if check.is_dropped { continue }
     status = standing.overall(check, @candidates, db.results_of(viewer, check.number))

@@ -42,6 +42,8 @@ export mutation remove(edit db: State, edit tx: Tx, release_id: Text, platform_i
 }
 
 pub fn find(release: Release, platform_id: Str) -> Platform {
+  claim succeeds == any it in release.platforms { it.id == platform_id }
+
   release.platforms.first_where(it => it.id == platform_id)
     else fail calls.not_found("This release has no such platform.")
 }

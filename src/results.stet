@@ -6,7 +6,7 @@ import ./ledger { Ledger, Verdict }
 import ./platforms
 import ./rows { Candidate, Check, Note, Outcome, Revision, TestResult }
 import ./standing { Line }
-import ./state { State }
+import ./state { State, Viewer }
 
 // What a tester's screen had of a check. A call that leaves it out is taken to have seen nothing.
 pub data Shown { revision: Revision = 0, result_count: Size = 0 }
@@ -95,9 +95,18 @@ export mutation record(
 
   db.add_result(edit tx, viewer, number, recorded)
   db.log(edit tx, viewer, "{outcome.verb()} “{check.title}” on {tested.name}{there}")
+  receipt(db, viewer, check, recorded)
+}
+
+fn receipt(db: State, viewer: Viewer, check: Check, recorded: TestResult) -> Receipt {
+  claim result.verdict.is_true_of(db, viewer.release_id, check, result.verdict.platform?.id)
+  claim if recorded.platform is some(id) and check.platforms.has(id) {
+    result.verdict.platform?.id == id
+  }
+
   ledger = Ledger(db, viewer)
   verdicts = ledger.verdicts(db, viewer, check)
-  verdict = verdicts.first_where(it => it.platform?.id == platform)
+  verdict = verdicts.first_where(it => it.platform?.id == recorded.platform)
     else (verdicts.min_by(it => Int(it.status)) else panic("every check has at least one line"))
   Receipt {
     verdict,
@@ -150,6 +159,12 @@ fn outdating_edit(ledger: Ledger, check: Check, platform: Text?, recorded: TestR
 
 // Returns none while the result counts on any of the check's lines.
 fn why_outdated(ledger: Ledger, check: Check, lines: [Line], recorded: TestResult) -> Text? {
+  claim every results: List<TestResult> {
+    if standing.are_lines_of(lines, check, ledger.candidates, results) {
+      (result is none) == is_current(recorded, check, ledger.candidates)
+    }
+  }
+
   if lines.any(it => standing.counts_on(recorded, it.platform) and it.is_current(recorded)) {
     return none
   }
@@ -199,6 +214,8 @@ spec fn PastResult.is_true_of(
 }
 
 spec fn is_current(recorded: TestResult, check: Check, candidates: [Candidate]) -> Bool {
+  opaque
+
   any platform in standing.required_platforms(check) {
     standing.bears_on(recorded, platform)
       and standing.follows_edits(recorded, standing.own_edits(check.edits, platform))

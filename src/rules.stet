@@ -275,7 +275,7 @@ fn results_are_genuine(before: State, after: State, tx: Tx) -> Bool {
       and not check.is_dropped
       and recorded.revision <= check.edits.size
       and recorded.check_platforms == check.platforms
-      and (recorded.platform.map(id => release.has_platform(id)) else true)
+      and (recorded.platform is none or release.platforms.any(it => recorded.platform == it.id))
       and recorded.seen is some(count)
       and count <= recorded.position
       and before.candidates.has((release_id, recorded.candidate))

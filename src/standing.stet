@@ -56,10 +56,7 @@ pub data Line {
 
 // Returns one for each of the check's platforms, or just one if it has none.
 pub fn lines(check: Check, candidates: [Candidate], results: [TestResult]) -> List<Line> {
-  spec required = required_platforms(check)
-  claim result.size == required.size and every i in 0..required.size {
-    result[i].platform == required[i] and result[i].is_true_of(check, candidates, results)
-  }
+  claim are_lines_of(result, check, candidates, results)
 
   changes = changes_to(check.areas, candidates)
   if check.platforms.is_empty() { return [Line(check, none, changes, results)] }
@@ -67,6 +64,11 @@ pub fn lines(check: Check, candidates: [Candidate], results: [TestResult]) -> Li
 }
 
 fn Line.new(check: Check, platform: Text?, changes: [Change], results: [TestResult]) -> Line {
+  claim result.platform == platform
+  claim every candidates: List<Candidate> {
+    if sums_up(changes, check.areas, candidates) { result.is_true_of(check, candidates, results) }
+  }
+
   Line {
     platform,
     changes: changes.filter_map(it => if it.reaches(platform) { some(it.number) } else { none }),
@@ -75,7 +77,15 @@ fn Line.new(check: Check, platform: Text?, changes: [Change], results: [TestResu
   }
 }
 
-pub fn Line.standing(self) -> Standing { given(@changes, @edits, @results) }
+pub fn Line.standing(self) -> Standing {
+  claim every check: Check, candidates: List<Candidate>, results: List<TestResult> {
+    if @is_true_of(check, candidates, results) {
+      result.is_true_of(check, @platform, candidates, results)
+    }
+  }
+
+  given(@changes, @edits, @results)
+}
 
 // The last to be recorded comes first.
 pub fn Line.open_failures(self) -> List<TestResult> {
@@ -84,6 +94,14 @@ pub fn Line.open_failures(self) -> List<TestResult> {
 
 // Whether no edit or candidate has outdated a result.
 pub fn Line.is_current(self, recorded: TestResult) -> Bool {
+  claim every areas: List<Text>, candidates: List<Candidate> {
+    if are_changes(@changes, areas, @platform, candidates) {
+      result
+        == (follows_edits(recorded, @edits)
+          and still_applies(recorded, areas, @platform, candidates))
+    }
+  }
+
   survives_edits(recorded, @edits) and first_change_after(recorded.candidate, @changes) is none
 }
 
@@ -132,6 +150,8 @@ fn Change.reaches(self, platform: Text?) -> Bool {
 // its platforms, results or candidates.
 fn changes_to(areas: [Text], candidates: [Candidate]) -> List<Change> {
   from candidates
+
+  claim sums_up(result, areas, candidates)
 
   covered = Set.of(areas)
   candidates.map(it => Change {

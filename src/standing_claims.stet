@@ -237,6 +237,26 @@ pub spec fn own_edits(edits: [CheckEdit], platform: Text?) -> [CheckEdit] {
   own_edits(edits[..edits.size - 1], platform)
 }
 
+spec fn sums_up(changes: [Change], areas: [Text], candidates: [Candidate]) -> Bool {
+  changes.size == candidates.size and every i in 0..candidates.size {
+    changes[i].number == candidates[i].number and every platform: Text? {
+      changes[i].reaches(platform) == touches(candidates[i], areas, platform)
+    }
+  }
+}
+
+pub spec fn are_lines_of(
+  lines: [Line],
+  check: Check,
+  candidates: [Candidate],
+  results: [TestResult],
+) -> Bool {
+  required = required_platforms(check)
+  lines.size == required.size and every i in 0..required.size {
+    lines[i].platform == required[i] and lines[i].is_true_of(check, candidates, results)
+  }
+}
+
 pub spec fn Line.is_true_of(
   self,
   check: Check,
@@ -276,6 +296,10 @@ pub spec fn Standing.is_true_of(
 }
 
 pub spec fn overall_status(check: Check, candidates: [Candidate], results: [TestResult]) -> Status {
+  opaque
+
+  claim (result is :passed) == passes_everywhere(check, candidates, results)
+
   each_status = required_platforms(check).map(it => status_on(check, it, candidates, results))
   if each_status.has(:failed) { return :failed }
   if each_status.has(:reopened) { return :reopened }
@@ -287,6 +311,8 @@ pub spec fn passes_everywhere(
   candidates: [Candidate],
   results: [TestResult],
 ) -> Bool {
+  opaque
+
   every platform in required_platforms(check) {
     status_on(check, platform, candidates, results) is :passed
   }
@@ -453,4 +479,24 @@ pub proof fn added_platform_leaves_the_rest(
   claim if not added.only_on.is_empty() and not added.only_on.has(platform) {
     of(after, platform, candidates, results) == of(before, platform, candidates, results)
   }
+}
+
+// No edit turns a check that hadn't passed into one that has, whichever platforms it reopens.
+pub proof fn edit_earns_no_pass(
+  was: Check,
+  now: Check,
+  candidates: [Candidate],
+  results: [TestResult],
+) {
+  require every it in results { it.revision <= was.edits.size }
+  require (now.edits == was.edits
+      and now.areas == was.areas
+      and (every id in now.platforms { was.platforms.has(id) })
+      and every id in was.platforms { now.platforms.has(id) })
+    or (now.edits.size > was.edits.size and any platform in required_platforms(now) {
+      is_edit_on(now.edits[now.edits.size - 1], platform)
+    })
+
+  claim passes_everywhere(was, candidates, results)
+    or not passes_everywhere(now, candidates, results)
 }

@@ -80,6 +80,13 @@ pub spec fn State.has_added_result(
   added: TestResult,
 ) -> Bool {
   @saved_results(release_id, number) == before.saved_results(release_id, number) + [added]
+    and (every key: (Text, Int, Text) {
+      identical(@results.row(key), before.results.row(key))
+        or (key.0 == release_id
+          and key.1 == number
+          and @results.row(key) is some(row)
+          and row.read(private_rows.read_as(release_id)) == added)
+    })
     and every other: (Text, Int) {
       (other.0 == release_id and other.1 == number)
         or @saved_results(other.0, other.1) == before.saved_results(other.0, other.1)

@@ -77,26 +77,46 @@ pub fn uncovered_areas(
         and (any build in builds {
           build.number > 1 and ticks.is_changed(build.changed, build.narrowed, tag.id, platform)
         })
-        and every entry in entries {
-          entry.is_dropped
-            or not entry.details.areas.has(tag.id)
-            or (platform is some(id)
-              and not entry.details.platforms.is_empty()
-              and not entry.details.platforms.has(id))
-        })
+        and every entry in entries { not covers(entry, tag.id, platform) })
   }
 
-  changed = Set.of(
+  (changed, covered) = (changed_areas(builds, platform), covered_areas(entries, platform))
+  tags.filter(tag => changed.has(tag.id) and not covered.has(tag.id))
+}
+
+fn changed_areas(builds: [Build], platform: Text?) -> Set<Text> {
+  claim every area: Text {
+    result.has(area) == any build in builds {
+      build.number > 1 and ticks.is_changed(build.changed, build.narrowed, area, platform)
+    }
+  }
+
+  Set.of(
     builds
       .filter(it => it.number > 1)
       .flat_map(it => ticks.areas_on(it.changed, it.narrowed, platform))
   )
+}
+
+fn covered_areas(entries: [Entry], platform: Text?) -> Set<Text> {
+  claim every area: Text {
+    result.has(area) == any entry in entries { covers(entry, area, platform) }
+  }
+
   required = entries.filter(
     it => not it.is_dropped
       and (it.details.platforms.is_empty() or ticks.reaches(it.details.platforms, platform))
   )
-  covered = Set.of(required.flat_map(it => it.details.areas))
-  tags.filter(tag => changed.has(tag.id) and not covered.has(tag.id))
+  Set.of(required.flat_map(it => it.details.areas))
+}
+
+// A check with no platforms covers them all.
+spec fn covers(entry: Entry, area: Text, platform: Text?) -> Bool {
+  not entry.is_dropped
+    and entry.details.areas.has(area)
+    and if platform is some(id) {
+      entry.details.platforms.is_empty() or entry.details.platforms.has(id)
+    }
 }
 
 fn gap_warning(uncovered: [Text]) -> Text {
