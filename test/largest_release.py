@@ -4,6 +4,7 @@ import http.client
 import json
 import os
 import random
+import shutil
 import subprocess
 import tempfile
 import time
@@ -159,9 +160,11 @@ def run(client):
     edit_every_check(client)
 
 
-def play(scene):
-    """Runs a scene on a new server, and prints how long each kind of call took."""
+def play(scene, saved=None):
+    """Runs a scene on a new server, and prints how long each kind of call took. `saved` is a zipped store."""
     with tempfile.TemporaryDirectory() as data:
+        if saved:
+            shutil.unpack_archive(saved, data)
         settings = {"DATA": data, "ADMIN_EMAIL": LOGIN["email"], "ADMIN_PASSWORD": LOGIN["password"]}
         server = subprocess.Popen([os.environ["PROGRAM"]], env=os.environ | settings)
         try:
