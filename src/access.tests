@@ -3,6 +3,7 @@ import server/access_test { Customer }
 import server/request_search
 import server/scenarios { TestClient, anonymous }
 import server/two_worlds
+import ../share/ticks { NarrowedTick }
 import ./account { joined, signed_in }
 import ./areas
 import ./candidates
@@ -12,7 +13,7 @@ import ./main { play }
 import ./people { invited }
 import ./platforms
 import ./releases { Details }
-import ./results
+import ./results { Shown }
 import ./shipping
 import ./shop { checkout, planned_shop }
 import ./team
@@ -85,7 +86,7 @@ fn fill_in_release(manager: TestClient, id: Str, name: Str) {
     ["phone", "web", "watch"].map(it => manager.send(Server.platforms.add(id, "{name} {it}")))
   manager.send(Server.platforms.remove(id, platform_ids[2]))
 
-  details = CheckDetails { title: "{name} pays", areas: [area_id] }
+  details = CheckDetails { title: "{name} pays", areas: [area_id], platforms: platform_ids[..2] }
   check = manager.send(Server.checks.add(id, details))
   _ = manager.send(Server.checks.update(id, check, Edit.of(details, details)))
   seen = Seen.of(manager.send(Server.checklist.one(id, check)))
@@ -93,9 +94,16 @@ fn fill_in_release(manager: TestClient, id: Str, name: Str) {
 
   changed = ["mail", "search"].map(area => manager.send(Server.areas.add(id, "{name} {area}")))
   first = manager.send(Server.candidates.enter(id, 0, [], "{name} alpha"))
-  candidate = manager.send(Server.candidates.enter(id, first, changed, "{name} beta"))
+  narrowed = NarrowedTick { area_id, platforms: [platform_ids[0]] }
+  candidate =
+    manager.send(Server.candidates.enter(id, first, changed, "{name} beta", "", [narrowed]))
+  manager.send(Server.candidates.add_missed_area(id, candidate, area_id, some([platform_ids[1]])))
   manager.send(Server.candidates.add_missed_area(id, candidate, area_id))
-  _ = manager.send(Server.results.record(id, check, candidate, :pass, "{name} note"))
+  for platform in details.platforms {
+    _ = manager.send(
+      Server.results.record(id, check, candidate, :pass, "{name} note", Shown {}, platform)
+    )
+  }
 }
 
 // What a lower role may use follows `except`, so that a route that's added later is refused too.

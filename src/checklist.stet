@@ -58,9 +58,11 @@ export query list(user: User, db: State, release_id: Text) -> List<Entry> {
   })
 }
 
+// This is for the lines on a check's own screen, which it only has if it has platforms.
 export query other_failures(user: User, db: State, release_id: Text, number: Int) -> List<Verdict> {
   viewer = db.viewer(user, release_id)
-  Ledger(db, viewer).other_failures(db, viewer, db.check_of(viewer, number))
+  check = db.check_of(viewer, number)
+  if check.platforms.is_empty() { [] } else { Ledger(db, viewer).other_failures(db, viewer, check) }
 }
 
 export query one(user: User, db: State, release_id: Text, number: Int) -> Entry {

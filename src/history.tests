@@ -110,7 +110,7 @@ test "the grid has a line for each of a check's present platforms" with test_tab
       "Passed, Pass carried forward, Pass carried forward",
     ]
 
-    tab.type(css("input[type=search]"), "android")
+    tab.type(css("input[type=search]"), "checkout on android")
     expect tab.texts(css("td.wrap")) == ["Checkout on Android"]
     tab.click("Candidates")
     expect tab.texts(css(".facts a")) == ["Checkout on iOS and Android"]

@@ -208,3 +208,15 @@ test "results on two platforms that race an added platform each stay on their ow
     expect shop.statuses(checkout) == [:failed, :passed, :untested]
   })
 }
+
+test "a note stays with its platform through a reload" with test_tabs {
+  play(() => {
+    shop = mobile_shop()
+    tab = shop.open(shop.tom, "/checks/{checkout}")
+    tab.type("Note for Android", "Hangs")
+    wait(2s)
+    tab.reload()
+    wait(2s)
+    expect tab.value("Note for iOS") == "" and tab.value("Note for Android") == "Hangs"
+  })
+}

@@ -60,6 +60,7 @@ export mutation record(
   claim if succeeds {
     db.saved_check(release_id, number) is some(saved)
       and result.verdict.is_true_of(db, release_id, saved, result.verdict.platform?.id)
+      and if platform is some(id) and saved.platforms.has(id) { result.verdict.platform?.id == id }
   }
 
   viewer = db.permit(tx, release_id, :record)
@@ -145,6 +146,9 @@ fn why_stray(ledger: Ledger, recorded: TestResult) -> Text {
 
 // Says which edit keeps a result from counting on a platform, if one does.
 fn outdating_edit(ledger: Ledger, check: Check, platform: Text?, recorded: TestResult) -> Text? {
+  claim (result is none)
+    == standing.follows_edits(recorded, standing.own_edits(check.edits, platform))
+
   edits = standing.edits_on(check.edits, platform)
   if standing.survives_edits(recorded, edits) { return none }
   for index, made in edits {

@@ -6,7 +6,7 @@ import ../../src/areas { Tag }
 import ../../src/candidates
 import ../../src/checklist { Entry }
 import ../../src/releases { CandidateLabel, Summary }
-import ../../src/rows { CandidateName, Note, Platform }
+import ../../src/rows { Platform }
 import ./layout { Field }
 import ./under_test
 
@@ -30,17 +30,18 @@ pub view NewCandidateDialog(release: Summary, tags: List<Tag>, on.close) {
     if not platforms.is_empty() { @narrowed.push(NarrowedTick { area_id, platforms }) }
   }
 
-  fn enter(name: CandidateName, note: Note) {
-    number =
-      await Server.candidates.enter(release.id, @previous_number, @changed, name, note, @narrowed)
-    under_test.choose(release.id, number)
-  }
-
   <dialog.AlertDialog aria-label="Enter a candidate" class="roomy" on.close={on.close()}>
     <form
       on.submit={
         // allow(unchecked-edit): The name is only a suggestion, and replaces nothing.
-        await enter(form)
+        number = await Server.candidates.enter(
+          release.id,
+          @previous_number,
+          @changed,
+          form,
+          narrowed: @narrowed,
+        )
+        under_test.choose(release.id, number)
         on.close()
       }
     >

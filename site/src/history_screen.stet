@@ -9,7 +9,7 @@ import ../../src/history { Trail }
 import ./parts { StatusIcon }
 import ./release_layout { ReleaseLayout }
 
-// `platform` is a name, which is empty for a check that has none.
+// `platform` reads as " on iOS", and is empty for a check that has none.
 data GridRow { number: Int, title: Text, platform: Text, steps: List<PackedStep> }
 
 GridRow is fields.Fields
@@ -19,7 +19,7 @@ view HistoryScreen(id: Text) at "/releases/{id}/history" in ReleaseLayout {
   live builds = await Server.candidates.list(id)
   live table = data_table.table(
     @trails.flat_map(rows_of),
-    row => "{row.number} {row.platform}",
+    row => "{row.number}{row.platform}",
     columns(@builds),
   )
 
@@ -44,7 +44,7 @@ view HistoryScreen(id: Text) at "/releases/{id}/history" in ReleaseLayout {
     view cell(row, field) {
       if field == "title" {
         <a href="/releases/{id}/checks/{row.number}">{row.title}</a>
-        if not row.platform.is_empty() { <span class="muted">" on {row.platform}"</span> }
+        if not row.platform.is_empty() { <span class="muted">{row.platform}</span> }
       } else if field.to_int() is some(number) and row.steps.get(number - 1) is some(packed) {
         <StepCell step={steps.unpack(packed)}/>
       }
@@ -58,7 +58,7 @@ fn rows_of(trail: Trail) -> List<GridRow> {
   trail.lines.map(line => GridRow {
     number: trail.number,
     title: trail.title,
-    platform: line.platform?.name else "",
+    platform: line.platform.map(it => " on {it.name}") else "",
     steps: line.steps,
   })
 }
