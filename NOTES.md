@@ -78,5 +78,6 @@ Platforms:
 - The platform filter shows the checks that have that platform, with only its line and grouped by how they stand there, and also those that have none.
 - Beside Ship, each platform's count is of the checks that have it and no standing pass there. Checks with no platforms aren't in those counts.
 - The preview and Candidates count a reopened check once, and name its reopened platforms. The preview counts each platform's carried pass.
+- A group of the checklist that has over 200 platform lines only draws the rows near the screen, so a phone's own Find misses the rest. Search checks finds them.
 - A dropped check still keeps its platforms from being removed.
 - A release with no platforms mentions them only under Setup.

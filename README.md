@@ -1,6 +1,6 @@
 # Release Candidate Checklist
 
-A release checklist in which each new candidate build reopens only the checks that cover what it changed. A manager lists the checks and tags each with product areas, and ticks the areas that each candidate changed. Testers record passes and failures against a named candidate. The team sees which passes still stand, which checks need repeating, and which candidate reopened each. The manager ships once every pass stands.
+A release checklist in which each new candidate build reopens only the checks that cover what it changed. A manager lists the checks and tags each with product areas, and ticks the areas that each candidate changed. Testers record passes and failures against a named candidate. The team sees which passes still stand, which checks need repeating, and which candidate reopened each. The manager ships once every pass stands. If a release has platforms, such as iOS and Android, a check can need its own pass on each, and a candidate's change can be narrowed to some of them.
 
     ADMIN_EMAIL=you@example.com ADMIN_PASSWORD=a-long-password stet run --watch
 
@@ -9,64 +9,67 @@ That needs Node 22.15 or later, and prints the mail that it would send. Open htt
 NOTES.md has the rules, and the questions that the brief left open.
 
 ## What's proved
-`stet prove` shows these for any list of candidates, edits and results:
+`stet prove` shows these for any list of candidates, edits and results. If a check has platforms, what's said of the check holds for each of them, by that platform's own results, the edits that reopened it and the areas that changed on it.
 - A check counts as passed exactly when it has a pass that no later candidate's changes touch and no edit has outdated, and no uncleared failure that's just as current.
 - A check never counts as passed if a candidate has changed one of its areas since it was last tested, and a candidate that changes none of them leaves it just as it stood.
 - Once an edit has reopened a check, it only counts as passed with a pass of the edited check, on the candidate that was then the newest or a later one. If all its results are from before the edit, it needs repeating, and with none it's untested.
 - A failure that's still current keeps its check failing until there's a pass whose screen had it. Passes that were saved before the app kept track of that clear every earlier failure, as they did then.
 - Passes on older candidates never hide a failure on the newest.
+- A check with platforms is failing if any of them is. Otherwise it needs repeating if any does, or else is untested if any is. It's only passed with a pass that names each of them.
+- A result on one platform never changes how its check stands on another, and nor does an edit that only adds another.
+- A result counts on a platform only if its check had that when it was saved, and it names that platform or is a failure that names none.
 - The candidate that's picked as having reopened a check is the first to change its areas after its newest result.
 - The result that's picked for a failing check is its last open failure, and for any other it's the last on the newest tested candidate. A passed check's is never one that an edit outdated.
 - The preview's forecast for a check, that it's reopened or that its pass carries forward, is what the new candidate then does to it, if nothing else has changed meanwhile.
-- The areas that are picked for the warning beside Ship are just those that a candidate after the first changed and that no check covers, leaving out dropped ones.
+- The areas that are picked for the warning beside Ship are just those that a candidate after the first changed and that no check covers, leaving out dropped ones. The same goes for those that are picked for each platform, where a check with no platforms covers them all.
 
 It shows these of the server's queries and mutations:
-- A result is taken exactly when it comes from the team of an open release, for a candidate that exists and a check that hasn't been dropped, with a note if it's a failure, and doesn't say that its screen showed more than is saved.
-- It's saved with the check, candidate, outcome and note that were sent, and how many results its screen had, under the sender's account and present name. It goes after that check's earlier results, whatever the clock says, and no other check's results change. Reading a check's results finds them all, in that order.
-- A release ships exactly when it's open, its manager names its newest candidate, and it has checks that all have a standing pass, leaving out dropped ones.
-- A new check or candidate is saved with just the areas that were ticked, and ticking a missed area adds just that one to the candidate.
-- An edit is saved as reopening its check exactly when it changes the areas, or changes the title or steps without "Wording only". It's saved with its editor's name and the newest candidate.
+- A result is taken exactly when it comes from the team of an open release, for a candidate that exists and a check that hasn't been dropped, with a note if it's a failure and no platform that the release lacks, and doesn't say that its screen showed more than is saved.
+- It's saved with the check, candidate, platform, outcome and note that were sent, how many results its screen had and which platforms its check had, under the sender's account and present name. It goes after that check's earlier results, whatever the clock says, and no other check's results change. Reading a check's results finds them all, in that order.
+- A release ships exactly when it's open, its manager names its newest candidate, and it has checks that all have a standing pass on each of their platforms, leaving out dropped ones.
+- A new check or candidate is saved with just the areas and platforms that were ticked. Ticking a missed area or widening a tick adds just that area to the candidate, on just the platforms that were asked for.
+- An edit is saved as reopening its check exactly when it changes the areas or the platforms, or changes the title or steps without "Wording only". If it only adds platforms to a check that has some, it reopens just those, and otherwise the whole check. It's saved with its editor's name and the newest candidate.
 - A new check never takes another's number. Adding, editing, dropping or restoring a check changes no other, and the last two change nothing else in it.
-- The checklist has every check, each with its true status, and the note, tester and candidate of the result that's picked. A reopened check's reason names the candidate that reopened it, or else whose edit did.
+- The checklist has every check with its true status, and a line for each of its platforms. Each has its own status, and the note, tester and candidate of the result that's picked. A reopened check's reason names the candidate that reopened it, or else whose edit did.
 - A release's totals count those statuses, and show every check as passed exactly when shipping would agree.
-- The history has each check's status at each candidate, and whether that candidate or an edit reopened it. A check's list of results has them all, and marks just those that an edit or a later candidate's changes have outdated.
+- The history has each check's status at each candidate, on each of its present platforms, and whether that candidate or an edit reopened it. A check's list of results has them all, and marks just those that count on none of its platforms, since they never did or an edit or a later candidate's changes have outdated them.
 - The checklist, the totals, the history and each check's results are sent to just those who may see the release.
 - A request to enable an account only succeeds for an admin.
 - The permission checks let just those whom NOTES.md names see a release, record on it, manage it, shelve it or hand it over. They give a stranger the same refusal whether or not it exists, and it's never in a stranger's list of releases.
 
 And it shows that no mutation can break these, which are also checked on every save:
-- Only a release's manager ships it, only as its newest candidate, and only if it has checks and all of them, apart from dropped ones, have a standing pass.
-- Once it has shipped, its details, team, areas, checks, candidates and results never change. The same goes while it's shelved, except that it can be resumed or handed over.
-- Only its manager changes a release or its areas, checks and candidates. An admin can only hand it over, which takes nobody off its team, and adds only the new manager.
-- A result is recorded by someone on the team, under their own account, for a candidate that exists and a check that hasn't been dropped. It goes after that check's earlier ones. It's never changed or removed, and nor is a line of the activity.
-- No edit to a check turns it from not passed to passed. Its edits are never forgotten, and its areas never change without one.
-- No check or candidate is erased, a candidate is never renamed and never loses a tick, and an area that's in use isn't removed.
+- Only a release's manager ships it, only as its newest candidate, and only if it has checks and all of them, apart from dropped ones, have a standing pass on each of their platforms.
+- Once it has shipped, its details, team, areas, platforms, checks, candidates and results never change. The same goes while it's shelved, except that it can be resumed or handed over.
+- Only its manager changes a release or its areas, platforms, checks and candidates. An admin can only hand it over, which takes nobody off its team, and adds only the new manager.
+- A result is recorded by someone on the team, under their own account, for a candidate that exists and a check that hasn't been dropped. Any platform that it names is the release's. It goes after that check's earlier ones. It's never changed or removed, and nor is a line of the activity.
+- No edit to a check turns it from not passed to passed. Its edits are never forgotten, and its areas and platforms never change without one.
+- No check or candidate is erased, a candidate is never renamed and never loses a tick or has one narrowed, and an area that's in use isn't removed.
 - Only a manager or an admin sets someone else's name, and no rename changes who a result says recorded it.
 
 ### Where the proofs stop
 - They begin with a call's arguments and its caller, and end with its result. Signing in, the network, the disk and the page are outside them, apart from the preview's forecast and the choice of areas to warn of.
-- They go by the areas that a check covers now, and those that are ticked on each candidate. They take the manager's word for "Wording only", and a call's word for what its screen showed.
+- They go by the areas that a check covers now, and those that are ticked on each candidate. If a check has lost its last platform, its old results are kept from counting by that edit, and not by their platforms. They take the manager's word for "Wording only", and a call's word for what its screen showed.
 - They say nothing of how long a call takes, or of one that panics or whose save fails, as on a full disk.
 - They take the word of Stet's store for how it keeps and walks rows.
 - The last list is about this build's changes, and not about rows that another build saved. An edit that an earlier build saved reopens nothing.
 
 ## What's checked at run time
 These are checked on every save, and on the stored rows when a build with new rules starts. A change that broke one would be refused.
-- Every tag names one of its release's areas.
+- Every tag names one of its release's areas or platforms.
 - Checks and candidates are numbered from 1, with no gaps. The proofs about the history and about candidates' names rest on this, and it's proved that the check is enough for them.
 
-Every save is also refused if a new name or a new teammate would give a team two names that read the same.
+Every save is also refused if a new name or a new teammate would give a team two names that read the same, or if it would rename a platform or remove one that a check, a narrowed tick or a result names.
 
 ## What's only tested
-- That the page sends the candidate that the tester's screen named, and what it showed of the check, through live updates, reloads and slow or lost requests, and that a result is saved once through a crash.
-- That each screen draws what it was sent, and that the preview adds up its forecasts.
-- The rest of the wording: which areas a reason names, that a failure was cleared without a fix, why a listed result no longer counts, what a tester is told of a pass that falls short, a row's other open failures, and the activity.
+- That the page sends the candidate that the tester's screen named, the platform whose button was pressed, and what it showed of the check, through live updates, reloads and slow or lost requests, and that a result is saved once through a crash.
+- That each screen draws what it was sent, that the preview adds up its forecasts, and that the warning beside Ship puts its lists together. So are the platform filter and each platform's count of checks to go.
+- The rest of the wording: which areas a reason names, the name that's shown for a platform, that a failure was cleared without a fix, why a listed result no longer counts, what a tester is told of a result that falls short, a row's other open failures, and the activity.
 - That allowed actions other than recording and shipping succeed, that an edit or a copy saves what was asked for, and that someone's list has all their releases.
 - That the activity keeps its authors' names, that a name which reads as another's is refused, and so is an edit or a drop from a screen that's out of date.
 - That no reply tells an outsider about a release or its failures. Its tables can only be read after a permission check, but what each query and mutation then sends is tested.
 - That no request panics, and that calls which arrive together take effect one at a time.
 
-src/model.tests compares the whole server with a plain model, on generated steps. `stet test --scripts` runs all the tests, and also fills the built server to its limits and times each call. src/layout.tests needs Chromium.
+src/model.tests compares the whole server with a plain model, on generated steps. `stet test --scripts` runs all the tests, and also fills the built server to its limits, with platforms and without, and times each call. test/before_platforms.py opens a small store that the build before platforms wrote. src/layout.tests needs Chromium.
 
 ## Reading the code
 Start with src/rows.stet for the data, src/standing.stet for when a pass stands, src/rules.stet for what every change has to obey, and src/access.stet for who may do what. The files that end in _claims.stet spell out what the claims mean, and never run. Most other files in src/ export what the screens in site/src/ call.
@@ -74,7 +77,7 @@ Start with src/rows.stet for the data, src/standing.stet for when a pass stands,
 The page uses Stet's look, data table, dialogs, menus, toasts, tooltips and MultiSelect. It leaves out these parts:
 - Tabs, since a release's screens are links with their own addresses.
 - The data table for the main checklist, whose rows are a sentence and buttons and not columns.
-- MultiSelect for areas, since the manager has to see those that she hasn't ticked.
+- MultiSelect for areas and platforms, since the manager has to see those that she hasn't ticked.
 - RelativeTime in the activity, since only a mouse can get the exact time from it.
 - Sortable lists, since checks are grouped by how they stand.
 
