@@ -70,6 +70,10 @@ fn set_up_team(name: Str) -> Customer {
   id = manager.send(Server.releases.start(Details { name: "{name} 1.0" }))
   manager.send(Server.team.add(id, [tester_id, leaver_id]))
   fill_in_release(manager, id, name)
+  for fault in ["crash", "hang"] {
+    _ = tester.send(Server.results.record(id, 1, 2, :failure, "{name} {fault}"))
+  }
+
   Customer {
     people: [copy manager, copy tester],
     refused: [(tester, only_for_managers)],

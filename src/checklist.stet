@@ -60,6 +60,10 @@ export query list(user: User, db: State, release_id: Text) -> List<Entry> {
 
 // This is for the lines on a check's own screen, which it only has if it has platforms.
 export query other_failures(user: User, db: State, release_id: Text, number: Int) -> List<Verdict> {
+  claim succeeds
+    == (db.may_see(user.id, user.role, release_id)
+      and db.saved_check(release_id, number) is not none)
+
   viewer = db.viewer(user, release_id)
   check = db.check_of(viewer, number)
   if check.platforms.is_empty() { [] } else { Ledger(db, viewer).other_failures(db, viewer, check) }
