@@ -70,10 +70,17 @@ fn set_up_team(name: Str) -> Customer {
   id = manager.send(Server.releases.start(Details { name: "{name} 1.0" }))
   manager.send(Server.team.add(id, [tester_id, leaver_id]))
   fill_in_release(manager, id, name)
+
+  // This check has several open failures to show, and is dropped so that the release can still
+  // ship.
+  failing = manager.send(Server.checks.add(id, manager.send(Server.checklist.one(id, 1)).details))
   for fault in ["crash", "hang"] {
-    _ = tester.send(Server.results.record(id, 1, 2, :failure, "{name} {fault}"))
+    _ = tester.send(Server.results.record(id, failing, 2, :failure, "{name} {fault}"))
   }
 
+  _ = tester.send(Server.checklist.other_failures(id, failing))
+  seen = Seen.of(manager.send(Server.checklist.one(id, failing)))
+  manager.send(Server.checks.set_dropped(id, failing, seen, true))
   Customer {
     people: [copy manager, copy tester],
     refused: [(tester, only_for_managers)],
