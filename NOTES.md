@@ -36,6 +36,11 @@ Shipping:
 - Nothing about a release changes once it has shipped.
 - A shelved release can be resumed or handed over, and takes no other changes.
 
+Email:
+- Entering a candidate never fails or waits because of mail, and a refused candidate sends none.
+- An email lists only checks that its candidate reopened.
+- An email about a release only goes to someone who is on its team, and isn't disabled, when it's sent.
+
 ## Other rules
 - A browser tab keeps sending results to the candidate that it first showed, even after a reload, until its tester switches or enters a candidate there. A tester may also choose an older one.
 - A failure needs a note, and a pass doesn't.
@@ -68,7 +73,8 @@ Shipping:
 - A target date that has passed is shown in red, and stops nothing.
 
 Platforms:
-- The manager ticks the platforms that a check must pass on. Each then stands by the rules above, on its own results, and is untested without any. The check is failing if any platform is. Otherwise it needs repeating if any does, or else is untested if any is, or else is passed. The totals, a tester's "for you" count and shipping go by that.
+- The manager ticks the platforms that a check must pass on. Each then stands by the rules above, on its own results, and is untested without any. The check is failing if any platform is. Otherwise it needs repeating if any does, or else is untested if any is, or else is passed. The totals and shipping go by that.
+- A tester's "for you" count has each of his checks that's untested or needs repeating on any platform, even if it's failing on another.
 - A ticked area changed on every platform, even those named later, unless its tick is narrowed to one or more. A tick that's narrowed to all of the present ones doesn't take in later ones. Any tick reopens the checks that cover it and have no platforms.
 - A missed area can be added on one platform or on all. A narrowed tick can be widened by a platform or to all, and then reads as if it had always been so. Once it's on all, it names none.
 - Adding a platform to a check that has some is a reopening edit for that platform alone. Taking one off, or giving a check its first, is one for the whole check. "Wording only" excuses neither.
@@ -81,3 +87,13 @@ Platforms:
 - A group of the checklist that has over 200 platform lines only draws the rows near the screen, so a phone's own Find misses the rest. Search checks finds them.
 - A dropped check still keeps its platforms from being removed.
 - A release with no platforms mentions them only under Setup.
+
+Email:
+- Entering a candidate emails the checks that it reopens, as the preview counts them. Each goes to its assigned tester. If it's anyone's, each reopened platform goes to whoever recorded the pass or failure that it was showing. That includes one that an edit had already outdated.
+- A person gets one email for the candidate, with all of theirs. Someone with none gets no email, and nor does the manager who entered it.
+- If a check would go to that manager, or to someone who is disabled or has left the team, nobody is emailed about it. But a check that's assigned to someone who has left is anyone's.
+- The subject reads "Shop 4.2: RC2 reopens 2 of your checks", and counts a check once. A tab or a line break in a name is a space there.
+- The text lists the checks in the order that they were added, with just that person's reopened platforms, as in "Checkout on iOS". It also has the areas that changed, any notes for testers, and a link to the checklist.
+- An email tells of things as they were when its candidate was entered, even if it goes out after a retest, a rename or shipping. An edit, a missed area or a widened tick sends nothing.
+- If the relay is down or refuses an email, it's tried about every ten minutes until it goes, however long that takes and through restarts. A crash just as the relay takes one can send it twice, with the same Message-ID.
+- A candidate that's entered while the site isn't set up to send mail never sends any, even once it is. Emails that were already waiting go then.
