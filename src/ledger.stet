@@ -131,7 +131,7 @@ pub fn Ledger.overlap(self, check: Check, platform: Text?, number: Int) -> Text 
 }
 
 // How many checks have each status, leaving out dropped ones. `mine` counts those that are waiting
-// for the viewer to run them.
+// for the viewer to run them on some platform.
 pub data Progress {
   total: Int = 0,
   passed: Int = 0,
@@ -164,16 +164,17 @@ pub fn Ledger.progress(self, db: State, viewer: Viewer) -> Progress {
     }
 
     if check.is_dropped { continue }
-    status = standing.overall(check, @candidates, db.results_of(viewer, check.number))
+    each_status = standing.by_platform(check, @candidates, db.results_of(viewer, check.number))
     progress.total += 1
-    match status {
+    match statuses.worst(each_status) {
       :passed => progress.passed += 1
       :untested => progress.untested += 1
       :reopened => progress.reopened += 1
       :failed => progress.failed += 1
     }
 
-    if check.tester_id == viewer.user_id and status is :untested | :reopened { progress.mine += 1 }
+    is_waiting = each_status.any(it => it is :untested | :reopened)
+    if check.tester_id == viewer.user_id and is_waiting { progress.mine += 1 }
   }
 
   progress

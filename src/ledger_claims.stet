@@ -85,7 +85,13 @@ pub spec fn Progress.counts(
     and @untested == required.count(it => saved_status(db, release_id, it) is :untested)
     and @reopened == required.count(it => saved_status(db, release_id, it) is :reopened)
     and @failed == required.count(it => saved_status(db, release_id, it) is :failed)
-    and @mine == required.count(
-      it => it.tester_id == user_id and saved_status(db, release_id, it) is :untested | :reopened
-    )
+    and @mine == required.count(it => it.tester_id == user_id and is_waiting(db, release_id, it))
+}
+
+spec fn is_waiting(db: State, release_id: Str, check: Check) -> Bool {
+  (candidates, results) =
+    (db.saved_candidates(release_id), db.saved_results(release_id, check.number))
+  any platform in standing.required_platforms(check) {
+    standing.status_on(check, platform, candidates, results) is :untested | :reopened
+  }
 }

@@ -77,6 +77,7 @@ data ModelCheck {
   ],
   on_screen: Shown = Shown {},
   is_dropped: Bool = false,
+  is_toms: Bool = false,
 }
 
 fn ModelCheck.present_lines(self) -> List<ModelLine> {
@@ -228,7 +229,10 @@ fn take_step(shop: Shop, edit model: Model, step: Step) {
 
       if not is_wording_only { model.reopen(which) }
     }
-    :reassign(which) => shop.edit_check(Int(which) + 1, it => { it.tester_id = shop.tom_id })
+    :reassign(which) => {
+      shop.edit_check(Int(which) + 1, it => { it.tester_id = shop.tom_id })
+      model.checks[Int(which)].is_toms = true
+    }
     :drop_or_restore(which) => {
       edit check = model.checks[Int(which)]
       check.is_dropped = not check.is_dropped
@@ -272,6 +276,10 @@ fn compare(shop: Shop, model: Model) {
     == model.checks.filter(it => not it.is_dropped).map(it => model.line_statuses(it))
   progress = shop.tom.send(Server.releases.one(shop.id)).progress
   expect (progress.passed, progress.total) == (required.count(it => it is :passed), required.size)
+  expect progress.mine == model.checks.count(check => {
+    is_waiting = model.line_statuses(check).any(it => it is :untested | :reopened)
+    check.is_toms and not check.is_dropped and is_waiting
+  })
 }
 
 fn Model.required_statuses(self) -> List<Status> {
@@ -320,7 +328,7 @@ fn play_steps(steps: [Step]) {
     for _ in 0..2 { shop.enter_candidate("") }
     var model = Model {
       checks: [
-        ModelCheck { covered: [:cart, :payments] },
+        ModelCheck { covered: [:cart, :payments], is_toms: true },
         ModelCheck { covered: [:payments] },
         ModelCheck { covered: [:search] },
       ],

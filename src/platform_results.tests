@@ -220,3 +220,29 @@ test "a note stays with its platform through a reload" with test_tabs {
     expect tab.value("Note for iOS") == "" and tab.value("Note for Android") == "Hangs"
   })
 }
+
+test "a check is for its tester while any platform awaits him, though another is failing"
+    with test_tabs {
+  play(() => {
+    shop = mobile_shop()
+    shop.edit_check(checkout, it => { it.tester_id = shop.tom_id })
+    shop.fail_on(checkout, 1, "Android")
+    tab = shop.tom.open_tab("/")
+    expect not tab.screen().contains("for you")
+
+    // Web is then untested, and iOS needs repeating. The check counts once.
+    shop.set_platforms(checkout, "iOS Android Web")
+    tab.reload()
+    expect tab.is_visible("1 for you")
+    shop.enter_candidate("", narrowed: ["Cart iOS"])
+    tab.reload()
+    expect tab.is_visible("1 for you")
+
+    shop.pass_on(checkout, 2, "Web")
+    tab.reload()
+    expect tab.is_visible("1 for you") and shop.status(checkout) is :failed
+    shop.pass_on(checkout, 2, "iOS")
+    tab.reload()
+    expect not tab.screen().contains("for you")
+  })
+}

@@ -30,7 +30,15 @@ pub fn of(
 pub fn overall(check: Check, candidates: [Candidate], results: [TestResult]) -> Status {
   claim result == overall_status(check, candidates, results)
 
-  statuses.worst(lines(check, candidates, results).map(line => line.standing().to_status()))
+  statuses.worst(by_platform(check, candidates, results))
+}
+
+// Returns the status of each of the check's lines.
+pub fn by_platform(check: Check, candidates: [Candidate], results: [TestResult]) -> List<Status> {
+  claim result == required_platforms(check).map(it => status_on(check, it, candidates, results))
+  claim statuses.worst(result) == overall_status(check, candidates, results)
+
+  lines(check, candidates, results).map(line => line.standing().to_status())
 }
 
 fn Standing.to_status(self) -> Status {
