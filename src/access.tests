@@ -32,6 +32,35 @@ test "each route keeps teams apart" with scenarios {
   ])
 }
 
+// The tests that find their own calls only leave a note when they can't make one, so this makes
+// sure of those that have slipped out before.
+test "nobody outside the team enters a candidate, drops a check or adds a missed area"
+    with scenarios {
+  play(() => {
+    shop = planned_shop()
+    for _ in 0..2 { shop.enter_candidate("") }
+    ((max, _), (sam, sam_id)) = (invited("Max", :manager), invited("Sam"))
+    max.send(Server.team.add(max.send(Server.releases.start(Details { name: "Blog" })), [sam_id]))
+
+    entering = Server.candidates.enter(shop.id, 2, [], "RC3")
+    dropping = Server.checks.set_dropped(shop.id, checkout, Seen.of(shop.entry(checkout)), true)
+    ticking = Server.candidates.add_missed_area(shop.id, 2, shop.area_ids("Cart")[0])
+    for outsider in [sam, max, joined("eve")] {
+      expect outsider.send(entering) fails e and e.kind is :not_found
+      expect outsider.send(dropping) fails e and e.kind is :not_found
+      expect outsider.send(ticking) fails e and e.kind is :not_found
+    }
+
+    expect shop.mia.send(Server.candidates.list(shop.id)).map(it => it.changed.size) == [0, 0]
+    expect not shop.entry(checkout).is_dropped
+
+    // There was nothing wrong with the calls but who sent them.
+    shop.mia.send(dropping)
+    shop.mia.send(ticking)
+    expect shop.mia.send(entering) == 3
+  })
+}
+
 // The proofs say nothing of a call that panics, and some rules are only checked on saving.
 test "no request breaks a rule or panics" (seed: SearchSeed) with scenarios {
   set_time_limit(10m)
@@ -62,7 +91,8 @@ fn set_up_search(name: Str) -> Customer {
   Customer { people: [manager, deputy], staff: [signed_in("admin")] }
 }
 
-// This is called for each of two teams, on one server.
+// This is called for each of two teams, on one server. Only the manager sends anything, since a
+// call that works once is only tried by those whom the set-up has finished with.
 fn set_up_team(name: Str) -> Customer {
   ((manager, _), (tester, tester_id)) = (invited(name, :manager), invited("tester-{name}"))
   (leaver, leaver_id) = invited("left-{name}")
@@ -75,10 +105,10 @@ fn set_up_team(name: Str) -> Customer {
   // ship.
   failing = manager.send(Server.checks.add(id, manager.send(Server.checklist.one(id, 1)).details))
   for fault in ["crash", "hang"] {
-    _ = tester.send(Server.results.record(id, failing, 2, :failure, "{name} {fault}"))
+    _ = manager.send(Server.results.record(id, failing, 2, :failure, "{name} {fault}"))
   }
 
-  _ = tester.send(Server.checklist.other_failures(id, failing))
+  _ = manager.send(Server.checklist.other_failures(id, failing))
   seen = Seen.of(manager.send(Server.checklist.one(id, failing)))
   manager.send(Server.checks.set_dropped(id, failing, seen, true))
   Customer {
@@ -174,8 +204,9 @@ test "someone who has left the team can't tell whether a check has since failed"
   set_time_limit(5m)
   two_worlds.run(play, worlds => {
     shop = planned_shop()
-    shop.enter_candidate("")
+    for _ in 0..2 { shop.enter_candidate("") }
     shop.pass([checkout], 1)
+    (seen, cart) = (Seen.of(shop.entry(checkout)), shop.area_ids("Cart")[0])
     shop.mia.send(Server.team.remove(shop.id, shop.tom_id))
     _ = worlds.secretly_either(
       owner: shop.mia,
@@ -183,6 +214,10 @@ test "someone who has left the team can't tell whether a check has since failed"
       () => shop.mia.post_call(Server.results.record(shop.id, checkout, 1, :pass)),
       () => shop.mia.post_call(Server.results.record(shop.id, checkout, 1, :failure, "Leaks")),
     )
+
+    // The test can't guess these calls' arguments.
+    _ = shop.tom.post_call(Server.checks.set_dropped(shop.id, checkout, seen, true))
+    _ = shop.tom.post_call(Server.candidates.add_missed_area(shop.id, 2, cart))
   })
 }
 
