@@ -5,6 +5,7 @@ import ../share/ticks { NarrowedTick, NarrowedTo }
 import ../share/wording
 import ./areas
 import ./platforms
+import ./repeat_mail
 import ./rows { Area, Candidate, CandidateName, CandidateNumber, Note, Platform }
 import ./spelling
 import ./state { State, Viewer }
@@ -103,14 +104,11 @@ export mutation enter(
   }
 
   db.add_candidate(viewer, candidate)
-  changes = if number == 1 {
-    ""
-  } else {
-    names = tick_names(db.areas_of(viewer), viewer.release.platforms, candidate)
-    ", which changed {wording.listed(names) else "no areas"}"
-  }
-
-  db.log(edit tx, viewer, "entered {name}{changes}")
+  names = tick_names(db.areas_of(viewer), viewer.release.platforms, candidate)
+  changes = wording.listed(names) else "no areas"
+  remark = if number == 1 { "" } else { ", which changed {changes}" }
+  db.log(edit tx, viewer, "entered {name}{remark}")
+  repeat_mail.queue(db, edit tx, viewer, candidate, changes)
   number
 }
 

@@ -12,6 +12,7 @@ import ./checks
 import ./history
 import ./people
 import ./platforms
+import ./repeat_mail
 import ./reset
 import ./results
 import ./shipping
@@ -44,6 +45,7 @@ pub fn add(edit router: backend.Router) {
   backend.add_sign_out(edit router, database)
   router.background(() => account_mail.send_codes(database))
   router.background(() => account_mail.send_links(database))
+  router.background(() => repeat_mail.send_queued())
 }
 
 // Says who sent each request.

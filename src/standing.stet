@@ -95,6 +95,15 @@ pub fn Line.standing(self) -> Standing {
   given(@changes, @edits, @results)
 }
 
+// Returns the result that it was showing until this candidate reopened it, or none if that didn't.
+pub fn Line.shown_until(self, number: Int) -> TestResult? {
+  if not (@standing() is :reopened(_, by) and by == number) { return none }
+  match given(@changes.filter(it => it != number), @edits, @results) {
+    :passed(shown) | :failed(shown) | :reopened(shown, _) | :edited(shown, _) => shown
+    :untested => panic("only a line with results is reopened")
+  }
+}
+
 // The last to be recorded comes first.
 pub fn Line.open_failures(self) -> List<TestResult> {
   open_failures(@edits, @results, unchanged_since(@changes)).map(at => copy @results[at])

@@ -1,0 +1,196 @@
+// The emails that a new candidate sends.
+import test_tabs { css }
+import server/scenarios { Checkpoint, TestClient, checkpoint, wait }
+import ./candidates
+import ./main { play }
+import ./people { invited }
+import ./releases
+import ./results
+import ./rows { Outcome }
+import ./shop { Shop, checkout, empty_shop, filters, refunds, titles }
+import ./team
+import ./areas
+
+with scenarios
+
+// `since` is from just before RC1.
+data Team { shop: Shop, una: TestClient, una_id: Text, since: Checkpoint }
+
+// Checkout is on iOS and Android, and only Refunds is assigned, to Tom. On RC1 he has passed
+// Checkout on iOS, and Una has passed the rest.
+fn tested_shop() -> Team {
+  (shop, (una, una_id)) = (empty_shop(), invited("Una"))
+  shop.mia.send(Server.team.add(shop.id, [una_id]))
+  for name in ["Cart", "Payments", "Search"] { _ = shop.mia.send(Server.areas.add(shop.id, name)) }
+  shop.add_platforms("iOS Android")
+  shop.add_check("Checkout", "Cart Payments", on: "iOS Android")
+  shop.add_check("Refunds", "Payments", tester_id: shop.tom_id)
+  shop.add_check("Filters", "Search")
+
+  since = checkpoint()
+  shop.enter_candidate("")
+  shop.pass_on(checkout, 1, "iOS")
+  record(shop, una, checkout, on: "Android")
+  for number in [refunds, filters] { record(shop, una, number) }
+  Team { shop, una, una_id, since }
+}
+
+fn record(
+  shop: Shop,
+  tester: TestClient,
+  number: Int,
+  outcome: Outcome = :pass,
+  on: Str = "",
+  candidate: Int = 1,
+) {
+  (shown, platform) = (shop.shown(number), shop.platform_ids(on).first())
+  _ = tester.send(
+    Server.results.record(shop.id, number, candidate, outcome, "Seen.", shown, platform)
+  )
+}
+
+// Returns whom each email so far went to and the checks that it lists, as in "tom: Cart; Refunds".
+pub fn mailed(since: Checkpoint) -> List<Text> {
+  wait(5s)
+  var found = List<Text>()
+  for sent in since.outgoing_calls("MAIL") {
+    listed = sent.body.lines().filter_map(line => line.strip_prefix("- "))
+    found.push("{sent.header("to").trim().replace("<", "").cut('@').0}: {listed.join("; ")}")
+  }
+
+  found.sorted()
+}
+
+fn Team.mailed(self) -> List<Text> { mailed(@since) }
+
+// Returns the subject and the text of the one email that someone has had.
+fn Team.only_email(self, name: Str) -> (Text, Text) {
+  all = @since.outgoing_calls("MAIL {name}@example.com")
+  expect all.size == 1
+  (all[0].header("subject"), all[0].body.lines().join("\n"))
+}
+
+test "each tester is emailed what the candidate reopened of theirs, and only once" with test_tabs {
+  play(() => {
+    team = tested_shop()
+    shop = team.shop
+    expect team.mailed() == []
+    tab = shop.open(shop.mia)
+    tab.click("New candidate")
+    tab.click(test_tabs.role(:checkbox, "Payments"))
+    tab.type("Notes for testers (optional)", "Build 812")
+    expect tab.texts(css(".preview li")) == ["Checkout on iOS and Android", "Refunds"]
+    tab.click("Enter candidate")
+    expect team.mailed() == ["tom: Checkout on iOS; Refunds", "una: Checkout on Android"]
+
+    (subject, text) = team.only_email("tom")
+    expect subject == "Shop 4.2: RC2 reopens 2 of your checks"
+    expect text == """
+      RC2 changed Payments. Please repeat:
+
+      - Checkout on iOS
+      - Refunds
+
+      Notes for testers:
+      Build 812
+
+      Open the checklist:
+      https://app.example/releases/{shop.id}
+      """
+
+    (her_subject, her_text) = team.only_email("una")
+    expect her_subject == "Shop 4.2: RC2 reopens 1 of your checks"
+    expect her_text == text.replace("iOS\n- Refunds", "Android")
+    (_, some(path)) = her_text.cut_text("https://app.example") else panic("there's no link")
+    expect titles(team.una.open_tab(path), "Needs repeating") == ["Checkout", "Refunds"]
+
+    shop.enter_candidate("Payments")
+    expect team.mailed().size == 2
+  })
+}
+
+test "a narrowed tick is mailed to its platform's tester, and later changes send nothing" {
+  play(() => {
+    team = tested_shop()
+    shop = team.shop
+    shop.enter_candidate("", narrowed: ["Cart Android"])
+    expect team.mailed() == ["una: Checkout on Android"]
+    expect team.only_email("una").1 == """
+      RC2 changed Cart (Android). Please repeat:
+
+      - Checkout on Android
+
+      Open the checklist:
+      https://app.example/releases/{shop.id}
+      """
+
+    ios = some(shop.platform_ids("iOS"))
+    shop.mia.send(Server.candidates.add_missed_area(shop.id, 2, shop.area_ids("Cart")[0], ios))
+    shop.mia.send(Server.candidates.add_missed_area(shop.id, 2, shop.area_ids("Search")[0]))
+    shop.edit_check(refunds, it => { it.steps = "Refund twice." })
+    expect shop.mia.send(Server.releases.one(shop.id)).progress.reopened == 3
+    expect team.mailed() == ["una: Checkout on Android"]
+  })
+}
+
+test "an assigned check goes whole to its tester, and counts once" {
+  play(() => {
+    team = tested_shop()
+    team.shop.edit_check(checkout, it => { it.tester_id = team.una_id })
+    team.shop.enter_candidate("Cart Search")
+    expect team.mailed() == ["una: Checkout on iOS and Android; Filters"]
+    (subject, text) = team.only_email("una")
+    expect subject == "Shop 4.2: RC2 reopens 2 of your checks"
+    expect text.starts_with("RC2 changed Cart and Search.")
+  })
+}
+
+test "a failure goes to whoever found it, and the manager and a dropped check send nothing" {
+  play(() => {
+    team = tested_shop()
+    shop = team.shop
+    shop.fail_check(filters, 1)
+    record(shop, shop.mia, checkout, on: "iOS")
+    shop.set_dropped(refunds, true)
+    shop.enter_candidate("Payments Search")
+    expect team.mailed() == ["tom: Filters", "una: Checkout on Android"]
+  })
+}
+
+test "a check that's still failing is mailed for the platform that was reopened" with test_tabs {
+  play(() => {
+    team = tested_shop()
+    shop = team.shop
+    shop.edit_check(checkout, it => { it.tester_id = shop.tom_id })
+    record(shop, team.una, checkout, :failure, on: "Android")
+    shop.enter_candidate("", narrowed: ["Cart iOS"])
+    expect shop.status(checkout) is :failed
+    expect team.mailed() == ["tom: Checkout on iOS"]
+    expect shop.tom.open_tab("/").is_visible("1 for you")
+    shop.pass_on(checkout, 2, "iOS")
+    expect shop.tom.send(Server.releases.one(shop.id)).progress.mine == 0
+  })
+}
+
+// Once it's reopened, the row tells of Una's pass, since that's on the newest candidate.
+test "a check goes by the failure that it was showing, and not by its newest result" {
+  play(() => {
+    team = tested_shop()
+    shop = team.shop
+    shop.enter_candidate("")
+    record(shop, team.una, filters, candidate: 2)
+    shop.fail_check(filters, 1)
+    shop.enter_candidate("Search")
+    expect team.mailed() == ["tom: Filters"]
+  })
+}
+
+test "a check that only an edit had reopened is mailed, and an untested one isn't" {
+  play(() => {
+    team = tested_shop()
+    team.shop.edit_check(filters, it => { it.steps = "Sort by price." })
+    team.shop.add_check("Typos", "Search", tester_id: team.shop.tom_id)
+    team.shop.enter_candidate("Search")
+    expect team.mailed() == ["una: Filters"]
+  })
+}
