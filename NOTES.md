@@ -95,5 +95,5 @@ Email:
 - The subject reads "Shop 4.2: RC2 reopens 2 of your checks", and counts a check once. A tab or a line break in a name is a space there.
 - The text lists the checks in the order that they were added, with just that person's reopened platforms, as in "Checkout on iOS". It also has the areas that changed, any notes for testers, and a link to the checklist.
 - An email tells of things as they were when its candidate was entered, even if it goes out after a retest, a rename or shipping. An edit, a missed area or a widened tick sends nothing.
-- If the relay is down or refuses an email, it's tried about every ten minutes until it goes, however long that takes and through restarts. A crash just as the relay takes one can send it twice, with the same Message-ID.
+- If the relay is down or refuses an email, it's tried about every ten minutes until it goes, however long that takes and through restarts. If the relay takes one and its confirmation is lost, as in a crash, it goes again, with the same Message-ID.
 - A candidate that's entered while the site isn't set up to send mail never sends any, even once it is. Emails that were already waiting go then.

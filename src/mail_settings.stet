@@ -16,6 +16,14 @@ import server/mail
 
 pub type Mailer { pub readonly relay: mail.Relay, pub readonly sender: smtp.Address }
 
+// A transaction can't read the settings, so main gives it this.
+pub data Setup { can_send: Bool }
+
+pub fn setup() -> Setup {
+  _ = read_all() catch _ { return Setup { can_send: false } }
+  Setup { can_send: true }
+}
+
 // Fails unless the site is set up to send mail.
 pub fn read_all() -> (Mailer, Href) { (mailer(), site_url()) }
 

@@ -2,6 +2,7 @@
 // and saved with the candidate, and sent afterward.
 import error
 import json { Json }
+import settings
 import smtp
 import server/backend { Tx }
 import server/jobs
@@ -25,6 +26,8 @@ Letters is jobs.Queue {
 
 // `changes` names the areas that the candidate changed.
 pub fn queue(db: State, edit tx: Tx, viewer: Viewer, candidate: Candidate, changes: Str) {
+  // Letters that waited for the site to be set up would be stale by then.
+  if not settings.Given<mail_settings.Setup>.get().can_send { return }
   for share in repeats.shares(db, viewer, candidate.number) {
     count = share.repeats.size.with_commas()
     Letters {}.add(edit tx, viewer.release_id, Letter {
@@ -51,7 +54,8 @@ fn text(release: Release, candidate: Candidate, changes: Str, listed: [Repeat]) 
 // Sends the letters until the server stops. account_mail.stet logs what's wrong with the settings.
 pub fn send_queued() {
   (mailer, site_url) = mail_settings.read_all() catch _ { return }
-  Letters {}.run_calls(database, :one_peer, job => send(mailer, site_url, job))
+  options = jobs.Options { give_up: :not_ever }
+  Letters {}.run_calls(database, :one_peer, job => send(mailer, site_url, job), options: options)
 }
 
 // If this fails, it's called again later.

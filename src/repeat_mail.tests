@@ -1,8 +1,10 @@
 // The emails that a new candidate sends.
 import test_tabs { css }
-import server/scenarios { Checkpoint, TestClient, checkpoint, wait }
+import server/scenarios {
+  Checkpoint, TestClient, checkpoint, kill, power_loss, set_disk_fault, set_peer, start, wait,
+}
 import ./candidates
-import ./main { play }
+import ./main { play, race }
 import ./people { invited }
 import ./releases
 import ./results
@@ -191,6 +193,127 @@ test "a check that only an edit had reopened is mailed, and an untested one isn'
     team.shop.edit_check(filters, it => { it.steps = "Sort by price." })
     team.shop.add_check("Typos", "Search", tester_id: team.shop.tom_id)
     team.shop.enter_candidate("Search")
+    expect team.mailed() == ["una: Filters"]
+  })
+}
+
+test "an email waits for the relay, through a restart, and tells of the candidate as it was" {
+  play(() => {
+    team = tested_shop()
+    shop = team.shop
+    set_peer("smtp", each(:down, :status(451), :status(550)))
+    entering = Server.candidates.enter(shop.id, 1, shop.area_ids("Search"), "RC2")
+    began = Clock.monotonic()
+    expect shop.mia.send(entering) == 2 and Clock.monotonic() - began < 1s
+
+    record(shop, team.una, filters, candidate: 2)
+    shop.edit_check(filters, it => { (it.title, it.tester_id) = ("Sorting", shop.tom_id) })
+    if each(true, false) { kill() } else { power_loss() }
+    start([])
+    wait(each(1m, 120h))
+    set_peer("smtp", :ok)
+    wait(1h)
+    expect team.mailed() == ["una: Filters"]
+  })
+}
+
+// The server can't tell whether the relay kept it, and mailboxes hide a copy with the same id.
+test "a relay that never confirms holds up no candidate, and gets the same email again" {
+  play(() => {
+    team = tested_shop()
+    set_peer("smtp", :stall)
+    began = Clock.monotonic()
+    for changed in ["Search", ""] { team.shop.enter_candidate(changed) }
+    expect Clock.monotonic() - began < 1s and team.mailed() == ["una: Filters"]
+
+    set_peer("smtp", :ok)
+    wait(1h)
+    [first, second] = team.since.outgoing_calls("MAIL") else panic("it isn't sent just twice")
+    expect first.header("message-id").contains("@")
+    expect first.header("message-id") == second.header("message-id") and first.body == second.body
+  })
+}
+
+test "a refused candidate sends nothing, and one that's sent again is mailed once" with test_tabs {
+  play(() => {
+    team = tested_shop()
+    tab = team.shop.open(team.shop.mia)
+    tab.click("New candidate")
+    tab.click(test_tabs.role(:checkbox, "Search"))
+    tab.type("Name", "rc1")
+    tab.click("Enter candidate")
+    expect tab.is_visible("Another candidate has that name.") and team.mailed() == []
+
+    tab.type("Name", "RC2")
+    tab.set_network(:lost_reply(1))
+    tab.click("Enter candidate")
+    wait(1m)
+    expect tab.count(css("dialog")) == 0
+    expect team.shop.mia.send(Server.candidates.list(team.shop.id)).map(it => it.name)
+      == ["RC2", "RC1"]
+    expect team.mailed() == ["una: Filters"]
+  })
+}
+
+test "a candidate that couldn't be saved sends nothing" {
+  play(() => {
+    team = tested_shop()
+    entering = Server.candidates.enter(team.shop.id, 1, team.shop.area_ids("Search"), "RC2")
+    set_disk_fault(:full)
+    expect team.shop.mia.send(entering) fails _
+    set_disk_fault(:ok)
+    start([])
+    expect team.mailed() == []
+  })
+}
+
+test "of two candidates that arrive together, just the one that's entered is mailed" {
+  play(() => {
+    team = tested_shop()
+    (id, mia) = (copy team.shop.id, copy team.shop.mia)
+    changed = ["Search", "Cart"].map(it => team.shop.area_ids(it))
+    statuses = race(2, each(0, 1), each(0ms, 5ms), i => {
+      mia.post_call(Server.candidates.enter(id, 1, changed[i], "Build {i}")).status()
+    })
+
+    expect statuses.sorted() == [200, 400]
+    if statuses[0] == 200 {
+      expect team.mailed() == ["una: Filters"]
+    } else {
+      expect team.mailed() == ["tom: Checkout on iOS", "una: Checkout on Android"]
+    }
+  })
+}
+
+fn restore_settings() {
+  start(["MAIL_FROM=app@example.com", "SITE_URL=https://app.example"])
+}
+
+test "a site that can't send mail enters a candidate, and never mails it" {
+  play(() => {
+    team = tested_shop()
+    start([each("MAIL_FROM=", "SITE_URL=")])
+    team.shop.enter_candidate("Search")
+    expect team.shop.status(filters) is :reopened and team.mailed() == []
+
+    restore_settings()
+    team.shop.enter_candidate("", narrowed: ["Cart iOS"])
+    wait(1h)
+    expect team.mailed() == ["tom: Checkout on iOS"]
+  })
+}
+
+test "an email that's waiting outlasts a start with bad settings" {
+  play(() => {
+    team = tested_shop()
+    set_peer("smtp", :down)
+    team.shop.enter_candidate("Search")
+    start(["MAIL_FROM="])
+    set_peer("smtp", :ok)
+    wait(1h)
+    expect team.mailed() == []
+    restore_settings()
+    wait(1h)
     expect team.mailed() == ["una: Filters"]
   })
 }
