@@ -55,6 +55,11 @@ pub fn State.permit(self, tx: Tx, release_id: Str, action: Action) -> Viewer {
   viewer
 }
 
+// An email can wait for days, so this is asked each time that it's tried.
+pub fn State.may_mail(self, member: members.Member, release_id: Str) -> Bool {
+  not member.disabled and @releases.get(release_id)?.has_on_team(member.id) == true
+}
+
 // ## Doing
 
 pub type Action = record | manage | shelve | hand_over

@@ -62,6 +62,7 @@ pub fn send_queued() {
 fn send(mailer: Mailer, site_url: Href, job: jobs.Job<Letter>) {
   letter = job.value
   member = database.members().get(letter.user_id) else return
+  if not database.state().may_mail(member, letter.release_id) { return }
   address = smtp.Address.parse_international(member.name)
     else fail jobs.give_up(error.other("mail: that account's name isn't an email address"))
 
@@ -69,9 +70,19 @@ fn send(mailer: Mailer, site_url: Href, job: jobs.Job<Letter>) {
   message = smtp.Mail {
     sender: smtp.Mailbox { name: "", address: mailer.sender },
     to: [smtp.Mailbox { name: "", address }],
-    subject: letter.subject,
+    subject: on_one_line(letter.subject),
     text: "{letter.text}\nOpen the checklist:\n{link}\n",
   }
 
   jobs.require_sent(mail.try_send_smtp(mailer.relay, job.idempotency_key, message))
+}
+
+// A name may hold a control character, such as a pasted tab, and a subject can't.
+fn on_one_line(subject: Str) -> Text {
+  var line = ""
+  for char in subject.chars {
+    line.push_char(if Int(char) is 0..=31 | 127 { ' ' } else { char })
+  }
+
+  line
 }

@@ -1,4 +1,5 @@
 // The emails that a new candidate sends.
+import calls { Edit }
 import test_tabs { css }
 import server/scenarios {
   Checkpoint, TestClient, checkpoint, kill, power_loss, set_disk_fault, set_peer, start, wait,
@@ -6,9 +7,9 @@ import server/scenarios {
 import ./candidates
 import ./main { play, race }
 import ./people { invited }
-import ./releases
+import ./releases { Details }
 import ./results
-import ./rows { Outcome }
+import ./rows { CandidateName, CheckTitle, Note, Outcome, ReleaseName }
 import ./shop { Shop, checkout, empty_shop, filters, refunds, titles }
 import ./team
 import ./areas
@@ -315,5 +316,74 @@ test "an email that's waiting outlasts a start with bad settings" {
     restore_settings()
     wait(1h)
     expect team.mailed() == ["una: Filters"]
+  })
+}
+
+test "a leaver's assigned check goes to whoever passed it, and his own passes go to nobody" {
+  play(() => {
+    team = tested_shop()
+    team.shop.mia.send(Server.team.remove(team.shop.id, team.shop.tom_id))
+    team.shop.enter_candidate("Payments")
+    expect team.mailed() == ["una: Checkout on Android; Refunds"]
+  })
+}
+
+test "someone who is disabled isn't mailed" {
+  play(() => {
+    team = tested_shop()
+    team.shop.mia.send(Server.people.set_disabled(team.shop.tom_id, true))
+    team.shop.enter_candidate("Payments")
+    expect team.mailed() == ["una: Checkout on Android"]
+  })
+}
+
+test "an email that's waiting isn't sent to someone who has since lost the release" {
+  play(() => {
+    team = tested_shop()
+    shop = team.shop
+    set_peer("smtp", :down)
+    shop.enter_candidate("Payments")
+    if each(true, false) {
+      shop.mia.send(Server.team.remove(shop.id, shop.tom_id))
+    } else {
+      shop.mia.send(Server.people.set_disabled(shop.tom_id, true))
+    }
+
+    set_peer("smtp", :ok)
+    wait(1h)
+    expect team.mailed() == ["una: Checkout on Android"]
+  })
+}
+
+// Reopens Filters, which Una passed, and returns her email's subject.
+fn subject_given(
+  release: ReleaseName,
+  candidate: CandidateName,
+  title: CheckTitle,
+  note: Note,
+) -> Text {
+  team = tested_shop()
+  shop = team.shop
+  renaming = Edit.of(Details { name: "Shop 4.2" }, Details { name: release })
+  _ = shop.mia.send(Server.releases.update(shop.id, renaming))
+  shop.edit_check(filters, it => { it.title = title })
+  _ = shop.mia.send(Server.candidates.enter(shop.id, 1, shop.area_ids("Search"), candidate, note))
+  expect team.mailed().size == 1
+  (subject, text) = team.only_email("una")
+  expect text.ends_with("https://app.example/releases/{shop.id}")
+  subject
+}
+
+test "a line break in a name neither loses the email nor adds a header to it" {
+  play(() => {
+    subject =
+      subject_given("Café\t4.2", "2\r\nBcc: eve@example.com", "A\u{0}\rB", "Hi\r\n.\r\nQUIT")
+    expect subject == "Café 4.2: 2  Bcc: eve@example.com reopens 1 of your checks"
+  })
+}
+
+test "any text can be mailed" (release: ReleaseName, title: CheckTitle, note: Note) {
+  play(() => {
+    expect subject_given(release, "RC2", title, note).ends_with(": RC2 reopens 1 of your checks")
   })
 }
