@@ -1,17 +1,21 @@
 // Plays generated steps on the real server and on a plain model, and compares them after each. This
 // covers what the proofs leave out: a panic, a rule that refuses a fair change, and a restart.
-import server/scenarios { kill, move_clock, start }
+import server/scenarios { TestClient, checkpoint, kill, move_clock, start }
 import ../share/statuses { Status }
 import ../share/steps { unpack }
+import ../share/wording
 import ./candidates
 import ./checklist
 import ./history
 import ./main { play }
+import ./people { invited }
 import ./releases
+import ./repeat_mail { mailed }
 import ./results { Shown }
 import ./rows { Outcome }
 import ./shipping
 import ./shop { Shop, planned_shop }
+import ./team
 
 table Part | title: Str {
   cart     | "Cart"
@@ -24,12 +28,19 @@ table Device | title: Str {
   web        | "Web"
 }
 
-type Which = checkout | refunds | filters
+table Which | title: Str {
+  checkout  | "Checkout"
+  refunds   | "Refunds"
+  filters   | "Filters"
+}
+
+// They take turns to record results, at one screen.
+type Tester = tom | una
 
 // How many candidates before the newest.
 type Age = newest | previous | older
 
-// Whether Tom's screen has caught up since he last recorded a result for the check.
+// Whether the screen has caught up since it last recorded a result for the check.
 type Screen = fresh | stale
 
 type Step =
@@ -53,14 +64,16 @@ type PlatformStep =
 type Steps = List<Step> where it.size <= 16
 type PlatformSteps = List<PlatformStep> where it.size <= 16
 
-data ModelFailure { candidate: Int, is_seen: Bool = false }
+data ModelPass { candidate: Int, tester: Tester }
+data ModelFailure { candidate: Int, tester: Tester, is_seen: Bool = false }
 
 // Unlike the server, this forgets a failure once it's cleared, and every result at an edit.
 data ModelLine {
   device: Device?,
-  passed_on: List<Int> = [],
+  passes: List<ModelPass> = [],
   failures: List<ModelFailure> = [],
   last_tested: Int? = none,
+  last_tester: Tester = :tom,
   edited_on: Int = 0,
   has_unseen_edit: Bool = false,
 }
@@ -71,7 +84,7 @@ data ModelCheck {
   covered: List<Part>,
   devices: List<Device> = [],
   lines: List<ModelLine> = [
-    ModelLine { device: none, passed_on: [1], last_tested: 1 },
+    ModelLine { device: none, passes: [ModelPass { candidate: 1, tester: :tom }], last_tested: 1 },
     ModelLine { device: :ios },
     ModelLine { device: :web },
   ],
@@ -87,7 +100,13 @@ fn ModelCheck.present_lines(self) -> List<ModelLine> {
 // A tick with no device is for all of them.
 data ModelTick { part: Part, device: Device? = none }
 
-data Model { checks: List<ModelCheck>, changes: List<List<ModelTick>> }
+data Model {
+  checks: List<ModelCheck>,
+  changes: List<List<ModelTick>>,
+  una: TestClient,
+  next_tester: Tester = :una,
+  emails: List<Text> = [],
+}
 
 fn Model.candidate(self, age: Age) -> Int { max(1, @changes.size - Int(age)) }
 
@@ -105,7 +124,11 @@ fn Model.next_change(self, check: ModelCheck, line: ModelLine, tested: Int) -> I
 fn Model.line_status(self, check: ModelCheck, line: ModelLine) -> Status {
   if line.last_tested is none { return :untested }
   if line.failures.any(it => @next_change(check, line, it.candidate) is none) { return :failed }
-  if line.passed_on.any(it => @next_change(check, line, it) is none) { :passed } else { :reopened }
+  if line.passes.any(it => @next_change(check, line, it.candidate) is none) {
+    :passed
+  } else {
+    :reopened
+  }
 }
 
 fn Model.line_statuses(self, check: ModelCheck) -> List<Status> {
@@ -120,30 +143,67 @@ fn Model.status(self, check: ModelCheck) -> Status {
   :passed
 }
 
+// Returns whose pass or failure a line shows.
+fn Model.shown_tester(self, check: ModelCheck, line: ModelLine) -> Tester {
+  open = line.failures.filter(it => @next_change(check, line, it.candidate) is none)
+  standing = line.passes.filter(it => @next_change(check, line, it.candidate) is none)
+  open.last()?.tester
+    else standing.sorted_by(it => it.candidate).last()?.tester
+    else line.last_tester
+}
+
+fn Model.enter(edit self, ticked: [ModelTick]) {
+  before = copy self
+  @changes.push(ticked)
+  for tester in Tester.all {
+    var listed = List<Text>()
+    for i, check in before.checks {
+      theirs = check.present_lines().filter(line => {
+        tested = line.last_tested else return false
+        goes_to = if check.is_toms { Tester.tom } else { before.shown_tester(check, line) }
+        @next_change(check, line, tested) == @changes.size and goes_to == tester
+      })
+
+      if check.is_dropped or theirs.is_empty() { continue }
+      devices = theirs.filter_map(line => line.device.map(it => Text(it.title)))
+      listed.push("{Which.all[i].title}{wording.on(devices)}")
+    }
+
+    if not listed.is_empty() { @emails.push("{tester.name}: {listed.join("; ")}") }
+  }
+}
+
 fn Model.reopen(edit self, which: Which, only_on: Device? = none) {
   newest = @changes.size
   for edit line in @checks[Int(which)].lines {
     if only_on is not none and line.device != only_on { continue }
-    (line.passed_on, line.failures, line.edited_on) = ([], [], newest)
+    (line.passes, line.failures, line.edited_on) = ([], [], newest)
     line.has_unseen_edit = true
   }
 }
 
-fn ModelCheck.take_result(edit self, device: Device?, tested: Int, outcome: Outcome) {
+fn ModelCheck.take_result(
+  edit self,
+  tester: Tester,
+  device: Device?,
+  tested: Int,
+  outcome: Outcome,
+) {
   is_failure = outcome is :failure
   present = @present_lines().map(line => line.device)
   counts_on = present.filter(it => it == device or (is_failure and (it is none or device is none)))
   for edit line in @lines {
     // A check that loses its last platform needs repeating, if any of them had a result.
     if counts_on.has(line.device) or (line.device is none and not counts_on.is_empty()) {
+      if tested >= (line.last_tested else 0) { line.last_tester = tester }
       line.last_tested = max(line.last_tested else 0, tested)
     }
 
     if not counts_on.has(line.device) { continue }
     if is_failure {
-      line.failures.push(ModelFailure { candidate: tested })
+      line.failures.push(ModelFailure { candidate: tested, tester })
     } else if tested >= line.edited_on and not line.has_unseen_edit {
-      line.passed_on.push(tested)
+      line.passes.push(ModelPass { candidate: tested, tester })
       line.failures.retain(it => it.candidate > tested or not it.is_seen)
     }
   }
@@ -152,7 +212,9 @@ fn ModelCheck.take_result(edit self, device: Device?, tested: Int, outcome: Outc
 fn take_platform_step(shop: Shop, edit model: Model, which: Which, step: PlatformStep) {
   match step {
     :record(device, age, outcome, screen) => {
-      tested = model.candidate(age)
+      (tested, tester) = (model.candidate(age), model.next_tester)
+      client = if tester is :tom { copy shop.tom } else { copy model.una }
+      model.next_tester = if tester is :tom { :una } else { :tom }
       edit check = model.checks[Int(which)]
       if screen is :fresh {
         check.on_screen = shop.shown(Int(which) + 1)
@@ -173,16 +235,16 @@ fn take_platform_step(shop: Shop, edit model: Model, which: Which, step: Platfor
         platform,
       )
       if check.is_dropped {
-        expect shop.tom.send(recording) fails e and e.kind is :invalid
+        expect client.send(recording) fails e and e.kind is :invalid
         return
       }
 
-      _ = shop.tom.send(recording)
-      check.take_result(device, tested, outcome)
+      _ = client.send(recording)
+      check.take_result(tester, device, tested, outcome)
     }
     :enter(part, device) => {
       shop.enter_candidate("", narrowed: ["{part.title} {device.title}"])
-      model.changes.push([ModelTick { part, device }])
+      model.enter([ModelTick { part, device }])
     }
     :tick(age, part, device) => {
       (number, area_id) = (model.candidate(age), shop.area_ids(part.title)[0])
@@ -211,7 +273,7 @@ fn take_step(shop: Shop, edit model: Model, step: Step) {
       take_platform_step(shop, edit model, which, :record(none, age, outcome, screen))
     :enter(changed) => {
       shop.enter_candidate(changed?.title else "")
-      model.changes.push(Part.all.filter(part => part == changed).map(part => ModelTick { part }))
+      model.enter(Part.all.filter(part => part == changed).map(part => ModelTick { part }))
     }
     :tick(age, part) => take_platform_step(shop, edit model, :checkout, :tick(age, part, none))
     :cover(which, part, is_wording_only) => {
@@ -230,8 +292,10 @@ fn take_step(shop: Shop, edit model: Model, step: Step) {
       if not is_wording_only { model.reopen(which) }
     }
     :reassign(which) => {
-      shop.edit_check(Int(which) + 1, it => { it.tester_id = shop.tom_id })
-      model.checks[Int(which)].is_toms = true
+      edit check = model.checks[Int(which)]
+      check.is_toms = not check.is_toms
+      tester_id: Text? = if check.is_toms { shop.tom_id } else { none }
+      shop.edit_check(Int(which) + 1, it => { it.tester_id = tester_id })
     }
     :drop_or_restore(which) => {
       edit check = model.checks[Int(which)]
@@ -291,8 +355,10 @@ test "the server agrees with a plain model" (steps: Steps) with scenarios {
   play_steps(steps)
 }
 
-test "the server agrees with the model on one check that has platforms" (steps: PlatformSteps)
-    with scenarios {
+test "the server agrees with the model on one check that has platforms" (
+  steps: PlatformSteps,
+  is_anyones: Bool,
+) with scenarios {
   set_time_limit(5m)
   opening: List<PlatformStep> = [
     :add_or_remove(:ios),
@@ -300,28 +366,34 @@ test "the server agrees with the model on one check that has platforms" (steps: 
     :record(:ios, :newest, :pass, :fresh),
   ]
 
-  play_steps((opening + steps).map(step => Step.on_platforms(:checkout, step)))
+  var all = (opening + steps).map(step => Step.on_platforms(:checkout, step))
+  if is_anyones { all.insert(0, :reassign(:checkout)) }
+  play_steps(all)
 }
 
 // Generated steps seldom land on one check often enough to cross like this.
 test "the server agrees with the model on every way that three results can cross" with scenarios {
   set_time_limit(5m)
-  play_steps(
-    List.filled_by(
-      3,
-      _ => each(
-        Step.record(:checkout, :previous, :failure, :stale),
-        :record(:checkout, :newest, :failure, :fresh),
-        :record(:checkout, :newest, :pass, :stale),
-        :record(:checkout, :previous, :pass, :fresh),
-      ),
-    )
+  crossing = List.filled_by(
+    3,
+    _ => each(
+      Step.record(:checkout, :previous, :failure, :stale),
+      :record(:checkout, :newest, :failure, :fresh),
+      :record(:checkout, :newest, :pass, :stale),
+      :record(:checkout, :previous, :pass, :fresh),
+    ),
   )
+
+  // The last step mails whoever's result the check was left showing.
+  play_steps([Step.reassign(:checkout)] + crossing + [Step.enter(:cart)])
 }
 
 fn play_steps(steps: [Step]) {
   play(() => {
     shop = planned_shop()
+    (una, una_id) = invited("Una")
+    shop.mia.send(Server.team.add(shop.id, [una_id]))
+    since = checkpoint()
     shop.add_platforms("iOS Web")
     shop.enter_candidate("")
     shop.pass([1, 2, 3], 1)
@@ -333,11 +405,13 @@ fn play_steps(steps: [Step]) {
         ModelCheck { covered: [:search] },
       ],
       changes: [[], [], []],
+      una,
     }
 
     for step in steps {
       take_step(shop, edit model, step)
       compare(shop, model)
+      expect mailed(since) == model.emails.sorted()
     }
 
     required = model.required_statuses()
