@@ -160,13 +160,13 @@ def run(client):
     edit_every_check(client)
 
 
-def play(scene, saved=None):
+def play(scene, saved=None, mail_settings=None):
     """Runs a scene on a new server, and prints how long each kind of call took. `saved` is a zipped store."""
     with tempfile.TemporaryDirectory() as data:
         if saved:
             shutil.unpack_archive(saved, data)
         settings = {"DATA": data, "ADMIN_EMAIL": LOGIN["email"], "ADMIN_PASSWORD": LOGIN["password"]}
-        server = subprocess.Popen([os.environ["PROGRAM"]], env=os.environ | settings)
+        server = subprocess.Popen([os.environ["PROGRAM"]], env=os.environ | settings | (mail_settings or {}))
         try:
             client = Client()
             client.wait_for_server()
