@@ -57,6 +57,8 @@ pub fn State.permit(self, tx: Tx, release_id: Str, action: Action) -> Viewer {
 
 // An email can wait for days, so this is asked each time that it's tried.
 pub fn State.may_mail(self, member: members.Member, release_id: Str) -> Bool {
+  claim result == (not member.disabled and @may_see(member.id, Role.tester.rank(), release_id))
+
   not member.disabled and @releases.get(release_id)?.has_on_team(member.id) == true
 }
 

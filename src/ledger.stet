@@ -173,8 +173,9 @@ pub fn Ledger.progress(self, db: State, viewer: Viewer) -> Progress {
       :failed => progress.failed += 1
     }
 
-    is_waiting = each_status.any(it => it is :untested | :reopened)
-    if check.tester_id == viewer.user_id and is_waiting { progress.mine += 1 }
+    needs_running = each_status.any(it => it is :untested | :reopened)
+    prove needs_running == is_waiting(db, viewer.release_id, check)
+    if check.tester_id == viewer.user_id and needs_running { progress.mine += 1 }
   }
 
   progress

@@ -89,6 +89,8 @@ pub spec fn Progress.counts(
 }
 
 spec fn is_waiting(db: State, release_id: Str, check: Check) -> Bool {
+  opaque
+
   (candidates, results) =
     (db.saved_candidates(release_id), db.saved_results(release_id, check.number))
   any platform in standing.required_platforms(check) {

@@ -12,8 +12,10 @@ import server/earlier_pages
 import server/http
 import server/private_rows
 import server/saved_state
+import ./candidates
 import ./mail_settings
 import ./people
+import ./repeat_mail
 import ./results
 import ./routes
 import ./state { database }
@@ -23,6 +25,9 @@ claim never uses private_rows.read_as except [state.State.find_viewer, state.Sta
 
 // So the claims on `record` cover every result, and no mutation can copy a pass forward.
 claim never uses state.State.add_result except [results.record]
+
+// So an edit, a missed area or a widened tick sends no email.
+claim never uses repeat_mail.queue except [candidates.enter]
 
 fn main() {
   system.private_file_modes()  // so that this machine's other users can't read what it saves

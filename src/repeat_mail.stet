@@ -26,6 +26,9 @@ Letters is jobs.Queue {
 
 // `changes` names the areas that the candidate changed.
 pub fn queue(db: State, edit tx: Tx, viewer: Viewer, candidate: Candidate, changes: Str) {
+  // Mail is no reason to refuse a candidate.
+  claim succeeds
+
   // Letters that waited for the site to be set up would be stale by then.
   if not settings.Given<mail_settings.Setup>.get().can_send { return }
   for share in repeats.shares(db, viewer, candidate.number) {
@@ -60,6 +63,8 @@ pub fn send_queued() {
 
 // If this fails, it's called again later.
 fn send(mailer: Mailer, site_url: Href, job: jobs.Job<Letter>) {
+  claim before mail.try_send_smtp(_, _, _) { last State.may_mail(_, _, _) returned true }
+
   letter = job.value
   member = database.members().get(letter.user_id) else return
   if not database.state().may_mail(member, letter.release_id) { return }

@@ -97,8 +97,28 @@ pub fn Line.standing(self) -> Standing {
 
 // Returns the result that it was showing until this candidate reopened it, or none if that didn't.
 pub fn Line.shown_until(self, number: Int) -> TestResult? {
+  claim every check: Check, candidates: List<Candidate>, results: List<TestResult> {
+    if @is_true_of(check, candidates, results) {
+      (result is not none) == is_reopened_by(number, check, @platform, candidates, results)
+        and if result is some(shown) {
+          was_showing(shown, number, check, @platform, candidates, results)
+        }
+    }
+  }
+
   if not (@standing() is :reopened(_, by) and by == number) { return none }
-  match given(@changes.filter(it => it != number), @edits, @results) {
+  others = @changes.filter(it => it != number)
+  before = given(others, @edits, @results)
+  prove every check: Check, candidates: List<Candidate>, results: List<TestResult> {
+    if @is_true_of(check, candidates, results) {
+      before.is_true_of(check, @platform, candidates.filter(it => it.number != number), results)
+    }
+  } by {
+    earlier = candidates.filter(it => it.number != number)
+    prove are_changes(others, check.areas, @platform, earlier)
+  }
+
+  match before {
     :passed(shown) | :failed(shown) | :reopened(shown, _) | :edited(shown, _) => shown
     :untested => panic("only a line with results is reopened")
   }

@@ -295,6 +295,39 @@ pub spec fn Standing.is_true_of(
     and @holds_deciding_result(check.areas, platform, edits, candidates, own)
 }
 
+// It's the first candidate to change the check's areas there since the newest result.
+pub spec fn is_reopened_by(
+  number: Int,
+  check: Check,
+  platform: Text?,
+  candidates: [Candidate],
+  results: [TestResult],
+) -> Bool {
+  opaque
+
+  own = own_results(results, platform)
+  any newest in own {
+    (every other in own { other.candidate <= newest.candidate })
+      and is_first_change_after(newest.candidate, number, check.areas, platform, candidates)
+  }
+}
+
+// Without that candidate, this is the result that's picked.
+pub spec fn was_showing(
+  shown: TestResult,
+  number: Int,
+  check: Check,
+  platform: Text?,
+  candidates: [Candidate],
+  results: [TestResult],
+) -> Bool {
+  any before: Standing {
+    before.is_true_of(check, platform, candidates.filter(it => it.number != number), results)
+      and before is :passed(picked) | :failed(picked) | :reopened(picked, _) | :edited(picked, _)
+      and picked == shown
+  }
+}
+
 pub spec fn overall_status(check: Check, candidates: [Candidate], results: [TestResult]) -> Status {
   opaque
 
@@ -436,6 +469,7 @@ pub proof fn forecast_comes_true(
   forecast = status_on(check, platform, before, results).forecast(is_edited, check.areas, changed)
   claim (forecast is :reopens)
     == (of(check, platform, after, results) is :reopened(_, by) and by == added.number)
+  claim (forecast is :reopens) == is_reopened_by(added.number, check, platform, after, results)
   claim (forecast is :carries_pass) == (of(check, platform, after, results) is :passed(_))
 }
 
