@@ -1,6 +1,6 @@
 # Release Candidate Checklist
 
-A release checklist in which each new candidate build reopens only the checks that cover what it changed. A manager lists the checks and tags each with product areas, and ticks the areas that each candidate changed. Testers record passes and failures against a named candidate. The team sees which passes still stand, which checks need repeating, and which candidate reopened each. The manager ships once every pass stands. If a release has platforms, such as iOS and Android, a check can need its own pass on each, and a candidate's change can be narrowed to some of them.
+A release checklist in which each new candidate build reopens only the checks that cover what it changed. A manager lists the checks and tags each with product areas, and ticks the areas that each candidate changed. Testers record passes and failures against a named candidate. The team sees which passes still stand, which checks need repeating, and which candidate reopened each, and testers are emailed what a new candidate reopened of theirs. The manager ships once every pass stands. If a release has platforms, such as iOS and Android, a check can need its own pass on each, and a candidate's change can be narrowed to some of them.
 
     ADMIN_EMAIL=you@example.com ADMIN_PASSWORD=a-long-password stet run --watch
 
@@ -31,7 +31,9 @@ It shows these of the server's queries and mutations:
 - An edit is saved as reopening its check exactly when it changes the areas or the platforms, or changes the title or steps without "Wording only". If it only adds platforms to a check that has some, it reopens just those, and otherwise the whole check. It's saved with its editor's name and the newest candidate.
 - A new check never takes another's number. Adding, editing, dropping or restoring a check changes no other, and the last two change nothing else in it.
 - The checklist has every check with its true status, and a line for each of its platforms. Each has its own status, and the note, tester and candidate of the result that's picked. A reopened check's reason names the candidate that reopened it, or else whose edit did.
-- A release's totals count those statuses, and show every check as passed exactly when shipping would agree.
+- A release's totals count those statuses, and show every check as passed exactly when shipping would agree. A tester's "for you" count is of his checks that are untested or need repeating on any platform.
+- The checks that are picked for someone's email are ones that the candidate reopened, on just the platforms that it reopened, and none is dropped. Each is assigned to that person, or is anyone's and was showing their result there. Every reopened platform is picked for its person, unless that's the manager or someone who has left the team. Nobody with no checks is picked. The preview counts the same ones as reopened.
+- Only entering a candidate queues such an email, and queuing never refuses the candidate. Each try at sending one first passes a test that only lets in those on the release's team who aren't disabled.
 - The history has each check's status at each candidate, on each of its present platforms, and whether that candidate or an edit reopened it. A check's list of results has them all, and marks just those that count on none of its platforms, since they never did or an edit or a later candidate's changes have outdated them.
 - The checklist, the totals, the history and each check's results are sent to just those who may see the release.
 - A request to enable an account only succeeds for an admin.
@@ -67,12 +69,14 @@ Every save is also refused if a new name or a new teammate would give a team two
 - That allowed actions other than recording and shipping succeed, that an edit or a copy saves what was asked for, and that someone's list has all their releases.
 - That the activity keeps its authors' names, that a name which reads as another's is refused, and so is an edit or a drop from a screen that's out of date.
 - That no reply tells an outsider about a release or its failures. Its tables can only be read after a permission check, but what each query and mutation then sends is tested.
+- That the picked checks are written into one email for each person, in order, and that it goes to that person's address. So are its other words and its link.
+- That an email is saved with its candidate or not at all, that entering one doesn't wait for the relay, that the email goes after an outage or a restart, and that a site which can't send mail queues none.
 - That no request panics, and that calls which arrive together take effect one at a time.
 
-src/model.tests compares the whole server with a plain model, on generated steps. `stet test --scripts` runs all the tests, and also fills the built server to its limits, with platforms and without, and times each call. test/before_platforms.py opens a small store that the build before platforms wrote. src/layout.tests needs Chromium.
+src/model.tests compares the whole server with a plain model, on generated steps, including the emails that it sends. `stet test --scripts` runs all the tests, and also fills the built server to its limits, with platforms and without, and times each call. test/largest_mail.py has it send the largest emails to a real relay. test/before_platforms.py opens a small store that the build before platforms wrote. src/layout.tests needs Chromium.
 
 ## Reading the code
-Start with src/rows.stet for the data, src/standing.stet for when a pass stands, src/rules.stet for what every change has to obey, and src/access.stet for who may do what. The files that end in _claims.stet spell out what the claims mean, and never run. Most other files in src/ export what the screens in site/src/ call.
+Start with src/rows.stet for the data, src/standing.stet for when a pass stands, src/rules.stet for what every change has to obey, and src/access.stet for who may do what. src/repeats.stet works out who is emailed what, and src/repeat_mail.stet sends it. The files that end in _claims.stet spell out what the claims mean, and never run. Most other files in src/ export what the screens in site/src/ call.
 
 The page uses Stet's look, data table, dialogs, menus, toasts, tooltips and MultiSelect. It leaves out these parts:
 - Tabs, since a release's screens are links with their own addresses.
@@ -89,10 +93,12 @@ For a hosting service, run `stet release --verify --target x86_64-linux-gnu` and
 - STET_BEHIND_PROXY=https says that a proxy in front of it handles TLS. With no proxy, as on a local network, set it to `none`. Passwords and cookies then travel unencrypted.
 - DATA is the folder that it saves in, which has to be on a disk that lasts. After the first start, set DATA_THERE=1, so that it won't start empty if that disk is missing. Back it up with `out/backup --from FOLDER --to NEW_FOLDER`, and never with cp.
 - ADMIN_EMAIL and ADMIN_PASSWORD add an admin. Use an address that's yours, since its mail can reset the password. If no admin can sign in, a new address adds another.
-- SMTP is the mail relay's HOST:PORT, and SMTP_LOGIN is user:password@HOST if it needs a login. MAIL_FROM is the sender's address, and SITE_URL is where a mail's links lead.
+- SMTP is the mail relay's HOST:PORT, and SMTP_LOGIN is user:password@HOST if it needs a login. MAIL_FROM is the sender's address, and SITE_URL is where a mail's links lead. Without all of SMTP, MAIL_FROM and SITE_URL, it sends no mail, and logs why as it starts.
 
 This build opens an earlier one's data as it is, but going back afterward takes a backup.
 
 There's no limit on results or releases, so a teammate or a manager with a script could fill the server. A check runs out of room at about 16,000 results with the longest notes.
+
+Working out a candidate's emails is part of saving it, and holds up other saves. With 1,000 checks and 200 candidates that takes about 15 ms, or nearly 2 s if every check covers all 60 areas on 8 platforms and every tick is narrowed. An email that the relay keeps refusing is logged and tried again until its person is disabled or leaves the team.
 
 Any admin can demote or disable the other admins.
