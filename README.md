@@ -9,32 +9,34 @@ That needs Node 22.15 or later, and prints the mail that it would send. Open htt
 NOTES.md has the rules, and the questions that the brief left open.
 
 ## What's proved
-`stet prove` shows these for any list of candidates, edits and results. If a check has platforms, what's said of the check holds for each of them, by that platform's own results, the edits that reopened it and the areas that changed on it.
+`stet prove` shows these for any list of candidates, edits and results. If a check has platforms, these rules hold for each one separately, going by its own results, edits and changed areas.
 - A check counts as passed exactly when it has a pass that no later candidate's changes touch and no edit has outdated, and no uncleared failure that's just as current.
 - A check never counts as passed if a candidate has changed one of its areas since it was last tested, and a candidate that changes none of them leaves it just as it stood.
-- Once an edit has reopened a check, it only counts as passed with a pass of the edited check, on the candidate that was then the newest or a later one. If all its results are from before the edit, it needs repeating, and with none it's untested.
+- Once an edit has reopened a check, it needs a pass from a screen that had the edit, on the candidate that was then the newest or a later one. If all its results are from before the edit, it needs repeating, and with none it's untested.
 - A failure that's still current keeps its check failing until there's a pass whose screen had it. Passes that were saved before the app kept track of that clear every earlier failure, as they did then.
 - Passes on older candidates never hide a failure on the newest.
 - A check with platforms is failing if any of them is. Otherwise it needs repeating if any does, or else is untested if any is. It's only passed with a pass that names each of them.
 - A result on one platform never changes how its check stands on another, and nor does an edit that only adds another.
 - A result counts on a platform only if its check had that when it was saved, and it names that platform or is a failure that names none.
-- The candidate that's picked as having reopened a check is the first to change its areas after its newest result.
-- The result that's picked for a failing check is its last open failure, and for any other it's the last on the newest tested candidate. A passed check's is never one that an edit outdated.
+- The candidate that's named as reopening a check is the first to change its areas after its newest result.
+- A failing check shows its last open failure. Any other shows the last result on its newest tested candidate, and a passed check leaves out those that an edit outdated.
 - The preview's forecast for a check, that it's reopened or that its pass carries forward, is what the new candidate then does to it, if nothing else has changed meanwhile.
-- The areas that are picked for the warning beside Ship are just those that a candidate after the first changed and that no check covers, leaving out dropped ones. The same goes for those that are picked for each platform, where a check with no platforms covers them all.
+- The warning beside Ship is made from lists of just the areas that a candidate after the first changed and that no check covers, leaving out dropped checks. There's one list for the release and one for each platform. A check with no platforms covers them all.
 
 It shows these of the server's queries and mutations:
-- A result is taken exactly when it comes from the team of an open release, for a candidate that exists and a check that hasn't been dropped, with a note if it's a failure and no platform that the release lacks, and doesn't say that its screen showed more than is saved.
+- A result is taken exactly when it's valid. It has to come from the team of an open release, for a candidate that exists and a check that hasn't been dropped. A failure needs a note, any platform has to be the release's, and its screen can't have had more edits or results than are saved.
 - It's saved with the check, candidate, platform, outcome and note that were sent, how many results its screen had and which platforms its check had, under the sender's account and present name. It goes after that check's earlier results, whatever the clock says, and no other check's results change. Reading a check's results finds them all, in that order.
 - A release ships exactly when it's open, its manager names its newest candidate, and it has checks that all have a standing pass on each of their platforms, leaving out dropped ones.
 - A new check or candidate is saved with just the areas and platforms that were ticked. Ticking a missed area or widening a tick adds just that area to the candidate, on just the platforms that were asked for.
 - An edit is saved as reopening its check exactly when it changes the areas or the platforms, or changes the title or steps without "Wording only". If it only adds platforms to a check that has some, it reopens just those, and otherwise the whole check. It's saved with its editor's name and the newest candidate.
 - A new check never takes another's number. Adding, editing, dropping or restoring a check changes no other, and the last two change nothing else in it.
-- The checklist has every check with its true status, and a line for each of its platforms. Each has its own status, and the note, tester and candidate of the result that's picked. A reopened check's reason names the candidate that reopened it, or else whose edit did.
-- A release's totals count those statuses, and show every check as passed exactly when shipping would agree. A tester's "for you" count is of his checks that are untested or need repeating on any platform.
-- The checks that are picked for someone's email are ones that the candidate reopened, on just the platforms that it reopened, and none is dropped. Each is assigned to that person, or is anyone's and was showing their result there. Every reopened platform is picked for its person, unless that's the manager or someone who has left the team. Nobody with no checks is picked. The preview counts the same ones as reopened.
-- Only entering a candidate queues such an email, and queuing never refuses the candidate. Each try at sending one first passes a test that only lets in those on the release's team who aren't disabled.
-- The history has each check's status at each candidate, on each of its present platforms, and whether that candidate or an edit reopened it. A check's list of results has them all, and marks just those that count on none of its platforms, since they never did or an edit or a later candidate's changes have outdated them.
+- The checklist has every check with its true status, and a line for each of its platforms. Each has its own status, and the note, tester and candidate of the result that it should show. A reopened check's reason names the candidate that reopened it, or else whose edit did.
+- A release's totals count those statuses, and show every check as passed exactly when shipping would agree. A "for you" count is of the checks that are untested or need repeating on any platform, and were assigned to that person, even an admin who has since left the team.
+- Each email is written from a list of checks for one person. That list has only checks that the candidate reopened, on just the platforms where it did, and no dropped ones. Each is assigned to that person, or is anyone's and was showing their result there.
+- Every reopened platform is on its person's list, unless that's the manager or someone who has left the team. No list is empty, and a check is reopened here exactly when the preview's forecast says so.
+- Only entering a candidate queues such an email, and queuing never refuses the candidate. Each try at sending one first checks that a person is on a release's team and isn't disabled. That it checks the email's own recipient and release is only tested.
+- History has each check's status at each candidate, on each of its present platforms, and whether that candidate or an edit reopened it. It leaves out dropped checks.
+- A check's list of results has them all, and marks just those that never counted or are outdated on all of its platforms.
 - The checklist, the totals, the history and each check's results are sent to just those who may see the release.
 - A request to enable an account only succeeds for an admin.
 - The permission checks let just those whom NOTES.md names see a release, record on it, manage it, shelve it or hand it over. They give a stranger the same refusal whether or not it exists, and it's never in a stranger's list of releases.
@@ -50,7 +52,8 @@ And it shows that no mutation can break these, which are also checked on every s
 
 ### Where the proofs stop
 - They begin with a call's arguments and its caller, and end with its result. Signing in, the network, the disk and the page are outside them, apart from the preview's forecast and the choice of areas to warn of.
-- They go by the areas that a check covers now, and those that are ticked on each candidate. If a check has lost its last platform, its old results are kept from counting by that edit, and not by their platforms. They take the manager's word for "Wording only", and a call's word for what its screen showed.
+- They go by the areas that a check covers now, and those that are ticked on each candidate. If a check has lost its last platform, its old results are kept from counting by that edit, and not by their platforms. They take the manager's word for "Wording only".
+- They take the page's word for which edits and failures a tester's screen had. The page counts all that it has been sent, even new steps that the checklist doesn't show, or a failure that's scrolled out of sight. So it isn't proved that he saw them, and REVIEWS.md has a case of each.
 - They say nothing of how long a call takes, or of one that panics or whose save fails, as on a full disk.
 - They take the word of Stet's store for how it keeps and walks rows.
 - The last list is about this build's changes, and not about rows that another build saved. An edit that an earlier build saved reopens nothing.
@@ -63,13 +66,13 @@ These are checked on every save, and on the stored rows when a build with new ru
 Every save is also refused if a new name or a new teammate would give a team two names that read the same, or if it would rename a platform or remove one that a check, a narrowed tick or a result names.
 
 ## What's only tested
-- That the page sends the candidate that the tester's screen named, the platform whose button was pressed, and what it showed of the check, through live updates, reloads and slow or lost requests, and that a result is saved once through a crash.
+- That the page sends the candidate that the tester's screen named, the platform whose button was pressed, and which edits and results had reached it, through live updates, reloads and slow or lost requests, and that a result is saved once through a crash.
 - That each screen draws what it was sent, that the preview adds up its forecasts, and that the warning beside Ship puts its lists together. So are the platform filter and each platform's count of checks to go.
 - The rest of the wording: which areas a reason names, the name that's shown for a platform, that a failure was cleared without a fix, why a listed result no longer counts, what a tester is told of a result that falls short, a row's other open failures, and the activity.
 - That allowed actions other than recording and shipping succeed, that an edit or a copy saves what was asked for, and that someone's list has all their releases.
 - That the activity keeps its authors' names, that a name which reads as another's is refused, and so is an edit or a drop from a screen that's out of date.
 - That no reply tells an outsider about a release or its failures. Its tables can only be read after a permission check, but what each query and mutation then sends is tested.
-- That the picked checks are written into one email for each person, in order, and that it goes to that person's address. So are its other words and its link.
+- That entering a candidate makes the lists for its emails, and that each list becomes one email, in order, to that person's address. So are the email's other words and its link.
 - That an email is saved with its candidate or not at all, that entering one doesn't wait for the relay, that the email goes after an outage or a restart, and that a site which can't send mail queues none.
 - That no request panics, and that calls which arrive together take effect one at a time.
 
