@@ -48,6 +48,20 @@ pub fn passed_shop() -> Shop {
   shop
 }
 
+// Its one check is Checkout, which is untested on RC1. It has none of the release's platforms, iOS
+// and Android. This also returns Una, who is on the team too.
+pub fn untested_shop() -> (Shop, TestClient) {
+  (shop, (una, una_id)) = (empty_shop(), invited("Una"))
+  shop.mia.send(Server.team.add(shop.id, [una_id]))
+  for name in ["Cart", "Payments", "Search"] { _ = shop.mia.send(Server.areas.add(shop.id, name)) }
+  shop.add_platforms("iOS Android")
+  details =
+    CheckDetails { title: "Checkout", steps: "Pay by card.", areas: shop.area_ids("Cart Payments") }
+  _ = shop.mia.send(Server.checks.add(shop.id, details))
+  shop.enter_candidate("")
+  (shop, una)
+}
+
 // The second check in `mobile_shop`.
 pub const receipt = 2
 
