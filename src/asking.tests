@@ -1,6 +1,7 @@
 // Pass asks first, if it would vouch for something that its tester may not have seen.
 import test_tabs { BrowserTab, css }
 import server/scenarios { TestClient, wait }
+import ./checklist
 import ./main { play }
 import ./results { Shown }
 import ./shop { Shop, checkout, untested_shop }
@@ -68,4 +69,115 @@ test "his answer doesn't cover a failure that arrives while he's being asked" {
     tab.click(button)
     expect tab.texts(css("dialog li p")) == ["Mia failed it on RC1.", "No receipt"]
   })
+}
+
+// ## Any sitting at one tab
+
+// The tab is Mia's.
+type Finder = mia | tom
+
+table Device | title: Str {
+  ios        | "iOS"
+  android    | "Android"
+}
+
+type Candidate = rc1 | rc2
+
+// What reaches the tab from elsewhere.
+type News = failure(Finder, Device?, Candidate)
+
+type Move =
+  | hear(News)
+  | switch_screen
+  | reload
+  | switch_to(Candidate)
+  | pass(Device, is_confirmed: Bool, meanwhile: News?)
+
+type Moves = List<Move> where it.size <= 8
+
+data Sitting {
+  shop: Shop,
+  tab: BrowserTab,
+  has_platforms: Bool,
+  is_on_checklist: Bool = true,
+  testing: Int = 2,
+  news_count: Int = 0,
+}
+
+fn Sitting.hear(edit self, news: News) {
+  @news_count += 1
+  match news {
+    :failure(finder, device, candidate) => fail_as(
+      if finder is :mia { @shop.mia } else { @shop.tom },
+      @shop,
+      "Fault {@news_count}, found by {finder.name}",
+      on: device?.title else "",
+      candidate: Int(candidate) + 1,
+    )
+  }
+}
+
+// Returns the notes of the open failures on a line that aren't Mia's own.
+fn Sitting.toms_failures(self, device: Device) -> List<Text> {
+  entry = copy @shop.mia.send(Server.checklist.list(@shop.id))[0]
+  told = (entry.verdicts + entry.other_failures).filter(it => {
+    it.status is :failed and (it.platform is none or it.platform?.name == device.title)
+  })
+
+  told.map(it => it.note).filter(note => note.ends_with("tom"))
+}
+
+fn Sitting.pass(edit self, device: Device, is_confirmed: Bool, meanwhile: News?) {
+  there = if @has_platforms { " for {device.title}" } else { "" }
+  button = "Pass on RC{@testing}{there}{if @is_on_checklist { ": Checkout" } else { "" }}"
+  if not @tab.is_visible(button) { return }
+
+  var open = @toms_failures(device), result_count = @shop.entry(checkout).result_count
+  @tab.click(button)
+  shown = @tab.texts(css("dialog .note"))
+  expect is_asking(@tab) == not shown.is_empty()
+  if is_asking(@tab) {
+    expect @shop.entry(checkout).result_count == result_count
+    if meanwhile is some(news) { @hear(news) }
+    (open, result_count) = (@toms_failures(device), @shop.entry(checkout).result_count)
+    @tab.click(if is_confirmed { "Confirm pass" } else { "Cancel" })
+    if not is_confirmed {
+      expect @shop.entry(checkout).result_count == result_count
+      return
+    }
+  }
+
+  expect @shop.entry(checkout).result_count == result_count + 1
+  still_open = @toms_failures(device)
+  expect open.filter(note => not still_open.has(note)) == open.filter(note => shown.has(note))
+  expect meanwhile is not none or shown.all(note => open.has(note))
+}
+
+fn sit(has_platforms: Bool, moves: [Move]) {
+  play(() => {
+    (shop, _) = untested_shop()
+    if has_platforms { shop.set_platforms(checkout, "iOS Android") }
+    shop.enter_candidate("Search")
+    var sitting = Sitting { shop, tab: shop.open(shop.mia), has_platforms }
+    for move in moves + Device.all.map(it => Move.pass(it, true, none)) {
+      match move {
+        :hear(news) => sitting.hear(news)
+        :switch_screen => {
+          sitting.tab.click(if sitting.is_on_checklist { "Checkout" } else { "Checklist" })
+          sitting.is_on_checklist = not sitting.is_on_checklist
+        }
+        :reload => sitting.tab.reload()
+        :switch_to(candidate) => {
+          sitting.testing = Int(candidate) + 1
+          sitting.tab.type("You're testing", "RC{sitting.testing}")
+        }
+        :pass(device, is_confirmed, meanwhile) => sitting.pass(device, is_confirmed, meanwhile)
+      }
+    }
+  })
+}
+
+test "a pass vouches for just what its tester was asked about" (has_platforms: Bool, moves: Moves) {
+  set_time_limit(5m)
+  sit(has_platforms, moves)
 }
