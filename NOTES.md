@@ -20,7 +20,8 @@ Passes:
 - A result on one platform never changes how its check stands on another.
 - No edit to a check ever turns it from not passed to passed.
 - A result stays with the candidate that the tester saw, even if a newer one was entered before it arrived.
-- A pass never clears a failure that hadn't reached its tester's screen.
+- A pass never clears a failure that hadn't reached its tester's screen when he pressed it.
+- A pass never clears someone else's failure unless its tester was shown that failure and confirmed.
 - A pass on an older candidate never clears a failure on a newer one.
 - A check's results count in the order that they were saved, whatever the clock says.
 - A result is never changed or removed. A mistake is corrected by recording another.
@@ -52,7 +53,8 @@ Email:
 - A late failure on an older candidate blocks a pass on a newer one, if none of the check's areas changed between the two.
 - An area that's named later is taken as unchanged by earlier candidates.
 - If several candidates changed a check's areas since it was last tested, the first is the one that reopened it.
-- A pass that a failure overtook is saved, the check goes on failing, and its tester is told whose failure stands. Passing it again clears that.
+- Pass asks first if it would clear someone else's open failure, and shows each with its tester, candidate and note. Cancelling, Escape or leaving the screen saves nothing. It doesn't ask about a failure that it would leave standing, or one that a candidate or an edit has outdated.
+- A pass that a failure overtook, even while its tester was being asked, is saved, the check goes on failing, and its tester is told whose failure stands. Passing it again clears that.
 - A failing check shows its open failure that was recorded last, and its row lists the other open ones, since Pass clears them too. Any other check shows the last result on the newest candidate that has one, and a passed check leaves out those that an edit outdated.
 - The manager can tick an area that she missed on any candidate but the first. The History and Candidates screens then read as if it had always been ticked, and they follow edits to a check's areas too.
 - The manager can drop a check and restore it. A dropped check stays on the list, keeps its results and takes no new ones. If the check, its standing or its results have changed since she looked, she has to press again.

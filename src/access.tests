@@ -108,7 +108,7 @@ fn set_up_team(name: Str) -> Customer {
     _ = manager.send(Server.results.record(id, failing, 2, :failure, "{name} {fault}"))
   }
 
-  _ = manager.send(Server.checklist.other_failures(id, failing))
+  _ = manager.send(Server.checklist.in_full(id, failing))
   seen = Seen.of(manager.send(Server.checklist.one(id, failing)))
   manager.send(Server.checks.set_dropped(id, failing, seen, true))
   Customer {

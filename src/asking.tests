@@ -71,6 +71,43 @@ test "his answer doesn't cover a failure that arrives while he's being asked" {
   })
 }
 
+test "he's asked about each failure that his pass would clear, and no other" {
+  play(() => {
+    (shop, una) = untested_shop()
+    shop.enter_candidate("Search")
+    fail_as(una, shop, "Charged twice")
+    fail_as(shop.tom, shop, "His own")
+    fail_as(shop.mia, shop, "No receipt", candidate: 2)
+    tab = shop.open(shop.tom, "/checks/1")
+    tab.click("Pass on RC2")
+    expect tab.texts(css("dialog li p")) == [
+      "Mia failed it on RC2.",
+      "No receipt",
+      "Una failed it on RC1, and its areas haven't changed since.",
+      "Charged twice",
+    ]
+    tab.click("Cancel")
+    tab.type("You're testing", "RC1")
+    tab.click("Pass on RC1")
+    expect tab.texts(css("dialog .note")) == ["Charged twice"]
+  })
+}
+
+test "leaving the screen cancels the question" {
+  play(() => {
+    (shop, una) = untested_shop()
+    fail_as(una, shop, "Charged twice")
+    tab = shop.open(shop.tom)
+    tab.click("Checkout")
+    tab.click("Pass on RC1")
+    tab.back()
+    expect not is_asking(tab) and shop.entry(checkout).result_count == 1
+    tab.click("Pass on RC1: Checkout")
+    tab.click("Confirm pass")
+    expect shop.entry(checkout).result_count == 2 and shop.status(checkout) == :passed
+  })
+}
+
 // ## Any sitting at one tab
 
 // The tab is Mia's.

@@ -20,8 +20,8 @@ pub data Entry {
   verdicts: List<Verdict>,  // one for each platform, or just one if it has none
   result_count: Size,
 
-  // A row shows these too, since its Pass buttons clear them. Only `list` fills this in, as what
-  // `one` gives is sent back to drop the check, and these have no limit.
+  // Pass asks about these too. `one` leaves them out, as what it gives is sent back to drop the
+  // check, and they have no limit.
   other_failures: List<Verdict> = [],
 }
 
@@ -48,25 +48,20 @@ export query list(user: User, db: State, release_id: Text) -> List<Entry> {
 
   viewer = db.viewer(user, release_id)
   ledger = Ledger(db, viewer)
-  db.checks_of(viewer).map(check => {
-    var row = entry(db, viewer, ledger, check)
-    if row.status is :failed and row.result_count > 1 {
-      row.other_failures = ledger.other_failures(db, viewer, check)
-    }
-
-    row
-  })
+  db.checks_of(viewer).map(check => full_entry(db, viewer, ledger, check))
 }
 
-// This is for the lines on a check's own screen, which it only has if it has platforms.
-export query other_failures(user: User, db: State, release_id: Text, number: Int) -> List<Verdict> {
+// A pass says how many results its screen had, so that count has to come with the open failures.
+export query in_full(user: User, db: State, release_id: Text, number: Int) -> Entry {
   claim succeeds
     == (db.may_see(user.id, user.role, release_id)
       and db.saved_check(release_id, number) is not none)
+  claim if succeeds {
+    db.saved_check(release_id, number) is some(check) and result.is_true_of(db, release_id, check)
+  }
 
   viewer = db.viewer(user, release_id)
-  check = db.check_of(viewer, number)
-  if check.platforms.is_empty() { [] } else { Ledger(db, viewer).other_failures(db, viewer, check) }
+  full_entry(db, viewer, Ledger(db, viewer), db.check_of(viewer, number))
 }
 
 export query one(user: User, db: State, release_id: Text, number: Int) -> Entry {
@@ -79,6 +74,18 @@ export query one(user: User, db: State, release_id: Text, number: Int) -> Entry 
 
   viewer = db.viewer(user, release_id)
   entry(db, viewer, Ledger(db, viewer), db.check_of(viewer, number))
+}
+
+fn full_entry(db: State, viewer: Viewer, ledger: Ledger, check: Check) -> Entry {
+  proved require ledger.candidates == db.saved_candidates(viewer.release_id)
+  claim result.is_true_of(db, viewer.release_id, check)
+
+  var full = entry(db, viewer, ledger, check)
+  if full.status is :failed and full.result_count > 1 {
+    full.other_failures = ledger.other_failures(db, viewer, check)
+  }
+
+  full
 }
 
 pub fn entry(db: State, viewer: Viewer, ledger: Ledger, check: Check) -> Entry {

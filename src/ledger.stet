@@ -15,6 +15,10 @@ pub data Verdict {
   reason: Text,
   note: Text = "",
   is_reopened_by_edit: Bool = false,
+
+  // If it tells of a failure that isn't the viewer's own, a pass on this candidate or a later one
+  // would clear that.
+  overruled_from: Int? = none,
 }
 
 // What all of a release's checks are judged against, so that it's only read once.
@@ -63,7 +67,7 @@ fn Ledger.verdict(self, db: State, viewer: Viewer, check: Check, line: Line) -> 
       reason = @why_it_stands(db, platform, pass) + @disagreement(db, line)
       Verdict { platform, status: :passed, reason, note: pass.note }
     }
-    :failed(failure) => @failing(db, platform, failure)
+    :failed(failure) => @failing(db, viewer, line, failure)
     :reopened(outdated, number) => {
       cause = "Reopened by {@candidate(number).name}, which changed {@overlap(check, line.platform, number)}"
       Verdict {
@@ -87,21 +91,22 @@ fn Ledger.verdict(self, db: State, viewer: Viewer, check: Check, line: Line) -> 
 pub fn Ledger.other_failures(self, db: State, viewer: Viewer, check: Check) -> List<Verdict> {
   var others = List<Verdict>()
   for line in @lines(db, viewer, check) {
-    platform = line.platform.map(id => @platform(id))
     for index, failure in line.open_failures() {
-      if index > 0 { others.push(@failing(db, platform, failure)) }
+      if index > 0 { others.push(@failing(db, viewer, line, failure)) }
     }
   }
 
   others
 }
 
-fn Ledger.failing(self, db: State, platform: Platform?, failure: TestResult) -> Verdict {
+fn Ledger.failing(self, db: State, viewer: Viewer, line: Line, failure: TestResult) -> Verdict {
+  platform = line.platform.map(id => @platform(id))
   Verdict {
     platform,
     status: :failed,
     reason: @why_it_stands(db, platform, failure),
     note: failure.note,
+    overruled_from: if failure.tester_id == viewer.user_id { none } else { line.first_to_clear(failure) },
   }
 }
 

@@ -42,6 +42,7 @@ test "a pass on Android doesn't clear a crash on iOS" with test_tabs {
     toms.type("Platform", "iOS")
     expect titles(toms, "Failing") == ["Checkout"]
     toms.click("Pass on RC1 for iOS: Checkout")
+    toms.click("Confirm pass")
     shop.mia.send(Server.shipping.ship(shop.id, 1))
     expect shop.open(shop.tom, "/activity").texts(css(".activity p"))[1]
       == "Tom passed “Checkout” on RC1 for iOS."

@@ -129,6 +129,11 @@ pub fn Line.open_failures(self) -> List<TestResult> {
   open_failures(@edits, @results, unchanged_since(@changes)).map(at => copy @results[at])
 }
 
+// Returns the oldest candidate on which a new pass would clear an open failure.
+pub fn Line.first_to_clear(self, failure: TestResult) -> Int {
+  max(failure.candidate, @edits.last()?.candidate else 0)
+}
+
 // Whether no edit or candidate has outdated a result.
 pub fn Line.is_current(self, recorded: TestResult) -> Bool {
   claim every areas: List<Text>, candidates: List<Candidate> {

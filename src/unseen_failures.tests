@@ -1,4 +1,4 @@
-// A pass only clears the failures that had reached its tester's screen.
+// A pass only clears the failures that had reached its tester's screen when he pressed it.
 import test_tabs { css }
 import server/scenarios { wait }
 import ./main { play, race }
@@ -32,6 +32,7 @@ test "a failure that overtakes a pass stands, until its tester has seen it and p
     expect shop.mia.send(Server.shipping.ship(shop.id, 2)) fails e and e.kind is :invalid
 
     tab.click(button)
+    tab.click("Confirm pass")
     expect shop.status(checkout) == :passed
     expect tab.is_visible(
       "Tom passed it on RC2. Mia failed it on RC2, and that was cleared without a fix."
@@ -50,6 +51,8 @@ test "a row shows every failure that its Pass button would clear" with test_tabs
     expect tab.texts(css(".note")) == ["No receipt", "Total is wrong"]
     expect tab.texts(css(".reason")) == ["Tom failed it on RC1.", "Mia failed it on RC1."]
     tab.click("Pass on RC1: Checkout")
+    expect tab.texts(css("dialog .note")) == ["Total is wrong"]
+    tab.click("Confirm pass")
     expect shop.status(checkout) == :passed
   })
 }

@@ -96,7 +96,7 @@ def read_screens(client, release):
     client.call("releases/list")
     for query in QUERIES:
         client.call(query, **release)
-    for query in ["checklist/one", "checklist/other_failures", "results/list"]:
+    for query in ["checklist/one", "checklist/in_full", "results/list"]:
         client.call(query, **release, number=1)
 
 

@@ -9,6 +9,7 @@ import ../../src/checks
 import ../../src/releases
 import ../../src/results { PastResult }
 import ../../src/team
+import ./asking { PassDialog }
 import ./check_forms { EditCheckDialog }
 import ./parts { AreaBadges, PlatformLine, StatusIcon }
 import ./recording { ResultForm }
@@ -16,8 +17,8 @@ import ./release_layout { ReleaseLayout }
 
 view CheckScreen(id: Text, number: Int) at "/releases/{id}/checks/{number}" in ReleaseLayout {
   live release = await Server.releases.one(id)
-  live entry = await Server.checklist.one(id, number)
-  live other_failures = await Server.checklist.other_failures(id, number)
+  live entry = await Server.checklist.in_full(id, number)
+  live droppable = await Server.checklist.one(id, number)
   live past = await Server.results.list(id, number)
   live tags = await Server.areas.list(id)
   live teammates = await Server.team.list(id)
@@ -35,7 +36,7 @@ view CheckScreen(id: Text, number: Int) at "/releases/{id}/checks/{number}" in R
     </hgroup>
     if @release.may_manage {
       <button class="ghost" on.click={@is_editing = true}><Icon name={icons.pencil}/>"Edit"</button>
-      <DropButton release_id={id} entry={@entry}/>
+      <DropButton release_id={id} entry={@droppable}/>
     }
   </header>
   if @entry.is_dropped {
@@ -60,20 +61,19 @@ view CheckScreen(id: Text, number: Int) at "/releases/{id}/checks/{number}" in R
       if not @entry.details.platforms.is_empty() {
         <ul class="platform-lines">
           for verdict in @entry.verdicts key verdict.platform?.id else "" {
-            <PlatformLine verdict={verdict} other_failures={@other_failures}>
+            <PlatformLine verdict={verdict} other_failures={@entry.other_failures}>
               if @has_forms {
                 <ResultForm
                   release={@release}
                   entry={@entry}
                   platform={verdict.platform}
-                  result_count={@past.size}
                 />
               }
             </PlatformLine>
           }
         </ul>
       } else if @has_forms {
-        <ResultForm release={@release} entry={@entry} platform={none} result_count={@past.size}/>
+        <ResultForm release={@release} entry={@entry} platform={none}/>
       }
     </section>
     <section class="stack">
@@ -84,6 +84,7 @@ view CheckScreen(id: Text, number: Int) at "/releases/{id}/checks/{number}" in R
       </ul>
     </section>
   </div>
+  <PassDialog/>
   if @is_editing {
     <EditCheckDialog
       release={@release}

@@ -8,6 +8,7 @@ import ../../src/checklist { Entry }
 import ../../src/releases { Summary }
 import ../../src/rows { Platform }
 import ../../src/team
+import ./asking { PassDialog }
 import ./check_forms { NewCheckDialog }
 import ./parts { AreaBadges, PlatformLine, Reasons, StatusIcon }
 import ./readiness { Readiness }
@@ -88,6 +89,7 @@ view ChecklistScreen(
     }
     <CheckGroup release={@release} label="Dropped" entries={@shown.filter(it => it.is_dropped)}/>
   }
+  <PassDialog/>
   if @failing is some(failing)
       and @entries.first_where(it => it.number == failing.number) is some(entry) {
     <FailureDialog

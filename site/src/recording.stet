@@ -7,6 +7,7 @@ import ../../src/ledger { Verdict }
 import ../../src/releases { Summary }
 import ../../src/results { Receipt, Shown }
 import ../../src/rows { Note, Outcome, Platform }
+import ./asking
 import ./under_test
 
 // A failure needs a note, so `on.fail` should open a FailureDialog.
@@ -19,7 +20,7 @@ pub view QuickButtons(release: Summary, entry: Entry, verdict: Verdict, on.fail)
       <button
         class="small"
         aria-label="Pass on {candidate.name}{there}: {entry.details.title}"
-        on.click={await record(release, entry, verdict.platform, entry.result_count, :pass, "")}
+        on.click={_ = await record(release, entry, verdict.platform, :pass, "")}
       >
         <Icon name={icons.check} class="success"/>"Pass on {candidate.name}"
       </button>
@@ -36,7 +37,7 @@ pub view FailureDialog(release: Summary, entry: Entry, platform: Platform?, on.c
   <dialog.AlertDialog aria-label="Record a failure" on.close={on.close()}>
     <form
       on.submit={
-        await record(release, entry, platform, entry.result_count, :failure, form)
+        _ = await record(release, entry, platform, :failure, form)
         on.close()
       }
     >
@@ -50,17 +51,11 @@ pub view FailureDialog(release: Summary, entry: Entry, platform: Platform?, on.c
   </dialog.AlertDialog>
 }
 
-// `result_count` is how many results are listed beside the form.
-pub view ResultForm(release: Summary, entry: Entry, platform: Platform?, result_count: Size) {
+pub view ResultForm(release: Summary, entry: Entry, platform: Platform?) {
   candidate = under_test.candidate(release) else return
   there = for_platform(platform)
 
-  <form
-    on.submit={
-      await record(release, entry, platform, result_count, form)
-      form.reset()
-    }
-  >
+  <form on.submit={if await record(release, entry, platform, form) { form.reset() }}>
     <div>
       <label>
         "Note{there}"
@@ -80,16 +75,21 @@ pub view ResultForm(release: Summary, entry: Entry, platform: Platform?, result_
 
 fn for_platform(platform: Platform?) -> Text { platform.map(it => " for {it.name}") else "" }
 
+// Returns false if its tester was asked, and cancelled.
 fn record(
   release: Summary,
   entry: Entry,
   platform: Platform?,
-  result_count: Size,
   outcome: Outcome,
   note: Note,
-) {
+) -> Bool {
   candidate = under_test.candidate(release) else panic("the buttons are only drawn for a candidate")
-  shown = Shown { revision: entry.revision, result_count }
+  tested = "“{entry.details.title}” on {candidate.name}{for_platform(platform)}"
+  if outcome is :pass and not await asking.agrees("Pass {tested}?", entry, platform, candidate.number) {
+    return false
+  }
+
+  shown = Shown { revision: entry.revision, result_count: entry.result_count }
   Receipt { verdict, caveats } = await Server.results.record(
     release.id,
     entry.number,
@@ -100,7 +100,7 @@ fn record(
     platform?.id,
   )
   verb = if outcome is :pass { "passed" } else { "failed" }
-  saved = "You {verb} “{entry.details.title}” on {candidate.name}{for_platform(platform)}"
+  saved = "You {verb} {tested}"
   if not caveats.is_empty() {
     toasts.show("{saved}, but {caveats.join(", and ")}.", kind: :warning, duration: 15s)
   } else if (outcome, verdict.status) is (:pass, :passed) | (:failure, :failed) {
@@ -112,4 +112,6 @@ fn record(
       duration: 15s,
     )
   }
+
+  true
 }
