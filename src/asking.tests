@@ -108,6 +108,76 @@ test "leaving the screen cancels the question" {
   })
 }
 
+// Changes Checkout's steps from outside any tab, and waits until they've all heard.
+fn rewrite(shop: Shop, steps: Str, is_wording_only: Bool = false) {
+  shop.edit_check(checkout, is_wording_only: is_wording_only, it => { it.steps = steps })
+  wait(5s)
+}
+
+test "a pass shows steps that were rewritten since the tab showed the check" {
+  play(() => {
+    (shop, _) = untested_shop()
+    tab = shop.open(shop.tom, "/checks/1")
+    tab.click("Checklist")
+    rewrite(shop, "Pay by gift card.")
+    if each(false, true) { tab.reload() }
+    tab.click("Pass on RC1: Checkout")
+    expect shop.entry(checkout).result_count == 0
+    expect tab.has_text(css("dialog"), "Pay by gift card.")
+    tab.click("Cancel")
+    expect shop.entry(checkout).result_count == 0 and shop.is_refused_shipping(1)
+
+    tab.click("Pass on RC1: Checkout")
+    tab.click("Confirm pass")
+    expect shop.status(checkout) == :passed
+
+    tab.reload()
+    tab.click("Checkout")
+    tab.click("Pass on RC1")
+    expect not is_asking(tab) and shop.entry(checkout).result_count == 2
+  })
+}
+
+test "new wording or a new tester leaves a pass at one press" {
+  play(() => {
+    (shop, _) = untested_shop()
+    tab = shop.open(shop.tom)
+    shop.edit_check(checkout, it => { it.tester_id = shop.tom_id })
+    rewrite(shop, "Pay by gift card.", is_wording_only: true)
+    tab.click("Pass on RC1: Checkout")
+    expect not is_asking(tab) and shop.status(checkout) == :passed
+  })
+}
+
+test "an edit and a failure make one question" {
+  play(() => {
+    (shop, una) = untested_shop()
+    tab = shop.open(shop.tom, "/checks/1")
+    rewrite(shop, "Pay by gift card.")
+    fail_as(una, shop, "Charged twice")
+    tab.click("Pass on RC1")
+    expect tab.texts(css("dialog .typed")) == ["Charged twice", "Pay by gift card."]
+    tab.click("Confirm pass")
+    expect not is_asking(tab) and shop.status(checkout) == :passed
+  })
+}
+
+test "his answer doesn't cover an edit that arrives while he's being asked" {
+  play(() => {
+    (shop, una) = untested_shop()
+    tab = shop.open(shop.tom)
+    if each(true, false) { fail_as(una, shop, "Charged twice") } else { rewrite(shop, "Pay cash.") }
+    tab.click("Pass on RC1: Checkout")
+    rewrite(shop, "Pay by gift card.")
+    tab.click("Confirm pass")
+    expect tab.has_text(css(".toasts"), "but that doesn't count, since Mia has edited the check.")
+    expect shop.status(checkout) == :reopened
+
+    tab.click("Pass on RC1: Checkout")
+    expect tab.texts(css("dialog .typed")) == ["Pay by gift card."]
+  })
+}
+
 // ## Any sitting at one tab
 
 // The tab is Mia's.
