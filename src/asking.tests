@@ -1,5 +1,5 @@
 // Pass asks first, if it would vouch for something that its tester may not have seen.
-import test_tabs { BrowserTab, css }
+import test_tabs { BrowserTab, css, role }
 import server/scenarios { TestClient, wait }
 import ./checklist
 import ./main { play }
@@ -190,37 +190,92 @@ table Device | title: Str {
 
 type Candidate = rc1 | rc2
 
-// What reaches the tab from elsewhere.
-type News = failure(Finder, Device?, Candidate)
+type Change = steps | wording | add_or_remove(Device)
+
+// What reaches the tab from elsewhere. An edit is Mia's too, in another tab.
+type News = failure(Finder, Device?, Candidate) | edited(Change)
 
 type Move =
   | hear(News)
+  | edit_here(Change)
   | switch_screen
   | reload
   | switch_to(Candidate)
   | pass(Device, is_confirmed: Bool, meanwhile: News?)
 
+type PlatformCount = Int where 0 <= it <= 2
 type Moves = List<Move> where it.size <= 8
 
 data Sitting {
   shop: Shop,
   tab: BrowserTab,
-  has_platforms: Bool,
+  devices: List<Device>,
   is_on_checklist: Bool = true,
   testing: Int = 2,
-  news_count: Int = 0,
+  change_count: Int = 0,
+
+  // Where an edit from elsewhere has called for a new pass, since Mia last confirmed one.
+  unconfirmed: List<Device> = [],
 }
 
-fn Sitting.hear(edit self, news: News) {
-  @news_count += 1
+// Returns where the change calls for a new pass.
+fn Sitting.count_change(edit self, change: Change) -> List<Device> {
+  @change_count += 1
+  match change {
+    :steps => Device.all
+    :wording => []
+    :add_or_remove(device) => {
+      had = copy @devices
+      @devices = Device.all.filter(it => had.has(it) != (it == device))
+      if had.is_empty() or had.has(device) { Device.all } else { [device] }
+    }
+  }
+}
+
+fn Sitting.switch_screen(edit self) {
+  @tab.click(if @is_on_checklist { "Checkout" } else { "Checklist" })
+  @is_on_checklist = not @is_on_checklist
+}
+
+fn Sitting.edit_here(edit self, change: Change) {
+  _ = @count_change(change)
+  if @is_on_checklist { @switch_screen() }
+  @tab.click("Edit")
+  if change is :add_or_remove(device) {
+    @tab.click(role(:checkbox, device.title))
+  } else {
+    @tab.type("How to test it (optional)", "Step {@change_count}")
+    if change is :wording { @tab.click("Wording only") }
+  }
+
+  @tab.click("Save")
+}
+
+// Returns where the news calls for a new pass.
+fn Sitting.hear(edit self, news: News) -> List<Device> {
   match news {
-    :failure(finder, device, candidate) => fail_as(
-      if finder is :mia { @shop.mia } else { @shop.tom },
-      @shop,
-      "Fault {@news_count}, found by {finder.name}",
-      on: device?.title else "",
-      candidate: Int(candidate) + 1,
-    )
+    :failure(finder, device, candidate) => {
+      fail_as(
+        if finder is :mia { @shop.mia } else { @shop.tom },
+        @shop,
+        "Fault {@shop.entry(checkout).result_count}, found by {finder.name}",
+        on: device?.title else "",
+        candidate: Int(candidate) + 1,
+      )
+      []
+    }
+    :edited(change) => {
+      reopened = @count_change(change)
+      @unconfirmed.extend(reopened)
+      if change is :add_or_remove(_) {
+        @shop.set_platforms(checkout, @devices.map(it => Text(it.title)).join(" "))
+        wait(5s)
+      } else {
+        rewrite(@shop, "Step {@change_count}", is_wording_only: change is :wording)
+      }
+
+      reopened
+    }
   }
 }
 
@@ -235,17 +290,21 @@ fn Sitting.toms_failures(self, device: Device) -> List<Text> {
 }
 
 fn Sitting.pass(edit self, device: Device, is_confirmed: Bool, meanwhile: News?) {
-  there = if @has_platforms { " for {device.title}" } else { "" }
+  there = if @devices.is_empty() { "" } else { " for {device.title}" }
   button = "Pass on RC{@testing}{there}{if @is_on_checklist { ": Checkout" } else { "" }}"
   if not @tab.is_visible(button) { return }
 
   var open = @toms_failures(device), result_count = @shop.entry(checkout).result_count
+  var is_overtaken = false
+  is_edited = @unconfirmed.any(it => it == device or @devices.is_empty())
   @tab.click(button)
   shown = @tab.texts(css("dialog .note"))
-  expect is_asking(@tab) == not shown.is_empty()
+  expect is_asking(@tab) == (is_edited or not shown.is_empty())
+  expect @tab.texts(css("dialog .typed")).has(@shop.entry(checkout).details.steps) == is_edited
   if is_asking(@tab) {
     expect @shop.entry(checkout).result_count == result_count
-    if meanwhile is some(news) { @hear(news) }
+    if is_edited and is_confirmed { @unconfirmed.clear() }
+    if meanwhile is some(news) { is_overtaken = @hear(news).has(device) }
     (open, result_count) = (@toms_failures(device), @shop.entry(checkout).result_count)
     @tab.click(if is_confirmed { "Confirm pass" } else { "Cancel" })
     if not is_confirmed {
@@ -255,24 +314,24 @@ fn Sitting.pass(edit self, device: Device, is_confirmed: Bool, meanwhile: News?)
   }
 
   expect @shop.entry(checkout).result_count == result_count + 1
+  expect not is_overtaken or not @shop.statuses(checkout).has(:passed)
   still_open = @toms_failures(device)
   expect open.filter(note => not still_open.has(note)) == open.filter(note => shown.has(note))
   expect meanwhile is not none or shown.all(note => open.has(note))
 }
 
-fn sit(has_platforms: Bool, moves: [Move]) {
+fn sit(platform_count: Int, moves: [Move]) {
   play(() => {
     (shop, _) = untested_shop()
-    if has_platforms { shop.set_platforms(checkout, "iOS Android") }
+    devices = Device.all[..platform_count]
+    shop.set_platforms(checkout, devices.map(it => Text(it.title)).join(" "))
     shop.enter_candidate("Search")
-    var sitting = Sitting { shop, tab: shop.open(shop.mia), has_platforms }
+    var sitting = Sitting { shop, tab: shop.open(shop.mia), devices }
     for move in moves + Device.all.map(it => Move.pass(it, true, none)) {
       match move {
-        :hear(news) => sitting.hear(news)
-        :switch_screen => {
-          sitting.tab.click(if sitting.is_on_checklist { "Checkout" } else { "Checklist" })
-          sitting.is_on_checklist = not sitting.is_on_checklist
-        }
+        :hear(news) => _ = sitting.hear(news)
+        :edit_here(change) => sitting.edit_here(change)
+        :switch_screen => sitting.switch_screen()
         :reload => sitting.tab.reload()
         :switch_to(candidate) => {
           sitting.testing = Int(candidate) + 1
@@ -284,7 +343,18 @@ fn sit(has_platforms: Bool, moves: [Move]) {
   })
 }
 
-test "a pass vouches for just what its tester was asked about" (has_platforms: Bool, moves: Moves) {
+test "a pass vouches for just what its tester was asked about" (
+  platform_count: PlatformCount,
+  moves: Moves,
+) {
   set_time_limit(5m)
-  sit(has_platforms, moves)
+  sit(platform_count, moves)
+}
+
+// Generated moves seldom make two edits cross like this.
+test "an edit in the tab never excuses one from elsewhere, whichever comes first" {
+  set_time_limit(5m)
+  changes = [Change.steps, :wording, :add_or_remove(:android)]
+  moves = [Move.hear(:edited(changes[each(0..3)])), :edit_here(changes[each(0..3)])]
+  sit(1, (if each(true, false) { moves } else { moves.reversed() }) + [Move.reload])
 }
