@@ -22,6 +22,7 @@ Passes:
 - A result stays with the candidate that the tester saw, even if a newer one was entered before it arrived.
 - A pass never clears a failure that hadn't reached its tester's screen when he pressed it.
 - A pass never clears someone else's failure unless its tester was shown that failure and confirmed.
+- A pass never counts for an edit that arrived after its tester's tab showed the check, unless he made it there or confirmed it.
 - A pass on an older candidate never clears a failure on a newer one.
 - A check's results count in the order that they were saved, whatever the clock says.
 - A result is never changed or removed. A mistake is corrected by recording another.
@@ -47,13 +48,15 @@ Email:
 - A failure needs a note, and a pass doesn't.
 - A failing check goes on failing until it's passed. If a candidate changes one of its areas, or an edit reopens it, it needs repeating instead.
 - Changing a check's areas reopens it. So does changing its title or steps, unless the manager ticks "Wording only", which starts unticked and is noted in Activity. Changing its tester reopens nothing, and a check with no results stays untested.
-- Such an edit outdates all of the check's results for good, and they stay listed. It then needs a pass from a screen that showed the edited check, on the candidate that was newest at the edit or a later one. That goes for an untested check too. Any other pass is kept but doesn't count, and its tester is told why. A failure that's saved after the edit counts as usual, whatever its screen showed.
+- Such an edit outdates all of the check's results for good, and they stay listed. It then needs a pass from a screen that had the edit when Pass was pressed, on the candidate that was newest at the edit or a later one. That goes for an untested check too. Any other pass is kept but doesn't count, and its tester is told why. A failure that's saved after the edit counts as usual, whatever its screen showed.
 - The row of a check that edits reopened says who made the last one. But if a candidate since its newest result changed one of its present areas, the row names that candidate, and the preview and the Candidates screen count it as reopening the check.
 - History shows an edit from the candidate that was then the newest. Earlier columns take no account of its call for a new pass.
 - A late failure on an older candidate blocks a pass on a newer one, if none of the check's areas changed between the two.
 - An area that's named later is taken as unchanged by earlier candidates.
 - If several candidates changed a check's areas since it was last tested, the first is the one that reopened it.
 - Pass asks first if it would clear someone else's open failure, and shows each with its tester, candidate and note. Cancelling, Escape or leaving the screen saves nothing. It doesn't ask about a failure that it would leave standing, or one that a candidate or an edit has outdated.
+- Pass also asks if an edit from outside the tab has called for a new pass on that platform since the tab first showed the check, and shows its title, areas, platforms and steps. That's one question with any failures. Confirming it covers the check's edits so far, on all of its platforms, in that tab.
+- A tab has shown a check once it has been on the check's screen, or has listed the check on the checklist, History or Candidates. It remembers that through a reload.
 - A pass that a failure overtook, even while its tester was being asked, is saved, the check goes on failing, and its tester is told whose failure stands. Passing it again clears that.
 - A failing check shows its open failure that was recorded last, and its row lists the other open ones, since Pass clears them too. Any other check shows the last result on the newest candidate that has one, and a passed check leaves out those that an edit outdated.
 - The manager can tick an area that she missed on any candidate but the first. The History and Candidates screens then read as if it had always been ticked, and they follow edits to a check's areas too.

@@ -4,7 +4,7 @@ import server/scenarios { TestClient, wait }
 import ./checklist
 import ./main { play }
 import ./results { Shown }
-import ./shop { Shop, checkout, untested_shop }
+import ./shop { Shop, checkout, refunds, untested_shop }
 
 with scenarios, test_tabs
 
@@ -175,6 +175,53 @@ test "his answer doesn't cover an edit that arrives while he's being asked" {
 
     tab.click("Pass on RC1: Checkout")
     expect tab.texts(css("dialog .typed")) == ["Pay by gift card."]
+  })
+}
+
+test "each screen that names a check counts as showing it, and no other does" {
+  play(() => {
+    (shop, _) = untested_shop()
+    shop.pass([checkout], 1)
+    shop.enter_candidate("Cart")
+    (screen, has_shown) =
+      each(("/history", true), ("/candidates", true), ("/setup", false), ("?search=refunds", false))
+    tab = shop.open(shop.tom, screen)
+    rewrite(shop, "Pay by gift card.")
+    tab.visit("/releases/{shop.id}")
+    tab.click("Pass on RC2: Checkout")
+    expect is_asking(tab) == has_shown
+  })
+}
+
+test "confirming in one tab, or for one check, answers for no other" {
+  play(() => {
+    (shop, _) = untested_shop()
+    shop.add_check("Refunds", "Payments")
+    (first, second) = (shop.open(shop.tom), shop.open(shop.tom, "/checks/1"))
+    shop.edit_check(refunds, it => { it.steps = "Refund twice." })
+    rewrite(shop, "Pay by gift card.")
+    first.click("Pass on RC1: Checkout")
+    first.click("Confirm pass")
+    first.click("Pass on RC1: Refunds")
+    second.click("Pass on RC1")
+    expect is_asking(first) and is_asking(second)
+  })
+}
+
+test "a tab whose storage is full still asks, and only once" {
+  play(() => {
+    (shop, _) = untested_shop()
+    tab = shop.open(shop.tom, "/setup")
+    tab.set_storage_full(true)
+    rewrite(shop, "Pay cash.")
+    tab.click("Checklist")
+    tab.click("Checkout")
+    tab.click("Pass on RC1")
+    rewrite(shop, "Pay by gift card.")
+    tab.click("Pass on RC1")
+    tab.click("Confirm pass")
+    tab.click("Pass on RC1")
+    expect not is_asking(tab) and shop.entry(checkout).result_count == 3
   })
 }
 

@@ -5,7 +5,7 @@ import ./account
 import ./areas
 import ./checks { CheckDetails }
 import ./ledger { Ledger, Verdict }
-import ./rows { Check, Revision }
+import ./rows { Check, CheckEdit, Revision }
 import ./state { State, Viewer }
 
 pub data Entry {
@@ -23,6 +23,7 @@ pub data Entry {
   // Pass asks about these too. `one` leaves them out, as what it gives is sent back to drop the
   // check, and they have no limit.
   other_failures: List<Verdict> = [],
+  edits: List<CheckEdit> = [],
 }
 
 spec fn Entry.is_true_of(self, db: State, release_id: Str, check: Check) -> Bool {
@@ -42,8 +43,9 @@ export query list(user: User, db: State, release_id: Text) -> List<Entry> {
   claim succeeds == db.may_see(user.id, user.role, release_id)
   claim if succeeds {
     saved = db.saved_checks(release_id)
-    result.size == saved.size
-      and every i in 0..saved.size { result[i].is_true_of(db, release_id, saved[i]) }
+    result.size == saved.size and every i in 0..saved.size {
+      result[i].is_true_of(db, release_id, saved[i]) and result[i].edits == saved[i].edits
+    }
   }
 
   viewer = db.viewer(user, release_id)
@@ -57,7 +59,9 @@ export query in_full(user: User, db: State, release_id: Text, number: Int) -> En
     == (db.may_see(user.id, user.role, release_id)
       and db.saved_check(release_id, number) is not none)
   claim if succeeds {
-    db.saved_check(release_id, number) is some(check) and result.is_true_of(db, release_id, check)
+    db.saved_check(release_id, number) is some(check)
+      and result.is_true_of(db, release_id, check)
+      and result.edits == check.edits
   }
 
   viewer = db.viewer(user, release_id)
@@ -78,9 +82,10 @@ export query one(user: User, db: State, release_id: Text, number: Int) -> Entry 
 
 fn full_entry(db: State, viewer: Viewer, ledger: Ledger, check: Check) -> Entry {
   proved require ledger.candidates == db.saved_candidates(viewer.release_id)
-  claim result.is_true_of(db, viewer.release_id, check)
+  claim result.is_true_of(db, viewer.release_id, check) and result.edits == check.edits
 
   var full = entry(db, viewer, ledger, check)
+  full.edits = check.edits
   if full.status is :failed and full.result_count > 1 {
     full.other_failures = ledger.other_failures(db, viewer, check)
   }

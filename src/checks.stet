@@ -67,6 +67,7 @@ export mutation update(
   number: Int,
   change: Edit<CheckDetails>,
   is_wording_only: Bool = false,
+  mark: Int? = none,
 ) -> CheckDetails {
   claim if succeeds {
     db.saved_check(release_id, number) is some(now)
@@ -88,6 +89,7 @@ export mutation update(
               and now.edits.last()?.candidate == db.saved_candidates(release_id).size
               and now.edits.last()?.editor_name == db.names.row(old tx.user_id)
               and now.edits.last()?.only_on == reopened_alone(was, now, is_wording_only)
+              and now.edits[was.edits.size].mark == mark
           }
   }
 
@@ -111,6 +113,7 @@ export mutation update(
       editor_name,
       candidate: db.candidates_of(viewer).size,
       only_on: if reopens_all { [] } else { added },
+      mark,
     })
   }
 

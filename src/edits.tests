@@ -130,6 +130,7 @@ test "a pass that an edit overtakes is kept, but has to be repeated" with test_t
 
     wait(10s)
     tab.click(button)
+    tab.click("Confirm pass")
     expect shop.status(checkout) == :passed
   })
 }

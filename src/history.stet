@@ -3,12 +3,12 @@ import server/backend { User }
 import ../share/statuses { Status }
 import ../share/steps { PackedStep, Step }
 import ./ledger { Ledger }
-import ./rows { Candidate, Check, CheckEdit, Platform, TestResult }
+import ./rows { Candidate, Check, CheckEdit, Platform, Revision, TestResult }
 import ./standing { Line, Standing }
 import ./state { State }
 
 // A trail has a line for each of its check's platforms, or just one if that has none.
-pub data Trail { key number: Int, title: Text, lines: List<TrailLine> }
+pub data Trail { key number: Int, title: Text, revision: Revision, lines: List<TrailLine> }
 
 // There's a step for each candidate, beginning with the oldest.
 pub data TrailLine { platform: Platform?, steps: List<PackedStep> }
@@ -42,7 +42,7 @@ fn trail(ledger: Ledger, check: Check, results: [TestResult]) -> Trail {
     steps: steps_along(line, check, ledger.candidates),
   })
 
-  Trail { number: check.number, title: check.title, lines }
+  Trail { number: check.number, title: check.title, revision: check.edits.size, lines }
 }
 
 fn steps_along(line: Line, check: Check, candidates: [Candidate]) -> List<PackedStep> {
@@ -138,6 +138,7 @@ spec fn Trail.is_true_of(
   required = standing.required_platforms(check)
   @number == check.number
     and @title == check.title
+    and @revision == check.edits.size
     and @lines.size == required.size
     and every i in 0..required.size {
       own = standing.own_results(results, required[i])

@@ -1,13 +1,14 @@
 // These depend on where things are on the screen, so they run in Chromium.
 import calls { Edit }
 import test_tabs { BrowserTab, css, role }
-import server/scenarios
+import server/scenarios { wait }
 import ./account
 import ./areas
 import ./candidates
 import ./main { play }
 import ./releases { Details }
-import ./shop { empty_shop, planned_shop }
+import ./results
+import ./shop { empty_shop, planned_shop, untested_shop }
 
 with scenarios, test_tabs
 
@@ -93,6 +94,28 @@ test "every screen of a release fits a phone, even if each text is one word of i
       )
     )
     expect not tab.overflows_horizontally(css("dialog"))
+  })
+}
+
+test "on a phone, Pass's question opens at the failure, however long the rest is" {
+  play(() => {
+    (shop, una) = untested_shop()
+    tab = shop.open(shop.tom, "/checks/1")
+    tab.resize(390, 800)
+    shop.edit_check(1, it => {
+      (it.title, it.steps) = ("c".repeat(120), "Pay by gift card.\n".repeat(60))
+    })
+
+    _ = una.send(Server.results.record(shop.id, 1, 1, :failure, "n".repeat(300)))
+    wait(5s)
+    tab.click("Pass on RC1")
+    note = tab.bounding_box(css("dialog .note"))
+    expect note.y > 0.0 and note.y + note.height < 800.0
+    expect not tab.overflows_horizontally(css("dialog"))
+    tab.press("enter")
+    expect shop.status(1) == :failed
+    for key in ["tab", "tab", "enter"] { tab.press(key) }
+    expect shop.status(1) == :passed
   })
 }
 

@@ -106,7 +106,11 @@ fn Ledger.failing(self, db: State, viewer: Viewer, line: Line, failure: TestResu
     status: :failed,
     reason: @why_it_stands(db, platform, failure),
     note: failure.note,
-    overruled_from: if failure.tester_id == viewer.user_id { none } else { line.first_to_clear(failure) },
+    overruled_from: if failure.tester_id == viewer.user_id {
+      none
+    } else {
+      line.first_to_clear(failure)
+    },
   }
 }
 

@@ -83,6 +83,8 @@ test "an added platform needs its own pass, and a pass on its way to another sti
 
     tab.type("You're testing", "RC1")
     tab.click("Pass on RC1 for Web: Checkout")
+    expect tab.has_text(css("dialog"), "It must pass on iOS, Android and Web.")
+    tab.click("Confirm pass")
     expect tab.has_text(
       css(".toasts"),
       "doesn't count, since Mia's edit calls for a pass on RC2 or later.",

@@ -52,7 +52,13 @@ pub type CoveredAreas = List<Text> where not it.is_empty(), "Tick at least one a
 
 // An edit that called for a new pass. `candidate` was then the newest, or is 0 if there was none.
 // If it only added platforms to a check that had some, it reopened just those, which are `only_on`.
-pub data CheckEdit { editor_name: Text, candidate: Int, only_on: List<Text> = [] }
+// `mark` is a random number from the tab that made it, which needn't ask its tester about it.
+pub data CheckEdit {
+  editor_name: Text,
+  candidate: Int,
+  only_on: List<Text> = [],
+  mark: Int? = none,
+}
 
 // How many of those edits a check had had.
 pub type Revision = Int where it >= 0

@@ -55,8 +55,12 @@ pub fn untested_shop() -> (Shop, TestClient) {
   shop.mia.send(Server.team.add(shop.id, [una_id]))
   for name in ["Cart", "Payments", "Search"] { _ = shop.mia.send(Server.areas.add(shop.id, name)) }
   shop.add_platforms("iOS Android")
-  details =
-    CheckDetails { title: "Checkout", steps: "Pay by card.", areas: shop.area_ids("Cart Payments") }
+  details = CheckDetails {
+    title: "Checkout",
+    steps: "Pay by card.",
+    areas: shop.area_ids("Cart Payments"),
+  }
+
   _ = shop.mia.send(Server.checks.add(shop.id, details))
   shop.enter_candidate("")
   (shop, una)

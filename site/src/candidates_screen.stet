@@ -11,6 +11,7 @@ import ../../src/candidates { Build }
 import ../../src/history { Trail }
 import ../../src/releases { Summary }
 import ../../src/rows { Platform }
+import ./known_edits { Showing }
 import ./parts { AreaBadges }
 import ./release_layout { ReleaseLayout }
 
@@ -19,6 +20,7 @@ view CandidatesScreen(id: Text) at "/releases/{id}/candidates" in ReleaseLayout 
   live builds = await Server.candidates.list(id)
   live trails = await Server.history.trails(id)
   live tags = await Server.areas.list(id)
+  live named = @trails.filter(trail => @builds.any(it => reopening(trail, it.number) is not none))
 
   <title>"Candidates for {@release.details.name}"</title>
   if @builds.is_empty() {
@@ -30,6 +32,7 @@ view CandidatesScreen(id: Text) at "/releases/{id}/candidates" in ReleaseLayout 
       <CandidateCard release={@release} build={build} tags={@tags} reopened={reopened}/>
     }
   </ol>
+  <Showing release_id={id} checks={@named.map(it => (it.number, it.revision))}/>
 }
 
 // A check that a candidate reopened. Its label names the platforms, if it has any.

@@ -8,6 +8,7 @@ import ../../src/checks { CheckDetails }
 import ../../src/releases { Summary }
 import ../../src/rows { Platform }
 import ../../src/team { Teammate }
+import ./known_edits
 
 // This stays open, since checks are usually listed several at a time.
 pub view NewCheckDialog(release: Summary, tags: List<Tag>, teammates: List<Teammate>, on.close) {
@@ -53,7 +54,8 @@ pub view EditCheckDialog(
       edits={edit @draft}
       key={entry.number}
       on.submit={
-        await Server.checks.update(release.id, entry.number, form)
+        mark = known_edits.new_mark(release.id, entry.number)
+        await Server.checks.update(release.id, entry.number, form, mark: mark)
         on.close()
       }
     >

@@ -11,7 +11,8 @@ import ../../src/results { PastResult }
 import ../../src/team
 import ./asking { PassDialog }
 import ./check_forms { EditCheckDialog }
-import ./parts { AreaBadges, PlatformLine, StatusIcon }
+import ./known_edits { Showing }
+import ./parts { AreaBadges, PlatformLine, StatusIcon, Steps }
 import ./recording { ResultForm }
 import ./release_layout { ReleaseLayout }
 
@@ -53,21 +54,13 @@ view CheckScreen(id: Text, number: Int) at "/releases/{id}/checks/{number}" in R
   <div class="columns">
     <section class="stack">
       <h3>"How to test it"</h3>
-      if @entry.details.steps.is_blank() {
-        <p class="muted">"No steps have been written down."</p>
-      } else {
-        <p class="typed">{@entry.details.steps}</p>
-      }
+      <Steps text={@entry.details.steps}/>
       if not @entry.details.platforms.is_empty() {
         <ul class="platform-lines">
           for verdict in @entry.verdicts key verdict.platform?.id else "" {
             <PlatformLine verdict={verdict} other_failures={@entry.other_failures}>
               if @has_forms {
-                <ResultForm
-                  release={@release}
-                  entry={@entry}
-                  platform={verdict.platform}
-                />
+                <ResultForm release={@release} entry={@entry} platform={verdict.platform}/>
               }
             </PlatformLine>
           }
@@ -84,7 +77,8 @@ view CheckScreen(id: Text, number: Int) at "/releases/{id}/checks/{number}" in R
       </ul>
     </section>
   </div>
-  <PassDialog/>
+  <Showing release_id={id} checks={[(number, @entry.revision)]}/>
+  <PassDialog platforms={@release.platforms}/>
   if @is_editing {
     <EditCheckDialog
       release={@release}

@@ -10,6 +10,7 @@ import ../../src/rows { Platform }
 import ../../src/team
 import ./asking { PassDialog }
 import ./check_forms { NewCheckDialog }
+import ./known_edits { Showing }
 import ./parts { AreaBadges, PlatformLine, Reasons, StatusIcon }
 import ./readiness { Readiness }
 import ./recording { FailureDialog, QuickButtons }
@@ -89,7 +90,8 @@ view ChecklistScreen(
     }
     <CheckGroup release={@release} label="Dropped" entries={@shown.filter(it => it.is_dropped)}/>
   }
-  <PassDialog/>
+  <Showing release_id={id} checks={@shown.map(it => (it.number, it.revision))}/>
+  <PassDialog platforms={@release.platforms}/>
   if @failing is some(failing)
       and @entries.first_where(it => it.number == failing.number) is some(entry) {
     <FailureDialog

@@ -6,6 +6,7 @@ import ../../share/statuses { Status }
 import ../../share/steps { PackedStep, Step }
 import ../../src/candidates { Build }
 import ../../src/history { Trail }
+import ./known_edits { Showing }
 import ./parts { StatusIcon }
 import ./release_layout { ReleaseLayout }
 
@@ -52,6 +53,7 @@ view HistoryScreen(id: Text) at "/releases/{id}/history" in ReleaseLayout {
   </data_table.Table>
   <data_table.Footer table={@table}/>
   <tooltips.Tooltips/>
+  <Showing release_id={id} checks={@trails.map(it => (it.number, it.revision))}/>
 }
 
 fn rows_of(trail: Trail) -> List<GridRow> {

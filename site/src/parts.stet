@@ -84,3 +84,11 @@ pub view AreaBadges(names: List<Text>) {
     for name in names { <span class="badge">{name}</span> }
   </span>
 }
+
+pub view Steps(text: Str) {
+  if text.is_blank() {
+    <p class="muted">"No steps have been written down."</p>
+  } else {
+    <p class="typed">{text}</p>
+  }
+}

@@ -85,7 +85,8 @@ fn record(
 ) -> Bool {
   candidate = under_test.candidate(release) else panic("the buttons are only drawn for a candidate")
   tested = "“{entry.details.title}” on {candidate.name}{for_platform(platform)}"
-  if outcome is :pass and not await asking.agrees("Pass {tested}?", entry, platform, candidate.number) {
+  if outcome is :pass
+      and not await asking.agrees("Pass {tested}?", release.id, entry, platform, candidate.number) {
     return false
   }
 
