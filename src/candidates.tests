@@ -1,7 +1,7 @@
 import test_tabs { css, role }
 import server/scenarios { wait }
 import ./main { play }
-import ./shop { planned_shop }
+import ./shop { checkout, planned_shop, untested_shop }
 
 test "the manager enters candidates, and ticks an area that she missed" with scenarios, test_tabs {
   play(() => {
@@ -42,5 +42,38 @@ test "a candidate isn't entered if another arrived while its form was open"
     tab.click("Enter candidate")
     expect tab.has_text(css("dialog"), "Another candidate has just been entered.")
     expect shop.mia.send(Server.candidates.list(shop.id)).size == 2
+  })
+}
+
+test "the manager is asked before a candidate with no ticks carries every pass forward"
+    with scenarios, test_tabs {
+  play(() => {
+    (shop, _) = untested_shop()
+    shop.pass([checkout], 1)
+    (tab, notes) = (shop.open(shop.mia), "Notes for testers (optional)")
+    tab.click("New candidate")
+    tab.type(notes, "Build 812")
+    tab.type("Name", "Beta")
+    tab.press_in("Name", "enter")
+    expect shop.mia.send(Server.candidates.list(shop.id)).size == 1
+    expect tab.screen().contains("It will reopen nothing")
+
+    // A second slip of the same finger goes back too.
+    wait(2s)
+    way_back = each("Go back", "escape", "enter")
+    if way_back == "Go back" { tab.click(way_back) } else { tab.press(way_back) }
+    expect shop.mia.send(Server.candidates.list(shop.id)).size == 1
+    expect tab.value("Name") == "Beta" and tab.value(notes) == "Build 812"
+
+    tab.click(role(:checkbox, "Cart"))
+    tab.click("Enter candidate")
+    expect tab.count(css("dialog")) == 0 and shop.status(checkout) == :reopened
+
+    shop.pass([checkout], 2)
+    tab.click("New candidate")
+    tab.click("Enter candidate")
+    tab.click("Enter it anyway")
+    expect tab.count(css("dialog")) == 0 and tab.is_visible("RC3 is ready to ship")
+    expect shop.reasons() == ["Tom passed it on Beta, and its areas haven't changed since."]
   })
 }
