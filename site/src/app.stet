@@ -1,5 +1,7 @@
 // The page. Each screen is a view with an address, in one of the files that are imported here.
 import calls { CallError }
+import widgets/dialog
+import ../../src/candidates
 import ./layout { Entrance, Layout }
 import ./account_screen
 import ./activity_screen
@@ -12,6 +14,11 @@ import ./people_screen
 import ./reset_screens
 import ./setup_screen
 import ./sign_in { SignInForm }
+
+// A candidate can't be taken back, so one that would reopen nothing is never entered by a slip.
+claim before Server.candidates.enter(previous: previous, changed: changed, narrowed: narrowed) {
+  previous == 0 or not changed.is_empty() or not narrowed.is_empty() or dialog.confirm returned true
+}
 
 // This takes a screen's place if there's no such address, or if a query that the screen awaits is
 // refused.
