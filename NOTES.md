@@ -59,6 +59,7 @@ Email:
 - A tab has shown a check once it has been on the check's screen, or has listed the check on the checklist, History or Candidates. It remembers that through a reload.
 - A pass that a failure overtook, even while its tester was being asked, is saved, the check goes on failing, and its tester is told whose failure stands. Passing it again clears that.
 - A failing check shows its open failure that was recorded last, and its row lists the other open ones, since Pass clears them too. Any other check shows the last result on the newest candidate that has one, and a passed check leaves out those that an edit outdated.
+- If a candidate after the first has no ticks, the manager is told that it will reopen nothing, and asked first. Going back keeps what she typed, and it's what Enter and Escape do there.
 - The manager can tick an area that she missed on any candidate but the first. The History and Candidates screens then read as if it had always been ticked, and they follow edits to a check's areas too.
 - The manager can drop a check and restore it. A dropped check stays on the list, keeps its results and takes no new ones. If the check, its standing or its results have changed since she looked, she has to press again.
 - A check can be assigned to someone, but anyone on the team can record its result.

@@ -40,6 +40,7 @@ test "a candidate isn't entered if another arrived while its form was open"
     shop.enter_candidate("Cart")
     wait(5s)
     tab.click("Enter candidate")
+    tab.click("Enter it anyway")
     expect tab.has_text(css("dialog"), "Another candidate has just been entered.")
     expect shop.mia.send(Server.candidates.list(shop.id)).size == 2
   })

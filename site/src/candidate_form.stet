@@ -6,7 +6,7 @@ import ../../src/areas { Tag }
 import ../../src/candidates
 import ../../src/checklist { Entry }
 import ../../src/releases { CandidateLabel, Summary }
-import ../../src/rows { Platform }
+import ../../src/rows { CandidateName, Note, Platform }
 import ./layout { Field }
 import ./under_test
 
@@ -30,21 +30,28 @@ pub view NewCandidateDialog(release: Summary, tags: List<Tag>, on.close) {
     if not platforms.is_empty() { @narrowed.push(NarrowedTick { area_id, platforms }) }
   }
 
+  fn enter(name: CandidateName, note: Note) {
+    (earlier, everywhere, on_some) = (@previous_number, @changed, @narrowed)
+    if earlier != 0 and everywhere.is_empty() and on_some.is_empty() {
+      // Being destructive puts the focus on "Go back", where a second Enter does no harm.
+      is_meant = await dialog.confirm(
+        "Enter {name} with no areas ticked?",
+        "It will reopen nothing, so every pass carries forward. A candidate can't be taken back.",
+        accept: "Enter it anyway",
+        decline: "Go back",
+        is_destructive: true,
+      )
+      if not is_meant { return }
+    }
+
+    number = await Server.candidates.enter(release.id, earlier, everywhere, name, note, on_some)
+    under_test.choose(release.id, number)
+    on.close()
+  }
+
   <dialog.AlertDialog aria-label="Enter a candidate" class="roomy" on.close={on.close()}>
-    <form
-      on.submit={
-        // allow(unchecked-edit): The name is only a suggestion, and replaces nothing.
-        number = await Server.candidates.enter(
-          release.id,
-          @previous_number,
-          @changed,
-          form,
-          narrowed: @narrowed,
-        )
-        under_test.choose(release.id, number)
-        on.close()
-      }
-    >
+    // allow(unchecked-edit): The name is only a suggestion, and replaces nothing.
+    <form on.submit={await enter(form)}>
       <h2>"Enter a candidate"</h2>
       <Field label="Name" name="name" value="RC{@previous_number + 1}" required/>
       if @previous is some(previous) {
