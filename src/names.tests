@@ -4,13 +4,16 @@ import test_tabs { css }
 import server/scenarios { wait }
 import ./account { joined, set_own_name, signed_in }
 import ./activity
+import ./areas
+import ./candidates
 import ./checklist
 import ./main { play, race }
 import ./people { invited }
+import ./platforms
 import ./releases { Details }
 import ./results
 import ./shipping
-import ./shop { Shop, checkout, filters, passed_shop, planned_shop, refunds }
+import ./shop { Shop, checkout, filters, passed_shop, planned_shop, refunds, untested_shop }
 import ./team
 
 with scenarios
@@ -157,5 +160,34 @@ test "inviting someone again under a taken name doesn't tell a manager of anothe
     for name in ["Vic", "Victor"] {
       max.send(Server.people.invite(name, "vic@example.com", :tester))
     }
+  })
+}
+
+test "odd characters don't let Tom read as Mia, and he can have a name in any script" {
+  play(() => {
+    (shop, _) = untested_shop()
+    for forged in ["Mia\u{FFFC}", "Mia\u{FFF9}", "Mia\u{2800}", "\u{202E}aiM\u{202C}"] {
+      expect set_own_name(shop.tom, forged) fails e and e.kind is :invalid
+    }
+
+    // The last but one has the Cyrillic letter that looks like an i.
+    for name in ["Mía", "דנה", "田中", "M\u{456}a", "علی\u{200C}رضا"] {
+      set_own_name(shop.tom, name)
+      expect shop.tom.send(Server.account.me()).name == name
+    }
+  })
+}
+
+test "odd characters don't give a release a second Cart, iOS or RC1, or a blank area" {
+  play(() => {
+    (shop, _) = untested_shop()
+    expect shop.mia.send(Server.areas.add(shop.id, "Cart\u{FFFC}")) fails e
+      and e.message == "There's already an area called Cart."
+    expect shop.mia.send(Server.platforms.add(shop.id, "iOS\u{FFFC}")) fails e
+      and e.message == "There's already a platform called iOS."
+    expect shop.mia.send(Server.candidates.enter(shop.id, 1, [], "RC1\u{FFFC}")) fails e
+      and e.message == "Another candidate has that name."
+    expect shop.mia.send(Server.areas.add(shop.id, "\u{2800}")) fails e
+      and e.message == "That name would look blank."
   })
 }
