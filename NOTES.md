@@ -73,7 +73,9 @@ Email:
 - Beside Ship, and in its confirmation, the manager is told of each area that a candidate after the first changed and that no check covers, leaving out dropped checks. One that's covered, but not on a platform where it changed, is named once for each such platform, as "Cart on Web". A check with no platforms covers them all. That doesn't stop her shipping.
 - A result that arrives after shipping is refused, and its tester is told that the release has shipped. The manager isn't told, even of a failure.
 - A new release can copy an earlier one's areas, platforms, team and checks, apart from dropped ones. Each check keeps its platforms. It never copies results, and earlier edits ask nothing of it.
-- No two areas, platforms or candidates of a release have the same name, whatever their capitals, extra spaces or invisible characters.
+- A new name for an area, a platform or a candidate is refused if it reads as another of the release's does, whatever their capitals, extra spaces, or characters that draw nothing or a blank.
+- If either of two names has a character that may draw either a blank or nothing, such as U+2800 or a thin space, their gaps don't tell them apart. If either has a direction mark that could reorder it, nor does the order of their letters.
+- A new name for a person, an area, a platform or a candidate is also refused if it draws nothing, or if it has a direction override, embedding or isolate. Names that are already saved stay as they are, and a copy of a release keeps its areas' and platforms'.
 - A release has at most 60 areas, 8 platforms, 200 candidates and 1,000 checks, counting dropped ones. There's no limit on results or releases.
 - A click beside a form's dialog leaves it open. Cancel and Escape close it, and discard what was typed.
 - A target date that has passed is shown in red, and stops nothing.

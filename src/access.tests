@@ -129,7 +129,7 @@ fn fill_in_release(manager: TestClient, id: Str, name: Str) {
 
   details = CheckDetails { title: "{name} pays", areas: [area_id], platforms: platform_ids[..2] }
   check = manager.send(Server.checks.add(id, details))
-  _ = manager.send(Server.checks.update(id, check, Edit.of(details, details)))
+  _ = manager.send(Server.checks.update(id, check, Edit.of(details, details), mark: 7))
   seen = Seen.of(manager.send(Server.checklist.one(id, check)))
   manager.send(Server.checks.set_dropped(id, check, seen, false))
 

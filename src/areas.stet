@@ -24,7 +24,7 @@ export mutation add(edit db: State, edit tx: Tx, release_id: Text, name: AreaNam
     fail calls.invalid("A release can have at most {max_areas} areas.")
   }
 
-  check_name_is_free(others, name)
+  check_new_name(others, name)
   id = tx.new_id()
   db.put_area(viewer, Area { id, name })
   db.log(edit tx, viewer, "added the area {name}")
@@ -41,12 +41,10 @@ export mutation rename(
   viewer = db.permit(tx, release_id, :manage)
   area = db.area_of(viewer, area_id)
   name = change.over(area.name)
-  check_name_is_free(db.areas_of(viewer).filter(it => it.id != area_id), name)
+  if name == area.name { return name }
+  check_new_name(db.areas_of(viewer).filter(it => it.id != area_id), name)
   db.put_area(viewer, Area { id: area_id, name })
-  if name != area.name {
-    db.log(edit tx, viewer, "renamed the area {area.name} to {name}")
-  }
-
+  db.log(edit tx, viewer, "renamed the area {area.name} to {name}")
   name
 }
 
@@ -58,7 +56,8 @@ export mutation remove(edit db: State, edit tx: Tx, release_id: Text, area_id: T
 }
 
 // With two areas of one name, a candidate could tick one while a check covers the other.
-fn check_name_is_free(others: [Area], name: Str) {
+fn check_new_name(others: [Area], name: Str) {
+  spelling.check_new_name(name)
   if others.first_where(it => spelling.reads_the_same(it.name, name)) is some(twin) {
     fail calls.invalid("There's already an area called {twin.name}.")
   }

@@ -81,6 +81,7 @@ export mutation enter(
     fail calls.invalid("A release can have at most {max_candidates} candidates.")
   }
 
+  spelling.check_new_name(name)
   if earlier.any(it => spelling.reads_the_same(it.name, name)) {
     fail calls.invalid("Another candidate has that name.", field: "name")
   }

@@ -191,3 +191,15 @@ test "odd characters don't give a release a second Cart, iOS or RC1, or a blank 
       and e.message == "That name would look blank."
   })
 }
+
+test "a name that reads as two others is no stepping stone from one to the other" {
+  play(() => {
+    (shop, _) = untested_shop()
+    (start, between) = each(("Mi a", "Mi\u{2800}a"), ("aiM", "\u{200F}aiM"))
+    set_own_name(shop.tom, start)
+    for forged in [between, "Mia"] {
+      expect set_own_name(shop.tom, forged) fails e
+        and e.message.ends_with("already has that name.")
+    }
+  })
+}

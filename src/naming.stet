@@ -2,10 +2,11 @@
 part of state
 
 pub fn State.set_name(edit self, user_id: Str, name: UserName) {
+  if @names.get(user_id) != name { spelling.check_new_name(name) }
   previous = @names.get(user_id) else return @names.put(user_id, name)
   if not @original_names.has(user_id) { @original_names.put(user_id, previous) }
   @names.put(user_id, name)
-  if not spelling.reads_the_same(previous, name)
+  if not spelling.is_respelling(name, previous)
       and @release_with_namesake(user_id) is some(release) {
     fail calls.invalid("Someone on the team of {release.name} already has that name.")
   }
@@ -43,13 +44,10 @@ pub fn State.author_of(self, event: Event) -> Text {
 fn State.shared_name(self, release: Release, user_ids: [Text]) -> Text? {
   if user_ids.is_empty() { return none }
 
-  var counts = Map<Text, Int>()
-  for name in release.team().filter_map(id => @names.get(id)) {
-    counts.get_or_insert(spelling.as_read(name), 0) += 1
-  }
-
+  team = release.team().filter_map(id => @names.get(id)).map(name => spelling.Reading(name))
   for name in user_ids.filter_map(id => @names.get(id)) {
-    if counts.get(spelling.as_read(name)) is some(count) and count > 1 { return name }
+    reading = spelling.Reading(name)
+    if team.count(it => it.could_be(reading)) > 1 { return name }
   }
 
   none

@@ -78,8 +78,10 @@ Invitation is backend.Change {
 // tell a manager of a release that she can't see.
 fn check_nobody_has_name(db: State, user_id: Str, name: Str) {
   previous = db.names.get(user_id) else return
-  if spelling.reads_the_same(previous, name) { return }
-  if db.names.all().values().any(other => spelling.reads_the_same(other, name)) {
+  if spelling.is_respelling(name, previous) { return }
+  if db.names.all()
+      .to_list()
+      .any(((id, other)) => id != user_id and spelling.reads_the_same(other, name)) {
     fail calls.invalid(
       "Someone else has that name. To use it, withdraw this invitation and send a new one.",
       field: "name",

@@ -17,6 +17,7 @@ export mutation add(edit db: State, edit tx: Tx, release_id: Text, name: Platfor
     fail calls.invalid("A release can have at most {max_platforms} platforms.")
   }
 
+  spelling.check_new_name(name)
   if others.first_where(it => spelling.reads_the_same(it.name, name)) is some(twin) {
     fail calls.invalid("There's already a platform called {twin.name}.")
   }

@@ -135,7 +135,7 @@ fn keeps_original_name(before: State, after: State, user_id: Str) -> Bool {
 fn names_stay_apart(before: State, after: State) -> Bool {
   after.names.all_changes(before.names, (user_id, was, now) => {
     (some(previous), some(current)) = (was, now) else return true
-    spelling.reads_the_same(previous, current) or after.release_with_namesake(user_id) is none
+    spelling.is_respelling(current, previous) or after.release_with_namesake(user_id) is none
   })
     and after.releases.all_changes(before.releases, (_, was, now) => {
       current = now else return true
