@@ -10,7 +10,7 @@ import ./people { invited }
 import ./releases { Details }
 import ./results
 import ./rows { CandidateName, CheckTitle, Note, Outcome, ReleaseName }
-import ./shop { Shop, checkout, empty_shop, filters, refunds, titles }
+import ./shop { Shop, checkout, empty_shop, filters, refunds, titles, untested_shop }
 import ./team
 import ./areas
 
@@ -385,5 +385,16 @@ test "a line break in a name neither loses the email nor adds a header to it" {
 test "any text can be mailed" (release: ReleaseName, title: CheckTitle, note: Note) {
   play(() => {
     expect subject_given(release, "RC2", title, note).ends_with(": RC2 reopens 1 of your checks")
+  })
+}
+
+test "a line break in a title doesn't add a line to the list" {
+  play(() => {
+    (shop, _) = untested_shop()
+    shop.add_check("Refunds\n- Filters", "Search")
+    shop.pass([2], 1)
+    since = checkpoint()
+    shop.enter_candidate("Search")
+    expect mailed(since) == ["tom: Refunds - Filters"]
   })
 }
