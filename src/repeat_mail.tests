@@ -2,11 +2,14 @@
 import calls { Edit }
 import test_tabs { css }
 import server/scenarios {
-  Checkpoint, TestClient, checkpoint, kill, power_loss, set_disk_fault, set_peer, start, wait,
+  Checkpoint, TestClient, checkpoint, kill, last_as_reply, power_loss, set_disk_fault, set_peer,
+  start, wait,
 }
+import ../share/ticks { NarrowedTick }
 import ./candidates
 import ./main { play, race }
 import ./people { invited }
+import ./platforms
 import ./releases { Details }
 import ./results
 import ./rows { CandidateName, CheckTitle, Note, Outcome, ReleaseName }
@@ -396,5 +399,38 @@ test "a line break in a title doesn't add a line to the list" {
     since = checkpoint()
     shop.enter_candidate("Search")
     expect mailed(since) == ["tom: Refunds - Filters"]
+  })
+}
+
+test "whichever way a line is broken in any title or name, the email reads as with a space" {
+  play(() => {
+    gap = each(" ", "\n", "\r", "\u{B}", "\u{C}", "\u{1E}", "\u{85}", "\u{2028}", "\u{2029}")
+    (shop, since) = (empty_shop(), checkpoint())
+    renaming = Edit.of(Details { name: "Shop 4.2" }, Details { name: "Shop{gap}- 5" })
+    _ = shop.mia.send(Server.releases.update(shop.id, renaming))
+    (area, platform) = ("Cart{gap}- A", "iOS{gap}- B")
+    area_id = shop.mia.send(Server.areas.add(shop.id, area))
+    platform_id = shop.mia.send(Server.platforms.add(shop.id, platform))
+    shop.add_check("Checkout{gap}- C", area, on: platform)
+    shop.enter_candidate("")
+    shop.pass_on(checkout, 1, platform)
+    narrowed = [NarrowedTick { area_id, platforms: [platform_id] }]
+    _ = shop.mia.send(Server.candidates.enter(shop.id, 1, [], "RC{gap}- D", "Get\nit", narrowed))
+
+    wait(5s)
+    sent = last_as_reply(since.outgoing_calls("MAIL tom@example.com"))
+    expect sent.header("subject") == "Shop - 5: RC - D reopens 1 of your checks"
+    expect sent.body.lines().join("\n") == """
+      RC - D changed Cart - A (iOS - B). Please repeat:
+
+      - Checkout - C on iOS - B
+
+      Notes for testers:
+      Get
+      it
+
+      Open the checklist:
+      https://app.example/releases/{shop.id}
+      """
   })
 }
