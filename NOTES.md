@@ -100,8 +100,9 @@ Email:
 - Entering a candidate emails the checks that it reopens, as the preview counts them. Each goes to its assigned tester. If it's anyone's, each reopened platform goes to whoever recorded the pass or failure that it was showing. That includes one that an edit had already outdated.
 - A person gets one email for the candidate, with all of theirs. Someone with none gets no email, and nor does the manager who entered it.
 - If a check would go to that manager, or to someone who is disabled or has left the team, nobody is emailed about it. But a check that's assigned to someone who has left is anyone's.
-- The subject reads "Shop 4.2: RC2 reopens 2 of your checks", and counts a check once. A tab or a line break in a name is a space there.
+- The subject reads "Shop 4.2: RC2 reopens 2 of your checks", and counts a check once.
 - The text lists the checks in the order that they were added, with just that person's reopened platforms, as in "Checkout on iOS". It also has the areas that changed, any notes for testers, and a link to the checklist.
+- A tab or a line break in a name or a title is a space, in the subject and in the text. Only the notes for testers keep their lines.
 - An email tells of things as they were when its candidate was entered, even if it goes out after a retest, a rename or shipping. An edit, a missed area or a widened tick sends nothing.
 - If the relay is down or refuses an email, it's tried about every ten minutes until it goes, however long that takes and through restarts. If the relay takes one and its confirmation is lost, as in a crash, it goes again, with the same Message-ID.
 - A candidate that's entered while the site isn't set up to send mail never sends any, even once it is. Emails that were already waiting go then.

@@ -43,11 +43,11 @@ pub fn queue(db: State, edit tx: Tx, viewer: Viewer, candidate: Candidate, chang
 }
 
 fn text(release: Release, candidate: Candidate, changes: Str, listed: [Repeat]) -> Text {
-  var written = "{candidate.name} changed {changes}. Please repeat:\n\n"
+  var written = on_one_line("{candidate.name} changed {changes}. Please repeat:") + "\n\n"
   for repeat in listed {
     ids = repeat.platforms.filter_map(id => id)
     there = if ids.is_empty() { "" } else { " on {platforms.in_words(release.platforms, ids)}" }
-    written.add("- {repeat.title}{there}\n")
+    written.add(on_one_line("- {repeat.title}{there}") + "\n")
   }
 
   if not candidate.note.is_blank() { written.add("\nNotes for testers:\n{candidate.note}\n") }
@@ -82,11 +82,12 @@ fn send(mailer: Mailer, site_url: Href, job: jobs.Job<Letter>) {
   jobs.require_sent(mail.try_send_smtp(mailer.relay, job.idempotency_key, message))
 }
 
-// A name may hold a control character, such as a pasted tab, and a subject can't.
-fn on_one_line(subject: Str) -> Text {
+// A name or a title may hold a control character or a line break. A subject can't, and in the text
+// it would make a false line.
+fn on_one_line(typed: Str) -> Text {
   var line = ""
-  for char in subject.chars {
-    line.push_char(if Int(char) is 0..=31 | 127 { ' ' } else { char })
+  for char in typed.chars {
+    line.push_char(if Int(char) is 0..=0x1F | 0x7F..=0x9F | 0x2028 | 0x2029 { ' ' } else { char })
   }
 
   line
