@@ -1,7 +1,7 @@
 import test_tabs { css, in_row, role }
 import server/scenarios
 import ./main { play }
-import ./shop { Shop, checkout, filters, mobile_shop, planned_shop, refunds }
+import ./shop { Shop, checkout, filters, mobile_shop, planned_shop, refunds, untested_shop }
 
 with scenarios
 
@@ -126,5 +126,24 @@ test "the preview counts a reopened check once, and each platform's carried pass
     tab.click(role(:checkbox, "Cart"))
     expect tab.is_visible("This reopens 1 check, and 1 pass carries forward.")
     expect tab.texts(css(".preview li")) == ["Checkout on iOS and Android"]
+  })
+}
+
+// Returns what the grid says of a release's one line.
+fn columns(shop: Shop) -> List<Text> { shop.open(shop.tom, "/history").texts(css("td .sr-only")) }
+
+test "a later failure on RC1 doesn't take the mark from RC2's own" with test_tabs {
+  play(() => {
+    (shop, _) = untested_shop()
+    shop.enter_candidate("Search")
+    for candidate in [2, 1] { shop.fail_check(checkout, candidate) }
+    expect columns(shop) == ["Failed", "Failed"]
+
+    // This clears just the failure on RC1.
+    shop.pass([checkout], 1)
+    expect columns(shop) == ["Passed", "Failed"]
+    shop.pass([checkout], 2)
+    shop.fail_check(checkout, 1)
+    expect columns(shop) == ["Failed", "Still failing"]
   })
 }
