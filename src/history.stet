@@ -181,11 +181,10 @@ spec fn is_step_of(
     standing.is_first_change_after(it.candidate, number, areas, platform, candidates)
   }
 
-  has_deciding_result = any it in so_far {
-    it.candidate == number
-      and standing.follows_edits(it, edits)
-      and (step.status is :passed
-        or standing.is_last_open_failure(it, areas, platform, edits, candidates, so_far))
+  has_deciding_result = any at in 0..so_far.size {
+    so_far[at].candidate == number
+      and standing.follows_edits(so_far[at], edits)
+      and (step.status is :passed or standing.is_uncleared_failure(edits, so_far, at))
   }
 
   step.status == standing.status_of(areas, platform, edits, candidates, so_far)

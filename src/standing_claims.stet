@@ -42,7 +42,7 @@ pub spec fn follows_edits(recorded: TestResult, edits: [CheckEdit]) -> Bool {
 
 // Only a pass that's recorded afterward, on the same candidate or a newer one, clears a failure.
 // Its tester's screen has to have had that failure.
-spec fn is_uncleared_failure(edits: [CheckEdit], results: [TestResult], at: Int) -> Bool {
+pub spec fn is_uncleared_failure(edits: [CheckEdit], results: [TestResult], at: Int) -> Bool {
   0 <= at < results.size
     and results[at].outcome is :failure
     and follows_edits(results[at], edits)
@@ -88,7 +88,7 @@ spec fn has_open_failure(
 }
 
 // If several failures are open, the team is shown the one that was recorded last.
-pub spec fn is_last_open_failure(
+spec fn is_last_open_failure(
   failure: TestResult,
   areas: [Text],
   platform: Text?,
