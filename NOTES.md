@@ -51,6 +51,7 @@ Email:
 - Such an edit outdates all of the check's results for good, and they stay listed. It then needs a pass from a screen that had the edit when Pass was pressed, on the candidate that was newest at the edit or a later one. That goes for an untested check too. Any other pass is kept but doesn't count, and its tester is told why. A failure that's saved after the edit counts as usual, whatever its screen showed.
 - The row of a check that edits reopened says who made the last one. But if a candidate since its newest result changed one of its present areas, the row names that candidate, and the preview and the Candidates screen count it as reopening the check.
 - History shows an edit from the candidate that was then the newest. Earlier columns take no account of its call for a new pass.
+- A failing column of History has the Failed mark if any of its open failures was recorded on that candidate.
 - A late failure on an older candidate blocks a pass on a newer one, if none of the check's areas changed between the two.
 - An area that's named later is taken as unchanged by earlier candidates.
 - If several candidates changed a check's areas since it was last tested, the first is the one that reopened it.

@@ -77,8 +77,8 @@ fn steps_along(line: Line, check: Check, candidates: [Candidate]) -> List<Packed
     }
 
     number = index + 1
-    (status, was_tested) = outcome_at(number, current)
     own = standing.edits_on(edits, platform)
+    (status, was_tested) = outcome_at(number, current, own, so_far)
     was_edited =
       own.last()?.candidate == number and not so_far.all(it => standing.survives_edits(it, own))
     if so_far.any(it => it.candidate == number) {
@@ -118,12 +118,26 @@ fn steps_along(line: Line, check: Check, candidates: [Candidate]) -> List<Packed
 }
 
 // Returns the status, and whether it comes from a result on that candidate.
-fn outcome_at(number: Int, current: Standing) -> (Status, Bool) {
+fn outcome_at(
+  number: Int,
+  current: Standing,
+  edits: [CheckEdit],
+  results: [TestResult],
+) -> (Status, Bool) {
+  proved require results.all(it => it.candidate <= number)
+  claim result.0 == current.status()
+  claim every check: Check, platform: Text?, candidates: List<Candidate> {
+    if candidates.all(it => it.number <= number)
+        and stands_at(current, check, platform, edits, candidates, results) {
+      result.1 == has_deciding_result(number, result.0, edits, results)
+    }
+  }
+
   match current {
     :untested => (Status.untested, false)
     :reopened(_, _) | :edited(_, _) => (Status.reopened, false)
     :passed(pass) => (Status.passed, pass.candidate == number)
-    :failed(failure) => (Status.failed, failure.candidate == number)
+    :failed(_) => (Status.failed, not standing.open_failures(edits, results, number).is_empty())
   }
 }
 
@@ -181,18 +195,28 @@ spec fn is_step_of(
     standing.is_first_change_after(it.candidate, number, areas, platform, candidates)
   }
 
-  has_deciding_result = any at in 0..so_far.size {
-    so_far[at].candidate == number
-      and standing.follows_edits(so_far[at], edits)
-      and (step.status is :passed or standing.is_uncleared_failure(edits, so_far, at))
-  }
-
   step.status == standing.status_of(areas, platform, edits, candidates, so_far)
     and step.was_reopened == outdates_a_result
     and step.was_edited
       == (edits.last()?.candidate == number
         and any it in so_far { not standing.follows_edits(it, edits) })
-    and step.was_tested == has_deciding_result
+    and step.was_tested == has_deciding_result(number, step.status, edits, so_far)
+}
+
+// The candidate has a pass that stands, or a failure that's still open.
+spec fn has_deciding_result(
+  number: Int,
+  status: Status,
+  edits: [CheckEdit],
+  results: [TestResult],
+) -> Bool {
+  opaque
+
+  any at in 0..results.size {
+    results[at].candidate == number
+      and standing.follows_edits(results[at], edits)
+      and (status is :passed or standing.is_uncleared_failure(edits, results, at))
+  }
 }
 
 spec fn stands_at(

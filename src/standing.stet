@@ -276,7 +276,7 @@ fn newest_result(edits: [CheckEdit], results: [TestResult]) -> read TestResult? 
 
 // Returns the indexes of the failures, on candidate `first` or a newer one, that no pass has
 // cleared. The last to be recorded comes first.
-fn open_failures(edits: [CheckEdit], results: [TestResult], first: Int) -> List<Int> {
+pub fn open_failures(edits: [CheckEdit], results: [TestResult], first: Int) -> List<Int> {
   claim are_open_failures(result, 0, edits, results, first)
 
   var open = List<Int>()
