@@ -147,3 +147,16 @@ test "a later failure on RC1 doesn't take the mark from RC2's own" with test_tab
     expect columns(shop) == ["Failed", "Still failing"]
   })
 }
+
+test "a pass on Android doesn't hide a failure on iOS once the check has lost both" with test_tabs {
+  play(() => {
+    (shop, _) = untested_shop()
+    shop.set_platforms(checkout, "iOS Android")
+    shop.fail_on(checkout, 1, "iOS")
+    shop.pass_on(checkout, 1, "Android")
+    shop.enter_candidate("Search")
+    if each(false, true) { shop.set_platforms(checkout, "Android") }
+    shop.set_platforms(checkout, "")
+    expect columns(shop) == ["Failed", "Reopened"] and shop.status(checkout) == :reopened
+  })
+}
