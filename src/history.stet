@@ -37,6 +37,16 @@ export query trails(user: User, db: State, release_id: Text) -> List<Trail> {
 fn trail(ledger: Ledger, check: Check, results: [TestResult]) -> Trail {
   claim if are_numbered(ledger.candidates) { result.is_true_of(check, ledger.candidates, results) }
 
+  // A check that has lost its platforms still shows as failing wherever one of them did.
+  claim if are_numbered(ledger.candidates) and check.platforms.is_empty() {
+    every i in 0..ledger.candidates.size {
+      steps.unpack(result.lines[0].steps[i]).status is :failed or every id: Text {
+        own = standing.own_results(results, id)
+        step_at(check, id, ledger.candidates[..i + 1], own).status is not :failed
+      }
+    }
+  }
+
   lines = standing.lines(check, ledger.candidates, results).map(line => TrailLine {
     platform: line.platform.map(id => ledger.platform(id)),
     steps: steps_along(line, check, ledger.candidates),
@@ -185,9 +195,19 @@ spec fn is_step_of(
   candidates: [Candidate],
   results: [TestResult],
 ) -> Bool {
+  steps.unpack(packed) == step_at(check, platform, candidates, results)
+}
+
+// How the check stood at the last of these candidates.
+spec fn step_at(
+  check: Check,
+  platform: Text?,
+  candidates: [Candidate],
+  results: [TestResult],
+) -> Step {
   opaque
 
-  (step, number) = (steps.unpack(packed), candidates.size)
+  number = candidates.size
   (areas, edits) =
     (check.areas, standing.own_edits(check.edits.filter(it => it.candidate <= number), platform))
   so_far = results.filter(it => it.candidate <= number)
@@ -195,12 +215,14 @@ spec fn is_step_of(
     standing.is_first_change_after(it.candidate, number, areas, platform, candidates)
   }
 
-  step.status == standing.status_of(areas, platform, edits, candidates, so_far)
-    and step.was_reopened == outdates_a_result
-    and step.was_edited
-      == (edits.last()?.candidate == number
-        and any it in so_far { not standing.follows_edits(it, edits) })
-    and step.was_tested == has_deciding_result(number, step.status, edits, so_far)
+  status = standing.status_of(areas, platform, edits, candidates, so_far)
+  Step {
+    status,
+    was_reopened: outdates_a_result,
+    was_edited: edits.last()?.candidate == number
+      and any it in so_far { not standing.follows_edits(it, edits) },
+    was_tested: has_deciding_result(number, status, edits, so_far),
+  }
 }
 
 // The candidate has a pass that stands, or a failure that's still open.

@@ -160,3 +160,29 @@ test "a pass on Android doesn't hide a failure on iOS once the check has lost bo
     expect columns(shop) == ["Failed", "Reopened"] and shop.status(checkout) == :reopened
   })
 }
+
+// What can come between a failure on iOS and a pass on Android, and would hide that failure if
+// their results were pooled.
+type Between = nothing | android_added | changed_on_android
+
+test "losing its platforms leaves each of a check's failing columns failing" with test_tabs {
+  play(() => {
+    (shop, _) = untested_shop()
+    between = each(Between.nothing, :android_added, :changed_on_android)
+    shop.set_platforms(checkout, if between is :android_added { "iOS" } else { "iOS Android" })
+    if each(true, false) { shop.fail_on(checkout, 1, "iOS") } else { shop.fail_check(checkout, 1) }
+    shop.enter_candidate(
+      "",
+      narrowed: if between is :changed_on_android { ["Cart Android"] } else { [] },
+    )
+    shop.set_platforms(checkout, "iOS Android")
+    shop.pass_on(checkout, 2, "Android")
+    is_fixed = each(false, true)
+    if is_fixed { shop.pass_on(checkout, 2, "iOS") }
+    shop.enter_candidate("Search")
+    shop.set_platforms(checkout, "")
+
+    passed = if between is :nothing { "Passed" } else { "Reopened, then passed" }
+    expect columns(shop) == ["Failed", if is_fixed { passed } else { "Still failing" }, "Reopened"]
+  })
+}
