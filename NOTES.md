@@ -25,6 +25,7 @@ Passes:
 - A pass never counts for an edit that arrived after its tester's tab showed the check, unless he made it there or confirmed it.
 - A pass on an older candidate never clears a failure on a newer one.
 - A check's results count in the order that they were saved, whatever the clock says.
+- Losing its platforms never turns a check's failing column of History into a passed one.
 - A result is never changed or removed. A mistake is corrected by recording another.
 - No rename changes who a result says recorded it.
 - A candidate is never renamed or removed, and an area that's ticked on it is never unticked or narrowed.
@@ -89,7 +90,7 @@ Platforms:
 - Adding a platform to a check that has some is a reopening edit for that platform alone. Taking one off, or giving a check its first, is one for the whole check. "Wording only" excuses neither.
 - A result names the platform whose button was pressed, and is refused if the release doesn't have it. One for a platform that its check lacks when it arrives, or with none when the check has some, is kept and its tester is told why it doesn't count. It never does, so it leaves a platform untested even if the check is given that platform later.
 - There are two exceptions. A check with no platforms counts any failure. A failure with no platform counts on each that its check has when it arrives, and each needs its own pass. It's listed as outdated once it's outdated on all of them.
-- A check that loses its last platform needs repeating if any of its results ever counted. History's earlier columns then read those results as if they had named no platform.
+- A check that loses its last platform needs repeating if any of its results ever counted. History's earlier columns then read those results as if they had named no platform, except that a column is failing if any of the lost platforms was failing there.
 - The platform filter shows the checks that have that platform, with only its line and grouped by how they stand there, and also those that have none.
 - Beside Ship, each platform's count is of the checks that have it and no standing pass there. Checks with no platforms aren't in those counts.
 - The preview and Candidates count a reopened check once, and name its reopened platforms. The preview counts each platform's carried pass.

@@ -41,19 +41,89 @@ fn trail(ledger: Ledger, check: Check, results: [TestResult]) -> Trail {
   claim if are_numbered(ledger.candidates) and check.platforms.is_empty() {
     every i in 0..ledger.candidates.size {
       steps.unpack(result.lines[0].steps[i]).status is :failed or every id: Text {
-        own = standing.own_results(results, id)
-        step_at(check, id, ledger.candidates[..i + 1], own).status is not :failed
+        step_on(check, id, ledger.candidates[..i + 1], results).status is not :failed
       }
     }
   }
 
   lines = standing.lines(check, ledger.candidates, results).map(line => TrailLine {
     platform: line.platform.map(id => ledger.platform(id)),
-    steps: steps_along(line, check, ledger.candidates),
+    steps: if line.platform is none {
+      pooled_steps(line, check, ledger.candidates, results)
+    } else {
+      steps_along(line, check, ledger.candidates)
+    },
   })
 
   Trail { number: check.number, title: check.title, revision: check.edits.size, lines }
 }
+
+// The one line of a check with no platforms pools the results of any that it has lost. What was
+// done on one of those mustn't hide a failure on another, so each is also judged by itself.
+fn pooled_steps(
+  line: Line,
+  check: Check,
+  candidates: [Candidate],
+  results: [TestResult],
+) -> List<PackedStep> {
+  proved require line.platform is none and line.is_true_of(check, candidates, results)
+  claim if are_numbered(candidates) { are_columns_of(result, check, none, candidates, results) }
+
+  pooled = steps_along(line, check, candidates)
+  lost = platforms_at_failures(results)
+  prove every i in 0..candidates.size {
+    every id: Text {
+      lost.has(id) or step_on(check, id, candidates[..i + 1], results).status is not :failed
+    }
+  } by {
+    failing_takes_a_failure(check, id, candidates[..i + 1], results)
+  }
+
+  if lost.is_empty() { return pooled }
+  apart = standing.lines(Check { ..check, platforms: copy lost }, candidates, results)
+    .map(it => steps_along(it, check, candidates))
+  prove apart.size == lost.size
+    and if are_numbered(candidates) {
+      every j in 0..lost.size {
+        are_steps_of(apart[j], check, lost[j], candidates, standing.own_results(results, lost[j]))
+      }
+    }
+
+  List.filled_by(pooled.size, i => {
+    column = apart.map(it => it[i])
+    prove if are_numbered(candidates) {
+      has_every_failure(column, check, candidates[..i + 1], results)
+    }
+
+    keep_failing(pooled[i], column)
+  })
+}
+
+// Returns each platform that the check had when one of these failures was saved.
+fn platforms_at_failures(results: [TestResult]) -> List<Text> {
+  claim every it in results {
+    it.outcome is :pass or every id in it.check_platforms { result.has(id) }
+  }
+
+  Set.of(results.filter(it => it.outcome is :failure).flat_map(it => it.check_platforms)).keys()
+}
+
+fn keep_failing(pooled: PackedStep, apart: [PackedStep]) -> PackedStep {
+  claim every check: Check, candidates: List<Candidate>, results: List<TestResult> {
+    if steps.unpack(pooled) == step_on(check, none, candidates, results)
+        and has_every_failure(apart, check, candidates, results) {
+      steps.unpack(result) == column_at(check, none, candidates, results)
+    }
+  }
+
+  var step = steps.unpack(pooled)
+  if not apart.any(it => steps.unpack(it).status is :failed) { return pooled }
+  step.was_tested = is_marked_failed(step) or apart.any(it => is_marked_failed(steps.unpack(it)))
+  step.status = :failed
+  step.pack()
+}
+
+fn is_marked_failed(step: Step) -> Bool { step.status is :failed and step.was_tested }
 
 fn steps_along(line: Line, check: Check, candidates: [Candidate]) -> List<PackedStep> {
   proved require standing.are_changes(line.changes, check.areas, line.platform, candidates)
@@ -165,10 +235,66 @@ spec fn Trail.is_true_of(
     and @revision == check.edits.size
     and @lines.size == required.size
     and every i in 0..required.size {
-      own = standing.own_results(results, required[i])
       @lines[i].platform?.id == required[i]
-        and are_steps_of(@lines[i].steps, check, required[i], candidates, own)
+        and are_columns_of(@lines[i].steps, check, required[i], candidates, results)
     }
+}
+
+spec fn are_columns_of(
+  packed: [PackedStep],
+  check: Check,
+  platform: Text?,
+  candidates: [Candidate],
+  results: [TestResult],
+) -> Bool {
+  packed.size == candidates.size and every i in 0..candidates.size {
+    steps.unpack(packed[i]) == column_at(check, platform, candidates[..i + 1], results)
+  }
+}
+
+// A check with no platforms is failing wherever one that it has lost was.
+spec fn column_at(
+  check: Check,
+  platform: Text?,
+  candidates: [Candidate],
+  results: [TestResult],
+) -> Step {
+  own = step_on(check, platform, candidates, results)
+  is_failing = any there: Text? { step_on(check, there, candidates, results).status is :failed }
+  if platform is not none or not is_failing { return own }
+  was_tested = any there: Text? {
+    step = step_on(check, there, candidates, results)
+    step.status is :failed and step.was_tested
+  }
+
+  Step { ..own, status: :failed, was_tested }
+}
+
+// Each is some platform's step, and none that's failing is left out.
+spec fn has_every_failure(
+  apart: [PackedStep],
+  check: Check,
+  candidates: [Candidate],
+  results: [TestResult],
+) -> Bool {
+  (every packed in apart {
+    any id: Text {
+      steps.unpack(packed) == step_on(check, id, candidates, results)
+    }
+  })
+    and every id: Text {
+      step = step_on(check, id, candidates, results)
+      step.status is not :failed or any packed in apart { steps.unpack(packed) == step }
+    }
+}
+
+spec fn step_on(
+  check: Check,
+  platform: Text?,
+  candidates: [Candidate],
+  results: [TestResult],
+) -> Step {
+  step_at(check, platform, candidates, standing.own_results(results, platform))
 }
 
 spec fn are_numbered(candidates: [Candidate]) -> Bool {
@@ -251,6 +377,17 @@ spec fn stands_at(
 ) -> Bool {
   current.status() == standing.status_of(check.areas, platform, edits, candidates, results)
     and current.holds_deciding_result(check.areas, platform, edits, candidates, results)
+}
+
+proof fn failing_takes_a_failure(
+  check: Check,
+  id: Text,
+  candidates: [Candidate],
+  results: [TestResult],
+) {
+  claim if step_on(check, id, candidates, results).status is :failed {
+    any it in results { it.outcome is :failure and it.check_platforms.has(id) }
+  }
 }
 
 // Without the newest candidate's own results, a check is either reopened by it or stands as it did.
