@@ -1,9 +1,12 @@
 // What testers see and do on the page.
 import test_tabs { BrowserTab, css }
-import server/scenarios { becomes_true, wait }
+import server/scenarios { TestClient, becomes_true, wait }
 import ./main { play }
+import ./people { invited }
 import ./results
-import ./shop { checkout, filters, planned_shop, refunds, titles }
+import ./shipping
+import ./shop { checkout, filters, planned_shop, refunds, titles, untested_shop }
+import ./team
 
 with scenarios
 
@@ -128,4 +131,26 @@ test "a tester's count has their untested checks, but not those that await a fix
     shop.fail_check(checkout, 1)
     expect shop.tom.open_tab("/").is_visible("2 for you")
   })
+}
+
+test "an admin only has a count while he's on the team, and the release isn't shelved"
+    with test_tabs {
+  play(() => {
+    ((shop, _), (ada, ada_id)) = (untested_shop(), invited("Ada", :admin))
+    shop.mia.send(Server.team.add(shop.id, [ada_id]))
+    shop.edit_check(checkout, it => { it.tester_id = ada_id })
+    expect counts(ada) == ["1 for you"]
+    shop.mia.send(Server.team.remove(shop.id, ada_id))
+    expect counts(ada) == []
+    shop.mia.send(Server.team.add(shop.id, [ada_id]))
+    expect counts(ada) == ["1 for you"]
+    shop.mia.send(Server.shipping.set_shelved(shop.id, true))
+    expect counts(ada) == []
+    shop.mia.send(Server.shipping.set_shelved(shop.id, false))
+    expect counts(ada) == ["1 for you"]
+  })
+}
+
+fn counts(person: TestClient) -> List<Text> {
+  person.open_tab("/").texts(css(".release-cards .badge"))
 }
