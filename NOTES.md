@@ -84,7 +84,7 @@ Email:
 
 Platforms:
 - The manager ticks the platforms that a check must pass on. Each then stands by the rules above, on its own results, and is untested without any. The check is failing if any platform is. Otherwise it needs repeating if any does, or else is untested if any is, or else is passed. The totals and shipping go by that.
-- A tester's "for you" count has each of his checks that's untested or needs repeating on any platform, even if it's failing on another.
+- A tester's "for you" count has each of his checks that's untested or needs repeating on any platform, even if it's failing on another. He has no count while he's off the team or the release is shelved.
 - A ticked area changed on every platform, even those named later, unless its tick is narrowed to one or more. A tick that's narrowed to all of the present ones doesn't take in later ones. Any tick reopens the checks that cover it and have no platforms.
 - A missed area can be added on one platform or on all. A narrowed tick can be widened by a platform or to all, and then reads as if it had always been so. Once it's on all, it names none.
 - Adding a platform to a check that has some is a reopening edit for that platform alone. Taking one off, or giving a check its first, is one for the whole check. "Wording only" excuses neither.

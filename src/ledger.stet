@@ -140,7 +140,7 @@ pub fn Ledger.overlap(self, check: Check, platform: Text?, number: Int) -> Text 
 }
 
 // How many checks have each status, leaving out dropped ones. `mine` counts those that are waiting
-// for the viewer to run them on some platform.
+// for the viewer to run them on some platform, and is 0 unless he may record results.
 pub data Progress {
   total: Int = 0,
   passed: Int = 0,
@@ -152,16 +152,22 @@ pub data Progress {
 
 pub fn Ledger.progress(self, db: State, viewer: Viewer) -> Progress {
   proved require @candidates == db.saved_candidates(viewer.release_id)
-  claim result.counts(db.saved_checks(viewer.release_id), db, viewer.release_id, viewer.user_id)
+  claim result.counts(
+    db.saved_checks(viewer.release_id),
+    db,
+    viewer.release_id,
+    viewer.user_id,
+    viewer.may(:record),
+  )
 
   // The page offers Ship by these two figures, so they must never disagree with the server.
   claim (result.total > 0 and result.passed == result.total)
     == db.is_fully_passed(viewer.release_id)
 
-  checks = db.checks_of(viewer)
+  (checks, may_record) = (db.checks_of(viewer), viewer.may(:record))
   var progress = Progress {}
   for done, check in checks {
-    invariant progress.counts(checks[..done], db, viewer.release_id, viewer.user_id)
+    invariant progress.counts(checks[..done], db, viewer.release_id, viewer.user_id, may_record)
     invariant progress.passed <= progress.total
     invariant (progress.passed == progress.total) == every it in checks[..done] {
       it.is_dropped
@@ -184,7 +190,7 @@ pub fn Ledger.progress(self, db: State, viewer: Viewer) -> Progress {
 
     needs_running = each_status.any(it => it is :untested | :reopened)
     prove needs_running == is_waiting(db, viewer.release_id, check)
-    if check.tester_id == viewer.user_id and needs_running { progress.mine += 1 }
+    if may_record and check.tester_id == viewer.user_id and needs_running { progress.mine += 1 }
   }
 
   progress

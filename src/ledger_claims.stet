@@ -78,6 +78,7 @@ pub spec fn Progress.counts(
   db: State,
   release_id: Str,
   user_id: Str,
+  may_record: Bool,
 ) -> Bool {
   required = checks.filter(check => not check.is_dropped)
   @total == required.size
@@ -85,7 +86,9 @@ pub spec fn Progress.counts(
     and @untested == required.count(it => saved_status(db, release_id, it) is :untested)
     and @reopened == required.count(it => saved_status(db, release_id, it) is :reopened)
     and @failed == required.count(it => saved_status(db, release_id, it) is :failed)
-    and @mine == required.count(it => it.tester_id == user_id and is_waiting(db, release_id, it))
+    and @mine == required.count(
+      it => may_record and it.tester_id == user_id and is_waiting(db, release_id, it)
+    )
 }
 
 spec fn is_waiting(db: State, release_id: Str, check: Check) -> Bool {

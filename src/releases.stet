@@ -30,8 +30,13 @@ pub data Summary {
 }
 
 spec fn Summary.is_true_for(self, user: User, db: State) -> Bool {
-  @progress.counts(db.saved_checks(@id), db, @id, user.id)
-    and (@progress.mine == 0 or db.may_do(user.id, user.role, @id, :record))
+  @progress.counts(
+    db.saved_checks(@id),
+    db,
+    @id,
+    user.id,
+    db.may_do(user.id, user.role, @id, :record),
+  )
     and @candidates
       == db.saved_candidates(@id).map(it => CandidateLabel { number: it.number, name: it.name })
 }
