@@ -131,6 +131,16 @@ pub fn Line.open_failures(self) -> List<TestResult> {
 
 // Returns the oldest candidate on which a new pass would clear an open failure.
 pub fn Line.first_to_clear(self, failure: TestResult) -> Int {
+  claim every at: Int, pass: TestResult {
+    if is_uncleared_failure(@edits, @results, at) and @results[at] == failure {
+      is_informed = pass.outcome is :pass
+        and pass.revision >= @edits.size
+        and last_seen(pass) >= failure.position
+      is_uncleared_failure(@edits, @results + [pass], at)
+        == not (is_informed and pass.candidate >= result)
+    }
+  }
+
   max(failure.candidate, @edits.last()?.candidate else 0)
 }
 

@@ -2,6 +2,8 @@
 import calls { CallError }
 import widgets/dialog
 import ../../src/candidates
+import ../../src/results
+import ./asking
 import ./layout { Entrance, Layout }
 import ./account_screen
 import ./activity_screen
@@ -14,6 +16,11 @@ import ./people_screen
 import ./reset_screens
 import ./setup_screen
 import ./sign_in { SignInForm }
+
+// No screen has a way round Pass's question.
+claim before Server.results.record(outcome: outcome) {
+  outcome is :failure or asking.agrees returned true
+}
 
 // A candidate can't be taken back, so one that would reopen nothing is never entered by a slip.
 claim before Server.candidates.enter(previous: previous, changed: changed, narrowed: narrowed) {
