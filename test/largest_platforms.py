@@ -1,6 +1,6 @@
 #!/usr/bin/env python3
 """Fills releases to every limit with every check on eight platforms, and times each screen's data."""
-from largest_release import AREAS, CANDIDATES, CHECKS, PASSED, every_twentieth, play, read_screens
+from largest_release import AREAS, CANDIDATES, CHECKS, FAILED, PASSED, every_twentieth, play, read_screens
 
 PLATFORMS = 8
 
@@ -68,11 +68,24 @@ def narrow_every_tick(client):
     assert client.call("releases/one", **release)["progress"]["reopened"] == 50
     status, _ = client.post("platforms/remove", **release, platform_id=platforms[-1])
     assert status == 400
+    return release, platforms
+
+
+def lose_every_platform(client, release, platforms):
+    """History then judges each check's lost platforms, as well as its one line."""
+    for entry in client.call("checklist/list", **release)[-50:]:
+        tested = {"number": entry["number"], "candidate": 2, "platform": platforms[-2]}
+        client.call("results/record", **release, **tested, outcome="failure", note="n" * 2000)
+        change = {"was": entry["details"], "now": entry["details"] | {"platforms": []}}
+        client.call("checks/update", **release, number=entry["number"], change=change)
+    [line] = client.call("history/trails", **release)[-1]["lines"]
+    assert [step // 8 == FAILED for step in line["steps"]] == [False] + [True] * (CANDIDATES - 2) + [False]
+    read_screens(client, release)
 
 
 def run(client):
     ship_after_reopening(client)
-    narrow_every_tick(client)
+    lose_every_platform(client, *narrow_every_tick(client))
 
 
 if __name__ == "__main__":

@@ -12,7 +12,7 @@ import uuid
 
 AREAS, CHECKS, CANDIDATES = 60, 1000, 200
 RETESTS = 1000
-PASSED = 3  # as share/steps.stet packs it
+FAILED, PASSED = 0, 3  # as share/steps.stet packs them
 QUERIES = """
     activity/list areas/list candidates/list checklist/list history/trails releases/one team/list
 """.split()
