@@ -25,6 +25,7 @@ pub fn agrees(
   failures = overruled(entry, platform, candidate)
   is_edited = known_edits.has_missed_one(release_id, entry, platform?.id)
   if failures.is_empty() and not is_edited { return true }
+  if @question is not none { return false }  // One answer mustn't serve for two passes.
   @question = Question { heading, failures, edited: if is_edited { entry } else { none } }
   await until @question is none
   if @is_confirmed and is_edited { known_edits.confirm(release_id, entry) }

@@ -20,7 +20,9 @@ view CandidatesScreen(id: Text) at "/releases/{id}/candidates" in ReleaseLayout 
   live builds = await Server.candidates.list(id)
   live trails = await Server.history.trails(id)
   live tags = await Server.areas.list(id)
-  live named = @trails.filter(trail => @builds.any(it => reopening(trail, it.number) is not none))
+  live named = @trails.filter(
+    trail => trail.lines.any(line => line.steps.any(it => steps.unpack(it).was_reopened))
+  )
 
   <title>"Candidates for {@release.details.name}"</title>
   if @builds.is_empty() {
