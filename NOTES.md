@@ -1,7 +1,8 @@
 # Notes
 
 ## Open questions
-There are none.
+- Should "for you" wait for the first candidate? Nobody can record a result before that, but the team is given its counts, as work to come.
+- Should Pass ask about a failure that's no longer open, but that History still shows? If Una fails RC1 and RC2 reopens the check, Tom's late pass on RC1 takes one press, and turns RC1's column to Passed. It can't help the release ship.
 
 ## Rules that must always hold
 
