@@ -19,7 +19,7 @@ NOTES.md has the rules, and the questions that the brief left open.
 - A check never counts as passed if a candidate has changed one of its areas since it was last tested, and a candidate that changes none of them leaves it just as it stood.
 - Once an edit has reopened a check, it needs a pass from a screen that had the edit, on the candidate that was then the newest or a later one. If all its results are from before the edit, it needs repeating, and with none it's untested.
 - A failure that's still current keeps its check failing until there's a pass whose screen had it. Passes that were saved before the app kept track of that clear every earlier failure, as they did then.
-- The candidate that's worked out as the oldest on which a new pass would clear an open failure is just that.
+- Pass's question goes by the oldest candidate on which a pass would clear each open failure. A new pass from a screen that had the failure and the check's edits clears it exactly when it's on that candidate or a later one.
 - Passes on older candidates never hide a failure on the newest.
 - A check with platforms is failing if any of them is. Otherwise it needs repeating if any does, or else is untested if any is. It's only passed with a pass that names each of them.
 - A result on one platform never changes how its check stands on another, and nor does an edit that only adds another.

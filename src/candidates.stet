@@ -91,7 +91,6 @@ export mutation enter(
     db.saved_candidate(release_id, number - 1) is not none
   } by {
     state.candidates_count_up(db, release_id)
-    prove db.saved_candidates(release_id)[number - 2].number == number - 1
   }
 
   ticked = areas.ticked(db, viewer, changed)

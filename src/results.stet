@@ -244,6 +244,7 @@ export query list(user: User, db: State, release_id: Text, number: Int) -> List<
   lines = ledger.lines(db, viewer, check)
   var past = List<PastResult>()
   for position, recorded in reverse db.results_of(viewer, number) {
+    // The results after `position` are listed, beginning with the last.
     invariant past.size == saved.size - position
     invariant every i in 0..past.size {
       past[i].is_true_of(saved[saved.size - 1 - i], db, release_id, number)
@@ -262,7 +263,6 @@ export query list(user: User, db: State, release_id: Text, number: Int) -> List<
       never_counted: standing.is_stray(recorded),
     }
 
-    prove shown.is_true_of(recorded, db, release_id, number)
     past.push(shown)
   }
 

@@ -178,6 +178,7 @@ pub fn edits_on(edits: [CheckEdit], platform: Text?) -> [CheckEdit] {
   claim result == own_edits(edits, platform)
 
   for index, made in reverse edits {
+    // The edits that have been passed over only added other platforms.
     invariant own_edits(edits[..index], platform) == own_edits(edits, platform)
 
     if reopens(made, platform) { return edits[..=index] }

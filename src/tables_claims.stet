@@ -120,9 +120,6 @@ proof fn is_filtered<K: Exact + Ordered, V: Exact>(
   claim identical(rows, entries.filter(row => is_wanted(row.0)))
 
   wanted = entries.filter(row => is_wanted(row.0))
-  prove wanted.strictly_sorted((a, b) => a.0 < b.0)
-  prove every row in wanted { rows.has(row) }
-  prove every row in rows { wanted.has(row) }
   same_members_sorted(rows, wanted, (a, b) => a.0 < b.0)
 }
 
@@ -172,12 +169,6 @@ proof fn last_key_comes_last(
 proof fn other_rows_stay(before: State, after: State, key: (Text, Int, Text), other: (Text, Int)) {
   require after.results.differs_only_at(before.results, key), other != (key.0, key.1)
   claim identical(after.result_rows(other.0, other.1), before.result_rows(other.0, other.1))
-
-  earlier = before.result_rows(other.0, other.1)
-  prove earlier.strictly_sorted((a, b) => a.0 < b.0)
-  prove every it in before.results.entries() { it.0 == key or after.results.entries().has(it) }
-  prove every it in after.results.entries() { it.0 == key or before.results.entries().has(it) }
-  is_filtered(earlier, after.results.entries(), it => it.0 == other.0 and it.1 == other.1)
 }
 
 pub proof fn no_result_is_ahead(db: State, release_id: Text, number: Int) {
@@ -197,7 +188,6 @@ pub proof fn candidates_count_up(db: State, release_id: Text) {
 
   rows = db.candidates.entries().filter(row => row.0.0 == release_id)
   prove db.candidates.entries().strictly_sorted((a, b) => a.0 < b.0)
-  prove rows.strictly_sorted((a, b) => a.0 < b.0)
   prove every row in rows { row.0.0 == release_id and db.candidates.row(row.0) == row.1 }
   prove every row in rows { row.1.number == row.0.1 }
   prove every row in rows {
