@@ -6,7 +6,7 @@ A release checklist in which each new candidate build reopens only the checks th
 
 That needs Node 22.15 or later, and prints the mail that it would send. Open http://127.0.0.1:8081, sign in as that admin, and start a release. Invite testers under People, and put them on the release's team under Setup. The server also starts with no settings, but only an admin can make someone a manager.
 
-NOTES.md has the rules, and the questions that the brief left open.
+NOTES.md has the rules.
 
 ## What it can't know
 **What a tester has read.** Pass asks first if it would clear someone else's open failure, or if an edit from outside the tab has called for a new pass since the tab first showed the check. That goes by the tab alone. So he isn't asked if he read the old steps in another tab, on another device or on paper, and this tab first showed the check after the edit. A tab also forgets what it showed when it's closed or signed out, or at a reload if the browser won't store anything. And confirming doesn't show that he read the question.
