@@ -1,23 +1,13 @@
 // Pass asks first, if it would vouch for something that its tester may not have seen.
 import test_tabs { BrowserTab, css, role }
-import server/scenarios { TestClient, wait }
+import server/scenarios { wait }
 import ./checklist
 import ./main { play }
-import ./results { Shown }
 import ./shop { Shop, checkout, refunds, untested_shop }
 
 with scenarios, test_tabs
 
 fn is_asking(tab: BrowserTab) -> Bool { tab.count(css("dialog")) > 0 }
-
-// Fails Checkout, and waits until every tab has heard.
-fn fail_as(tester: TestClient, shop: Shop, note: Str, on: Str = "", candidate: Int = 1) {
-  platform = shop.platform_ids(on).first()
-  _ = tester.send(
-    Server.results.record(shop.id, checkout, candidate, :failure, note, Shown {}, platform)
-  )
-  wait(5s)
-}
 
 test "a pass that would clear Una's failure shows it first, and cancelling keeps the note" {
   play(() => {
@@ -25,7 +15,8 @@ test "a pass that would clear Una's failure shows it first, and cancelling keeps
     shop.set_platforms(checkout, "iOS Android")
     tab = shop.open(shop.tom, "/checks/1")
     tab.type("Note for iOS", "Fine")
-    fail_as(una, shop, "Charged twice", on: "iOS")
+    shop.fail_check(checkout, 1, "Charged twice", on: "iOS", by: una)
+    wait(5s)
     tab.click("Pass on RC1 for Android")
     expect not is_asking(tab) and shop.statuses(checkout) == [:failed, :passed]
 
@@ -47,7 +38,8 @@ test "one press clears a tester's own failure" {
     (shop, _) = untested_shop()
     (screen, button) = each(("", "Pass on RC1: Checkout"), ("/checks/1", "Pass on RC1"))
     tab = shop.open(shop.tom, screen)
-    fail_as(shop.tom, shop, "Charged twice")
+    shop.fail_check(checkout, 1, "Charged twice")
+    wait(5s)
     tab.click(button)
     expect not is_asking(tab) and shop.status(checkout) == :passed
   })
@@ -56,11 +48,13 @@ test "one press clears a tester's own failure" {
 test "his answer doesn't cover a failure that arrives while he's being asked" {
   play(() => {
     (shop, una) = untested_shop()
-    fail_as(una, shop, "Charged twice")
+    shop.fail_check(checkout, 1, "Charged twice", by: una)
+    wait(5s)
     (screen, button) = each(("", "Pass on RC1: Checkout"), ("/checks/1", "Pass on RC1"))
     tab = shop.open(shop.tom, screen)
     tab.click(button)
-    fail_as(shop.mia, shop, "No receipt")
+    shop.fail_check(checkout, 1, "No receipt", by: shop.mia)
+    wait(5s)
     expect tab.texts(css("dialog .note")) == ["Charged twice"]
     tab.click("Confirm pass")
     expect tab.has_text(css(".toasts"), "You passed “Checkout” on RC1, but Mia's failure stands")
@@ -75,9 +69,10 @@ test "he's asked about each failure that his pass would clear, and no other" {
   play(() => {
     (shop, una) = untested_shop()
     shop.enter_candidate("Search")
-    fail_as(una, shop, "Charged twice")
-    fail_as(shop.tom, shop, "His own")
-    fail_as(shop.mia, shop, "No receipt", candidate: 2)
+    shop.fail_check(checkout, 1, "Charged twice", by: una)
+    shop.fail_check(checkout, 1, "His own")
+    shop.fail_check(checkout, 2, "No receipt", by: shop.mia)
+    wait(5s)
     tab = shop.open(shop.tom, "/checks/1")
     tab.click("Pass on RC2")
     expect tab.texts(css("dialog li p")) == [
@@ -96,7 +91,8 @@ test "he's asked about each failure that his pass would clear, and no other" {
 test "leaving the screen cancels the question" {
   play(() => {
     (shop, una) = untested_shop()
-    fail_as(una, shop, "Charged twice")
+    shop.fail_check(checkout, 1, "Charged twice", by: una)
+    wait(5s)
     tab = shop.open(shop.tom)
     tab.click("Checkout")
     tab.click("Pass on RC1")
@@ -154,7 +150,8 @@ test "an edit and a failure make one question" {
     (shop, una) = untested_shop()
     tab = shop.open(shop.tom, "/checks/1")
     rewrite(shop, "Pay by gift card.")
-    fail_as(una, shop, "Charged twice")
+    shop.fail_check(checkout, 1, "Charged twice", by: una)
+    wait(5s)
     tab.click("Pass on RC1")
     expect tab.texts(css("dialog .typed")) == ["Charged twice", "Pay by gift card."]
     tab.click("Confirm pass")
@@ -166,7 +163,13 @@ test "his answer doesn't cover an edit that arrives while he's being asked" {
   play(() => {
     (shop, una) = untested_shop()
     tab = shop.open(shop.tom)
-    if each(true, false) { fail_as(una, shop, "Charged twice") } else { rewrite(shop, "Pay cash.") }
+    if each(true, false) {
+      shop.fail_check(checkout, 1, "Charged twice", by: una)
+      wait(5s)
+    } else {
+      rewrite(shop, "Pay cash.")
+    }
+
     tab.click("Pass on RC1: Checkout")
     rewrite(shop, "Pay by gift card.")
     tab.click("Confirm pass")
@@ -302,13 +305,14 @@ fn Sitting.edit_here(edit self, change: Change) {
 fn Sitting.hear(edit self, news: News) -> List<Device> {
   match news {
     :failure(finder, device, candidate) => {
-      fail_as(
-        if finder is :mia { @shop.mia } else { @shop.tom },
-        @shop,
+      @shop.fail_check(
+        checkout,
+        Int(candidate) + 1,
         "Fault {@shop.entry(checkout).result_count}, found by {finder.name}",
         on: device?.title else "",
-        candidate: Int(candidate) + 1,
+        by: if finder is :mia { @shop.mia } else { @shop.tom },
       )
+      wait(5s)
       []
     }
     :edited(change) => {

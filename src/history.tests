@@ -96,10 +96,10 @@ test "the grid has a line for each of a check's present platforms" with test_tab
   play(() => {
     shop = mobile_shop()
     shop.enter_candidate("")
-    shop.fail_on(checkout, 2, "iOS")
+    shop.fail_check(checkout, 2, on: "iOS")
     shop.set_platforms(checkout, "iOS Android Web")
     shop.enter_candidate("Cart")
-    shop.pass_on(checkout, 3, "Web")
+    shop.pass([checkout], 3, on: "Web")
     tab = shop.open(shop.tom, "/history")
     expect tab.texts(css("td.wrap"))
       == ["Checkout on iOS", "Checkout on Android", "Checkout on Web", "Receipt"]
@@ -152,8 +152,8 @@ test "a pass on Android doesn't hide a failure on iOS once the check has lost bo
   play(() => {
     (shop, _) = untested_shop()
     shop.set_platforms(checkout, "iOS Android")
-    shop.fail_on(checkout, 1, "iOS")
-    shop.pass_on(checkout, 1, "Android")
+    shop.fail_check(checkout, 1, on: "iOS")
+    shop.pass([checkout], 1, on: "Android")
     shop.enter_candidate("Search")
     if each(false, true) { shop.set_platforms(checkout, "Android") }
     shop.set_platforms(checkout, "")
@@ -170,15 +170,20 @@ test "losing its platforms leaves each of a check's failing columns failing" wit
     (shop, _) = untested_shop()
     between = each(Between.nothing, :android_added, :changed_on_android)
     shop.set_platforms(checkout, if between is :android_added { "iOS" } else { "iOS Android" })
-    if each(true, false) { shop.fail_on(checkout, 1, "iOS") } else { shop.fail_check(checkout, 1) }
+    if each(true, false) {
+      shop.fail_check(checkout, 1, on: "iOS")
+    } else {
+      shop.fail_check(checkout, 1)
+    }
+
     shop.enter_candidate(
       "",
       narrowed: if between is :changed_on_android { ["Cart Android"] } else { [] },
     )
     shop.set_platforms(checkout, "iOS Android")
-    shop.pass_on(checkout, 2, "Android")
+    shop.pass([checkout], 2, on: "Android")
     is_fixed = each(false, true)
-    if is_fixed { shop.pass_on(checkout, 2, "iOS") }
+    if is_fixed { shop.pass([checkout], 2, on: "iOS") }
     shop.enter_candidate("Search")
     shop.set_platforms(checkout, "")
 

@@ -7,7 +7,6 @@ import ./areas
 import ./candidates
 import ./main { play }
 import ./releases { Details }
-import ./results
 import ./shop { empty_shop, planned_shop, untested_shop }
 
 with scenarios, test_tabs
@@ -60,7 +59,7 @@ test "every screen of a release fits a phone, even if each text is one word of i
     shop.add_check("c".repeat(120), area, tester_id: shop.tom_id, on: platforms)
     shop.enter_candidate("")
     shop.fail_check(1, 1, note)
-    shop.pass_on(1, 1, platforms)
+    if not platforms.is_empty() { shop.pass([1], 1, on: platforms) }
     shop.fail_check(1, 1, note)
     if not platforms.is_empty() { shop.enter_candidate("", narrowed: ["{area} {platforms}"]) }
     previous = shop.mia.send(Server.candidates.list(shop.id)).size
@@ -106,7 +105,7 @@ test "on a phone, Pass's question opens at the failure, however long the rest is
       (it.title, it.steps) = ("c".repeat(120), "Pay by gift card.\n".repeat(60))
     })
 
-    _ = una.send(Server.results.record(shop.id, 1, 1, :failure, "n".repeat(300)))
+    shop.fail_check(1, 1, "n".repeat(300), by: una)
     wait(5s)
     tab.click("Pass on RC1")
     note = tab.bounding_box(css("dialog .note"))

@@ -38,13 +38,13 @@ test "a fix for iOS reopens iOS, and the checks that have no platforms" with tes
     tab.click("Activity")
     expect tab.texts(css(".activity p"))[0] == "Mia entered RC2, which changed Payments (iOS)."
 
-    shop.pass_on(checkout, 1, "iOS")
+    shop.pass([checkout], 1, on: "iOS")
     tab.visit("/releases/{shop.id}/checks/{checkout}")
     expect tab.texts(css(".results strong"))[0] == "Passed on RC1 for iOS"
     expect tab.count(css(".outdated", text: "No longer counts, since RC2 changed Payments.")) == 2
     expect shop.reasons() == reasons
     shop.pass([receipt], 2)
-    shop.pass_on(checkout, 2, "iOS")
+    shop.pass([checkout], 2, on: "iOS")
     shop.mia.send(Server.shipping.ship(shop.id, 2))
   })
 }
@@ -61,7 +61,7 @@ test "a platform that's named later is reached by a plain tick, but not by one t
 
     shop.add_platforms("TV")
     shop.add_check("Basket", "Cart", on: "TV")
-    shop.pass_on(3, 1, "TV")
+    shop.pass([3], 1, on: "TV")
     expect shop.status(3) == if is_narrowed { :passed } else { :reopened }
   })
 }
@@ -113,7 +113,7 @@ test "a tick that's widened reopens just the platform that it gains" with test_t
     expect shop.reasons()[0] == "Reopened by RC2, which changed Cart. Tom passed it on RC1."
     expect shop.open(shop.mia).count(css(".readiness .alert")) == 0
     shop.pass([receipt], 2)
-    shop.pass_on(checkout, 2, "iOS")
+    shop.pass([checkout], 2, on: "iOS")
 
     tab = shop.open(shop.mia, "/candidates")
     tab.click("Widen a tick on RC2")

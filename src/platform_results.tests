@@ -52,9 +52,9 @@ test "a pass on Android doesn't clear a crash on iOS" with test_tabs {
 test "each line lists its own open failures" with test_tabs {
   play(() => {
     shop = mobile_shop()
-    shop.fail_on(checkout, 1, "iOS", "Crashes")
+    shop.fail_check(checkout, 1, "Crashes", on: "iOS")
     shop.fail_check(checkout, 1, "No total")
-    shop.fail_on(checkout, 1, "Android", "Hangs")
+    shop.fail_check(checkout, 1, "Hangs", on: "Android")
     tab = shop.open(shop.tom, each("", "/checks/{checkout}"))
     expect tab.texts(css(".platform-lines > :first-child .note")) == ["No total", "Crashes"]
     expect tab.texts(css(".platform-lines > :last-child .note")) == ["Hangs", "No total"]
@@ -70,7 +70,7 @@ test "an added platform needs its own pass, and a pass on its way to another sti
     mias = shop.open(shop.mia)
     expect mias.texts(css(".readiness .alert"))
       == ["Changed, but not covered by any check: Cart on Web."]
-    shop.pass_on(checkout, 2, "iOS")
+    shop.pass([checkout], 2, on: "iOS")
     tab = shop.open(shop.tom)
     tab.set_network(:late_request(5s))
     tab.click("Pass on RC2 for Android: Checkout")
@@ -90,7 +90,7 @@ test "an added platform needs its own pass, and a pass on its way to another sti
       "doesn't count, since Mia's edit calls for a pass on RC2 or later.",
     )
     expect shop.statuses(checkout) == [:passed, :passed, :reopened]
-    shop.pass_on(checkout, 2, "Web")
+    shop.pass([checkout], 2, on: "Web")
     expect shop.status(checkout) == :passed
   })
 }
@@ -99,7 +99,7 @@ test "taking a failing platform off reopens the rest, and its late failure never
     with test_tabs {
   play(() => {
     shop = mobile_shop()
-    shop.fail_on(checkout, 1, "iOS")
+    shop.fail_check(checkout, 1, on: "iOS")
     toms = shop.open(shop.tom)
     toms.click("Fail for iOS: Checkout")
     toms.type("What went wrong?", "Still crashes")
@@ -114,7 +114,7 @@ test "taking a failing platform off reopens the rest, and its late failure never
     for name in ["Web", "iOS"] { mias.click("Remove the platform {name}") }
     expect mias.texts(css("[aria-label=Platforms] li > div")) == ["iOS", "Android"]
 
-    shop.pass_on(checkout, 1, "Android")
+    shop.pass([checkout], 1, on: "Android")
     wait(5s)
     toms.click("Fail on RC1 for iOS")
     why = "since iOS wasn't one of the check's platforms when it arrived."
@@ -158,9 +158,9 @@ test "a check that loses its last platform needs repeating, and then counts any 
   play(() => {
     shop = mobile_shop()
     shop.set_platforms(checkout, "")
-    shop.pass_on(checkout, 1, "iOS")
+    shop.pass([checkout], 1, on: "iOS")
     expect shop.reasons()[0] == "Reopened by Mia's edit. Tom passed it on RC1."
-    shop.fail_on(checkout, 1, "Web")
+    shop.fail_check(checkout, 1, on: "Web")
     expect shop.statuses(checkout) == [:failed]
     shop.pass([checkout], 1)
     expect shop.statuses(checkout) == [:passed]
@@ -202,8 +202,8 @@ test "results on two platforms that race an added platform each stay on their ow
     (first, gap) = (each(0..3), each(0ms, 1ms, 20ms))
     simulate(only: [], () => {
       _ = race(3, first, gap, i => match i {
-        0 => shop.fail_on(checkout, 2, "iOS")
-        1 => shop.pass_on(checkout, 2, "Android")
+        0 => shop.fail_check(checkout, 2, on: "iOS")
+        1 => shop.pass([checkout], 2, on: "Android")
         else => shop.set_platforms(checkout, "iOS Android Web")
       })
     })
@@ -229,7 +229,7 @@ test "a check is for its tester while any platform awaits him, though another is
   play(() => {
     shop = mobile_shop()
     shop.edit_check(checkout, it => { it.tester_id = shop.tom_id })
-    shop.fail_on(checkout, 1, "Android")
+    shop.fail_check(checkout, 1, on: "Android")
     tab = shop.tom.open_tab("/")
     expect not tab.screen().contains("for you")
 
@@ -241,10 +241,10 @@ test "a check is for its tester while any platform awaits him, though another is
     tab.reload()
     expect tab.is_visible("1 for you")
 
-    shop.pass_on(checkout, 2, "Web")
+    shop.pass([checkout], 2, on: "Web")
     tab.reload()
     expect tab.is_visible("1 for you") and shop.status(checkout) is :failed
-    shop.pass_on(checkout, 2, "iOS")
+    shop.pass([checkout], 2, on: "iOS")
     tab.reload()
     expect not tab.screen().contains("for you")
   })

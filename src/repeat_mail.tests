@@ -11,8 +11,7 @@ import ./main { play, race }
 import ./people { invited }
 import ./platforms
 import ./releases { Details }
-import ./results
-import ./rows { CandidateName, CheckTitle, Note, Outcome, ReleaseName }
+import ./rows { CandidateName, CheckTitle, Note, ReleaseName }
 import ./shop { Shop, checkout, empty_shop, filters, refunds, titles, untested_shop }
 import ./team
 import ./areas
@@ -35,24 +34,10 @@ fn tested_shop() -> Team {
 
   since = checkpoint()
   shop.enter_candidate("")
-  shop.pass_on(checkout, 1, "iOS")
-  record(shop, una, checkout, on: "Android")
-  for number in [refunds, filters] { record(shop, una, number) }
+  shop.pass([checkout], 1, on: "iOS")
+  shop.pass([checkout], 1, on: "Android", by: una)
+  shop.pass([refunds, filters], 1, by: una)
   Team { shop, una, una_id, since }
-}
-
-fn record(
-  shop: Shop,
-  tester: TestClient,
-  number: Int,
-  outcome: Outcome = :pass,
-  on: Str = "",
-  candidate: Int = 1,
-) {
-  (shown, platform) = (shop.shown(number), shop.platform_ids(on).first())
-  _ = tester.send(
-    Server.results.record(shop.id, number, candidate, outcome, "Seen.", shown, platform)
-  )
 }
 
 // Returns whom each email so far went to and the checks that it lists, as in "tom: Cart; Refunds".
@@ -156,7 +141,7 @@ test "a failure goes to whoever found it, and the manager and a dropped check se
     team = tested_shop()
     shop = team.shop
     shop.fail_check(filters, 1)
-    record(shop, shop.mia, checkout, on: "iOS")
+    shop.pass([checkout], 1, on: "iOS", by: shop.mia)
     shop.set_dropped(refunds, true)
     shop.enter_candidate("Payments Search")
     expect team.mailed() == ["tom: Filters", "una: Checkout on Android"]
@@ -168,12 +153,12 @@ test "a check that's still failing is mailed for the platform that was reopened"
     team = tested_shop()
     shop = team.shop
     shop.edit_check(checkout, it => { it.tester_id = shop.tom_id })
-    record(shop, team.una, checkout, :failure, on: "Android")
+    shop.fail_check(checkout, 1, on: "Android", by: team.una)
     shop.enter_candidate("", narrowed: ["Cart iOS"])
     expect shop.status(checkout) is :failed
     expect team.mailed() == ["tom: Checkout on iOS"]
     expect shop.tom.open_tab("/").is_visible("1 for you")
-    shop.pass_on(checkout, 2, "iOS")
+    shop.pass([checkout], 2, on: "iOS")
     expect shop.tom.send(Server.releases.one(shop.id)).progress.mine == 0
   })
 }
@@ -184,7 +169,7 @@ test "a check goes by the failure that it was showing, and not by its newest res
     team = tested_shop()
     shop = team.shop
     shop.enter_candidate("")
-    record(shop, team.una, filters, candidate: 2)
+    shop.pass([filters], 2, by: team.una)
     shop.fail_check(filters, 1)
     shop.enter_candidate("Search")
     expect team.mailed() == ["tom: Filters"]
@@ -210,7 +195,7 @@ test "an email waits for the relay, through a restart, and tells of the candidat
     began = Clock.monotonic()
     expect shop.mia.send(entering) == 2 and Clock.monotonic() - began < 1s
 
-    record(shop, team.una, filters, candidate: 2)
+    shop.pass([filters], 2, by: team.una)
     shop.edit_check(filters, it => { (it.title, it.tester_id) = ("Sorting", shop.tom_id) })
     if each(true, false) { kill() } else { power_loss() }
     start([])
@@ -413,7 +398,7 @@ test "whichever way a line is broken in any title or name, the email reads as wi
     platform_id = shop.mia.send(Server.platforms.add(shop.id, platform))
     shop.add_check("Checkout{gap}- C", area, on: platform)
     shop.enter_candidate("")
-    shop.pass_on(checkout, 1, platform)
+    shop.pass([checkout], 1, on: platform)
     narrowed = [NarrowedTick { area_id, platforms: [platform_id] }]
     _ = shop.mia.send(Server.candidates.enter(shop.id, 1, [], "RC{gap}- D", "Get\nit", narrowed))
 

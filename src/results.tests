@@ -61,7 +61,7 @@ test "a result needs a check and a candidate that exist, and a failure needs a n
     }
 
     expect shop.pass([4], 1) fails e and e.message == "This release has no such check."
-    expect shop.tom.send(Server.results.record(shop.id, checkout, 1, :failure, " ")) fails e
+    expect shop.fail_check(checkout, 1, " ") fails e
       and e.message.starts_with("Say what went wrong")
   })
 }
@@ -95,10 +95,7 @@ test "a pass that clears a failure says so, unless a candidate may have fixed it
   play(() => {
     shop = planned_shop()
     shop.enter_candidate("")
-    for number in [checkout, refunds] {
-      _ = shop.mia.send(Server.results.record(shop.id, number, 1, :failure, "It broke."))
-    }
-
+    for number in [checkout, refunds] { shop.fail_check(number, 1, by: shop.mia) }
     shop.enter_candidate("Cart")
     shop.pass([checkout, refunds], 2)
     expect shop.reasons()[..2] == [

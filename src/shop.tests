@@ -12,6 +12,7 @@ import ./people { invited }
 import ./platforms
 import ./releases { Details }
 import ./results { Shown }
+import ./rows { Outcome }
 import ./shipping
 import ./team
 
@@ -79,7 +80,7 @@ pub fn mobile_shop() -> Shop {
   shop.add_check("Receipt", "Payments")
   shop.enter_candidate("")
   shop.pass([receipt], 1)
-  shop.pass_on(checkout, 1, "iOS Android")
+  shop.pass([checkout], 1, on: "iOS Android")
   shop
 }
 
@@ -141,15 +142,45 @@ pub fn Shop.shown(self, number: Int) -> Shown {
   Shown { revision: entry.revision, result_count: entry.result_count }
 }
 
-// Has Tom pass each of these checks.
-pub fn Shop.pass(self, numbers: [Int], candidate: Int) {
-  for number in numbers {
-    _ = @tom.send(Server.results.record(@id, number, candidate, :pass, "", @shown(number)))
-  }
+// Passes each of these checks, from a screen that's up to date. The tester is Tom, unless `by`
+// says otherwise. `on` names the platforms, and without it the result names none.
+pub fn Shop.pass(self, numbers: [Int], candidate: Int, on: Str = "", by: TestClient? = none) {
+  for number in numbers { @record(number, candidate, :pass, "", on, by) }
 }
 
-pub fn Shop.fail_check(self, number: Int, candidate: Int, note: Str = "It broke.") {
-  _ = @tom.send(Server.results.record(@id, number, candidate, :failure, note))
+// This is from a screen that has had no news of the check, which a failure doesn't need.
+pub fn Shop.fail_check(
+  self,
+  number: Int,
+  candidate: Int,
+  note: Str = "It broke.",
+  on: Str = "",
+  by: TestClient? = none,
+) {
+  @record(number, candidate, :failure, note, on, by)
+}
+
+fn Shop.record(
+  self,
+  number: Int,
+  candidate: Int,
+  outcome: Outcome,
+  note: Str,
+  on: Str,
+  by: TestClient?,
+) {
+  tester = by else @tom
+  platforms: List<Text?> = if on.is_empty() {
+    [none]
+  } else {
+    @platform_ids(on).map(id => some(id))
+  }
+
+  expect not platforms.is_empty()
+  for platform in platforms {
+    shown = if outcome is :pass { @shown(number) } else { Shown {} }
+    _ = tester.send(Server.results.record(@id, number, candidate, outcome, note, shown, platform))
+  }
 }
 
 pub fn Shop.reasons(self) -> List<Text> {
@@ -163,18 +194,6 @@ pub fn Shop.status(self, number: Int) -> Status { @entry(number).status }
 // Opens one of the release's screens, such as "/setup".
 pub fn Shop.open(self, person: TestClient, screen: Str = "") -> BrowserTab {
   person.open_tab("/releases/{@id}{screen}")
-}
-
-// Has Tom pass a check on each of these platforms.
-pub fn Shop.pass_on(self, number: Int, candidate: Int, platforms: Str) {
-  for id in @platform_ids(platforms) {
-    _ = @tom.send(Server.results.record(@id, number, candidate, :pass, "", @shown(number), id))
-  }
-}
-
-pub fn Shop.fail_on(self, number: Int, candidate: Int, platform: Str, note: Str = "It broke.") {
-  id = @platform_ids(platform)[0]
-  _ = @tom.send(Server.results.record(@id, number, candidate, :failure, note, Shown {}, id))
 }
 
 // Returns how a check stands on each of its platforms.

@@ -18,7 +18,7 @@ test "a failure that overtakes a pass stands, until its tester has seen it and p
     tab = shop.open(shop.tom, screen)
     tab.set_network(each(:offline, :late_request(5s)))
     tab.click(button)
-    _ = shop.mia.send(Server.results.record(shop.id, checkout, 2, :failure, "Total is wrong"))
+    shop.fail_check(checkout, 2, "Total is wrong", by: shop.mia)
     tab.set_network(:ok)
     wait(10s)
     past = shop.tom.send(Server.results.list(shop.id, checkout))
@@ -45,7 +45,7 @@ test "a row shows every failure that its Pass button would clear" with test_tabs
     shop = passed_shop()
     shop.fail_check(checkout, 1, "Long since cleared")
     shop.pass([checkout], 1)
-    _ = shop.mia.send(Server.results.record(shop.id, checkout, 1, :failure, "Total is wrong"))
+    shop.fail_check(checkout, 1, "Total is wrong", by: shop.mia)
     shop.fail_check(checkout, 1, "No receipt")
     tab = shop.open(shop.tom)
     expect tab.texts(css(".note")) == ["No receipt", "Total is wrong"]
@@ -62,7 +62,7 @@ test "a pass clears the failure that it saw, and not the one that came after" {
     shop = passed_shop()
     shop.fail_check(checkout, 1, "No receipt")
     late = Server.results.record(shop.id, checkout, 1, :pass, "", shop.shown(checkout))
-    _ = shop.mia.send(Server.results.record(shop.id, checkout, 1, :failure, "Total is wrong"))
+    shop.fail_check(checkout, 1, "Total is wrong", by: shop.mia)
     expect shop.tom.send(late).verdict.note == "Total is wrong"
     expect shop.tom.send(Server.checklist.list(shop.id))[0].other_failures.is_empty()
   })
