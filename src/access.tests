@@ -15,7 +15,7 @@ import ./platforms
 import ./releases { Details }
 import ./results { Shown }
 import ./shipping
-import ./shop { checkout, planned_shop }
+import ./shop { checkout, shop_with_three_checks }
 import ./team
 
 // These fail if someone can see or change what's another's, or use what's for a higher role. They
@@ -37,7 +37,7 @@ test "each route keeps teams apart" with scenarios {
 test "nobody outside the team enters a candidate, drops a check or adds a missed area"
     with scenarios {
   play(() => {
-    shop = planned_shop()
+    shop = shop_with_three_checks()
     for _ in 0..2 { shop.enter_candidate("") }
     ((max, _), (sam, sam_id)) = (invited("Max", :manager), invited("Sam"))
     max.send(Server.team.add(max.send(Server.releases.start(Details { name: "Blog" })), [sam_id]))
@@ -203,7 +203,7 @@ test "nobody outside its team can tell that a release exists" with scenarios {
 test "someone who has left the team can't tell whether a check has since failed" with scenarios {
   set_time_limit(5m)
   two_worlds.run(play, worlds => {
-    shop = planned_shop()
+    shop = shop_with_three_checks()
     for _ in 0..2 { shop.enter_candidate("") }
     shop.pass([checkout], 1)
     (seen, cart) = (Seen.of(shop.entry(checkout)), shop.area_ids("Cart")[0])

@@ -5,14 +5,14 @@ import ./candidates
 import ./checks { CheckDetails }
 import ./main { play }
 import ./shipping
-import ./shop { Shop, checkout, filters, planned_shop, refunds }
+import ./shop { Shop, checkout, filters, shop_with_three_checks, refunds }
 import ./team
 
 with scenarios
 
 test "the team can see that a check was narrowed or dropped before shipping" with test_tabs {
   play(() => {
-    shop = planned_shop()
+    shop = shop_with_three_checks()
     shop.enter_candidate("")
     shop.pass([checkout, refunds], 1)
     shop.enter_candidate("Cart")
@@ -41,7 +41,7 @@ test "the team can see that a check was narrowed or dropped before shipping" wit
 
 test "the second page starts where the first one ends" with test_tabs {
   play(() => {
-    shop = planned_shop()
+    shop = shop_with_three_checks()
     for number in 1..=44 { shop.add_check("Check {number}", "Cart") }
     tab = shop.open(shop.tom, "/activity")
     expect tab.texts(css(".activity p")).last() == "Mia added the area Cart."
@@ -52,7 +52,7 @@ test "the second page starts where the first one ends" with test_tabs {
 
 test "the activity says exactly when each thing was done, with no need to hover" with test_tabs {
   play(() => {
-    shop = planned_shop()
+    shop = shop_with_three_checks()
     wait(90m)
     shop.enter_candidate("")
     wait(72h)
@@ -63,7 +63,7 @@ test "the activity says exactly when each thing was done, with no need to hover"
 
 test "rewording a check whose tester has left isn't logged as reassigning it" {
   play(() => {
-    shop = planned_shop()
+    shop = shop_with_three_checks()
     shop.mia.send(Server.team.remove(shop.id, shop.tom_id))
     was = shop.entry(checkout).details
     change = Edit.of(was, CheckDetails { ..was, title: "Paying" })
@@ -75,7 +75,7 @@ test "rewording a check whose tester has left isn't logged as reassigning it" {
 test "an edit logs a line for each part of the form that was changed, and no other" {
   set_time_limit(2m)
   play(() => {
-    shop = planned_shop()
+    shop = shop_with_three_checks()
     if each(false, true) { shop.mia.send(Server.team.remove(shop.id, shop.tom_id)) }
     (was, earlier) = (shop.entry(checkout).details, deeds(shop).size)
     var now = copy was, expected = List<Text>()

@@ -3,7 +3,7 @@ import test_tabs { BrowserTab, css, role }
 import server/scenarios { wait }
 import ./checklist
 import ./main { play }
-import ./shop { Shop, checkout, refunds, untested_shop }
+import ./shop { Shop, checkout, refunds, shop_with_untested_checkout }
 
 with scenarios, test_tabs
 
@@ -11,7 +11,7 @@ fn is_asking(tab: BrowserTab) -> Bool { tab.count(css("dialog")) > 0 }
 
 test "a pass that would clear Una's failure shows it first, and cancelling keeps the note" {
   play(() => {
-    (shop, una) = untested_shop()
+    (shop, una) = shop_with_untested_checkout()
     shop.set_platforms(checkout, "iOS Android")
     tab = shop.open(shop.tom, "/checks/1")
     tab.type("Note for iOS", "Fine")
@@ -35,7 +35,7 @@ test "a pass that would clear Una's failure shows it first, and cancelling keeps
 
 test "one press clears a tester's own failure" {
   play(() => {
-    (shop, _) = untested_shop()
+    (shop, _) = shop_with_untested_checkout()
     (screen, button) = each(("", "Pass on RC1: Checkout"), ("/checks/1", "Pass on RC1"))
     tab = shop.open(shop.tom, screen)
     shop.fail_check(checkout, 1, "Charged twice")
@@ -47,7 +47,7 @@ test "one press clears a tester's own failure" {
 
 test "his answer doesn't cover a failure that arrives while he's being asked" {
   play(() => {
-    (shop, una) = untested_shop()
+    (shop, una) = shop_with_untested_checkout()
     shop.fail_check(checkout, 1, "Charged twice", by: una)
     wait(5s)
     (screen, button) = each(("", "Pass on RC1: Checkout"), ("/checks/1", "Pass on RC1"))
@@ -67,7 +67,7 @@ test "his answer doesn't cover a failure that arrives while he's being asked" {
 
 test "he's asked about each failure that his pass would clear, and no other" {
   play(() => {
-    (shop, una) = untested_shop()
+    (shop, una) = shop_with_untested_checkout()
     shop.enter_candidate("Search")
     shop.fail_check(checkout, 1, "Charged twice", by: una)
     shop.fail_check(checkout, 1, "His own")
@@ -90,7 +90,7 @@ test "he's asked about each failure that his pass would clear, and no other" {
 
 test "leaving the screen cancels the question" {
   play(() => {
-    (shop, una) = untested_shop()
+    (shop, una) = shop_with_untested_checkout()
     shop.fail_check(checkout, 1, "Charged twice", by: una)
     wait(5s)
     tab = shop.open(shop.tom)
@@ -112,7 +112,7 @@ fn rewrite(shop: Shop, steps: Str, is_wording_only: Bool = false) {
 
 test "a pass shows steps that were rewritten since the tab showed the check" {
   play(() => {
-    (shop, _) = untested_shop()
+    (shop, _) = shop_with_untested_checkout()
     tab = shop.open(shop.tom, "/checks/1")
     tab.click("Checklist")
     rewrite(shop, "Pay by gift card.")
@@ -136,7 +136,7 @@ test "a pass shows steps that were rewritten since the tab showed the check" {
 
 test "new wording or a new tester leaves a pass at one press" {
   play(() => {
-    (shop, _) = untested_shop()
+    (shop, _) = shop_with_untested_checkout()
     tab = shop.open(shop.tom)
     shop.edit_check(checkout, it => { it.tester_id = shop.tom_id })
     rewrite(shop, "Pay by gift card.", is_wording_only: true)
@@ -147,7 +147,7 @@ test "new wording or a new tester leaves a pass at one press" {
 
 test "an edit and a failure make one question" {
   play(() => {
-    (shop, una) = untested_shop()
+    (shop, una) = shop_with_untested_checkout()
     tab = shop.open(shop.tom, "/checks/1")
     rewrite(shop, "Pay by gift card.")
     shop.fail_check(checkout, 1, "Charged twice", by: una)
@@ -161,7 +161,7 @@ test "an edit and a failure make one question" {
 
 test "his answer doesn't cover an edit that arrives while he's being asked" {
   play(() => {
-    (shop, una) = untested_shop()
+    (shop, una) = shop_with_untested_checkout()
     tab = shop.open(shop.tom)
     if each(true, false) {
       shop.fail_check(checkout, 1, "Charged twice", by: una)
@@ -183,7 +183,7 @@ test "his answer doesn't cover an edit that arrives while he's being asked" {
 
 test "each screen that names a check counts as showing it, and no other does" {
   play(() => {
-    (shop, _) = untested_shop()
+    (shop, _) = shop_with_untested_checkout()
     shop.pass([checkout], 1)
     shop.enter_candidate("Cart")
     (screen, has_shown) =
@@ -198,7 +198,7 @@ test "each screen that names a check counts as showing it, and no other does" {
 
 test "confirming in one tab, or for one check, answers for no other" {
   play(() => {
-    (shop, _) = untested_shop()
+    (shop, _) = shop_with_untested_checkout()
     shop.add_check("Refunds", "Payments")
     (first, second) = (shop.open(shop.tom), shop.open(shop.tom, "/checks/1"))
     shop.edit_check(refunds, it => { it.steps = "Refund twice." })
@@ -213,7 +213,7 @@ test "confirming in one tab, or for one check, answers for no other" {
 
 test "a tab whose storage is full still asks, and only once" {
   play(() => {
-    (shop, _) = untested_shop()
+    (shop, _) = shop_with_untested_checkout()
     tab = shop.open(shop.tom, "/setup")
     tab.set_storage_full(true)
     rewrite(shop, "Pay cash.")
@@ -373,7 +373,7 @@ fn Sitting.pass(edit self, device: Device, is_confirmed: Bool, meanwhile: News?)
 
 fn sit(platform_count: Int, moves: [Move]) {
   play(() => {
-    (shop, _) = untested_shop()
+    (shop, _) = shop_with_untested_checkout()
     devices = Device.all[..platform_count]
     shop.set_platforms(checkout, devices.map(it => Text(it.title)).join(" "))
     shop.enter_candidate("Search")

@@ -1,11 +1,11 @@
 import test_tabs { css, role }
 import server/scenarios { wait }
 import ./main { play }
-import ./shop { checkout, planned_shop, untested_shop }
+import ./shop { checkout, shop_with_three_checks, shop_with_untested_checkout }
 
 test "the manager enters candidates, and ticks an area that she missed" with scenarios, test_tabs {
   play(() => {
-    shop = planned_shop()
+    shop = shop_with_three_checks()
     tab = shop.open(shop.mia, "/candidates")
     tab.click("New candidate")
     tab.click("Enter candidate")
@@ -32,7 +32,7 @@ test "the manager enters candidates, and ticks an area that she missed" with sce
 test "a candidate isn't entered if another arrived while its form was open"
     with scenarios, test_tabs {
   play(() => {
-    shop = planned_shop()
+    shop = shop_with_three_checks()
     shop.enter_candidate("")
     tab = shop.open(shop.mia)
     tab.click("New candidate")
@@ -49,7 +49,7 @@ test "a candidate isn't entered if another arrived while its form was open"
 test "the manager is asked before a candidate with no ticks carries every pass forward"
     with scenarios, test_tabs {
   play(() => {
-    (shop, _) = untested_shop()
+    (shop, _) = shop_with_untested_checkout()
     shop.pass([checkout], 1)
     (tab, notes) = (shop.open(shop.mia), "Notes for testers (optional)")
     tab.click("New candidate")

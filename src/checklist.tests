@@ -5,7 +5,7 @@ import ./main { play }
 import ./people { invited }
 import ./results
 import ./shipping
-import ./shop { checkout, filters, planned_shop, refunds, titles, untested_shop }
+import ./shop { checkout, filters, shop_with_three_checks, refunds, titles, shop_with_untested_checkout }
 import ./team
 
 with scenarios
@@ -20,7 +20,7 @@ fn bar_segments(tab: BrowserTab) -> List<Text> {
 
 test "each check is in the right group, and the totals agree" with test_tabs {
   play(() => {
-    shop = planned_shop()
+    shop = shop_with_three_checks()
     for title in ["Sorting", "Typos", "Paging", "Synonyms"] { shop.add_check(title, "Search") }
     shop.enter_candidate("")
     shop.pass([checkout, refunds, filters, 4, 5], 1)
@@ -53,7 +53,7 @@ test "each check is in the right group, and the totals agree" with test_tabs {
 
 test "a tester passes one check and fails another, saying why" with test_tabs {
   play(() => {
-    shop = planned_shop()
+    shop = shop_with_three_checks()
     tab = shop.open(shop.tom)
     expect tab.is_visible("Waiting for the first candidate")
       and not tab.is_visible("Fail: Checkout")
@@ -73,7 +73,7 @@ test "a tester passes one check and fails another, saying why" with test_tabs {
 test "a candidate that's entered mid-test doesn't get the tester's results until they switch"
     with test_tabs {
   play(() => {
-    shop = planned_shop()
+    shop = shop_with_three_checks()
     shop.enter_candidate("")
     tab = shop.open(shop.tom)
     shop.enter_candidate("Payments")
@@ -96,7 +96,7 @@ test "a candidate that's entered mid-test doesn't get the tester's results until
 
 test "a pass that a new candidate overtakes stays with the old one" with test_tabs {
   play(() => {
-    shop = planned_shop()
+    shop = shop_with_three_checks()
     shop.enter_candidate("")
     tab = shop.open(shop.tom)
     tab.set_network(each(:late_request(5s), :lost_request(1), :lost_reply(1), :repeat(5s)))
@@ -110,7 +110,7 @@ test "a pass that a new candidate overtakes stays with the old one" with test_ta
 
 test "a check's screen takes results for any candidate, and lists them all" with test_tabs {
   play(() => {
-    shop = planned_shop()
+    shop = shop_with_three_checks()
     for changed in ["", "Cart"] { shop.enter_candidate(changed) }
     tab = shop.open(shop.tom, "/checks/{checkout}")
     tab.click("Pass on RC2")
@@ -125,7 +125,7 @@ test "a check's screen takes results for any candidate, and lists them all" with
 
 test "a tester's count has their untested checks, but not those that await a fix" with test_tabs {
   play(() => {
-    shop = planned_shop()
+    shop = shop_with_three_checks()
     for title in ["Sorting", "Typos"] { shop.add_check(title, "Search", tester_id: shop.tom_id) }
     shop.enter_candidate("")
     shop.fail_check(checkout, 1)
@@ -136,7 +136,7 @@ test "a tester's count has their untested checks, but not those that await a fix
 test "an admin only has a count while he's on the team, and the release isn't shelved"
     with test_tabs {
   play(() => {
-    ((shop, _), (ada, ada_id)) = (untested_shop(), invited("Ada", :admin))
+    ((shop, _), (ada, ada_id)) = (shop_with_untested_checkout(), invited("Ada", :admin))
     shop.mia.send(Server.team.add(shop.id, [ada_id]))
     shop.edit_check(checkout, it => { it.tester_id = ada_id })
     expect counts(ada) == ["1 for you"]

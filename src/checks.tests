@@ -1,7 +1,7 @@
 import test_tabs { css, role }
 import server/scenarios { wait }
 import ./main { play }
-import ./shop { Shop, checkout, empty_shop, planned_shop, refunds, titles }
+import ./shop { Shop, checkout, empty_shop, shop_with_three_checks, refunds, titles }
 import ./team
 
 test "the manager lists checks, each with at least one area" with scenarios, test_tabs {
@@ -9,7 +9,7 @@ test "the manager lists checks, each with at least one area" with scenarios, tes
     shop = empty_shop()
     expect shop.open(shop.tom).is_visible("Mia hasn't listed any checks yet.")
     expect shop.open(shop.mia).is_visible("Name the areas")
-    for name in ["Cart", "Search", "Mail"] { _ = shop.mia.send(Server.areas.add(shop.id, name)) }
+    shop.add_areas("Cart Search Mail")
 
     tab = shop.open(shop.mia)
     tab.click("Add check")
@@ -29,7 +29,7 @@ test "the manager lists checks, each with at least one area" with scenarios, tes
 
 test "the list can be narrowed by words, by area and by tester" with scenarios, test_tabs {
   play(() => {
-    shop = planned_shop()
+    shop = shop_with_three_checks()
     tab = shop.open(shop.tom)
     tab.type("Search checks", "REF")
     expect titles(tab) == ["Refunds"]
@@ -45,7 +45,7 @@ test "the list can be narrowed by words, by area and by tester" with scenarios, 
 
 test "the manager edits a check, drops it and restores it" with scenarios, test_tabs {
   play(() => {
-    shop = planned_shop()
+    shop = shop_with_three_checks()
     tab = shop.open(shop.mia)
     tab.click("Checkout")
     tab.click("Edit")
@@ -69,7 +69,7 @@ test "the manager edits a check, drops it and restores it" with scenarios, test_
 
 test "a check isn't edited or dropped from a screen that's out of date" with scenarios {
   play(() => {
-    shop = planned_shop()
+    shop = shop_with_three_checks()
     entry = shop.entry(checkout)
     seen = entry.details
     retitled = Edit.of(seen, CheckDetails { ..seen, title: "Guest checkout" })
@@ -84,7 +84,7 @@ test "a check isn't edited or dropped from a screen that's out of date" with sce
 
 test "a check's areas and tester have to be the release's own" with scenarios {
   play(() => {
-    shop = planned_shop()
+    shop = shop_with_three_checks()
     lost = CheckDetails { title: "Lost", areas: ["nowhere"] }
     expect shop.mia.send(Server.checks.add(shop.id, lost)) fails e and e.kind is :invalid
     expect shop.mia.send(Server.areas.remove(shop.id, shop.area_ids("Cart")[0])) fails e
@@ -101,7 +101,7 @@ test "a check's areas and tester have to be the release's own" with scenarios {
 test "a check that's added after another was dropped replaces none, and starts untested"
     with scenarios {
   play(() => {
-    shop = planned_shop()
+    shop = shop_with_three_checks()
     shop.enter_candidate("")
     shop.pass([1, 2, 3], 1)
     shop.set_dropped(checkout, true)
@@ -112,7 +112,7 @@ test "a check that's added after another was dropped replaces none, and starts u
 
 test "a check isn't dropped if it fails while the manager is confirming" with scenarios, test_tabs {
   play(() => {
-    shop = planned_shop()
+    shop = shop_with_three_checks()
     shop.enter_candidate("")
     tab = shop.open(shop.mia, "/checks/{checkout}")
     tab.click("Drop")
@@ -143,7 +143,7 @@ fn bring(shop: Shop, news: News) {
 test "a check is dropped just if it still reads as the manager saw it" with scenarios, test_tabs {
   set_time_limit(2m)
   play(() => {
-    shop = planned_shop()
+    shop = shop_with_three_checks()
     shop.enter_candidate("")
     bring(shop, each(News.passed, :failed, :other_failed))
     (seen, tab) = (shop.entry(checkout), shop.open(shop.mia, "/checks/{checkout}"))

@@ -5,13 +5,13 @@ import ./main { play }
 import ./releases { Details }
 import ./results
 import ./shipping
-import ./shop { Shop, checkout, passed_shop, planned_shop }
+import ./shop { Shop, checkout, shop_with_passed_checkout, shop_with_three_checks }
 
 with scenarios
 
 test "taking a changed area off a check doesn't bring its pass back" {
   play(() => {
-    shop = passed_shop()
+    shop = shop_with_passed_checkout()
     shop.enter_candidate("Payments")
     shop.edit_check(checkout, it => { it.areas = shop.area_ids("Cart") })
     expect shop.status(checkout) == :reopened
@@ -21,7 +21,7 @@ test "taking a changed area off a check doesn't bring its pass back" {
 
 test "adding an area doesn't hide a late failure behind a pass, and nor does taking it off again" {
   play(() => {
-    shop = passed_shop()
+    shop = shop_with_passed_checkout()
     shop.enter_candidate("Search")
     shop.pass([checkout], 2)
     shop.fail_check(checkout, 1)
@@ -36,7 +36,7 @@ test "adding an area doesn't hide a late failure behind a pass, and nor does tak
 
 test "a check with new steps loses its pass, even if it's dropped and restored" {
   play(() => {
-    shop = passed_shop()
+    shop = shop_with_passed_checkout()
     shop.edit_check(checkout, it => { it.steps = "Pay with a gift card." })
     expect shop.status(checkout) == :reopened
     for is_dropped in [true, false] { shop.set_dropped(checkout, is_dropped) }
@@ -47,7 +47,7 @@ test "a check with new steps loses its pass, even if it's dropped and restored" 
 test "“Wording only” doesn't excuse new areas, which need a pass on the newest candidate"
     with test_tabs {
   play(() => {
-    shop = passed_shop()
+    shop = shop_with_passed_checkout()
     shop.enter_candidate("Payments")
     mias = shop.open(shop.mia, "/checks/{checkout}")
     mias.click("Edit")
@@ -80,7 +80,7 @@ test "“Wording only” doesn't excuse new areas, which need a pass on the newe
 
 test "new wording or a new tester keeps a pass, and new steps outdate it" with test_tabs {
   play(() => {
-    shop = passed_shop()
+    shop = shop_with_passed_checkout()
     tab = shop.open(shop.mia, "/checks/{checkout}")
     tab.click("Edit")
     tab.type("What must work", "Check out")
@@ -114,7 +114,7 @@ test "new wording or a new tester keeps a pass, and new steps outdate it" with t
 
 test "a pass that an edit overtakes is kept, but has to be repeated" with test_tabs {
   play(() => {
-    shop = passed_shop()
+    shop = shop_with_passed_checkout()
     shop.enter_candidate("Cart")
     (screen, button) = each(("", "Pass on RC2: Checkout"), ("/checks/1", "Pass on RC2"))
     tab = shop.open(shop.tom, screen)
@@ -137,7 +137,7 @@ test "a pass that an edit overtakes is kept, but has to be repeated" with test_t
 
 test "a tester is told that his pass missed an edit, even if another pass stands" {
   play(() => {
-    shop = passed_shop()
+    shop = shop_with_passed_checkout()
     late = Server.results.record(shop.id, checkout, 1, :pass, "Late.", shop.shown(checkout))
     shop.edit_check(checkout, it => { it.title = "Guest checkout" })
     shop.pass([checkout], 1)
@@ -149,7 +149,7 @@ test "a tester is told that his pass missed an edit, even if another pass stands
 
 test "an untested check stays untested, and a failure that an edit outdated isn't called cleared" {
   play(() => {
-    shop = planned_shop()
+    shop = shop_with_three_checks()
     shop.edit_check(checkout, it => { it.steps = "Buy a hat." })
     expect shop.status(checkout) == :untested
     shop.enter_candidate("")
@@ -164,7 +164,7 @@ test "an untested check stays untested, and a failure that an edit outdated isn'
 
 test "the history shows each edit from the candidate that was then the newest" with test_tabs {
   play(() => {
-    shop = passed_shop()
+    shop = shop_with_passed_checkout()
     for _ in 2..=3 { shop.enter_candidate("Search") }
     shop.edit_check(checkout, it => { it.steps = "Buy a hat." })
     for _ in 4..=6 { shop.enter_candidate("") }
@@ -187,7 +187,7 @@ test "the history shows each edit from the candidate that was then the newest" w
 test "a candidate that changes an edited check is named on its row, as the preview said"
     with test_tabs {
   play(() => {
-    shop = passed_shop()
+    shop = shop_with_passed_checkout()
     shop.edit_check(checkout, it => { it.steps = "Buy a hat." })
     tab = shop.open(shop.mia)
     tab.click("New candidate")
@@ -201,7 +201,7 @@ test "a candidate that changes an edited check is named on its row, as the previ
 
 test "a copy of an edited check can pass on its own release's first candidate" {
   play(() => {
-    shop = passed_shop()
+    shop = shop_with_passed_checkout()
     shop.enter_candidate("")
     shop.edit_check(checkout, it => { it.steps = "Buy a hat." })
     id = shop.mia.send(Server.releases.start(Details { name: "Shop 4.3" }, shop.id))

@@ -1,13 +1,16 @@
 import test_tabs { css, in_row, role }
 import server/scenarios
 import ./main { play }
-import ./shop { Shop, checkout, filters, mobile_shop, planned_shop, refunds, untested_shop }
+import ./shop {
+  Shop, checkout, filters, mobile_shop, shop_with_three_checks, refunds,
+  shop_with_untested_checkout,
+}
 
 with scenarios
 
 // Checkout covers the cart and payments, Refunds covers payments, and the others cover search.
 fn busy_shop() -> Shop {
-  shop = planned_shop()
+  shop = shop_with_three_checks()
   shop.add_check("Sorting", "Search")
   shop.enter_candidate("")
   shop.pass([checkout, refunds], 1)
@@ -134,7 +137,7 @@ fn columns(shop: Shop) -> List<Text> { shop.open(shop.tom, "/history").texts(css
 
 test "a later failure on RC1 doesn't take the mark from RC2's own" with test_tabs {
   play(() => {
-    (shop, _) = untested_shop()
+    (shop, _) = shop_with_untested_checkout()
     shop.enter_candidate("Search")
     for candidate in [2, 1] { shop.fail_check(checkout, candidate) }
     expect columns(shop) == ["Failed", "Failed"]
@@ -150,7 +153,7 @@ test "a later failure on RC1 doesn't take the mark from RC2's own" with test_tab
 
 test "a pass on Android doesn't hide a failure on iOS once the check has lost both" with test_tabs {
   play(() => {
-    (shop, _) = untested_shop()
+    (shop, _) = shop_with_untested_checkout()
     shop.set_platforms(checkout, "iOS Android")
     shop.fail_check(checkout, 1, on: "iOS")
     shop.pass([checkout], 1, on: "Android")
@@ -167,7 +170,7 @@ type Between = nothing | android_added | changed_on_android
 
 test "losing its platforms leaves each of a check's failing columns failing" with test_tabs {
   play(() => {
-    (shop, _) = untested_shop()
+    (shop, _) = shop_with_untested_checkout()
     between = each(Between.nothing, :android_added, :changed_on_android)
     shop.set_platforms(checkout, if between is :android_added { "iOS" } else { "iOS Android" })
     if each(true, false) {

@@ -7,7 +7,7 @@ import ./areas
 import ./candidates
 import ./main { play }
 import ./releases { Details }
-import ./shop { empty_shop, planned_shop, untested_shop }
+import ./shop { empty_shop, shop_with_three_checks, shop_with_untested_checkout }
 
 with scenarios, test_tabs
 
@@ -19,7 +19,7 @@ fn click_beside_dialog(tab: BrowserTab) {
 
 test "a click beside the dialog doesn't throw away a failure's note" {
   play(() => {
-    shop = planned_shop()
+    shop = shop_with_three_checks()
     shop.enter_candidate("")
     tab = shop.open(shop.tom)
     tab.click("Fail: Refunds")
@@ -33,7 +33,7 @@ test "a click beside the dialog doesn't throw away a failure's note" {
 
 test "a long address in a check's title doesn't push the history off a phone" {
   play(() => {
-    shop = planned_shop()
+    shop = shop_with_three_checks()
     shop.add_check("Open https://shop.example.com/checkout/payment/confirmation/receipt", "Cart")
     shop.enter_candidate("")
     tab = shop.open(shop.tom, "/history")
@@ -98,7 +98,7 @@ test "every screen of a release fits a phone, even if each text is one word of i
 
 test "on a phone, Pass's question opens at the failure, however long the rest is" {
   play(() => {
-    (shop, una) = untested_shop()
+    (shop, una) = shop_with_untested_checkout()
     tab = shop.open(shop.tom, "/checks/1")
     tab.resize(390, 800)
     shop.edit_check(1, it => {
@@ -121,7 +121,7 @@ test "on a phone, Pass's question opens at the failure, however long the rest is
 test "a long checklist of platforms draws only the rows near the screen, and a search reaches the rest" {
   set_time_limit(2m)
   play(() => {
-    shop = planned_shop()
+    shop = shop_with_three_checks()
     shop.add_platforms("A B C D E F G H")
     for number in 4..=40 {
       shop.add_check("Check {number}", "Cart", on: "A B C D E F G H")

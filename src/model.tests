@@ -8,14 +8,12 @@ import ./candidates
 import ./checklist
 import ./history
 import ./main { play }
-import ./people { invited }
 import ./releases
 import ./repeat_mail { mailed }
 import ./results { Shown }
 import ./rows { Outcome }
 import ./shipping
-import ./shop { Shop, planned_shop }
-import ./team
+import ./shop { Shop, shop_with_three_checks }
 
 table Part | title: Str {
   cart     | "Cart"
@@ -390,9 +388,8 @@ test "the server agrees with the model on every way that three results can cross
 
 fn play_steps(steps: [Step]) {
   play(() => {
-    shop = planned_shop()
-    (una, una_id) = invited("Una")
-    shop.mia.send(Server.team.add(shop.id, [una_id]))
+    shop = shop_with_three_checks()
+    (una, _) = shop.add_tester("Una")
     since = checkpoint()
     shop.add_platforms("iOS Web")
     shop.enter_candidate("")

@@ -13,14 +13,14 @@ import ./platforms
 import ./releases { Details }
 import ./results
 import ./shipping
-import ./shop { Shop, checkout, filters, passed_shop, planned_shop, refunds, untested_shop }
+import ./shop { Shop, checkout, filters, shop_with_passed_checkout, shop_with_three_checks, refunds, shop_with_untested_checkout }
 import ./team
 
 with scenarios
 
 test "a shipped release still credits Tom once he's Thomas" with test_tabs {
   play(() => {
-    shop = passed_shop()
+    shop = shop_with_passed_checkout()
     shop.mia.send(Server.shipping.ship(shop.id, 1))
     set_own_name(shop.tom, "Thomas")
     expect shop.open(shop.mia).texts(css(".reason")) == ["Tom passed it on RC1."]
@@ -43,7 +43,7 @@ fn credits(shop: Shop) -> List<Text> {
 
 test "no rename changes who is said to have done anything, however a check stands" {
   play(() => {
-    shop = planned_shop()
+    shop = shop_with_three_checks()
     shop.add_check("Coupons", "Cart")
     for candidate in 1..=3 {
       shop.enter_candidate(if candidate == 1 { "" } else { "Search" })
@@ -64,7 +64,7 @@ test "no rename changes who is said to have done anything, however a check stand
 
 test "Tom can't take his manager's name, even once their release has shipped" with test_tabs {
   play(() => {
-    shop = passed_shop()
+    shop = shop_with_passed_checkout()
     shop.mia.send(Server.shipping.ship(shop.id, 1))
     tab = shop.tom.open_tab("/account")
     tab.type("Your name", " mia ")
@@ -76,7 +76,7 @@ test "Tom can't take his manager's name, even once their release has shipped" wi
 
 test "a second Tom can join the app, but has to change his name to join the team" with test_tabs {
   play(() => {
-    (shop, other) = (passed_shop(), joined("other", "Tom"))
+    (shop, other) = (shop_with_passed_checkout(), joined("other", "Tom"))
     tab = shop.open(shop.mia, "/setup")
     tab.type("Testers to add", "tom")
     tab.click("Tom (other@example.com)")
@@ -95,7 +95,7 @@ type Way = rename | add | add_together | hand_over | copy_release | invite_again
 
 // Tries to have a team with Una on it, and someone else who's called `name`.
 fn bring_together(way: Way, name: Str) {
-  (shop, admin, (_, una_id)) = (passed_shop(), signed_in("admin"), invited("Una"))
+  (shop, admin, (_, una_id)) = (shop_with_passed_checkout(), signed_in("admin"), invited("Una"))
   (other, other_id) = invited("Max", :manager)
   set_own_name(other, name)
   if way is not :add_together { shop.mia.send(Server.team.add(shop.id, [una_id])) }
@@ -136,7 +136,7 @@ test "every way of giving two teammates one name is refused, with a reason" {
 
 test "of two teammates who take one name at once, just one gets it" {
   play(() => {
-    shop = passed_shop()
+    shop = shop_with_passed_checkout()
     (first, gap) = (each(0, 1), each(0ms, 1ms, 20ms))
     simulate(only: [], () => {
       replies = race(2, first, gap, i => if i == 0 {
@@ -152,7 +152,7 @@ test "of two teammates who take one name at once, just one gets it" {
 
 test "inviting someone again under a taken name doesn't tell a manager of another's team" {
   play(() => {
-    (shop, (max, _)) = (passed_shop(), invited("Max", :manager))
+    (shop, (max, _)) = (shop_with_passed_checkout(), invited("Max", :manager))
     vic_id = invite_vic(shop)
     if each(false, true) { shop.mia.send(Server.team.add(shop.id, [vic_id])) }
     expect max.send(Server.people.invite("Tom", "vic@example.com", :tester)) fails e
@@ -165,7 +165,7 @@ test "inviting someone again under a taken name doesn't tell a manager of anothe
 
 test "odd characters don't let Tom read as Mia, and he can have a name in any script" {
   play(() => {
-    (shop, _) = untested_shop()
+    (shop, _) = shop_with_untested_checkout()
     for forged in ["Mia\u{FFFC}", "Mia\u{FFF9}", "Mia\u{2800}", "\u{202E}aiM\u{202C}"] {
       expect set_own_name(shop.tom, forged) fails e and e.kind is :invalid
     }
@@ -180,7 +180,7 @@ test "odd characters don't let Tom read as Mia, and he can have a name in any sc
 
 test "odd characters don't give a release a second Cart, iOS or RC1, or a blank area" {
   play(() => {
-    (shop, _) = untested_shop()
+    (shop, _) = shop_with_untested_checkout()
     expect shop.mia.send(Server.areas.add(shop.id, "Cart\u{FFFC}")) fails e
       and e.message == "There's already an area called Cart."
     expect shop.mia.send(Server.platforms.add(shop.id, "iOS\u{FFFC}")) fails e
@@ -194,7 +194,7 @@ test "odd characters don't give a release a second Cart, iOS or RC1, or a blank 
 
 test "a name that reads as two others is no stepping stone from one to the other" {
   play(() => {
-    (shop, _) = untested_shop()
+    (shop, _) = shop_with_untested_checkout()
     (start, between) = each(("Mi a", "Mi\u{2800}a"), ("aiM", "\u{200F}aiM"))
     set_own_name(shop.tom, start)
     for forged in [between, "Mia"] {

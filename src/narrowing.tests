@@ -156,7 +156,7 @@ test "Ship names an area once if nothing covers it, and else on each platform th
     with test_tabs {
   play(() => {
     shop = mobile_shop()
-    for name in ["Mail", "Help"] { _ = shop.mia.send(Server.areas.add(shop.id, name)) }
+    shop.add_areas("Mail Help")
     shop.add_check("Manual", "Help", on: "iOS")
     shop.add_check("Basket", "Cart", on: "Web")
     shop.set_dropped(4, true)

@@ -5,7 +5,7 @@ import ./checks { CheckDetails }
 import ./main { play }
 import ./releases { Details }
 import ./shipping
-import ./shop { Shop, checkout, empty_shop, mobile_shop, passed_shop, titles }
+import ./shop { Shop, checkout, empty_shop, mobile_shop, shop_with_passed_checkout, titles }
 
 with scenarios
 
@@ -40,7 +40,7 @@ test "a ninth platform is refused, and so is a tester's" {
 
 test "a shipped release's platforms can be copied, but not added to or removed" {
   play(() => {
-    shop = passed_shop()
+    shop = shop_with_passed_checkout()
     shop.add_platforms("iOS Web")
     shop.mia.send(Server.shipping.ship(shop.id, 1))
     removing = Server.platforms.remove(shop.id, shop.platform_ids("Web")[0])
@@ -54,7 +54,7 @@ test "a shipped release's platforms can be copied, but not added to or removed" 
 
 test "the manager ticks a check's platforms, which then can't be removed" with test_tabs {
   play(() => {
-    shop = passed_shop()
+    shop = shop_with_passed_checkout()
     shop.add_platforms("iOS Android Web")
     tab = shop.open(shop.mia)
     tab.click("Add check")
@@ -73,7 +73,7 @@ test "the manager ticks a check's platforms, which then can't be removed" with t
 
 test "a check's first platform costs it its pass, even with “Wording only”" with test_tabs {
   play(() => {
-    shop = passed_shop()
+    shop = shop_with_passed_checkout()
     shop.add_platforms("iOS Android")
     tab = shop.open(shop.mia, "/checks/{checkout}")
     tab.click("Edit")
@@ -87,7 +87,7 @@ test "a check's first platform costs it its pass, even with “Wording only”" 
 
 test "a copy's checks have its own platforms, and can't be given the original's" {
   play(() => {
-    shop = passed_shop()
+    shop = shop_with_passed_checkout()
     shop.add_platforms("iOS Android Web")
     shop.set_platforms(checkout, "iOS Web")
     id = shop.mia.send(Server.releases.start(Details { name: "Shop 4.3" }, shop.id))
@@ -100,7 +100,7 @@ test "a copy's checks have its own platforms, and can't be given the original's"
 
 test "a check's row and its own screen have a line for each platform" with test_tabs {
   play(() => {
-    shop = passed_shop()
+    shop = shop_with_passed_checkout()
     shop.add_platforms("iOS Android Web")
     shop.set_platforms(checkout, "iOS Web")
     tab = shop.open(shop.tom, each("", "/checks/{checkout}"))
@@ -122,7 +122,7 @@ test "the filter lets go of a platform that's removed" with test_tabs {
 
 test "a release with no platforms mentions them only under Setup" with test_tabs {
   play(() => {
-    shop = passed_shop()
+    shop = shop_with_passed_checkout()
     shop.enter_candidate("Cart")
     (screen, clicks) = each(
       ("", "Add check"),

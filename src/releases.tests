@@ -3,7 +3,7 @@ import server/scenarios { anonymous }
 import ./account { join_by_form, joined, signed_in }
 import ./main { play }
 import ./people { invited }
-import ./shop { checkout, empty_shop, filters, planned_shop, refunds, titles }
+import ./shop { checkout, empty_shop, filters, shop_with_three_checks, refunds, titles }
 
 test "a manager starts a release, which only she and an admin can see" with scenarios, test_tabs {
   play(() => {
@@ -47,7 +47,7 @@ test "a release is shown as late from the day after its target date" with scenar
 test "a copy has the checks and the team, but no passes and nothing that was dropped"
     with scenarios, test_tabs {
   play(() => {
-    shop = planned_shop()
+    shop = shop_with_three_checks()
     shop.enter_candidate("")
     shop.pass([checkout, filters], 1)
     shop.set_dropped(refunds, true)

@@ -8,11 +8,14 @@ import server/scenarios {
 import ../share/ticks { NarrowedTick }
 import ./candidates
 import ./main { play, race }
-import ./people { invited }
+import ./people
 import ./platforms
 import ./releases { Details }
 import ./rows { CandidateName, CheckTitle, Note, ReleaseName }
-import ./shop { Shop, checkout, empty_shop, filters, refunds, titles, untested_shop }
+import ./shop {
+  Shop, checkout, empty_shop, filters, refunds, shop_with_areas, titles,
+  shop_with_untested_checkout,
+}
 import ./team
 import ./areas
 
@@ -23,10 +26,9 @@ data Team { shop: Shop, una: TestClient, una_id: Text, since: Checkpoint }
 
 // Checkout is on iOS and Android, and only Refunds is assigned, to Tom. On RC1 he has passed
 // Checkout on iOS, and Una has passed the rest.
-fn tested_shop() -> Team {
-  (shop, (una, una_id)) = (empty_shop(), invited("Una"))
-  shop.mia.send(Server.team.add(shop.id, [una_id]))
-  for name in ["Cart", "Payments", "Search"] { _ = shop.mia.send(Server.areas.add(shop.id, name)) }
+fn team_with_shared_passes() -> Team {
+  shop = shop_with_areas()
+  (una, una_id) = shop.add_tester("Una")
   shop.add_platforms("iOS Android")
   shop.add_check("Checkout", "Cart Payments", on: "iOS Android")
   shop.add_check("Refunds", "Payments", tester_id: shop.tom_id)
@@ -63,7 +65,7 @@ fn Team.only_email(self, name: Str) -> (Text, Text) {
 
 test "each tester is emailed what the candidate reopened of theirs, and only once" with test_tabs {
   play(() => {
-    team = tested_shop()
+    team = team_with_shared_passes()
     shop = team.shop
     expect team.mailed() == []
     tab = shop.open(shop.mia)
@@ -102,7 +104,7 @@ test "each tester is emailed what the candidate reopened of theirs, and only onc
 
 test "a narrowed tick is mailed to its platform's tester, and later changes send nothing" {
   play(() => {
-    team = tested_shop()
+    team = team_with_shared_passes()
     shop = team.shop
     shop.enter_candidate("", narrowed: ["Cart Android"])
     expect team.mailed() == ["una: Checkout on Android"]
@@ -126,7 +128,7 @@ test "a narrowed tick is mailed to its platform's tester, and later changes send
 
 test "an assigned check goes whole to its tester, and counts once" {
   play(() => {
-    team = tested_shop()
+    team = team_with_shared_passes()
     team.shop.edit_check(checkout, it => { it.tester_id = team.una_id })
     team.shop.enter_candidate("Cart Search")
     expect team.mailed() == ["una: Checkout on iOS and Android; Filters"]
@@ -138,7 +140,7 @@ test "an assigned check goes whole to its tester, and counts once" {
 
 test "a failure goes to whoever found it, and the manager and a dropped check send nothing" {
   play(() => {
-    team = tested_shop()
+    team = team_with_shared_passes()
     shop = team.shop
     shop.fail_check(filters, 1)
     shop.pass([checkout], 1, on: "iOS", by: shop.mia)
@@ -150,7 +152,7 @@ test "a failure goes to whoever found it, and the manager and a dropped check se
 
 test "a check that's still failing is mailed for the platform that was reopened" with test_tabs {
   play(() => {
-    team = tested_shop()
+    team = team_with_shared_passes()
     shop = team.shop
     shop.edit_check(checkout, it => { it.tester_id = shop.tom_id })
     shop.fail_check(checkout, 1, on: "Android", by: team.una)
@@ -166,7 +168,7 @@ test "a check that's still failing is mailed for the platform that was reopened"
 // Once it's reopened, the row tells of Una's pass, since that's on the newest candidate.
 test "a check goes by the failure that it was showing, and not by its newest result" {
   play(() => {
-    team = tested_shop()
+    team = team_with_shared_passes()
     shop = team.shop
     shop.enter_candidate("")
     shop.pass([filters], 2, by: team.una)
@@ -178,7 +180,7 @@ test "a check goes by the failure that it was showing, and not by its newest res
 
 test "a check that only an edit had reopened is mailed, and an untested one isn't" {
   play(() => {
-    team = tested_shop()
+    team = team_with_shared_passes()
     team.shop.edit_check(filters, it => { it.steps = "Sort by price." })
     team.shop.add_check("Typos", "Search", tester_id: team.shop.tom_id)
     team.shop.enter_candidate("Search")
@@ -188,7 +190,7 @@ test "a check that only an edit had reopened is mailed, and an untested one isn'
 
 test "an email waits for the relay, through a restart, and tells of the candidate as it was" {
   play(() => {
-    team = tested_shop()
+    team = team_with_shared_passes()
     shop = team.shop
     set_peer("smtp", each(:down, :status(451), :status(550)))
     entering = Server.candidates.enter(shop.id, 1, shop.area_ids("Search"), "RC2")
@@ -209,7 +211,7 @@ test "an email waits for the relay, through a restart, and tells of the candidat
 // The server can't tell whether the relay kept it, and mailboxes hide a copy with the same id.
 test "a relay that never confirms holds up no candidate, and gets the same email again" {
   play(() => {
-    team = tested_shop()
+    team = team_with_shared_passes()
     set_peer("smtp", :stall)
     began = Clock.monotonic()
     for changed in ["Search", ""] { team.shop.enter_candidate(changed) }
@@ -225,7 +227,7 @@ test "a relay that never confirms holds up no candidate, and gets the same email
 
 test "a refused candidate sends nothing, and one that's sent again is mailed once" with test_tabs {
   play(() => {
-    team = tested_shop()
+    team = team_with_shared_passes()
     tab = team.shop.open(team.shop.mia)
     tab.click("New candidate")
     tab.click(test_tabs.role(:checkbox, "Search"))
@@ -246,7 +248,7 @@ test "a refused candidate sends nothing, and one that's sent again is mailed onc
 
 test "a candidate that couldn't be saved sends nothing" {
   play(() => {
-    team = tested_shop()
+    team = team_with_shared_passes()
     entering = Server.candidates.enter(team.shop.id, 1, team.shop.area_ids("Search"), "RC2")
     set_disk_fault(:full)
     expect team.shop.mia.send(entering) fails _
@@ -258,7 +260,7 @@ test "a candidate that couldn't be saved sends nothing" {
 
 test "of two candidates that arrive together, just the one that's entered is mailed" {
   play(() => {
-    team = tested_shop()
+    team = team_with_shared_passes()
     (id, mia) = (copy team.shop.id, copy team.shop.mia)
     changed = ["Search", "Cart"].map(it => team.shop.area_ids(it))
     statuses = race(2, each(0, 1), each(0ms, 5ms), i => {
@@ -280,7 +282,7 @@ fn restore_settings() {
 
 test "a site that can't send mail enters a candidate, and never mails it" {
   play(() => {
-    team = tested_shop()
+    team = team_with_shared_passes()
     start([each("MAIL_FROM=", "SITE_URL=")])
     team.shop.enter_candidate("Search")
     expect team.shop.status(filters) is :reopened and team.mailed() == []
@@ -294,7 +296,7 @@ test "a site that can't send mail enters a candidate, and never mails it" {
 
 test "an email that's waiting outlasts a start with bad settings" {
   play(() => {
-    team = tested_shop()
+    team = team_with_shared_passes()
     set_peer("smtp", :down)
     team.shop.enter_candidate("Search")
     start(["MAIL_FROM="])
@@ -309,7 +311,7 @@ test "an email that's waiting outlasts a start with bad settings" {
 
 test "a leaver's assigned check goes to whoever passed it, and his own passes go to nobody" {
   play(() => {
-    team = tested_shop()
+    team = team_with_shared_passes()
     team.shop.mia.send(Server.team.remove(team.shop.id, team.shop.tom_id))
     team.shop.enter_candidate("Payments")
     expect team.mailed() == ["una: Checkout on Android; Refunds"]
@@ -318,7 +320,7 @@ test "a leaver's assigned check goes to whoever passed it, and his own passes go
 
 test "someone who is disabled isn't mailed" {
   play(() => {
-    team = tested_shop()
+    team = team_with_shared_passes()
     team.shop.mia.send(Server.people.set_disabled(team.shop.tom_id, true))
     team.shop.enter_candidate("Payments")
     expect team.mailed() == ["una: Checkout on Android"]
@@ -327,7 +329,7 @@ test "someone who is disabled isn't mailed" {
 
 test "an email that's waiting isn't sent to someone who has since lost the release" {
   play(() => {
-    team = tested_shop()
+    team = team_with_shared_passes()
     shop = team.shop
     set_peer("smtp", :down)
     shop.enter_candidate("Payments")
@@ -350,7 +352,7 @@ fn subject_given(
   title: CheckTitle,
   note: Note,
 ) -> Text {
-  team = tested_shop()
+  team = team_with_shared_passes()
   shop = team.shop
   renaming = Edit.of(Details { name: "Shop 4.2" }, Details { name: release })
   _ = shop.mia.send(Server.releases.update(shop.id, renaming))
@@ -378,7 +380,7 @@ test "any text can be mailed" (release: ReleaseName, title: CheckTitle, note: No
 
 test "a line break in a title doesn't add a line to the list" {
   play(() => {
-    (shop, _) = untested_shop()
+    (shop, _) = shop_with_untested_checkout()
     shop.add_check("Refunds\n- Filters", "Search")
     shop.pass([2], 1)
     since = checkpoint()

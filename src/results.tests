@@ -2,13 +2,13 @@ import server/scenarios { anonymous, kill, move_clock, power_loss, start }
 import ./account { joined, signed_in }
 import ./candidates
 import ./main { play, race }
-import ./shop { checkout, filters, planned_shop, refunds }
+import ./shop { checkout, filters, shop_with_three_checks, refunds }
 
 with scenarios
 
 test "a new candidate reopens only the checks that cover what it changed" {
   play(() => {
-    shop = planned_shop()
+    shop = shop_with_three_checks()
     shop.enter_candidate("")
     shop.pass([checkout, refunds, filters], 1)
     shop.enter_candidate("Cart Search")
@@ -31,7 +31,7 @@ test "a new candidate reopens only the checks that cover what it changed" {
 
 test "results that race a new candidate stay with the one that their testers saw" {
   play(() => {
-    shop = planned_shop()
+    shop = shop_with_three_checks()
     shop.enter_candidate("")
     entering = Server.candidates.enter(shop.id, 1, shop.area_ids("Payments"), "RC2")
     (first, gap) = (each(0..4), each(0ms, 1ms, 20ms))
@@ -53,7 +53,7 @@ test "results that race a new candidate stay with the one that their testers saw
 
 test "a result needs a check and a candidate that exist, and a failure needs a note" {
   play(() => {
-    shop = planned_shop()
+    shop = shop_with_three_checks()
     shop.enter_candidate("")
     for candidate in [-1, 0, 2] {
       expect shop.pass([checkout], candidate) fails e
@@ -68,7 +68,7 @@ test "a result needs a check and a candidate that exist, and a failure needs a n
 
 test "nobody outside the team can record a result, even an admin" {
   play(() => {
-    shop = planned_shop()
+    shop = shop_with_three_checks()
     shop.enter_candidate("")
     passing = Server.results.record(shop.id, checkout, 1, :pass)
     expect anonymous().send(passing) fails e and e.kind is :signed_out
@@ -79,7 +79,7 @@ test "nobody outside the team can record a result, even an admin" {
 
 test "a result is saved once, even if the server crashes or its disk fails" {
   play(() => {
-    shop = planned_shop()
+    shop = shop_with_three_checks()
     shop.enter_candidate("")
     same_call = shop.tom.with_header("idempotency-key", "first-result")
     passing = Server.results.record(shop.id, checkout, 1, :pass)
@@ -93,7 +93,7 @@ test "a result is saved once, even if the server crashes or its disk fails" {
 
 test "a pass that clears a failure says so, unless a candidate may have fixed it" {
   play(() => {
-    shop = planned_shop()
+    shop = shop_with_three_checks()
     shop.enter_candidate("")
     for number in [checkout, refunds] { shop.fail_check(number, 1, by: shop.mia) }
     shop.enter_candidate("Cart")
@@ -124,7 +124,7 @@ fn cause(upset: Upset) {
 
 test "results keep their order through restarts and a clock that's set back" {
   play(() => {
-    shop = planned_shop()
+    shop = shop_with_three_checks()
     upset = each(Upset.restart, :clock_back, :clock_back_while_off)
     shop.enter_candidate("")
     for round in 1..=4 {
@@ -143,7 +143,7 @@ test "results keep their order through restarts and a clock that's set back" {
 
 test "results that are recorded in one instant keep their order" {
   play(() => {
-    shop = planned_shop()
+    shop = shop_with_three_checks()
     shop.enter_candidate("")
     move_clock(-30s)  // The store's time stands still through a small step back.
     notes = List.filled_by(8, i => "Fault {i}")

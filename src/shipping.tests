@@ -7,13 +7,13 @@ import ./main { play, race }
 import ./people { invited }
 import ./releases
 import ./results
-import ./shop { Shop, checkout, empty_shop, filters, planned_shop, refunds }
+import ./shop { Shop, checkout, empty_shop, filters, shop_with_three_checks, refunds }
 import ./team
 
 with scenarios
 
 fn ready_shop() -> Shop {
-  shop = planned_shop()
+  shop = shop_with_three_checks()
   shop.enter_candidate("")
   shop.pass([checkout, refunds, filters], 1)
   shop
@@ -47,8 +47,8 @@ test "the manager ships once the last reopened check has been repeated" with tes
 test "Ship names the areas that changed after the first candidate and have no check"
     with test_tabs {
   play(() => {
-    shop = planned_shop()
-    for name in ["Mail", "Help", "Ads"] { _ = shop.mia.send(Server.areas.add(shop.id, name)) }
+    shop = shop_with_three_checks()
+    shop.add_areas("Mail Help Ads")
     _ = shop.mia.send(Server.candidates.enter(shop.id, 0, shop.area_ids("Help"), "RC1"))
     shop.enter_candidate("Search Payments")
     warnings = css(".readiness .alert")

@@ -25,14 +25,21 @@ pub fn empty_shop() -> Shop {
   Shop { id, mia, tom, tom_id }
 }
 
-// The numbers of the checks in `planned_shop`.
+// Its areas are Cart, Payments and Search. It has no checks yet.
+pub fn shop_with_areas() -> Shop {
+  shop = empty_shop()
+  shop.add_areas("Cart Payments Search")
+  shop
+}
+
+// The numbers of the checks in `shop_with_three_checks`.
 pub const checkout = 1
 pub const refunds = 2
 pub const filters = 3
 
-pub fn planned_shop() -> Shop {
-  shop = empty_shop()
-  for name in ["Cart", "Payments", "Search"] { _ = shop.mia.send(Server.areas.add(shop.id, name)) }
+// There's no candidate yet, and only Checkout is assigned, to Tom.
+pub fn shop_with_three_checks() -> Shop {
+  shop = shop_with_areas()
   shop.add_check("Checkout", "Cart Payments", tester_id: shop.tom_id)
   shop.add_check("Refunds", "Payments")
   shop.add_check("Filters", "Search")
@@ -40,9 +47,8 @@ pub fn planned_shop() -> Shop {
 }
 
 // Its one check is Checkout, which Tom has passed on RC1.
-pub fn passed_shop() -> Shop {
-  shop = empty_shop()
-  for name in ["Cart", "Payments", "Search"] { _ = shop.mia.send(Server.areas.add(shop.id, name)) }
+pub fn shop_with_passed_checkout() -> Shop {
+  shop = shop_with_areas()
   shop.add_check("Checkout", "Cart Payments")
   shop.enter_candidate("")
   shop.pass([checkout], 1)
@@ -51,18 +57,11 @@ pub fn passed_shop() -> Shop {
 
 // Its one check is Checkout, which is untested on RC1. It has none of the release's platforms, iOS
 // and Android. This also returns Una, who is on the team too.
-pub fn untested_shop() -> (Shop, TestClient) {
-  (shop, (una, una_id)) = (empty_shop(), invited("Una"))
-  shop.mia.send(Server.team.add(shop.id, [una_id]))
-  for name in ["Cart", "Payments", "Search"] { _ = shop.mia.send(Server.areas.add(shop.id, name)) }
+pub fn shop_with_untested_checkout() -> (Shop, TestClient) {
+  shop = shop_with_areas()
+  (una, _) = shop.add_tester("Una")
   shop.add_platforms("iOS Android")
-  details = CheckDetails {
-    title: "Checkout",
-    steps: "Pay by card.",
-    areas: shop.area_ids("Cart Payments"),
-  }
-
-  _ = shop.mia.send(Server.checks.add(shop.id, details))
+  shop.add_check("Checkout", "Cart Payments", steps: "Pay by card.")
   shop.enter_candidate("")
   (shop, una)
 }
@@ -74,7 +73,7 @@ pub const receipt = 2
 // on RC1.
 pub fn mobile_shop() -> Shop {
   shop = empty_shop()
-  for name in ["Cart", "Payments"] { _ = shop.mia.send(Server.areas.add(shop.id, name)) }
+  shop.add_areas("Cart Payments")
   shop.add_platforms("iOS Android Web")
   shop.add_check("Checkout", "Cart Payments", on: "iOS Android")
   shop.add_check("Receipt", "Payments")
@@ -84,7 +83,18 @@ pub fn mobile_shop() -> Shop {
   shop
 }
 
-// `names` are separated by spaces.
+// Invites someone and puts them on the team. Returns their client and their id.
+pub fn Shop.add_tester(self, name: Str) -> (TestClient, Text) {
+  (tester, user_id) = invited(name)
+  @mia.send(Server.team.add(@id, [user_id]))
+  (tester, user_id)
+}
+
+// Here and below, names are separated by spaces.
+pub fn Shop.add_areas(self, names: Str) {
+  for name in names.words() { _ = @mia.send(Server.areas.add(@id, name)) }
+}
+
 pub fn Shop.area_ids(self, names: Str) -> List<Text> {
   @mia.send(Server.areas.list(@id)).filter(tag => names.contains(tag.name)).map(tag => tag.id)
 }
@@ -98,9 +108,10 @@ pub fn Shop.platform_ids(self, names: Str) -> List<Text> {
   all.filter(it => names.contains(it.name)).map(it => it.id)
 }
 
-pub fn Shop.add_check(self, title: Str, covered: Str, tester_id: Text? = none, on: Str = "") {
+pub fn Shop.add_check(self, title: Str, covered: Str, tester_id: Text? = none, on: Str = "", steps: Str = "") {
   _ = @mia.send(Server.checks.add(@id, CheckDetails {
     title,
+    steps,
     areas: @area_ids(covered),
     tester_id,
     platforms: @platform_ids(on),

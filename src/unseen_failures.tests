@@ -4,7 +4,7 @@ import server/scenarios { wait }
 import ./main { play, race }
 import ./results { Shown }
 import ./shipping
-import ./shop { checkout, passed_shop }
+import ./shop { checkout, shop_with_passed_checkout }
 import ./checklist
 
 with scenarios
@@ -12,7 +12,7 @@ with scenarios
 test "a failure that overtakes a pass stands, until its tester has seen it and passes again"
     with test_tabs {
   play(() => {
-    shop = passed_shop()
+    shop = shop_with_passed_checkout()
     shop.enter_candidate("Cart")
     (screen, button) = each(("", "Pass on RC2: Checkout"), ("/checks/1", "Pass on RC2"))
     tab = shop.open(shop.tom, screen)
@@ -42,7 +42,7 @@ test "a failure that overtakes a pass stands, until its tester has seen it and p
 
 test "a row shows every failure that its Pass button would clear" with test_tabs {
   play(() => {
-    shop = passed_shop()
+    shop = shop_with_passed_checkout()
     shop.fail_check(checkout, 1, "Long since cleared")
     shop.pass([checkout], 1)
     shop.fail_check(checkout, 1, "Total is wrong", by: shop.mia)
@@ -59,7 +59,7 @@ test "a row shows every failure that its Pass button would clear" with test_tabs
 
 test "a pass clears the failure that it saw, and not the one that came after" {
   play(() => {
-    shop = passed_shop()
+    shop = shop_with_passed_checkout()
     shop.fail_check(checkout, 1, "No receipt")
     late = Server.results.record(shop.id, checkout, 1, :pass, "", shop.shown(checkout))
     shop.fail_check(checkout, 1, "Total is wrong", by: shop.mia)
@@ -70,7 +70,7 @@ test "a pass clears the failure that it saw, and not the one that came after" {
 
 test "when a pass races a failure, the failure stands whichever is saved first" {
   play(() => {
-    shop = passed_shop()
+    shop = shop_with_passed_checkout()
     passing = Server.results.record(shop.id, checkout, 1, :pass, "", shop.shown(checkout))
     failing = Server.results.record(shop.id, checkout, 1, :failure, "Total is wrong")
     (first, gap) = (each(0, 1), each(0ms, 1ms, 20ms))
@@ -88,7 +88,7 @@ test "when a pass races a failure, the failure stands whichever is saved first" 
 
 test "a call can't say that its screen had results or edits that are still to come" {
   play(() => {
-    shop = passed_shop()
+    shop = shop_with_passed_checkout()
     ahead = each(Shown { result_count: 2 }, Shown { revision: 1 })
     expect shop.tom.send(Server.results.record(shop.id, checkout, 1, :pass, "", ahead)) fails e
       and e.message.starts_with("Your screen doesn't match")
