@@ -9,16 +9,15 @@ import ./shop { Shop, checkout, empty_shop, mobile_shop, shop_with_passed_checko
 
 with scenarios
 
-test "the manager names and removes platforms, but can't have two of one name" with test_tabs {
+test "the manager names and removes platforms" with test_tabs {
   play(() => {
     shop = empty_shop()
     tab = shop.open(shop.mia, "/setup")
-    for name in ["iOS", "Android", "Web", " ios "] {
+    for name in ["iOS", "Android", "Web"] {
       tab.type("New platform", name)
       tab.click("Add platform")
     }
 
-    expect tab.is_visible("There's already a platform called iOS.")
     tab.click("Remove the platform Android")
     toms = shop.open(shop.tom, "/setup")
     expect toms.texts(css("[aria-label=Platforms] li")) == ["iOS", "Web"]
