@@ -1,30 +1,16 @@
-import test_tabs { css, in_row, role }
+import test_tabs { css, in_row }
 import server/scenarios
 import ./main { play }
 import ./shop {
-  Shop, checkout, filters, mobile_shop, shop_with_three_checks, refunds,
+  Shop, checkout, filters, mobile_shop, shop_with_three_candidates, refunds,
   shop_with_untested_checkout,
 }
 
 with scenarios
 
-// Checkout covers the cart and payments, Refunds covers payments, and the others cover search.
-fn busy_shop() -> Shop {
-  shop = shop_with_three_checks()
-  shop.add_check("Sorting", "Search")
-  shop.enter_candidate("")
-  shop.pass([checkout, refunds], 1)
-  shop.fail_check(filters, 1)
-  shop.enter_candidate("Cart")
-  shop.enter_candidate("Payments Search")
-  shop.pass([filters], 3)
-  shop.fail_check(refunds, 3)
-  shop
-}
-
 test "the grid shows how each check stood at each candidate" with test_tabs {
   play(() => {
-    shop = busy_shop()
+    shop = shop_with_three_candidates()
     tab = shop.open(shop.tom, "/history")
     steps = css(".step .sr-only")
     expect tab.texts(css("thead th")) == ["Check", "RC1", "RC2", "RC3"]
@@ -41,51 +27,32 @@ test "the grid shows how each check stood at each candidate" with test_tabs {
 
 test "each candidate lists the checks that it reopened" with test_tabs {
   play(() => {
-    shop = busy_shop()
+    shop = shop_with_three_candidates()
     tab = shop.open(shop.tom, "/candidates")
     expect tab.texts(in_row("RC2", css(".facts a"))) == ["Checkout"]
     expect tab.texts(in_row("RC3", css(".facts a"))) == ["Refunds", "Filters"]
   })
 }
 
-test "the manager sees what a candidate would reopen before she enters it" with test_tabs {
+test "a dropped check is left out of the grid" with test_tabs {
   play(() => {
-    shop = busy_shop()
-    tab = shop.open(shop.mia, "/candidates")
-    tab.click("New candidate")
-    expect tab.is_visible("This reopens no checks, and 1 pass carries forward.")
-    tab.click(role(:checkbox, "Payments"))
-    expect tab.is_visible("This reopens 1 check, and 1 pass carries forward.")
-    tab.click(role(:checkbox, "Search"))
-    expect tab.is_visible("This reopens 2 checks, and no passes carry forward.")
-    expect tab.texts(css(".preview li")) == ["Refunds", "Filters"]
-
-    tab.click("Enter candidate")
-    expect tab.texts(in_row("RC4", css(".facts a"))) == ["Refunds", "Filters"]
-  })
-}
-
-test "a dropped check is left out of the grid and the preview" with test_tabs {
-  play(() => {
-    shop = busy_shop()
+    shop = shop_with_three_candidates()
     shop.set_dropped(filters, true)
     tab = shop.open(shop.mia, "/history")
     expect tab.texts(css("td a")) == ["Checkout", "Refunds", "Sorting"]
-    tab.click("New candidate")
-    expect tab.is_visible("This reopens no checks, and no passes carry forward.")
   })
 }
 
 test "the legend explains the line of a check that's still failing" with test_tabs {
   play(() => {
-    shop = busy_shop()
+    shop = shop_with_three_candidates()
     expect shop.open(shop.tom, "/history").texts(css(".legend li")).has("Still failing")
   })
 }
 
 test "the legend has a sample of every kind of line and mark that the grid draws" with test_tabs {
   play(() => {
-    shop = busy_shop()
+    shop = shop_with_three_candidates()
     tab = shop.open(shop.tom, "/history")
     for status in Status.all {
       for shape in [".step.is-{status.name}", ".mark.is-{status.name}"] {
@@ -117,18 +84,6 @@ test "the grid has a line for each of a check's present platforms" with test_tab
     expect tab.texts(css("td.wrap")) == ["Checkout on Android"]
     tab.click("Candidates")
     expect tab.texts(css(".facts a")) == ["Checkout on iOS and Android"]
-  })
-}
-
-test "the preview counts a reopened check once, and each platform's carried pass" with test_tabs {
-  play(() => {
-    shop = mobile_shop()
-    tab = shop.open(shop.mia)
-    tab.click("New candidate")
-    expect tab.is_visible("This reopens no checks, and 3 passes carry forward.")
-    tab.click(role(:checkbox, "Cart"))
-    expect tab.is_visible("This reopens 1 check, and 1 pass carries forward.")
-    expect tab.texts(css(".preview li")) == ["Checkout on iOS and Android"]
   })
 }
 

@@ -46,6 +46,20 @@ pub fn shop_with_three_checks() -> Shop {
   shop
 }
 
+// At RC3, Checkout needs repeating, Refunds is failing, Filters is passed and Sorting is untested.
+pub fn shop_with_three_candidates() -> Shop {
+  shop = shop_with_three_checks()
+  shop.add_check("Sorting", "Search")
+  shop.enter_candidate("")
+  shop.pass([checkout, refunds], 1)
+  shop.fail_check(filters, 1)
+  shop.enter_candidate("Cart")
+  shop.enter_candidate("Payments Search")
+  shop.pass([filters], 3)
+  shop.fail_check(refunds, 3)
+  shop
+}
+
 // Its one check is Checkout, which Tom has passed on RC1.
 pub fn shop_with_passed_checkout() -> Shop {
   shop = shop_with_areas()
