@@ -41,26 +41,24 @@ type Age = newest | previous | older
 // Whether the screen has caught up since it last recorded a result for the check.
 type Screen = fresh | stale
 
+// Each is played with one of the checks, which those about a candidate or the server ignore.
 type Step =
-  | record(Which, Age, Outcome, Screen)
-  | enter(Part?)
-  | tick(Age, Part)
-  | cover(Which, Part, is_wording_only: Bool)
-  | rewrite(Which, is_wording_only: Bool)
-  | reassign(Which)
-  | drop_or_restore(Which)
-  | shelve_and_resume
-  | restart_earlier
-  | on_platforms(Which, PlatformStep)
-
-type PlatformStep =
   | record(Device?, Age, Outcome, Screen)
-  | enter(Part, Device)
+  | enter(Part?, Device?)
   | tick(Age, Part, Device?)
   | add_or_remove(Device)
+  | cover(Part, is_wording_only: Bool)
+  | rewrite(is_wording_only: Bool)
+  | reassign
+  | drop_or_restore
+  | shelve_and_resume
+  | restart_earlier
 
-type Steps = List<Step> where it.size <= 16
-type PlatformSteps = List<PlatformStep> where it.size <= 16
+type StepWithDevice = Step
+  where it is :record(_, _, _, _) | :enter(some(_), _) | :tick(_, _, _) | :add_or_remove(_)
+
+type Steps = List<(Which, Step)> where it.size <= 16
+type StepsWithDevices = List<StepWithDevice> where it.size <= 16
 
 data ModelPass { candidate: Int, tester: Tester }
 data ModelFailure { candidate: Int, tester: Tester, is_seen: Bool = false }
@@ -207,42 +205,58 @@ fn ModelCheck.take_result(
   }
 }
 
-fn take_platform_step(shop: Shop, edit model: Model, which: Which, step: PlatformStep) {
-  match step {
-    :record(device, age, outcome, screen) => {
-      (tested, tester) = (model.candidate(age), model.next_tester)
-      client = if tester is :tom { copy shop.tom } else { copy model.una }
-      model.next_tester = if tester is :tom { :una } else { :tom }
-      edit check = model.checks[Int(which)]
-      if screen is :fresh {
-        check.on_screen = shop.shown(Int(which) + 1)
-        for edit line in check.lines {
-          line.has_unseen_edit = false
-          for edit failure in line.failures { failure.is_seen = true }
-        }
-      }
-
-      platform = device.map(it => shop.platform_ids(it.title)[0])
-      recording = Server.results.record(
-        shop.id,
-        Int(which) + 1,
-        tested,
-        outcome,
-        "Seen.",
-        check.on_screen,
-        platform,
-      )
-      if check.is_dropped {
-        expect client.send(recording) fails e and e.kind is :invalid
-        return
-      }
-
-      _ = client.send(recording)
-      check.take_result(tester, device, tested, outcome)
+fn record(
+  shop: Shop,
+  edit model: Model,
+  which: Which,
+  device: Device?,
+  age: Age,
+  outcome: Outcome,
+  screen: Screen,
+) {
+  (tested, tester) = (model.candidate(age), model.next_tester)
+  client = if tester is :tom { copy shop.tom } else { copy model.una }
+  model.next_tester = if tester is :tom { :una } else { :tom }
+  edit check = model.checks[Int(which)]
+  if screen is :fresh {
+    check.on_screen = shop.shown(Int(which) + 1)
+    for edit line in check.lines {
+      line.has_unseen_edit = false
+      for edit failure in line.failures { failure.is_seen = true }
     }
-    :enter(part, device) => {
-      shop.enter_candidate("", narrowed: ["{part.title} {device.title}"])
-      model.enter([ModelTick { part, device }])
+  }
+
+  platform = device.map(it => shop.platform_ids(it.title)[0])
+  recording = Server.results.record(
+    shop.id,
+    Int(which) + 1,
+    tested,
+    outcome,
+    "Seen.",
+    check.on_screen,
+    platform,
+  )
+  if check.is_dropped {
+    expect client.send(recording) fails e and e.kind is :invalid
+    return
+  }
+
+  _ = client.send(recording)
+  check.take_result(tester, device, tested, outcome)
+}
+
+fn take_step(shop: Shop, edit model: Model, which: Which, step: Step) {
+  match step {
+    :record(device, age, outcome, screen) =>
+      record(shop, edit model, which, device, age, outcome, screen)
+    :enter(changed, device) => {
+      if (changed, device) is (some(part), some(only_on)) {
+        shop.enter_candidate("", narrowed: ["{part.title} {only_on.title}"])
+      } else {
+        shop.enter_candidate(changed?.title else "")
+      }
+
+      model.enter(Part.all.filter(part => part == changed).map(part => ModelTick { part, device }))
     }
     :tick(age, part, device) => {
       (number, area_id) = (model.candidate(age), shop.area_ids(part.title)[0])
@@ -261,20 +275,7 @@ fn take_platform_step(shop: Shop, edit model: Model, which: Which, step: Platfor
       model.reopen(which, only_on: if had.is_empty() or had.has(device) { none } else { device })
       model.checks[Int(which)].devices = devices
     }
-  }
-}
-
-fn take_step(shop: Shop, edit model: Model, step: Step) {
-  match step {
-    :on_platforms(which, inner) => take_platform_step(shop, edit model, which, inner)
-    :record(which, age, outcome, screen) =>
-      take_platform_step(shop, edit model, which, :record(none, age, outcome, screen))
-    :enter(changed) => {
-      shop.enter_candidate(changed?.title else "")
-      model.enter(Part.all.filter(part => part == changed).map(part => ModelTick { part }))
-    }
-    :tick(age, part) => take_platform_step(shop, edit model, :checkout, :tick(age, part, none))
-    :cover(which, part, is_wording_only) => {
+    :cover(part, is_wording_only) => {
       shop.edit_check(Int(which) + 1, is_wording_only: is_wording_only, it => {
         it.areas = shop.area_ids(part.title)
       })
@@ -282,20 +283,20 @@ fn take_step(shop: Shop, edit model: Model, step: Step) {
       if model.checks[Int(which)].covered != [part] { model.reopen(which) }
       model.checks[Int(which)].covered = [part]
     }
-    :rewrite(which, is_wording_only) => {
+    :rewrite(is_wording_only) => {
       shop.edit_check(Int(which) + 1, is_wording_only: is_wording_only, it => {
         it.steps = "{it.steps} Again."
       })
 
       if not is_wording_only { model.reopen(which) }
     }
-    :reassign(which) => {
+    :reassign => {
       edit check = model.checks[Int(which)]
       check.is_toms = not check.is_toms
       tester_id: Text? = if check.is_toms { shop.tom_id } else { none }
       shop.edit_check(Int(which) + 1, it => { it.tester_id = tester_id })
     }
-    :drop_or_restore(which) => {
+    :drop_or_restore => {
       edit check = model.checks[Int(which)]
       check.is_dropped = not check.is_dropped
       shop.set_dropped(Int(which) + 1, check.is_dropped)
@@ -354,19 +355,19 @@ test "the server agrees with a plain model" (steps: Steps) with scenarios {
 }
 
 test "the server agrees with the model on one check that has platforms" (
-  steps: PlatformSteps,
+  steps: StepsWithDevices,
   is_anyones: Bool,
 ) with scenarios {
   set_time_limit(5m)
-  opening: List<PlatformStep> = [
+  opening: List<Step> = [
     :add_or_remove(:ios),
     :add_or_remove(:web),
     :record(:ios, :newest, :pass, :fresh),
   ]
 
-  var all = (opening + steps).map(step => Step.on_platforms(:checkout, step))
-  if is_anyones { all.insert(0, :reassign(:checkout)) }
-  play_steps(all)
+  var all = opening + steps
+  if is_anyones { all.insert(0, :reassign) }
+  play_on_checkout(all)
 }
 
 // Generated steps seldom land on one check often enough to cross like this.
@@ -375,18 +376,20 @@ test "the server agrees with the model on every way that three results can cross
   crossing = List.filled_by(
     3,
     _ => each(
-      Step.record(:checkout, :previous, :failure, :stale),
-      :record(:checkout, :newest, :failure, :fresh),
-      :record(:checkout, :newest, :pass, :stale),
-      :record(:checkout, :previous, :pass, :fresh),
+      Step.record(none, :previous, :failure, :stale),
+      :record(none, :newest, :failure, :fresh),
+      :record(none, :newest, :pass, :stale),
+      :record(none, :previous, :pass, :fresh),
     ),
   )
 
   // The last step mails whoever's result the check was left showing.
-  play_steps([Step.reassign(:checkout)] + crossing + [Step.enter(:cart)])
+  play_on_checkout([Step.reassign] + crossing + [Step.enter(:cart, none)])
 }
 
-fn play_steps(steps: [Step]) {
+fn play_on_checkout(steps: [Step]) { play_steps(steps.map(step => (Which.checkout, step))) }
+
+fn play_steps(steps: [(Which, Step)]) {
   play(() => {
     shop = shop_with_three_checks()
     (una, _) = shop.add_tester("Una")
@@ -405,8 +408,8 @@ fn play_steps(steps: [Step]) {
       una,
     }
 
-    for step in steps {
-      take_step(shop, edit model, step)
+    for (which, step) in steps {
+      take_step(shop, edit model, which, step)
       compare(shop, model)
       expect mailed(since) == model.emails.sorted()
     }
