@@ -1,9 +1,12 @@
 // Pass asks first, if it would vouch for something that its tester may not have seen.
+import calls { Edit }
 import test_tabs { BrowserTab, css, role }
 import server/scenarios { wait }
+import ./areas
 import ./checklist
 import ./main { play }
-import ./shop { Shop, checkout, refunds, shop_with_untested_checkout }
+import ./results
+import ./shop { Shop, checkout, refunds, shop_with_passed_checkout, shop_with_untested_checkout }
 
 with scenarios, test_tabs
 
@@ -88,6 +91,51 @@ test "he's asked about each failure that his pass would clear, and no other" {
   })
 }
 
+test "he isn't asked about a failure that a newer candidate has outdated" {
+  play(() => {
+    (shop, una) = shop_with_untested_checkout()
+    shop.fail_check(checkout, 1, by: una)
+    tab = shop.open(shop.tom)
+    shop.enter_candidate("Cart")
+    wait(5s)
+    expect shop.history() == ["Failed", "Reopened"]
+    tab.click("Pass on RC1: Checkout")
+    expect not is_asking(tab) and shop.history() == ["Passed", "Reopened"]
+    expect shop.status(checkout) == :reopened and shop.is_refused_shipping(2)
+  })
+}
+
+test "a candidate that's entered while he's being asked doesn't get his pass" {
+  play(() => {
+    (shop, una) = shop_with_untested_checkout()
+    shop.fail_check(checkout, 1, by: una)
+    tab = shop.open(shop.tom)
+    tab.click("Pass on RC1: Checkout")
+    shop.enter_candidate("Cart")
+    wait(5s)
+    tab.click("Confirm pass")
+    expect tab.is_visible(
+      "You passed “Checkout” on RC1, but that doesn't carry forward. Reopened by RC2, which changed Cart. Tom passed it on RC1."
+    )
+    expect shop.status(checkout) == :reopened
+  })
+}
+
+test "a check that's dropped while he's being asked doesn't get his pass" {
+  play(() => {
+    (shop, una) = shop_with_untested_checkout()
+    shop.fail_check(checkout, 1, by: una)
+    tab = shop.open(shop.tom)
+    tab.click("Pass on RC1: Checkout")
+    shop.set_dropped(checkout, true)
+    wait(5s)
+    tab.click("Confirm pass")
+    expect tab.has_text(css("body"), "That check has been dropped, so it needs no result.")
+    past = shop.mia.send(Server.results.list(shop.id, checkout))
+    expect past.map(it => (it.tester, it.outcome)) == [("Una", :failure)]
+  })
+}
+
 test "leaving the screen cancels the question" {
   play(() => {
     (shop, una) = shop_with_untested_checkout()
@@ -142,6 +190,22 @@ test "new wording or a new tester leaves a pass at one press" {
     rewrite(shop, "Pay by gift card.", is_wording_only: true)
     tab.click("Pass on RC1: Checkout")
     expect not is_asking(tab) and shop.status(checkout) == :passed
+  })
+}
+
+test "a renamed area leaves a pass at one press, and keeps its old name in the activity" {
+  play(() => {
+    shop = shop_with_passed_checkout()
+    shop.enter_candidate("Cart")
+    tab = shop.open(shop.tom)
+    cart = shop.area_ids("Cart")[0]
+    _ = shop.mia.send(Server.areas.rename(shop.id, cart, Edit.of("Cart", "Basket")))
+    wait(5s)
+    expect tab.texts(css(".reason"))
+      == ["Reopened by RC2, which changed Basket. Tom passed it on RC1."]
+    expect shop.open(shop.mia, "/activity").is_visible("Mia entered RC2, which changed Cart.")
+    tab.click("Pass on RC2: Checkout")
+    expect not is_asking(tab) and shop.reasons() == ["Tom passed it on RC2."]
   })
 }
 

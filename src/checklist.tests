@@ -5,7 +5,10 @@ import ./main { play }
 import ./people { invited }
 import ./results
 import ./shipping
-import ./shop { checkout, filters, shop_with_three_checks, refunds, titles, shop_with_untested_checkout }
+import ./shop {
+  checkout, filters, shop_with_three_checks, refunds, shop_with_areas, titles,
+  shop_with_untested_checkout,
+}
 import ./team
 
 with scenarios
@@ -148,6 +151,17 @@ test "an admin only has a count while he's on the team, and the release isn't sh
     expect counts(ada) == []
     shop.mia.send(Server.shipping.set_shelved(shop.id, false))
     expect counts(ada) == ["1 for you"]
+  })
+}
+
+test "a tester has his count before the first candidate, though he can't record a result yet"
+    with test_tabs {
+  play(() => {
+    shop = shop_with_areas()
+    shop.add_check("Checkout", "Cart Payments", tester_id: shop.tom_id)
+    expect counts(shop.tom) == ["1 for you"]
+    tab = shop.open(shop.tom)
+    expect titles(tab) == ["Checkout"] and tab.count(css(".checks button")) == 0
   })
 }
 

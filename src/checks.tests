@@ -1,7 +1,9 @@
 import test_tabs { css, role }
 import server/scenarios { wait }
 import ./main { play }
-import ./shop { Shop, checkout, empty_shop, shop_with_three_checks, refunds, titles }
+import ./shop {
+  Shop, checkout, empty_shop, shop_with_three_checks, shop_with_untested_checkout, refunds, titles,
+}
 import ./team
 
 test "the manager lists checks, each with at least one area" with scenarios, test_tabs {
@@ -98,6 +100,25 @@ test "a check's areas and tester have to be the release's own" with scenarios {
   })
 }
 
+test "a leaver's check is his again when he's put back, unless it was edited meanwhile"
+    with scenarios {
+  play(() => {
+    shop = shop_with_three_checks()
+    shop.enter_candidate("")
+    (leaving, returning) =
+      (Server.team.remove(shop.id, shop.tom_id), Server.team.add(shop.id, [shop.tom_id]))
+    shop.mia.send(leaving)
+    expect shop.entry(checkout).tester is none
+    shop.mia.send(returning)
+    expect shop.entry(checkout).tester == "Tom"
+
+    shop.mia.send(leaving)
+    shop.edit_check(checkout, is_wording_only: true, it => { it.title = "Check out" })
+    shop.mia.send(returning)
+    expect shop.entry(checkout).tester is none
+  })
+}
+
 test "a check that's added after another was dropped replaces none, and starts untested"
     with scenarios {
   play(() => {
@@ -124,6 +145,21 @@ test "a check isn't dropped if it fails while the manager is confirming" with sc
     tab.click("Drop")
     tab.click("Drop check")
     expect shop.entry(checkout).is_dropped
+  })
+}
+
+test "a check can be dropped and restored with more open failures than a request could hold"
+    with scenarios, test_tabs {
+  set_time_limit(5m)
+  play(() => {
+    (shop, una) = shop_with_untested_checkout()
+    for _ in 0..600 { shop.fail_check(checkout, 1, "n".repeat(2_000), by: una) }
+    tab = shop.open(shop.mia, "/checks/{checkout}")
+    tab.click("Drop")
+    tab.click("Drop check")
+    expect shop.entry(checkout).is_dropped
+    tab.click("Restore")
+    expect tab.texts(css(".verdict strong")) == ["Failing"] and tab.count(css(".results li")) == 600
   })
 }
 

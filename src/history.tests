@@ -1,5 +1,6 @@
 import test_tabs { css, in_row }
 import server/scenarios
+import ./candidates
 import ./main { play }
 import ./shop {
   Shop, checkout, filters, mobile_shop, shop_with_three_candidates, refunds,
@@ -87,22 +88,35 @@ test "the grid has a line for each of a check's present platforms" with test_tab
   })
 }
 
-// Returns what the grid says of a release's one line.
-fn columns(shop: Shop) -> List<Text> { shop.open(shop.tom, "/history").texts(css("td .sr-only")) }
-
 test "a later failure on RC1 doesn't take the mark from RC2's own" with test_tabs {
   play(() => {
     (shop, _) = shop_with_untested_checkout()
     shop.enter_candidate("Search")
     for candidate in [2, 1] { shop.fail_check(checkout, candidate) }
-    expect columns(shop) == ["Failed", "Failed"]
+    expect shop.history() == ["Failed", "Failed"]
 
     // This clears just the failure on RC1.
     shop.pass([checkout], 1)
-    expect columns(shop) == ["Passed", "Failed"]
+    expect shop.history() == ["Passed", "Failed"]
     shop.pass([checkout], 2)
     shop.fail_check(checkout, 1)
-    expect columns(shop) == ["Failed", "Still failing"]
+    expect shop.history() == ["Failed", "Still failing"]
+  })
+}
+
+test "a missed area outdates a late failure, and leaves it in its own candidate's cell"
+    with test_tabs {
+  play(() => {
+    (shop, una) = shop_with_untested_checkout()
+    shop.enter_candidate("Search")
+    shop.pass([checkout], 2)
+    shop.fail_check(checkout, 1, by: una)
+    expect shop.status(checkout) == :failed
+    shop.mia.send(Server.candidates.add_missed_area(shop.id, 2, shop.area_ids("Cart")[0]))
+    expect shop.open(shop.tom).texts(css(".reason")) == ["Tom passed it on RC2."]
+    expect shop.history() == ["Failed", "Reopened, then passed"]
+    expect shop.open(shop.tom, "/checks/{checkout}").texts(css(".results > :first-child .outdated"))
+      == ["No longer counts, since RC2 changed Cart."]
   })
 }
 
@@ -115,7 +129,7 @@ test "a pass on Android doesn't hide a failure on iOS once the check has lost bo
     shop.enter_candidate("Search")
     if each(false, true) { shop.set_platforms(checkout, "Android") }
     shop.set_platforms(checkout, "")
-    expect columns(shop) == ["Failed", "Reopened"] and shop.status(checkout) == :reopened
+    expect shop.history() == ["Failed", "Reopened"] and shop.status(checkout) == :reopened
   })
 }
 
@@ -146,6 +160,6 @@ test "losing its platforms leaves each of a check's failing columns failing" wit
     shop.set_platforms(checkout, "")
 
     passed = if between is :nothing { "Passed" } else { "Reopened, then passed" }
-    expect columns(shop) == ["Failed", if is_fixed { passed } else { "Still failing" }, "Reopened"]
+    expect shop.history() == ["Failed", if is_fixed { passed } else { "Still failing" }, "Reopened"]
   })
 }

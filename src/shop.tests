@@ -226,6 +226,9 @@ pub fn Shop.statuses(self, number: Int) -> List<Status> {
   @entry(number).verdicts.map(it => it.status)
 }
 
+// Returns what History says in each of its cells.
+pub fn Shop.history(self) -> List<Text> { @open(@tom, "/history").texts(css("td .sr-only")) }
+
 pub fn Shop.is_refused_shipping(self, candidate: Int) -> Bool {
   @mia.post_call(Server.shipping.ship(@id, candidate)).status() == 400
 }
