@@ -43,7 +43,7 @@ test "nobody outside the team enters a candidate, drops a check or adds a missed
     max.send(Server.team.add(max.send(Server.releases.start(Details { name: "Blog" })), [sam_id]))
 
     entering = Server.candidates.enter(shop.id, 2, [], "RC3")
-    dropping = Server.checks.set_dropped(shop.id, checkout, Seen.of(shop.entry(checkout)), true)
+    dropping = Server.checks.set_dropped(shop.id, checkout, shop.seen(checkout), true)
     ticking = Server.candidates.add_missed_area(shop.id, 2, shop.area_ids("Cart")[0])
     for outsider in [sam, max, joined("eve")] {
       expect outsider.send(entering) fails e and e.kind is :not_found
@@ -78,7 +78,7 @@ fn set_up_search(name: Str) -> Customer {
   fill_in_release(manager, id, name)
   manager.send(Server.areas.remove(id, manager.send(Server.areas.add(id, "{name} spare"))))
   for is_dropped in [true, false] {
-    seen = Seen.of(manager.send(Server.checklist.one(id, 1)))
+    seen = Seen.of(manager.send(Server.checklist.one(id, 1)).glance)
     manager.send(Server.checks.set_dropped(id, 1, seen, is_dropped))
   }
 
@@ -103,13 +103,13 @@ fn set_up_team(name: Str) -> Customer {
 
   // This check has several open failures to show, and is dropped so that the release can still
   // ship.
-  failing = manager.send(Server.checks.add(id, manager.send(Server.checklist.one(id, 1)).details))
+  failing =
+    manager.send(Server.checks.add(id, manager.send(Server.checklist.one(id, 1)).entry.details))
   for fault in ["crash", "hang"] {
     _ = manager.send(Server.results.record(id, failing, 2, :failure, "{name} {fault}"))
   }
 
-  _ = manager.send(Server.checklist.in_full(id, failing))
-  seen = Seen.of(manager.send(Server.checklist.one(id, failing)))
+  seen = Seen.of(manager.send(Server.checklist.one(id, failing)).glance)
   manager.send(Server.checks.set_dropped(id, failing, seen, true))
   Customer {
     people: [copy manager, copy tester],
@@ -130,7 +130,7 @@ fn fill_in_release(manager: TestClient, id: Str, name: Str) {
   details = CheckDetails { title: "{name} pays", areas: [area_id], platforms: platform_ids[..2] }
   check = manager.send(Server.checks.add(id, details))
   _ = manager.send(Server.checks.update(id, check, Edit.of(details, details), mark: 7))
-  seen = Seen.of(manager.send(Server.checklist.one(id, check)))
+  seen = Seen.of(manager.send(Server.checklist.one(id, check)).glance)
   manager.send(Server.checks.set_dropped(id, check, seen, false))
 
   changed = ["mail", "search"].map(area => manager.send(Server.areas.add(id, "{name} {area}")))
@@ -206,7 +206,7 @@ test "someone who has left the team can't tell whether a check has since failed"
     shop = shop_with_three_checks()
     for _ in 0..2 { shop.enter_candidate("") }
     shop.pass([checkout], 1)
-    (seen, cart) = (Seen.of(shop.entry(checkout)), shop.area_ids("Cart")[0])
+    (seen, cart) = (shop.seen(checkout), shop.area_ids("Cart")[0])
     shop.mia.send(Server.team.remove(shop.id, shop.tom_id))
     _ = worlds.secretly_either(
       owner: shop.mia,

@@ -32,7 +32,8 @@ test "a pass that would clear Una's failure shows it first, and cancelling keeps
     tab.click("Pass on RC1 for iOS")
     tab.click("Confirm pass")
     verdict = copy shop.entry(checkout).verdicts[0]
-    expect (verdict.status, verdict.note) == (:passed, "Fine") and tab.value("Note for iOS") == ""
+    expect (verdict.status, verdict.reasons[0].note) == (:passed, "Fine")
+      and tab.value("Note for iOS") == ""
   })
 }
 
@@ -397,11 +398,11 @@ fn Sitting.hear(edit self, news: News) -> List<Device> {
 // Returns the notes of the open failures on a line that aren't Mia's own.
 fn Sitting.toms_failures(self, device: Device) -> List<Text> {
   entry = copy @shop.mia.send(Server.checklist.list(@shop.id))[0]
-  told = (entry.verdicts + entry.other_failures).filter(it => {
+  told = entry.verdicts.filter(it => {
     it.status is :failed and (it.platform is none or it.platform?.name == device.title)
   })
 
-  told.map(it => it.note).filter(note => note.ends_with("tom"))
+  told.flat_map(it => it.reasons).map(it => it.note).filter(note => note.ends_with("tom"))
 }
 
 fn Sitting.pass(edit self, device: Device, is_confirmed: Bool, meanwhile: News?) {

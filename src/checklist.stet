@@ -4,10 +4,11 @@ import ../share/statuses { Status }
 import ./account
 import ./areas
 import ./checks { CheckDetails }
-import ./ledger { Ledger, Verdict }
+import ./ledger { Ledger, Reason, Verdict }
 import ./rows { Check, CheckEdit, Revision }
 import ./state { State, Viewer }
 
+// A pass says how many results its screen had, so that count has to come with the open failures.
 pub data Entry {
   key number: Int,
   details: CheckDetails,
@@ -19,11 +20,7 @@ pub data Entry {
   status: Status,
   verdicts: List<Verdict>,  // one for each platform, or just one if it has none
   result_count: Size,
-
-  // Pass asks about these too. `one` leaves them out, as what it gives is sent back to drop the
-  // check, and they have no limit.
-  other_failures: List<Verdict> = [],
-  edits: List<CheckEdit> = [],
+  edits: List<CheckEdit>,
 }
 
 spec fn Entry.is_true_of(self, db: State, release_id: Str, check: Check) -> Bool {
@@ -33,64 +30,68 @@ spec fn Entry.is_true_of(self, db: State, release_id: Str, check: Check) -> Bool
     and @details.platforms == check.platforms
     and @details.steps == check.steps
     and @revision == check.edits.size
+    and @edits == check.edits
     and @result_count == db.saved_results(release_id, check.number).size
     and @is_dropped == check.is_dropped
     and @status == ledger.saved_status(db, release_id, check)
     and ledger.are_verdicts_on(@verdicts, db, release_id, check)
 }
 
+// What the manager sends back to drop or restore a check, to show that she saw it as it is. A
+// request has a limit, and a check's edits and open failures don't. So this only counts the edits
+// and the results, and has each line's first reason.
+pub data Glance {
+  number: Int,
+  details: CheckDetails,
+  revision: Revision,
+  area_names: List<Text>,
+  tester: Text?,
+  is_dropped: Bool,
+  result_count: Size,
+  lines: List<(Status, Reason)>,
+}
+
+pub fn Glance.new(entry: Entry) -> Glance {
+  Glance {
+    number: entry.number,
+    details: entry.details,
+    revision: entry.revision,
+    area_names: entry.area_names,
+    tester: entry.tester,
+    is_dropped: entry.is_dropped,
+    result_count: entry.result_count,
+    lines: entry.verdicts.map(it => (it.status, it.reasons[0])),
+  }
+}
+
+// What a check's own screen is sent.
+pub data Closeup { entry: Entry, glance: Glance }
+
 export query list(user: User, db: State, release_id: Text) -> List<Entry> {
   claim succeeds == db.may_see(user.id, user.role, release_id)
   claim if succeeds {
     saved = db.saved_checks(release_id)
-    result.size == saved.size and every i in 0..saved.size {
-      result[i].is_true_of(db, release_id, saved[i]) and result[i].edits == saved[i].edits
-    }
+    result.size == saved.size
+      and every i in 0..saved.size { result[i].is_true_of(db, release_id, saved[i]) }
   }
 
   viewer = db.viewer(user, release_id)
   ledger = Ledger(db, viewer)
-  db.checks_of(viewer).map(check => full_entry(db, viewer, ledger, check))
+  db.checks_of(viewer).map(check => entry(db, viewer, ledger, check))
 }
 
-// A pass says how many results its screen had, so that count has to come with the open failures.
-export query in_full(user: User, db: State, release_id: Text, number: Int) -> Entry {
+export query one(user: User, db: State, release_id: Text, number: Int) -> Closeup {
   claim succeeds
     == (db.may_see(user.id, user.role, release_id)
       and db.saved_check(release_id, number) is not none)
   claim if succeeds {
     db.saved_check(release_id, number) is some(check)
-      and result.is_true_of(db, release_id, check)
-      and result.edits == check.edits
+      and result.entry.is_true_of(db, release_id, check)
   }
 
   viewer = db.viewer(user, release_id)
-  full_entry(db, viewer, Ledger(db, viewer), db.check_of(viewer, number))
-}
-
-export query one(user: User, db: State, release_id: Text, number: Int) -> Entry {
-  claim succeeds
-    == (db.may_see(user.id, user.role, release_id)
-      and db.saved_check(release_id, number) is not none)
-  claim if succeeds {
-    db.saved_check(release_id, number) is some(check) and result.is_true_of(db, release_id, check)
-  }
-
-  viewer = db.viewer(user, release_id)
-  entry(db, viewer, Ledger(db, viewer), db.check_of(viewer, number))
-}
-
-fn full_entry(db: State, viewer: Viewer, ledger: Ledger, check: Check) -> Entry {
-  proved require ledger.candidates == db.saved_candidates(viewer.release_id)
-  claim result.is_true_of(db, viewer.release_id, check) and result.edits == check.edits
-
-  var full = entry(db, viewer, ledger, check)
-  full.edits = check.edits
-  if full.status is :failed and full.result_count > 1 {
-    full.other_failures = ledger.other_failures(db, viewer, check)
-  }
-
-  full
+  shown = entry(db, viewer, Ledger(db, viewer), db.check_of(viewer, number))
+  Closeup { glance: Glance(shown), entry: shown }
 }
 
 pub fn entry(db: State, viewer: Viewer, ledger: Ledger, check: Check) -> Entry {
@@ -98,6 +99,7 @@ pub fn entry(db: State, viewer: Viewer, ledger: Ledger, check: Check) -> Entry {
   claim result.is_true_of(db, viewer.release_id, check)
 
   details = CheckDetails(check, viewer.release)
+  result_count = db.results_of(viewer, check.number).size
   verdicts = ledger.verdicts(db, viewer, check)
   Entry {
     number: check.number,
@@ -109,6 +111,7 @@ pub fn entry(db: State, viewer: Viewer, ledger: Ledger, check: Check) -> Entry {
     is_dropped: check.is_dropped,
     status: statuses.worst(verdicts.map(it => it.status)),
     verdicts,
-    result_count: db.results_of(viewer, check.number).size,
+    result_count,
+    edits: check.edits,
   }
 }

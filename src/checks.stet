@@ -3,7 +3,7 @@ import calls { Edit, Seen }
 import server/backend { Tx }
 import ./account
 import ./areas
-import ./checklist { Entry }
+import ./checklist { Glance }
 import ./ledger { Ledger }
 import ./platforms
 import ./rows { Check, CheckEdit, CheckTitle, CoveredAreas, Note, Release }
@@ -154,7 +154,7 @@ export mutation set_dropped(
   edit tx: Tx,
   release_id: Text,
   number: Int,
-  seen: Seen<Entry>,
+  seen: Seen<Glance>,
   is_dropped: Bool,
 ) {
   claim if succeeds {
@@ -165,7 +165,7 @@ export mutation set_dropped(
 
   viewer = db.permit(tx, release_id, :manage)
   saved = db.check_of(viewer, number)
-  seen.check_unchanged(checklist.entry(db, viewer, Ledger(db, viewer), saved))
+  seen.check_unchanged(Glance(checklist.entry(db, viewer, Ledger(db, viewer), saved)))
   if saved.is_dropped == is_dropped { return }
   db.put_check(viewer, number, Check { ..saved, is_dropped })
   verb = if is_dropped { "dropped" } else { "restored" }

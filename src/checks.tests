@@ -1,5 +1,7 @@
 import test_tabs { css, role }
 import server/scenarios { wait }
+import ./account { set_own_name }
+import ./areas
 import ./main { play }
 import ./shop {
   Shop, checkout, empty_shop, shop_with_three_checks, shop_with_untested_checkout, refunds, titles,
@@ -72,14 +74,13 @@ test "the manager edits a check, drops it and restores it" with scenarios, test_
 test "a check isn't edited or dropped from a screen that's out of date" with scenarios {
   play(() => {
     shop = shop_with_three_checks()
-    entry = shop.entry(checkout)
-    seen = entry.details
+    (seen, glanced) = (shop.entry(checkout).details, shop.seen(checkout))
     retitled = Edit.of(seen, CheckDetails { ..seen, title: "Guest checkout" })
     _ = shop.mia.send(Server.checks.update(shop.id, checkout, retitled))
     stale = Edit.of(seen, CheckDetails { ..seen, steps: "Buy a hat." })
     expect shop.mia.send(Server.checks.update(shop.id, checkout, stale)) fails e
       and e.code == "changed_elsewhere"
-    expect shop.mia.send(Server.checks.set_dropped(shop.id, checkout, Seen.of(entry), true)) fails e
+    expect shop.mia.send(Server.checks.set_dropped(shop.id, checkout, glanced, true)) fails e
       and e.code == "changed_elsewhere"
   })
 }
@@ -163,7 +164,15 @@ test "a check can be dropped and restored with more open failures than a request
   })
 }
 
-type News = passed | failed | failed_otherwise | area_changed | other_area_changed | other_failed
+type News =
+  | passed
+  | failed
+  | failed_otherwise
+  | area_changed
+  | other_area_changed
+  | other_failed
+  | area_renamed
+  | tester_renamed
 
 fn bring(shop: Shop, news: News) {
   match news {
@@ -173,6 +182,10 @@ fn bring(shop: Shop, news: News) {
     :area_changed => shop.enter_candidate("Cart")
     :other_area_changed => shop.enter_candidate("Search")
     :other_failed => shop.fail_check(refunds, 1)
+    :area_renamed => _ = shop.mia.send(
+      Server.areas.rename(shop.id, shop.area_ids("Cart")[0], Edit.of("Cart", "Basket"))
+    )
+    :tester_renamed => set_own_name(shop.tom, "Thomas")
   }
 }
 

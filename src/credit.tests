@@ -29,7 +29,7 @@ fn credits(shop: Shop) -> List<Text> {
   var lines =
     shop.mia.send(Server.activity.list(shop.id, none)).lines.map(it => "{it.person} {it.deed}")
   for entry in shop.mia.send(Server.checklist.list(shop.id)) {
-    lines += (entry.verdicts + entry.other_failures).map(it => it.reason)
+    lines += entry.verdicts.flat_map(it => it.reasons).map(it => it.text)
     lines += shop.mia.send(Server.results.list(shop.id, entry.number)).map(it => it.tester)
   }
 

@@ -143,7 +143,7 @@ test "a tester is told that his pass missed an edit, even if another pass stands
     shop.pass([checkout], 1)
     receipt = shop.tom.send(late)
     expect receipt.caveats == ["that doesn't count, since Mia has edited the check"]
-    expect receipt.verdict.status == :passed and receipt.verdict.note == ""
+    expect receipt.status == :passed and receipt.reason.note == ""
   })
 }
 

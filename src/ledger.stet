@@ -7,14 +7,19 @@ import ./rows { Area, Candidate, Check, Platform, TestResult }
 import ./standing { Line, Standing }
 import ./state { State, Viewer }
 
-// How a check stands on one platform, or as a whole if it has none. `note` is what the tester wrote
-// with the result that decides it.
+// How a check stands on one platform, or as a whole if it has none. If it's failing, each open
+// failure is a reason, beginning with the last to be recorded. Otherwise there's just one.
 pub data Verdict {
   platform: Platform?,
   status: Status,
-  reason: Text,
+  reasons: List<Reason>,
+  is_reopened_by_edit: Bool,
+}
+
+// `note` is what the tester wrote with the result that `text` tells of.
+pub data Reason {
+  text: Text,
   note: Text = "",
-  is_reopened_by_edit: Bool = false,
 
   // If it tells of a failure that isn't the viewer's own, a pass on this candidate or a later one
   // would clear that.
@@ -59,58 +64,57 @@ fn Ledger.verdict(self, db: State, viewer: Viewer, check: Check, line: Line) -> 
   )
   claim result.is_true_of(db, viewer.release_id, check, line.platform)
 
+  current = line.standing()
+  reasons: List<Reason> = if current is :failed(_) {
+    line.open_failures().map(failure => @reason(db, viewer, check, line, :failed(failure)))
+  } else {
+    [@reason(db, viewer, check, line, current)]
+  }
+
+  Verdict {
+    platform: line.platform.map(id => @platform(id)),
+    status: current.to_status(),
+    reasons,
+    is_reopened_by_edit: current is :edited(_, _),
+  }
+}
+
+// Puts a line's standing into words.
+pub fn Ledger.reason(
+  self,
+  db: State,
+  viewer: Viewer,
+  check: Check,
+  line: Line,
+  current: Standing,
+) -> Reason {
+  proved require @candidates == db.saved_candidates(viewer.release_id)
+  claim if db.is_numbered() { result.explains(current, db, viewer.release_id) }
+
   proof if db.is_numbered() { state.candidates_count_up(db, viewer.release_id) }
-  platform = line.platform.map(id => @platform(id))
-  match line.standing() {
-    :untested => Verdict { platform, status: :untested, reason: "Nobody has tested this yet." }
-    :passed(pass) => {
-      reason = @why_it_stands(db, platform, pass) + @disagreement(db, line)
-      Verdict { platform, status: :passed, reason, note: pass.note }
+  match current {
+    :untested => Reason { text: "Nobody has tested this yet." }
+    :passed(pass) => Reason {
+      text: @why_it_stands(db, line, pass) + @disagreement(db, line),
+      note: pass.note,
     }
-    :failed(failure) => @failing(db, viewer, line, failure)
+    :failed(failure) => Reason {
+      text: @why_it_stands(db, line, failure),
+      note: failure.note,
+      overruled_from: if failure.tester_id == viewer.user_id {
+        none
+      } else {
+        line.first_to_clear(failure)
+      },
+    }
     :reopened(outdated, number) => {
       cause = "Reopened by {@candidate(number).name}, which changed {@overlap(check, line.platform, number)}"
-      Verdict {
-        platform,
-        status: :reopened,
-        reason: "{cause}. {@retell(db, outdated)}.",
-        note: outdated.note,
-      }
+      Reason { text: "{cause}. {@retell(db, outdated)}.", note: outdated.note }
     }
-    :edited(outdated, last_edit) => Verdict {
-      platform,
-      status: :reopened,
-      reason: "Reopened by {last_edit.editor_name}'s edit. {@retell(db, outdated)}.",
+    :edited(outdated, last_edit) => Reason {
+      text: "Reopened by {last_edit.editor_name}'s edit. {@retell(db, outdated)}.",
       note: outdated.note,
-      is_reopened_by_edit: true,
     }
-  }
-}
-
-// Returns the open failures that the check's verdicts don't tell of.
-pub fn Ledger.other_failures(self, db: State, viewer: Viewer, check: Check) -> List<Verdict> {
-  var others = List<Verdict>()
-  for line in @lines(db, viewer, check) {
-    for index, failure in line.open_failures() {
-      if index > 0 { others.push(@failing(db, viewer, line, failure)) }
-    }
-  }
-
-  others
-}
-
-fn Ledger.failing(self, db: State, viewer: Viewer, line: Line, failure: TestResult) -> Verdict {
-  platform = line.platform.map(id => @platform(id))
-  Verdict {
-    platform,
-    status: :failed,
-    reason: @why_it_stands(db, platform, failure),
-    note: failure.note,
-    overruled_from: if failure.tester_id == viewer.user_id {
-      none
-    } else {
-      line.first_to_clear(failure)
-    },
   }
 }
 
@@ -121,9 +125,9 @@ fn Ledger.disagreement(self, db: State, line: Line) -> Text {
   cleared.map(failure => " {@retell(db, failure)}, and that was cleared without a fix.") else ""
 }
 
-fn Ledger.why_it_stands(self, db: State, platform: Platform?, recorded: TestResult) -> Text {
+fn Ledger.why_it_stands(self, db: State, line: Line, recorded: TestResult) -> Text {
   if recorded.candidate == @candidates.size { return "{@retell(db, recorded)}." }
-  there = platform.map(it => " on {it.name}") else ""
+  there = line.platform.map(id => " on {@platform(id).name}") else ""
   "{@retell(db, recorded)}, and its areas haven't changed{there} since."
 }
 

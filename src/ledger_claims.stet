@@ -38,27 +38,40 @@ spec fn Verdict.has_true_reason(
 ) -> Bool {
   opaque
 
-  (candidates, results) =
-    (db.saved_candidates(release_id), db.saved_results(release_id, check.number))
+  first = @reasons.first() else return false
   any current: Standing {
     current.status() == @status
-      and current.is_true_of(check, platform, candidates, results)
+      and first.is_true_of(current, db, release_id, check, platform)
       and @is_reopened_by_edit == (current is :edited(_, _))
-      and if db.is_numbered() { @explains(current, db, release_id) }
   }
 }
 
-spec fn Verdict.explains(self, current: Standing, db: State, release_id: Str) -> Bool {
+// `current` is how the check really stands on that platform, and this tells of it.
+pub spec fn Reason.is_true_of(
+  self,
+  current: Standing,
+  db: State,
+  release_id: Str,
+  check: Check,
+  platform: Text?,
+) -> Bool {
+  (candidates, results) =
+    (db.saved_candidates(release_id), db.saved_results(release_id, check.number))
+  current.is_true_of(check, platform, candidates, results)
+    and if db.is_numbered() { @explains(current, db, release_id) }
+}
+
+spec fn Reason.explains(self, current: Standing, db: State, release_id: Str) -> Bool {
   match current {
     :untested => @note.is_empty()
     :passed(recorded) | :failed(recorded) =>
-      @note == recorded.note and @reason.starts_with(account_of(recorded, db, release_id))
+      @note == recorded.note and @text.starts_with(account_of(recorded, db, release_id))
     :reopened(outdated, number) => @note == outdated.note
-      and @reason.starts_with("Reopened by {candidate_name(db, release_id, number)}, ")
-      and @reason.ends_with("{account_of(outdated, db, release_id)}.")
+      and @text.starts_with("Reopened by {candidate_name(db, release_id, number)}, ")
+      and @text.ends_with("{account_of(outdated, db, release_id)}.")
     :edited(outdated, last_edit) => @note == outdated.note
-      and @reason.starts_with("Reopened by {last_edit.editor_name}'s edit. ")
-      and @reason.ends_with("{account_of(outdated, db, release_id)}.")
+      and @text.starts_with("Reopened by {last_edit.editor_name}'s edit. ")
+      and @text.ends_with("{account_of(outdated, db, release_id)}.")
   }
 }
 

@@ -318,7 +318,7 @@ fn compare(shop: Shop, model: Model) {
   for i, check in model.checks {
     expect entries[i].verdicts.map(it => it.status) == model.line_statuses(check)
     for j, line in check.present_lines() {
-      reason = entries[i].verdicts[j].reason
+      reason = entries[i].verdicts[j].reasons[0].text
       if line.last_tested is some(tested)
           and model.next_change(check, line, tested) is some(number) {
         expect reason.starts_with("Reopened by RC{number},")

@@ -1,19 +1,28 @@
 // Testers' passes and failures.
 import calls
 import server/backend { Tx, User }
+import ../share/statuses { Status }
 import ./account
-import ./ledger { Ledger, Verdict }
+import ./ledger { Ledger, Reason }
 import ./platforms
 import ./rows { Candidate, Check, Note, Outcome, Revision, TestResult }
-import ./standing { Line }
+import ./standing { Line, Standing }
 import ./state { State, Viewer }
 
 // What a tester's screen had of a check. A call that leaves it out is taken to have seen nothing.
 pub data Shown { revision: Revision = 0, result_count: Size = 0 }
 
-// `verdict` is how the check stands afterward on the result's platform, or else where it stands
-// worst. Each caveat finishes "You passed it, but".
-pub data Receipt { verdict: Verdict, caveats: List<Text> }
+// How the check stands afterward on the result's platform, or else where it stands worst, and the
+// first reason why. Each caveat finishes "You passed it, but".
+pub data Receipt { platform: Text?, status: Status, reason: Reason, caveats: List<Text> }
+
+spec fn Receipt.is_true_of(self, db: State, release_id: Str, check: Check) -> Bool {
+  opaque
+
+  any current: Standing {
+    current.status() == @status and @reason.is_true_of(current, db, release_id, check, @platform)
+  }
+}
 
 // `candidate` is the one that the tester saw, which needn't be the newest any more.
 export mutation record(
@@ -59,8 +68,8 @@ export mutation record(
 
   claim if succeeds {
     db.saved_check(release_id, number) is some(saved)
-      and result.verdict.is_true_of(db, release_id, saved, result.verdict.platform?.id)
-      and if platform is some(id) and saved.platforms.has(id) { result.verdict.platform?.id == id }
+      and result.is_true_of(db, release_id, saved)
+      and if platform is some(id) and saved.platforms.has(id) { result.platform == id }
   }
 
   viewer = db.permit(tx, release_id, :record)
@@ -100,18 +109,20 @@ export mutation record(
 }
 
 fn receipt(db: State, viewer: Viewer, check: Check, recorded: TestResult) -> Receipt {
-  claim result.verdict.is_true_of(db, viewer.release_id, check, result.verdict.platform?.id)
-  claim if recorded.platform is some(id) and check.platforms.has(id) {
-    result.verdict.platform?.id == id
-  }
+  claim result.is_true_of(db, viewer.release_id, check)
+  claim if recorded.platform is some(id) and check.platforms.has(id) { result.platform == id }
 
   ledger = Ledger(db, viewer)
-  verdicts = ledger.verdicts(db, viewer, check)
-  verdict = verdicts.first_where(it => it.platform?.id == recorded.platform)
-    else (verdicts.min_by(it => Int(it.status)) else panic("every check has at least one line"))
+  lines = ledger.lines(db, viewer, check)
+  line = lines.first_where(it => it.platform == recorded.platform)
+    else (lines.min_by(it => Int(it.standing().to_status()))
+      else panic("every check has at least one line"))
+  current = line.standing()
   Receipt {
-    verdict,
-    caveats: caveats_of(db, ledger, check, ledger.lines(db, viewer, check), recorded),
+    platform: line.platform,
+    status: current.to_status(),
+    reason: ledger.reason(db, viewer, check, line, current),
+    caveats: caveats_of(db, ledger, check, lines, recorded),
   }
 }
 

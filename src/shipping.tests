@@ -1,7 +1,6 @@
 import test_tabs { css }
 import server/scenarios { becomes_true, kill, start, wait }
 import ./account { signed_in }
-import ./areas
 import ./candidates
 import ./main { play, race }
 import ./people { invited }

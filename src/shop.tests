@@ -6,7 +6,7 @@ import ../share/statuses { Status }
 import ../share/ticks { NarrowedTick }
 import ./areas
 import ./candidates
-import ./checklist { Entry }
+import ./checklist { Entry, Glance }
 import ./checks { CheckDetails }
 import ./people { invited }
 import ./platforms
@@ -122,7 +122,14 @@ pub fn Shop.platform_ids(self, names: Str) -> List<Text> {
   all.filter(it => names.contains(it.name)).map(it => it.id)
 }
 
-pub fn Shop.add_check(self, title: Str, covered: Str, tester_id: Text? = none, on: Str = "", steps: Str = "") {
+pub fn Shop.add_check(
+  self,
+  title: Str,
+  covered: Str,
+  tester_id: Text? = none,
+  on: Str = "",
+  steps: Str = "",
+) {
   _ = @mia.send(Server.checks.add(@id, CheckDetails {
     title,
     steps,
@@ -148,8 +155,12 @@ pub fn Shop.set_platforms(self, number: Int, names: Str) {
   @edit_check(number, it => { it.platforms = @platform_ids(names) })
 }
 
+pub fn Shop.seen(self, number: Int) -> Seen<Glance> {
+  Seen.of(@mia.send(Server.checklist.one(@id, number)).glance)
+}
+
 pub fn Shop.set_dropped(self, number: Int, is_dropped: Bool) {
-  @mia.send(Server.checks.set_dropped(@id, number, Seen.of(@entry(number)), is_dropped))
+  @mia.send(Server.checks.set_dropped(@id, number, @seen(number), is_dropped))
 }
 
 // Enters RC1, then RC2, and so on. Each of `narrowed` is an area and its platforms, as in "Cart
@@ -209,10 +220,11 @@ fn Shop.record(
 }
 
 pub fn Shop.reasons(self) -> List<Text> {
-  @mia.send(Server.checklist.list(@id)).flat_map(entry => entry.verdicts.map(it => it.reason))
+  @mia.send(Server.checklist.list(@id))
+    .flat_map(entry => entry.verdicts.map(it => it.reasons[0].text))
 }
 
-pub fn Shop.entry(self, number: Int) -> Entry { @mia.send(Server.checklist.one(@id, number)) }
+pub fn Shop.entry(self, number: Int) -> Entry { @mia.send(Server.checklist.one(@id, number)).entry }
 
 pub fn Shop.status(self, number: Int) -> Status { @entry(number).status }
 

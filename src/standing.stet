@@ -41,7 +41,7 @@ pub fn by_platform(check: Check, candidates: [Candidate], results: [TestResult])
   lines(check, candidates, results).map(line => line.standing().to_status())
 }
 
-fn Standing.to_status(self) -> Status {
+pub fn Standing.to_status(self) -> Status {
   claim result == @status()
 
   match self {
@@ -125,8 +125,8 @@ pub fn Line.shown_until(self, number: Int) -> TestResult? {
 }
 
 // The last to be recorded comes first.
-pub fn Line.open_failures(self) -> List<TestResult> {
-  open_failures(@edits, @results, unchanged_since(@changes)).map(at => copy @results[at])
+pub fn Line.open_failures(self) -> List<read TestResult> {
+  open_failures(@edits, @results, unchanged_since(@changes)).map(at => @results[at])
 }
 
 // Returns the oldest candidate on which a new pass would clear an open failure.

@@ -5,7 +5,6 @@ import ./main { play, race }
 import ./results { Shown }
 import ./shipping
 import ./shop { checkout, shop_with_passed_checkout }
-import ./checklist
 
 with scenarios
 
@@ -63,8 +62,8 @@ test "a pass clears the failure that it saw, and not the one that came after" {
     shop.fail_check(checkout, 1, "No receipt")
     late = Server.results.record(shop.id, checkout, 1, :pass, "", shop.shown(checkout))
     shop.fail_check(checkout, 1, "Total is wrong", by: shop.mia)
-    expect shop.tom.send(late).verdict.note == "Total is wrong"
-    expect shop.tom.send(Server.checklist.list(shop.id))[0].other_failures.is_empty()
+    expect shop.tom.send(late).reason.note == "Total is wrong"
+    expect shop.entry(checkout).verdicts[0].reasons.map(it => it.note) == ["Total is wrong"]
   })
 }
 

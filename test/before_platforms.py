@@ -28,7 +28,12 @@ def unpack(step):
 
 def expect_as_it_stood(client, release):
     entries = client.call("checklist/list", **release)
-    rows = [(entry["status"], it["reason"], it["note"]) for entry in entries for it in entry["verdicts"]]
+    rows = [
+        (entry["status"], reason["text"], reason["note"])
+        for entry in entries
+        for verdict in entry["verdicts"]
+        for reason in verdict["reasons"]
+    ]
     assert rows == CHECKLIST, rows
     totals = client.call("releases/one", **release)["progress"]
     assert totals == TOTALS, totals

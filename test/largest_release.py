@@ -86,7 +86,7 @@ def start_full_release(client, covered, changed):
 
 def pass_checks(client, release, numbers, candidate):
     for number in numbers:
-        entry = client.call("checklist/one", **release, number=number)
+        entry = client.call("checklist/one", **release, number=number)["entry"]
         shown = {"revision": entry["revision"], "result_count": entry["result_count"]}
         tested = {"number": number, "candidate": candidate, "shown": shown}
         client.call("results/record", **release, **tested, outcome="pass")
@@ -96,7 +96,7 @@ def read_screens(client, release):
     client.call("releases/list")
     for query in QUERIES:
         client.call(query, **release)
-    for query in ["checklist/one", "checklist/in_full", "results/list"]:
+    for query in ["checklist/one", "results/list"]:
         client.call(query, **release, number=1)
 
 

@@ -32,7 +32,7 @@ def run(mia):
 
     # Una's failure is on a check that had been edited.
     [entry] = tom.call("checklist/list", **release)
-    assert entry["verdicts"][0]["reason"] == f"{UNAS_NAME} failed it on RC1." and len(entry["edits"]) == 1
+    assert entry["verdicts"][0]["reasons"][0]["text"] == f"{UNAS_NAME} failed it on RC1." and len(entry["edits"]) == 1
     pass_checks(tom, release, [1], 1)
     mia.call("shipping/ship", **release, candidate=1)
 

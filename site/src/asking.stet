@@ -2,14 +2,14 @@
 import widgets/dialog
 import ../../share/wording
 import ../../src/checklist { Entry }
-import ../../src/ledger { Verdict }
+import ../../src/ledger { Reason }
 import ../../src/rows { Platform }
 import ./known_edits
 import ./parts { AreaBadges, Steps }
 
 // This is fixed when Pass is pressed, as is what the pass says that its screen had. So his answer
 // covers nothing that arrives while he's being asked.
-data Question { heading: Text, failures: List<Verdict>, edited: Entry? }
+data Question { heading: Text, failures: List<Reason>, edited: Entry? }
 
 var question: Question? = none
 var is_confirmed = false
@@ -38,10 +38,9 @@ fn answer(is_yes: Bool) {
 }
 
 // Returns the failures of other people's that a pass would clear.
-fn overruled(entry: Entry, platform: Platform?, candidate: Int) -> List<Verdict> {
-  (entry.verdicts + entry.other_failures).filter(it => {
-    it.platform == platform and it.overruled_from is some(first) and first <= candidate
-  })
+fn overruled(entry: Entry, platform: Platform?, candidate: Int) -> List<Reason> {
+  verdict = entry.verdicts.first_where(it => it.platform == platform) else return []
+  verdict.reasons.filter(it => it.overruled_from is some(first) and first <= candidate)
 }
 
 // Each screen that has a Pass button draws this. A row can't, since news may move it to another
@@ -66,7 +65,7 @@ pub view PassDialog(platforms: List<Platform>) {
   </dialog.AlertDialog>
 }
 
-view Failures(failures: List<Verdict>) {
+view Failures(failures: List<Reason>) {
   <p class="alert warning">
     "Your pass would clear {if failures.size == 1 { "this failure" } else { "these failures" }}."
   </p>
@@ -74,7 +73,7 @@ view Failures(failures: List<Verdict>) {
     for i, failure in failures key i {
       <li>
         <div class="check-text">
-          <p>{failure.reason}</p>
+          <p>{failure.text}</p>
           <p class="typed note">{failure.note}</p>
         </div>
       </li>

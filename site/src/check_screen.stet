@@ -4,7 +4,7 @@ import icons { Icon }
 import widgets/dialog
 import widgets/relative_time { RelativeTime }
 import ../../src/areas
-import ../../src/checklist { Entry }
+import ../../src/checklist { Glance }
 import ../../src/checks
 import ../../src/releases
 import ../../src/results { PastResult }
@@ -18,11 +18,11 @@ import ./release_layout { ReleaseLayout }
 
 view CheckScreen(id: Text, number: Int) at "/releases/{id}/checks/{number}" in ReleaseLayout {
   live release = await Server.releases.one(id)
-  live entry = await Server.checklist.in_full(id, number)
-  live droppable = await Server.checklist.one(id, number)
+  live closeup = await Server.checklist.one(id, number)
   live past = await Server.results.list(id, number)
   live tags = await Server.areas.list(id)
   live teammates = await Server.team.list(id)
+  live entry = @closeup.entry
   live has_forms = @release.may_record and not @entry.is_dropped
   var is_editing = false
 
@@ -37,7 +37,7 @@ view CheckScreen(id: Text, number: Int) at "/releases/{id}/checks/{number}" in R
     </hgroup>
     if @release.may_manage {
       <button class="ghost" on.click={@is_editing = true}><Icon name={icons.pencil}/>"Edit"</button>
-      <DropButton release_id={id} entry={@droppable}/>
+      <DropButton release_id={id} glance={@closeup.glance}/>
     }
   </header>
   if @entry.is_dropped {
@@ -47,7 +47,7 @@ view CheckScreen(id: Text, number: Int) at "/releases/{id}/checks/{number}" in R
       <StatusIcon status={@entry.status}/>
       <div>
         <strong>{parts.label_of(@entry.status)}</strong>
-        if @entry.details.platforms.is_empty() { <p>{@entry.verdicts[0].reason}</p> }
+        if @entry.details.platforms.is_empty() { <p>{@entry.verdicts[0].reasons[0].text}</p> }
       </div>
     </div>
   }
@@ -58,7 +58,7 @@ view CheckScreen(id: Text, number: Int) at "/releases/{id}/checks/{number}" in R
       if not @entry.details.platforms.is_empty() {
         <ul class="platform-lines">
           for verdict in @entry.verdicts key verdict.platform?.id else "" {
-            <PlatformLine verdict={verdict} other_failures={@entry.other_failures}>
+            <PlatformLine verdict={verdict}>
               if @has_forms {
                 <ResultForm release={@release} entry={@entry} platform={verdict.platform}/>
               }
@@ -114,12 +114,12 @@ view ResultRow(recorded: PastResult) {
   </li>
 }
 
-view DropButton(release_id: Text, entry: Entry) {
-  live decision = calls.deciding_on(entry)
+view DropButton(release_id: Text, glance: Glance) {
+  live decision = calls.deciding_on(glance)
 
-  if entry.is_dropped {
+  if glance.is_dropped {
     <button
-      on.click={await Server.checks.set_dropped(release_id, entry.number, @decision.seen, false)}
+      on.click={await Server.checks.set_dropped(release_id, glance.number, @decision.seen, false)}
     >
       "Restore"
     </button>
@@ -135,7 +135,7 @@ view DropButton(release_id: Text, entry: Entry) {
           accept: "Drop check",
           is_destructive: true,
         ) {
-          await Server.checks.set_dropped(release_id, entry.number, @decision.seen, true)
+          await Server.checks.set_dropped(release_id, glance.number, @decision.seen, true)
         }
       }
     >

@@ -166,7 +166,7 @@ view CheckGroup(release: Summary, label: Str, entries: List<Entry>, on.fail: Fai
 
 view CheckRow(release: Summary, entry: Entry, on.fail: Failing) {
   has_buttons = release.may_record and not entry.is_dropped
-  whole = entry.verdicts.first_where(it => it.platform is none)
+  has_platforms = not entry.details.platforms.is_empty()
 
   <li class="check-row" class.dropped={entry.is_dropped}>
     <StatusIcon status={entry.status}/>
@@ -175,15 +175,13 @@ view CheckRow(release: Summary, entry: Entry, on.fail: Failing) {
         <a href="/releases/{release.id}/checks/{entry.number}">{entry.details.title}</a>
         <AreaBadges names={entry.area_names}/>
       </div>
-      if whole is some(verdict) {
-        <Reasons verdict={verdict} other_failures={entry.other_failures}/>
-      }
+      if not has_platforms { <Reasons verdict={entry.verdicts[0]}/> }
     </div>
     if entry.tester is some(name) { <small class="muted tester">"For {name}"</small> }
-    if whole is none {
+    if has_platforms {
       <ul class="platform-lines">
         for verdict in entry.verdicts key verdict.platform?.id else "" {
-          <PlatformLine verdict={verdict} other_failures={entry.other_failures}>
+          <PlatformLine verdict={verdict}>
             if has_buttons {
               <QuickButtons
                 release={release}

@@ -57,23 +57,23 @@ pub view Tally(progress: Progress) {
   </ul>
 }
 
-// Says why a check stands as it does. `other_failures` may have those of its other platforms too.
-pub view Reasons(verdict: Verdict, other_failures: List<Verdict>) {
-  for i, told in [verdict] + other_failures.filter(it => it.platform == verdict.platform) key i {
-    <p class="reason">{told.reason}</p>
-    if not told.note.is_blank() { <p class="typed note">{told.note}</p> }
+// Says why a check stands as it does.
+pub view Reasons(verdict: Verdict) {
+  for i, reason in verdict.reasons key i {
+    <p class="reason">{reason.text}</p>
+    if not reason.note.is_blank() { <p class="typed note">{reason.note}</p> }
   }
 }
 
 // `children` are its buttons.
-pub view PlatformLine(verdict: Verdict, other_failures: List<Verdict>, children: view()) {
+pub view PlatformLine(verdict: Verdict, children: view()) {
   platform = verdict.platform else return
 
   <li>
     <StatusIcon status={verdict.status}/>
     <div class="check-text">
       <strong>"{platform.name}: {label_of(verdict.status)}"</strong>
-      <Reasons verdict={verdict} other_failures={other_failures}/>
+      <Reasons verdict={verdict}/>
     </div>
     children()
   </li>

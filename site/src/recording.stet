@@ -91,7 +91,7 @@ fn record(
   }
 
   shown = Shown { revision: entry.revision, result_count: entry.result_count }
-  Receipt { verdict, caveats } = await Server.results.record(
+  Receipt { status, reason, caveats, .. } = await Server.results.record(
     release.id,
     entry.number,
     candidate.number,
@@ -104,11 +104,11 @@ fn record(
   saved = "You {verb} {tested}"
   if not caveats.is_empty() {
     toasts.show("{saved}, but {caveats.join(", and ")}.", kind: :warning, duration: 15s)
-  } else if (outcome, verdict.status) is (:pass, :passed) | (:failure, :failed) {
+  } else if (outcome, status) is (:pass, :passed) | (:failure, :failed) {
     toasts.show("{saved}.")
   } else {
     toasts.show(
-      "{saved}, but that doesn't carry forward. {verdict.reason}",
+      "{saved}, but that doesn't carry forward. {reason.text}",
       kind: :warning,
       duration: 15s,
     )
