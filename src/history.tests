@@ -13,14 +13,14 @@ test "the grid shows how each check stood at each candidate" with test_tabs {
   play(() => {
     shop = shop_with_three_candidates()
     tab = shop.open(shop.tom, "/history")
-    steps = css(".step .sr-only")
+    cells = css(".step .sr-only")
     expect tab.texts(css("thead th")) == ["Check", "RC1", "RC2", "RC3"]
-    expect tab.texts(in_row("Checkout", steps)) == ["Passed", "Reopened", "Still to repeat"]
-    expect tab.texts(in_row("Refunds", steps))
+    expect tab.texts(in_row("Checkout", cells)) == ["Passed", "Reopened", "Still to repeat"]
+    expect tab.texts(in_row("Refunds", cells))
       == ["Passed", "Pass carried forward", "Reopened, then failed"]
-    expect tab.texts(in_row("Filters", steps))
+    expect tab.texts(in_row("Filters", cells))
       == ["Failed", "Still failing", "Reopened, then passed"]
-    expect tab.texts(in_row("Sorting", steps)) == ["Not tested", "Not tested", "Not tested"]
+    expect tab.texts(in_row("Sorting", cells)) == ["Not tested", "Not tested", "Not tested"]
     expect ["passed", "failed", "reopened"].map(it => tab.count(css("td .mark.is-{it}")))
       == [3, 2, 3]
   })

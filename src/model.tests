@@ -2,7 +2,7 @@
 // covers what the proofs leave out: a panic, a rule that refuses a fair change, and a restart.
 import server/scenarios { TestClient, checkpoint, kill, move_clock, start }
 import ../share/statuses { Status }
-import ../share/steps { unpack }
+import ../share/cells { unpack }
 import ../share/wording
 import ./candidates
 import ./checklist
@@ -335,7 +335,7 @@ fn compare(shop: Shop, model: Model) {
 
   required = model.required_statuses()
   trails = shop.tom.send(Server.history.trails(shop.id))
-  expect trails.map(it => it.lines.map(line => unpack(line.steps[model.changes.size - 1]).status))
+  expect trails.map(it => it.lines.map(line => unpack(line.cells[model.changes.size - 1]).status))
     == model.checks.filter(it => not it.is_dropped).map(it => model.line_statuses(it))
   progress = shop.tom.send(Server.releases.one(shop.id)).progress
   expect (progress.passed, progress.total) == (required.count(it => it is :passed), required.size)

@@ -22,8 +22,8 @@ HISTORY = [
 ]
 
 
-def unpack(step):
-    return STATUSES[step // 8], [mark for bit, mark in MARKS.items() if step & bit]
+def unpack(cell):
+    return STATUSES[cell // 8], [mark for bit, mark in MARKS.items() if cell & bit]
 
 
 def expect_as_it_stood(client, release):
@@ -38,7 +38,7 @@ def expect_as_it_stood(client, release):
     totals = client.call("releases/one", **release)["progress"]
     assert totals == TOTALS, totals
     trails = client.call("history/trails", **release)
-    history = [[unpack(step) for step in line["steps"]] for trail in trails for line in trail["lines"]]
+    history = [[unpack(cell) for cell in line["cells"]] for trail in trails for line in trail["lines"]]
     assert history == HISTORY, history
 
 

@@ -60,7 +60,7 @@ def narrow_every_tick(client):
     release, platforms = start_full_release(client, lambda areas, _: areas, ticks)
     pass_checks(client, release, range(1, 51), platforms, 1)
     lines = client.call("history/trails", **release)[0]["lines"]
-    assert [line["steps"][-1] // 8 == PASSED for line in lines] == [False] * half + [True] * half
+    assert [line["cells"][-1] // 8 == PASSED for line in lines] == [False] * half + [True] * half
     read_screens(client, release)
 
     area_id = client.call("areas/list", **release)[0]["id"]
@@ -79,7 +79,7 @@ def lose_every_platform(client, release, platforms):
         change = {"was": entry["details"], "now": entry["details"] | {"platforms": []}}
         client.call("checks/update", **release, number=entry["number"], change=change)
     [line] = client.call("history/trails", **release)[-1]["lines"]
-    assert [step // 8 == FAILED for step in line["steps"]] == [False] + [True] * (CANDIDATES - 2) + [False]
+    assert [cell // 8 == FAILED for cell in line["cells"]] == [False] + [True] * (CANDIDATES - 2) + [False]
     read_screens(client, release)
 
 

@@ -12,7 +12,7 @@ import uuid
 
 AREAS, CHECKS, CANDIDATES = 60, 1000, 200
 RETESTS = 1000
-FAILED, PASSED = 0, 3  # as share/steps.stet packs them
+FAILED, PASSED = 0, 3  # as share/cells.stet packs them
 QUERIES = """
     activity/list areas/list candidates/list checklist/list history/trails releases/one team/list
 """.split()
@@ -131,7 +131,7 @@ def carry_broad_checks(client):
     release = start_full_release(client, lambda areas, _: areas[:half], lambda areas, _: areas[half:])
     pass_checks(client, release, range(1, CHECKS + 1), 1)
     trails = client.call("history/trails", **release)
-    assert {step // 8 for trail in trails for line in trail["lines"] for step in line["steps"]} == {PASSED}
+    assert {cell // 8 for trail in trails for line in trail["lines"] for cell in line["cells"]} == {PASSED}
     read_screens(client, release)
     client.call("shipping/ship", **release, candidate=CANDIDATES)
 

@@ -3,7 +3,7 @@ import icons { Icon }
 import widgets/dialog
 import widgets/menus
 import widgets/relative_time { RelativeTime }
-import ../../share/steps
+import ../../share/cells
 import ../../share/ticks
 import ../../share/wording
 import ../../src/areas { Tag }
@@ -21,7 +21,7 @@ view CandidatesScreen(id: Text) at "/releases/{id}/candidates" in ReleaseLayout 
   live trails = await Server.history.trails(id)
   live tags = await Server.areas.list(id)
   live named = @trails.filter(
-    trail => trail.lines.any(line => line.steps.any(it => steps.unpack(it).was_reopened))
+    trail => trail.lines.any(line => line.cells.any(it => cells.unpack(it).was_reopened))
   )
 
   <title>"Candidates for {@release.details.name}"</title>
@@ -42,7 +42,7 @@ data Reopening { key number: Int, label: Text }
 
 fn reopening(trail: Trail, candidate: Int) -> Reopening? {
   lines = trail.lines.filter(
-    line => line.steps.get(candidate - 1) is some(packed) and steps.unpack(packed).was_reopened
+    line => line.cells.get(candidate - 1) is some(packed) and cells.unpack(packed).was_reopened
   )
   if lines.is_empty() { return none }
   platforms = lines.filter_map(line => line.platform)

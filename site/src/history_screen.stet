@@ -2,8 +2,8 @@
 import fields
 import extra/data_table { Column }
 import widgets/tooltips
+import ../../share/cells { Cell, PackedCell }
 import ../../share/statuses { Status }
-import ../../share/steps { PackedStep, Step }
 import ../../src/candidates { Build }
 import ../../src/history { Trail }
 import ./known_edits { Showing }
@@ -11,7 +11,7 @@ import ./parts { StatusIcon }
 import ./release_layout { ReleaseLayout }
 
 // `platform` reads as " on iOS", and is empty for a check that has none.
-data GridRow { number: Int, title: Text, platform: Text, steps: List<PackedStep> }
+data GridRow { number: Int, title: Text, platform: Text, cells: List<PackedCell> }
 
 GridRow is fields.Fields
 
@@ -46,8 +46,8 @@ view HistoryScreen(id: Text) at "/releases/{id}/history" in ReleaseLayout {
       if field == "title" {
         <a href="/releases/{id}/checks/{row.number}">{row.title}</a>
         if not row.platform.is_empty() { <span class="muted">{row.platform}</span> }
-      } else if field.to_int() is some(number) and row.steps.get(number - 1) is some(packed) {
-        <StepCell step={steps.unpack(packed)}/>
+      } else if field.to_int() is some(number) and row.cells.get(number - 1) is some(packed) {
+        <CellMarks cell={cells.unpack(packed)}/>
       }
     }
   </data_table.Table>
@@ -61,7 +61,7 @@ fn rows_of(trail: Trail) -> List<GridRow> {
     number: trail.number,
     title: trail.title,
     platform: line.platform.map(it => " on {it.name}") else "",
-    steps: line.steps,
+    cells: line.cells,
   })
 }
 
@@ -78,14 +78,14 @@ fn columns(builds: [Build]) -> List<Column> {
     )
 }
 
-view StepCell(step: Step) {
-  was_reopened = step.was_reopened or step.was_edited
-  words = describe(step.status, was_reopened, step.was_tested)
+view CellMarks(cell: Cell) {
+  was_reopened = cell.was_reopened or cell.was_edited
+  words = describe(cell.status, was_reopened, cell.was_tested)
 
-  <span class="step is-{step.status.name}" data-tip={words}>
+  <span class="step is-{cell.status.name}" data-tip={words}>
     <span class="sr-only">{words}</span>
     if was_reopened { <StatusIcon status={:reopened}/> }
-    if step.was_tested { <StatusIcon status={step.status}/> }
+    if cell.was_tested { <StatusIcon status={cell.status}/> }
   </span>
 }
 
