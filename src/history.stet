@@ -1,9 +1,10 @@
 // How each check stood at each candidate.
 part history_claims
+part rewinding
 
 import server/backend { User }
+import ../share/cells { Cell, PackedCell }
 import ../share/statuses { Status }
-import ../share/cells { PackedCell, Cell }
 import ./ledger { Ledger }
 import ./rows { Candidate, Check, CheckEdit, Platform, Revision, TestResult }
 import ./standing { Line, Standing }
@@ -50,46 +51,40 @@ fn trail(ledger: Ledger, check: Check, results: [TestResult]) -> Trail {
 
   lines = standing.lines(check, ledger.candidates, results).map(line => TrailLine {
     platform: line.platform.map(id => ledger.platform(id)),
-    cells: if line.platform is none {
-      pooled_cells(line, check, ledger.candidates, results)
-    } else {
-      cells_along(line, check, ledger.candidates)
-    },
+    cells: cells_to_show(line, check, ledger.candidates, results).map(cell => cell.pack()),
   })
 
   Trail { number: check.number, title: check.title, revision: check.edits.size, lines }
 }
 
-// The one line of a check with no platforms pools the results of any that it has lost. What was
-// done on one of those mustn't hide a failure on another, so each is also judged by itself.
-fn pooled_cells(
+// A check with no platforms has one line, which takes in the results of any that it has lost. What
+// was done on one of those mustn't hide a failure on another, so each is also judged by itself.
+fn cells_to_show(
   line: Line,
   check: Check,
   candidates: [Candidate],
   results: [TestResult],
-) -> List<PackedCell> {
-  proved require line.platform is none and line.is_true_of(check, candidates, results)
-  claim if are_numbered(candidates) { are_shown_cells(result, check, none, candidates, results) }
-
-  pooled = cells_along(line, check, candidates)
-  lost = platforms_at_failures(results)
-  prove every i in 0..candidates.size {
-    every id: Text {
-      lost.has(id)
-        or cell_judged_alone(check, id, candidates[..i + 1], results).status is not :failed
+) -> List<Cell> {
+  proved require line.is_true_of(check, candidates, results)
+  claim if are_numbered(candidates) {
+    result.size == candidates.size and every i in 0..candidates.size {
+      result[i] == shown_cell(check, line.platform, candidates[..i + 1], results)
     }
-  } by {
-    failing_takes_a_failure(check, id, candidates[..i + 1], results)
   }
 
-  if lost.is_empty() { return pooled }
-  apart = standing.lines(Check { ..check, platforms: copy lost }, candidates, results)
-    .map(it => cells_along(it, check, candidates))
-  prove apart.size == lost.size
+  own = cells_of(line, check, candidates)
+  if line.platform is not none { return own }
+  lost = platforms_at_failures(results)
+  proof only_these_can_fail(lost, check, candidates, results)
+  if lost.is_empty() { return own }
+
+  on_lost =
+    standing.lines_on(lost, check, candidates, results).map(it => cells_of(it, check, candidates))
+  prove on_lost.size == lost.size
     and if are_numbered(candidates) {
       every j in 0..lost.size {
         are_cells_from_own_results(
-          apart[j],
+          on_lost[j],
           check,
           lost[j],
           candidates,
@@ -98,140 +93,34 @@ fn pooled_cells(
       }
     }
 
-  List.filled_by(pooled.size, i => {
-    same_candidate = apart.map(it => it[i])
+  List.filled_by(own.size, i => {
+    others = on_lost.map(it => it[i])
     prove if are_numbered(candidates) {
-      has_every_failure(same_candidate, check, candidates[..i + 1], results)
+      has_every_failure(others, check, candidates[..i + 1], results)
     }
 
-    keep_failing(pooled[i], same_candidate)
+    with_failures(own[i], others)
   })
 }
 
 // Returns each platform that the check had when one of these failures was saved.
 fn platforms_at_failures(results: [TestResult]) -> List<Text> {
-  claim every it in results {
-    it.outcome is :pass or every id in it.check_platforms { result.has(id) }
-  }
+  claim has_platforms_at_failures(result, results)
 
   Set.of(results.filter(it => it.outcome is :failure).flat_map(it => it.check_platforms)).keys()
 }
 
-fn keep_failing(pooled: PackedCell, apart: [PackedCell]) -> PackedCell {
+// The cell is failing if any of `others` is, and then has the Failed mark if a failing one does.
+fn with_failures(own: Cell, others: [Cell]) -> Cell {
   claim every check: Check, candidates: List<Candidate>, results: List<TestResult> {
-    if cells.unpack(pooled) == cell_judged_alone(check, none, candidates, results)
-        and has_every_failure(apart, check, candidates, results) {
-      cells.unpack(result) == shown_cell(check, none, candidates, results)
+    if own == cell_judged_alone(check, none, candidates, results)
+        and has_every_failure(others, check, candidates, results) {
+      result == shown_cell(check, none, candidates, results)
     }
   }
 
-  var cell = cells.unpack(pooled)
-  if not apart.any(it => cells.unpack(it).status is :failed) { return pooled }
-  cell.was_tested = is_marked_failed(cell) or apart.any(it => is_marked_failed(cells.unpack(it)))
-  cell.status = :failed
-  cell.pack()
+  if not others.any(it => it.status is :failed) { return own }
+  Cell { ..own, status: :failed, was_tested: is_marked_failed(own) or others.any(is_marked_failed) }
 }
 
 fn is_marked_failed(cell: Cell) -> Bool { cell.status is :failed and cell.was_tested }
-
-fn cells_along(line: Line, check: Check, candidates: [Candidate]) -> List<PackedCell> {
-  proved require standing.are_changes(line.changes, check.areas, line.platform, candidates)
-  spec is_numbered = are_numbered(candidates)
-  claim if is_numbered {
-    are_cells_from_own_results(result, check, line.platform, candidates, line.results)
-  }
-
-  // This works back from the newest candidate, forgetting each one in turn. It only judges the
-  // check afresh where something happened to it, since most candidates leave it as it was.
-  platform = line.platform
-  var changes = copy line.changes
-  var so_far = line.results.filter(it => it.candidate <= candidates.size)
-  var edits = check.edits.filter(it => it.candidate <= candidates.size)
-  var current = standing.given(changes, standing.edits_on(edits, platform), so_far)
-  var packed = List<PackedCell>()
-  for index, _ in reverse candidates {
-    invariant so_far == line.results.filter(it => it.candidate <= index)
-    invariant edits == check.edits.filter(it => it.candidate <= index)
-    invariant if is_numbered {
-      own = standing.own_edits(edits, platform)
-      standing.are_changes(changes, check.areas, platform, candidates[..index])
-        and stands_at(current, check, platform, own, candidates[..index], so_far)
-    }
-
-    invariant packed.size == candidates.size - index
-    invariant if is_numbered {
-      every i in 0..packed.size {
-        is_cell_from_own_results(
-          packed[i],
-          check,
-          platform,
-          candidates[..candidates.size - i],
-          line.results,
-        )
-      }
-    }
-
-    number = index + 1
-    own = standing.edits_on(edits, platform)
-    (status, was_tested) = outcome_at(number, current, own, so_far)
-    was_edited =
-      own.last()?.candidate == number and not so_far.all(it => standing.survives_edits(it, own))
-    if so_far.any(it => it.candidate == number) {
-      so_far.retain(it => it.candidate < number)
-      current = standing.given(changes, own, so_far)
-    }
-
-    proof filters_narrow(line.results, it => it.candidate, number)
-    prove so_far == line.results.filter(it => it.candidate <= number - 1)
-    prove if is_numbered {
-      stands_at(current, check, platform, own, candidates[..number], so_far)
-    }
-
-    was_reopened = current is :reopened(_, by) and by == number
-    proof if is_numbered {
-      before_testing(current, check, platform, own, candidates[..number], so_far, line.results)
-    }
-
-    cell = Cell { status, was_reopened, was_edited, was_tested }.pack()
-    prove if is_numbered {
-      is_cell_from_own_results(cell, check, platform, candidates[..number], line.results)
-    }
-
-    packed.push(cell)
-    changes.retain(it => it < number)
-    proof filters_narrow(check.edits, it => it.candidate, number)
-    if was_reopened or edits.any(it => it.candidate == number) {
-      edits.retain(it => it.candidate < number)
-      current = standing.given(changes, standing.edits_on(edits, platform), so_far)
-    } else {
-      prove identical(edits, check.edits.filter(it => it.candidate <= number - 1))
-      prove candidates[..number][..number - 1] == candidates[..index]
-    }
-  }
-
-  packed.reversed()
-}
-
-// Returns the status, and whether it comes from a result on that candidate.
-fn outcome_at(
-  number: Int,
-  current: Standing,
-  edits: [CheckEdit],
-  results: [TestResult],
-) -> (Status, Bool) {
-  proved require results.all(it => it.candidate <= number)
-  claim result.0 == current.status()
-  claim every check: Check, platform: Text?, candidates: List<Candidate> {
-    if candidates.all(it => it.number <= number)
-        and stands_at(current, check, platform, edits, candidates, results) {
-      result.1 == has_deciding_result(number, result.0, edits, results)
-    }
-  }
-
-  match current {
-    :untested => (Status.untested, false)
-    :reopened(_, _) | :edited(_, _) => (Status.reopened, false)
-    :passed(pass) => (Status.passed, pass.candidate == number)
-    :failed(_) => (Status.failed, not standing.open_failures(edits, results, number).is_empty())
-  }
-}

@@ -14,23 +14,16 @@ spec fn Trail.is_true_of(
     and @lines.size == required.size
     and every i in 0..required.size {
       @lines[i].platform?.id == required[i]
-        and are_shown_cells(@lines[i].cells, check, required[i], candidates, results)
+        and @lines[i].cells.size == candidates.size
+        and every j in 0..candidates.size {
+          cells.unpack(@lines[i].cells[j])
+            == shown_cell(check, required[i], candidates[..j + 1], results)
+        }
     }
 }
 
-spec fn are_shown_cells(
-  packed: [PackedCell],
-  check: Check,
-  platform: Text?,
-  candidates: [Candidate],
-  results: [TestResult],
-) -> Bool {
-  packed.size == candidates.size and every i in 0..candidates.size {
-    cells.unpack(packed[i]) == shown_cell(check, platform, candidates[..i + 1], results)
-  }
-}
-
-// A check with no platforms is failing wherever one that it has lost was.
+// The cell for the last of these candidates. A check with no platforms is failing wherever one that
+// it has lost was.
 spec fn shown_cell(
   check: Check,
   platform: Text?,
@@ -53,22 +46,21 @@ spec fn shown_cell(
 
 // Each is some platform's cell, and none that's failing is left out.
 spec fn has_every_failure(
-  apart: [PackedCell],
+  others: [Cell],
   check: Check,
   candidates: [Candidate],
   results: [TestResult],
 ) -> Bool {
-  (every packed in apart {
-    any id: Text {
-      cells.unpack(packed) == cell_judged_alone(check, id, candidates, results)
-    }
+  (every other in others {
+    any id: Text { other == cell_judged_alone(check, id, candidates, results) }
   })
     and every id: Text {
       cell = cell_judged_alone(check, id, candidates, results)
-      cell.status is not :failed or any packed in apart { cells.unpack(packed) == cell }
+      cell.status is not :failed or any other in others { other == cell }
     }
 }
 
+// This takes no account of how the check stood on any other platform.
 spec fn cell_judged_alone(
   check: Check,
   platform: Text?,
@@ -78,34 +70,30 @@ spec fn cell_judged_alone(
   cell_from_own_results(check, platform, candidates, standing.own_results(results, platform))
 }
 
+spec fn has_platforms_at_failures(platforms: [Text], results: [TestResult]) -> Bool {
+  every it in results {
+    it.outcome is :pass or every id in it.check_platforms { platforms.has(id) }
+  }
+}
+
 spec fn are_numbered(candidates: [Candidate]) -> Bool {
   every i in 0..candidates.size { candidates[i].number == i + 1 }
 }
 
-// From here on, `results` are the platform's own.
 spec fn are_cells_from_own_results(
-  packed: [PackedCell],
+  found: [Cell],
   check: Check,
   platform: Text?,
   candidates: [Candidate],
   results: [TestResult],
 ) -> Bool {
-  packed.size == candidates.size and every i in 0..candidates.size {
-    is_cell_from_own_results(packed[i], check, platform, candidates[..i + 1], results)
+  found.size == candidates.size and every i in 0..candidates.size {
+    found[i] == cell_from_own_results(check, platform, candidates[..i + 1], results)
   }
 }
 
-spec fn is_cell_from_own_results(
-  packed: PackedCell,
-  check: Check,
-  platform: Text?,
-  candidates: [Candidate],
-  results: [TestResult],
-) -> Bool {
-  cells.unpack(packed) == cell_from_own_results(check, platform, candidates, results)
-}
-
-// How the check stood at the last of these candidates.
+// How the check stood at the last of these candidates, given just the results that bear on the
+// platform.
 spec fn cell_from_own_results(
   check: Check,
   platform: Text?,
@@ -160,7 +148,42 @@ spec fn stands_at(
     and current.holds_deciding_result(check.areas, platform, edits, candidates, results)
 }
 
+// ## Rewinding
+
+spec fn ends_with(candidates: [Candidate], number: Int) -> Bool {
+  number > 0 and candidates.size == number and are_numbered(candidates)
+}
+
+// It has the changes and edits up to when the last of these candidates was the newest.
+spec fn Past.is_cut_at(self, check: Check, candidates: [Candidate]) -> Bool {
+  @edits == check.edits.filter(it => it.candidate <= candidates.size)
+    and standing.are_changes(@changes, check.areas, @platform, candidates)
+}
+
+spec fn Past.is_true_of(self, check: Check, candidates: [Candidate]) -> Bool {
+  edits = standing.own_edits(@edits, @platform)
+  @is_cut_at(check, candidates)
+    and stands_at(@current, check, @platform, edits, candidates, @results)
+}
+
 // ## Lemmas
+
+proof fn only_these_can_fail(
+  platforms: [Text],
+  check: Check,
+  candidates: [Candidate],
+  results: [TestResult],
+) {
+  require has_platforms_at_failures(platforms, results)
+  claim every i in 0..candidates.size {
+    every id: Text {
+      platforms.has(id)
+        or cell_judged_alone(check, id, candidates[..i + 1], results).status is not :failed
+    }
+  } by {
+    failing_takes_a_failure(check, id, candidates[..i + 1], results)
+  }
+}
 
 proof fn failing_takes_a_failure(
   check: Check,
@@ -173,29 +196,53 @@ proof fn failing_takes_a_failure(
   }
 }
 
-// Without the newest candidate's own results, a check is either reopened by it or stands as it did.
-proof fn before_testing(
-  current: Standing,
-  check: Check,
-  platform: Text?,
-  edits: [CheckEdit],
-  candidates: [Candidate],
-  earlier: [TestResult],
-  results: [TestResult],
-) {
-  number = candidates.size
+// Without the newest candidate's own results, a line is reopened by it just if it outdated one.
+proof fn reopening_shows(past: Past, number: Int) {
+  claim every check: Check, candidates: List<Candidate>, results: List<TestResult> {
+    if ends_with(candidates, number)
+        and past.is_true_of(check, candidates)
+        and past.results
+          == results.filter(it => it.candidate <= number).filter(it => it.candidate < number) {
+      (past.current is :reopened(_, by) and by == number) == any it in results {
+        standing.is_first_change_after(it.candidate, number, check.areas, past.platform, candidates)
+      }
+    }
+  } by {
+    filters_narrow(results, it => it.candidate, number)
+  }
+}
 
-  require number > 0,
-    are_numbered(candidates),
-    earlier == results.filter(it => it.candidate <= number - 1)
-  require stands_at(current, check, platform, edits, candidates, earlier)
-
-  is_reopened = current is :reopened(_, by) and by == number
-  claim is_reopened == any it in results {
-    standing.is_first_change_after(it.candidate, number, check.areas, platform, candidates)
+// If the newest candidate has no results and didn't reopen a line, it stood the same before.
+proof fn going_back(past: Past, number: Int) {
+  require past.results.all(it => it.candidate < number)
+  claim every check: Check, candidates: List<Candidate> {
+    if ends_with(candidates, number) and past.is_true_of(check, candidates) {
+      edits = standing.own_edits(past.edits, past.platform)
+      (past.current is :reopened(_, by) and by == number)
+        or stands_at(
+          past.current,
+          check,
+          past.platform,
+          edits,
+          candidates[..number - 1],
+          past.results,
+        )
+    }
   }
 
-  claim is_reopened or stands_at(current, check, platform, edits, candidates[..number - 1], earlier)
+  claim every check: Check, candidates: List<Candidate> {
+    if ends_with(candidates, number) and past.is_cut_at(check, candidates) {
+      earlier = Past {
+        ..past,
+        changes: past.changes.filter(it => it < number),
+        edits: past.edits.filter(it => it.candidate < number),
+      }
+
+      earlier.is_cut_at(check, candidates[..number - 1])
+    }
+  } by {
+    filters_narrow(check.edits, it => it.candidate, number)
+  }
 }
 
 proof fn filters_narrow<T: Exact>(items: [T], candidate: fn(T) -> Int, number: Int) {

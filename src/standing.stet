@@ -66,9 +66,23 @@ pub data Line {
 pub fn lines(check: Check, candidates: [Candidate], results: [TestResult]) -> List<Line> {
   claim are_lines_of(result, check, candidates, results)
 
+  if not check.platforms.is_empty() { return lines_on(check.platforms, check, candidates, results) }
+  [Line(check, none, changes_to(check.areas, candidates), results)]
+}
+
+// Returns one for each of these platforms, which the check needn't have any more.
+pub fn lines_on(
+  platforms: [Text],
+  check: Check,
+  candidates: [Candidate],
+  results: [TestResult],
+) -> List<Line> {
+  claim result.size == platforms.size and every i in 0..platforms.size {
+    result[i].platform == platforms[i] and result[i].is_true_of(check, candidates, results)
+  }
+
   changes = changes_to(check.areas, candidates)
-  if check.platforms.is_empty() { return [Line(check, none, changes, results)] }
-  check.platforms.map(id => Line(check, id, changes, results))
+  platforms.map(id => Line(check, id, changes, results))
 }
 
 fn Line.new(check: Check, platform: Text?, changes: [Change], results: [TestResult]) -> Line {
