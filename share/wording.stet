@@ -7,4 +7,6 @@ pub fn listed(names: [Text]) -> Text? {
 }
 
 // This follows what the platforms belong to, as in "Checkout on iOS and Web".
-pub fn on(platform_names: [Text]) -> Text { listed(platform_names).map(it => " on {it}") else "" }
+pub fn on(platform_names: [Text]) -> Text { on_one(listed(platform_names)) }
+
+pub fn on_one(platform_name: Text?) -> Text { platform_name.map(it => " on {it}") else "" }

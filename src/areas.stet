@@ -1,7 +1,6 @@
 // The parts of the product, which checks cover and candidates change.
 import calls { Edit }
 import server/backend { Tx, User }
-import ../share/wording
 import ./rows { Area }
 import ./spelling
 import ./state { State, Viewer }
@@ -57,32 +56,7 @@ export mutation remove(edit db: State, edit tx: Tx, release_id: Text, area_id: T
 
 // With two areas of one name, a candidate could tick one while a check covers the other.
 fn check_new_name(others: [Area], name: Str) {
-  spelling.check_new_name(name)
-  if others.first_where(it => spelling.reads_the_same(it.name, name)) is some(twin) {
-    fail calls.invalid("There's already an area called {twin.name}.")
-  }
-}
-
-// Returns the ids that a form has sent, once each and in the release's order.
-pub fn ticked(db: State, viewer: Viewer, ids: [Text]) -> List<Text> {
-  claim if succeeds { are_same(result, ids) }
-
-  known = db.areas_of(viewer).map(area => area.id)
-  if not ids.all(id => known.has(id)) {
-    fail calls.invalid("One of those areas has been removed. Open the form again, and tick afresh.")
-  }
-
-  known.filter(id => ids.has(id))
-}
-
-pub spec fn are_same(ids: [Text], others: [Text]) -> Bool {
-  (every id in ids { others.has(id) }) and every id in others { ids.has(id) }
-}
-
-pub fn names(all: [Area], ids: [Text]) -> List<Text> {
-  all.filter(area => ids.has(area.id)).map(area => Text(area.name))
-}
-
-pub fn in_words(all: [Area], ids: [Text]) -> Text {
-  wording.listed(names(all, ids)) else "no areas"
+  spelling.check_unique_name(name, others.map(it => it.name[..]), twin => {
+    calls.invalid("There's already an area called {twin}.")
+  })
 }

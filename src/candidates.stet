@@ -3,8 +3,7 @@ import calls
 import server/backend { Tx, User }
 import ../share/ticks { NarrowedTick, NarrowedTo }
 import ../share/wording
-import ./areas
-import ./platforms
+import ./choices
 import ./repeat_mail
 import ./rows { Area, Candidate, CandidateName, CandidateNumber, Note, Platform }
 import ./spelling
@@ -43,7 +42,7 @@ fn tick_names(all_areas: [Area], all_platforms: [Platform], candidate: Candidate
   all_areas.filter_map(area => {
     if candidate.changed.has(area.id) { return some(Text(area.name)) }
     tick = try candidate.narrowed.first_where(it => it.area_id == area.id)
-    some("{area.name} ({platforms.in_words(all_platforms, tick.platforms)})")
+    some("{area.name} ({choices.in_words(all_platforms, tick.platforms)})")
   })
 }
 
@@ -65,7 +64,7 @@ export mutation enter(
       and (old db).saved_candidates(release_id).size == previous
       and db.saved_candidate(release_id, result) is some(saved)
       and saved.name == name
-      and areas.are_same(saved.changed, changed)
+      and choices.are_same(saved.changed, changed)
       and are_same_ticks(saved.narrowed, narrowed)
   }
 
@@ -81,10 +80,9 @@ export mutation enter(
     fail calls.invalid("A release can have at most {max_candidates} candidates.")
   }
 
-  spelling.check_new_name(name)
-  if earlier.any(it => spelling.reads_the_same(it.name, name)) {
-    fail calls.invalid("Another candidate has that name.", field: "name")
-  }
+  spelling.check_unique_name(name, earlier.map(it => it.name[..]), _ => {
+    calls.invalid("Another candidate has that name.", field: "name")
+  })
 
   number = earlier.size + 1
   prove if db.is_numbered() and number > 1 {
@@ -93,7 +91,7 @@ export mutation enter(
     state.candidates_count_up(db, release_id)
   }
 
-  ticked = areas.ticked(db, viewer, changed)
+  ticked = choices.ticked(db.areas_of(viewer), changed)
   candidate = Candidate {
     number,
     name,
@@ -120,20 +118,20 @@ fn validated(
 ) -> List<NarrowedTick> {
   claim if succeeds { are_same_ticks(result, narrowed) }
 
-  area_ids = areas.ticked(db, viewer, narrowed.map(tick => tick.area_id))
+  area_ids = choices.ticked(db.areas_of(viewer), narrowed.map(tick => tick.area_id))
   if area_ids.size < narrowed.size or area_ids.any(id => changed.has(id)) {
     fail calls.invalid("Tick each area once.")
   }
 
   narrowed.map(tick => NarrowedTick {
     ..tick,
-    platforms: platforms.ticked(viewer.release, tick.platforms),
+    platforms: choices.ticked(viewer.release.platforms, tick.platforms),
   })
 }
 
 spec fn are_same_ticks(saved: [NarrowedTick], sent: [NarrowedTick]) -> Bool {
   saved.size == sent.size and every i in 0..sent.size {
-    saved[i].area_id == sent[i].area_id and areas.are_same(saved[i].platforms, sent[i].platforms)
+    saved[i].area_id == sent[i].area_id and choices.are_same(saved[i].platforms, sent[i].platforms)
   }
 }
 
@@ -165,7 +163,7 @@ export mutation add_missed_area(
   widened.narrowed.retain(tick => tick.area_id != area_id)
   if only_on is some(sent) {
     earlier = narrowed_to(candidate, area_id)
-    added = platforms.ticked(viewer.release, sent).filter(id => not earlier.has(id))
+    added = choices.ticked(viewer.release.platforms, sent).filter(id => not earlier.has(id))
     if added.is_empty() { return }
     widened.narrowed.push(NarrowedTick { area_id, platforms: earlier + added })
     prove every tick in candidate.narrowed {
@@ -178,7 +176,7 @@ export mutation add_missed_area(
       }
     }
 
-    there = " on {platforms.in_words(viewer.release.platforms, added)}"
+    there = wording.on(choices.names(viewer.release.platforms, added))
   } else {
     widened.changed.push(area_id)
     if not viewer.release.platforms.is_empty() { there = " on every platform" }

@@ -2,10 +2,11 @@
 import server/backend { User }
 import ../share/statuses { Status }
 import ./account
-import ./areas
 import ./checks { CheckDetails }
+import ./choices
 import ./ledger { Ledger, Reason, Verdict }
 import ./rows { Check, CheckEdit, Revision }
+import ./standing
 import ./state { State, Viewer }
 
 // A pass says how many results its screen had, so that count has to come with the open failures.
@@ -101,11 +102,22 @@ pub fn entry(db: State, viewer: Viewer, ledger: Ledger, check: Check) -> Entry {
   details = CheckDetails(check, viewer.release)
   result_count = db.results_of(viewer, check.number).size
   verdicts = ledger.verdicts(db, viewer, check)
+
+  // Without this, the proof of its status takes a long search.
+  prove verdicts.map(it => it.status) == standing.required_platforms(check).map(it => {
+    standing.status_on(
+      check,
+      it,
+      ledger.candidates,
+      db.saved_results(viewer.release_id, check.number),
+    )
+  })
+
   Entry {
     number: check.number,
     details,
     revision: check.edits.size,
-    area_names: areas.names(ledger.areas, check.areas),
+    area_names: choices.names(ledger.areas, check.areas),
     tester: details.tester_id.map(id => account.name_of(db, id)),
     is_mine: details.tester_id == viewer.user_id,
     is_dropped: check.is_dropped,

@@ -2,10 +2,9 @@
 import calls { Edit, Seen }
 import server/backend { Tx }
 import ./account
-import ./areas
 import ./checklist { Glance }
+import ./choices
 import ./ledger { Ledger }
-import ./platforms
 import ./rows { Check, CheckEdit, CheckTitle, CoveredAreas, Note, Release }
 import ./standing
 import ./state { State, Viewer }
@@ -38,8 +37,8 @@ export mutation add(edit db: State, edit tx: Tx, release_id: Text, details: Chec
   claim if succeeds {
     db.saved_check(release_id, result) is some(saved)
       and not saved.is_dropped
-      and areas.are_same(saved.areas, details.areas)
-      and areas.are_same(saved.platforms, details.platforms)
+      and choices.are_same(saved.areas, details.areas)
+      and choices.are_same(saved.platforms, details.platforms)
   }
 
   // If it took another check's number, it would erase that check and inherit its pass.
@@ -82,7 +81,7 @@ export mutation update(
     (old db).saved_check(release_id, number) is some(was)
       and db.saved_check(release_id, number) is some(now)
       and if is_same_test(was, now, is_wording_only)
-          and areas.are_same(now.platforms, was.platforms) {
+          and choices.are_same(now.platforms, was.platforms) {
             now.edits == was.edits
           } else {
             now.edits.size == was.edits.size + 1
@@ -175,8 +174,8 @@ export mutation set_dropped(
 fn validated(db: State, viewer: Viewer, number: Int, details: CheckDetails) -> Check {
   claim if succeeds {
     result.number == number
-      and areas.are_same(result.areas, details.areas)
-      and areas.are_same(result.platforms, details.platforms)
+      and choices.are_same(result.areas, details.areas)
+      and choices.are_same(result.platforms, details.platforms)
   }
 
   CheckDetails { title, steps, tester_id, .. } = details
@@ -188,9 +187,9 @@ fn validated(db: State, viewer: Viewer, number: Int, details: CheckDetails) -> C
     number,
     title,
     steps,
-    areas: areas.ticked(db, viewer, details.areas),
+    areas: choices.ticked(db.areas_of(viewer), details.areas),
     tester_id,
-    platforms: platforms.ticked(viewer.release, details.platforms),
+    platforms: choices.ticked(viewer.release.platforms, details.platforms),
   }
 }
 
@@ -210,14 +209,13 @@ fn differences(
   if now.steps != was.steps { deeds.push("changed how to test “{now.title}”{remark}") }
   if now.areas != was.areas {
     all = db.areas_of(viewer)
-    (old_areas, new_areas) = (areas.in_words(all, was.areas), areas.in_words(all, now.areas))
+    (old_areas, new_areas) = (choices.in_words(all, was.areas), choices.in_words(all, now.areas))
     deeds.push("changed what “{now.title}” covers from {old_areas} to {new_areas}")
   }
 
   if now.platforms != was.platforms {
     all = viewer.release.platforms
-    (before, after) =
-      (platforms.in_words(all, was.platforms), platforms.in_words(all, now.platforms))
+    (before, after) = (choices.in_words(all, was.platforms), choices.in_words(all, now.platforms))
     deeds.push("changed what “{now.title}” must pass on from {before} to {after}")
   }
 

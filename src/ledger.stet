@@ -2,7 +2,8 @@
 part ledger_claims
 
 import ../share/statuses { Status }
-import ./areas
+import ../share/wording
+import ./choices
 import ./rows { Area, Candidate, Check, Platform, TestResult }
 import ./standing { Line, Standing }
 import ./state { State, Viewer }
@@ -127,7 +128,7 @@ fn Ledger.disagreement(self, db: State, line: Line) -> Text {
 
 fn Ledger.why_it_stands(self, db: State, line: Line, recorded: TestResult) -> Text {
   if recorded.candidate == @candidates.size { return "{@retell(db, recorded)}." }
-  there = line.platform.map(id => " on {@platform(id).name}") else ""
+  there = wording.on_one(line.platform.map(id => @platform(id).name))
   "{@retell(db, recorded)}, and its areas haven't changed{there} since."
 }
 
@@ -140,7 +141,7 @@ fn Ledger.retell(self, db: State, recorded: TestResult) -> Text {
 pub fn Ledger.overlap(self, check: Check, platform: Text?, number: Int) -> Text {
   changed = @candidate(number).areas_on(platform)
   shared = check.areas.filter(id => changed.has(id))
-  areas.in_words(@areas, shared)
+  choices.in_words(@areas, shared)
 }
 
 // How many checks have each status, leaving out dropped ones. `mine` counts those that are waiting

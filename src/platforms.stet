@@ -1,8 +1,6 @@
 // What the product runs on. A check may have to pass on several.
 import calls
 import server/backend { Tx }
-import ../share/wording
-import ./areas
 import ./rows { Platform, PlatformName, Release }
 import ./spelling
 import ./state { State }
@@ -17,10 +15,9 @@ export mutation add(edit db: State, edit tx: Tx, release_id: Text, name: Platfor
     fail calls.invalid("A release can have at most {max_platforms} platforms.")
   }
 
-  spelling.check_new_name(name)
-  if others.first_where(it => spelling.reads_the_same(it.name, name)) is some(twin) {
-    fail calls.invalid("There's already a platform called {twin.name}.")
-  }
+  spelling.check_unique_name(name, others.map(it => it.name[..]), twin => {
+    calls.invalid("There's already a platform called {twin}.")
+  })
 
   id = tx.new_id()
   db.put_release(viewer, Release { ..viewer.release, platforms: others + [Platform { id, name }] })
@@ -47,22 +44,4 @@ pub fn find(release: Release, platform_id: Str) -> Platform {
 
   release.platforms.first_where(it => it.id == platform_id)
     else fail calls.not_found("This release has no such platform.")
-}
-
-// Returns the ids that a form has sent, once each and in the release's order.
-pub fn ticked(release: Release, ids: [Text]) -> List<Text> {
-  claim if succeeds { areas.are_same(result, ids) }
-
-  known = release.platforms.map(platform => platform.id)
-  if not ids.all(id => known.has(id)) {
-    fail calls.invalid(
-      "One of those platforms has been removed. Open the form again, and tick afresh."
-    )
-  }
-
-  known.filter(id => ids.has(id))
-}
-
-pub fn in_words(all: [Platform], ids: [Text]) -> Text {
-  wording.listed(all.filter(it => ids.has(it.id)).map(it => Text(it.name))) else "no platforms"
 }

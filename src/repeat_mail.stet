@@ -7,8 +7,9 @@ import smtp
 import server/backend { Tx }
 import server/jobs
 import server/mail
+import ../share/wording
+import ./choices
 import ./mail_settings { Mailer }
-import ./platforms
 import ./repeats { Repeat }
 import ./rows { Candidate, Release }
 import ./state { State, Viewer, database }
@@ -45,8 +46,7 @@ pub fn queue(db: State, edit tx: Tx, viewer: Viewer, candidate: Candidate, chang
 fn text(release: Release, candidate: Candidate, changes: Str, listed: [Repeat]) -> Text {
   var written = on_one_line("{candidate.name} changed {changes}. Please repeat:") + "\n\n"
   for repeat in listed {
-    ids = repeat.platforms.filter_map(id => id)
-    there = if ids.is_empty() { "" } else { " on {platforms.in_words(release.platforms, ids)}" }
+    there = wording.on(choices.names(release.platforms, repeat.platforms.filter_map(id => id)))
     written.add(on_one_line("- {repeat.title}{there}") + "\n")
   }
 

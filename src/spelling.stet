@@ -26,6 +26,12 @@ pub fn check_new_name(name: Str) {
   }
 }
 
+// Also fails with `refusal` of the first name in `taken` that reads the same.
+pub fn check_unique_name(name: Str, taken: [Str], refusal: fn(Str) -> calls.CallError) {
+  check_new_name(name)
+  if taken.first_where(it => reads_the_same(it, name)) is some(twin) { fail refusal(twin) }
+}
+
 pub type Reading { words: Text, letters: Text, has_unsure_gaps: Bool, has_unsure_order: Bool }
 
 pub fn Reading.new(name: Str) -> Reading {

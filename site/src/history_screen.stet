@@ -4,6 +4,7 @@ import extra/data_table { Column }
 import widgets/tooltips
 import ../../share/cells { Cell, PackedCell }
 import ../../share/statuses { Status }
+import ../../share/wording
 import ../../src/candidates { Build }
 import ../../src/history { Trail }
 import ./known_edits { Showing }
@@ -60,7 +61,7 @@ fn rows_of(trail: Trail) -> List<GridRow> {
   trail.lines.map(line => GridRow {
     number: trail.number,
     title: trail.title,
-    platform: line.platform.map(it => " on {it.name}") else "",
+    platform: wording.on_one(line.platform?.name),
     cells: line.cells,
   })
 }
