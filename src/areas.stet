@@ -1,19 +1,15 @@
 // The parts of the product, which checks cover and candidates change.
 import calls { Edit }
 import server/backend { Tx, User }
-import ./rows { Area }
+import ./rows { Area, AreaName }
 import ./spelling
 import ./state { State, Viewer }
-
-pub type AreaName = rows.AreaName
 
 // Any more wouldn't fit in the form where the manager ticks them.
 const max_areas = 60
 
-pub data Tag { key id: Text, name: AreaName }
-
-export query list(user: User, db: State, release_id: Text) -> List<Tag> {
-  db.areas_of(db.viewer(user, release_id)).map(area => Tag { id: area.id, name: area.name })
+export query list(user: User, db: State, release_id: Text) -> List<Area> {
+  db.areas_of(db.viewer(user, release_id))
 }
 
 export mutation add(edit db: State, edit tx: Tx, release_id: Text, name: AreaName) -> Text {

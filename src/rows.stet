@@ -1,4 +1,5 @@
 // The rows that the server saves. A form shows the message that follows each `where`.
+import json { Json }
 import time
 import ../share/ticks { NarrowedTick }
 
@@ -43,6 +44,9 @@ pub type AreaName = Text
 
 // A part of the product, such as Payments.
 pub data Area { key id: Text, name: AreaName }
+
+// A release's team is sent its areas whole, so don't add a field that they mayn't see.
+pub Area is Json
 
 pub type CheckTitle = Text
   where not it.is_blank() and it.char_count() <= 120, "Say what to check, in up to 120 characters."

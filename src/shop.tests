@@ -110,7 +110,7 @@ pub fn Shop.add_areas(self, names: Str) {
 }
 
 pub fn Shop.area_ids(self, names: Str) -> List<Text> {
-  @mia.send(Server.areas.list(@id)).filter(tag => names.contains(tag.name)).map(tag => tag.id)
+  @mia.send(Server.areas.list(@id)).filter(it => names.contains(it.name)).map(it => it.id)
 }
 
 pub fn Shop.add_platforms(self, names: Str) {

@@ -1,17 +1,18 @@
 // A release's product areas, and the forms that change them.
 import editing { Draft }
-import ../../src/areas { Tag }
+import ../../src/areas
 import ../../src/releases { Summary }
+import ../../src/rows { Area }
 
-pub view AreasSection(release: Summary, tags: List<Tag>) {
+pub view AreasSection(release: Summary, areas: List<Area>) {
   <section class="stack">
     <h2>"Product areas"</h2>
     <p class="muted">"Checks cover these, and candidates change them."</p>
-    if tags.is_empty() {
+    if areas.is_empty() {
       <p class="empty">"There are no areas yet."</p>
     } else {
       <ul class="list" aria-label="Product areas">
-        for tag in tags { <AreaRow release={release} tag={tag}/> }
+        for area in areas { <AreaRow release={release} area={area}/> }
       </ul>
     }
     if release.may_manage {
@@ -31,22 +32,22 @@ pub view AreasSection(release: Summary, tags: List<Tag>) {
   </section>
 }
 
-view AreaRow(release: Summary, tag: Tag) {
+view AreaRow(release: Summary, area: Area) {
   var is_renaming = false
 
   <li>
     if @is_renaming {
-      <AreaEditor release_id={release.id} tag={tag} on.close={@is_renaming = false}/>
+      <AreaEditor release_id={release.id} area={area} on.close={@is_renaming = false}/>
     } else {
-      <div>{tag.name}</div>
+      <div>{area.name}</div>
       if release.may_manage {
-        <button class="ghost small" aria-label="Rename {tag.name}" on.click={@is_renaming = true}>
+        <button class="ghost small" aria-label="Rename {area.name}" on.click={@is_renaming = true}>
           "Rename"
         </button>
         <button
           class="ghost small"
-          aria-label="Remove {tag.name}"
-          on.click={await Server.areas.remove(release.id, tag.id)}
+          aria-label="Remove {area.name}"
+          on.click={await Server.areas.remove(release.id, area.id)}
         >
           "Remove"
         </button>
@@ -55,15 +56,15 @@ view AreaRow(release: Summary, tag: Tag) {
   </li>
 }
 
-view AreaEditor(release_id: Text, tag: Tag, on.close) {
-  var draft = Draft.of(tag.name)
+view AreaEditor(release_id: Text, area: Area, on.close) {
+  var draft = Draft.of(area.name)
 
   <form
     class="row inline-form"
     edits={edit @draft}
-    key={tag.id}
+    key={area.id}
     on.submit={
-      await Server.areas.rename(release_id, tag.id, form)
+      await Server.areas.rename(release_id, area.id, form)
       on.close()
     }
   >

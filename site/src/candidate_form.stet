@@ -2,15 +2,14 @@
 import widgets/dialog
 import ../../share/ticks { NarrowedTick }
 import ../../share/wording
-import ../../src/areas { Tag }
 import ../../src/candidates
 import ../../src/checklist { Entry }
 import ../../src/releases { CandidateLabel, Summary }
-import ../../src/rows { CandidateName, Note, Platform }
+import ../../src/rows { Area, CandidateName, Note, Platform }
 import ./layout { Field }
 import ./under_test
 
-pub view NewCandidateDialog(release: Summary, tags: List<Tag>, on.close) {
+pub view NewCandidateDialog(release: Summary, areas: List<Area>, on.close) {
   // The ticks compare the new build with this one, so it mustn't follow a change in another tab.
   var previous: CandidateLabel? = release.candidates.last()
   var ticked = List<Text>()
@@ -57,23 +56,23 @@ pub view NewCandidateDialog(release: Summary, tags: List<Tag>, on.close) {
       if @previous is some(previous) {
         <fieldset class="area-choices">
           <legend>"Areas that changed since {previous.name}"</legend>
-          for tag in tags {
+          for area in areas {
             <label>
               <input
                 type="checkbox"
-                checked={@ticked.has(tag.id)}
-                on.change={set_ticked(tag.id, checked)}
+                checked={@ticked.has(area.id)}
+                on.change={set_ticked(area.id, checked)}
               />
-              {tag.name}
+              {area.name}
             </label>
           }
         </fieldset>
-        for tag in tags if @ticked.has(tag.id) and not release.platforms.is_empty() {
+        for area in areas if @ticked.has(area.id) and not release.platforms.is_empty() {
           <Narrowing
-            tag={tag}
+            area={area}
             platforms={release.platforms}
-            chosen={@narrowed.first_where(tick => tick.area_id == tag.id)?.platforms else []}
-            on.choose={narrow(tag.id, value)}
+            chosen={@narrowed.first_where(tick => tick.area_id == area.id)?.platforms else []}
+            on.choose={narrow(area.id, value)}
           />
         }
         <Preview release_id={release.id} changed={@changed} narrowed={@narrowed}/>
@@ -98,13 +97,13 @@ pub view NewCandidateDialog(release: Summary, tags: List<Tag>, on.close) {
   </dialog.AlertDialog>
 }
 
-view Narrowing(tag: Tag, platforms: List<Platform>, chosen: List<Text>, on.choose: List<Text>) {
+view Narrowing(area: Area, platforms: List<Platform>, chosen: List<Text>, on.choose: List<Text>) {
   <fieldset class="area-choices">
     <legend>
       if chosen.is_empty() {
-        "{tag.name} changed on every platform, unless you pick some"
+        "{area.name} changed on every platform, unless you pick some"
       } else {
-        "{tag.name} changed only on"
+        "{area.name} changed only on"
       }
     </legend>
     for platform in platforms {
@@ -112,7 +111,7 @@ view Narrowing(tag: Tag, platforms: List<Platform>, chosen: List<Text>, on.choos
       <label>
         <input
           type="checkbox"
-          aria-label="{tag.name} on {platform.name}"
+          aria-label="{area.name} on {platform.name}"
           checked={chosen.has(platform.id)}
           on.change={on.choose(if checked { others + [platform.id] } else { others })}
         />

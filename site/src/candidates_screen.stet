@@ -6,11 +6,11 @@ import widgets/relative_time { RelativeTime }
 import ../../share/cells
 import ../../share/ticks
 import ../../share/wording
-import ../../src/areas { Tag }
+import ../../src/areas
 import ../../src/candidates { Build }
 import ../../src/history { Trail }
 import ../../src/releases { Summary }
-import ../../src/rows { Platform }
+import ../../src/rows { Area, Platform }
 import ./known_edits { Showing }
 import ./parts { AreaBadges }
 import ./release_layout { ReleaseLayout }
@@ -19,7 +19,7 @@ view CandidatesScreen(id: Text) at "/releases/{id}/candidates" in ReleaseLayout 
   live release = await Server.releases.one(id)
   live builds = await Server.candidates.list(id)
   live trails = await Server.history.trails(id)
-  live tags = await Server.areas.list(id)
+  live areas = await Server.areas.list(id)
   live named = @trails.filter(
     trail => trail.lines.any(line => line.cells.any(it => cells.unpack(it).was_reopened))
   )
@@ -31,7 +31,7 @@ view CandidatesScreen(id: Text) at "/releases/{id}/candidates" in ReleaseLayout 
   <ol class="timeline">
     for build in @builds {
       reopened = @trails.filter_map(trail => reopening(trail, build.number))
-      <CandidateCard release={@release} build={build} tags={@tags} reopened={reopened}/>
+      <CandidateCard release={@release} build={build} areas={@areas} reopened={reopened}/>
     }
   </ol>
   <Showing release_id={id} checks={@named.map(it => (it.number, it.revision))}/>
@@ -52,11 +52,11 @@ fn reopening(trail: Trail, candidate: Int) -> Reopening? {
   }
 }
 
-view CandidateCard(release: Summary, build: Build, tags: List<Tag>, reopened: List<Reopening>) {
+view CandidateCard(release: Summary, build: Build, areas: List<Area>, reopened: List<Reopening>) {
   live is_newest = build.number == release.candidates.size
   live ticked = ticks.areas_on(build.changed, build.narrowed, none)
-  live unticked = tags.filter(tag => not @ticked.has(tag.id))
-  live narrowed = tags.filter(tag => build.narrowed.any(tick => tick.area_id == tag.id))
+  live unticked = areas.filter(area => not @ticked.has(area.id))
+  live narrowed = areas.filter(area => build.narrowed.any(tick => tick.area_id == area.id))
 
   <li class="stack" class.newest={@is_newest}>
     <div class="row">
@@ -84,7 +84,7 @@ view CandidateCard(release: Summary, build: Build, tags: List<Tag>, reopened: Li
             <TickMenu
               release={release}
               build={build}
-              tags={@unticked}
+              areas={@unticked}
               words="Add a missed area"
               name="Add a missed area to {build.name}"
             />
@@ -93,7 +93,7 @@ view CandidateCard(release: Summary, build: Build, tags: List<Tag>, reopened: Li
             <TickMenu
               release={release}
               build={build}
-              tags={@narrowed}
+              areas={@narrowed}
               words="Widen a tick"
               name="Widen a tick on {build.name}"
             />
@@ -111,38 +111,41 @@ view CandidateCard(release: Summary, build: Build, tags: List<Tag>, reopened: Li
   </li>
 }
 
-// Offers each of `tags` on the platforms where the candidate isn't yet said to have changed it.
-view TickMenu(release: Summary, build: Build, tags: List<Tag>, words: Str, name: Text) {
-  action tick(tag: Tag, platform: Platform?) {
+// Offers each of `areas` on the platforms where the candidate isn't yet said to have changed it.
+view TickMenu(release: Summary, build: Build, areas: List<Area>, words: Str, name: Text) {
+  action tick(area: Area, platform: Platform?) {
     skip if running
 
     everywhere = if release.platforms.is_empty() { "" } else { " on every platform" }
     there = platform.map(it => " on {it.name}") else everywhere
     detail =
-      "Earlier passes that cover {tag.name}{there} will no longer stand. This can't be undone."
+      "Earlier passes that cover {area.name}{there} will no longer stand. This can't be undone."
     if await dialog.confirm(
-      "Did {build.name} change {tag.name}{there}?",
+      "Did {build.name} change {area.name}{there}?",
       detail,
       accept: "Tick it",
     ) {
-      await Server.candidates.add_missed_area(release.id, build.number, tag.id, platform.map(it => [
-        it.id,
-      ]))
+      await Server.candidates.add_missed_area(
+        release.id,
+        build.number,
+        area.id,
+        platform.map(it => [it.id]),
+      )
     }
   }
 
   <menus.Menu class="small tick-menu" aria-label={name}>
     view label() { <Icon name={icons.plus}/>{words} }
-    for tag in tags {
+    for area in areas {
       if release.platforms.is_empty() {
-        <menus.MenuItem on.click={tick(tag, none)}>{tag.name}</menus.MenuItem>
+        <menus.MenuItem on.click={tick(area, none)}>{area.name}</menus.MenuItem>
       } else {
         <menus.Submenu>
-          view label() { {tag.name} }
-          <menus.MenuItem on.click={tick(tag, none)}>"On every platform"</menus.MenuItem>
+          view label() { {area.name} }
+          <menus.MenuItem on.click={tick(area, none)}>"On every platform"</menus.MenuItem>
           for platform in release.platforms {
-            if ticks.areas_on(build.changed, build.narrowed, platform.id).has(tag.id) { continue }
-            <menus.MenuItem on.click={tick(tag, platform)}>"On {platform.name}"</menus.MenuItem>
+            if ticks.areas_on(build.changed, build.narrowed, platform.id).has(area.id) { continue }
+            <menus.MenuItem on.click={tick(area, platform)}>"On {platform.name}"</menus.MenuItem>
           }
         </menus.Submenu>
       }

@@ -2,16 +2,15 @@
 import editing { Draft }
 import widgets/dialog
 import widgets/toasts
-import ../../src/areas { Tag }
 import ../../src/checklist { Entry }
 import ../../src/checks { CheckDetails }
 import ../../src/releases { Summary }
-import ../../src/rows { Platform }
+import ../../src/rows { Area, Platform }
 import ../../src/team { Teammate }
 import ./known_edits
 
 // This stays open, since checks are usually listed several at a time.
-pub view NewCheckDialog(release: Summary, tags: List<Tag>, teammates: List<Teammate>, on.close) {
+pub view NewCheckDialog(release: Summary, areas: List<Area>, teammates: List<Teammate>, on.close) {
   var draft = Draft<CheckDetails>.blank()
 
   <dialog.AlertDialog aria-label="New check" class="roomy" on.close={on.close()}>
@@ -28,7 +27,7 @@ pub view NewCheckDialog(release: Summary, tags: List<Tag>, teammates: List<Teamm
       <h2>"New check"</h2>
       <CheckFields
         check={edit @draft}
-        tags={tags}
+        areas={areas}
         platforms={release.platforms}
         teammates={teammates}
       />
@@ -43,7 +42,7 @@ pub view NewCheckDialog(release: Summary, tags: List<Tag>, teammates: List<Teamm
 pub view EditCheckDialog(
   release: Summary,
   entry: Entry,
-  tags: List<Tag>,
+  areas: List<Area>,
   teammates: List<Teammate>,
   on.close,
 ) {
@@ -62,7 +61,7 @@ pub view EditCheckDialog(
       <h2>"Edit check #{entry.number}"</h2>
       <CheckFields
         check={edit @draft}
-        tags={tags}
+        areas={areas}
         platforms={release.platforms}
         teammates={teammates}
       />
@@ -83,7 +82,7 @@ pub view EditCheckDialog(
 
 view CheckFields(
   edit check: Draft<CheckDetails>,
-  tags: List<Tag>,
+  areas: List<Area>,
   platforms: List<Platform>,
   teammates: List<Teammate>,
 ) {
@@ -94,8 +93,8 @@ view CheckFields(
   </div>
   <fieldset class="area-choices">
     <legend>"Areas that it covers"</legend>
-    for tag in tags {
-      <label><input type="checkbox" value={tag.id} checked={edit @check.areas}/>{tag.name}</label>
+    for area in areas {
+      <label><input type="checkbox" value={area.id} checked={edit @check.areas}/>{area.name}</label>
     }
   </fieldset>
   if not platforms.is_empty() {

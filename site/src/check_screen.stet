@@ -20,7 +20,7 @@ view CheckScreen(id: Text, number: Int) at "/releases/{id}/checks/{number}" in R
   live release = await Server.releases.one(id)
   live closeup = await Server.checklist.one(id, number)
   live past = await Server.results.list(id, number)
-  live tags = await Server.areas.list(id)
+  live areas = await Server.areas.list(id)
   live teammates = await Server.team.list(id)
   live entry = @closeup.entry
   live has_forms = @release.may_record and not @entry.is_dropped
@@ -83,7 +83,7 @@ view CheckScreen(id: Text, number: Int) at "/releases/{id}/checks/{number}" in R
     <EditCheckDialog
       release={@release}
       entry={@entry}
-      tags={@tags}
+      areas={@areas}
       teammates={@teammates}
       on.close={@is_editing = false}
     />

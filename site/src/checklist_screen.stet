@@ -29,9 +29,9 @@ view ChecklistScreen(
   live release = await Server.releases.one(id)
   live entries = await Server.checklist.list(id)
   live builds = await Server.candidates.list(id)
-  live tags = await Server.areas.list(id)
+  live areas = await Server.areas.list(id)
   live teammates = await Server.team.list(id)
-  live uncovered = readiness.gaps(@tags, @release.platforms, @builds, @entries)
+  live uncovered = readiness.gaps(@areas, @release.platforms, @builds, @entries)
 
   // The address may name a platform that has since been removed.
   live chosen = @release.platforms.first_where(it => it.id == @platform)
@@ -47,7 +47,7 @@ view ChecklistScreen(
   var failing: Failing? = none
 
   if @entries.is_empty() {
-    <NoChecks release={@release} has_areas={not @tags.is_empty()} on.add={@is_adding = true}/>
+    <NoChecks release={@release} has_areas={not @areas.is_empty()} on.add={@is_adding = true}/>
   } else {
     <Readiness
       release={@release}
@@ -64,7 +64,7 @@ view ChecklistScreen(
       />
       <select aria-label="Area" value={edit @area}>
         <option value="">"All areas"</option>
-        for tag in @tags { <option value={tag.id}>{tag.name}</option> }
+        for option in @areas { <option value={option.id}>{option.name}</option> }
       </select>
       if not @release.platforms.is_empty() {
         <select aria-label="Platform" value={@chosen?.id else ""} on.change={@platform = value}>
@@ -105,7 +105,7 @@ view ChecklistScreen(
   if @is_adding {
     <NewCheckDialog
       release={@release}
-      tags={@tags}
+      areas={@areas}
       teammates={@teammates}
       on.close={@is_adding = false}
     />

@@ -3,11 +3,10 @@ import icons { Icon }
 import locale
 import widgets/dialog
 import ../../share/ticks
-import ../../src/areas { Tag }
 import ../../src/candidates { Build }
 import ../../src/checklist { Entry }
 import ../../src/releases { Summary }
-import ../../src/rows { Platform }
+import ../../src/rows { Area, Platform }
 import ../../src/shipping
 import ./parts { AreaBadges, ProgressBar, Tally }
 
@@ -51,12 +50,12 @@ view WhatsNew(build: Build) {
 }
 
 // Names the changes that would ship with nothing to test them, as in "Search" or "Cart on Web".
-pub fn gaps(tags: [Tag], platforms: [Platform], builds: [Build], entries: [Entry]) -> List<Text> {
-  nowhere = uncovered_areas(tags, none, builds, entries)
-  var names = nowhere.map(tag => Text(tag.name))
+pub fn gaps(areas: [Area], platforms: [Platform], builds: [Build], entries: [Entry]) -> List<Text> {
+  nowhere = uncovered_areas(areas, none, builds, entries)
+  var names = nowhere.map(area => Text(area.name))
   for platform in platforms {
-    for tag in uncovered_areas(tags, platform.id, builds, entries) {
-      if not nowhere.has(tag) { names.push("{tag.name} on {platform.name}") }
+    for area in uncovered_areas(areas, platform.id, builds, entries) {
+      if not nowhere.has(area) { names.push("{area.name} on {platform.name}") }
     }
   }
 
@@ -66,22 +65,22 @@ pub fn gaps(tags: [Tag], platforms: [Platform], builds: [Build], entries: [Entry
 // Returns the areas that changed on a platform where no check covers them. With none, it's those
 // that changed anywhere and that no check covers at all.
 pub fn uncovered_areas(
-  tags: [Tag],
+  areas: [Area],
   platform: Text?,
   builds: [Build],
   entries: [Entry],
-) -> List<Tag> {
-  claim every tag: Tag {
-    result.has(tag)
-      == (tags.has(tag)
+) -> List<Area> {
+  claim every area: Area {
+    result.has(area)
+      == (areas.has(area)
         and (any build in builds {
-          build.number > 1 and ticks.is_changed(build.changed, build.narrowed, tag.id, platform)
+          build.number > 1 and ticks.is_changed(build.changed, build.narrowed, area.id, platform)
         })
-        and every entry in entries { not covers(entry, tag.id, platform) })
+        and every entry in entries { not covers(entry, area.id, platform) })
   }
 
   (changed, covered) = (changed_areas(builds, platform), covered_areas(entries, platform))
-  tags.filter(tag => changed.has(tag.id) and not covered.has(tag.id))
+  areas.filter(area => changed.has(area.id) and not covered.has(area.id))
 }
 
 fn changed_areas(builds: [Build], platform: Text?) -> Set<Text> {

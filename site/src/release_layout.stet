@@ -19,7 +19,7 @@ table Screen | label: Str {
 
 pub view ReleaseLayout(id: Text, children: view()) at "/releases/{id}" in Shell {
   live release = await Server.releases.one(id)
-  live tags = await Server.areas.list(id)
+  live areas = await Server.areas.list(id)
   live section = router.segments().get(2) else "checks"
   var is_entering = false
 
@@ -50,7 +50,7 @@ pub view ReleaseLayout(id: Text, children: view()) at "/releases/{id}" in Shell 
   if @release.stage is :shelved { <ShelvedNotice release={@release}/> }
   children()
   if @is_entering {
-    <NewCandidateDialog key={id} release={@release} tags={@tags} on.close={@is_entering = false}/>
+    <NewCandidateDialog key={id} release={@release} areas={@areas} on.close={@is_entering = false}/>
   }
 }
 

@@ -13,12 +13,12 @@ import ./team_section { TeamSection }
 
 view SetupScreen(id: Text) at "/releases/{id}/setup" in ReleaseLayout {
   live release = await Server.releases.one(id)
-  live tags = await Server.areas.list(id)
+  live areas = await Server.areas.list(id)
   live teammates = await Server.team.list(id)
 
   <title>"Setup of {@release.details.name}"</title>
   <div class="columns setup">
-    <AreasSection release={@release} tags={@tags}/>
+    <AreasSection release={@release} areas={@areas}/>
     <PlatformsSection release={@release}/>
     <TeamSection release={@release} teammates={@teammates}/>
     if @release.may_manage { <DetailsSection release={@release}/> }
