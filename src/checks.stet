@@ -4,6 +4,7 @@ import server/backend { Tx }
 import ./account
 import ./checklist { Glance }
 import ./choices
+import ./edits
 import ./ledger { Ledger }
 import ./rows { Check, CheckEdit, CheckTitle, CoveredAreas, Note, Release }
 import ./standing
@@ -58,7 +59,7 @@ export mutation add(edit db: State, edit tx: Tx, release_id: Text, details: Chec
   number
 }
 
-// `is_wording_only` is the manager's word that a new title or new steps ask for the same test.
+// src/edits.stet decides what the change reopens.
 export mutation update(
   edit db: State,
   edit tx: Tx,
@@ -100,20 +101,9 @@ export mutation update(
   var edited = validated(db, viewer, number, change.over(shown))
   edited.is_dropped = saved.is_dropped
   edited.edits = saved.edits
-  is_rewritten = edited.title != saved.title or edited.steps != saved.steps
-  added = edited.platforms.filter(id => not saved.platforms.has(id))
-  reopens_all = edited.areas != saved.areas
-    or (is_rewritten and not is_wording_only)
-    or not saved.platforms.all(id => edited.platforms.has(id))
-    or (saved.platforms.is_empty() and not added.is_empty())
-  if reopens_all or not added.is_empty() {
-    editor_name = account.name_of(db, tx.user_id)
-    edited.edits.push(CheckEdit {
-      editor_name,
-      candidate: db.candidates_of(viewer).size,
-      only_on: if reopens_all { [] } else { added },
-      mark,
-    })
+  if edits.reopened(saved, edited, is_wording_only).only_on() is some(only_on) {
+    (editor_name, candidate) = (account.name_of(db, tx.user_id), db.candidates_of(viewer).size)
+    edited.edits.push(CheckEdit { editor_name, candidate, only_on, mark })
   }
 
   proof if db.revisions_exist() {

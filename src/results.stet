@@ -1,6 +1,7 @@
 // Testers' passes and failures.
 import calls
 import server/backend { Tx, User }
+import ../share/reopening
 import ../share/statuses { Status }
 import ./account
 import ./ledger { Ledger, Reason }
@@ -163,7 +164,7 @@ fn outdating_edit(ledger: Ledger, check: Check, platform: Text?, recorded: TestR
   edits = standing.edits_on(check.edits, platform)
   if standing.survives_edits(recorded, edits) { return none }
   for index, made in edits {
-    if index >= recorded.revision and standing.reopens(made, platform) {
+    if index >= recorded.revision and reopening.reaches(made.only_on, platform) {
       return "{made.editor_name} has edited the check"
     }
   }

@@ -4,6 +4,7 @@
 // has none.
 part standing_claims
 
+import ../share/reopening
 import ../share/statuses { Status }
 import ../share/ticks
 import ./rows { Candidate, Check, CheckEdit, TestResult }
@@ -195,15 +196,10 @@ pub fn edits_on(edits: [CheckEdit], platform: Text?) -> [CheckEdit] {
     // The edits that have been passed over only added other platforms.
     invariant own_edits(edits[..index], platform) == own_edits(edits, platform)
 
-    if reopens(made, platform) { return edits[..=index] }
+    if reopening.reaches(made.only_on, platform) { return edits[..=index] }
   }
 
   edits[..0]
-}
-
-pub fn reopens(made: CheckEdit, platform: Text?) -> Bool {
-  id = platform else return true
-  made.only_on.is_empty() or made.only_on.has(id)
 }
 
 // What one candidate did to a check's areas. `narrowed_to` has the platforms of each narrowed tick.

@@ -2,7 +2,7 @@
 // server, so that the tab has an edit says nothing of whether he has read it.
 import json { Json }
 import storage
-import ../../share/ticks
+import ../../share/reopening
 import ../../src/checklist { Entry }
 
 // `revision` is the one that the tab first showed, or that he last confirmed. `own` has the marks
@@ -47,9 +47,7 @@ pub fn has_missed_one(release_id: Str, entry: Entry, platform: Text?) -> Bool {
   known = @by_check.value.get(storage_key(release_id, entry.number)) else Known {}
   for index, made in entry.edits {
     is_known = index < known.revision or known.own.any(mark => made.mark == mark)
-    if not is_known and (made.only_on.is_empty() or ticks.reaches(made.only_on, platform)) {
-      return true
-    }
+    if not is_known and reopening.reaches(made.only_on, platform) { return true }
   }
 
   false
