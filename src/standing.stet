@@ -1,7 +1,7 @@
 // The heart of the app: whether a check has a pass that still stands. These are plain functions of
 // the check, the release's candidates, and the check's results in the order that they were
 // recorded. Each of a check's platforms is judged by itself. A platform of none is for a check that
-// has none.
+// has none. The ways in are `overall`, for a check's status, and `lines`, for each platform's.
 part standing_claims
 
 import ../share/reopening
@@ -16,17 +16,6 @@ pub type Standing =
   | failed(TestResult)
   | reopened(outdated: TestResult, candidate: Int)
   | edited(outdated: TestResult, last_edit: CheckEdit)
-
-pub fn of(
-  check: Check,
-  platform: Text?,
-  candidates: [Candidate],
-  results: [TestResult],
-) -> Standing {
-  claim result.is_true_of(check, platform, candidates, results)
-
-  Line(check, platform, changes_to(check.areas, candidates), results).standing()
-}
 
 pub fn overall(check: Check, candidates: [Candidate], results: [TestResult]) -> Status {
   claim result == overall_status(check, candidates, results)

@@ -21,7 +21,7 @@ fn failure_on(candidate: Int) -> TestResult { recorded(:failure, candidate) }
 const plain = Check { number: 1, title: "Checkout", areas: ["cart", "payments"] }
 
 fn checkout(changes: [Str], results: [TestResult]) -> Standing {
-  of(plain, none, builds(changes), results)
+  lines(plain, builds(changes), results)[0].standing()
 }
 
 test "a check with no results is untested, whatever has changed" {

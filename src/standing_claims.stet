@@ -1,5 +1,5 @@
-// What the brief says about passes, written out for the prover. None of this runs, and it shares no
-// helper with the code that it judges.
+// What the brief says about passes, written out for the prover. None of this runs, and its spec
+// functions share no helper with the code that they judge.
 part of standing
 
 spec fn touches(candidate: Candidate, areas: [Text], platform: Text?) -> Bool {
@@ -353,6 +353,18 @@ pub spec fn passes_everywhere(
 
 // ## Harm that must never happen
 
+// How the real code judges one platform, for the rules below to speak of.
+fn judged(
+  check: Check,
+  platform: Text?,
+  candidates: [Candidate],
+  results: [TestResult],
+) -> Standing {
+  claim result.is_true_of(check, platform, candidates, results)
+
+  Line(check, platform, changes_to(check.areas, candidates), results).standing()
+}
+
 // Nobody ships a change that hasn't been tested.
 pub proof fn untested_change_never_passes(
   check: Check,
@@ -363,7 +375,7 @@ pub proof fn untested_change_never_passes(
   claim every candidate in candidates {
     if touches(candidate, check.areas, platform)
         and results.all(it => it.candidate < candidate.number) {
-      of(check, platform, candidates, results) is not :passed(_)
+      judged(check, platform, candidates, results) is not :passed(_)
     }
   }
 }
@@ -382,7 +394,7 @@ pub proof fn old_pass_never_hides_failure(
         and failure.revision == check.edits.size
         and candidates.all(it => it.number <= failure.candidate)
         and results.all(it => it.outcome is :failure or it.candidate < failure.candidate) {
-      of(check, platform, candidates, results) is :failed(_)
+      judged(check, platform, candidates, results) is :failed(_)
     }
   }
 }
@@ -402,7 +414,7 @@ pub proof fn unseen_failure_stands(
         and results.all(
           it => it.outcome is :failure or (it.seen is some(count) and count <= failure.position)
         ) {
-      of(check, platform, candidates, results) is :failed(_)
+      judged(check, platform, candidates, results) is :failed(_)
     }
   }
 }
@@ -416,7 +428,7 @@ pub proof fn edited_check_needs_new_pass(
 ) {
   claim if check.edits.last() is some(last)
       and is_edit_on(last, platform)
-      and of(check, platform, candidates, results) is :passed(_) {
+      and judged(check, platform, candidates, results) is :passed(_) {
     any it in results {
       it.outcome is :pass and it.revision >= check.edits.size and it.candidate >= last.candidate
     }
@@ -433,7 +445,7 @@ pub proof fn edit_outdates_every_result(
   claim if check.edits.last() is some(last)
       and is_edit_on(last, platform)
       and results.all(it => it.revision < check.edits.size) {
-    of(check, platform, candidates, results).status()
+    judged(check, platform, candidates, results).status()
       == if own_results(results, platform).is_empty() { Status.untested } else { :reopened }
   }
 }
@@ -448,7 +460,7 @@ pub proof fn unrelated_change_keeps_standing(
   results: [TestResult],
 ) {
   claim if after == before + [added] and not touches(added, check.areas, platform) {
-    of(check, platform, after, results) == of(check, platform, before, results)
+    judged(check, platform, after, results) == judged(check, platform, before, results)
   }
 }
 
@@ -465,12 +477,12 @@ pub proof fn forecast_comes_true(
   require results.all(it => it.candidate < added.number)
 
   changed = added.areas_on(platform)
-  is_edited = of(check, platform, before, results) is :edited(_, _)
+  is_edited = judged(check, platform, before, results) is :edited(_, _)
   forecast = status_on(check, platform, before, results).forecast(is_edited, check.areas, changed)
   claim (forecast is :reopens)
-    == (of(check, platform, after, results) is :reopened(_, by) and by == added.number)
+    == (judged(check, platform, after, results) is :reopened(_, by) and by == added.number)
   claim (forecast is :reopens) == is_reopened_by(added.number, check, platform, after, results)
-  claim (forecast is :carries_pass) == (of(check, platform, after, results) is :passed(_))
+  claim (forecast is :carries_pass) == (judged(check, platform, after, results) is :passed(_))
 }
 
 // A pass on Android never hides a crash on an iPhone, and the crash never costs Android its pass.
@@ -483,7 +495,7 @@ pub proof fn platforms_stay_apart(
   after: [TestResult],
 ) {
   claim if after == before + [added] and added.platform is some(other) and other != platform {
-    of(check, platform, candidates, after) == of(check, platform, candidates, before)
+    judged(check, platform, candidates, after) == judged(check, platform, candidates, before)
   }
 }
 
@@ -511,7 +523,7 @@ pub proof fn added_platform_leaves_the_rest(
 ) {
   require after.areas == before.areas, after.edits == before.edits + [added]
   claim if not added.only_on.is_empty() and not added.only_on.has(platform) {
-    of(after, platform, candidates, results) == of(before, platform, candidates, results)
+    judged(after, platform, candidates, results) == judged(before, platform, candidates, results)
   }
 }
 
