@@ -2,10 +2,7 @@
 """Opens a store that the last build without platforms wrote, and sees that it reads as that build showed it."""
 from pathlib import Path
 
-from largest_release import play
-
-STATUSES = ["failed", "reopened", "untested", "passed"]
-MARKS = {4: "reopened", 2: "edited", 1: "tested"}
+from harness import cells_of, play
 
 CHECKLIST = [
     ("passed", "Admin passed it on RC1, and its areas haven't changed since.", ""),
@@ -22,10 +19,6 @@ HISTORY = [
 ]
 
 
-def unpack(cell):
-    return STATUSES[cell // 8], [mark for bit, mark in MARKS.items() if cell & bit]
-
-
 def expect_as_it_stood(client, release):
     entries = client.call("checklist/list", **release)
     rows = [
@@ -38,7 +31,7 @@ def expect_as_it_stood(client, release):
     totals = client.call("releases/one", **release)["progress"]
     assert totals == TOTALS, totals
     trails = client.call("history/trails", **release)
-    history = [[unpack(cell) for cell in line["cells"]] for trail in trails for line in trail["lines"]]
+    history = [cells_of(line) for trail in trails for line in trail["lines"]]
     assert history == HISTORY, history
 
 

@@ -7,10 +7,9 @@ import queue
 import socketserver
 import threading
 
-from largest_platforms import PLATFORMS, pass_checks
-from largest_release import AREAS, CANDIDATES, CHECKS, Client, play
+from full_release import CANDIDATES, EVERY_CHECK, PLATFORMS, enter_candidates, start_full_release
+from harness import Client, pass_checks, play
 
-NUMBERS = range(1, CHECKS + 1)
 NOTE = "📝" * 2000
 inbox = queue.Queue()
 
@@ -26,11 +25,11 @@ class Relay(socketserver.StreamRequestHandler):
             self.wfile.write(b"221 bye\r\n" if command.startswith(b"QUIT") else b"250 ok\r\n")
 
 
-def longest(limit, i):
-    return str(i).rjust(limit, "🛒")
+def longest_name(kind, number):
+    return str(number).rjust(120 if kind == "Check" else 30, "🛒")
 
 
-PLATFORM_NAMES = [longest(30, i) for i in range(PLATFORMS)]
+PLATFORM_NAMES = [longest_name("Platform", i) for i in range(PLATFORMS)]
 
 
 def invite(admin, name):
@@ -45,21 +44,9 @@ def invite(admin, name):
     return tester, next(it["id"] for it in admin.call("people/list") if it["name"] == name)
 
 
-def start_release(admin, tester_ids, area_count, assigned_id=None):
+def start_with_longest_names(admin, **options):
     """Every check covers all of the areas and platforms."""
-    release = {"release_id": admin.call("releases/start", details={"name": "Large"})}
-    admin.call("team/add", **release, user_ids=tester_ids)
-    areas = [admin.call("areas/add", **release, name=longest(30, i)) for i in range(area_count)]
-    platforms = [admin.call("platforms/add", **release, name=name) for name in PLATFORM_NAMES]
-    for number in NUMBERS:
-        details = {"title": longest(120, number), "areas": areas, "platforms": platforms, "tester_id": assigned_id}
-        admin.call("checks/add", **release, details=details)
-    return release, areas, platforms
-
-
-def enter(admin, release, number, areas, platforms):
-    ticks = {"changed": [], "narrowed": [{"area_id": area, "platforms": platforms} for area in areas]}
-    admin.call("candidates/enter", **release, **ticks, previous=number - 1, name=f"RC{number}", note=NOTE)
+    return start_full_release(admin, lambda areas, _: areas, has_platforms=True, name=longest_name, **options)
 
 
 def expect_emails(candidate, platforms_by_tester):
@@ -68,30 +55,30 @@ def expect_emails(candidate, platforms_by_tester):
         message = sent[f"tester{i}@example.com"]
         assert message["subject"] == f"Large: RC{candidate} reopens 1,000 of your checks", message["subject"]
         lines = message.get_content().splitlines()
-        assert [it for it in lines if it.startswith("- ")] == [f"- {longest(120, n)} on {there}" for n in NUMBERS]
+        listed = [f"- {longest_name('Check', number)} on {there}" for number in EVERY_CHECK]
+        assert [it for it in lines if it.startswith("- ")] == listed
         assert NOTE in lines
 
 
 def mail_a_platform_each(admin, testers):
     """This saves the most text with one candidate."""
-    release, areas, platforms = start_release(admin, [user_id for _, user_id in testers], 1)
-    enter(admin, release, 1, [], platforms)
+    release, areas, platforms = start_with_longest_names(admin, area_count=1, tester_ids=[it for _, it in testers])
+    enter_candidates(admin, release, [1], lambda _: [], note=NOTE)
     for (tester, _), platform in zip(testers, platforms):
-        pass_checks(tester, release, NUMBERS, [platform], 1)
+        pass_checks(tester, release, EVERY_CHECK, 1, [platform])
     admin.connection.close()  # The server may have dropped it as idle.
-    enter(admin, release, 2, areas, platforms)
+    enter_candidates(admin, release, [2], lambda _: areas, platforms, NOTE)
     expect_emails(2, PLATFORM_NAMES)
 
 
 def mail_everything_to_one(admin, tester_id):
     """This makes the longest email, and with every tick narrowed, takes the longest to work out."""
-    release, areas, platforms = start_release(admin, [tester_id], AREAS, assigned_id=tester_id)
-    for number in range(1, CANDIDATES):
-        enter(admin, release, number, areas, platforms[: PLATFORMS // 2])
-    for number in NUMBERS:
+    release, areas, platforms = start_with_longest_names(admin, tester_ids=[tester_id], assigned_id=tester_id)
+    enter_candidates(admin, release, range(1, CANDIDATES), lambda _: areas, platforms[: PLATFORMS // 2], NOTE)
+    for number in EVERY_CHECK:
         # A failure that names no platform counts on them all.
         admin.call("results/record", **release, number=number, candidate=CANDIDATES - 1, outcome="failure", note=NOTE)
-    enter(admin, release, CANDIDATES, areas, platforms)
+    enter_candidates(admin, release, [CANDIDATES], lambda _: areas, platforms, NOTE)
     expect_emails(CANDIDATES, [f"{', '.join(PLATFORM_NAMES[:-1])} and {PLATFORM_NAMES[-1]}"])
 
 

@@ -2,7 +2,7 @@
 """Opens a store in which an earlier build took names that are now refused, and sees that its release still works."""
 from pathlib import Path
 
-from largest_release import Client, pass_checks, play
+from harness import Client, pass_checks, play
 
 TOMS_NAME, UNAS_NAME = "Mia\ufffc", "\u202eaiM\u202c"
 AREAS = ["Cart", "Cart\ufffc", "\u2800"]
