@@ -6,7 +6,7 @@ Who may see and do what:
 - A visitor sees nothing but the sign-in screens.
 - Anyone can join, as a tester. They can't tell that a release exists until its manager puts them on its team.
 - A tester sees the releases whose team they're on, and records passes and failures there, only under their own account.
-- A manager can also start releases, invite and disable testers, and see people's email addresses.
+- A manager can also start releases, invite and disable testers, and see people's email addresses. Only a manager or an admin sets someone else's name.
 - Each release has one manager. Only she changes its areas, platforms, checks, candidates and team. She can record results too.
 - An admin can do what a manager can, gives out roles, and can read or hand over any release. Only an admin enables an account.
 
@@ -22,6 +22,7 @@ Passes:
 
 What's saved:
 - A result is never changed or removed, and no rename changes who it says recorded it. A mistake is corrected by recording another.
+- A check is never erased, and a line of activity is never changed or removed.
 - A candidate is never renamed or removed, and an area that's ticked on it is never unticked or narrowed.
 - Every check covers at least one area, and an area that's in use is never removed.
 - A platform is never renamed, and is never removed while a narrowed tick, a result or a check names it, even a dropped one.

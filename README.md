@@ -1,12 +1,25 @@
 # Release Candidate Checklist
 
-A release checklist in which each new candidate build reopens only the checks that cover what it changed. A manager lists the checks and tags each with product areas, and ticks the areas that each candidate changed. Testers record passes and failures against a named candidate. The team sees which passes still stand, which checks need repeating, and which candidate reopened each, and testers are emailed what a new candidate reopened of theirs. The manager ships once every pass stands. If a release has platforms, such as iOS and Android, a check can need its own pass on each, and a candidate's change can be narrowed to some of them.
+This is a web app for a team that tests each release by hand. It saves them from repeating every check on every new build, since a build only reopens the checks that cover what it changed.
+
+A manager lists the checks that must pass, and says which areas of the product each one covers. Whenever she enters a candidate, which is a build that might ship, she ticks the areas that changed. Testers record passes and failures against a named candidate, and are emailed when a new one reopens their checks. The manager ships once every pass stands. If the product has platforms, such as iOS and Android, a check can need its own pass on each.
+
+## Trying it
+You need Stet, and Node 22.15 or later. Start the server from this folder:
 
     ADMIN_EMAIL=you@example.com ADMIN_PASSWORD=a-long-password stet run --watch
 
-That needs Node 22.15 or later, and prints the mail that it would send. Open http://127.0.0.1:8081, sign in as that admin, and start a release. Invite testers under People, and put them on the release's team under Setup. The server also starts with no settings, but only an admin can make someone a manager.
+1. Open http://127.0.0.1:8081, and sign in with that address and password.
+2. Press **New release**, name it Shop 4.2, and press **Start release**.
+3. Press **Name the areas**, and use **Add area** to add Cart and then Search.
+4. Go to **Checklist**, and press **Add check**. Type Checkout, tick Cart, and press **Add to checklist**. Add Filters in the same way, ticking Search, and press **Close**. Both are listed under "Not tested".
+5. Press **New candidate**, and then **Enter candidate**, to enter RC1.
+6. Press **Pass on RC1** beside each check. The page says "RC1 is ready to ship".
+7. Suppose that the cart then needs a fix. Press **New candidate** and tick Cart. The form says "This reopens 1 check, and 1 pass carries forward." Press **Enter candidate**.
+8. Filters keeps its pass, but Checkout needs repeating. Its row says "Reopened by RC2, which changed Cart. Admin passed it on RC1."
+9. Press **Pass on RC2** beside Checkout. Press **Ship RC2**, and then **Ship it**.
 
-NOTES.md has the rules.
+To work with others, invite them under **People**, and put them on the release's team under **Setup**. When it's run this way, the server prints its mail instead of sending it. NOTES.md has the app's rules.
 
 ## What it can't know
 **What a tester has read.** Pass asks first if it would clear someone else's open failure, or if an edit from outside the tab has called for a new pass since the tab first showed the check. That goes by the tab alone. So he isn't asked if he read the old steps in another tab, on another device or on paper, and this tab first showed the check after the edit. A tab also forgets what it showed when it's closed or signed out, or at a reload if the browser won't store anything. And confirming doesn't show that he read the question.
@@ -14,83 +27,33 @@ NOTES.md has the rules.
 **Every name that looks like another.** A new name for a person, area, platform or candidate is refused if it reads as another's once characters that draw nothing or a blank are allowed for, if it draws nothing, or if it overrides the direction of writing. Look-alike letters from other alphabets are allowed, so that names in any script work. "Mia" with a Cyrillic і is therefore a different name from "Mia". Names that were saved earlier stay as they are.
 
 ## What's proved
-`stet prove` shows these for any list of candidates, edits and results. If a check has platforms, these rules hold for each one separately, going by its own results, edits and changed areas.
-- A check counts as passed exactly when it has a pass that no later candidate's changes touch and no edit has outdated, and no uncleared failure that's just as current.
-- A check never counts as passed if a candidate has changed one of its areas since it was last tested, and a candidate that changes none of them leaves it just as it stood.
-- Once an edit has reopened a check, it needs a pass from a screen that had the edit, on the candidate that was then the newest or a later one. If all its results are from before the edit, it needs repeating, and with none it's untested.
-- A failure that's still current keeps its check failing until there's a pass whose screen had it. Passes that were saved before the app kept track of that clear every earlier failure, as they did then.
-- Pass's question goes by the oldest candidate on which a pass would clear each open failure. A new pass from a screen that had the failure and the check's edits clears it exactly when it's on that candidate or a later one.
-- Passes on older candidates never hide a failure on the newest.
-- A check with platforms is failing if any of them is. Otherwise it needs repeating if any does, or else is untested if any is. It's only passed with a pass that names each of them.
-- A result on one platform never changes how its check stands on another, and nor does an edit that only adds another.
-- A result counts on a platform only if its check had that when it was saved, and it names that platform or is a failure that names none.
-- The candidate that's named as reopening a check is the first to change its areas after its newest result.
-- A failing check shows its last open failure. Any other shows the last result on its newest tested candidate, and a passed check leaves out those that an edit outdated.
-- The preview's forecast for a check, that it's reopened or that its pass carries forward, is what the new candidate then does to it, if nothing else has changed meanwhile.
-- The warning beside Ship is made from lists of just the areas that a candidate after the first changed and that no check covers, leaving out dropped checks. There's one list for the release and one for each platform. A check with no platforms covers them all.
+`stet prove` shows these for every input. If a check has platforms, each is judged by itself.
+- A check counts as passed exactly when it has a pass that no later candidate or edit has outdated, and no open failure. No edit turns a check from not passed to passed.
+- A failure stays open until it's outdated, or until a pass from a screen that had it is recorded on the same candidate or a newer one. Passes that were saved before the app kept track of screens are taken to have had every earlier failure.
+- A result is taken exactly when it's valid and comes from the team of an open release. It's saved with the candidate and platform that were sent, and is never changed or removed.
+- A release ships exactly when it's open, its manager names its newest candidate, and it has checks that all count as passed, leaving out dropped ones. After that, its checks, candidates and results never change.
+- An edit is saved as reopening just what NOTES.md says, and a candidate never loses a tick.
+- The checklist, the totals and History are sent each check's true status, and only to those who may see the release. A reopened check's reason names the right candidate or editor, and the preview's forecast for a check is what the candidate then does to it.
+- The list behind each email has just the checks that its candidate reopened for that person.
+- Only a release's manager changes its areas, platforms, checks and candidates.
 
-It shows these of the server's queries and mutations:
-- A result is taken exactly when it's valid. It has to come from the team of an open release, for a candidate that exists and a check that hasn't been dropped. A failure needs a note, any platform has to be the release's, and its screen can't have had more edits or results than are saved.
-- It's saved with the check, candidate, platform, outcome and note that were sent, how many results its screen had and which platforms its check had, under the sender's account and present name. It goes after that check's earlier results, whatever the clock says, and no other check's results change. Reading a check's results finds them all, in that order.
-- A release ships exactly when it's open, its manager names its newest candidate, and it has checks that all have a standing pass on each of their platforms, leaving out dropped ones.
-- A new check or candidate is saved with just the areas and platforms that were ticked. Ticking a missed area or widening a tick adds just that area to the candidate, on just the platforms that were asked for.
-- An edit is saved as reopening its check exactly when it changes the areas or the platforms, or changes the title or steps without "Wording only". If it only adds platforms to a check that has some, it reopens just those, and otherwise the whole check. It's saved with its editor's name, the newest candidate and the mark that its tab sent. The checklist and a check's screen are sent all such edits.
-- A new check never takes another's number. Adding, editing, dropping or restoring a check changes no other, and the last two change nothing else in it.
-- The checklist has every check with its true status, and a line for each of its platforms. Each has its own status, and the note, tester and candidate of the result that it should show. A reopened check's reason names the candidate that reopened it, or else whose edit did.
-- A release's totals count those statuses, and show every check as passed exactly when shipping would agree. A "for you" count is of the checks that are untested or need repeating on any platform, and were assigned to that person. It's 0 unless they're on the team and the release is open.
-- Each email is written from a list of checks for one person. That list has only checks that the candidate reopened, on just the platforms where it did, and no dropped ones. Each is assigned to that person, or is anyone's and was showing their result there.
-- Every reopened platform is on its person's list, unless that's the manager or someone who has left the team. No list is empty, and a check is reopened here exactly when the preview's forecast says so.
-- Only entering a candidate queues such an email, and queuing never refuses the candidate. Each try at sending one first checks that a person is on a release's team and isn't disabled. That it checks the email's own recipient and release is only tested.
-- History has each check's status at each candidate, on each of its present platforms, and whether that candidate or an edit reopened it. It leaves out dropped checks. A failing column is marked exactly when one of its open failures was recorded on that candidate. A check with no platforms is failing in each column where one that it has lost was.
-- A check's list of results has them all, and marks just those that never counted or are outdated on all of its platforms.
-- The checklist, the totals, the history and each check's results are sent to just those who may see the release.
-- A request to enable an account only succeeds for an admin.
-- The permission checks let just those whom NOTES.md names see a release, record on it, manage it, shelve it or hand it over. They give a stranger the same refusal whether or not it exists, and it's never in a stranger's list of releases.
+The proofs begin with a call's arguments and its caller, and end with its result. So they leave out signing in, the network, the disk, nearly all of the page, calls that panic, and what an earlier build saved. They trust Stet's store, the manager's ticks and her "Wording only", and the page's word for what a tester's screen had. A direct call to the server isn't asked Pass's question. `stet prove --list-claims` lists every claim.
 
-It shows these of the page:
-- A candidate after the first is only sent with no ticks once the manager has said yes to a question.
-- A pass is only sent once the step that decides whether to ask has agreed to it. When that step asks, and what it shows, are only tested.
-
-And it shows that no mutation can break these, which are also checked on every save:
-- Only a release's manager ships it, only as its newest candidate, and only if it has checks and all of them, apart from dropped ones, have a standing pass on each of their platforms.
-- Once it has shipped, its details, team, areas, platforms, checks, candidates and results never change. The same goes while it's shelved, except that it can be resumed or handed over.
-- Only its manager changes a release or its areas, platforms, checks and candidates. An admin can only hand it over, which takes nobody off its team, and adds only the new manager.
-- A result is recorded by someone on the team, under their own account, for a candidate that exists and a check that hasn't been dropped. Any platform that it names is the release's. It goes after that check's earlier ones. It's never changed or removed, and nor is a line of the activity.
-- No edit to a check turns it from not passed to passed. Its edits are never forgotten, and its areas and platforms never change without one.
-- No check or candidate is erased, a candidate is never renamed and never loses a tick or has one narrowed, and an area that's in use isn't removed.
-- Only a manager or an admin sets someone else's name, and no rename changes who a result says recorded it.
-
-### Where the proofs stop
-- They begin with a call's arguments and its caller, and end with its result. Signing in, the network, the disk and the page are outside them, apart from the preview's forecast, the choice of areas to warn of, and the two rules for the page above. Those two rest on Stet's experimental model of a page.
-- They go by the areas that a check covers now, and those that are ticked on each candidate. If a check has lost its last platform, its old results are kept from counting by that edit, and not by their platforms. They take the manager's word for "Wording only".
-- They take the page's word for which edits and failures a tester's screen had. It's the page that asks him about them, so a direct call to the server isn't asked.
-- They say nothing of how long a call takes, or of one that panics or whose save fails, as on a full disk.
-- They take the word of Stet's store for how it keeps and walks rows.
-- The last list is about this build's changes, and not about rows that another build saved. An edit that an earlier build saved reopens nothing.
-
-## What's checked at run time
-These are checked on every save, and on the stored rows when a build with new rules starts. A change that broke one would be refused.
-- Every tag names one of its release's areas or platforms.
-- Checks and candidates are numbered from 1, with no gaps. The proofs about the history and about candidates' names rest on this, and it's proved that the check is enough for them.
-
-Every save is also refused if a new name or a new teammate would give a team two names that read the same, or if it would rename a platform or remove one that a check, a narrowed tick or a result names.
+A few rules aren't proved, but are checked on every save. Tags name real areas and platforms, checks and candidates are numbered without gaps, no team gains two namesakes, and a platform is never renamed, or removed while it's in use. The proofs about History and candidates' names rest on that numbering.
 
 ## What's only tested
-- That the page sends the candidate that the tester's screen named, the platform whose button was pressed, and which edits and results had reached it, through live updates, reloads and slow or lost requests, and that a result is saved once through a crash.
-- That Pass asks just when it should, shows each failure that it would clear and the edited check, and that the answer covers nothing that arrives meanwhile. src/asking.tests plays generated sittings at one tab for that.
-- That each screen draws what it was sent, that the preview adds up its forecasts, and that the warning beside Ship puts its lists together. So are the platform filter and each platform's count of checks to go.
-- The rest of the wording: which areas a reason names, the name that's shown for a platform, that a failure was cleared without a fix, why a listed result no longer counts, what a tester is told of a result that falls short, a row's other open failures, and the activity.
-- That allowed actions other than recording and shipping succeed, that an edit or a copy saves what was asked for, and that someone's list has all their releases.
-- That the activity keeps its authors' names, that a name which reads as another's, draws nothing or overrides direction is refused, and so is an edit or a drop from a screen that's out of date.
-- That no reply tells an outsider about a release or its failures. Its tables can only be read after a permission check, but what each query and mutation then sends is tested.
-- That entering a candidate makes the lists for its emails, and that each list becomes one email, in order, to that person's address. So are the email's other words and its link, and that no title or name breaks a line in it.
-- That an email is saved with its candidate or not at all, that entering one doesn't wait for the relay, that the email goes after an outage or a restart, and that a site which can't send mail queues none.
-- That no request panics, and that calls which arrive together take effect one at a time.
+- The page sends the candidate and platform that the tester saw, asks Pass's question at the right times, and draws what it was sent.
+- A failing check lists all of its open failures, and the rest of the wording is right.
+- Names that clash are refused, and so is an edit or a drop from a screen that's out of date.
+- No reply tells an outsider about a release.
+- Entering a candidate makes those lists, and each becomes one email to the right person, which goes even after an outage or a restart.
+- A result is saved once through a crash, calls that arrive together take effect one at a time, and no request panics.
+- Each screen's data comes in time at the app's limits, and data from earlier builds still opens.
 
-src/model.tests compares the whole server with a plain model, on generated steps, including the emails that it sends. `stet test --scripts` runs all the tests, and also fills the built server to its limits, with platforms and without, and times each call. test/largest_mail.py has it send the largest emails to a real relay. test/before_platforms.py opens a small store that the build before platforms wrote, and test/odd_names.py one with names that are now refused. src/layout.tests needs Chromium.
+`stet test --scripts` runs the tests. They include the example above, and a comparison of the whole server with a plain model. Those of the layout need Chromium.
 
 ## Reading the code
-Start with src/rows.stet for the data, src/standing.stet for when a pass stands, src/rules.stet for what every change has to obey, and src/access.stet for who may do what. src/repeats.stet works out who is emailed what, and src/repeat_mail.stet sends it. The files that end in _claims.stet spell out what the claims mean, and never run. Most other files in src/ export what the screens in site/src/ call. site/src/asking.stet has Pass's question.
+The server is in src/, the page is in site/src/, and what both use is in share/. Start with src/rows.stet for the data, src/standing.stet for when a pass stands, src/edits.stet for what an edit reopens, src/rules.stet for what every change has to obey, and src/access.stet for who may do what. The files that end in _claims.stet spell out what the claims mean, and never run.
 
 The page uses Stet's look, data table, dialogs, menus, toasts, tooltips and MultiSelect. It leaves out these parts:
 - Tabs, since a release's screens are links with their own addresses.
@@ -112,7 +75,7 @@ For a hosting service, run `stet release --verify --target x86_64-linux-gnu` and
 
 This build opens an earlier one's data as it is, but going back afterward takes a backup.
 
-There's no limit on results or releases, so a teammate or a manager with a script could fill the server. A check runs out of room at about 16,000 results with the longest notes.
+There's no limit on results or releases, so a teammate or a manager with a script could fill the server. A check runs out of room at about 16,000 results with the longest notes. Before that, screens stop loading once one check has between 10,000 and 11,000 open failures with such notes.
 
 Working out a candidate's emails is part of saving it, and holds up other saves. With 1,000 checks and 200 candidates that takes about 15 ms, or nearly 2 s if every check covers all 60 areas on 8 platforms and every tick is narrowed. An email that the relay keeps refusing is logged and tried again until its person is disabled or leaves the team.
 

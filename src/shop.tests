@@ -1,4 +1,4 @@
-// The release that most scenes begin with. Mia manages Shop 4.2, and Tom tests it.
+// The releases that most scenes begin with. Mia manages Shop 4.2, and Tom tests it.
 import calls { Edit, Seen }
 import test_tabs { BrowserTab, css }
 import server/scenarios { TestClient }
