@@ -75,7 +75,7 @@ For a hosting service, run `stet release --verify --target x86_64-linux-gnu` and
 
 This build opens an earlier one's data as it is, but going back afterward takes a backup.
 
-There's no limit on results or releases, so a teammate or a manager with a script could fill the server. A check runs out of room at about 16,000 results with the longest notes. Before that, screens stop loading once one check has between 10,000 and 11,000 open failures with such notes.
+There's no limit on results or releases, so a teammate or a manager with a script could fill the server. A check runs out of room at about 16,000 results with the longest notes. Screens such as History stop loading sooner, at between 10,000 and 11,000 of the longest open failures on one check.
 
 Working out a candidate's emails is part of saving it, and holds up other saves. With 1,000 checks and 200 candidates that takes about 15 ms, or nearly 2 s if every check covers all 60 areas on 8 platforms and every tick is narrowed. An email that the relay keeps refusing is logged and tried again until its person is disabled or leaves the team.
 

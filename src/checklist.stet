@@ -100,6 +100,8 @@ pub fn entry(db: State, viewer: Viewer, ledger: Ledger, check: Check) -> Entry {
   claim result.is_true_of(db, viewer.release_id, check)
 
   details = CheckDetails(check, viewer.release)
+
+  // This reads every note, so it comes before the verdicts take up room for theirs.
   result_count = db.results_of(viewer, check.number).size
   verdicts = ledger.verdicts(db, viewer, check)
 

@@ -11,6 +11,7 @@ fn cells_of(line: Line, check: Check, candidates: [Candidate]) -> List<Cell> {
 
   var past = Past(line, check, candidates.size)
   var newest_first = List<Cell>()
+  newest_first.reserve(candidates.size)
   for index, _ in reverse candidates {
     invariant past.platform == line.platform and newest_first.size == candidates.size - index
     invariant past.results == line.results.filter(it => it.candidate <= index)
