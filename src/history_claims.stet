@@ -207,8 +207,6 @@ proof fn reopening_shows(past: Past, number: Int) {
         standing.is_first_change_after(it.candidate, number, check.areas, past.platform, candidates)
       }
     }
-  } by {
-    filters_narrow(results, it => it.candidate, number)
   }
 }
 
