@@ -137,7 +137,7 @@ test "a pass on Android doesn't hide a failure on iOS once the check has lost bo
 // their results were pooled.
 type Between = nothing | android_added | changed_on_android
 
-test "losing its platforms leaves each of a check's failing columns failing" with test_tabs {
+test "losing its platforms leaves each of a check's failing cells failing" with test_tabs {
   play(() => {
     (shop, _) = shop_with_untested_checkout()
     between = each(Between.nothing, :android_added, :changed_on_android)
